@@ -1,0 +1,70 @@
+// A row of slots as one bit each, 64 to a word. Slot 0 is the front, in the lowest bit of the first
+// word, so items advance by shifting right.
+
+pub const all_ones: u64 = 0xffff_ffff_ffff_ffff
+
+pub fn has(words: [u64], slot: Size) -> Bool { bit(words[slot / 64], slot % 64) }
+
+pub fn flip(edit words: [u64], slot: Size) { words[slot / 64] ^= u64(1) << (slot % 64) }
+
+inline fn bit(word: u64, at: Int) -> Bool {
+  require 0 <= at < 64
+
+  ((word >> at) & 1) == 1
+}
+
+// Returns the items that have no gap ahead of them. Adding 1 carries through exactly those.
+inline fn jammed(word: u64) -> u64 {
+  claim every at in 0..64 {
+    bit(result, at) == (bit(word, at) and (at == 0 or bit(result, at - 1)))
+  }
+
+  word & ~(word +% 1)
+}
+
+// Moves each item forward, and brings in the front item of the word behind.
+inline fn shifted(word: u64, behind: u64) -> u64 {
+  claim every at in 0..63 { bit(result, at) == bit(word, at + 1) }
+  claim bit(result, 63) == bit(behind, 0)
+
+  (word >> 1) | (behind <<% 63)
+}
+
+// Does the same, but leaves the jammed items where they are.
+inline fn shifted_behind_jam(word: u64, behind: u64) -> u64 {
+  claim every at in 0..64 {
+    bit(result, at) == (bit(jammed(word), at) or bit(shifted(word, behind), at))
+  }
+
+  jammed(word) | shifted(word, behind)
+}
+
+// Counts the items that have no gap ahead of them.
+pub fn jam_size(words: [u64]) -> Size {
+  for index, word in words {
+    if word != all_ones { return index * 64 + (~word).trailing_zeros() }
+  }
+
+  words.size * 64
+}
+
+// Moves every item that has a gap somewhere ahead of it forward by one slot.
+pub simd fn advance(edit words: [u64]) {
+  // The carry runs through full words, and stops in the word that has the first gap.
+  first = words.find_where(word => word != all_ones) else return
+  last = words.size - 1
+  words[first] = shifted_behind_jam(words[first], if first < last { words[first + 1] } else { 0 })
+  for index in first + 1..last { words[index] = shifted(words[index], words[index + 1]) }
+  if first < last { words[last] = shifted(words[last], 0) }
+}
+
+// Counts the items that are ahead of a slot.
+pub simd fn count_ahead(words: [u64], slot: Size) -> Size {
+  var count = 0
+  for word in words[..slot / 64] { count += word.count_ones() }
+  if slot % 64 > 0 {
+    count += (words[slot / 64] <<% (64 - slot % 64)).count_ones()
+  }
+
+  count
+}
