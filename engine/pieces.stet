@@ -2,3 +2,48 @@
 
 // What an item is, such as iron or coal. The numbers mean whatever the game wants.
 pub type Kind = u16
+
+// The cases go clockwise. As on a screen, y grows to the south.
+pub table Direction | dx: Int | dy: Int {
+  north             | 0       | -1
+  east              | 1       | 0
+  south             | 0       | 1
+  west              | -1      | 0
+}
+
+pub fn Direction.turned(self, quarter_turns: Int) -> Direction {
+  require 0 <= quarter_turns <= 4
+
+  Direction.all[(Int(self) + quarter_turns) % 4]
+}
+
+pub fn Direction.opposite(self) -> Direction { @turned(2) }
+
+pub data Tile { x: Int, y: Int }
+
+// Returns the next tile in a direction, or none where the numbers run out.
+pub fn Tile.neighbor(self, direction: Direction) -> Tile? {
+  Tile { x: try @x.checked_add(direction.dx), y: try @y.checked_add(direction.dy) }
+}
+
+// A belt carries items in its direction. A sink takes all that reaches it, as deliveries.
+pub type Piece = belt(Direction) | sink
+
+// Returns the way that an item goes when it leaves this piece.
+pub fn Piece.way_out(self, _kind: Kind) -> Direction? {
+  match self {
+    :belt(direction) => direction
+    :sink => none
+  }
+}
+
+// A piece takes items from every side that it doesn't send them to.
+pub fn Piece.sends_to(self, side: Direction) -> Bool {
+  match self {
+    :belt(direction) => side == direction
+    :sink => false
+  }
+}
+
+// Ticks are numbered from 1.
+pub data Delivery { tick: Int, sink: Tile, kind: Kind }
