@@ -32,6 +32,9 @@ pub data Lane {
   // What the first pass decided. The second pass clears both.
   front_leaves: Bool = false,
   entering: Kind? = none,
+
+  // The last tick that searched this lane for a full loop.
+  searched_at: Int = 0,
 }
 
 pub inline fn Lane.next_exit(self) -> Exit { @exits[Int(@heading else return :closed)] }
@@ -48,6 +51,9 @@ pub type Traffic {
   // The lanes that the next tick looks at, and those that the current one advances.
   awake: BitSet = BitSet(),
   moving: BitSet = BitSet(),
+
+  // The full lanes that the first pass hasn't yet found a way out for.
+  full: List<LaneId> = [],
 }
 
 pub fn Traffic.new() -> Traffic { Traffic { lanes: Pool() } }
@@ -80,9 +86,21 @@ fn Traffic.decide(edit self) {
     }
 
     // With a gap anywhere in the lane, the last slot will be free once the lane has advanced.
-    if lane.front_leaves or not lane.track.is_full() { pull(edit @lanes, edit @moving, id) }
+    if lane.front_leaves or not lane.track.is_full() {
+      pull(edit @lanes, edit @moving, id)
+    } else {
+      @full.push(id)
+    }
   }
 
+  // A full loop has no gap to start from, but each of its items can take the place of the next.
+  for id in @full {
+    if not @lanes.at(id).front_leaves and is_in_full_loop(edit @lanes, id, @ticks) {
+      pull(edit @lanes, edit @moving, id)
+    }
+  }
+
+  @full.clear()
   @moving.add_all(@awake)
   @awake.clear()
 }
@@ -106,6 +124,20 @@ inline fn pull(edit lanes: Pool<Lane>, edit moving: BitSet, first: LaneId) {
     if not lanes.at(feeder).track.is_full() { return }
     id = feeder
   }
+}
+
+// Follows the lanes whose turn it is back from a full lane, to see whether they lead round to it. A
+// lane has the turn at one other lane at most, so a search that meets an earlier one can stop.
+fn is_in_full_loop(edit lanes: Pool<Lane>, first: LaneId, tick: Int) -> Bool {
+  var id = first
+  while lanes.at(id).track.is_full() and lanes.at(id).searched_at != tick {
+    lanes.at(id).searched_at = tick
+    (_, feeder) = next_feeder(lanes, id) else return false
+    if feeder == first { return true }
+    id = feeder
+  }
+
+  false
 }
 
 // Returns the lane that has an item waiting to enter this one, and whose turn it is.

@@ -57,3 +57,26 @@ test "two lanes take turns to enter a third" {
   for _ in 0..7 { traffic.tick() }
   expect traffic.deliveries.map(delivery => delivery.kind) == [1, 11, 2, 12, 3, 4]
 }
+
+test "a full loop of one lane keeps turning" {
+  var traffic = Traffic()
+  ring = traffic.add(:east, [1, 2, 3])
+  traffic.link(ring, :east, :lane(ring))
+  for _ in 0..4 { traffic.tick() }
+  expect traffic.slots(ring) == [2, 3, 1]
+}
+
+test "a full loop of two lanes turns until a third has its turn to enter" {
+  var traffic = Traffic()
+  top = traffic.add(:east, [1, 2])
+  bottom = traffic.add(:west, [3, 4])
+  traffic.link(top, :east, :lane(bottom))
+  traffic.link(bottom, :west, :lane(top))
+  traffic.tick()
+  expect traffic.slots(top) + traffic.slots(bottom) == [2, 3, 4, 1]
+
+  traffic.link(traffic.add(:south, [9]), :south, :lane(top))
+  traffic.tick()
+  expect traffic.slots(top) + traffic.slots(bottom) == [2, 3, 4, 1]
+  expect traffic.awake_count() == 0
+}
