@@ -21,9 +21,13 @@ pub data Lane {
   front: Tile,
   front_piece: Piece,
 
+  // The lane's belts, front first, by their ids in the layout.
+  belts: List<Id> = [],
+
   // What's on each side of the front tile, and which lanes lead onto each side of the back one.
   exits: [Exit; 4] = [Exit.closed; 4],
   feeders: [LaneId?; 4] = [none; 4],
+  is_merge: Bool = false,
   last_served: Direction = merge.served_at_first,
 
   // The way that the item in the front slot wants to go, if there is one.

@@ -1,0 +1,53 @@
+import conveyor { Delivery, Factory }
+import ./drawing { at, drawn, run }
+
+test "an item takes one tick for each slot, in whatever order the belts were laid" {
+  var factory = Factory()
+  factory.lay(at(3, 0), :sink)
+  for x in each([0, 1, 2], [2, 1, 0], [0, 2, 1], [1, 0, 2]) { factory.lay(at(x, 0), :belt(:east)) }
+  factory.put(at(0, 0), 0, 7)
+  for step in 1..12 {
+    factory.tick()
+    expect factory.item_at(at(step / 4, 0), step % 4) == 7
+  }
+
+  factory.tick()
+  expect factory.take_deliveries() == [Delivery { tick: 12, sink: at(3, 0), kind: 7 }]
+  expect factory.take_deliveries() == []
+}
+
+test "belts that face each other pass nothing" {
+  var factory = drawn(["><"])
+  factory.put(at(0, 0), 0, 7)
+  expect run(edit factory, 3) == []
+  expect factory.pick(at(1, 0), 0) is none and factory.pick(at(0, 0), 0) == 7
+}
+
+test "a merge alternates even when room only comes now and then" {
+  var factory = drawn([">>>v<<<", "   v   "])
+  for x in [0, 1, 2, 4, 5, 6] { factory.put(at(x, 0), 0, u16(x)) }
+  pause = each(1, 2, 3, 4)
+  expect run(edit factory, 2) == []
+  for expected in [4, 2, 5, 1, 6, 0] {
+    expect factory.pick(at(3, 1), 0) == u16(expected)
+    expect run(edit factory, pause) == []
+  }
+}
+
+test "a call that's refused changes nothing" {
+  var factory = drawn([">#"], 2)
+  factory.put(at(0, 0), 1, 7)
+  expect factory.lay(at(0, 0), :sink) fails :tile_taken
+  expect factory.put(at(0, 0), 1, 8) fails :slot_taken
+  expect factory.put(at(0, 0), each(-1, 2), 8) fails :no_such_slot
+  expect factory.put(at(each(1, 2), 0), 0, 8) fails :no_belt
+  expect run(edit factory, 5) == [7]
+}
+
+test "the grid doesn't wrap at the largest coordinates" {
+  var factory = Factory(1)
+  factory.lay(at(Int.max_value(), 0), :belt(:east))
+  factory.lay(at(Int.min_value(), 0), :sink)
+  factory.put(at(Int.max_value(), 0), 0, 7)
+  expect run(edit factory, 2) == []
+}
