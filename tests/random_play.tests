@@ -1,0 +1,111 @@
+// Plays at random on a small, crowded grid, and compares each step with the plain version.
+import conveyor { Direction, Factory, Kind, Piece, Tile }
+import random { Rng }
+import ./plain { Plain, Spot, beside }
+
+const grid_size = 5
+
+type Game { factory: Factory, plain: Plain, rng: Rng }
+
+fn Game.new(seed: u64, slots_per_belt: Int) -> Game {
+  Game { factory: Factory(slots_per_belt), plain: Plain { slots_per_belt }, rng: random.new(seed) }
+}
+
+fn Game.any_tile(edit self) -> Tile { Tile { x: @rng.below(grid_size), y: @rng.below(grid_size) } }
+
+fn Game.any_direction(edit self) -> Direction { Direction.all[@rng.below(4)] }
+
+fn Game.any_kind(edit self) -> Kind { u16(@rng.below(5)) }
+
+fn Game.has_belt(self, tile: Tile) -> Bool { (@plain.pieces.get(tile) else :sink) is not :sink }
+
+fn Game.lay(edit self, tile: Tile, piece: Piece) {
+  if @plain.pieces.has(tile) {
+    expect @factory.lay(tile, piece) fails :tile_taken
+  } else {
+    @factory.lay(tile, piece)
+    @plain.pieces[tile] = piece
+  }
+}
+
+// Turning right at every corner makes a loop.
+fn Game.lay_path(edit self, is_loop: Bool) {
+  var tile = @any_tile(), direction = @any_direction()
+  length = @rng.between(1, 2)
+  for _ in 0..4 {
+    for _ in 0..length {
+      @lay(tile, :belt(direction))
+      tile = beside(tile, direction)
+    }
+
+    direction = if is_loop { Direction.all[(Int(direction) + 1) % 4] } else { @any_direction() }
+  }
+}
+
+fn Game.put(edit self, spot: Spot) {
+  kind = @any_kind()
+  if not @has_belt(spot.tile) {
+    expect @factory.put(spot.tile, spot.slot, kind) fails :no_belt
+  } else if @plain.items.has(spot) {
+    expect @factory.put(spot.tile, spot.slot, kind) fails :slot_taken
+  } else {
+    @factory.put(spot.tile, spot.slot, kind)
+    @plain.items[spot] = kind
+  }
+}
+
+fn Game.pick(edit self, spot: Spot) {
+  if @has_belt(spot.tile) {
+    expect @factory.pick(spot.tile, spot.slot) == @plain.items.swap_remove(spot)
+  } else {
+    expect @factory.pick(spot.tile, spot.slot) fails :no_belt
+  }
+}
+
+fn Game.spots(self) -> List<Spot> {
+  @plain.pieces.keys()
+    .filter(tile => @has_belt(tile))
+    .flat_map(tile => List.filled_by(@plain.slots_per_belt, slot => Spot { tile, slot }))
+}
+
+fn Game.fill(edit self, share: F64) {
+  for spot in @spots() {
+    if @rng.chance(share) { @put(spot) }
+  }
+}
+
+fn Game.step(edit self) {
+  tile = @any_tile()
+  spot = Spot { tile, slot: @rng.below(@plain.slots_per_belt) }
+  match @rng.below(30) {
+    0 => @lay_path(true)
+    1 => @lay_path(false)
+    2 => @lay(tile, :sink)
+    3 => @lay(tile, :belt(@any_direction()))
+    4 => @fill(1.0)
+    5 => @fill(0.3)
+    6..=7 => @put(spot)
+    8..=10 => @pick(spot)
+    else => {
+      @factory.tick()
+      expect @factory.take_deliveries() == @plain.tick()
+    }
+  }
+}
+
+fn Game.compare(self) {
+  for spot in @spots() {
+    expect @factory.item_at(spot.tile, spot.slot) == @plain.items.get(spot)
+  }
+}
+
+test "a factory does just what the plain version does" (seed: u64) {
+  set_time_limit(120s)
+  var game = Game(seed, 1 + Int(seed % 3))
+  game.lay_path(true)
+  game.lay_path(false)
+  for _ in 0..80 {
+    game.step()
+    game.compare()
+  }
+}
