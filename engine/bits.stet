@@ -68,3 +68,33 @@ pub simd fn count_ahead(words: [u64], slot: Size) -> Size {
 
   count
 }
+
+// Adds the slots of another row after the first `size` slots. Bits past a row's end have to be 0.
+pub fn append(edit words: List<u64>, size: Size, other: [u64], other_size: Size) {
+  offset = size % 64
+  if offset == 0 { return words.extend(other) }
+  for word in other {
+    words[words.size - 1] |= word <<% offset
+    words.push(word >> (64 - offset))
+  }
+
+  words.truncate((size + other_size).ceil_div(64))
+}
+
+// Removes the slots from `at` on, of a row that has `size`, and returns them as a row of their own.
+pub fn split_off(edit words: List<u64>, size: Size, at: Size) -> List<u64> {
+  require at <= size
+
+  offset = at % 64
+  if offset == 0 { return words.split_off(at / 64) }
+  var rest = List<u64>()
+  for index in at / 64..words.size {
+    behind = if index + 1 < words.size { words[index + 1] } else { 0 }
+    rest.push((words[index] >> offset) | (behind <<% (64 - offset)))
+  }
+
+  rest.truncate((size - at).ceil_div(64))
+  words.truncate(at / 64 + 1)
+  words[at / 64] &= all_ones >> (64 - offset)
+  rest
+}

@@ -66,3 +66,25 @@ pub inline fn Track.advance(edit self, front_leaves: Bool, entering: Kind?) -> B
 
   front_leaves or has_movers or entering is not none
 }
+
+// Adds another track's slots behind this one's.
+pub fn Track.append(edit self, behind: Track) {
+  bits.append(edit @words, @size, behind.words, behind.size)
+  @kinds.reserve(behind.kinds.size)
+  for kind in behind.kinds { @kinds.push_back(kind) }
+  @size += behind.size
+}
+
+// Removes the slots from `at` on, and returns them with their items.
+pub fn Track.split_off(edit self, at: Size) -> Track {
+  require at <= @size
+
+  var kinds = replace(edit @kinds, Deque()).into_list()
+  kinds_behind = kinds.split_off(bits.count_ahead(@words, at))
+  @kinds = Deque.of(kinds)
+
+  words = bits.split_off(edit @words, @size, at)
+  behind = Track { size: @size - at, words, kinds: Deque.of(kinds_behind) }
+  @size = at
+  behind
+}

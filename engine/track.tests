@@ -52,3 +52,29 @@ test "a track behaves like a list of slots" (steps: List<Step>) {
     expect track.is_full() == not slots.has(none)
   }
 }
+
+test "a track can be split anywhere, and joined again" (gaps: List<u8>) {
+  size = each(2, 64, 65, 128, 150)
+  var whole = Track(size)
+  for slot in 0..size {
+    if not gaps.has(u8(slot)) { expect whole.put(slot, u16(slot)) }
+  }
+
+  slots = slots_of(whole)
+  for at in [1, 37, 63, 64, 65, 127, 128, 149].filter(at => at < size) {
+    var front = copy whole
+    behind = front.split_off(at)
+    expect front == track_of(slots[..at]) and behind == track_of(slots[at..])
+    front.append(behind)
+    expect front == whole
+  }
+}
+
+fn track_of(slots: [Kind?]) -> Track {
+  var track = Track(slots.size)
+  for slot, item in slots {
+    if item is some(kind) { expect track.put(slot, kind) }
+  }
+
+  track
+}
