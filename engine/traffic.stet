@@ -74,6 +74,12 @@ pub fn Traffic.wake(edit self, id: LaneId) {
   }
 }
 
+// The caller has to relink the lanes that led to or from this one.
+pub fn Traffic.remove(edit self, id: LaneId) -> Lane {
+  @awake.remove(id)
+  @lanes.remove(id)
+}
+
 pub fn Traffic.tick(edit self) {
   @ticks += 1
   @decide()

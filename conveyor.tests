@@ -1,14 +1,18 @@
 // Plays at random on a small, crowded grid, and compares each step with the plain version.
-import conveyor { Direction, Factory, Kind, Piece, Tile }
 import random { Rng }
-import ./plain { Plain, Spot, beside }
+import ./tests/plain { Plain, Spot, beside }
 
 const grid_size = 5
 
 type Game { factory: Factory, plain: Plain, rng: Rng }
 
-fn Game.new(seed: u64, slots_per_belt: Int) -> Game {
-  Game { factory: Factory(slots_per_belt), plain: Plain { slots_per_belt }, rng: random.new(seed) }
+// A short limit on lanes ends them in places where the real one would take a very large grid.
+fn Game.new(seed: u64, slots_per_belt: Int, belts_per_lane: Int) -> Game {
+  Game {
+    factory: Factory { layout: Layout(slots_per_belt, slots_per_belt * belts_per_lane) },
+    plain: Plain { slots_per_belt },
+    rng: random.new(seed),
+  }
 }
 
 fn Game.any_tile(edit self) -> Tile { Tile { x: @rng.below(grid_size), y: @rng.below(grid_size) } }
@@ -99,13 +103,23 @@ fn Game.compare(self) {
   }
 }
 
+fn Game.play(edit self, steps: Size) {
+  @lay_path(true)
+  @lay_path(false)
+  for _ in 0..steps {
+    @step()
+    @compare()
+  }
+}
+
 test "a factory does just what the plain version does" (seed: u64) {
   set_time_limit(120s)
-  var game = Game(seed, 1 + Int(seed % 3))
-  game.lay_path(true)
-  game.lay_path(false)
-  for _ in 0..80 {
-    game.step()
-    game.compare()
-  }
+  var game = Game(seed, 1 + Int(seed % 3), each(1, 3, 100))
+  game.play(80)
+}
+
+test "so does one whose lanes span several words" {
+  set_time_limit(120s)
+  var game = Game(u64(each(0..4)), each(21, 32, 65), 100)
+  game.play(100)
 }

@@ -1,0 +1,44 @@
+import random
+
+fn at(x: Int, y: Int) -> Tile { Tile { x, y } }
+
+// Returns the number of belts in each lane, shortest first.
+fn Layout.lane_sizes(self) -> List<Int> {
+  var sizes = Map<LaneId, Int>()
+  for tile, _ in @grid {
+    if @belt_at(tile) is some(belt) { sizes.increment(belt.lane) }
+  }
+
+  sizes.values().sorted()
+}
+
+test "a line becomes one lane, in whatever order it's laid" (seed: u64) {
+  var layout = Layout(4), order = List.filled_by(20, x => x), rng = random.new(seed)
+  rng.shuffle(edit order)
+  for x in order { layout.lay(at(x, 0), :belt(:east)) }
+  expect layout.lane_sizes() == [20]
+}
+
+test "a belt that leads into the side of a lane cuts it" {
+  var layout = Layout(4)
+  for x in 0..5 { layout.lay(at(x, 0), :belt(:east)) }
+  layout.lay(at(2, 1), :belt(:north))
+  expect layout.lane_sizes() == [1, 2, 3]
+}
+
+test "a loop is one lane, which starts at its merge once it has one" {
+  var layout = Layout(4)
+  for (x, y, direction) in [(0, 0, Direction.east), (1, 0, :south), (1, 1, :west), (0, 1, :north)] {
+    layout.lay(at(x, y), :belt(direction))
+  }
+
+  expect layout.lane_sizes() == [4]
+  layout.lay(at(each(0, 1), -1), :belt(:south))
+  expect layout.lane_sizes() == [1, 4]
+}
+
+test "a long line is several lanes" {
+  var layout = Layout(4, lane_limit: 16)
+  for x in 0..10 { layout.lay(at(x, 0), :belt(:east)) }
+  expect layout.lane_sizes() == [2, 4, 4]
+}
