@@ -17,12 +17,13 @@ pub type Delivery = pieces.Delivery
 
 pub type SlotsPerBelt = Size where it >= 1
 
-pub type Refusal = tile_taken | no_belt | no_such_slot | slot_taken
+pub type Refusal = tile_taken | tile_empty | no_belt | no_such_slot | slot_taken
 
 Refusal is Shown {
   fn text(self) -> Text {
     match self {
       :tile_taken => "the tile already has a piece"
+      :tile_empty => "the tile has no piece"
       :no_belt => "the tile has no belt"
       :no_such_slot => "the belt has no such slot"
       :slot_taken => "the slot already has an item"
@@ -44,6 +45,12 @@ pub fn Factory.piece_at(self, tile: Tile) -> Piece? { @layout.piece_at(tile) }
 pub fn Factory.lay(edit self, tile: Tile, piece: Piece) fails Refusal {
   if @piece_at(tile) is not none { fail :tile_taken }
   @layout.lay(tile, piece)
+}
+
+// Removes a piece, and returns the items that were on it, in the order that they would have left.
+pub fn Factory.remove(edit self, tile: Tile) -> List<Kind> fails Refusal {
+  if @piece_at(tile) is none { fail :tile_empty }
+  @layout.remove(tile)
 }
 
 pub fn Factory.item_at(self, tile: Tile, slot: Int) -> Kind? fails Refusal {

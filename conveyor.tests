@@ -32,6 +32,14 @@ fn Game.lay(edit self, tile: Tile, piece: Piece) {
   }
 }
 
+fn Game.remove(edit self, tile: Tile) {
+  if @plain.pieces.has(tile) {
+    expect @factory.remove(tile) == @plain.remove(tile)
+  } else {
+    expect @factory.remove(tile) fails :tile_empty
+  }
+}
+
 // Turning right at every corner makes a loop.
 fn Game.lay_path(edit self, is_loop: Bool) {
   var tile = @any_tile(), direction = @any_direction()
@@ -81,7 +89,7 @@ fn Game.fill(edit self, share: F64) {
 fn Game.step(edit self) {
   tile = @any_tile()
   spot = Spot { tile, slot: @rng.below(@plain.slots_per_belt) }
-  match @rng.below(30) {
+  match @rng.below(35) {
     0 => @lay_path(true)
     1 => @lay_path(false)
     2 => @lay(tile, :sink)
@@ -90,6 +98,7 @@ fn Game.step(edit self) {
     5 => @fill(0.3)
     6..=7 => @put(spot)
     8..=10 => @pick(spot)
+    11..=14 => @remove(tile)
     else => {
       @factory.tick()
       expect @factory.take_deliveries() == @plain.tick()

@@ -4,7 +4,7 @@
 // enter or leave it. Callers can't tell where the lanes end, except by the speed.
 import arrays
 import ./merge
-import ./pieces { Direction, Piece, Tile }
+import ./pieces { Direction, Kind, Piece, Tile }
 import ./pool { Id, Pool }
 import ./track { Track }
 import ./traffic { Exit, Lane, LaneId, Traffic }
@@ -46,6 +46,26 @@ pub fn Layout.lay(edit self, tile: Tile, piece: Piece) {
 
   @grid[tile] = Cell { piece, belt: if piece is :sink { none } else { @add_belt(tile, piece) } }
   @mend(touched)
+}
+
+// Removes whatever is on a tile, and returns the items that it carried, front first.
+pub fn Layout.remove(edit self, tile: Tile) -> List<Kind> {
+  items = if @grid.get(tile)?.belt is some(id) { @remove_belt(id) } else { [] }
+  _ = @grid.swap_remove(tile)
+  @mend(around(tile))
+  items
+}
+
+// Cuts a belt's lane on both sides of it, and removes the lane that's left between the cuts.
+fn Layout.remove_belt(edit self, id: Id) -> List<Kind> {
+  belt = @belts.at(id)
+  _ = @cut_behind(belt.tile)
+  if belt.index > 0 {
+    ahead = @traffic.lanes.at(belt.lane).belts[belt.index - 1]
+    _ = @cut_behind(@belts.at(ahead).tile)
+  }
+
+  @traffic.remove(@belts.remove(id).lane).track.into_items()
 }
 
 // Returns a tile and its neighbors.

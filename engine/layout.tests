@@ -42,3 +42,15 @@ test "a long line is several lanes" {
   for x in 0..10 { layout.lay(at(x, 0), :belt(:east)) }
   expect layout.lane_sizes() == [2, 4, 4]
 }
+
+test "lanes join again when a merge is removed, and their ids are reused" {
+  var layout = Layout(4)
+  for x in 0..5 { layout.lay(at(x, 0), :belt(:east)) }
+  for _ in 0..10 {
+    layout.lay(at(2, 1), :belt(:north))
+    expect layout.remove(at(2, 1)) == []
+    expect layout.lane_sizes() == [5]
+  }
+
+  expect layout.traffic.lanes.id_limit() == 3
+}

@@ -67,6 +67,9 @@ pub inline fn Track.advance(edit self, front_leaves: Bool, entering: Kind?) -> B
   front_leaves or has_movers or entering is not none
 }
 
+// Returns the items, front first.
+pub fn Track.into_items(take self) -> List<Kind> { (take @kinds).into_list() }
+
 // Adds another track's slots behind this one's.
 pub fn Track.append(edit self, behind: Track) {
   bits.append(edit @words, @size, behind.words, behind.size)

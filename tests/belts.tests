@@ -34,10 +34,32 @@ test "a merge alternates even when room only comes now and then" {
   }
 }
 
+test "removing a belt returns its items, and the line runs again once it's back" {
+  var factory = drawn([">>>#"], 2)
+  for position in 0..6 {
+    factory.put(at(position / 2, 0), position % 2, u16(6 - position))
+  }
+
+  expect factory.remove(at(1, 0)) == [3, 4]
+  expect run(edit factory, 10) == [1, 2]
+  factory.lay(at(1, 0), :belt(:east))
+  expect run(edit factory, 10) == [5, 6]
+}
+
+test "removing a sink keeps what it was delivered" {
+  var factory = drawn([">#"])
+  factory.put(at(0, 0), 0, 7)
+  factory.tick()
+  expect factory.remove(at(1, 0)) == []
+  factory.put(at(0, 0), 0, 8)
+  expect run(edit factory, 3) == [7]
+}
+
 test "a call that's refused changes nothing" {
   var factory = drawn([">#"], 2)
   factory.put(at(0, 0), 1, 7)
   expect factory.lay(at(0, 0), :sink) fails :tile_taken
+  expect factory.remove(at(2, 0)) fails :tile_empty
   expect factory.put(at(0, 0), 1, 8) fails :slot_taken
   expect factory.put(at(0, 0), each(-1, 2), 8) fails :no_such_slot
   expect factory.put(at(each(1, 2), 0), 0, 8) fails :no_belt

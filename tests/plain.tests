@@ -79,6 +79,20 @@ pub fn Plain.moves(self) -> Map<Spot, Spot> {
   }
 }
 
+pub fn Plain.remove(edit self, tile: Tile) -> List<Kind> {
+  _ = @pieces.swap_remove(tile)
+  for merge in @last_served.keys() {
+    if not @pieces.has(merge) or not @is_merge(merge) { _ = @last_served.swap_remove(merge) }
+  }
+
+  var items = List<Kind>()
+  for slot in reverse 0..@slots_per_belt {
+    if @items.swap_remove(Spot { tile, slot }) is some(kind) { items.push(kind) }
+  }
+
+  items
+}
+
 pub fn Plain.tick(edit self) -> List<Delivery> {
   @ticks += 1
   moves = @moves()
