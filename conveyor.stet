@@ -13,6 +13,7 @@ pub type Tile = pieces.Tile
 pub type Direction = pieces.Direction
 pub type Kind = pieces.Kind
 pub type Piece = pieces.Piece
+pub type Sorter = pieces.Sorter
 pub type Delivery = pieces.Delivery
 
 pub type SlotsPerBelt = Size where it >= 1

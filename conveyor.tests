@@ -40,6 +40,13 @@ fn Game.remove(edit self, tile: Tile) {
   }
 }
 
+// A belt that's already there becomes a sorter which still sends most items the same way.
+fn Game.lay_sorter(edit self, tile: Tile) {
+  others = if @plain.pieces.get(tile) is some(:belt(way)) { way } else { @any_direction() }
+  @remove(tile)
+  @lay(tile, :sorter(Sorter { kind: @any_kind(), matching: @any_direction(), others }))
+}
+
 // Turning right at every corner makes a loop.
 fn Game.lay_path(edit self, is_loop: Bool) {
   var tile = @any_tile(), direction = @any_direction()
@@ -89,7 +96,7 @@ fn Game.fill(edit self, share: F64) {
 fn Game.step(edit self) {
   tile = @any_tile()
   spot = Spot { tile, slot: @rng.below(@plain.slots_per_belt) }
-  match @rng.below(35) {
+  match @rng.below(40) {
     0 => @lay_path(true)
     1 => @lay_path(false)
     2 => @lay(tile, :sink)
@@ -99,6 +106,7 @@ fn Game.step(edit self) {
     6..=7 => @put(spot)
     8..=10 => @pick(spot)
     11..=14 => @remove(tile)
+    15..=16 => @lay_sorter(tile)
     else => {
       @factory.tick()
       expect @factory.take_deliveries() == @plain.tick()

@@ -26,13 +26,22 @@ pub fn Tile.neighbor(self, direction: Direction) -> Tile? {
   Tile { x: try @x.checked_add(direction.dx), y: try @y.checked_add(direction.dy) }
 }
 
+// A belt with two ways out. An item whose way is blocked waits, and holds up those behind it.
+pub data Sorter { kind: Kind, matching: Direction, others: Direction }
+
 // A belt carries items in its direction. A sink takes all that reaches it, as deliveries.
-pub type Piece = belt(Direction) | sink
+pub type Piece = belt(Direction) | sorter(Sorter) | sink
 
 // Returns the way that an item goes when it leaves this piece.
-pub fn Piece.way_out(self, _kind: Kind) -> Direction? {
+pub fn Piece.way_out(self, kind: Kind) -> Direction? {
+  claim if result is some(side) { @sends_to(side) } else { self is :sink }
+  claim if self is :sorter(sorter) and sorter.matching != sorter.others {
+    (result == sorter.matching) == (kind == sorter.kind)
+  }
+
   match self {
     :belt(direction) => direction
+    :sorter(sorter) => if kind == sorter.kind { sorter.matching } else { sorter.others }
     :sink => none
   }
 }
@@ -41,6 +50,7 @@ pub fn Piece.way_out(self, _kind: Kind) -> Direction? {
 pub fn Piece.sends_to(self, side: Direction) -> Bool {
   match self {
     :belt(direction) => side == direction
+    :sorter(sorter) => side == sorter.matching or side == sorter.others
     :sink => false
   }
 }

@@ -29,6 +29,7 @@ fn neighbors(tile: Tile) -> List<Tile> { Direction.all.map(direction => beside(t
 fn Plain.points_at(self, from: Tile, to: Tile) -> Bool {
   match @pieces.get(from) else return false {
     :belt(direction) => beside(from, direction) == to
+    :sorter(sorter) => beside(from, sorter.matching) == to or beside(from, sorter.others) == to
     :sink => false
   }
 }
@@ -45,10 +46,12 @@ fn Plain.is_sink(self, tile: Tile) -> Bool { @pieces.get(tile) == Piece.sink }
 
 // Returns the slot that the item in a slot wants next, if there's an item and it has a way on.
 pub fn Plain.wanted(self, spot: Spot) -> Spot? {
-  if not @items.has(spot) { return none }
+  kind = try @items.get(spot)
   if spot.slot < @slots_per_belt - 1 { return Spot { ..spot, slot: spot.slot + 1 } }
   next = match try @pieces.get(spot.tile) {
     :belt(direction) => beside(spot.tile, direction)
+    :sorter(sorter) if sorter.kind == kind => beside(spot.tile, sorter.matching)
+    :sorter(sorter) => beside(spot.tile, sorter.others)
     :sink => return none
   }
 

@@ -1,0 +1,36 @@
+import conveyor { Factory, Sorter }
+import ./drawing { at, drawn, run }
+
+// Items of kind 1 turn south at (4, 0), and the others go on to a sink.
+fn sorting_line(kinds: [u16]) -> Factory {
+  var factory = drawn([">>>> #"])
+  factory.lay(at(4, 0), :sorter(Sorter { kind: 1, matching: :south, others: :east }))
+  for index, kind in kinds { factory.put(at(3 - index, 0), 0, kind) }
+  factory
+}
+
+test "a sorter sends each item its own way, at full speed" {
+  var factory = sorting_line([1, 2, 3, 1])
+  factory.lay(at(4, 1), :sink)
+  for _ in 0..5 { factory.tick() }
+  expect factory.take_deliveries().map(delivery => (delivery.kind, delivery.sink))
+    == [(1, at(4, 1)), (2, at(5, 0)), (3, at(5, 0)), (1, at(4, 1))]
+}
+
+test "an item whose way is blocked waits, and doesn't take the other" {
+  var factory = sorting_line([2, 1, 3])
+  expect run(edit factory, 20) == [2]
+  factory.lay(at(4, 1), :sink)
+  expect run(edit factory, 2) == [1, 3]
+}
+
+test "a sorter takes one kind off a full loop, and the rest keep circling" {
+  var factory = drawn(["> #", "^<"])
+  factory.lay(at(1, 0), :sorter(Sorter { kind: 1, matching: :east, others: :south }))
+  for (x, y, kind) in [(1, 0, 2), (0, 0, 3), (0, 1, 1), (1, 1, 1)] {
+    factory.put(at(x, y), 0, u16(kind))
+  }
+
+  expect run(edit factory, 8) == [1, 1]
+  expect factory.item_at(at(1, 0), 0) == 2 and factory.item_at(at(0, 0), 0) == 3
+}
