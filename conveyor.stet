@@ -5,6 +5,7 @@
 
 pub module
 
+import ./engine/jams
 import ./engine/layout { Layout }
 import ./engine/pieces
 import ./engine/traffic { LaneId }
@@ -15,6 +16,9 @@ pub type Kind = pieces.Kind
 pub type Piece = pieces.Piece
 pub type Sorter = pieces.Sorter
 pub type Delivery = pieces.Delivery
+pub type Jam = jams.Jam
+pub type Blame = jams.Blame
+pub type Cause = jams.Cause
 
 pub type SlotsPerBelt = Size where it >= 1
 
@@ -91,3 +95,10 @@ pub fn Factory.take_deliveries(edit self) -> List<Delivery> {
   deliveries.sort_by(each => (each.tick, each.sink.y, each.sink.x, each.kind))
   deliveries
 }
+
+// Returns each junction that would keep items from moving in the next tick, in order of row and
+// column. It looks at every lane, including those that are asleep.
+pub fn Factory.jams(self) -> List<Jam> { jams.all(@layout) }
+
+// Returns the junction responsible, if any item on this tile would stay put in the next tick.
+pub fn Factory.blame_at(self, tile: Tile) -> Blame? { jams.blame_at(@layout, tile) }

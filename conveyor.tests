@@ -120,12 +120,32 @@ fn Game.compare(self) {
   }
 }
 
+fn Game.compare_jams(self) {
+  moves = @plain.moves()
+  var blames = Map<Tile, Blame>(), counts = Map<Blame, Int>()
+  for spot, _ in @plain.items {
+    if moves.has(spot) { continue }
+    blame = @plain.blame(moves, spot)
+    blames[spot.tile] = blame
+    counts.increment(blame)
+  }
+
+  for tile, _ in @plain.pieces { expect @factory.blame_at(tile) == blames.get(tile) }
+  expect @factory.jams()
+    == counts
+      .map((blame, items) => Jam { junction: blame.junction, cause: blame.cause, items })
+      .sorted_by(jam => (jam.junction.y, jam.junction.x, Int(jam.cause)))
+}
+
 fn Game.play(edit self, steps: Size) {
   @lay_path(true)
   @lay_path(false)
-  for _ in 0..steps {
+  for step in 0..steps {
     @step()
     @compare()
+
+    // The plain version follows every item to the end of its jam, which is slow on long belts.
+    if step % @plain.slots_per_belt == 0 { @compare_jams() }
   }
 }
 

@@ -27,3 +27,9 @@ pub inline fn Pool.at(self, id: Id) -> edit T {
 
 // Every id in use is less than this.
 pub fn Pool.id_limit(self) -> Size { @items.size }
+
+pub fn Pool.each(self, visit: fn(Id, T)) {
+  for id, slot in @items {
+    if slot is some(item) { visit(u32(id), item) }
+  }
+}

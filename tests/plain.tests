@@ -1,6 +1,6 @@
 // The rules of README.md in the slow and obvious way, with an entry for every item and no lanes,
 // bits or sleep. It shares the package's types, and none of its code.
-import conveyor { Delivery, Direction, Kind, Piece, Tile }
+import conveyor { Blame, Delivery, Direction, Kind, Piece, Tile }
 
 pub data Spot { tile: Tile, slot: Int }
 
@@ -113,4 +113,26 @@ pub fn Plain.tick(edit self) -> List<Delivery> {
 
   @items = items
   deliveries.sorted_by(delivery => (delivery.sink.y, delivery.sink.x, delivery.kind))
+}
+
+// Walks forward from an item that can't move, from each stuck item to the next.
+pub fn Plain.blame(self, moves: Map<Spot, Spot>, start: Spot) -> Blame {
+  var seen = List<Spot>(), spot = start
+  while not seen.has(spot) {
+    seen.push(spot)
+    next = @wanted(spot) else return Blame { junction: spot.tile, cause: :dead_end }
+    if not @items.has(next) or moves.has(next) {
+      return Blame { junction: next.tile, cause: :merge }
+    }
+
+    spot = next
+  }
+
+  var merges = List<Tile>()
+  for member in seen[(seen.find(spot) else panic("it was seen"))..] {
+    if @wanted(member) is some(next) and not @has_turn(member, next) { merges.push(next.tile) }
+  }
+
+  junction = merges.min_by(tile => (tile.y, tile.x)) else panic("a loop only stops at a merge")
+  Blame { junction, cause: :gridlock }
 }

@@ -1,0 +1,89 @@
+// Finds out why items can't move. It's worked out on request, so a tick pays nothing for it.
+import ./layout { Layout }
+import ./pieces { Tile }
+import ./traffic { LaneId, next_feeder }
+
+// - dead_end: nothing takes the item where this belt or sorter sends it.
+// - merge: there's room, but it's another input's turn.
+// - gridlock: a loop is full, and it's the turn of a belt outside it to enter at this merge.
+pub type Cause = dead_end | merge | gridlock
+
+pub data Blame { junction: Tile, cause: Cause }
+
+// All the items that one junction is holding up, however far back they are.
+pub data Jam { junction: Tile, cause: Cause, items: Size }
+
+// What's holding up the front item of each lane that has been traced.
+type Traced = Map<LaneId, Blame?>
+
+pub fn all(layout: Layout) -> List<Jam> {
+  var traced = Traced(), counts = Map<Blame, Int>()
+  layout.traffic.lanes.each((id, lane) => {
+    if lane.heading is not none and trace(layout, id, edit traced) is some(blame) {
+      counts.get_or_insert(blame, 0) += lane.track.jam_size()
+    }
+  })
+
+  counts
+    .map((blame, items) => Jam { junction: blame.junction, cause: blame.cause, items })
+    .sorted_by(jam => (jam.junction.y, jam.junction.x, Int(jam.cause)))
+}
+
+pub fn blame_at(layout: Layout, tile: Tile) -> Blame? {
+  belt = try layout.belt_at(tile)
+  jam_size = layout.traffic.lanes.at(belt.lane).track.jam_size()
+  if jam_size <= Int(belt.index) * layout.slots_per_belt { return none }
+  var traced = Traced()
+  trace(layout, belt.lane, edit traced)
+}
+
+// Follows a lane's front item through the full lanes ahead of it. The holdup that's farthest ahead
+// gets the blame, since clearing a nearer one would move nothing.
+fn trace(layout: Layout, first: LaneId, edit traced: Traced) -> Blame? {
+  var path = List<LaneId>(), on_path = Set<LaneId>(), blame: Blame? = none, id = first
+  loop {
+    if traced.get(id) is some(known) {
+      blame = known
+      break
+    }
+
+    if on_path.has(id) {
+      blame = gridlock(layout, path[(path.find(id) else panic("it's on the path"))..])
+      break
+    }
+
+    path.push(id)
+    on_path.add(id)
+    :lane(ahead) = layout.traffic.lanes.at(id).next_exit() else break
+    if not layout.traffic.lanes.at(ahead).track.is_full() { break }
+    id = ahead
+  }
+
+  for lane in reverse path {
+    blame = blame else own_holdup(layout, lane)
+    traced[lane] = blame
+  }
+
+  blame
+}
+
+// Returns what would stop a lane's front item even if the lane ahead had room.
+fn own_holdup(layout: Layout, id: LaneId) -> Blame? {
+  lane = layout.traffic.lanes.at(id)
+  if lane.heading is none { return none }
+  match lane.next_exit() {
+    :sink => none
+    :closed => Blame { junction: lane.front, cause: :dead_end }
+    :lane(ahead) => {
+      (_, feeder) = next_feeder(layout.traffic.lanes, ahead) else panic("this lane is waiting")
+      if feeder == id { none } else { Blame { junction: layout.back_of(ahead), cause: :merge } }
+    }
+  }
+}
+
+// A full loop turns unless it lacks the turn at a merge. If there are several, the first in reading
+// order is named, so that the answer doesn't depend on where the search began.
+fn gridlock(layout: Layout, ring: [LaneId]) -> Blame? {
+  merges = ring.filter_map(id => own_holdup(layout, id)?.junction)
+  Blame { junction: try merges.min_by(tile => (tile.y, tile.x)), cause: :gridlock }
+}
