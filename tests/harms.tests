@@ -1,0 +1,119 @@
+// What must never happen, checked without the plain version, which could share a misreading. Each
+// item has a kind of its own, so that it can be followed.
+import conveyor { Direction, Factory, Kind, Piece, Sorter, Tile }
+import random { Rng }
+import ./drawing { at, drawn, run }
+
+const size = 6
+const slots = 2
+
+// Most belts go east or south, so that there are long lines as well as merges and loops.
+fn any_piece(edit rng: Rng) -> Piece {
+  way = Direction.all[if rng.chance(0.6) { rng.between(1, 2) } else { rng.below(4) }]
+  match rng.below(12) {
+    0 => :sink
+    1 => :sorter(Sorter {
+      kind: u16(rng.below(70)),
+      matching: Direction.all[rng.below(4)],
+      others: way,
+    })
+    else => :belt(way)
+  }
+}
+
+fn any_plan(edit rng: Rng) -> List<(Tile, Piece)> {
+  List.filled_by(size * size, index => (at(index % size, index / size), any_piece(edit rng)))
+}
+
+fn every_slot(factory: Factory) -> List<(Tile, Int)> {
+  List
+    .filled_by(size * size, index => at(index % size, index / size))
+    .filter(tile => factory.piece_at(tile) is some(:belt(_) | :sorter(_)))
+    .flat_map(tile => List.filled_by(slots, slot => (tile, slot)))
+}
+
+// Lays a plan, and fills three slots in every four.
+fn built(plan: [(Tile, Piece)]) -> Factory {
+  var factory = Factory(slots)
+  for (tile, piece) in plan { factory.lay(tile, piece) }
+  for index, (tile, slot) in every_slot(factory) {
+    if index % 4 > 0 { factory.put(tile, slot, u16(index)) }
+  }
+
+  factory
+}
+
+fn whereabouts(factory: Factory) -> Map<Kind, (Tile, Int)> {
+  var found = Map<Kind, (Tile, Int)>()
+  for (tile, slot) in every_slot(factory) {
+    kind = factory.item_at(tile, slot) else continue
+    expect not found.has(kind)
+    found[kind] = (tile, slot)
+  }
+
+  found
+}
+
+fn are_adjacent(a: Tile, b: Tile) -> Bool { (a.x - b.x).abs() + (a.y - b.y).abs() == 1 }
+
+test "no item is lost, duplicated or moved more than a slot, while belts come and go" (seed: u64) {
+  set_time_limit(120s)
+  var rng = random.new(seed), factory = built(any_plan(edit rng))
+  for _ in 0..15 {
+    var before = whereabouts(factory)
+    edited = at(rng.below(size), rng.below(size))
+    for kind in factory.remove(edited) { expect before.swap_remove(kind)?.0 == edited }
+    factory.lay(edited, any_piece(edit rng))
+    expect whereabouts(factory) == before
+
+    stuck = factory.jams().sum(jam => jam.items)
+    factory.tick()
+    for delivery in factory.take_deliveries() {
+      (tile, slot) = before.swap_remove(delivery.kind) else panic("it came from nowhere")
+      expect slot == slots - 1 and are_adjacent(tile, delivery.sink)
+    }
+
+    after = whereabouts(factory)
+    expect after.size == before.size
+    expect after.count((kind, place) => before.get(kind) == place) == stuck
+    for kind, (tile, slot) in after {
+      (old_tile, old_slot) = before.get(kind) else panic("it came from nowhere")
+      if tile == old_tile {
+        expect slot == old_slot or slot == old_slot + 1
+      } else {
+        expect old_slot == slots - 1 and slot == 0 and are_adjacent(old_tile, tile)
+      }
+    }
+  }
+}
+
+test "the order of building makes no difference" (seed: u64) {
+  set_time_limit(120s)
+  var rng = random.new(seed), plan = any_plan(edit rng), first = built(plan)
+  rng.shuffle(edit plan)
+  var second = built(plan)
+  for _ in 0..15 {
+    first.tick()
+    second.tick()
+    expect first.take_deliveries() == second.take_deliveries()
+    expect first.jams() == second.jams() and whereabouts(first) == whereabouts(second)
+  }
+}
+
+test "relaying the belts near a merge doesn't give either input an extra turn" {
+  var factory = drawn([">>v<<", "  v", "  v", "  #"]), entered = List<Kind>()
+  edited = each(at(0, 0), at(4, 0), at(2, 1), at(2, 2))
+  piece = factory.piece_at(edited) else panic("it was drawn")
+  for _ in 0..6 {
+    for x in [1, 3] {
+      if factory.item_at(at(x, 0), 0) is none { factory.put(at(x, 0), 0, u16(x)) }
+    }
+
+    _ = factory.remove(edited)
+    factory.lay(edited, piece)
+    _ = run(edit factory, 1)
+    entered.push(factory.item_at(at(2, 0), 0) else panic("both inputs were waiting"))
+  }
+
+  expect entered == [3, 1, 3, 1, 3, 1]
+}
