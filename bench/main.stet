@@ -1,0 +1,96 @@
+// Times a million items in several layouts, and checks that every one of them is accounted for.
+import conveyor { Factory, Piece, Sorter, Tile }
+
+const item_count = 1_000_000
+const ticks = 1000
+
+data Miscounted { layout: Text, items: Int }
+
+// A layout's pieces, in the order that they're laid.
+type Plan = List<(Tile, Piece)>
+
+// Lays a clockwise loop that's two rows high, from its top left corner.
+fn add_loop(edit plan: Plan, left: Int, top: Int, width: Int) {
+  for x in 0..width {
+    plan.push((Tile { x: left + x, y: top }, :belt(if x == width - 1 { :south } else { :east })))
+  }
+
+  for x in reverse 0..width {
+    plan.push((Tile { x: left + x, y: top + 1 }, :belt(if x == 0 { :north } else { :west })))
+  }
+}
+
+fn loops(count: Int, width: Int) -> Plan {
+  var plan = Plan()
+  for index in 0..count { add_loop(edit plan, 0, index * 2, width) }
+  plan
+}
+
+fn lines(has_sinks: Bool) -> Plan {
+  var plan = Plan()
+  for y in 0..500 {
+    for x in 0..500 { plan.push((Tile { x, y }, :belt(:east))) }
+    if has_sinks { plan.push((Tile { x: 500, y }, :sink)) }
+  }
+
+  plan
+}
+
+// Loops of 50 belts, in each of which a sorter sends one kind by a shortcut to a merge.
+fn shortcuts() -> Plan {
+  var plan = loops(10_000, 25)
+  for edit step in plan {
+    if step.0.x == 12 and step.0.y % 2 == 0 {
+      step.1 = :sorter(Sorter { kind: 0, matching: :south, others: :east })
+    }
+  }
+
+  plan
+}
+
+// The belts have four slots, and an item is put in every `spacing`th one.
+fn measure(layout: Str, plan: Plan, spacing: Int) {
+  var factory = Factory(), start = Clock.monotonic(), found = 0
+  for (tile, piece) in plan {
+    factory.lay(tile, piece)
+    if piece is :sink { continue }
+    for slot in 0..4 by spacing {
+      factory.put(tile, slot, u16((tile.x + tile.y + slot).floor_mod(3)))
+    }
+  }
+
+  build = Clock.monotonic() - start
+  start = Clock.monotonic()
+  for _ in 0..ticks {
+    factory.tick()
+    found += factory.take_deliveries().size
+  }
+
+  tick = (Clock.monotonic() - start) / ticks
+  start = Clock.monotonic()
+  stuck = factory.jams().sum(jam => jam.items)
+  jams = Clock.monotonic() - start
+
+  // This takes the belts up in a scattered order, so that most removals cut a lane in two.
+  start = Clock.monotonic()
+  for index in 0..plan.size {
+    found += factory.remove(plan[index * 7919 % plan.size].0).size
+  }
+
+  removal = Clock.monotonic() - start
+
+  if found != item_count { fail Miscounted { layout, items: found } }
+  Console.print(
+    "{layout.pad_end(26)} tick {tick.micros()} us, jams {jams.micros()} us ({stuck} stuck), "
+      + "build {build.ms()} ms, take up {removal.ms()} ms"
+  )
+}
+
+fn main() {
+  measure("one full loop", loops(1, 125_000), 1)
+  measure("one half-full loop", loops(1, 250_000), 2)
+  measure("500 lines into sinks", lines(true), 1)
+  measure("500 stalled lines", lines(false), 1)
+  measure("10,000 sorters and merges", shortcuts(), 2)
+  measure("62,500 tiny loops", loops(62_500, 2), 1)
+}
