@@ -65,7 +65,8 @@ fn Layout.remove_belt(edit self, id: Id) -> List<Kind> {
     _ = @cut_behind(@belts.at(ahead).tile)
   }
 
-  @traffic.remove(@belts.remove(id).lane).track.into_items()
+  lane = @traffic.remove(@belts.remove(id).lane)
+  copy lane.track.items()
 }
 
 // Returns a tile and its neighbors.

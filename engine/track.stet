@@ -2,30 +2,31 @@
 // overtake each other, so the nth bit that's set is the nth kind, and moving them only moves bits.
 import ./bits
 import ./pieces { Kind }
+import ./queue { Queue }
 
 // Slot 0 is the front. The bits of the last word that are past the last slot are always 0.
-pub type Track { pub readonly size: Size, words: List<u64>, kinds: Deque<Kind> }
+pub type Track { pub readonly size: Size, words: List<u64>, kinds: Queue }
 
 pub fn Track.new(size: Size) -> Track {
-  Track { size, words: List.filled(size.ceil_div(64), u64(0)), kinds: Deque() }
+  Track { size, words: List.filled(size.ceil_div(64), u64(0)), kinds: Queue() }
 }
 
-pub fn Track.item_count(self) -> Size { @kinds.size }
+pub fn Track.item_count(self) -> Size { @kinds.items().size }
 
-pub fn Track.is_full(self) -> Bool { @kinds.size == @size }
+pub fn Track.is_full(self) -> Bool { @item_count() == @size }
 
 // Counts the items that can't move unless the front one leaves.
 pub fn Track.jam_size(self) -> Size { bits.jam_size(@words) }
 
 // Returns the item in the front slot.
 pub fn Track.front(self) -> Kind? {
-  if bits.has(@words, 0) { @kinds[0] } else { none }
+  if bits.has(@words, 0) { @kinds.items()[0] } else { none }
 }
 
 pub fn Track.get(self, slot: Size) -> Kind? {
   require slot < @size
 
-  if bits.has(@words, slot) { @kinds[bits.count_ahead(@words, slot)] } else { none }
+  if bits.has(@words, slot) { @kinds.items()[bits.count_ahead(@words, slot)] } else { none }
 }
 
 // Returns false, and changes nothing, if the slot is taken.
@@ -49,13 +50,20 @@ pub fn Track.pick(edit self, slot: Size) -> Kind? {
 // Runs one tick, in which the front item may leave and another may enter the last slot. Returns
 // whether anything changed.
 pub inline fn Track.advance(edit self, front_leaves: Bool, entering: Kind?) -> Bool {
+  // A full track that's fed as fast as it drains has the same bits afterward.
+  if front_leaves and @is_full() and entering is some(kind) {
+    @kinds.drop_front()
+    @kinds.push_back(kind)
+    return true
+  }
+
   if front_leaves {
     if not bits.has(@words, 0) { panic("only an item in the front slot is told to leave") }
     bits.flip(edit @words, 0)
-    @kinds.pop_front()
+    @kinds.drop_front()
   }
 
-  has_movers = @jam_size() < @kinds.size
+  has_movers = @jam_size() < @item_count()
   if has_movers { bits.advance(edit @words) }
 
   if entering is some(kind) {
@@ -68,13 +76,12 @@ pub inline fn Track.advance(edit self, front_leaves: Bool, entering: Kind?) -> B
 }
 
 // Returns the items, front first.
-pub fn Track.into_items(take self) -> List<Kind> { (take @kinds).into_list() }
+pub fn Track.items(self) -> [Kind] { @kinds.items() }
 
 // Adds another track's slots behind this one's.
 pub fn Track.append(edit self, behind: Track) {
   bits.append(edit @words, @size, behind.words, behind.size)
-  @kinds.reserve(behind.kinds.size)
-  for kind in behind.kinds { @kinds.push_back(kind) }
+  @kinds.append(behind.kinds)
   @size += behind.size
 }
 
@@ -82,12 +89,9 @@ pub fn Track.append(edit self, behind: Track) {
 pub fn Track.split_off(edit self, at: Size) -> Track {
   require at <= @size
 
-  var kinds = replace(edit @kinds, Deque()).into_list()
-  kinds_behind = kinds.split_off(bits.count_ahead(@words, at))
-  @kinds = Deque.of(kinds)
-
+  kinds = @kinds.split_off(bits.count_ahead(@words, at))
   words = bits.split_off(edit @words, @size, at)
-  behind = Track { size: @size - at, words, kinds: Deque.of(kinds_behind) }
+  behind = Track { size: @size - at, words, kinds }
   @size = at
   behind
 }

@@ -118,7 +118,7 @@ fn Traffic.decide(edit self) {
 fn Lane.delivery(self, tick: Int) -> Delivery {
   heading = @heading else panic("a lane that delivers has a front item")
   sink = @front.neighbor(heading) else panic("a sink is on a tile")
-  Delivery { tick, sink, kind: @track.front() else panic("a lane that delivers has a front item") }
+  Delivery { tick, sink, kind: @track.items()[0] }
 }
 
 // Lets an item into a lane that will have room for it. If the item comes from a full lane, that
@@ -128,7 +128,7 @@ inline fn pull(edit lanes: Pool<Lane>, edit moving: BitSet, first: LaneId) {
   while lanes.at(id).entering is none {
     (side, feeder) = next_feeder(lanes, id) else return
     lanes.at(id).last_served = side
-    lanes.at(id).entering = lanes.at(feeder).track.front()
+    lanes.at(id).entering = lanes.at(feeder).track.items()[0]
     lanes.at(feeder).front_leaves = true
     moving.add(feeder)
     if not lanes.at(feeder).track.is_full() { return }
