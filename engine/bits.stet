@@ -26,14 +26,22 @@ inline fn jammed(word: u64) -> u64 {
 inline fn shifted(word: u64, behind: u64) -> u64 {
   claim every at in 0..63 { bit(result, at) == bit(word, at + 1) }
   claim bit(result, 63) == bit(behind, 0)
+  claim result.count_ones() + Int(bit(word, 0)) == word.count_ones() + Int(bit(behind, 0))
 
   (word >> 1) | (behind <<% 63)
 }
 
 // Does the same, but leaves the jammed items where they are.
 inline fn shifted_behind_jam(word: u64, behind: u64) -> u64 {
-  claim every at in 0..64 {
-    bit(result, at) == (bit(jammed(word), at) or bit(shifted(word, behind), at))
+  claim every at in 0..63 {
+    bit(result, at) == (bit(jammed(word), at) or bit(word, at + 1))
+  }
+
+  claim if word != all_ones { bit(result, 63) == bit(behind, 0) }
+
+  // No item is lost, and none appears but the one from behind.
+  claim if word != all_ones {
+    result.count_ones() == word.count_ones() + Int(bit(behind, 0))
   }
 
   jammed(word) | shifted(word, behind)
@@ -50,13 +58,24 @@ pub fn jam_size(words: [u64]) -> Size {
 
 // Moves every item that has a gap somewhere ahead of it forward by one slot.
 pub simd fn advance(edit words: [u64]) {
+  claim item_count(words) == item_count(old words)
+
   // The carry runs through full words, and stops in the word that has the first gap.
   first = words.find_where(word => word != all_ones) else return
   last = words.size - 1
   words[first] = shifted_behind_jam(words[first], if first < last { words[first + 1] } else { 0 })
-  for index in first + 1..last { words[index] = shifted(words[index], words[index + 1]) }
-  if first < last { words[last] = shifted(words[last], 0) }
+  if first == last { return }
+  for index in first + 1..last {
+    // This word's front item has been copied to the word ahead.
+    invariant item_count(words) == item_count(old words) + Int(bit(words[index], 0))
+
+    words[index] = shifted(words[index], words[index + 1])
+  }
+
+  words[last] = shifted(words[last], 0)
 }
+
+spec fn item_count(words: [u64]) -> Int { words.sum(word => word.count_ones()) }
 
 // Counts the items that are ahead of a slot.
 pub simd fn count_ahead(words: [u64], slot: Size) -> Size {
