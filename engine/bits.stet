@@ -22,6 +22,18 @@ inline fn jammed(word: u64) -> u64 {
   word & ~(word +% 1)
 }
 
+inline fn first_gap(word: u64) -> Int {
+  require word != all_ones
+  claim 0 <= result < 64 and not bit(word, result)
+  claim every at in 0..64 {
+    if at < result { bit(word, at) }
+  }
+
+  claim every at in 0..64 { bit(jammed(word), at) == (at < result) }
+
+  (~word).trailing_zeros()
+}
+
 // Moves each item forward, and brings in the front item of the word behind.
 inline fn shifted(word: u64, behind: u64) -> u64 {
   claim every at in 0..63 { bit(result, at) == bit(word, at + 1) }
@@ -49,8 +61,13 @@ inline fn shifted_behind_jam(word: u64, behind: u64) -> u64 {
 
 // Counts the items that have no gap ahead of them.
 pub fn jam_size(words: [u64]) -> Size {
+  claim every slot in 0..result { is_taken(words, slot) }
+  claim not is_taken(words, result)
+
   for index, word in words {
-    if word != all_ones { return index * 64 + (~word).trailing_zeros() }
+    invariant every slot in 0..index * 64 { is_taken(words, slot) }
+
+    if word != all_ones { return index * 64 + first_gap(word) }
   }
 
   words.size * 64
@@ -60,19 +77,71 @@ pub fn jam_size(words: [u64]) -> Size {
 pub simd fn advance(edit words: [u64]) {
   claim item_count(words) == item_count(old words)
 
+  // The jam stays where it is, and each slot behind it gets what was in the next one back.
+  claim every slot in 0..words.size * 64 {
+    is_taken(words, slot) == (slot < jam_size(old words) or is_taken(old words, slot + 1))
+  }
+
   // The carry runs through full words, and stops in the word that has the first gap.
   first = words.find_where(word => word != all_ones) else return
   last = words.size - 1
   words[first] = shifted_behind_jam(words[first], if first < last { words[first + 1] } else { 0 })
-  if first == last { return }
-  for index in first + 1..last {
-    // This word's front item has been copied to the word ahead.
-    invariant item_count(words) == item_count(old words) + Int(bit(words[index], 0))
+  if first < last {
+    for index in first + 1..last {
+      // This word's front item has been copied to the word ahead.
+      invariant item_count(words) == item_count(old words) + Int(bit(words[index], 0))
+      invariant every i in 0..words.size {
+        words[i] == if i < index { word_after(old words, first, i) } else { (old words)[i] }
+      }
 
-    words[index] = shifted(words[index], words[index + 1])
+      words[index] = shifted(words[index], words[index + 1])
+    }
+
+    words[last] = shifted(words[last], 0)
   }
 
-  words[last] = shifted(words[last], 0)
+  prove every i in 0..words.size { words[i] == word_after(old words, first, i) }
+  proof jam_ends_in(old words, first)
+  prove every slot in 0..words.size * 64 {
+    is_taken(words, slot) == (slot < jam_size(old words) or is_taken(old words, slot + 1))
+  } by {
+    slot_after(old words, first, slot / 64, slot % 64)
+  }
+}
+
+// What a word becomes, if the first gap is in word `first`.
+spec fn word_after(words: [u64], first: Int, index: Int) -> u64 {
+  word = words.get(index) else 0
+  behind = words.get(index + 1) else 0
+  if index < first {
+    word
+  } else if index == first {
+    shifted_behind_jam(word, behind)
+  } else {
+    shifted(word, behind)
+  }
+}
+
+proof fn jam_ends_in(words: [u64], first: Int) {
+  require 0 <= first < words.size, words[first] != all_ones
+  require every i in 0..first { words[i] == all_ones }
+  claim jam_size(words) == first * 64 + first_gap(words[first])
+
+  prove not is_taken(words, first * 64 + first_gap(words[first]))
+  prove every slot in 0..first * 64 + first_gap(words[first]) { is_taken(words, slot) }
+}
+
+proof fn slot_after(words: [u64], first: Int, index: Int, at: Int) {
+  require 0 <= first < words.size, words[first] != all_ones
+  require every i in 0..first { words[i] == all_ones }
+  require 0 <= index < words.size, 0 <= at < 64
+  claim bit(word_after(words, first, index), at)
+    == (index * 64 + at < first * 64 + first_gap(words[first])
+      or is_taken(words, index * 64 + at + 1))
+}
+
+spec fn is_taken(words: [u64], slot: Int) -> Bool {
+  0 <= slot < words.size * 64 and bit(words[slot / 64], slot % 64)
 }
 
 spec fn item_count(words: [u64]) -> Int { words.sum(word => word.count_ones()) }
