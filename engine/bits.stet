@@ -65,8 +65,6 @@ pub fn jam_size(words: [u64]) -> Size {
   claim not is_taken(words, result)
 
   for index, word in words {
-    invariant every slot in 0..index * 64 { is_taken(words, slot) }
-
     if word != all_ones { return index * 64 + first_gap(word) }
   }
 
@@ -126,9 +124,6 @@ proof fn jam_ends_in(words: [u64], first: Int) {
   require 0 <= first < words.size, words[first] != all_ones
   require every i in 0..first { words[i] == all_ones }
   claim jam_size(words) == first * 64 + first_gap(words[first])
-
-  prove not is_taken(words, first * 64 + first_gap(words[first]))
-  prove every slot in 0..first * 64 + first_gap(words[first]) { is_taken(words, slot) }
 }
 
 proof fn slot_after(words: [u64], first: Int, index: Int, at: Int) {

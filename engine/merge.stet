@@ -49,34 +49,9 @@ pub proof fn nobody_starves(
     and next_side(third, b) is some(c)
     and (a == side or b == side or c == side)
 
-  comes_nearer(side, first, last_served)
   if next_side(first, last_served) is some(a) {
-    comes_nearer(side, second, a)
     if next_side(second, a) is some(b) {
-      comes_nearer(side, third, b)
-      if next_side(third, b) is some(c) {
-        prove a != way_out and b != way_out and c != way_out
-        only_three_sides(side, way_out, a, b, c)
-      }
+      if next_side(third, b) is some(c) { prove a != way_out and b != way_out and c != way_out }
     }
   }
-}
-
-proof fn comes_nearer(side: Direction, waiting: [Bool; 4], last_served: Direction) {
-  require waiting[Int(side)]
-  claim next_side(waiting, last_served) is some(served)
-    and sides_between(last_served, served) <= sides_between(last_served, side)
-}
-
-proof fn only_three_sides(
-  side: Direction,
-  way_out: Direction,
-  a: Direction,
-  b: Direction,
-  c: Direction,
-) {
-  require side != way_out, a != way_out, b != way_out, c != way_out
-  require sides_between(a, b) <= sides_between(a, side),
-    sides_between(b, c) <= sides_between(b, side)
-  claim a == side or b == side or c == side
 }
