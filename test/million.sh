@@ -1,0 +1,10 @@
+#!/bin/sh
+# Builds, runs and takes up a million items in each of the benchmark's layouts. The benchmark fails
+# if an item goes missing.
+set -e
+mkdir -p tmp
+stet build bench/main.stet -o tmp/million
+tmp/million > tmp/million.txt
+cat tmp/million.txt
+grep -q '^500 stalled lines .*(1000000 stuck)' tmp/million.txt
+grep -q '^one full loop .*(0 stuck)' tmp/million.txt
