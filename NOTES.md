@@ -13,3 +13,16 @@
 5. The order in which the belts were built makes no difference.
 6. A sorter never sends an item the wrong way.
 7. Each jam is blamed on the junction that's really holding it up.
+
+## Other rules
+- A new merge tries north first, and then east, south and west.
+- A merge keeps its turn through any edit that leaves it with two inputs. With fewer, it starts anew.
+- Two pieces that point at each other pass nothing between them, and each is a dead end.
+- Turning or replacing a piece takes a `remove` and a `lay`.
+- `put` and `pick` act at once, between ticks, and don't count as a turn at a merge.
+- Ticks are numbered from 1. Deliveries come in order of tick, row, column and kind, and removing a
+  sink doesn't take its deliveries with it.
+- Jams come in order of row and column. One tile can be listed twice, as a dead end and as a merge.
+- A busy merge holds up each input on alternate ticks, so `blame_at` on one of them comes and goes.
+- A loop that's locked at several merges is blamed on the first of them, by row and then column.
+- A tile's x and y can be any Int, and the grid doesn't wrap around.
