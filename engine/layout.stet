@@ -2,7 +2,6 @@
 //
 // Belts that follow one another are joined into one lane, and a lane is cut wherever an item could
 // enter or leave it. Callers can't tell where the lanes end, except by the speed.
-import arrays
 import ./merge
 import ./pieces { Direction, Kind, Piece, Tile }
 import ./pool { Id, Pool }
@@ -119,8 +118,11 @@ fn Layout.link(edit self, id: LaneId) {
   front_piece = @traffic.lanes.at(id).front_piece
   back = @back_of(id)
   back_piece = @piece_at(back) else panic("a lane's belts are on the grid")
-  exits = arrays.map(Direction.all, side => @exit_from(front, front_piece, side))
-  feeders = arrays.map(Direction.all, side => @feeder_of(back, back_piece, side))
+  var exits = [Exit.closed; 4], feeders: [LaneId?; 4] = [none; 4]
+  for side in Direction.all {
+    exits[Int(side)] = @exit_from(front, front_piece, side)
+    feeders[Int(side)] = @feeder_of(back, back_piece, side)
+  }
 
   edit lanes = @traffic.lanes
   for side in Direction.all {
