@@ -8,3 +8,9 @@ tmp/million > tmp/million.txt
 cat tmp/million.txt
 grep -q '^500 stalled lines .*(1000000 stuck)' tmp/million.txt
 grep -q '^one full loop .*(0 stuck)' tmp/million.txt
+
+# The totals of a minute on a big base are those of the first, untuned engine.
+stet build bench/base.stet -o tmp/base
+tmp/base > tmp/base.txt
+cat tmp/base.txt
+grep -qx '732366 items are left, and the digest is -6616774545611517425' tmp/base.txt
