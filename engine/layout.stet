@@ -2,6 +2,7 @@
 //
 // Belts that follow one another are joined into one lane, and a lane is cut wherever an item could
 // enter or leave it. Callers can't tell where the lanes end, except by the speed.
+import ./grid { Grid }
 import ./merge
 import ./pieces { Direction, Kind, Piece, Tile }
 import ./pool { Id, Pool }
@@ -22,7 +23,7 @@ pub type Layout {
   pub readonly slots_per_belt: Size,
   lane_limit: Size,
   pub traffic: Traffic,
-  grid: Map<Tile, Cell> = Map(),
+  grid: Grid<Cell> = Grid(),
   belts: Pool<Belt>,
 }
 
@@ -43,14 +44,15 @@ pub fn Layout.lay(edit self, tile: Tile, piece: Piece) {
     if @cut_behind(next) is some(behind) { touched.push(behind) }
   }
 
-  @grid[tile] = Cell { piece, belt: if piece is :sink { none } else { @add_belt(tile, piece) } }
+  belt = if piece is :sink { none } else { @add_belt(tile, piece) }
+  @grid.add(tile, Cell { piece, belt })
   @mend(touched)
 }
 
 // Removes whatever is on a tile, and returns the items that it carried, front first.
 pub fn Layout.remove(edit self, tile: Tile) -> List<Kind> {
   items = if @grid.get(tile)?.belt is some(id) { @remove_belt(id) } else { [] }
-  _ = @grid.swap_remove(tile)
+  @grid.remove(tile)
   @mend(around(tile))
   items
 }

@@ -5,8 +5,10 @@ fn at(x: Int, y: Int) -> Tile { Tile { x, y } }
 // Returns the number of belts in each lane, shortest first.
 fn Layout.lane_sizes(self) -> List<Int> {
   var sizes = Map<LaneId, Int>()
-  for tile, _ in @grid {
-    if @belt_at(tile) is some(belt) { sizes.increment(belt.lane) }
+  for x in 0..20 {
+    for y in -1..2 {
+      if @belt_at(at(x, y)) is some(belt) { sizes.increment(belt.lane) }
+    }
   }
 
   sizes.values().sorted()
