@@ -1,0 +1,146 @@
+// The slots of 32 lanes side by side, as one bit each. Each lane is a column, and each row holds 64
+// of its slots. Slot 0 is the front, in the lowest bit of the first row, so items advance by
+// shifting right. Every lane does the same sums, so a row is advanced by a few vector instructions.
+import masks
+
+pub const columns = 32
+pub const most_rows = 16
+
+pub type Column = Int where 0 <= it < columns
+
+// The bits that are past a lane's last slot are always 0.
+pub type Row = [u64; columns]
+
+// The slots of one lane, away from its rows.
+pub type Bits = [u64; most_rows]
+
+inline fn bit(word: u64, at: Int) -> Bool {
+  require 0 <= at < 64
+
+  ((word >> at) & 1) == 1
+}
+
+// Returns the items that have no gap ahead of them. The carry is 1 if that's so of all the rows
+// ahead, and adding it carries through exactly those items.
+inline fn jammed(word: u64, carry: u64) -> u64 {
+  require carry <= 1
+  claim every at in 0..64 {
+    bit(result, at) == (bit(word, at) and if at == 0 { carry == 1 } else { bit(result, at - 1) })
+  }
+
+  word & ~(word +% carry)
+}
+
+// Fills the gap that ends the jam. After a shift, that leaves the jam where it was.
+inline fn gap_filled(word: u64, carry: u64) -> u64 {
+  require carry <= 1
+  claim every at in 0..64 {
+    bit(result, at)
+      == (bit(word, at) or if at == 0 { carry == 1 } else { bit(jammed(word, carry), at - 1) })
+  }
+
+  word | (word +% carry)
+}
+
+// Moves each item forward, and brings in the front item of the word behind.
+inline fn shifted(word: u64, behind: u64) -> u64 {
+  claim every at in 0..63 { bit(result, at) == bit(word, at + 1) }
+  claim bit(result, 63) == bit(behind, 0)
+  claim result.count_ones() + Int(bit(word, 0)) == word.count_ones() + Int(bit(behind, 0))
+
+  (word >> 1) | (behind <<% 63)
+}
+
+// Returns a slot as a bit of one row, or 0 if it's in another. A row before the slot's makes the
+// offset too large, and so does one after it, by wrapping.
+inline fn slot_in_row(slot: u64, row: Size) -> u64 {
+  offset = slot -% u64(row) *% 64
+  if offset < 64 { u64(1) << Int(offset) } else { 0 }
+}
+
+// This is in no row.
+pub const no_slot: u64 = 0xffff
+
+// `arrived` has a bit for each lane that has a new item in its front slot.
+pub data Advanced { arrived: u32, any_moved: Bool }
+
+// Runs one tick. A lane loses its front item if it has a 1 in `leaving`, every item with a gap
+// somewhere ahead moves one slot, and then the slot in `entering` is filled.
+pub inline fn advance(edit rows: [Row], leaving: Row, entering: Row) -> Advanced {
+  require rows.size >= 1
+
+  var carry = [u64(0); columns], ahead = [u64(0); columns]
+  var movers = [u64(0); columns], staying = [u64(0); columns]
+  for k in 0..columns {
+    word = rows[0][k] & ~leaving[k]
+    staying[k] = word
+    movers[k] = word ^ jammed(word, 1)
+    carry[k] = jammed(word, 1) >> 63
+    ahead[k] = gap_filled(word, 1)
+  }
+
+  for row in 1..rows.size {
+    for k in 0..columns {
+      word = rows[row][k]
+      filled = gap_filled(word, carry[k])
+      rows[row - 1][k] = shifted(ahead[k], filled) | slot_in_row(entering[k], row - 1)
+      movers[k] |= word ^ jammed(word, carry[k])
+      carry[k] = jammed(word, carry[k]) >> 63
+      ahead[k] = filled
+    }
+  }
+
+  last = rows.size - 1
+  var any_mover = u64(0)
+  for k in 0..columns {
+    rows[last][k] = shifted(ahead[k], carry[k]) | slot_in_row(entering[k], last)
+    any_mover |= movers[k]
+  }
+
+  Advanced {
+    arrived: masks.bitmask_x32(k => bit(rows[0][k] & ~staying[k], 0)),
+    any_moved: any_mover != 0,
+  }
+}
+
+pub inline fn has(rows: [Row], column: Column, slot: Size) -> Bool {
+  bit(rows[slot / 64][column], slot % 64)
+}
+
+pub inline fn flip(edit rows: [Row], column: Column, slot: Size) {
+  rows[slot / 64][column] ^= u64(1) << (slot % 64)
+}
+
+// Counts the items that are ahead of a slot.
+pub inline fn count_ahead(rows: [Row], column: Column, slot: Size) -> Size {
+  var count = (rows[slot / 64][column] & slots_before(slot % 64)).count_ones()
+  for row in rows[..slot / 64] { count += row[column].count_ones() }
+  count
+}
+
+// Counts the items that have no gap ahead of them.
+pub fn jam_size(rows: [Row], column: Column) -> Size {
+  for index, row in rows {
+    if row[column] != u64.max_value() { return index * 64 + (~row[column]).trailing_zeros() }
+  }
+
+  rows.size * 64
+}
+
+// Returns a word's first slots. There may be none of them, or more than it has.
+pub inline fn slots_before(end: Int) -> u64 {
+  if end >= 64 { u64.max_value() } else { (u64(1) << max(end, 0)) - 1 }
+}
+
+pub inline fn column_of(rows: [Row], column: Column) -> Bits {
+  var bits = [u64(0); most_rows]
+  for index, row in rows { bits[index] = row[column] }
+  bits
+}
+
+// Returns the 64 slots from `first` on. Those that are off either end are empty.
+pub inline fn window(bits: Bits, first: Int) -> u64 {
+  low = bits.get(first >> 6) else 0
+  high = bits.get((first >> 6) + 1) else 0
+  (low >> (first & 63)) | (high <<% 1 <<% (63 - (first & 63)))
+}
