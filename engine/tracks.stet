@@ -1,0 +1,235 @@
+// The contents of 32 lanes: a bit for each slot, and the items' kinds in a queue. Items never
+// overtake each other, so a lane's nth bit that's set is its nth kind, and moving them only moves
+// bits.
+import ./packed { Packed, Width }
+import ./pieces { Kind }
+import ./rows { Advanced, Bits, Column, Row, columns, slots_before, window }
+
+pub const most_slots = rows.most_rows * 64
+
+pub type Capacity = Int where 0 <= it <= most_slots
+
+// A number for each lane.
+pub type Numbers = [u16; columns]
+
+// Slot 0 is the front. A lane that isn't in use has no slots.
+pub type Tracks {
+  pub readonly capacity: Capacity,
+  bits: List<Row>,
+
+  // Each lane's queue is a ring, in its own `capacity` places of this. The front item's kind is at
+  // the lane's head, and the next to enter will go at its tail.
+  kinds: Packed,
+  heads: Numbers,
+  tails: Numbers,
+
+  pub readonly counts: Numbers = [0; columns],
+  pub readonly sizes: Numbers = [0; columns],
+}
+
+// Some slots with their items, on the way from one lane to another.
+pub type Stretch { pub readonly size: Size, bits: Bits, count: Size, kinds: Packed }
+
+pub fn Stretch.empty(size: Size, width: Width) -> Stretch {
+  Stretch { size, bits: [0; rows.most_rows], count: 0, kinds: Packed(0, width) }
+}
+
+// Returns the items, front first.
+pub fn Stretch.items(self) -> List<Kind> { List.filled_by(@count, index => @kinds.get(u16(index))) }
+
+pub fn Tracks.new(capacity: Capacity, width: Width) -> Tracks {
+  var starts: Numbers = [0; columns]
+  for column in 0..columns { starts[column] = u16(column * capacity) }
+  Tracks {
+    capacity,
+    bits: List.filled(capacity.ceil_div(64), [u64(0); columns]),
+    kinds: Packed(columns * capacity, width),
+    heads: starts,
+    tails: starts,
+  }
+}
+
+// This has to be called before a kind that doesn't fit is added.
+pub fn Tracks.widen(edit self, width: Width) { @kinds = @kinds.widened(width) }
+
+pub inline fn Tracks.is_full(self, column: Column) -> Bool { @counts[column] == @sizes[column] }
+
+pub inline fn Tracks.has(self, column: Column, slot: Size) -> Bool { rows.has(@bits, column, slot) }
+
+// Counts the items that can't move unless the front one leaves.
+pub inline fn Tracks.jam_size(self, column: Column) -> Size {
+  if @is_full(column) { @sizes[column] } else { rows.jam_size(@bits, column) }
+}
+
+// The lane has to have an item.
+pub inline fn Tracks.first_kind(self, column: Column) -> Kind { @kinds.get(@heads[column]) }
+
+inline fn Tracks.ring_start(self, column: Column) -> Int { column * @capacity }
+
+inline fn Tracks.ring_end(self, column: Column) -> Int { (column + 1) * @capacity }
+
+// Returns the place in a lane's ring that's some way on from another, by one lap at most.
+inline fn Tracks.after(self, column: Column, place: u16, distance: Size) -> u16 {
+  next = Int(place) + distance
+  u16(if next >= @ring_end(column) { next - @capacity } else { next })
+}
+
+inline fn Tracks.before(self, column: Column, place: u16, distance: Size) -> u16 {
+  @after(column, place, @capacity - distance)
+}
+
+// Returns the place in the ring for the item in a slot.
+inline fn Tracks.place_of(self, column: Column, slot: Size) -> u16 {
+  @after(column, @heads[column], rows.count_ahead(@bits, column, slot))
+}
+
+pub inline fn Tracks.get(self, column: Column, slot: Size) -> Kind? {
+  if @has(column, slot) { @kinds.get(@place_of(column, slot)) } else { none }
+}
+
+// The slot has to be empty.
+pub inline fn Tracks.put(edit self, column: Column, slot: Size, kind: Kind) {
+  tail = @tails[column]
+  place = if slot + 1 == @sizes[column] { tail } else { @place_of(column, slot) }
+  if place != tail and place == @heads[column] {
+    @heads[column] = @before(column, place, 1)
+    @kinds.set(@heads[column], kind)
+  } else {
+    if place == tail { @kinds.set(tail, kind) } else { _ = @shift_in(column, place, tail, kind) }
+    @tails[column] = @after(column, tail, 1)
+  }
+
+  @counts[column] += 1
+  rows.flip(edit @bits, column, slot)
+}
+
+// The slot has to have an item.
+pub inline fn Tracks.pick(edit self, column: Column, slot: Size) -> Kind {
+  head = @heads[column]
+  kind = @shift_in(column, head, @place_of(column, slot), 0)
+  @heads[column] = @after(column, head, 1)
+  @counts[column] -= 1
+  rows.flip(edit @bits, column, slot)
+  kind
+}
+
+// Does what Packed.shift_in does, on a run that may go round the end of a lane's ring.
+fn Tracks.shift_in(edit self, column: Column, first: u16, last: u16, kind: Kind) -> Kind {
+  if first <= last { return @kinds.shift_in(first, last, kind) }
+  carried = @kinds.shift_in(first, u16(@ring_end(column) - 1), kind)
+  @kinds.shift_in(u16(@ring_start(column)), last, carried)
+}
+
+// Gives the kind of the item that will enter a lane in the next `advance`. If the lane is full,
+// that may overwrite the kind of its front item, which has to be leaving.
+pub inline fn Tracks.announce(edit self, column: Column, kind: Kind) {
+  @kinds.set(@tails[column], kind)
+}
+
+// Runs one tick. A lane's front item leaves if it has a 1 in `leaves`, and the item that was
+// announced enters its last slot if it has a 1 in `enters`.
+pub inline fn Tracks.advance(edit self, leaves: Numbers, enters: Numbers) -> Advanced {
+  capacity = u16(@capacity)
+  var overfull = u16(0)
+  for k in 0..columns {
+    end = u16((k + 1) * @capacity)
+    head = @heads[k] +% leaves[k]
+    tail = @tails[k] +% enters[k]
+    @heads[k] = if head == end { head -% capacity } else { head }
+    @tails[k] = if tail == end { tail -% capacity } else { tail }
+
+    // A count that went below 0 would wrap, and be caught with one that's too high.
+    @counts[k] = @counts[k] +% enters[k] -% leaves[k]
+    overfull |= u16(@counts[k] > @sizes[k])
+  }
+
+  if overfull != 0 {
+    panic("an item only leaves a lane that has one, and enters one with room")
+  }
+
+  var leaving = [u64(0); columns], entering = [u64(0); columns]
+  for k in 0..columns {
+    leaving[k] = u64(leaves[k])
+    entering[k] = u64(if enters[k] == 1 { @sizes[k] -% 1 } else { u16(rows.no_slot) })
+  }
+
+  rows.advance(edit @bits, leaving, entering)
+}
+
+// Removes some slots from the front of a lane.
+pub fn Tracks.take_front(edit self, column: Column, size: Size) -> Stretch {
+  bits = rows.column_of(@bits, column)
+  stretch = @copy_out(column, bits, 0, size)
+  for index in 0..@bits.size { @bits[index][column] = window(bits, index * 64 + size) }
+  @heads[column] = @after(column, @heads[column], stretch.count)
+  @shorten(column, stretch)
+  stretch
+}
+
+// Removes some slots from the back of a lane.
+pub fn Tracks.take_back(edit self, column: Column, size: Size) -> Stretch {
+  kept = Int(@sizes[column]) - size
+  stretch = @copy_out(column, rows.column_of(@bits, column), kept, size)
+  for index in 0..@bits.size { @bits[index][column] &= slots_before(kept - index * 64) }
+  @tails[column] = @before(column, @tails[column], stretch.count)
+  @shorten(column, stretch)
+  stretch
+}
+
+pub fn Tracks.add_front(edit self, column: Column, stretch: Stretch) {
+  @lengthen(column, stretch)
+  bits = rows.column_of(@bits, column)
+  for index in 0..@bits.size {
+    @bits[index][column] = stretch.bits[index] | window(bits, index * 64 - stretch.size)
+  }
+
+  @heads[column] = @before(column, @heads[column], stretch.count)
+  @copy_in(column, @heads[column], stretch)
+}
+
+pub fn Tracks.add_back(edit self, column: Column, stretch: Stretch) {
+  first = Int(@sizes[column])
+  @lengthen(column, stretch)
+  for index in 0..@bits.size {
+    @bits[index][column] |= window(stretch.bits, index * 64 - first)
+  }
+
+  @copy_in(column, @tails[column], stretch)
+  @tails[column] = @after(column, @tails[column], stretch.count)
+}
+
+inline fn Tracks.shorten(edit self, column: Column, stretch: Stretch) {
+  @sizes[column] -= u16(stretch.size)
+  @counts[column] -= u16(stretch.count)
+}
+
+inline fn Tracks.lengthen(edit self, column: Column, stretch: Stretch) {
+  require @sizes[column] + stretch.size <= @capacity
+
+  @sizes[column] += u16(stretch.size)
+  @counts[column] += u16(stretch.count)
+}
+
+inline fn Tracks.copy_out(self, column: Column, all: Bits, first: Size, size: Size) -> Stretch {
+  require size > 0
+
+  var bits = [u64(0); rows.most_rows], count = 0
+  for index in 0..size.ceil_div(64) {
+    bits[index] = window(all, first + index * 64) & slots_before(size - index * 64)
+    count += bits[index].count_ones()
+  }
+
+  var kinds = Packed(count, @kinds.width)
+  place = Int(@place_of(column, first))
+  run = min(count, @ring_end(column) - place)
+  kinds.copy_in(0, @kinds, place, run)
+  kinds.copy_in(run, @kinds, @ring_start(column), count - run)
+  Stretch { size, bits, count, kinds }
+}
+
+inline fn Tracks.copy_in(edit self, column: Column, place: u16, stretch: Stretch) {
+  if stretch.count == 0 { return }
+  run = min(stretch.count, @ring_end(column) - place)
+  @kinds.copy_in(place, stretch.kinds, 0, run)
+  @kinds.copy_in(@ring_start(column), stretch.kinds, run, stretch.count - run)
+}
