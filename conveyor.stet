@@ -48,41 +48,38 @@ pub fn Factory.slots_per_belt(self) -> Size { @layout.slots_per_belt }
 pub fn Factory.piece_at(self, tile: Tile) -> Piece? { @layout.piece_at(tile) }
 
 pub fn Factory.lay(edit self, tile: Tile, piece: Piece) fails Refusal {
-  if @piece_at(tile) is not none { fail :tile_taken }
+  if @layout.has_piece(tile) { fail :tile_taken }
   @layout.lay(tile, piece)
 }
 
 // Removes a piece, and returns the items that were on it, in the order that they would have left.
 pub fn Factory.remove(edit self, tile: Tile) -> List<Kind> fails Refusal {
-  if @piece_at(tile) is none { fail :tile_empty }
+  if not @layout.has_piece(tile) { fail :tile_empty }
   @layout.remove(tile)
 }
 
-pub fn Factory.item_at(self, tile: Tile, slot: Int) -> Kind? fails Refusal {
+pub inline fn Factory.item_at(self, tile: Tile, slot: Int) -> Kind? fails Refusal {
   (lane, position) = @locate(tile, slot)
-  @layout.traffic.lanes.at(lane).track.get(position)
+  @layout.traffic.get(lane, position)
 }
 
 // Puts a new item on a belt. It fails with :slot_taken if there's one there already.
 pub fn Factory.put(edit self, tile: Tile, slot: Int, kind: Kind) fails Refusal {
   (lane, position) = @locate(tile, slot)
-  if not @layout.traffic.lanes.at(lane).track.put(position, kind) { fail :slot_taken }
-  @layout.traffic.wake(lane)
+  if not @layout.traffic.put(lane, position, kind) { fail :slot_taken }
 }
 
 // Takes an item off a belt, or returns none if the slot is empty.
 pub fn Factory.pick(edit self, tile: Tile, slot: Int) -> Kind? fails Refusal {
   (lane, position) = @locate(tile, slot)
-  kind = try @layout.traffic.lanes.at(lane).track.pick(position)
-  @layout.traffic.wake(lane)
-  kind
+  @layout.traffic.pick(lane, position)
 }
 
 // Returns a slot's lane, and its distance from the front of that lane.
-fn Factory.locate(self, tile: Tile, slot: Int) -> (LaneId, Size) fails Refusal {
+inline fn Factory.locate(self, tile: Tile, slot: Int) -> (LaneId, Size) fails Refusal {
   belt = @layout.belt_at(tile) else fail :no_belt
   if not 0 <= slot < @slots_per_belt() { fail :no_such_slot }
-  (belt.lane, (Int(belt.index) + 1) * @slots_per_belt() - 1 - slot)
+  @layout.locate(belt, slot)
 }
 
 pub fn Factory.tick(edit self) { @layout.traffic.tick() }

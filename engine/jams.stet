@@ -1,7 +1,7 @@
 // Finds out why items can't move. It's worked out on request, so a tick pays nothing for it.
 import ./layout { Layout }
 import ./pieces { Tile }
-import ./traffic { LaneId, next_feeder }
+import ./traffic { LaneId, closed, lane_of }
 
 // - dead_end: nothing takes the item where this belt or sorter sends it.
 // - merge: there's room, but it's another input's turn.
@@ -18,11 +18,13 @@ type Traced = Map<LaneId, Blame?>
 
 pub fn all(layout: Layout) -> List<Jam> {
   var traced = Traced(), counts = Map<Blame, Int>()
-  layout.traffic.lanes.each((id, lane) => {
-    if lane.heading is not none and trace(layout, id, edit traced) is some(blame) {
-      counts.get_or_insert(blame, 0) += lane.track.jam_size()
+  for index in 0..layout.traffic.id_limit() {
+    id = u32(index)
+    if layout.traffic.is_sink(id) or layout.traffic.wanted(id) is none { continue }
+    if trace(layout, id, edit traced) is some(blame) {
+      counts.get_or_insert(blame, 0) += layout.traffic.jam_size(id)
     }
-  })
+  }
 
   counts
     .map((blame, items) => Jam { junction: blame.junction, cause: blame.cause, items })
@@ -31,10 +33,9 @@ pub fn all(layout: Layout) -> List<Jam> {
 
 pub fn blame_at(layout: Layout, tile: Tile) -> Blame? {
   belt = try layout.belt_at(tile)
-  jam_size = layout.traffic.lanes.at(belt.lane).track.jam_size()
-  if jam_size <= Int(belt.index) * layout.slots_per_belt { return none }
+  if layout.traffic.jam_size(belt.lane()) <= layout.slots_ahead(belt) { return none }
   var traced = Traced()
-  trace(layout, belt.lane, edit traced)
+  trace(layout, belt.lane(), edit traced)
 }
 
 // Follows a lane's front item through the full lanes ahead of it. The holdup that's farthest ahead
@@ -54,8 +55,8 @@ fn trace(layout: Layout, first: LaneId, edit traced: Traced) -> Blame? {
 
     path.push(id)
     on_path.add(id)
-    :lane(ahead) = layout.traffic.lanes.at(id).next_exit() else break
-    if not layout.traffic.lanes.at(ahead).track.is_full() { break }
+    ahead = lane_of(layout.traffic.wanted(id) else break)
+    if layout.traffic.is_sink(ahead) or not layout.traffic.is_full(ahead) { break }
     id = ahead
   }
 
@@ -69,16 +70,15 @@ fn trace(layout: Layout, first: LaneId, edit traced: Traced) -> Blame? {
 
 // Returns what would stop a lane's front item even if the lane ahead had room.
 fn own_holdup(layout: Layout, id: LaneId) -> Blame? {
-  lane = layout.traffic.lanes.at(id)
-  if lane.heading is none { return none }
-  match lane.next_exit() {
-    :sink => none
-    :closed => Blame { junction: lane.front, cause: :dead_end }
-    :lane(ahead) => {
-      (_, feeder) = next_feeder(layout.traffic.lanes, ahead) else panic("this lane is waiting")
-      if feeder == id { none } else { Blame { junction: layout.back_of(ahead), cause: :merge } }
-    }
+  traffic = layout.traffic
+  exit = try traffic.wanted(id)
+  if exit == closed {
+    return Blame { junction: traffic.ends_of(id).front, cause: :dead_end }
   }
+
+  ahead = lane_of(exit)
+  if traffic.is_sink(ahead) or traffic.next_feeder(ahead) == id { return none }
+  Blame { junction: traffic.ends_of(ahead).back, cause: :merge }
 }
 
 // A full loop turns unless it lacks the turn at a merge. If there are several, the first in reading

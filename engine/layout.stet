@@ -2,209 +2,258 @@
 //
 // Belts that follow one another are joined into one lane, and a lane is cut wherever an item could
 // enter or leave it. Callers can't tell where the lanes end, except by the speed.
+import hint
+import ./cell { Cell }
 import ./grid { Grid }
-import ./merge
 import ./pieces { Direction, Kind, Piece, Tile }
-import ./pool { Id, Pool }
-import ./track { Track }
-import ./traffic { Exit, Lane, LaneId, Traffic }
+import ./tracks
+import ./traffic { Ends, Exits, LaneId, Traffic, inlet, lane_of }
 
-// Belts aren't joined into lanes longer than this, 64 words. That bounds the cost of an edit, and
-// lets the stalled part of a long line sleep while the rest of it moves.
-const max_lane_slots = 4096
+// A belt's number in its lane is a byte.
+const most_belts_in_lane = 256
 
-// A belt is the `index`th from the front of its lane.
-pub data Belt { tile: Tile, lane: LaneId, index: u32 }
-
-// Every piece but a sink has a Belt.
-type Cell { piece: Piece, belt: Id? }
-
+// No lane has more slots than `lane_limit`. That bounds the cost of an edit, and lets the stalled
+// part of a long line sleep while the rest of it moves. A belt that has more by itself is a chain
+// of lanes, which are all at the limit but the last, and its cell names the first.
 pub type Layout {
   pub readonly slots_per_belt: Size,
   lane_limit: Size,
   pub traffic: Traffic,
   grid: Grid<Cell> = Grid(),
-  belts: Pool<Belt>,
 }
 
-pub fn Layout.new(slots_per_belt: Size, lane_limit: Size = max_lane_slots) -> Layout {
-  Layout { slots_per_belt, lane_limit, traffic: Traffic(), belts: Pool() }
-}
-
-pub fn Layout.piece_at(self, tile: Tile) -> Piece? { @grid.get(tile)?.piece }
-
-pub fn Layout.belt_at(self, tile: Tile) -> Belt? { @belts.at(try @grid.get(tile)?.belt) }
-
-// The tile has to be empty.
-pub fn Layout.lay(edit self, tile: Tile, piece: Piece) {
-  var touched = around(tile)
-  for side in Direction.all {
-    if @exit_from(tile, piece, side) is not :lane(_) { continue }
-    next = tile.neighbor(side) else panic("an exit leads to a tile")
-    if @cut_behind(next) is some(behind) { touched.push(behind) }
-  }
-
-  belt = if piece is :sink { none } else { @add_belt(tile, piece) }
-  @grid.add(tile, Cell { piece, belt })
-  @mend(touched)
-}
-
-// Removes whatever is on a tile, and returns the items that it carried, front first.
-pub fn Layout.remove(edit self, tile: Tile) -> List<Kind> {
-  items = if @grid.get(tile)?.belt is some(id) { @remove_belt(id) } else { [] }
-  @grid.remove(tile)
-  @mend(around(tile))
-  items
-}
-
-// Cuts a belt's lane on both sides of it, and removes the lane that's left between the cuts.
-fn Layout.remove_belt(edit self, id: Id) -> List<Kind> {
-  belt = @belts.at(id)
-  _ = @cut_behind(belt.tile)
-  if belt.index > 0 {
-    ahead = @traffic.lanes.at(belt.lane).belts[belt.index - 1]
-    _ = @cut_behind(@belts.at(ahead).tile)
-  }
-
-  lane = @traffic.remove(@belts.remove(id).lane)
-  copy lane.track.items()
-}
-
-// Returns a tile and its neighbors.
-fn around(tile: Tile) -> List<Tile> {
-  [tile] + Direction.all.filter_map(side => tile.neighbor(side))
-}
-
-// Relinks the lanes at some tiles after an edit, and then joins those that can be joined.
-fn Layout.mend(edit self, tiles: [Tile]) {
-  for tile in tiles {
-    if @belt_at(tile) is some(belt) { @link(belt.lane) }
-  }
-
-  for tile in tiles {
-    if @belt_at(tile) is some(belt) { @join_both_ways(belt.lane) }
+pub fn Layout.new(slots_per_belt: Size, lane_limit: Size = tracks.most_slots) -> Layout {
+  Layout {
+    slots_per_belt,
+    lane_limit: min(lane_limit, min(slots_per_belt, lane_limit) * most_belts_in_lane),
+    traffic: Traffic(),
   }
 }
 
-// Adds a belt as a lane of its own.
-fn Layout.add_belt(edit self, tile: Tile, piece: Piece) -> Id {
-  lane = @traffic.lanes.add(Lane { track: Track(@slots_per_belt), front: tile, front_piece: piece })
-  id = @belts.add(Belt { tile, lane, index: 0 })
-  @traffic.lanes.at(lane).belts.push(id)
+pub inline fn Layout.has_piece(self, tile: Tile) -> Bool { @grid.get(tile) is not none }
+
+pub fn Layout.piece_at(self, tile: Tile) -> Piece? {
+  cell = try @grid.get(tile)
+  cell.piece(if cell.is_belt() { 0 } else { @traffic.exits(cell.lane()).kind })
+}
+
+// A sorter counts as a belt here.
+pub inline fn Layout.belt_at(self, tile: Tile) -> Cell? {
+  cell = try @grid.get(tile)
+  if cell.is_sink() { none } else { cell }
+}
+
+// Counts the slots of a belt's lane that are ahead of the belt.
+pub inline fn Layout.slots_ahead(self, belt: Cell) -> Size {
+  Int(@traffic.front_number(belt.lane()) -% belt.number) * @slots_per_belt
+}
+
+// Returns the lane that has one of a belt's slots, and the slot's distance from the lane's front.
+pub inline fn Layout.locate(self, belt: Cell, slot: Size) -> (LaneId, Size) {
+  position = @slots_ahead(belt) + @slots_per_belt - 1 - slot
+  if @slots_per_belt <= @lane_limit { return (belt.lane(), position) }
+  hint.cold_path()
+  (@along_chain(belt.lane(), position / @lane_limit), position % @lane_limit)
+}
+
+fn Layout.along_chain(self, first: LaneId, steps: Size) -> LaneId {
+  hint.no_inline()
+  var id = first
+  for _ in 0..steps {
+    id = @traffic.sole_feeder(id) else panic("the chain is as long as the belt")
+  }
+
   id
 }
 
-pub fn Layout.back_of(self, id: LaneId) -> Tile {
-  @belts.at(@traffic.lanes.at(id).belts.last() else panic("a lane has a belt")).tile
+// Returns the lane by which items enter a sink, or a belt that's at the back of its lane.
+inline fn Layout.entrance(self, cell: Cell) -> LaneId {
+  if cell.is_sink() { cell.lane() } else { @locate(cell, 0).0 }
 }
 
-// Returns where the items go that a piece sends to one side.
-fn Layout.exit_from(self, tile: Tile, piece: Piece, side: Direction) -> Exit {
-  if not piece.sends_to(side) { return :closed }
-  next = @grid.get(tile.neighbor(side) else return :closed) else return :closed
-  if next.piece.sends_to(side.opposite()) { return :closed }
-  :lane(@belts.at(next.belt else return :sink).lane)
+inline fn Layout.cell(self, tile: Tile) -> edit Cell {
+  @grid.get(tile) else panic("the tile is known to have a piece")
 }
 
-// Returns the lane that a piece takes items from on one side.
-fn Layout.feeder_of(self, tile: Tile, piece: Piece, side: Direction) -> LaneId? {
-  if piece.sends_to(side) { return none }
-  previous = try @grid.get(try tile.neighbor(side))
-  if not previous.piece.sends_to(side.opposite()) { return none }
-  @belts.at(try previous.belt).lane
+// Returns the tile on one side of a piece, if the piece sends items there and they're taken.
+inline fn Layout.target_of(self, tile: Tile, cell: Cell, side: Direction) -> Tile? {
+  if not cell.sends_to(side) { return none }
+  next = try tile.neighbor(side)
+  if (try @grid.get(next)).sends_to(side.opposite()) { none } else { next }
 }
 
-// Works out a lane's exits and feeders from the grid, and points those lanes back at it.
-fn Layout.link(edit self, id: LaneId) {
-  front = @traffic.lanes.at(id).front
-  front_piece = @traffic.lanes.at(id).front_piece
-  back = @back_of(id)
-  back_piece = @piece_at(back) else panic("a lane's belts are on the grid")
-  var exits = [Exit.closed; 4], feeders: [LaneId?; 4] = [none; 4]
+// Returns the tile on one side of a piece, if the piece takes items from it.
+inline fn Layout.source_of(self, tile: Tile, cell: Cell, side: Direction) -> Tile? {
+  if cell.sends_to(side) { return none }
+  previous = try tile.neighbor(side)
+  if (try @grid.get(previous)).sends_to(side.opposite()) { previous } else { none }
+}
+
+// The tile has to be empty.
+pub fn Layout.lay(edit self, tile: Tile, piece: Piece) {
+  var cell = Cell(piece), targets: [Tile?; 4] = [none; 4]
   for side in Direction.all {
-    exits[Int(side)] = @exit_from(front, front_piece, side)
-    feeders[Int(side)] = @feeder_of(back, back_piece, side)
+    targets[Int(side)] = @target_of(tile, cell, side)
+    if targets[Int(side)] is some(next) { @open_for_input(next) }
   }
 
-  edit lanes = @traffic.lanes
+  cell.set_lane(@add_lanes(tile, piece))
+  @grid.add(tile, cell)
   for side in Direction.all {
-    facing = Int(side.opposite())
-    if exits[Int(side)] is :lane(target) { lanes.at(target).feeders[facing] = id }
-    if feeders[Int(side)] is some(feeder) { lanes.at(feeder).exits[facing] = :lane(id) }
-  }
-
-  edit lane = lanes.at(id)
-  lane.exits = exits
-  lane.feeders = feeders
-
-  // Only a merge has a history. Anywhere else it would depend on where the lanes happen to end.
-  if not lane.is_merge { lane.last_served = merge.served_at_first }
-  lane.is_merge = feeders.count(feeder => feeder is not none) > 1
-  @traffic.wake(id)
-}
-
-// Makes a belt the back of its lane. If there were belts behind it, they become a new lane, and the
-// front tile of that is returned.
-fn Layout.cut_behind(edit self, tile: Tile) -> Tile? {
-  belt = @belt_at(tile) else panic("only a belt is cut")
-  kept = Int(belt.index) + 1
-  edit lane = @traffic.lanes.at(belt.lane)
-  front = @belts.at(try lane.belts.get(kept)).tile
-  behind = Lane {
-    track: lane.track.split_off(kept * @slots_per_belt),
-    belts: lane.belts.split_off(kept),
-    is_merge: replace(edit lane.is_merge, false),
-    last_served: lane.last_served,
-    front,
-    front_piece: @piece_at(front) else panic("a lane's belts are on the grid"),
-  }
-
-  id = @traffic.lanes.add(behind)
-  @renumber(id, 0)
-  @link(id)
-  @link(belt.lane)
-  front
-}
-
-fn Layout.join_both_ways(edit self, id: LaneId) {
-  for side in Direction.all {
-    if @traffic.lanes.at(id).feeders[Int(side)] is some(feeder) and @lane_to_join(feeder) == id {
-      @join(id, feeder)
-      break
+    if targets[Int(side)] is some(next) { @connect(cell, side, @cell(next)) }
+    if @source_of(tile, cell, side) is some(previous) {
+      @connect(@cell(previous), side.opposite(), cell)
     }
   }
 
-  if @lane_to_join(id) is some(ahead) { @join(ahead, id) }
+  @mend(tile)
+  @mend_all(targets)
 }
 
-// Returns the lane ahead of this one, if nothing but the two of them meets there.
-fn Layout.lane_to_join(self, id: LaneId) -> LaneId? {
-  lane = @traffic.lanes.at(id)
-  :belt(direction) = lane.front_piece else return none
-  :lane(ahead_id) = lane.exits[Int(direction)] else return none
-  ahead = @traffic.lanes.at(ahead_id)
-  fits = ahead.track.size + lane.track.size <= @lane_limit
-  if ahead_id != id and not ahead.is_merge and fits { ahead_id } else { none }
+// Removes the piece on a tile, and returns the items that it carried, front first.
+pub fn Layout.remove(edit self, tile: Tile) -> List<Kind> {
+  var targets: [Tile?; 4] = [none; 4]
+  for side in Direction.all { targets[Int(side)] = @target_of(tile, @cell(tile), side) }
+
+  var items = List<Kind>()
+  if @cell(tile).is_sink() {
+    _ = @traffic.remove(@cell(tile).lane())
+  } else {
+    // Cuts on both sides of the belt leave it with lanes of its own.
+    @cut_behind(tile)
+    if @slots_ahead(@cell(tile)) > 0 { @cut_behind(next_in_lane(tile, @cell(tile))) }
+    items = @remove_chain(@cell(tile).lane())
+  }
+
+  @grid.remove(tile)
+  @mend_all(targets)
+  items
 }
 
-fn Layout.join(edit self, id: LaneId, behind_id: LaneId) {
-  behind = @traffic.remove(behind_id)
-  edit lane = @traffic.lanes.at(id)
-  first_new = lane.belts.size
-  lane.track.append(behind.track)
-  lane.belts.extend(behind.belts)
-  lane.is_merge = behind.is_merge
-  lane.last_served = behind.last_served
-  @renumber(id, first_new)
-  @link(id)
+inline fn next_in_lane(tile: Tile, cell: Cell) -> Tile {
+  tile.neighbor(cell.others()) else panic("a lane's belts are on the grid")
 }
 
-// Tells a lane's belts where they now are, from one of them back.
-fn Layout.renumber(edit self, id: LaneId, from: Size) {
-  ids = @traffic.lanes.at(id).belts
-  for index in from..ids.size {
-    edit belt = @belts.at(ids[index])
-    belt.lane = id
-    belt.index = u32(index)
+// Gives a piece lanes of its own, and returns the one at its front.
+fn Layout.add_lanes(edit self, tile: Tile, piece: Piece) -> LaneId {
+  ends = Ends { front: tile, back: tile }
+  if piece is :sink { return @traffic.add(0, ends) }
+  first = @traffic.add(min(@slots_per_belt, @lane_limit), ends)
+  @traffic.front_number(first) = 0
+  if piece is :sorter(sorter) { @traffic.set_exits(first, Exits { kind: sorter.kind }) }
+
+  var ahead = first
+  for start in @lane_limit..@slots_per_belt by @lane_limit {
+    id = @traffic.add(min(@slots_per_belt - start, @lane_limit), ends)
+    @traffic.set_exits(id, Exits { matching: inlet(ahead, :north), others: inlet(ahead, :north) })
+    ahead = id
+  }
+
+  first
+}
+
+// Removes the lanes of a belt that shares none, and returns their items.
+fn Layout.remove_chain(edit self, first: LaneId) -> List<Kind> {
+  var items = List<Kind>(), id = first
+  for _ in @lane_limit..@slots_per_belt by @lane_limit {
+    behind = @along_chain(id, 1)
+    items.append(@traffic.remove(replace(edit id, behind)))
+  }
+
+  items.append(@traffic.remove(id))
+  items
+}
+
+// Gets a piece ready for one more to lead onto it.
+fn Layout.open_for_input(edit self, tile: Tile) {
+  if @cell(tile).is_sink() { return }
+  @cut_behind(tile)
+
+  // Only a merge has a history. Anywhere else it would depend on where the lanes happen to end.
+  id = @entrance(@cell(tile))
+  if @traffic.feeder_count(id) < 2 { @traffic.restart_turns(id) }
+}
+
+// Links the front of one piece's lane to the piece on one side of it.
+fn Layout.connect(edit self, from: Cell, side: Direction, to: Cell) {
+  var exits = @traffic.exits(from.lane())
+  exit = inlet(@entrance(to), side.opposite())
+  if side == from.matching() { exits.matching = exit }
+  if side == from.others() { exits.others = exit }
+  @traffic.set_exits(from.lane(), exits)
+}
+
+// Makes a belt the back of its lane. If there were belts behind it, they become another lane.
+fn Layout.cut_behind(edit self, tile: Tile) {
+  cell = @cell(tile)
+  id = cell.lane()
+  kept = @slots_ahead(cell) + @slots_per_belt
+  if kept >= @traffic.size(id) { return }
+
+  side = Direction.all.first_where(side => @source_of(tile, cell, side) is not none)
+    else panic("there's a belt behind")
+
+  front_number = @traffic.front_number(id)
+  (ahead, behind) = @traffic.split(id, kept, side)
+  @traffic.ends_of(ahead).back = tile
+  @traffic.ends_of(behind).front = tile.neighbor(side) else panic("there's a belt behind")
+  @traffic.front_number(ahead) = front_number
+  @traffic.front_number(behind) = cell.number -% 1
+  for part in [ahead, behind] {
+    if part != id {
+      @relabel(part, @traffic.ends_of(part), @traffic.front_number(part), @belt_count(part))
+    }
+  }
+}
+
+inline fn Layout.belt_count(self, id: LaneId) -> Size { @traffic.size(id) / @slots_per_belt }
+
+fn Layout.mend_all(edit self, tiles: [Tile?; 4]) {
+  for each in tiles {
+    if each is some(tile) { @mend(tile) }
+  }
+}
+
+// Joins a tile's lane to the lanes at either end of it, where that's possible.
+fn Layout.mend(edit self, tile: Tile) {
+  var id = (@belt_at(tile) else return).lane()
+  if @traffic.sole_feeder(id) is some(behind) and @can_join(id, behind) { id = @join(id, behind) }
+  ahead = lane_of(@traffic.exits(id).others)
+  if not @traffic.is_sink(ahead) and @traffic.sole_feeder(ahead) == id and @can_join(ahead, id) {
+    _ = @join(ahead, id)
+  }
+}
+
+// The lane behind has to be the only one that leads onto the lane ahead.
+inline fn Layout.can_join(self, ahead: LaneId, behind: LaneId) -> Bool {
+  ahead != behind
+    and @traffic.size(ahead) + @traffic.size(behind) <= @lane_limit
+    and @cell(@traffic.ends_of(behind).front).is_belt()
+}
+
+fn Layout.join(edit self, ahead: LaneId, behind: LaneId) -> LaneId {
+  (ahead_ends, behind_ends) = (@traffic.ends_of(ahead), @traffic.ends_of(behind))
+  (ahead_count, behind_count) = (@belt_count(ahead), @belt_count(behind))
+  id = @traffic.join(ahead, behind)
+
+  // A part that kept its id keeps its numbers.
+  if id == behind { @traffic.front_number(id) +%= u8.wrap(ahead_count) }
+  number = @traffic.front_number(id)
+  if id != ahead { @relabel(id, ahead_ends, number, ahead_count) }
+  if id != behind {
+    @relabel(id, behind_ends, number -% u8.wrap(ahead_count), behind_count)
+  }
+
+  id
+}
+
+// Tells a run of belts which lane they're now in, and where.
+fn Layout.relabel(edit self, id: LaneId, run: Ends, front_number: u8, count: Size) {
+  var tile = run.back
+  for ahead in reverse 0..count {
+    edit cell = @cell(tile)
+    cell.set_lane(id)
+    cell.number = front_number -% u8(ahead)
+    if ahead > 0 { tile = next_in_lane(tile, cell) }
   }
 }

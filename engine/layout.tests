@@ -7,7 +7,7 @@ fn Layout.lane_sizes(self) -> List<Int> {
   var sizes = Map<LaneId, Int>()
   for x in 0..20 {
     for y in -1..2 {
-      if @belt_at(at(x, y)) is some(belt) { sizes.increment(belt.lane) }
+      if @belt_at(at(x, y)) is some(belt) { sizes.increment(belt.lane()) }
     }
   }
 
@@ -48,11 +48,12 @@ test "a long line is several lanes" {
 test "lanes join again when a merge is removed, and their ids are reused" {
   var layout = Layout(4)
   for x in 0..5 { layout.lay(at(x, 0), :belt(:east)) }
-  for _ in 0..10 {
+  id_limit = layout.traffic.id_limit()
+  for _ in 0..100 {
     layout.lay(at(2, 1), :belt(:north))
     expect layout.remove(at(2, 1)) == []
     expect layout.lane_sizes() == [5]
   }
 
-  expect layout.traffic.lanes.id_limit() == 3
+  expect layout.traffic.id_limit() == id_limit
 }

@@ -1,180 +1,232 @@
-// Moves items along lanes, and from each lane to the next.
+// The lanes, their items and the links between them. A lane is a run of slots, which items only
+// enter at the back and only leave from the front. A sink is a lane with no slots.
 //
-// A tick has two passes. The first decides which front items leave their lanes, and moves nothing.
-// The second advances each lane once. So no item can move twice, and the order of the lanes doesn't
-// matter.
+// Lanes of about the same length share a page, which keeps each of their fields side by side for
+// vector instructions. A page in which nothing changed falls asleep, and is skipped until it's
+// woken.
 //
-// A lane in which nothing changed falls asleep, and costs nothing until it's woken. That happens
-// when the lane ahead pulls its front item, when a new item waits to enter it, or when it's edited.
-import bitset { BitSet }
+// An item in a front slot is always on offer: the gate of the lane that it wants to enter has a bit
+// set for it. Anything that changes a lane's front or its exits has to withdraw the offer first,
+// and then make it again.
+part ticking, splicing
+
+import hint
+import masks
+import ./gate { Gate }
 import ./merge
-import ./pieces { Delivery, Direction, Kind, Piece, Tile }
-import ./pool { Id, Pool }
-import ./track { Track }
+import ./packed { Width }
+import ./pieces { Delivery, Direction, Kind, Tile }
+import ./rows { Column, columns }
+import ./tracks { Capacity, Numbers, Stretch, Tracks }
 
-pub type LaneId = Id
-pub type Exit = closed | sink | lane(LaneId)
+// A lane's page, times 32, plus its column.
+pub type LaneId = u32
 
-// A run of belts. Items only enter it at the back tile, and only leave it from the front one.
-pub data Lane {
-  track: Track,
-  front: Tile,
-  front_piece: Piece,
+// A lane's id, times 4, plus the side on which items enter it.
+pub type Inlet = u32
 
-  // The lane's belts, front first, by their ids in the layout.
-  belts: List<Id> = [],
+// The first page is never used or advanced. Items that have no way on are offered to it, so that a
+// tick needs no case for them.
+pub const no_lane: LaneId = 0
+pub const closed: Inlet = 0
 
-  // What's on each side of the front tile, and which lanes lead onto each side of the back one.
-  exits: [Exit; 4] = [Exit.closed; 4],
-  feeders: [LaneId?; 4] = [none; 4],
-  is_merge: Bool = false,
-  last_served: Direction = merge.served_at_first,
+pub inline fn inlet(id: LaneId, side: Direction) -> Inlet { id * 4 + u32(Int(side)) }
 
-  // The way that the item in the front slot wants to go, if there is one.
-  heading: Direction? = none,
+pub inline fn lane_of(inlet: Inlet) -> LaneId { inlet / 4 }
 
-  // What the first pass decided. The second pass clears both.
-  front_leaves: Bool = false,
-  entering: Kind? = none,
+inline fn side_of(inlet: Inlet) -> Direction { Direction.all[inlet % 4] }
 
-  // The last tick that searched this lane for a full loop.
-  searched_at: Int = 0,
+inline fn page_of(id: LaneId) -> Size { id / columns }
+
+inline fn column_of(id: LaneId) -> Column { id % columns }
+
+// Where a lane sends one kind, and where it sends the rest. They're the same but for a sorter.
+pub data Exits { kind: Kind = 0, matching: Inlet = closed, others: Inlet = closed }
+
+pub data Ends { front: Tile, back: Tile }
+
+type Page {
+  gates: [Gate; columns] = [0; columns],
+
+  // The kind in each front slot that has an item.
+  front_kinds: [Kind; columns] = [0; columns],
+
+  // Each lane's Exits. The first row of `exits` is for the other kinds, and the second for this
+  // one.
+  sorted_kinds: [Kind; columns] = [0; columns],
+  exits: [[Inlet; columns]; 2] = [[closed; columns]; 2],
+
+  // The lane that leads onto each side of each lane.
+  feeders: [[LaneId; columns]; 4] = [[no_lane; columns]; 4],
+
+  tracks: Tracks,
+
+  // The layout's number for the belt at the front of each lane.
+  front_numbers: [u8; columns] = [0; columns],
 }
 
-pub inline fn Lane.next_exit(self) -> Exit { @exits[Int(@heading else return :closed)] }
-
-inline fn Lane.update_heading(edit self) {
-  @heading = if @track.front() is some(kind) { @front_piece.way_out(kind) } else { none }
+inline fn Page.exit_for(self, column: Column, kind: Kind) -> Inlet {
+  @exits[Int(kind == @sorted_kinds[column])][column]
 }
+
+inline fn Page.holds_sinks(self) -> Bool { @tracks.capacity == 0 }
+
+// A lane is kept in a page of the first of these capacities that's enough for it.
+const capacities: [Capacity; 10] = [0, 16, 64, 128, 192, 256, 384, 512, 768, tracks.most_slots]
 
 pub type Traffic {
-  pub lanes: Pool<Lane>,
+  pages: List<Page>,
+  awake: List<Bool> = [false],
+  ends: List<Ends> = List.filled(columns, nowhere),
+
+  // The ids that are free, for each capacity.
+  vacant: List<List<LaneId>> = List.filled(capacities.size, []),
+
+  // Every queue has this width, which grows when a larger kind is first put on a belt.
+  width: Width = packed.narrowest,
+
   pub deliveries: List<Delivery> = [],
   pub readonly ticks: Int = 0,
 
-  // The lanes that the next tick looks at, and those that the current one advances.
-  awake: BitSet = BitSet(),
-  moving: BitSet = BitSet(),
-
-  // The full lanes that the first pass hasn't yet found a way out for.
-  full: List<LaneId> = [],
+  // Scratch space for a tick, with room for every lane and one more.
+  followers: List<LaneId> = List.filled(columns, no_lane),
 }
 
-pub fn Traffic.new() -> Traffic { Traffic { lanes: Pool() } }
+const nowhere = Ends { front: Tile { x: 0, y: 0 }, back: Tile { x: 0, y: 0 } }
 
-pub fn Traffic.awake_count(self) -> Size { @awake.count() }
+pub fn Traffic.new() -> Traffic {
+  Traffic { pages: [Page { tracks: Tracks(0, packed.narrowest) }] }
+}
 
-// This has to be called after any change to a lane's items or links, other than by a tick.
-pub fn Traffic.wake(edit self, id: LaneId) {
-  edit lane = @lanes.at(id)
-  lane.update_heading()
-  @awake.add(id)
-  for exit in lane.exits {
-    if exit is :lane(target) { @awake.add(target) }
+inline fn Traffic.page(self, id: LaneId) -> edit Page { @pages[page_of(id)] }
+
+inline fn Traffic.gate(self, id: LaneId) -> edit Gate { @page(id).gates[column_of(id)] }
+
+// Every id in use is less than this.
+pub fn Traffic.id_limit(self) -> Size { @ends.size }
+
+pub inline fn Traffic.ends_of(self, id: LaneId) -> edit Ends { @ends[id] }
+
+pub inline fn Traffic.front_number(self, id: LaneId) -> edit u8 {
+  @page(id).front_numbers[column_of(id)]
+}
+
+pub inline fn Traffic.size(self, id: LaneId) -> Size { @page(id).tracks.sizes[column_of(id)] }
+
+pub inline fn Traffic.is_sink(self, id: LaneId) -> Bool { @page(id).holds_sinks() }
+
+pub inline fn Traffic.is_full(self, id: LaneId) -> Bool { @page(id).tracks.is_full(column_of(id)) }
+
+pub inline fn Traffic.jam_size(self, id: LaneId) -> Size {
+  @page(id).tracks.jam_size(column_of(id))
+}
+
+pub inline fn Traffic.feeder(self, id: LaneId, side: Direction) -> edit LaneId {
+  @page(id).feeders[Int(side)][column_of(id)]
+}
+
+// Returns the lane that has an item waiting to enter this one, and whose turn it is. There has to
+// be one.
+pub inline fn Traffic.next_feeder(self, id: LaneId) -> LaneId { @feeder(id, gate.turn(@gate(id))) }
+
+pub inline fn Traffic.feeder_count(self, id: LaneId) -> Size {
+  Direction.all.count(side => @feeder(id, side) != no_lane)
+}
+
+// Returns the lane that leads onto this one, if there's just one.
+pub fn Traffic.sole_feeder(self, id: LaneId) -> LaneId? {
+  if @feeder_count(id) != 1 { return none }
+  u32(Direction.all.sum(side => @feeder(id, side)))
+}
+
+// Returns where the item in the front slot wants to go, if there is one.
+pub inline fn Traffic.wanted(self, id: LaneId) -> Inlet? {
+  page = @page(id)
+  if not page.tracks.has(column_of(id), 0) { return none }
+  page.exit_for(column_of(id), page.front_kinds[column_of(id)])
+}
+
+pub inline fn Traffic.exits(self, id: LaneId) -> Exits {
+  page = @page(id)
+  column = column_of(id)
+  Exits {
+    kind: page.sorted_kinds[column],
+    matching: page.exits[1][column],
+    others: page.exits[0][column],
   }
 }
 
-// The caller has to relink the lanes that led to or from this one.
-pub fn Traffic.remove(edit self, id: LaneId) -> Lane {
-  @awake.remove(id)
-  @lanes.remove(id)
+// Points a lane's front at other lanes, and those lanes back at it.
+pub fn Traffic.set_exits(edit self, id: LaneId, exits: Exits) {
+  @withdraw(id)
+  former = @exits(id)
+  for exit in [former.matching, former.others] { @feeder(lane_of(exit), side_of(exit)) = no_lane }
+  for exit in [exits.matching, exits.others] { @feeder(lane_of(exit), side_of(exit)) = id }
+
+  edit page = @page(id)
+  column = column_of(id)
+  page.sorted_kinds[column] = exits.kind
+  page.exits[1][column] = exits.matching
+  page.exits[0][column] = exits.others
+  @offer(id)
 }
 
-pub fn Traffic.tick(edit self) {
-  @ticks += 1
-  @decide()
-  @advance()
+// Makes a lane forget which side it served last.
+pub fn Traffic.restart_turns(edit self, id: LaneId) {
+  @gate(id) = gate.with_last_served(@gate(id), merge.served_at_first)
 }
 
-fn Traffic.decide(edit self) {
-  for index in @awake.iter() {
-    id = u32(index)
-    edit lane = @lanes.at(id)
-    if lane.next_exit() is :sink {
-      lane.front_leaves = true
-      @deliveries.push(lane.delivery(@ticks))
-    }
-
-    // With a gap anywhere in the lane, the last slot will be free once the lane has advanced.
-    if lane.front_leaves or not lane.track.is_full() {
-      pull(edit @lanes, edit @moving, id)
-    } else {
-      @full.push(id)
-    }
-  }
-
-  // A full loop has no gap to start from, but each of its items can take the place of the next.
-  for id in @full {
-    if not @lanes.at(id).front_leaves and is_in_full_loop(edit @lanes, id, @ticks) {
-      pull(edit @lanes, edit @moving, id)
-    }
-  }
-
-  @full.clear()
-  @moving.add_all(@awake)
-  @awake.clear()
+pub inline fn Traffic.get(self, id: LaneId, slot: Size) -> Kind? {
+  @page(id).tracks.get(column_of(id), slot)
 }
 
-fn Lane.delivery(self, tick: Int) -> Delivery {
-  heading = @heading else panic("a lane that delivers has a front item")
-  sink = @front.neighbor(heading) else panic("a sink is on a tile")
-  Delivery { tick, sink, kind: @track.items()[0] }
+// Returns false, and changes nothing, if the slot is taken.
+pub inline fn Traffic.put(edit self, id: LaneId, slot: Size, kind: Kind) -> Bool {
+  if @page(id).tracks.has(column_of(id), slot) { return false }
+  if (Int(kind) >> @width) != 0 { @widen(packed.width_for(kind)) }
+  @page(id).tracks.put(column_of(id), slot, kind)
+  if slot == 0 { @offer(id) } else { @stir(id) }
+  true
 }
 
-// Lets an item into a lane that will have room for it. If the item comes from a full lane, that
-// makes room there too, and so on back, which is how a whole queue starts in the same tick.
-inline fn pull(edit lanes: Pool<Lane>, edit moving: BitSet, first: LaneId) {
-  var id = first
-  while lanes.at(id).entering is none {
-    (side, feeder) = next_feeder(lanes, id) else return
-    lanes.at(id).last_served = side
-    lanes.at(id).entering = lanes.at(feeder).track.items()[0]
-    lanes.at(feeder).front_leaves = true
-    moving.add(feeder)
-    if not lanes.at(feeder).track.is_full() { return }
-    id = feeder
-  }
+pub fn Traffic.pick(edit self, id: LaneId, slot: Size) -> Kind? {
+  if not @page(id).tracks.has(column_of(id), slot) { return none }
+  if slot == 0 { @withdraw(id) }
+  kind = @page(id).tracks.pick(column_of(id), slot)
+  @stir(id)
+  kind
 }
 
-// Follows the lanes whose turn it is back from a full lane, to see whether they lead round to it. A
-// lane has the turn at one other lane at most, so a search that meets an earlier one can stop.
-fn is_in_full_loop(edit lanes: Pool<Lane>, first: LaneId, tick: Int) -> Bool {
-  var id = first
-  while lanes.at(id).track.is_full() and lanes.at(id).searched_at != tick {
-    lanes.at(id).searched_at = tick
-    (_, feeder) = next_feeder(lanes, id) else return false
-    if feeder == first { return true }
-    id = feeder
-  }
-
-  false
+fn Traffic.widen(edit self, width: Width) {
+  hint.no_inline()
+  @width = width
+  for edit page in @pages { page.tracks.widen(width) }
 }
 
-// Returns the lane that has an item waiting to enter this one, and whose turn it is.
-pub inline fn next_feeder(lanes: Pool<Lane>, id: LaneId) -> (Direction, LaneId)? {
-  lane = lanes.at(id)
-  var waiting = [false; 4]
-  for side in Direction.all {
-    feeder = lane.feeders[Int(side)] else continue
-    waiting[Int(side)] = lanes.at(feeder).heading == side.opposite()
-  }
-
-  side = try merge.next_side(waiting, lane.last_served)
-  (side, lane.feeders[Int(side)] else panic("only a side with a feeder waits"))
+// This has to be called after any change to a lane's items or gate, other than by a tick.
+inline fn Traffic.stir(edit self, id: LaneId) {
+  @gate(id) = gate.settled(@gate(id), @is_full(id), true)
+  @awake[page_of(id)] = true
 }
 
-fn Traffic.advance(edit self) {
-  for index in @moving.iter() {
-    edit lane = @lanes.at(u32(index))
-    front_leaves = replace(edit lane.front_leaves, false)
-    if not lane.track.advance(front_leaves, lane.entering.take()) { continue }
-    @awake.add(index)
+inline fn Traffic.withdraw(edit self, id: LaneId) {
+  exit = @wanted(id) else return
+  @gate(lane_of(exit)) &= ~gate.waiting_on(side_of(exit))
+  @stir(lane_of(exit))
+}
 
-    if front_leaves or lane.heading is none {
-      lane.update_heading()
-      if lane.next_exit() is :lane(target) { @awake.add(target) }
-    }
-  }
+inline fn Traffic.offer(edit self, id: LaneId) {
+  @stir(id)
+  if @page(id).tracks.has(column_of(id), 0) { offer_front(edit @pages, edit @awake, id) }
+}
 
-  @moving.clear()
+// The lane's front slot has to have an item.
+inline fn offer_front(edit pages: [Page], edit awake: [Bool], id: LaneId) {
+  edit page = pages[page_of(id)]
+  kind = page.tracks.first_kind(column_of(id))
+  page.front_kinds[column_of(id)] = kind
+  exit = page.exit_for(column_of(id), kind)
+  target = lane_of(exit)
+  pages[page_of(target)].gates[column_of(target)] |= gate.waiting_on(side_of(exit))
+  awake[page_of(target)] = true
 }

@@ -1,0 +1,138 @@
+// Adds, removes, cuts and joins lanes. A lane's id says where it's kept, so these may change it.
+// They move the smaller part where they can.
+part of traffic
+
+// A lane moves to a smaller page once it needs less than this share of its room.
+const most_spare_room = 4
+
+inline fn class_for(size: Size) -> Int {
+  capacities.find_where(capacity => capacity >= size) else panic("the layout limits a lane's size")
+}
+
+// Adds an empty lane with no links, or a sink if the size is 0.
+pub fn Traffic.add(edit self, size: Size, ends: Ends) -> LaneId {
+  id = @add_holding(Stretch.empty(size, @width), size)
+  @ends[id] = ends
+  id
+}
+
+fn Traffic.add_holding(edit self, stretch: Stretch, room: Size) -> LaneId {
+  class = class_for(room)
+  if @vacant[class].is_empty() { @add_page(class) }
+  id = @vacant[class].pop() else panic("a new page has room")
+  @gate(id) = gate.fresh
+  @page(id).tracks.add_back(column_of(id), stretch)
+  @stir(id)
+  id
+}
+
+fn Traffic.add_page(edit self, class: Int) {
+  for column in reverse 0..columns { @vacant[class].push(lane_at(@pages.size, column)) }
+  @pages.push(Page { tracks: Tracks(capacities[class], @width) })
+  @awake.push(false)
+  @ends.grow_by(columns, nowhere)
+  @followers.grow_by(columns, no_lane)
+}
+
+// Removes a lane or a sink, with its links, and returns the items that were on it.
+pub fn Traffic.remove(edit self, id: LaneId) -> List<Kind> {
+  @move_feeders(id, no_lane)
+  var items = List<Kind>()
+  if not @is_sink(id) {
+    @set_exits(id, Exits {})
+    items = @take_all(id).items()
+  }
+
+  @vacate(id)
+  items
+}
+
+// The lane has to have no slots and no links left.
+fn Traffic.vacate(edit self, id: LaneId) { @vacant[class_for(@page(id).tracks.capacity)].push(id) }
+
+inline fn Traffic.take_all(edit self, id: LaneId) -> Stretch {
+  @page(id).tracks.take_back(column_of(id), @size(id))
+}
+
+// Cuts a lane after its first `size` slots, and returns the part ahead and the part behind. Items
+// pass from one to the other by the given side. The caller has to set the two new ends.
+pub fn Traffic.split(edit self, id: LaneId, size: Size, side: Direction) -> (LaneId, LaneId) {
+  exits = @detach(id)
+  ends = @ends[id]
+  rest = @size(id) - size
+  var ahead = id, behind = id
+  if size <= rest {
+    ahead = @add_holding(@page(id).tracks.take_front(column_of(id), size), size)
+    @set_exits(ahead, exits)
+    behind = @fitted(id, rest)
+  } else {
+    behind = @add_holding(@page(id).tracks.take_back(column_of(id), rest), rest)
+    @set_exits(id, exits)
+    @move_feeders(id, behind)
+    ahead = @fitted(id, size)
+  }
+
+  @set_exits(behind, Exits { matching: inlet(ahead, side), others: inlet(ahead, side) })
+  @ends[ahead].front = ends.front
+  @ends[behind].back = ends.back
+  (ahead, behind)
+}
+
+// Joins a lane to the only one that leads onto it, and returns the id of the whole.
+pub fn Traffic.join(edit self, ahead: LaneId, behind: LaneId) -> LaneId {
+  ends = Ends { front: @ends[ahead].front, back: @ends[behind].back }
+  size = @size(ahead) + @size(behind)
+  _ = @detach(behind)
+  var id = no_lane
+  if @size(ahead) >= @size(behind) {
+    id = @fitted(ahead, size)
+    stretch = @take_all(behind)
+    @page(id).tracks.add_back(column_of(id), stretch)
+    @move_feeders(behind, id)
+    @stir(id)
+    @vacate(behind)
+  } else {
+    id = @fitted(behind, size)
+    exits = @detach(ahead)
+    stretch = @take_all(ahead)
+    @page(id).tracks.add_front(column_of(id), stretch)
+    @set_exits(id, exits)
+    @vacate(ahead)
+  }
+
+  @ends[id] = ends
+  id
+}
+
+// Moves a lane to another page if its own doesn't suit a size, and returns its id.
+fn Traffic.fitted(edit self, id: LaneId, size: Size) -> LaneId {
+  capacity = @page(id).tracks.capacity
+  if size <= capacity and capacity <= most_spare_room * capacities[class_for(size)] { return id }
+  exits = @detach(id)
+  moved = @add_holding(@take_all(id), size)
+  @set_exits(moved, exits)
+  @move_feeders(id, moved)
+  @vacate(id)
+  moved
+}
+
+// Closes a lane's exits, and returns them.
+inline fn Traffic.detach(edit self, id: LaneId) -> Exits {
+  exits = @exits(id)
+  @set_exits(id, Exits {})
+  exits
+}
+
+// Points the lanes that lead onto one lane at another, which also takes over whose turn it is.
+fn Traffic.move_feeders(edit self, from: LaneId, to: LaneId) {
+  @gate(to) = gate.with_last_served(@gate(to), gate.last_served(@gate(from)))
+  for side in Direction.all {
+    feeder = @feeder(from, side)
+    if feeder == no_lane { continue }
+    var exits = @exits(feeder)
+    moved = if to == no_lane { closed } else { inlet(to, side) }
+    if exits.matching == inlet(from, side) { exits.matching = moved }
+    if exits.others == inlet(from, side) { exits.others = moved }
+    @set_exits(feeder, exits)
+  }
+}

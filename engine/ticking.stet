@@ -1,0 +1,163 @@
+// A tick has two passes. The first decides which front items leave their lanes, and moves no bits.
+// The second advances each lane once. So no item can move twice, and the order of the lanes doesn't
+// matter.
+//
+// Whatever concerns only a lane itself is done for a whole page at once. What's left is done once
+// for each item that changes lanes, with no branch that depends on the item.
+part of traffic
+
+pub fn Traffic.tick(edit self) {
+  @ticks += 1
+  count = admit_all(edit @pages, edit @awake, edit @followers, @ends, edit @deliveries, @ticks)
+  admit_followers(edit @pages, edit @awake, edit @followers, count)
+  turn_full_loops(edit @pages, edit @awake, edit @followers)
+  advance_all(edit @pages, edit @awake)
+}
+
+inline fn each_column(mask: u32, visit: fn(Column)) {
+  var left = mask
+  while left != 0 {
+    visit(left.trailing_zeros())
+    left &= left - 1
+  }
+}
+
+inline fn lane_at(page: Size, column: Column) -> LaneId { u32(page * columns + column) }
+
+// Lets an item into each lane that has room, and all that are waiting into the sinks. Returns the
+// number of followers, which are the full lanes that this has made room in.
+simd fn admit_all(
+  edit pages: [Page],
+  edit awake: [Bool],
+  edit followers: [LaneId],
+  ends: [Ends],
+  edit deliveries: List<Delivery>,
+  tick: Int,
+) -> Size {
+  var count: Size = 0
+  for index in 1..pages.size {
+    if not awake[index] { continue }
+    if pages[index].holds_sinks() {
+      awake[index] = false
+      waited_for = masks.bitmask_x32(k => gate.is_waited_for(pages[index].gates[k]))
+      each_column(waited_for, column => {
+        id = lane_at(index, column)
+        loop {
+          kind = release(edit pages, edit awake, edit followers, edit count, id)
+          deliveries.push(Delivery { tick, sink: ends[id].back, kind })
+          if not gate.is_waited_for(pages[index].gates[column]) { break }
+        }
+      })
+    } else {
+      each_column(masks.bitmask_x32(k => gate.can_admit(pages[index].gates[k])), column => {
+        admit(edit pages, edit awake, edit followers, edit count, lane_at(index, column))
+      })
+    }
+  }
+
+  count
+}
+
+// Each follower may make room in another, which is how a whole queue starts in the same tick.
+simd fn admit_followers(
+  edit pages: [Page],
+  edit awake: [Bool],
+  edit followers: [LaneId],
+  first_count: Size,
+) {
+  var count = first_count, done = 0
+  while done < count {
+    admit(edit pages, edit awake, edit followers, edit count, followers[done])
+    done += 1
+  }
+}
+
+inline fn admit(
+  edit pages: [Page],
+  edit awake: [Bool],
+  edit followers: [LaneId],
+  edit count: Size,
+  id: LaneId,
+) {
+  kind = release(edit pages, edit awake, edit followers, edit count, id)
+  pages[page_of(id)].tracks.announce(column_of(id), kind)
+}
+
+// Tells the item whose turn it is at a lane to leave its own, and returns its kind.
+inline fn release(
+  edit pages: [Page],
+  edit awake: [Bool],
+  edit followers: [LaneId],
+  edit count: Size,
+  id: LaneId,
+) -> Kind {
+  edit page = pages[page_of(id)]
+  admitted = gate.admitted(page.gates[column_of(id)])
+  page.gates[column_of(id)] = admitted
+  feeder = page.feeders[Int(gate.last_served(admitted))][column_of(id)]
+
+  edit source = pages[page_of(feeder)]
+  state = source.gates[column_of(feeder)]
+  source.gates[column_of(feeder)] = state | gate.leaves
+  awake[page_of(feeder)] = true
+  followers[count] = feeder
+  count += Int(gate.is_backed_up(state))
+  source.front_kinds[column_of(feeder)]
+}
+
+// A full loop has no gap to start from, but each of its items can take the place of the next.
+simd fn turn_full_loops(edit pages: [Page], edit awake: [Bool], edit followers: [LaneId]) {
+  for index in 1..pages.size {
+    if not awake[index] { continue }
+    each_column(masks.bitmask_x32(k => gate.starts_search(pages[index].gates[k])), column => {
+      id = lane_at(index, column)
+      if is_in_full_loop(edit pages, edit awake, id) {
+        followers[0] = id
+        admit_followers(edit pages, edit awake, edit followers, 1)
+      }
+    })
+  }
+}
+
+// Follows the lanes whose turn it is back from a full lane, to see whether they lead round to it. A
+// lane has the turn at one other lane at most, so a search that meets an earlier one can stop.
+inline fn is_in_full_loop(edit pages: [Page], edit awake: [Bool], first: LaneId) -> Bool {
+  var id = first
+  loop {
+    edit page = pages[page_of(id)]
+    state = page.gates[column_of(id)]
+    if not gate.is_stuck(state) { return false }
+    page.gates[column_of(id)] = state | gate.searched
+    awake[page_of(id)] = true
+    id = page.feeders[Int(gate.turn(state))][column_of(id)]
+    if id == first { return true }
+  }
+}
+
+simd fn advance_all(edit pages: [Page], edit awake: [Bool]) {
+  for index in 1..pages.size {
+    if not awake[index] or pages[index].holds_sinks() { continue }
+    advanced = pages[index].advance()
+    awake[index] = advanced.any_moved
+    each_column(advanced.arrived, column => {
+      offer_front(edit pages, edit awake, lane_at(index, column))
+    })
+  }
+}
+
+// A page also counts as moving if an item is about to enter it.
+inline fn Page.advance(edit self) -> rows.Advanced {
+  var leaves: Numbers = [0; columns], enters: Numbers = [0; columns]
+  for k in 0..columns {
+    leaves[k] = u16((@gates[k] & gate.leaves) != 0)
+    enters[k] = u16((@gates[k] & gate.enters) != 0)
+  }
+
+  advanced = @tracks.advance(leaves, enters)
+  for k in 0..columns {
+    @gates[k] = gate.settled(@gates[k], @tracks.is_full(k), enters[k] == 1)
+  }
+
+  busy = masks.bitmask_x32(k => ((leaves[k] | enters[k]) != 0) | gate.can_admit(@gates[k]))
+  rows.Advanced { ..advanced, any_moved: advanced.any_moved | (busy != 0) }
+}
