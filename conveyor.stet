@@ -8,6 +8,7 @@ pub module
 import ./engine/jams
 import ./engine/layout { Layout }
 import ./engine/pieces
+import ./engine/tracks { Slot }
 import ./engine/traffic { LaneId }
 
 pub type Tile = pieces.Tile
@@ -76,7 +77,7 @@ pub fn Factory.pick(edit self, tile: Tile, slot: Int) -> Kind? fails Refusal {
 }
 
 // Returns a slot's lane, and its distance from the front of that lane.
-inline fn Factory.locate(self, tile: Tile, slot: Int) -> (LaneId, Size) fails Refusal {
+inline fn Factory.locate(self, tile: Tile, slot: Int) -> (LaneId, Slot) fails Refusal {
   belt = @layout.belt_at(tile) else fail :no_belt
   if not 0 <= slot < @slots_per_belt() { fail :no_such_slot }
   @layout.locate(belt, slot)

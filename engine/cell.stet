@@ -1,33 +1,33 @@
 // What the grid keeps for each piece, in six bytes.
 import ./pieces { Direction, Kind, Piece, Sorter }
-import ./traffic { LaneId }
+import ./traffic { LaneId, Mark }
 
 pub type Cell {
   // A u32 would pad the cell to eight bytes.
   lane_halves: [u16; 2] = [0, 0],
 
-  // The belts of a lane are numbered from its back to its front, starting anywhere and wrapping, so
-  // a lane can grow or shrink at either end without renumbering.
-  pub number: u8 = 0,
-
-  // The two ways out are in the lowest bits. A sorter's kind is kept by its lane.
-  shape: u8,
+  // From the lowest bits up: the way out for other kinds, that for the sorted kind, a bit each for
+  // a sorter and a sink, and the mark of slot 0. A sorter's kind is kept by its lane.
+  rest: u16,
 }
 
-const sorter_shape: u8 = 1 << 4
-const sink_shape: u8 = 1 << 5
+const sorter_bit: u16 = 1 << 4
+const sink_bit: u16 = 1 << 5
+const mark_shift = 6
 
 pub fn Cell.new(piece: Piece) -> Cell {
   Cell {
-    shape: match piece {
+    rest: match piece {
       :belt(direction) => ways(direction, direction)
-      :sorter(sorter) => ways(sorter.matching, sorter.others) | sorter_shape
-      :sink => sink_shape
+      :sorter(sorter) => ways(sorter.matching, sorter.others) | sorter_bit
+      :sink => sink_bit
     },
   }
 }
 
-inline fn ways(matching: Direction, others: Direction) -> u8 { u8(Int(matching) * 4 + Int(others)) }
+inline fn ways(matching: Direction, others: Direction) -> u16 {
+  u16(Int(matching) * 4 + Int(others))
+}
 
 pub fn Cell.piece(self, sorted_kind: Kind) -> Piece {
   if @is_sink() { return :sink }
@@ -35,14 +35,14 @@ pub fn Cell.piece(self, sorted_kind: Kind) -> Piece {
   :sorter(Sorter { kind: sorted_kind, matching: @matching(), others: @others() })
 }
 
-pub inline fn Cell.is_belt(self) -> Bool { @shape < sorter_shape }
+pub inline fn Cell.is_belt(self) -> Bool { (@rest & (sorter_bit | sink_bit)) == 0 }
 
-pub inline fn Cell.is_sink(self) -> Bool { @shape == sink_shape }
+pub inline fn Cell.is_sink(self) -> Bool { (@rest & sink_bit) != 0 }
 
 // A belt has the same direction for both of these.
-pub inline fn Cell.matching(self) -> Direction { Direction.all[@shape / 4 % 4] }
+pub inline fn Cell.matching(self) -> Direction { Direction.all[@rest / 4 % 4] }
 
-pub inline fn Cell.others(self) -> Direction { Direction.all[@shape % 4] }
+pub inline fn Cell.others(self) -> Direction { Direction.all[@rest % 4] }
 
 pub inline fn Cell.sends_to(self, side: Direction) -> Bool {
   (not @is_sink()) & ((side == @matching()) | (side == @others()))
@@ -51,3 +51,9 @@ pub inline fn Cell.sends_to(self, side: Direction) -> Bool {
 pub inline fn Cell.lane(self) -> LaneId { u32(@lane_halves[0]) | (u32(@lane_halves[1]) << 16) }
 
 pub inline fn Cell.set_lane(edit self, id: LaneId) { @lane_halves = [u16.wrap(id), u16(id >> 16)] }
+
+pub inline fn Cell.mark(self) -> Mark { @rest >> mark_shift }
+
+pub inline fn Cell.set_mark(edit self, mark: Mark) {
+  @rest = (@rest % (1 << mark_shift)) | (mark << mark_shift)
+}

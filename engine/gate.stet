@@ -23,7 +23,10 @@ pub const stirred: Gate = 1 << 10
 
 pub const fresh: Gate = u16(Int(merge.served_at_first)) << 4
 
-pub inline fn waiting_on(side: Direction) -> Gate { u16(1) << Int(side) }
+// A side is the position of a Direction.
+pub type Side = Int where 0 <= it < 4
+
+pub inline fn waiting_on(side: Side) -> Gate { u16(1) << side }
 
 pub inline fn is_waited_for(gate: Gate) -> Bool { (gate & waiting_sides) != 0 }
 
@@ -47,7 +50,9 @@ pub inline fn starts_search(gate: Gate) -> Bool {
   is_waited_for_with(gate, full | leaves | searched | stirred, full | stirred)
 }
 
-pub inline fn last_served(gate: Gate) -> Direction { Direction.all[(gate & served_side) >> 4] }
+pub inline fn last_served(gate: Gate) -> Direction { Direction.all[served_index(gate)] }
+
+pub inline fn served_index(gate: Gate) -> Side { (gate & served_side) >> 4 }
 
 pub inline fn with_last_served(gate: Gate, side: Direction) -> Gate {
   (gate & ~served_side) | (u16(Int(side)) << 4)
@@ -67,9 +72,9 @@ fn list_changes() -> [Gate; 64] {
   for index in 0..64 {
     gate = u16(index)
     var waiting = [false; 4]
-    for side in Direction.all { waiting[Int(side)] = (gate & waiting_on(side)) != 0 }
+    for side in Direction.all { waiting[Int(side)] = (gate & waiting_on(Int(side))) != 0 }
     side = merge.next_side(waiting, last_served(gate)) else continue
-    flips[index] = (gate ^ with_last_served(gate, side)) | waiting_on(side) | enters
+    flips[index] = (gate ^ with_last_served(gate, side)) | waiting_on(Int(side)) | enters
   }
 
   flips

@@ -6,11 +6,8 @@ import hint
 import ./cell { Cell }
 import ./grid { Grid }
 import ./pieces { Direction, Kind, Piece, Tile }
-import ./tracks
+import ./tracks { Slot }
 import ./traffic { Ends, Exits, LaneId, Traffic, inlet, lane_of }
-
-// A belt's number in its lane is a byte.
-const most_belts_in_lane = 256
 
 // No lane has more slots than `lane_limit`. That bounds the cost of an edit, and lets the stalled
 // part of a long line sleep while the rest of it moves. A belt that has more by itself is a chain
@@ -23,11 +20,7 @@ pub type Layout {
 }
 
 pub fn Layout.new(slots_per_belt: Size, lane_limit: Size = tracks.most_slots) -> Layout {
-  Layout {
-    slots_per_belt,
-    lane_limit: min(lane_limit, min(slots_per_belt, lane_limit) * most_belts_in_lane),
-    traffic: Traffic(),
-  }
+  Layout { slots_per_belt, lane_limit, traffic: Traffic() }
 }
 
 pub inline fn Layout.has_piece(self, tile: Tile) -> Bool { @grid.get(tile) is not none }
@@ -43,27 +36,29 @@ pub inline fn Layout.belt_at(self, tile: Tile) -> Cell? {
   if cell.is_sink() { none } else { cell }
 }
 
+inline fn Layout.has_chains(self) -> Bool { @slots_per_belt > @lane_limit }
+
 // Counts the slots of a belt's lane that are ahead of the belt.
 pub inline fn Layout.slots_ahead(self, belt: Cell) -> Size {
-  Int(@traffic.front_number(belt.lane()) -% belt.number) * @slots_per_belt
+  if @has_chains() { 0 } else { @locate(belt, @slots_per_belt - 1).1 }
 }
 
 // Returns the lane that has one of a belt's slots, and the slot's distance from the lane's front.
-pub inline fn Layout.locate(self, belt: Cell, slot: Size) -> (LaneId, Size) {
-  position = @slots_ahead(belt) + @slots_per_belt - 1 - slot
-  if @slots_per_belt <= @lane_limit { return (belt.lane(), position) }
-  hint.cold_path()
-  (@along_chain(belt.lane(), position / @lane_limit), position % @lane_limit)
+pub inline fn Layout.locate(self, belt: Cell, slot: Size) -> (LaneId, Slot) {
+  if @has_chains() { return @locate_in_chain(belt.lane(), slot) }
+  (belt.lane(), @traffic.slot_of(belt.lane(), belt.mark()) - slot)
 }
 
-fn Layout.along_chain(self, first: LaneId, steps: Size) -> LaneId {
+fn Layout.locate_in_chain(self, first: LaneId, slot: Size) -> (LaneId, Slot) {
   hint.no_inline()
+  position = @slots_per_belt - 1 - slot
   var id = first
-  for _ in 0..steps {
-    id = @traffic.sole_feeder(id) else panic("the chain is as long as the belt")
-  }
+  for _ in 0..position / @lane_limit { id = @behind_in_chain(id) }
+  (id, position % @lane_limit)
+}
 
-  id
+inline fn Layout.behind_in_chain(self, id: LaneId) -> LaneId {
+  @traffic.sole_feeder(id) else panic("a chain is as long as its belt")
 }
 
 // Returns the lane by which items enter a sink, or a belt that's at the back of its lane.
@@ -98,6 +93,7 @@ pub fn Layout.lay(edit self, tile: Tile, piece: Piece) {
   }
 
   cell.set_lane(@add_lanes(tile, piece))
+  cell.set_mark(@traffic.mark_of(cell.lane(), @slots_per_belt - 1))
   @grid.add(tile, cell)
   for side in Direction.all {
     if targets[Int(side)] is some(next) { @connect(cell, side, @cell(next)) }
@@ -139,7 +135,6 @@ fn Layout.add_lanes(edit self, tile: Tile, piece: Piece) -> LaneId {
   ends = Ends { front: tile, back: tile }
   if piece is :sink { return @traffic.add(0, ends) }
   first = @traffic.add(min(@slots_per_belt, @lane_limit), ends)
-  @traffic.front_number(first) = 0
   if piece is :sorter(sorter) { @traffic.set_exits(first, Exits { kind: sorter.kind }) }
 
   var ahead = first
@@ -156,7 +151,7 @@ fn Layout.add_lanes(edit self, tile: Tile, piece: Piece) -> LaneId {
 fn Layout.remove_chain(edit self, first: LaneId) -> List<Kind> {
   var items = List<Kind>(), id = first
   for _ in @lane_limit..@slots_per_belt by @lane_limit {
-    behind = @along_chain(id, 1)
+    behind = @behind_in_chain(id)
     items.append(@traffic.remove(replace(edit id, behind)))
   }
 
@@ -193,20 +188,14 @@ fn Layout.cut_behind(edit self, tile: Tile) {
   side = Direction.all.first_where(side => @source_of(tile, cell, side) is not none)
     else panic("there's a belt behind")
 
-  front_number = @traffic.front_number(id)
   (ahead, behind) = @traffic.split(id, kept, side)
   @traffic.ends_of(ahead).back = tile
   @traffic.ends_of(behind).front = tile.neighbor(side) else panic("there's a belt behind")
-  @traffic.front_number(ahead) = front_number
-  @traffic.front_number(behind) = cell.number -% 1
-  for part in [ahead, behind] {
-    if part != id {
-      @relabel(part, @traffic.ends_of(part), @traffic.front_number(part), @belt_count(part))
-    }
+  if ahead != id { @relabel(ahead, @traffic.ends_of(ahead), kept) }
+  if behind != id {
+    @relabel(behind, @traffic.ends_of(behind), @traffic.size(behind))
   }
 }
-
-inline fn Layout.belt_count(self, id: LaneId) -> Size { @traffic.size(id) / @slots_per_belt }
 
 fn Layout.mend_all(edit self, tiles: [Tile?; 4]) {
   for each in tiles {
@@ -233,27 +222,23 @@ inline fn Layout.can_join(self, ahead: LaneId, behind: LaneId) -> Bool {
 
 fn Layout.join(edit self, ahead: LaneId, behind: LaneId) -> LaneId {
   (ahead_ends, behind_ends) = (@traffic.ends_of(ahead), @traffic.ends_of(behind))
-  (ahead_count, behind_count) = (@belt_count(ahead), @belt_count(behind))
+  ahead_size = @traffic.size(ahead)
   id = @traffic.join(ahead, behind)
-
-  // A part that kept its id keeps its numbers.
-  if id == behind { @traffic.front_number(id) +%= u8.wrap(ahead_count) }
-  number = @traffic.front_number(id)
-  if id != ahead { @relabel(id, ahead_ends, number, ahead_count) }
-  if id != behind {
-    @relabel(id, behind_ends, number -% u8.wrap(ahead_count), behind_count)
-  }
-
+  if id != ahead { @relabel(id, ahead_ends, ahead_size) }
+  if id != behind { @relabel(id, behind_ends, @traffic.size(id)) }
   id
 }
 
-// Tells a run of belts which lane they're now in, and where.
-fn Layout.relabel(edit self, id: LaneId, run: Ends, front_number: u8, count: Size) {
-  var tile = run.back
-  for ahead in reverse 0..count {
+// Tells a run of belts which lane they're now in, and where. The run's back is `end` slots from the
+// lane's front.
+fn Layout.relabel(edit self, id: LaneId, run: Ends, end: Size) {
+  var tile = run.back, slot = end - 1
+  loop {
     edit cell = @cell(tile)
     cell.set_lane(id)
-    cell.number = front_number -% u8(ahead)
-    if ahead > 0 { tile = next_in_lane(tile, cell) }
+    cell.set_mark(@traffic.mark_of(id, slot))
+    if tile == run.front { return }
+    tile = next_in_lane(tile, cell)
+    slot -= @slots_per_belt
   }
 }

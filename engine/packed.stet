@@ -2,7 +2,7 @@
 import ./pieces { Kind }
 
 // Each of these divides a word evenly.
-pub type Width = Int where it == 2 or it == 4 or it == 8 or it == 16
+pub type Width = u8 where 2 <= it <= 16, it.is_power_of_two()
 
 pub const narrowest: Width = 2
 
@@ -25,14 +25,16 @@ inline fn low_bits(count: Int) -> u64 {
   u64.max_value() >> (64 - count)
 }
 
+inline fn Packed.first_bit(self, index: u16) -> u32 { u32(index) * u32(@width) }
+
 pub inline fn Packed.get(self, index: u16) -> Kind {
-  at = Int(index) * @width
+  at = @first_bit(index)
   u16.wrap((@words[at / 64] >> (at % 64)) & @mask)
 }
 
 // The kind has to fit in the width.
 pub inline fn Packed.set(edit self, index: u16, kind: Kind) {
-  at = Int(index) * @width
+  at = @first_bit(index)
   @words[at / 64] = blended(@words[at / 64], u64(kind) <<% (at % 64), @mask <<% (at % 64))
 }
 
@@ -45,8 +47,8 @@ pub inline fn Packed.shift_in(edit self, first: u16, last: u16, kind: Kind) -> K
   require first <= last
 
   pushed_out = @get(last)
-  start = Int(first) * @width
-  end = (Int(last) + 1) * @width - 1
+  start = @first_bit(first)
+  end = @first_bit(last) + @width - 1
   var carried = u64(0), mask = u64.max_value() <<% (start % 64)
   for index in start / 64..=end / 64 {
     word = @words[index]

@@ -2,7 +2,7 @@ import random { Rng }
 
 const size = 96
 
-fn any_kind(edit rng: Rng, width: Width) -> Kind { u16(rng.below(1 << width)) }
+fn any_kind(edit rng: Rng, width: Width) -> Kind { u16(rng.below(1 << Int(width))) }
 
 fn any_kinds(edit rng: Rng, width: Width) -> List<Kind> {
   List.filled_by(size, _ => any_kind(edit rng, width))
@@ -17,12 +17,12 @@ fn packed(kinds: [Kind], width: Width) -> Packed {
 fn Packed.list(self) -> List<Kind> { List.filled_by(size, index => @get(u16(index))) }
 
 test "a kind gets the narrowest width that holds it" (kind: Kind) {
-  expect width_for(kind) == [2, 4, 8, 16].first_where(width => Int(kind) < 1 << width)
+  expect Int(width_for(kind)) == [2, 4, 8, 16].first_where(width => Int(kind) < 1 << width)
 }
 
 test "setting, shifting and copying change just what they would in a list" (seed: u64) {
   var rng = random.new(seed)
-  width = each(2, 4, 8, 16)
+  width: Width = each(2, 4, 8, 16)
   source = any_kinds(edit rng, width)
   var kinds = any_kinds(edit rng, width), array = packed(kinds, width)
   for _ in 0..6 {

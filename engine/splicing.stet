@@ -1,5 +1,6 @@
 // Adds, removes, cuts and joins lanes. A lane's id says where it's kept, so these may change it.
-// They move the smaller part where they can.
+// They move the smaller part where they can, and the slots of a part that keeps its id keep their
+// marks.
 part of traffic
 
 // A lane moves to a smaller page once it needs less than this share of its room.
@@ -63,6 +64,7 @@ pub fn Traffic.split(edit self, id: LaneId, size: Size, side: Direction) -> (Lan
   var ahead = id, behind = id
   if size <= rest {
     ahead = @add_holding(@page(id).tracks.take_front(column_of(id), size), size)
+    @set_front_mark(id, @mark_of(id, size))
     @set_exits(ahead, exits)
     behind = @fitted(id, rest)
   } else {
@@ -96,6 +98,7 @@ pub fn Traffic.join(edit self, ahead: LaneId, behind: LaneId) -> LaneId {
     exits = @detach(ahead)
     stretch = @take_all(ahead)
     @page(id).tracks.add_front(column_of(id), stretch)
+    @set_front_mark(id, @mark_of(id, tracks.most_slots - stretch.size))
     @set_exits(id, exits)
     @vacate(ahead)
   }
@@ -114,6 +117,10 @@ fn Traffic.fitted(edit self, id: LaneId, size: Size) -> LaneId {
   @move_feeders(id, moved)
   @vacate(id)
   moved
+}
+
+inline fn Traffic.set_front_mark(edit self, id: LaneId, mark: Mark) {
+  @page(id).front_marks[column_of(id)] = mark
 }
 
 // Closes a lane's exits, and returns them.

@@ -17,7 +17,7 @@ pub fn Traffic.tick(edit self) {
 inline fn each_column(mask: u32, visit: fn(Column)) {
   var left = mask
   while left != 0 {
-    visit(left.trailing_zeros())
+    visit(left.trailing_zeros() % columns)
     left &= left - 1
   }
 }
@@ -34,6 +34,8 @@ simd fn admit_all(
   edit deliveries: List<Delivery>,
   tick: Int,
 ) -> Size {
+  require awake.size == pages.size
+
   var count: Size = 0
   for index in 1..pages.size {
     if not awake[index] { continue }
@@ -43,14 +45,14 @@ simd fn admit_all(
       each_column(waited_for, column => {
         id = lane_at(index, column)
         loop {
-          kind = release(edit pages, edit awake, edit followers, edit count, id)
+          kind = release(edit pages, edit awake, edit followers, edit count, index, column)
           deliveries.push(Delivery { tick, sink: ends[id].back, kind })
           if not gate.is_waited_for(pages[index].gates[column]) { break }
         }
       })
     } else {
       each_column(masks.bitmask_x32(k => gate.can_admit(pages[index].gates[k])), column => {
-        admit(edit pages, edit awake, edit followers, edit count, lane_at(index, column))
+        admit(edit pages, edit awake, edit followers, edit count, index, column)
       })
     }
   }
@@ -65,9 +67,12 @@ simd fn admit_followers(
   edit followers: [LaneId],
   first_count: Size,
 ) {
+  require awake.size == pages.size
+
   var count = first_count, done = 0
   while done < count {
-    admit(edit pages, edit awake, edit followers, edit count, followers[done])
+    id = followers[done]
+    admit(edit pages, edit awake, edit followers, edit count, page_of(id), column_of(id))
     done += 1
   }
 }
@@ -77,10 +82,11 @@ inline fn admit(
   edit awake: [Bool],
   edit followers: [LaneId],
   edit count: Size,
-  id: LaneId,
+  index: Size,
+  column: Column,
 ) {
-  kind = release(edit pages, edit awake, edit followers, edit count, id)
-  pages[page_of(id)].tracks.announce(column_of(id), kind)
+  kind = release(edit pages, edit awake, edit followers, edit count, index, column)
+  pages[index].tracks.announce(column, kind)
 }
 
 // Tells the item whose turn it is at a lane to leave its own, and returns its kind.
@@ -89,12 +95,13 @@ inline fn release(
   edit awake: [Bool],
   edit followers: [LaneId],
   edit count: Size,
-  id: LaneId,
+  index: Size,
+  column: Column,
 ) -> Kind {
-  edit page = pages[page_of(id)]
-  admitted = gate.admitted(page.gates[column_of(id)])
-  page.gates[column_of(id)] = admitted
-  feeder = page.feeders[Int(gate.last_served(admitted))][column_of(id)]
+  edit page = pages[index]
+  admitted = gate.admitted(page.gates[column])
+  page.gates[column] = admitted
+  feeder = page.feeders[gate.served_index(admitted)][column]
 
   edit source = pages[page_of(feeder)]
   state = source.gates[column_of(feeder)]
@@ -135,13 +142,13 @@ inline fn is_in_full_loop(edit pages: [Page], edit awake: [Bool], first: LaneId)
 }
 
 simd fn advance_all(edit pages: [Page], edit awake: [Bool]) {
+  require awake.size == pages.size
+
   for index in 1..pages.size {
     if not awake[index] or pages[index].holds_sinks() { continue }
     advanced = pages[index].advance()
     awake[index] = advanced.any_moved
-    each_column(advanced.arrived, column => {
-      offer_front(edit pages, edit awake, lane_at(index, column))
-    })
+    each_column(advanced.arrived, column => { offer_front(edit pages, edit awake, index, column) })
   }
 }
 

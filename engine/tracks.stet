@@ -9,6 +9,9 @@ pub const most_slots = rows.most_rows * 64
 
 pub type Capacity = Int where 0 <= it <= most_slots
 
+// A slot's distance from the front of its lane.
+pub type Slot = Int where 0 <= it < most_slots
+
 // A number for each lane.
 pub type Numbers = [u16; columns]
 
@@ -54,7 +57,7 @@ pub fn Tracks.widen(edit self, width: Width) { @kinds = @kinds.widened(width) }
 
 pub inline fn Tracks.is_full(self, column: Column) -> Bool { @counts[column] == @sizes[column] }
 
-pub inline fn Tracks.has(self, column: Column, slot: Size) -> Bool { rows.has(@bits, column, slot) }
+pub inline fn Tracks.has(self, column: Column, slot: Slot) -> Bool { rows.has(@bits, column, slot) }
 
 // Counts the items that can't move unless the front one leaves.
 pub inline fn Tracks.jam_size(self, column: Column) -> Size {
@@ -79,16 +82,16 @@ inline fn Tracks.before(self, column: Column, place: u16, distance: Size) -> u16
 }
 
 // Returns the place in the ring for the item in a slot.
-inline fn Tracks.place_of(self, column: Column, slot: Size) -> u16 {
+inline fn Tracks.place_of(self, column: Column, slot: Slot) -> u16 {
   @after(column, @heads[column], rows.count_ahead(@bits, column, slot))
 }
 
-pub inline fn Tracks.get(self, column: Column, slot: Size) -> Kind? {
+pub inline fn Tracks.get(self, column: Column, slot: Slot) -> Kind? {
   if @has(column, slot) { @kinds.get(@place_of(column, slot)) } else { none }
 }
 
 // The slot has to be empty.
-pub inline fn Tracks.put(edit self, column: Column, slot: Size, kind: Kind) {
+pub inline fn Tracks.put(edit self, column: Column, slot: Slot, kind: Kind) {
   tail = @tails[column]
   place = if slot + 1 == @sizes[column] { tail } else { @place_of(column, slot) }
   if place != tail and place == @heads[column] {
@@ -104,7 +107,7 @@ pub inline fn Tracks.put(edit self, column: Column, slot: Size, kind: Kind) {
 }
 
 // The slot has to have an item.
-pub inline fn Tracks.pick(edit self, column: Column, slot: Size) -> Kind {
+pub inline fn Tracks.pick(edit self, column: Column, slot: Slot) -> Kind {
   head = @heads[column]
   kind = @shift_in(column, head, @place_of(column, slot), 0)
   @heads[column] = @after(column, head, 1)

@@ -56,7 +56,7 @@ test "a track behaves like a list of slots" (steps: List<Step>, spare: Bool, wid
   set_time_limit(120s)
   size = each(1, 5, 63, 64, 65, 128, 150)
   width = packed.width_for(widest)
-  mask = u16((1 << width) - 1)
+  mask = u16((1 << Int(width)) - 1)
   var tracks = Tracks(size + Int(spare) * 70, width), slots: List<Kind?> = List.filled(size, none)
   beside: List<Kind?> = List.filled(size, mask)
   for column in [lane - 1, lane + 1] { tracks.add(column, beside) }

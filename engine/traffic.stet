@@ -12,12 +12,12 @@ part ticking, splicing
 
 import hint
 import masks
-import ./gate { Gate }
+import ./gate { Gate, Side }
 import ./merge
 import ./packed { Width }
 import ./pieces { Delivery, Direction, Kind, Tile }
 import ./rows { Column, columns }
-import ./tracks { Capacity, Numbers, Stretch, Tracks }
+import ./tracks { Capacity, Numbers, Slot, Stretch, Tracks }
 
 // A lane's page, times 32, plus its column.
 pub type LaneId = u32
@@ -34,7 +34,7 @@ pub inline fn inlet(id: LaneId, side: Direction) -> Inlet { id * 4 + u32(Int(sid
 
 pub inline fn lane_of(inlet: Inlet) -> LaneId { inlet / 4 }
 
-inline fn side_of(inlet: Inlet) -> Direction { Direction.all[inlet % 4] }
+inline fn side_of(inlet: Inlet) -> Side { inlet % 4 }
 
 inline fn page_of(id: LaneId) -> Size { id / columns }
 
@@ -42,6 +42,10 @@ inline fn column_of(id: LaneId) -> Column { id % columns }
 
 // Where a lane sends one kind, and where it sends the rest. They're the same but for a sorter.
 pub data Exits { kind: Kind = 0, matching: Inlet = closed, others: Inlet = closed }
+
+// A lane's slots are marked with numbers that rise toward its front, start anywhere and wrap. So a
+// slot keeps its mark when the lane grows or shrinks at either end.
+pub type Mark = u16 where it < tracks.most_slots
 
 pub data Ends { front: Tile, back: Tile }
 
@@ -61,8 +65,8 @@ type Page {
 
   tracks: Tracks,
 
-  // The layout's number for the belt at the front of each lane.
-  front_numbers: [u8; columns] = [0; columns],
+  // The mark of each lane's front slot.
+  front_marks: [u16; columns] = [0; columns],
 }
 
 inline fn Page.exit_for(self, column: Column, kind: Kind) -> Inlet {
@@ -107,9 +111,13 @@ pub fn Traffic.id_limit(self) -> Size { @ends.size }
 
 pub inline fn Traffic.ends_of(self, id: LaneId) -> edit Ends { @ends[id] }
 
-pub inline fn Traffic.front_number(self, id: LaneId) -> edit u8 {
-  @page(id).front_numbers[column_of(id)]
+// Returns the mark of a slot, given its distance from the front of its lane.
+pub inline fn Traffic.mark_of(self, id: LaneId, slot: Size) -> Mark {
+  u16((Int(@page(id).front_marks[column_of(id)]) - slot) & (tracks.most_slots - 1))
 }
+
+// Does the opposite.
+pub inline fn Traffic.slot_of(self, id: LaneId, mark: Mark) -> Slot { @mark_of(id, mark) }
 
 pub inline fn Traffic.size(self, id: LaneId) -> Size { @page(id).tracks.sizes[column_of(id)] }
 
@@ -123,6 +131,10 @@ pub inline fn Traffic.jam_size(self, id: LaneId) -> Size {
 
 pub inline fn Traffic.feeder(self, id: LaneId, side: Direction) -> edit LaneId {
   @page(id).feeders[Int(side)][column_of(id)]
+}
+
+inline fn Traffic.feeder_at(self, inlet: Inlet) -> edit LaneId {
+  @page(lane_of(inlet)).feeders[side_of(inlet)][column_of(lane_of(inlet))]
 }
 
 // Returns the lane that has an item waiting to enter this one, and whose turn it is. There has to
@@ -160,8 +172,8 @@ pub inline fn Traffic.exits(self, id: LaneId) -> Exits {
 pub fn Traffic.set_exits(edit self, id: LaneId, exits: Exits) {
   @withdraw(id)
   former = @exits(id)
-  for exit in [former.matching, former.others] { @feeder(lane_of(exit), side_of(exit)) = no_lane }
-  for exit in [exits.matching, exits.others] { @feeder(lane_of(exit), side_of(exit)) = id }
+  for exit in [former.matching, former.others] { @feeder_at(exit) = no_lane }
+  for exit in [exits.matching, exits.others] { @feeder_at(exit) = id }
 
   edit page = @page(id)
   column = column_of(id)
@@ -176,20 +188,20 @@ pub fn Traffic.restart_turns(edit self, id: LaneId) {
   @gate(id) = gate.with_last_served(@gate(id), merge.served_at_first)
 }
 
-pub inline fn Traffic.get(self, id: LaneId, slot: Size) -> Kind? {
+pub inline fn Traffic.get(self, id: LaneId, slot: Slot) -> Kind? {
   @page(id).tracks.get(column_of(id), slot)
 }
 
 // Returns false, and changes nothing, if the slot is taken.
-pub inline fn Traffic.put(edit self, id: LaneId, slot: Size, kind: Kind) -> Bool {
+pub inline fn Traffic.put(edit self, id: LaneId, slot: Slot, kind: Kind) -> Bool {
   if @page(id).tracks.has(column_of(id), slot) { return false }
-  if (Int(kind) >> @width) != 0 { @widen(packed.width_for(kind)) }
+  if (Int(kind) >> Int(@width)) != 0 { @widen(packed.width_for(kind)) }
   @page(id).tracks.put(column_of(id), slot, kind)
   if slot == 0 { @offer(id) } else { @stir(id) }
   true
 }
 
-pub fn Traffic.pick(edit self, id: LaneId, slot: Size) -> Kind? {
+pub fn Traffic.pick(edit self, id: LaneId, slot: Slot) -> Kind? {
   if not @page(id).tracks.has(column_of(id), slot) { return none }
   if slot == 0 { @withdraw(id) }
   kind = @page(id).tracks.pick(column_of(id), slot)
@@ -217,15 +229,17 @@ inline fn Traffic.withdraw(edit self, id: LaneId) {
 
 inline fn Traffic.offer(edit self, id: LaneId) {
   @stir(id)
-  if @page(id).tracks.has(column_of(id), 0) { offer_front(edit @pages, edit @awake, id) }
+  if @page(id).tracks.has(column_of(id), 0) {
+    offer_front(edit @pages, edit @awake, page_of(id), column_of(id))
+  }
 }
 
 // The lane's front slot has to have an item.
-inline fn offer_front(edit pages: [Page], edit awake: [Bool], id: LaneId) {
-  edit page = pages[page_of(id)]
-  kind = page.tracks.first_kind(column_of(id))
-  page.front_kinds[column_of(id)] = kind
-  exit = page.exit_for(column_of(id), kind)
+inline fn offer_front(edit pages: [Page], edit awake: [Bool], index: Size, column: Column) {
+  edit page = pages[index]
+  kind = page.tracks.first_kind(column)
+  page.front_kinds[column] = kind
+  exit = page.exit_for(column, kind)
   target = lane_of(exit)
   pages[page_of(target)].gates[column_of(target)] |= gate.waiting_on(side_of(exit))
   awake[page_of(target)] = true
