@@ -5,11 +5,10 @@
 
 pub module
 
+import ./engine/cell { Cell }
 import ./engine/jams
 import ./engine/layout { Layout }
 import ./engine/pieces
-import ./engine/tracks { Slot }
-import ./engine/traffic { LaneId }
 
 pub type Tile = pieces.Tile
 pub type Direction = pieces.Direction
@@ -59,28 +58,31 @@ pub fn Factory.remove(edit self, tile: Tile) -> List<Kind> fails Refusal {
   @layout.remove(tile)
 }
 
+// A game calls this and `put` for most of its work, so they're inlined, and each keeps the case of
+// very long belts apart from the usual one.
 pub inline fn Factory.item_at(self, tile: Tile, slot: Int) -> Kind? fails Refusal {
-  (lane, position) = @locate(tile, slot)
-  @layout.traffic.get(lane, position)
+  belt = @belt_with(tile, slot)
+  if @layout.has_chains() { return @layout.get_in_chain(belt, slot) }
+  @layout.traffic.get(belt.lane(), @layout.slot_in_lane(belt, slot))
 }
 
 // Puts a new item on a belt. It fails with :slot_taken if there's one there already.
-pub fn Factory.put(edit self, tile: Tile, slot: Int, kind: Kind) fails Refusal {
-  (lane, position) = @locate(tile, slot)
+pub inline fn Factory.put(edit self, tile: Tile, slot: Int, kind: Kind) fails Refusal {
+  (lane, position) = @layout.locate(@belt_with(tile, slot), slot)
   if not @layout.traffic.put(lane, position, kind) { fail :slot_taken }
 }
 
 // Takes an item off a belt, or returns none if the slot is empty.
 pub fn Factory.pick(edit self, tile: Tile, slot: Int) -> Kind? fails Refusal {
-  (lane, position) = @locate(tile, slot)
+  (lane, position) = @layout.locate(@belt_with(tile, slot), slot)
   @layout.traffic.pick(lane, position)
 }
 
-// Returns a slot's lane, and its distance from the front of that lane.
-inline fn Factory.locate(self, tile: Tile, slot: Int) -> (LaneId, Slot) fails Refusal {
+// Returns the belt on a tile, if it has the slot.
+inline fn Factory.belt_with(self, tile: Tile, slot: Int) -> Cell fails Refusal {
   belt = @layout.belt_at(tile) else fail :no_belt
   if not 0 <= slot < @slots_per_belt() { fail :no_such_slot }
-  @layout.locate(belt, slot)
+  belt
 }
 
 pub fn Factory.tick(edit self) { @layout.traffic.tick() }

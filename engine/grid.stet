@@ -3,7 +3,6 @@
 // The plane is cut into chunks of 16 by 16 tiles, and only those in use are kept, in a hash table.
 // A chunk has a bit for each tile, and packs its values in the order of those bits, so an empty
 // tile costs one bit.
-import hint
 import ./pieces { Tile }
 
 // A chunk's x and y are those of its tiles, divided by 16.
@@ -99,7 +98,6 @@ inline fn Grid.find(self, x: Int, y: Int) -> ChunkId {
 }
 
 fn Grid.find_from(self, first: ChunkId, x: Int, y: Int) -> ChunkId {
-  hint.no_inline()
   var id = first
   while id != no_chunk and (@chunks[id].x != x or @chunks[id].y != y) {
     id = @chunks[id].next_in_bucket

@@ -2,11 +2,11 @@
 //
 // Belts that follow one another are joined into one lane, and a lane is cut wherever an item could
 // enter or leave it. Callers can't tell where the lanes end, except by the speed.
-import hint
 import ./cell { Cell }
 import ./grid { Grid }
 import ./pieces { Direction, Kind, Piece, Tile }
-import ./tracks { Slot }
+import ./rows { Slot }
+import ./tracks
 import ./traffic { Ends, Exits, LaneId, Traffic, inlet, lane_of }
 
 // No lane has more slots than `lane_limit`. That bounds the cost of an edit, and lets the stalled
@@ -36,21 +36,30 @@ pub inline fn Layout.belt_at(self, tile: Tile) -> Cell? {
   if cell.is_sink() { none } else { cell }
 }
 
-inline fn Layout.has_chains(self) -> Bool { @slots_per_belt > @lane_limit }
+pub inline fn Layout.has_chains(self) -> Bool { @slots_per_belt > @lane_limit }
 
 // Counts the slots of a belt's lane that are ahead of the belt.
 pub inline fn Layout.slots_ahead(self, belt: Cell) -> Size {
-  if @has_chains() { 0 } else { @locate(belt, @slots_per_belt - 1).1 }
+  if @has_chains() { 0 } else { @slot_in_lane(belt, @slots_per_belt - 1) }
+}
+
+// Returns how far one of a belt's slots is from the front of its lane, if belts aren't chains.
+pub inline fn Layout.slot_in_lane(self, belt: Cell, slot: Size) -> Slot {
+  @traffic.slot_of(belt.lane(), Int(belt.mark()) + slot)
 }
 
 // Returns the lane that has one of a belt's slots, and the slot's distance from the lane's front.
 pub inline fn Layout.locate(self, belt: Cell, slot: Size) -> (LaneId, Slot) {
   if @has_chains() { return @locate_in_chain(belt.lane(), slot) }
-  (belt.lane(), @traffic.slot_of(belt.lane(), belt.mark()) - slot)
+  (belt.lane(), @slot_in_lane(belt, slot))
+}
+
+pub fn Layout.get_in_chain(self, belt: Cell, slot: Size) -> Kind? {
+  (lane, position) = @locate_in_chain(belt.lane(), slot)
+  @traffic.get(lane, position)
 }
 
 fn Layout.locate_in_chain(self, first: LaneId, slot: Size) -> (LaneId, Slot) {
-  hint.no_inline()
   position = @slots_per_belt - 1 - slot
   var id = first
   for _ in 0..position / @lane_limit { id = @behind_in_chain(id) }

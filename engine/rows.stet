@@ -8,6 +8,9 @@ pub const most_rows = 16
 
 pub type Column = Int where 0 <= it < columns
 
+// A slot's distance from the front of its lane.
+pub type Slot = Int where 0 <= it < most_rows * 64
+
 // The bits that are past a lane's last slot are always 0.
 pub type Row = [u64; columns]
 
@@ -103,17 +106,17 @@ pub inline fn advance(edit rows: [Row], leaving: Row, entering: Row) -> Advanced
   }
 }
 
-pub inline fn has(rows: [Row], column: Column, slot: Size) -> Bool {
+pub inline fn has(rows: [Row], column: Column, slot: Slot) -> Bool {
   bit(rows[slot / 64][column], slot % 64)
 }
 
-pub inline fn flip(edit rows: [Row], column: Column, slot: Size) {
+pub inline fn flip(edit rows: [Row], column: Column, slot: Slot) {
   rows[slot / 64][column] ^= u64(1) << (slot % 64)
 }
 
 // Counts the items that are ahead of a slot.
-pub inline fn count_ahead(rows: [Row], column: Column, slot: Size) -> Size {
-  var count = (rows[slot / 64][column] & slots_before(slot % 64)).count_ones()
+pub inline fn count_ahead(rows: [Row], column: Column, slot: Slot) -> Size {
+  var count = (rows[slot / 64][column] <<% (63 - slot % 64) <<% 1).count_ones()
   for row in rows[..slot / 64] { count += row[column].count_ones() }
   count
 }

@@ -3,14 +3,11 @@
 // bits.
 import ./packed { Packed, Width }
 import ./pieces { Kind }
-import ./rows { Advanced, Bits, Column, Row, columns, slots_before, window }
+import ./rows { Advanced, Bits, Column, Row, Slot, columns, slots_before, window }
 
 pub const most_slots = rows.most_rows * 64
 
 pub type Capacity = Int where 0 <= it <= most_slots
-
-// A slot's distance from the front of its lane.
-pub type Slot = Int where 0 <= it < most_slots
 
 // A number for each lane.
 pub type Numbers = [u16; columns]
@@ -20,9 +17,10 @@ pub type Tracks {
   pub readonly capacity: Capacity,
   bits: List<Row>,
 
-  // Each lane's queue is a ring, in its own `capacity` places of this. The front item's kind is at
-  // the lane's head, and the next to enter will go at its tail.
+  // Each lane's queue is a ring in its own part of this, whose size is a power of two. The front
+  // item's kind is at the lane's head, and the next to enter will go at its tail.
   kinds: Packed,
+  ring_mask: u16,
   heads: Numbers,
   tails: Numbers,
 
@@ -41,12 +39,14 @@ pub fn Stretch.empty(size: Size, width: Width) -> Stretch {
 pub fn Stretch.items(self) -> List<Kind> { List.filled_by(@count, index => @kinds.get(u16(index))) }
 
 pub fn Tracks.new(capacity: Capacity, width: Width) -> Tracks {
+  ring_size = 1 << max(capacity - 1, 0).bit_width()
   var starts: Numbers = [0; columns]
-  for column in 0..columns { starts[column] = u16(column * capacity) }
+  for column in 0..columns { starts[column] = u16(column * ring_size) }
   Tracks {
     capacity,
     bits: List.filled(capacity.ceil_div(64), [u64(0); columns]),
-    kinds: Packed(columns * capacity, width),
+    kinds: Packed(columns * ring_size, width),
+    ring_mask: u16(ring_size - 1),
     heads: starts,
     tails: starts,
   }
@@ -67,23 +67,18 @@ pub inline fn Tracks.jam_size(self, column: Column) -> Size {
 // The lane has to have an item.
 pub inline fn Tracks.first_kind(self, column: Column) -> Kind { @kinds.get(@heads[column]) }
 
-inline fn Tracks.ring_start(self, column: Column) -> Int { column * @capacity }
+inline fn Tracks.ring_start(self, place: u16) -> u16 { place & ~@ring_mask }
 
-inline fn Tracks.ring_end(self, column: Column) -> Int { (column + 1) * @capacity }
+inline fn Tracks.ring_last(self, place: u16) -> u16 { place | @ring_mask }
 
-// Returns the place in a lane's ring that's some way on from another, by one lap at most.
-inline fn Tracks.after(self, column: Column, place: u16, distance: Size) -> u16 {
-  next = Int(place) + distance
-  u16(if next >= @ring_end(column) { next - @capacity } else { next })
-}
-
-inline fn Tracks.before(self, column: Column, place: u16, distance: Size) -> u16 {
-  @after(column, place, @capacity - distance)
+// Returns the place that's some way on round a ring, or back if the distance is negative.
+inline fn Tracks.after(self, place: u16, distance: Int) -> u16 {
+  @ring_start(place) | ((place +% u16.wrap(distance)) & @ring_mask)
 }
 
 // Returns the place in the ring for the item in a slot.
 inline fn Tracks.place_of(self, column: Column, slot: Slot) -> u16 {
-  @after(column, @heads[column], rows.count_ahead(@bits, column, slot))
+  @after(@heads[column], rows.count_ahead(@bits, column, slot))
 }
 
 pub inline fn Tracks.get(self, column: Column, slot: Slot) -> Kind? {
@@ -92,35 +87,42 @@ pub inline fn Tracks.get(self, column: Column, slot: Slot) -> Kind? {
 
 // The slot has to be empty.
 pub inline fn Tracks.put(edit self, column: Column, slot: Slot, kind: Kind) {
-  tail = @tails[column]
-  place = if slot + 1 == @sizes[column] { tail } else { @place_of(column, slot) }
-  if place != tail and place == @heads[column] {
-    @heads[column] = @before(column, place, 1)
-    @kinds.set(@heads[column], kind)
+  if slot + 1 == @sizes[column] {
+    @kinds.set(@tails[column], kind)
+    @tails[column] = @after(@tails[column], 1)
   } else {
-    if place == tail { @kinds.set(tail, kind) } else { _ = @shift_in(column, place, tail, kind) }
-    @tails[column] = @after(column, tail, 1)
+    @insert_kind(column, @place_of(column, slot), kind)
   }
 
   @counts[column] += 1
   rows.flip(edit @bits, column, slot)
 }
 
+fn Tracks.insert_kind(edit self, column: Column, place: u16, kind: Kind) {
+  if place == @heads[column] {
+    @heads[column] = @after(place, -1)
+    @kinds.set(@heads[column], kind)
+  } else {
+    _ = @shift_in(place, @tails[column], kind)
+    @tails[column] = @after(@tails[column], 1)
+  }
+}
+
 // The slot has to have an item.
 pub inline fn Tracks.pick(edit self, column: Column, slot: Slot) -> Kind {
   head = @heads[column]
-  kind = @shift_in(column, head, @place_of(column, slot), 0)
-  @heads[column] = @after(column, head, 1)
+  kind = @shift_in(head, @place_of(column, slot), 0)
+  @heads[column] = @after(head, 1)
   @counts[column] -= 1
   rows.flip(edit @bits, column, slot)
   kind
 }
 
 // Does what Packed.shift_in does, on a run that may go round the end of a lane's ring.
-fn Tracks.shift_in(edit self, column: Column, first: u16, last: u16, kind: Kind) -> Kind {
+fn Tracks.shift_in(edit self, first: u16, last: u16, kind: Kind) -> Kind {
   if first <= last { return @kinds.shift_in(first, last, kind) }
-  carried = @kinds.shift_in(first, u16(@ring_end(column) - 1), kind)
-  @kinds.shift_in(u16(@ring_start(column)), last, carried)
+  carried = @kinds.shift_in(first, @ring_last(first), kind)
+  @kinds.shift_in(@ring_start(first), last, carried)
 }
 
 // Gives the kind of the item that will enter a lane in the next `advance`. If the lane is full,
@@ -132,14 +134,10 @@ pub inline fn Tracks.announce(edit self, column: Column, kind: Kind) {
 // Runs one tick. A lane's front item leaves if it has a 1 in `leaves`, and the item that was
 // announced enters its last slot if it has a 1 in `enters`.
 pub inline fn Tracks.advance(edit self, leaves: Numbers, enters: Numbers) -> Advanced {
-  capacity = u16(@capacity)
   var overfull = u16(0)
   for k in 0..columns {
-    end = u16((k + 1) * @capacity)
-    head = @heads[k] +% leaves[k]
-    tail = @tails[k] +% enters[k]
-    @heads[k] = if head == end { head -% capacity } else { head }
-    @tails[k] = if tail == end { tail -% capacity } else { tail }
+    @heads[k] = @after(@heads[k], leaves[k])
+    @tails[k] = @after(@tails[k], enters[k])
 
     // A count that went below 0 would wrap, and be caught with one that's too high.
     @counts[k] = @counts[k] +% enters[k] -% leaves[k]
@@ -164,7 +162,7 @@ pub fn Tracks.take_front(edit self, column: Column, size: Size) -> Stretch {
   bits = rows.column_of(@bits, column)
   stretch = @copy_out(column, bits, 0, size)
   for index in 0..@bits.size { @bits[index][column] = window(bits, index * 64 + size) }
-  @heads[column] = @after(column, @heads[column], stretch.count)
+  @heads[column] = @after(@heads[column], stretch.count)
   @shorten(column, stretch)
   stretch
 }
@@ -174,7 +172,7 @@ pub fn Tracks.take_back(edit self, column: Column, size: Size) -> Stretch {
   kept = Int(@sizes[column]) - size
   stretch = @copy_out(column, rows.column_of(@bits, column), kept, size)
   for index in 0..@bits.size { @bits[index][column] &= slots_before(kept - index * 64) }
-  @tails[column] = @before(column, @tails[column], stretch.count)
+  @tails[column] = @after(@tails[column], -stretch.count)
   @shorten(column, stretch)
   stretch
 }
@@ -186,8 +184,8 @@ pub fn Tracks.add_front(edit self, column: Column, stretch: Stretch) {
     @bits[index][column] = stretch.bits[index] | window(bits, index * 64 - stretch.size)
   }
 
-  @heads[column] = @before(column, @heads[column], stretch.count)
-  @copy_in(column, @heads[column], stretch)
+  @heads[column] = @after(@heads[column], -stretch.count)
+  @copy_in(@heads[column], stretch)
 }
 
 pub fn Tracks.add_back(edit self, column: Column, stretch: Stretch) {
@@ -197,8 +195,8 @@ pub fn Tracks.add_back(edit self, column: Column, stretch: Stretch) {
     @bits[index][column] |= window(stretch.bits, index * 64 - first)
   }
 
-  @copy_in(column, @tails[column], stretch)
-  @tails[column] = @after(column, @tails[column], stretch.count)
+  @copy_in(@tails[column], stretch)
+  @tails[column] = @after(@tails[column], stretch.count)
 }
 
 inline fn Tracks.shorten(edit self, column: Column, stretch: Stretch) {
@@ -223,16 +221,16 @@ inline fn Tracks.copy_out(self, column: Column, all: Bits, first: Size, size: Si
   }
 
   var kinds = Packed(count, @kinds.width)
-  place = Int(@place_of(column, first))
-  run = min(count, @ring_end(column) - place)
+  place = @place_of(column, first)
+  run = min(count, Int(@ring_last(place) - place) + 1)
   kinds.copy_in(0, @kinds, place, run)
-  kinds.copy_in(run, @kinds, @ring_start(column), count - run)
+  kinds.copy_in(run, @kinds, @ring_start(place), count - run)
   Stretch { size, bits, count, kinds }
 }
 
-inline fn Tracks.copy_in(edit self, column: Column, place: u16, stretch: Stretch) {
+inline fn Tracks.copy_in(edit self, place: u16, stretch: Stretch) {
   if stretch.count == 0 { return }
-  run = min(stretch.count, @ring_end(column) - place)
+  run = min(stretch.count, Int(@ring_last(place) - place) + 1)
   @kinds.copy_in(place, stretch.kinds, 0, run)
-  @kinds.copy_in(@ring_start(column), stretch.kinds, run, stretch.count - run)
+  @kinds.copy_in(@ring_start(place), stretch.kinds, run, stretch.count - run)
 }

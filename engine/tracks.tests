@@ -48,7 +48,7 @@ test "a steady flow keeps its order, and needs no more memory" {
   for kind in 0..200 {
     expect tracks.first_kind(lane) == u16(kind)
     _ = tracks.advance_one(true, u16(kind + length))
-    expect tracks.kinds.size() == columns * 40
+    expect tracks.kinds.size() == columns * 64
   }
 }
 

@@ -10,14 +10,13 @@
 // and then make it again.
 part ticking, splicing
 
-import hint
 import masks
 import ./gate { Gate, Side }
 import ./merge
 import ./packed { Width }
 import ./pieces { Delivery, Direction, Kind, Tile }
-import ./rows { Column, columns }
-import ./tracks { Capacity, Numbers, Slot, Stretch, Tracks }
+import ./rows { Column, Slot, columns }
+import ./tracks { Capacity, Numbers, Stretch, Tracks }
 
 // A lane's page, times 32, plus its column.
 pub type LaneId = u32
@@ -112,12 +111,12 @@ pub fn Traffic.id_limit(self) -> Size { @ends.size }
 pub inline fn Traffic.ends_of(self, id: LaneId) -> edit Ends { @ends[id] }
 
 // Returns the mark of a slot, given its distance from the front of its lane.
-pub inline fn Traffic.mark_of(self, id: LaneId, slot: Size) -> Mark {
-  u16((Int(@page(id).front_marks[column_of(id)]) - slot) & (tracks.most_slots - 1))
-}
+pub inline fn Traffic.mark_of(self, id: LaneId, slot: Size) -> Mark { u16(@slot_of(id, slot)) }
 
-// Does the opposite.
-pub inline fn Traffic.slot_of(self, id: LaneId, mark: Mark) -> Slot { @mark_of(id, mark) }
+// Does the opposite, for a mark that may not have been wrapped.
+pub inline fn Traffic.slot_of(self, id: LaneId, mark: Int) -> Slot {
+  (Int(@page(id).front_marks[column_of(id)]) -% mark) & (tracks.most_slots - 1)
+}
 
 pub inline fn Traffic.size(self, id: LaneId) -> Size { @page(id).tracks.sizes[column_of(id)] }
 
@@ -194,10 +193,13 @@ pub inline fn Traffic.get(self, id: LaneId, slot: Slot) -> Kind? {
 
 // Returns false, and changes nothing, if the slot is taken.
 pub inline fn Traffic.put(edit self, id: LaneId, slot: Slot, kind: Kind) -> Bool {
-  if @page(id).tracks.has(column_of(id), slot) { return false }
   if (Int(kind) >> Int(@width)) != 0 { @widen(packed.width_for(kind)) }
-  @page(id).tracks.put(column_of(id), slot, kind)
-  if slot == 0 { @offer(id) } else { @stir(id) }
+  edit page = @page(id)
+  if page.tracks.has(column_of(id), slot) { return false }
+  page.tracks.put(column_of(id), slot, kind)
+  page.stir(column_of(id))
+  @awake[page_of(id)] = true
+  if slot == 0 { @offer(id) }
   true
 }
 
@@ -210,15 +212,18 @@ pub fn Traffic.pick(edit self, id: LaneId, slot: Slot) -> Kind? {
 }
 
 fn Traffic.widen(edit self, width: Width) {
-  hint.no_inline()
   @width = width
   for edit page in @pages { page.tracks.widen(width) }
 }
 
 // This has to be called after any change to a lane's items or gate, other than by a tick.
 inline fn Traffic.stir(edit self, id: LaneId) {
-  @gate(id) = gate.settled(@gate(id), @is_full(id), true)
+  @page(id).stir(column_of(id))
   @awake[page_of(id)] = true
+}
+
+inline fn Page.stir(edit self, column: Column) {
+  @gates[column] = gate.settled(@gates[column], @tracks.is_full(column), true)
 }
 
 inline fn Traffic.withdraw(edit self, id: LaneId) {
@@ -227,7 +232,7 @@ inline fn Traffic.withdraw(edit self, id: LaneId) {
   @stir(lane_of(exit))
 }
 
-inline fn Traffic.offer(edit self, id: LaneId) {
+fn Traffic.offer(edit self, id: LaneId) {
   @stir(id)
   if @page(id).tracks.has(column_of(id), 0) {
     offer_front(edit @pages, edit @awake, page_of(id), column_of(id))
