@@ -85,16 +85,10 @@ inline fn Factory.belt_with(self, tile: Tile, slot: Int) -> Cell fails Refusal {
   belt
 }
 
-pub fn Factory.tick(edit self) { @layout.traffic.tick() }
+pub fn Factory.tick(edit self) { @layout.tick() }
 
 // Returns what has reached a sink since the last call, in order of tick, row, column and kind.
-pub fn Factory.take_deliveries(edit self) -> List<Delivery> {
-  var deliveries = replace(edit @layout.traffic.deliveries, [])
-
-  // They were recorded in the order of their lanes, which depends on how the belts were built.
-  deliveries.sort_by(each => (each.tick, each.sink.y, each.sink.x, each.kind))
-  deliveries
-}
+pub fn Factory.take_deliveries(edit self) -> List<Delivery> { @layout.traffic.take_deliveries() }
 
 // Returns each junction that would keep items from moving in the next tick, in order of row and
 // column. It looks at every lane, including those that are asleep.

@@ -93,6 +93,15 @@ inline fn Layout.source_of(self, tile: Tile, cell: Cell, side: Direction) -> Til
   if (try @grid.get(previous)).sends_to(side.opposite()) { previous } else { none }
 }
 
+pub fn Layout.tick(edit self) {
+  @traffic.tick()
+  if not @traffic.should_sort_sinks() { return }
+  for id in @traffic.sort_sinks() {
+    tile = @traffic.ends_of(id).back
+    @cell(tile).set_lane(id)
+  }
+}
+
 // The tile has to be empty.
 pub fn Layout.lay(edit self, tile: Tile, piece: Piece) {
   var cell = Cell(piece), targets: [Tile?; 4] = [none; 4]

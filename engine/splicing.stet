@@ -14,6 +14,7 @@ inline fn class_for(size: Size) -> Int {
 pub fn Traffic.add(edit self, size: Size, ends: Ends) -> LaneId {
   id = @add_holding(Stretch.empty(size, @width), size)
   @ends[id] = ends
+  if size == 0 { @outbox.note_new_sink() }
   id
 }
 
@@ -39,7 +40,9 @@ fn Traffic.add_page(edit self, class: Int) {
 pub fn Traffic.remove(edit self, id: LaneId) -> List<Kind> {
   @move_feeders(id, no_lane)
   var items = List<Kind>()
-  if not @is_sink(id) {
+  if @is_sink(id) {
+    @outbox.sink_count -= 1
+  } else {
     @set_exits(id, Exits {})
     items = @take_all(id).items()
   }

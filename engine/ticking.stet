@@ -8,7 +8,8 @@ part of traffic
 
 pub fn Traffic.tick(edit self) {
   @ticks += 1
-  count = admit_all(edit @pages, edit @awake, edit @followers, @ends, edit @deliveries, @ticks)
+  var count = @deliver()
+  count = admit_all(edit @pages, edit @awake, edit @followers, count)
   admit_followers(edit @pages, edit @awake, edit @followers, count)
   turn_full_loops(edit @pages, edit @awake, edit @followers)
   advance_all(edit @pages, edit @awake)
@@ -24,37 +25,22 @@ inline fn each_column(mask: u32, visit: fn(Column)) {
 
 inline fn lane_at(page: Size, column: Column) -> LaneId { u32(page * columns + column) }
 
-// Lets an item into each lane that has room, and all that are waiting into the sinks. Returns the
-// number of followers, which are the full lanes that this has made room in.
+// Lets an item into each lane that has room. It adds to the followers, which are the full lanes
+// that have had room made in them, and returns their new number.
 simd fn admit_all(
   edit pages: [Page],
   edit awake: [Bool],
   edit followers: [LaneId],
-  ends: [Ends],
-  edit deliveries: List<Delivery>,
-  tick: Int,
+  first_count: Size,
 ) -> Size {
   require awake.size == pages.size
 
-  var count: Size = 0
+  var count = first_count
   for index in 1..pages.size {
     if not awake[index] { continue }
-    if pages[index].holds_sinks() {
-      awake[index] = false
-      waited_for = masks.bitmask_x32(k => gate.is_waited_for(pages[index].gates[k]))
-      each_column(waited_for, column => {
-        id = lane_at(index, column)
-        loop {
-          kind = release(edit pages, edit awake, edit followers, edit count, index, column)
-          deliveries.push(Delivery { tick, sink: ends[id].back, kind })
-          if not gate.is_waited_for(pages[index].gates[column]) { break }
-        }
-      })
-    } else {
-      each_column(masks.bitmask_x32(k => gate.can_admit(pages[index].gates[k])), column => {
-        admit(edit pages, edit awake, edit followers, edit count, index, column)
-      })
-    }
+    each_column(masks.bitmask_x32(k => gate.can_admit(pages[index].gates[k])), column => {
+      admit(edit pages, edit awake, edit followers, edit count, index, column)
+    })
   }
 
   count

@@ -8,7 +8,7 @@
 // An item in a front slot is always on offer: the gate of the lane that it wants to enter has a bit
 // set for it. Anything that changes a lane's front or its exits has to withdraw the offer first,
 // and then make it again.
-part ticking, splicing
+part ticking, splicing, sinks
 
 import masks
 import ./gate { Gate, Side }
@@ -88,8 +88,8 @@ pub type Traffic {
   // Every queue has this width, which grows when a larger kind is first put on a belt.
   width: Width = packed.narrowest,
 
-  pub deliveries: List<Delivery> = [],
-  pub readonly ticks: Int = 0,
+  outbox: Outbox = Outbox {},
+  ticks: Int = 0,
 
   // Scratch space for a tick, with room for every lane and one more.
   followers: List<LaneId> = List.filled(columns, no_lane),
@@ -140,14 +140,18 @@ inline fn Traffic.feeder_at(self, inlet: Inlet) -> edit LaneId {
 // be one.
 pub inline fn Traffic.next_feeder(self, id: LaneId) -> LaneId { @feeder(id, gate.turn(@gate(id))) }
 
+inline fn Traffic.feeders_of(self, id: LaneId) -> [LaneId; 4] {
+  [@feeder(id, :north), @feeder(id, :east), @feeder(id, :south), @feeder(id, :west)]
+}
+
 pub inline fn Traffic.feeder_count(self, id: LaneId) -> Size {
-  Direction.all.count(side => @feeder(id, side) != no_lane)
+  @feeders_of(id).count(feeder => feeder != no_lane)
 }
 
 // Returns the lane that leads onto this one, if there's just one.
 pub fn Traffic.sole_feeder(self, id: LaneId) -> LaneId? {
   if @feeder_count(id) != 1 { return none }
-  u32(Direction.all.sum(side => @feeder(id, side)))
+  @feeders_of(id).max()
 }
 
 // Returns where the item in the front slot wants to go, if there is one.

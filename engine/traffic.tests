@@ -31,7 +31,7 @@ test "an item crosses one slot a tick, and is then delivered" {
   traffic.link(back, :east, front)
   traffic.link(front, :east, traffic.sink())
   for _ in 0..5 { traffic.tick() }
-  expect traffic.deliveries == [Delivery { tick: 3, sink: Tile { x: 1, y: 0 }, kind: 7 }]
+  expect traffic.take_deliveries() == [Delivery { tick: 3, sink: Tile { x: 1, y: 0 }, kind: 7 }]
   expect traffic.awake_count() == 0
 }
 
@@ -58,7 +58,7 @@ test "two lanes take turns to enter a third" {
   traffic.link(traffic.holding([1, 2, 3, 4]), :south, merged)
   traffic.link(traffic.holding([11, 12]), :north, merged)
   for _ in 0..7 { traffic.tick() }
-  expect traffic.deliveries.map(delivery => delivery.kind) == [1, 11, 2, 12, 3, 4]
+  expect traffic.take_deliveries().map(delivery => delivery.kind) == [1, 11, 2, 12, 3, 4]
 }
 
 test "a full loop of one lane keeps turning" {
