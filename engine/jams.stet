@@ -20,7 +20,7 @@ pub fn all(layout: Layout) -> List<Jam> {
   var traced = Traced(), counts = Map<Blame, Int>()
   for index in 0..layout.traffic.id_limit() {
     id = u32(index)
-    if layout.traffic.is_sink(id) or layout.traffic.wanted(id) is none { continue }
+    if layout.traffic.wanted(id) is none { continue }
     if trace(layout, id, edit traced) is some(blame) {
       counts.get_or_insert(blame, 0) += layout.traffic.jam_size(id)
     }

@@ -198,6 +198,7 @@ fn Layout.connect(edit self, from: Cell, side: Direction, to: Cell) {
 
 // Makes a belt the back of its lane. If there were belts behind it, they become another lane.
 fn Layout.cut_behind(edit self, tile: Tile) {
+  if @traffic.is_carousel(@cell(tile).lane()) { @open_loop(@cell(tile).lane()) }
   cell = @cell(tile)
   id = cell.lane()
   kept = @slots_ahead(cell) + @slots_per_belt
@@ -215,6 +216,12 @@ fn Layout.cut_behind(edit self, tile: Tile) {
   }
 }
 
+fn Layout.open_loop(edit self, carousel: LaneId) {
+  ends = @traffic.ends_of(carousel)
+  id = @traffic.open_loop(carousel, @cell(ends.front).others().opposite())
+  @relabel(id, ends, @traffic.size(id))
+}
+
 fn Layout.mend_all(edit self, tiles: [Tile?; 4]) {
   for each in tiles {
     if each is some(tile) { @mend(tile) }
@@ -227,7 +234,12 @@ fn Layout.mend(edit self, tile: Tile) {
   if @traffic.sole_feeder(id) is some(behind) and @can_join(id, behind) { id = @join(id, behind) }
   ahead = lane_of(@traffic.exits(id).others)
   if not @traffic.is_sink(ahead) and @traffic.sole_feeder(ahead) == id and @can_join(ahead, id) {
-    _ = @join(ahead, id)
+    id = @join(ahead, id)
+  }
+
+  if @traffic.sole_feeder(id) == id and @cell(@traffic.ends_of(id).front).is_belt() {
+    carousel = @traffic.close_loop(id)
+    @relabel(carousel, @traffic.ends_of(carousel), @traffic.size(carousel))
   }
 }
 

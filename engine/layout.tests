@@ -34,9 +34,13 @@ test "a loop is one lane, which starts at its merge once it has one" {
     layout.lay(at(x, y), :belt(direction))
   }
 
-  expect layout.lane_sizes() == [4]
-  layout.lay(at(each(0, 1), -1), :belt(:south))
+  expect layout.lane_sizes() == [4] and layout.traffic.is_carousel(layout.cell(at(0, 0)).lane())
+  spur = at(each(0, 1), -1)
+  layout.lay(spur, :belt(:south))
   expect layout.lane_sizes() == [1, 4]
+  expect not layout.traffic.is_carousel(layout.cell(at(0, 0)).lane())
+  expect layout.remove(spur) == []
+  expect layout.traffic.is_carousel(layout.cell(at(0, 0)).lane())
 }
 
 test "a long line is several lanes" {

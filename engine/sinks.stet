@@ -61,7 +61,7 @@ simd fn deliver_all(
 
   var count: Size = 0
   for index in 1..pages.size {
-    if not awake[index] or not pages[index].holds_sinks() { continue }
+    if not awake[index] or pages[index].role is not :sink { continue }
     awake[index] = false
     each_column(masks.bitmask_x32(k => gate.is_waited_for(pages[index].gates[k])), column => {
       sink = ends[lane_at(index, column)].back
@@ -87,12 +87,12 @@ pub inline fn Traffic.should_sort_sinks(self) -> Bool {
 pub fn Traffic.sort_sinks(edit self) -> List<LaneId> {
   var ids = List<LaneId>()
   for index in 1..@pages.size {
-    if not @pages[index].holds_sinks() { continue }
+    if @pages[index].role is not :sink { continue }
     @awake[index] = true
     for column in 0..columns { ids.push(lane_at(index, column)) }
   }
 
-  vacant = Set.of(@vacant[class_for(0)])
+  vacant = Set.of(@vacancies(:sink, 0))
   ids.retain(id => not vacant.has(id))
   sinks = ids
     .sorted_by(id => (@ends[id].back.y, @ends[id].back.x))

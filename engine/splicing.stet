@@ -12,28 +12,33 @@ inline fn class_for(size: Size) -> Int {
 
 // Adds an empty lane with no links, or a sink if the size is 0.
 pub fn Traffic.add(edit self, size: Size, ends: Ends) -> LaneId {
-  id = @add_holding(Stretch.empty(size, @width), size)
+  id = @add_holding(if size == 0 { :sink } else { :lane }, Stretch.empty(size, @width), size)
   @ends[id] = ends
   if size == 0 { @outbox.note_new_sink() }
   id
 }
 
-fn Traffic.add_holding(edit self, stretch: Stretch, room: Size) -> LaneId {
-  class = class_for(room)
-  if @vacant[class].is_empty() { @add_page(class) }
-  id = @vacant[class].pop() else panic("a new page has room")
+inline fn Traffic.vacancies(self, role: Role, room: Size) -> edit List<LaneId> {
+  @vacant[Int(role) * capacities.size + class_for(room)]
+}
+
+fn Traffic.add_holding(edit self, role: Role, stretch: Stretch, room: Size) -> LaneId {
+  id = @vacancies(role, room).pop() else @add_page(role, room)
   @gate(id) = gate.fresh
   @page(id).tracks.add_back(column_of(id), stretch)
   @stir(id)
   id
 }
 
-fn Traffic.add_page(edit self, class: Int) {
-  for column in reverse 0..columns { @vacant[class].push(lane_at(@pages.size, column)) }
-  @pages.push(Page { tracks: Tracks(capacities[class], @width) })
+// Returns the page's first id, and makes the rest vacant.
+fn Traffic.add_page(edit self, role: Role, room: Size) -> LaneId {
+  index = @pages.size
+  for column in reverse 1..columns { @vacancies(role, room).push(lane_at(index, column)) }
+  @pages.push(Page { role, tracks: Tracks(capacities[class_for(room)], @width) })
   @awake.push(false)
   @ends.grow_by(columns, nowhere)
   @followers.grow_by(columns, no_lane)
+  lane_at(index, 0)
 }
 
 // Removes a lane or a sink, with its links, and returns the items that were on it.
@@ -52,7 +57,10 @@ pub fn Traffic.remove(edit self, id: LaneId) -> List<Kind> {
 }
 
 // The lane has to have no slots and no links left.
-fn Traffic.vacate(edit self, id: LaneId) { @vacant[class_for(@page(id).tracks.capacity)].push(id) }
+fn Traffic.vacate(edit self, id: LaneId) {
+  (role, capacity) = (@page(id).role, @page(id).tracks.capacity)
+  @vacancies(role, capacity).push(id)
+}
 
 inline fn Traffic.take_all(edit self, id: LaneId) -> Stretch {
   @page(id).tracks.take_back(column_of(id), @size(id))
@@ -66,12 +74,12 @@ pub fn Traffic.split(edit self, id: LaneId, size: Size, side: Direction) -> (Lan
   rest = @size(id) - size
   var ahead = id, behind = id
   if size <= rest {
-    ahead = @add_holding(@page(id).tracks.take_front(column_of(id), size), size)
+    ahead = @add_holding(:lane, @page(id).tracks.take_front(column_of(id), size), size)
     @set_front_mark(id, @mark_of(id, size))
     @set_exits(ahead, exits)
     behind = @fitted(id, rest)
   } else {
-    behind = @add_holding(@page(id).tracks.take_back(column_of(id), rest), rest)
+    behind = @add_holding(:lane, @page(id).tracks.take_back(column_of(id), rest), rest)
     @set_exits(id, exits)
     @move_feeders(id, behind)
     ahead = @fitted(id, size)
@@ -110,12 +118,44 @@ pub fn Traffic.join(edit self, ahead: LaneId, behind: LaneId) -> LaneId {
   id
 }
 
+// Makes a carousel of a lane that only leads onto itself, with nothing else leading onto it.
+pub fn Traffic.close_loop(edit self, id: LaneId) -> LaneId {
+  _ = @detach(id)
+  @rotate(id, @size(id) - @ticks % @size(id))
+  @recast(id, :carousel)
+}
+
+// Does the opposite. The loop's back is fed from the given side.
+pub fn Traffic.open_loop(edit self, carousel: LaneId, side: Direction) -> LaneId {
+  @rotate(carousel, @ticks % @size(carousel))
+  id = @recast(carousel, :lane)
+  @set_exits(id, Exits { matching: inlet(id, side), others: inlet(id, side) })
+  id
+}
+
+// Moves some slots from the front of a lane to its back.
+fn Traffic.rotate(edit self, id: LaneId, slots: Size) {
+  if slots == 0 { return }
+  edit lanes = @page(id).tracks
+  stretch = lanes.take_front(column_of(id), slots)
+  lanes.add_back(column_of(id), stretch)
+}
+
+// Moves a lane that has no links to a page for another role.
+fn Traffic.recast(edit self, id: LaneId, role: Role) -> LaneId {
+  stretch = @take_all(id)
+  moved = @add_holding(role, stretch, stretch.size)
+  @ends[moved] = @ends[id]
+  @vacate(id)
+  moved
+}
+
 // Moves a lane to another page if its own doesn't suit a size, and returns its id.
 fn Traffic.fitted(edit self, id: LaneId, size: Size) -> LaneId {
   capacity = @page(id).tracks.capacity
   if size <= capacity and capacity <= most_spare_room * capacities[class_for(size)] { return id }
   exits = @detach(id)
-  moved = @add_holding(@take_all(id), size)
+  moved = @add_holding(:lane, @take_all(id), size)
   @set_exits(moved, exits)
   @move_feeders(id, moved)
   @vacate(id)

@@ -131,7 +131,13 @@ simd fn advance_all(edit pages: [Page], edit awake: [Bool]) {
   require awake.size == pages.size
 
   for index in 1..pages.size {
-    if not awake[index] or pages[index].holds_sinks() { continue }
+    if not awake[index] { continue }
+    if pages[index].role is not :lane {
+      // A sink's page has to stay awake for the next deliveries.
+      awake[index] = pages[index].role is :sink
+      continue
+    }
+
     advanced = pages[index].advance()
     awake[index] = advanced.any_moved
     each_column(advanced.arrived, column => { offer_front(edit pages, edit awake, index, column) })

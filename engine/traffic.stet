@@ -48,7 +48,13 @@ pub type Mark = u16 where it < tracks.most_slots
 
 pub data Ends { front: Tile, back: Tile }
 
+// A page's lanes all have the same role. A carousel is a loop that nothing can enter or leave. All
+// of its slots move in every tick, so it's stored as it would have been before the first one, and a
+// tick never touches it.
+type Role = lane | carousel | sink
+
 type Page {
+  role: Role,
   gates: [Gate; columns] = [0; columns],
 
   // The kind in each front slot that has an item.
@@ -72,8 +78,6 @@ inline fn Page.exit_for(self, column: Column, kind: Kind) -> Inlet {
   @exits[Int(kind == @sorted_kinds[column])][column]
 }
 
-inline fn Page.holds_sinks(self) -> Bool { @tracks.capacity == 0 }
-
 // A lane is kept in a page of the first of these capacities that's enough for it.
 const capacities: [Capacity; 10] = [0, 16, 64, 128, 192, 256, 384, 512, 768, tracks.most_slots]
 
@@ -82,8 +86,8 @@ pub type Traffic {
   awake: List<Bool> = [false],
   ends: List<Ends> = List.filled(columns, nowhere),
 
-  // The ids that are free, for each capacity.
-  vacant: List<List<LaneId>> = List.filled(capacities.size, []),
+  // The ids that are free, for each role and capacity.
+  vacant: List<List<LaneId>> = List.filled(Role.all.size * capacities.size, []),
 
   // Every queue has this width, which grows when a larger kind is first put on a belt.
   width: Width = packed.narrowest,
@@ -98,7 +102,7 @@ pub type Traffic {
 const nowhere = Ends { front: Tile { x: 0, y: 0 }, back: Tile { x: 0, y: 0 } }
 
 pub fn Traffic.new() -> Traffic {
-  Traffic { pages: [Page { tracks: Tracks(0, packed.narrowest) }] }
+  Traffic { pages: [Page { role: :sink, tracks: Tracks(0, packed.narrowest) }] }
 }
 
 inline fn Traffic.page(self, id: LaneId) -> edit Page { @pages[page_of(id)] }
@@ -120,7 +124,9 @@ pub inline fn Traffic.slot_of(self, id: LaneId, mark: Int) -> Slot {
 
 pub inline fn Traffic.size(self, id: LaneId) -> Size { @page(id).tracks.sizes[column_of(id)] }
 
-pub inline fn Traffic.is_sink(self, id: LaneId) -> Bool { @page(id).holds_sinks() }
+pub inline fn Traffic.is_sink(self, id: LaneId) -> Bool { @page(id).role is :sink }
+
+pub inline fn Traffic.is_carousel(self, id: LaneId) -> Bool { @page(id).role is :carousel }
 
 pub inline fn Traffic.is_full(self, id: LaneId) -> Bool { @page(id).tracks.is_full(column_of(id)) }
 
@@ -154,10 +160,10 @@ pub fn Traffic.sole_feeder(self, id: LaneId) -> LaneId? {
   @feeders_of(id).max()
 }
 
-// Returns where the item in the front slot wants to go, if there is one.
+// Returns where the item in the front slot wants to go, if there is one and it has to ask.
 pub inline fn Traffic.wanted(self, id: LaneId) -> Inlet? {
   page = @page(id)
-  if not page.tracks.has(column_of(id), 0) { return none }
+  if page.role is not :lane or not page.tracks.has(column_of(id), 0) { return none }
   page.exit_for(column_of(id), page.front_kinds[column_of(id)])
 }
 
@@ -191,16 +197,22 @@ pub fn Traffic.restart_turns(edit self, id: LaneId) {
   @gate(id) = gate.with_last_served(@gate(id), merge.served_at_first)
 }
 
+// Returns where one of a lane's slots is stored.
+inline fn Traffic.stored(self, id: LaneId, slot: Slot) -> Slot {
+  if @is_carousel(id) { (slot + @ticks) % @size(id) } else { slot }
+}
+
 pub inline fn Traffic.get(self, id: LaneId, slot: Slot) -> Kind? {
-  @page(id).tracks.get(column_of(id), slot)
+  @page(id).tracks.get(column_of(id), @stored(id, slot))
 }
 
 // Returns false, and changes nothing, if the slot is taken.
 pub inline fn Traffic.put(edit self, id: LaneId, slot: Slot, kind: Kind) -> Bool {
   if (Int(kind) >> Int(@width)) != 0 { @widen(packed.width_for(kind)) }
+  stored = @stored(id, slot)
   edit page = @page(id)
-  if page.tracks.has(column_of(id), slot) { return false }
-  page.tracks.put(column_of(id), slot, kind)
+  if page.tracks.has(column_of(id), stored) { return false }
+  page.tracks.put(column_of(id), stored, kind)
   page.stir(column_of(id))
   @awake[page_of(id)] = true
   if slot == 0 { @offer(id) }
@@ -208,9 +220,10 @@ pub inline fn Traffic.put(edit self, id: LaneId, slot: Slot, kind: Kind) -> Bool
 }
 
 pub fn Traffic.pick(edit self, id: LaneId, slot: Slot) -> Kind? {
-  if not @page(id).tracks.has(column_of(id), slot) { return none }
+  stored = @stored(id, slot)
+  if not @page(id).tracks.has(column_of(id), stored) { return none }
   if slot == 0 { @withdraw(id) }
-  kind = @page(id).tracks.pick(column_of(id), slot)
+  kind = @page(id).tracks.pick(column_of(id), stored)
   @stir(id)
   kind
 }
@@ -238,7 +251,7 @@ inline fn Traffic.withdraw(edit self, id: LaneId) {
 
 fn Traffic.offer(edit self, id: LaneId) {
   @stir(id)
-  if @page(id).tracks.has(column_of(id), 0) {
+  if @wanted(id) is not none {
     offer_front(edit @pages, edit @awake, page_of(id), column_of(id))
   }
 }
