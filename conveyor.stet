@@ -92,7 +92,7 @@ pub fn Factory.take_deliveries(edit self) -> List<Delivery> { @layout.traffic.ta
 
 // Returns each junction that would keep items from moving in the next tick, in order of row and
 // column. It looks at every lane, including those that are asleep.
-pub fn Factory.jams(self) -> List<Jam> { jams.all(@layout) }
+pub fn Factory.jams(self) -> List<Jam> { jams.all(@layout.traffic) }
 
 // Returns the junction responsible, if any item on this tile would stay put in the next tick.
 pub fn Factory.blame_at(self, tile: Tile) -> Blame? { jams.blame_at(@layout, tile) }

@@ -62,7 +62,7 @@ pub inline fn with_last_served(gate: Gate, side: Direction) -> Gate {
 pub inline fn admitted(gate: Gate) -> Gate { gate ^ changes[gate & (served_side | waiting_sides)] }
 
 // Returns the side whose turn it is. An item has to be waiting.
-pub inline fn turn(gate: Gate) -> Direction { last_served(admitted(gate)) }
+pub inline fn turn(gate: Gate) -> Side { served_index(admitted(gate)) }
 
 // The bits that `admitted` flips, for each set of waiting sides and each side that was served last.
 const changes: [Gate; 64] = list_changes()

@@ -1,7 +1,7 @@
 // Finds out why items can't move. It's worked out on request, so a tick pays nothing for it.
 import ./layout { Layout }
 import ./pieces { Tile }
-import ./traffic { LaneId, closed, lane_of }
+import ./traffic { LaneId, Traffic, closed, lane_of }
 
 // - dead_end: nothing takes the item where this belt or sorter sends it.
 // - merge: there's room, but it's another input's turn.
@@ -13,77 +13,115 @@ pub data Blame { junction: Tile, cause: Cause }
 // All the items that one junction is holding up, however far back they are.
 pub data Jam { junction: Tile, cause: Cause, items: Size }
 
-// What's holding up the front item of each lane that has been traced.
-type Traced = Map<LaneId, Blame?>
+// What's known of a lane's front item. Any other value is the position of its jam in a list.
+type Finding = i32
 
-pub fn all(layout: Layout) -> List<Jam> {
-  var traced = Traced(), counts = Map<Blame, Int>()
-  for index in 0..layout.traffic.id_limit() {
-    id = u32(index)
-    if layout.traffic.wanted(id) is none { continue }
-    if trace(layout, id, edit traced) is some(blame) {
-      counts.get_or_insert(blame, 0) += layout.traffic.jam_size(id)
+const untraced: Finding = -1
+const on_path: Finding = -2
+const moves: Finding = -3
+
+pub fn all(traffic: Traffic) -> List<Jam> {
+  var findings = List.filled(traffic.id_limit(), untraced)
+  var jams = List<Jam>(), path = List<LaneId>()
+  traffic.each_with_front_item(id => {
+    if findings[id] == untraced { trace(traffic, id, edit findings, edit jams, edit path) }
+    if findings[id] != moves { jams[findings[id]].items += traffic.jam_size(id) }
+  })
+
+  // A merge is listed once for each input that it's holding up.
+  jams.sort_by(jam => (jam.junction.y, jam.junction.x, Int(jam.cause)))
+  var combined = List<Jam>()
+  combined.reserve_exact(jams.size)
+  for jam in jams {
+    if edit combined.last() is some(last)
+        and (last.junction, last.cause) == (jam.junction, jam.cause) {
+      last.items += jam.items
+    } else {
+      combined.push(jam)
     }
   }
 
-  counts
-    .map((blame, items) => Jam { junction: blame.junction, cause: blame.cause, items })
-    .sorted_by(jam => (jam.junction.y, jam.junction.x, Int(jam.cause)))
+  combined
 }
 
+// Follows a lane's front item through the full lanes ahead of it, and records a finding for each.
+// The holdup that's farthest ahead gets the blame, since clearing a nearer one would move nothing.
+inline fn trace(
+  traffic: Traffic,
+  first: LaneId,
+  edit findings: [Finding],
+  edit jams: List<Jam>,
+  edit path: List<LaneId>,
+) {
+  var finding = moves, id = first
+  while findings[id] == untraced {
+    findings[id] = on_path
+    path.push(id)
+    id = full_lane_ahead(traffic, id) else break
+    if findings[id] == on_path {
+      finding = record(edit jams, gridlock(traffic, id))
+    } else if findings[id] != untraced {
+      finding = findings[id]
+    }
+  }
+
+  while path.pop() is some(lane) {
+    if finding == moves { finding = record(edit jams, own_holdup(traffic, lane)) }
+    findings[lane] = finding
+  }
+}
+
+inline fn record(edit jams: List<Jam>, holdup: Blame?) -> Finding {
+  blame = holdup else return moves
+  jams.push(Jam { junction: blame.junction, cause: blame.cause, items: 0 })
+  i32(jams.size - 1)
+}
+
+// Does the same for one tile, and keeps no findings. To notice a loop, it remembers where it was
+// after each power of two of steps.
 pub fn blame_at(layout: Layout, tile: Tile) -> Blame? {
   belt = try layout.belt_at(tile)
-  if layout.traffic.jam_size(belt.lane()) <= layout.slots_ahead(belt) { return none }
-  var traced = Traced()
-  trace(layout, belt.lane(), edit traced)
+  traffic = layout.traffic
+  if traffic.is_carousel(belt.lane()) { return none }
+  if traffic.jam_size(belt.lane()) <= layout.slots_ahead(belt) { return none }
+
+  var blame: Blame? = none, id = belt.lane(), remembered = id, steps = 0
+  loop {
+    blame = own_holdup(traffic, id) else blame
+    id = full_lane_ahead(traffic, id) else return blame
+    if id == remembered { return gridlock(traffic, id) else blame }
+    steps += 1
+    if steps.is_power_of_two() { remembered = id }
+  }
 }
 
-// Follows a lane's front item through the full lanes ahead of it. The holdup that's farthest ahead
-// gets the blame, since clearing a nearer one would move nothing.
-fn trace(layout: Layout, first: LaneId, edit traced: Traced) -> Blame? {
-  var path = List<LaneId>(), on_path = Set<LaneId>(), blame: Blame? = none, id = first
-  loop {
-    if traced.get(id) is some(known) {
-      blame = known
-      break
-    }
-
-    if on_path.has(id) {
-      blame = gridlock(layout, path[(path.find(id) else panic("it's on the path"))..])
-      break
-    }
-
-    path.push(id)
-    on_path.add(id)
-    ahead = lane_of(layout.traffic.wanted(id) else break)
-    if layout.traffic.is_sink(ahead) or not layout.traffic.is_full(ahead) { break }
-    id = ahead
-  }
-
-  for lane in reverse path {
-    blame = blame else own_holdup(layout, lane)
-    traced[lane] = blame
-  }
-
-  blame
+// Returns the lane that a front item wants to enter, if that only has room once its own leaves.
+inline fn full_lane_ahead(traffic: Traffic, id: LaneId) -> LaneId? {
+  ahead = lane_of(traffic.wanted(id))
+  if traffic.is_sink(ahead) or not traffic.is_full(ahead) { none } else { ahead }
 }
 
 // Returns what would stop a lane's front item even if the lane ahead had room.
-fn own_holdup(layout: Layout, id: LaneId) -> Blame? {
-  traffic = layout.traffic
-  exit = try traffic.wanted(id)
+inline fn own_holdup(traffic: Traffic, id: LaneId) -> Blame? {
+  exit = traffic.wanted(id)
   if exit == closed {
     return Blame { junction: traffic.ends_of(id).front, cause: :dead_end }
   }
 
   ahead = lane_of(exit)
-  if traffic.is_sink(ahead) or traffic.next_feeder(ahead) == id { return none }
+  if traffic.is_sink(ahead) or traffic.has_turn(exit) { return none }
   Blame { junction: traffic.ends_of(ahead).back, cause: :merge }
 }
 
 // A full loop turns unless it lacks the turn at a merge. If there are several, the first in reading
 // order is named, so that the answer doesn't depend on where the search began.
-fn gridlock(layout: Layout, ring: [LaneId]) -> Blame? {
-  merges = ring.filter_map(id => own_holdup(layout, id)?.junction)
+fn gridlock(traffic: Traffic, first: LaneId) -> Blame? {
+  var merges = List<Tile>(), id = first
+  loop {
+    if own_holdup(traffic, id) is some(blame) { merges.push(blame.junction) }
+    id = lane_of(traffic.wanted(id))
+    if id == first { break }
+  }
+
   Blame { junction: try merges.min_by(tile => (tile.y, tile.x)), cause: :gridlock }
 }

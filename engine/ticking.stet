@@ -122,7 +122,7 @@ inline fn is_in_full_loop(edit pages: [Page], edit awake: [Bool], first: LaneId)
     if not gate.is_stuck(state) { return false }
     page.gates[column_of(id)] = state | gate.searched
     awake[page_of(id)] = true
-    id = page.feeders[Int(gate.turn(state))][column_of(id)]
+    id = page.feeders[gate.turn(state)][column_of(id)]
     if id == first { return true }
   }
 }

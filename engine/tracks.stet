@@ -1,6 +1,7 @@
 // The contents of 32 lanes: a bit for each slot, and the items' kinds in a queue. Items never
 // overtake each other, so a lane's nth bit that's set is its nth kind, and moving them only moves
 // bits.
+import masks
 import ./packed { Packed, Width }
 import ./pieces { Kind }
 import ./rows { Advanced, Bits, Column, Row, Slot, columns, slots_before, window }
@@ -58,6 +59,9 @@ pub fn Tracks.widen(edit self, width: Width) { @kinds = @kinds.widened(width) }
 pub inline fn Tracks.is_full(self, column: Column) -> Bool { @counts[column] == @sizes[column] }
 
 pub inline fn Tracks.has(self, column: Column, slot: Slot) -> Bool { rows.has(@bits, column, slot) }
+
+// Returns a bit for each lane that has an item in its front slot.
+pub inline fn Tracks.fronts(self) -> u32 { masks.bitmask_x32(column => @has(column, 0)) }
 
 // Counts the items that can't move unless the front one leaves.
 pub inline fn Tracks.jam_size(self, column: Column) -> Size {

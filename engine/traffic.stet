@@ -142,9 +142,10 @@ inline fn Traffic.feeder_at(self, inlet: Inlet) -> edit LaneId {
   @page(lane_of(inlet)).feeders[side_of(inlet)][column_of(lane_of(inlet))]
 }
 
-// Returns the lane that has an item waiting to enter this one, and whose turn it is. There has to
-// be one.
-pub inline fn Traffic.next_feeder(self, id: LaneId) -> LaneId { @feeder(id, gate.turn(@gate(id))) }
+// An item has to be waiting at the inlet.
+pub inline fn Traffic.has_turn(self, inlet: Inlet) -> Bool {
+  gate.turn(@gate(lane_of(inlet))) == side_of(inlet)
+}
 
 inline fn Traffic.feeders_of(self, id: LaneId) -> [LaneId; 4] {
   [@feeder(id, :north), @feeder(id, :east), @feeder(id, :south), @feeder(id, :west)]
@@ -160,11 +161,21 @@ pub fn Traffic.sole_feeder(self, id: LaneId) -> LaneId? {
   @feeders_of(id).max()
 }
 
-// Returns where the item in the front slot wants to go, if there is one and it has to ask.
-pub inline fn Traffic.wanted(self, id: LaneId) -> Inlet? {
-  page = @page(id)
-  if page.role is not :lane or not page.tracks.has(column_of(id), 0) { return none }
-  page.exit_for(column_of(id), page.front_kinds[column_of(id)])
+inline fn Traffic.has_offer(self, id: LaneId) -> Bool {
+  @page(id).role is :lane and @page(id).tracks.has(column_of(id), 0)
+}
+
+// Visits each lane that has an item in its front slot, but for the carousels.
+pub inline fn Traffic.each_with_front_item(self, visit: fn(LaneId)) {
+  for index, page in @pages {
+    if page.role is not :lane { continue }
+    each_column(page.tracks.fronts(), column => visit(lane_at(index, column)))
+  }
+}
+
+// Returns where the item in the front slot wants to go. There has to be one.
+pub inline fn Traffic.wanted(self, id: LaneId) -> Inlet {
+  @page(id).exit_for(column_of(id), @page(id).front_kinds[column_of(id)])
 }
 
 pub inline fn Traffic.exits(self, id: LaneId) -> Exits {
@@ -244,14 +255,15 @@ inline fn Page.stir(edit self, column: Column) {
 }
 
 inline fn Traffic.withdraw(edit self, id: LaneId) {
-  exit = @wanted(id) else return
+  if not @has_offer(id) { return }
+  exit = @wanted(id)
   @gate(lane_of(exit)) &= ~gate.waiting_on(side_of(exit))
   @stir(lane_of(exit))
 }
 
 fn Traffic.offer(edit self, id: LaneId) {
   @stir(id)
-  if @wanted(id) is not none {
+  if @has_offer(id) {
     offer_front(edit @pages, edit @awake, page_of(id), column_of(id))
   }
 }
