@@ -84,11 +84,12 @@ fn Chunk.flip(edit self, offset: Offset) {
   }
 }
 
-// The multipliers are the reciprocals of the plastic number and of its square, which spread the
-// chunks of a rectangle evenly.
+// Up to 64 chunks in a row get buckets in a row, so the table is read in few places. The
+// multipliers are the reciprocals of the plastic number and of its square, which spread those runs
+// evenly.
 inline fn Grid.bucket_of(self, x: Int, y: Int) -> Int {
-  hash = u64.wrap(x) *% 0xc13f_a9a9_02a6_328f +% u64.wrap(y) *% 0x91e1_0da5_c79e_7b1d
-  Int(hash.mul_high(u64(@buckets.size)))
+  hash = u64.wrap(x >> 6) *% 0xc13f_a9a9_02a6_328f +% u64.wrap(y) *% 0x91e1_0da5_c79e_7b1d
+  (Int(hash.mul_high(u64(@buckets.size))) +% x) & (@buckets.size - 1)
 }
 
 // The first try has no loop, so a caller that asks about one tile several times shares the work.

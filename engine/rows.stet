@@ -114,10 +114,14 @@ pub inline fn flip(edit rows: [Row], column: Column, slot: Slot) {
   rows[slot / 64][column] ^= u64(1) << (slot % 64)
 }
 
-// Counts the items that are ahead of a slot.
-pub inline fn count_ahead(rows: [Row], column: Column, slot: Slot) -> Size {
-  var count = (rows[slot / 64][column] <<% (63 - slot % 64) <<% 1).count_ones()
-  for row in rows[..slot / 64] { count += row[column].count_ones() }
+// Counts the items that are in a slot or behind it.
+pub inline fn count_from(rows: [Row], column: Column, slot: Slot) -> Size {
+  var count = (rows[slot / 64][column] >> (slot % 64)).count_ones(), row = slot / 64 + 1
+  while row < rows.size {
+    count += rows[row][column].count_ones()
+    row += 1
+  }
+
   count
 }
 

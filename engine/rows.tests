@@ -68,11 +68,11 @@ test "advancing is the same as moving one item at a time" (full: u8, rest: List<
   expect words_of(rows, (column + 1) % columns).all(word => word == all_ones)
 }
 
-test "the items ahead of a slot are counted" (words: [u64; 3]) {
+test "the items from a slot on are counted" (words: [u64; 3]) {
   rows = rows_of(words)
   slots = unpacked(rows, 7)
   for slot in 0..slots.size {
-    expect count_ahead(rows, 7, slot) == slots[..slot].count(is_taken => is_taken)
+    expect count_from(rows, 7, slot) == slots[slot..].count(is_taken => is_taken)
   }
 }
 

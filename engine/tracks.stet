@@ -80,9 +80,10 @@ inline fn Tracks.after(self, place: u16, distance: Int) -> u16 {
   @ring_start(place) | ((place +% u16.wrap(distance)) & @ring_mask)
 }
 
-// Returns the place in the ring for the item in a slot.
+// Returns the place in the ring for the item in a slot, or for the next one behind it. It counts
+// from the back, where most items are put.
 inline fn Tracks.place_of(self, column: Column, slot: Slot) -> u16 {
-  @after(@heads[column], rows.count_ahead(@bits, column, slot))
+  @after(@tails[column], -rows.count_from(@bits, column, slot))
 }
 
 pub inline fn Tracks.get(self, column: Column, slot: Slot) -> Kind? {
