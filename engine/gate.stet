@@ -1,5 +1,5 @@
 // All that a tick has to know about a lane in order to decide what moves, in 16 bits, so that one
-// vector instruction can test 32 lanes.
+// vector instruction can test many lanes.
 import ./merge
 import ./pieces { Direction }
 

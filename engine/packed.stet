@@ -81,3 +81,7 @@ pub fn Packed.widened(self, width: Width) -> Packed {
   for index in 0..@size() { wide.set(u16(index), @get(u16(index))) }
   wide
 }
+
+pub inline fn Packed.prefetch_start(self) {
+  for line in 0..8 { @words.prefetch(line * 8) }
+}

@@ -1,9 +1,9 @@
-// The slots of 32 lanes side by side, as one bit each. Each lane is a column, and each row holds 64
+// The slots of 64 lanes side by side, as one bit each. Each lane is a column, and each row holds 64
 // of its slots. Slot 0 is the front, in the lowest bit of the first row, so items advance by
 // shifting right. Every lane does the same sums, so a row is advanced by a few vector instructions.
 import masks
 
-pub const columns = 32
+pub const columns = 64
 pub const most_rows = 16
 
 pub type Column = Int where 0 <= it < columns
@@ -65,7 +65,7 @@ inline fn slot_in_row(slot: u64, row: Size) -> u64 {
 pub const no_slot: u64 = 0xffff
 
 // `arrived` has a bit for each lane that has a new item in its front slot.
-pub data Advanced { arrived: u32, any_moved: Bool }
+pub data Advanced { arrived: u64, any_moved: Bool }
 
 // Runs one tick. A lane loses its front item if it has a 1 in `leaving`, every item with a gap
 // somewhere ahead moves one slot, and then the slot in `entering` is filled.
@@ -101,7 +101,7 @@ pub inline fn advance(edit rows: [Row], leaving: Row, entering: Row) -> Advanced
   }
 
   Advanced {
-    arrived: masks.bitmask_x32(k => bit(rows[0][k] & ~staying[k], 0)),
+    arrived: masks.bitmask_x64(k => bit(rows[0][k] & ~staying[k], 0)),
     any_moved: any_mover != 0,
   }
 }

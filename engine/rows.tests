@@ -62,7 +62,7 @@ test "advancing is the same as moving one item at a time" (full: u8, rest: List<
   if not slots[entry] { (slots[entry], entering[column]) = (true, u64(entry)) }
 
   expect advance(edit rows, leaving, entering)
-    == Advanced { arrived: u32(slots[0] and not had_front) << column, any_moved }
+    == Advanced { arrived: u64(slots[0] and not had_front) << column, any_moved }
 
   expect unpacked(rows, column) == slots
   expect words_of(rows, (column + 1) % columns).all(word => word == all_ones)

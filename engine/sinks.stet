@@ -63,7 +63,7 @@ simd fn deliver_all(
   for index in 1..pages.size {
     if not awake[index] or pages[index].role is not :sink { continue }
     awake[index] = false
-    each_column(masks.bitmask_x32(k => gate.is_waited_for(pages[index].gates[k])), column => {
+    each_column(masks.bitmask_x64(k => gate.is_waited_for(pages[index].gates[k])), column => {
       sink = ends[lane_at(index, column)].back
       first = deliveries.size
       loop {

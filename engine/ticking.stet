@@ -15,7 +15,7 @@ pub fn Traffic.tick(edit self) {
   advance_all(edit @pages, edit @awake)
 }
 
-inline fn each_column(mask: u32, visit: fn(Column)) {
+inline fn each_column(mask: u64, visit: fn(Column)) {
   var left = mask
   while left != 0 {
     visit(left.trailing_zeros() % columns)
@@ -38,7 +38,7 @@ simd fn admit_all(
   var count = first_count
   for index in 1..pages.size {
     if not awake[index] { continue }
-    each_column(masks.bitmask_x32(k => gate.can_admit(pages[index].gates[k])), column => {
+    each_column(masks.bitmask_x64(k => gate.can_admit(pages[index].gates[k])), column => {
       admit(edit pages, edit awake, edit followers, edit count, index, column)
     })
   }
@@ -102,7 +102,7 @@ inline fn release(
 simd fn turn_full_loops(edit pages: [Page], edit awake: [Bool], edit followers: [LaneId]) {
   for index in 1..pages.size {
     if not awake[index] { continue }
-    each_column(masks.bitmask_x32(k => gate.starts_search(pages[index].gates[k])), column => {
+    each_column(masks.bitmask_x64(k => gate.starts_search(pages[index].gates[k])), column => {
       id = lane_at(index, column)
       if is_in_full_loop(edit pages, edit awake, id) {
         followers[0] = id
@@ -138,6 +138,7 @@ simd fn advance_all(edit pages: [Page], edit awake: [Bool]) {
       continue
     }
 
+    pages[index].prefetch_for_offers()
     advanced = pages[index].advance()
     awake[index] = advanced.any_moved
     each_column(advanced.arrived, column => { offer_front(edit pages, edit awake, index, column) })
@@ -157,6 +158,21 @@ inline fn Page.advance(edit self) -> rows.Advanced {
     @gates[k] = gate.settled(@gates[k], @tracks.is_full(k), enters[k] == 1)
   }
 
-  busy = masks.bitmask_x32(k => ((leaves[k] | enters[k]) != 0) | gate.can_admit(@gates[k]))
+  busy = masks.bitmask_x64(k => ((leaves[k] | enters[k]) != 0) | gate.can_admit(@gates[k]))
   rows.Advanced { ..advanced, any_moved: advanced.any_moved | (busy != 0) }
+}
+
+// Asks for what the offers will read, so that it arrives while the bits advance.
+inline fn Page.prefetch_for_offers(self) {
+  for column in 0..columns by 16 {
+    @exits[0].prefetch(column)
+    @exits[1].prefetch(column)
+  }
+
+  for column in 0..columns by 32 {
+    @front_kinds.prefetch(column)
+    @sorted_kinds.prefetch(column)
+  }
+
+  @tracks.prefetch_kinds()
 }

@@ -1,4 +1,4 @@
-// The contents of 32 lanes: a bit for each slot, and the items' kinds in a queue. Items never
+// The contents of 64 lanes: a bit for each slot, and the items' kinds in a queue. Items never
 // overtake each other, so a lane's nth bit that's set is its nth kind, and moving them only moves
 // bits.
 import masks
@@ -61,7 +61,7 @@ pub inline fn Tracks.is_full(self, column: Column) -> Bool { @counts[column] == 
 pub inline fn Tracks.has(self, column: Column, slot: Slot) -> Bool { rows.has(@bits, column, slot) }
 
 // Returns a bit for each lane that has an item in its front slot.
-pub inline fn Tracks.fronts(self) -> u32 { masks.bitmask_x32(column => @has(column, 0)) }
+pub inline fn Tracks.fronts(self) -> u64 { masks.bitmask_x64(column => @has(column, 0)) }
 
 // Counts the items that can't move unless the front one leaves.
 pub inline fn Tracks.jam_size(self, column: Column) -> Size {
@@ -77,7 +77,7 @@ inline fn Tracks.ring_last(self, place: u16) -> u16 { place | @ring_mask }
 
 // Returns the place that's some way on round a ring, or back if the distance is negative.
 inline fn Tracks.after(self, place: u16, distance: Int) -> u16 {
-  @ring_start(place) | ((place +% u16.wrap(distance)) & @ring_mask)
+  place ^ ((place ^ (place +% u16.wrap(distance))) & @ring_mask)
 }
 
 // Returns the place in the ring for the item in a slot, or for the next one behind it. It counts
@@ -139,18 +139,21 @@ pub inline fn Tracks.announce(edit self, column: Column, kind: Kind) {
 // Runs one tick. A lane's front item leaves if it has a 1 in `leaves`, and the item that was
 // announced enters its last slot if it has a 1 in `enters`.
 pub inline fn Tracks.advance(edit self, leaves: Numbers, enters: Numbers) -> Advanced {
-  var overfull = u16(0)
   for k in 0..columns {
     @heads[k] = @after(@heads[k], leaves[k])
     @tails[k] = @after(@tails[k], enters[k])
 
     // A count that went below 0 would wrap, and be caught with one that's too high.
     @counts[k] = @counts[k] +% enters[k] -% leaves[k]
-    overfull |= u16(@counts[k] > @sizes[k])
   }
 
-  if overfull != 0 {
+  if masks.bitmask_x64(k => @counts[k] > @sizes[k]) != 0 {
     panic("an item only leaves a lane that has one, and enters one with room")
+  }
+
+  // Full lanes that are fed as fast as they drain have the same bits afterward.
+  if masks.bitmask_x64(k => (not @is_full(k)) | (leaves[k] != enters[k])) == 0 {
+    return Advanced { arrived: masks.bitmask_x64(k => leaves[k] == 1), any_moved: false }
   }
 
   var leaving = [u64(0); columns], entering = [u64(0); columns]
@@ -239,3 +242,6 @@ inline fn Tracks.copy_in(edit self, place: u16, stretch: Stretch) {
   @kinds.copy_in(place, stretch.kinds, 0, run)
   @kinds.copy_in(@ring_start(place), stretch.kinds, run, stretch.count - run)
 }
+
+// Asks for the first 512 bytes of kinds, which are all of them in a page of short lanes.
+pub inline fn Tracks.prefetch_kinds(self) { @kinds.prefetch_start() }

@@ -18,7 +18,7 @@ import ./pieces { Delivery, Direction, Kind, Tile }
 import ./rows { Column, Slot, columns }
 import ./tracks { Capacity, Numbers, Stretch, Tracks }
 
-// A lane's page, times 32, plus its column.
+// A lane's page, times 64, plus its column.
 pub type LaneId = u32
 
 // A lane's id, times 4, plus the side on which items enter it.
