@@ -3,7 +3,7 @@
 // The plane is cut into chunks of 16 by 16 tiles, and only those in use are kept, in a hash table.
 // A chunk has a bit for each tile, and packs its values in the order of those bits, so an empty
 // tile costs one bit.
-import ./pieces { Tile }
+import ./pieces { Direction, Tile }
 
 // A chunk's x and y are those of its tiles, divided by 16.
 type Chunk<T: Plain> {
@@ -62,6 +62,21 @@ pub fn Grid.remove(edit self, tile: Tile) {
   chunk.values.remove(chunk.count_before(offset))
   chunk.flip(offset)
   if chunk.values.is_empty() { @remove_chunk(id) }
+}
+
+// Visits a path of tiles that all have values. Each visit returns the way to the next tile.
+pub inline fn Grid.edit_path(edit self, first: Tile, last: Tile, visit: fn(edit T) -> Direction) {
+  var tile = first
+  loop {
+    edit chunk = @chunks[@find(tile.x >> 4, tile.y >> 4)]
+    loop {
+      if not chunk.has(offset_of(tile)) { panic("a path has a value on each tile") }
+      way = visit(edit chunk.values[chunk.count_before(offset_of(tile))])
+      if tile == last { return }
+      tile = Tile { x: tile.x + way.dx, y: tile.y + way.dy }
+      if tile.x >> 4 != chunk.x or tile.y >> 4 != chunk.y { break }
+    }
+  }
 }
 
 inline fn offset_of(tile: Tile) -> Offset { (tile.y & 15) * 16 + (tile.x & 15) }

@@ -49,3 +49,17 @@ test "chunks that share a bucket can be removed in any order" (seed: u64) {
     expect grid.get(gone) is none and tiles.all(tile => grid.get(tile) == tile.x)
   }
 }
+
+test "a path is followed from chunk to chunk, and no farther than its last tile" {
+  var grid = Grid<Int>(), steps = 0
+  for x in -20..20 { grid.add(Tile { x, y: -1 }, 0) }
+  for y in 0..20 { grid.add(Tile { x: 18, y }, 0) }
+  grid.edit_path(Tile { x: -20, y: -1 }, Tile { x: 18, y: 17 }, (edit value) => {
+    steps += 1
+    value = steps
+    if steps <= 38 { :east } else { :south }
+  })
+
+  expect grid.get(Tile { x: 18, y: 17 }) == 57
+  expect grid.get(Tile { x: 18, y: 18 }) == 0 and grid.get(Tile { x: 19, y: -1 }) == 0
+}

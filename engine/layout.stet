@@ -19,6 +19,11 @@ pub type Layout {
   grid: Grid<Cell> = Grid(),
 }
 
+// Some of a tile's neighbors, by side.
+type Around = [Tile?; 4]
+
+const no_tiles: Around = [none; 4]
+
 pub fn Layout.new(slots_per_belt: Size, lane_limit: Size = tracks.most_slots) -> Layout {
   Layout { slots_per_belt, lane_limit, traffic: Traffic() }
 }
@@ -104,18 +109,25 @@ pub fn Layout.tick(edit self) {
 
 // The tile has to be empty.
 pub fn Layout.lay(edit self, tile: Tile, piece: Piece) {
-  var cell = Cell(piece), targets: [Tile?; 4] = [none; 4]
+  var cell = Cell(piece), sources = no_tiles, targets = no_tiles
   for side in Direction.all {
+    sources[Int(side)] = @source_of(tile, cell, side)
     targets[Int(side)] = @target_of(tile, cell, side)
-    if targets[Int(side)] is some(next) { @open_for_input(next) }
   }
 
-  cell.set_lane(@add_lanes(tile, piece))
+  for each in targets {
+    if each is some(next) { @open_for_input(next) }
+  }
+
+  extended = if piece is :belt(_) { @extend_line(sources, tile) } else { none }
+  cell.set_lane(extended else @add_lanes(tile, piece))
   cell.set_mark(@traffic.mark_of(cell.lane(), @slots_per_belt - 1))
   @grid.add(tile, cell)
+  if extended is not none and targets == no_tiles { return }
+
   for side in Direction.all {
     if targets[Int(side)] is some(next) { @connect(cell, side, @cell(next)) }
-    if @source_of(tile, cell, side) is some(previous) {
+    if extended is none and sources[Int(side)] is some(previous) {
       @connect(@cell(previous), side.opposite(), cell)
     }
   }
@@ -124,9 +136,21 @@ pub fn Layout.lay(edit self, tile: Tile, piece: Piece) {
   @mend_all(targets)
 }
 
+// Most belts continue a line. If this one does, and its lane has room, the lane grows onto the
+// tile.
+inline fn Layout.extend_line(edit self, sources: Around, tile: Tile) -> LaneId? {
+  if sources.count(source => source is not none) != 1 { return none }
+  behind = @cell(try (sources[0] else sources[1] else sources[2] else sources[3]))
+  if not behind.is_belt() { return none }
+  id = behind.lane()
+  if @traffic.size(id) + @slots_per_belt > min(@traffic.capacity(id), @lane_limit) { return none }
+  @traffic.extend_front(id, @slots_per_belt, tile)
+  id
+}
+
 // Removes the piece on a tile, and returns the items that it carried, front first.
 pub fn Layout.remove(edit self, tile: Tile) -> List<Kind> {
-  var targets: [Tile?; 4] = [none; 4]
+  var targets = no_tiles
   for side in Direction.all { targets[Int(side)] = @target_of(tile, @cell(tile), side) }
 
   var items = List<Kind>()
@@ -222,7 +246,7 @@ fn Layout.open_loop(edit self, carousel: LaneId) {
   @relabel(id, ends, @traffic.size(id))
 }
 
-fn Layout.mend_all(edit self, tiles: [Tile?; 4]) {
+fn Layout.mend_all(edit self, tiles: Around) {
   for each in tiles {
     if each is some(tile) { @mend(tile) }
   }
@@ -262,13 +286,13 @@ fn Layout.join(edit self, ahead: LaneId, behind: LaneId) -> LaneId {
 // Tells a run of belts which lane they're now in, and where. The run's back is `end` slots from the
 // lane's front.
 fn Layout.relabel(edit self, id: LaneId, run: Ends, end: Size) {
-  var tile = run.back, slot = end - 1
-  loop {
-    edit cell = @cell(tile)
+  var slot = end - 1
+  traffic = @traffic
+  slots_per_belt = @slots_per_belt
+  @grid.edit_path(run.back, run.front, (edit cell) => {
     cell.set_lane(id)
-    cell.set_mark(@traffic.mark_of(id, slot))
-    if tile == run.front { return }
-    tile = next_in_lane(tile, cell)
-    slot -= @slots_per_belt
-  }
+    cell.set_mark(traffic.mark_of(id, slot))
+    slot -= slots_per_belt
+    cell.others()
+  })
 }

@@ -58,12 +58,24 @@ pub fn Traffic.remove(edit self, id: LaneId) -> List<Kind> {
 
 // The lane has to have no slots and no links left.
 fn Traffic.vacate(edit self, id: LaneId) {
-  (role, capacity) = (@page(id).role, @page(id).tracks.capacity)
+  (role, capacity) = (@page(id).role, @capacity(id))
   @vacancies(role, capacity).push(id)
 }
 
 inline fn Traffic.take_all(edit self, id: LaneId) -> Stretch {
   @page(id).tracks.take_back(column_of(id), @size(id))
+}
+
+// Adds empty slots at the front of a lane that leads nowhere, and has the capacity for them.
+pub fn Traffic.extend_front(edit self, id: LaneId, size: Size, front: Tile) {
+  @add_front(id, Stretch.empty(size, @width))
+  @ends[id].front = front
+  @stir(id)
+}
+
+inline fn Traffic.add_front(edit self, id: LaneId, stretch: Stretch) {
+  @page(id).tracks.add_front(column_of(id), stretch)
+  @set_front_mark(id, @mark_of(id, tracks.most_slots - stretch.size))
 }
 
 // Cuts a lane after its first `size` slots, and returns the part ahead and the part behind. Items
@@ -108,8 +120,7 @@ pub fn Traffic.join(edit self, ahead: LaneId, behind: LaneId) -> LaneId {
     id = @fitted(behind, size)
     exits = @detach(ahead)
     stretch = @take_all(ahead)
-    @page(id).tracks.add_front(column_of(id), stretch)
-    @set_front_mark(id, @mark_of(id, tracks.most_slots - stretch.size))
+    @add_front(id, stretch)
     @set_exits(id, exits)
     @vacate(ahead)
   }
@@ -152,7 +163,7 @@ fn Traffic.recast(edit self, id: LaneId, role: Role) -> LaneId {
 
 // Moves a lane to another page if its own doesn't suit a size, and returns its id.
 fn Traffic.fitted(edit self, id: LaneId, size: Size) -> LaneId {
-  capacity = @page(id).tracks.capacity
+  capacity = @capacity(id)
   if size <= capacity and capacity <= most_spare_room * capacities[class_for(size)] { return id }
   exits = @detach(id)
   moved = @add_holding(:lane, @take_all(id), size)

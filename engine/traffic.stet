@@ -124,6 +124,8 @@ pub inline fn Traffic.slot_of(self, id: LaneId, mark: Int) -> Slot {
 
 pub inline fn Traffic.size(self, id: LaneId) -> Size { @page(id).tracks.sizes[column_of(id)] }
 
+pub inline fn Traffic.capacity(self, id: LaneId) -> Size { @page(id).tracks.capacity }
+
 pub inline fn Traffic.is_sink(self, id: LaneId) -> Bool { @page(id).role is :sink }
 
 pub inline fn Traffic.is_carousel(self, id: LaneId) -> Bool { @page(id).role is :carousel }
@@ -190,8 +192,9 @@ pub inline fn Traffic.exits(self, id: LaneId) -> Exits {
 
 // Points a lane's front at other lanes, and those lanes back at it.
 pub fn Traffic.set_exits(edit self, id: LaneId, exits: Exits) {
-  @withdraw(id)
   former = @exits(id)
+  if exits == former { return @offer(id) }
+  @withdraw(id)
   for exit in [former.matching, former.others] { @feeder_at(exit) = no_lane }
   for exit in [exits.matching, exits.others] { @feeder_at(exit) = id }
 
