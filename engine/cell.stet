@@ -1,4 +1,4 @@
-// What the grid keeps for each piece, in six bytes.
+// What the grid keeps for each tile, in six bytes.
 import ./pieces { Direction, Kind, Piece, Sorter }
 import ./traffic { LaneId, Mark }
 
@@ -14,6 +14,9 @@ pub type Cell {
 const sorter_bit: u16 = 1 << 4
 const sink_bit: u16 = 1 << 5
 const mark_shift = 6
+
+// An empty tile has both bits, so one test finds the tiles that carry items.
+pub const empty = Cell { rest: sorter_bit | sink_bit }
 
 pub fn Cell.new(piece: Piece) -> Cell {
   Cell {
@@ -37,7 +40,12 @@ pub fn Cell.piece(self, sorted_kind: Kind) -> Piece {
 
 pub inline fn Cell.is_belt(self) -> Bool { (@rest & (sorter_bit | sink_bit)) == 0 }
 
-pub inline fn Cell.is_sink(self) -> Bool { (@rest & sink_bit) != 0 }
+pub inline fn Cell.is_sink(self) -> Bool { (@rest & (sorter_bit | sink_bit)) == sink_bit }
+
+pub inline fn Cell.is_empty(self) -> Bool { (@rest & empty.rest) == empty.rest }
+
+// Returns whether it's a belt or a sorter.
+pub inline fn Cell.carries(self) -> Bool { (@rest & sink_bit) == 0 }
 
 // A belt has the same direction for both of these.
 pub inline fn Cell.matching(self) -> Direction { Direction.all[@rest / 4 % 4] }
@@ -45,7 +53,7 @@ pub inline fn Cell.matching(self) -> Direction { Direction.all[@rest / 4 % 4] }
 pub inline fn Cell.others(self) -> Direction { Direction.all[@rest % 4] }
 
 pub inline fn Cell.sends_to(self, side: Direction) -> Bool {
-  (not @is_sink()) & ((side == @matching()) | (side == @others()))
+  @carries() & ((side == @matching()) | (side == @others()))
 }
 
 pub inline fn Cell.lane(self) -> LaneId { u32(@lane_halves[0]) | (u32(@lane_halves[1]) << 16) }

@@ -1,24 +1,22 @@
-// A map from tiles to small values, in which neighboring tiles are close together in memory.
+// A cell for each tile, with neighboring tiles close together in memory.
 //
 // The plane is cut into chunks of 16 by 16 tiles, and only those in use are kept, in a hash table.
-// A chunk has a bit for each tile, and packs its values in the order of those bits, so an empty
-// tile costs one bit.
+// Packing a chunk's cells to leave out the empty ones saves nearly half of a big base's memory, but
+// costs a tenth of its time, since a cell can't be fetched until its chunk's bits have arrived.
+import ./cell { Cell }
 import ./pieces { Direction, Tile }
 
-// A chunk's x and y are those of its tiles, divided by 16.
-type Chunk<T: Plain> {
-  x: Int,
-  y: Int,
-  values: List<T> = [],
+const side_bits = 4
+const side = 1 << side_bits
 
-  // Each word of bits is four rows of tiles. `before` counts the bits in the earlier words.
-  before: [u8; 4] = [0; 4],
-  next_in_bucket: ChunkId = no_chunk,
-  in_use: [u64; 4] = [0; 4],
-}
+// A chunk's x and y are those of its tiles, divided by 16.
+type Chunk { x: Int, y: Int, next_in_bucket: ChunkId = no_chunk, piece_count: u16 = 0 }
+
+type Cells = [Cell; side * side]
+
+const no_cells: Cells = [cell.empty; side * side]
 
 type ChunkId = u32
-type Offset = Int where 0 <= it < 256
 
 // The first chunk is always empty, so a search that finds nothing needs no case of its own.
 const no_chunk: ChunkId = 0
@@ -26,77 +24,67 @@ const no_chunk: ChunkId = 0
 // Few chunks share a bucket, so most searches end at their first try.
 const buckets_per_chunk = 4
 
-// A chunk's values grow by this many at a time. Doubling would leave a third of the memory unused.
-const growth = 8
+// The cells are kept apart, so that all that a search reads is small enough to stay in the cache.
+pub type Grid { chunks: List<Chunk>, cells: List<Cells>, buckets: List<ChunkId> }
 
-pub type Grid<T: Plain> { chunks: List<Chunk<T>>, buckets: List<ChunkId> }
-
-pub fn Grid.new() -> Grid<T> {
-  Grid { chunks: [Chunk<T> { x: 0, y: 0 }], buckets: List.filled(buckets_per_chunk, no_chunk) }
+pub fn Grid.new() -> Grid {
+  Grid {
+    chunks: [Chunk { x: 0, y: 0 }],
+    cells: [no_cells],
+    buckets: List.filled(buckets_per_chunk, no_chunk),
+  }
 }
 
-pub inline fn Grid.get(self, tile: Tile) -> edit T? {
-  edit chunk = @chunks[@find(tile.x >> 4, tile.y >> 4)]
-  if not chunk.has(offset_of(tile)) { return none }
-  chunk.values[chunk.count_before(offset_of(tile))]
-}
+// Only `add` and `remove` may change whether the cell is empty.
+pub inline fn Grid.at(self, tile: Tile) -> edit Cell { @cells[@find(tile)][offset_of(tile)] }
 
 // The tile has to be empty.
-pub fn Grid.add(edit self, tile: Tile, value: T) {
-  var id = @find(tile.x >> 4, tile.y >> 4)
-  if id == no_chunk { id = @add_chunk(tile.x >> 4, tile.y >> 4) }
+pub fn Grid.add(edit self, tile: Tile, added: Cell) {
+  var id = @find(tile)
+  if id == no_chunk { id = @add_chunk(tile.x >> side_bits, tile.y >> side_bits) }
   edit chunk = @chunks[id]
-  offset = offset_of(tile)
-  if chunk.has(offset) { panic("a value is only added to an empty tile") }
-  if chunk.values.size % growth == 0 { chunk.values.reserve_exact(growth) }
-  chunk.values.insert(chunk.count_before(offset), value)
-  chunk.flip(offset)
+  if not @cells[id][offset_of(tile)].is_empty() { panic("a piece is only added to an empty tile") }
+  @cells[id][offset_of(tile)] = added
+  chunk.piece_count += 1
 }
 
-// The tile has to have a value.
+// The tile has to have a piece.
 pub fn Grid.remove(edit self, tile: Tile) {
-  id = @find(tile.x >> 4, tile.y >> 4)
+  id = @find(tile)
   edit chunk = @chunks[id]
-  offset = offset_of(tile)
-  if not chunk.has(offset) { panic("a value is only removed from a tile that has one") }
-  chunk.values.remove(chunk.count_before(offset))
-  chunk.flip(offset)
-  if chunk.values.is_empty() { @remove_chunk(id) }
+  if @cells[id][offset_of(tile)].is_empty() { panic("only a piece that was added is removed") }
+  @cells[id][offset_of(tile)] = cell.empty
+  chunk.piece_count -= 1
+  if chunk.piece_count == 0 { @remove_chunk(id) }
 }
 
-// Visits a path of tiles that all have values. Each visit returns the way to the next tile.
-pub inline fn Grid.edit_path(edit self, first: Tile, last: Tile, visit: fn(edit T) -> Direction) {
-  var tile = first
+// Visits a run of belts, each of which leads onto the next.
+pub inline fn Grid.edit_run(edit self, first: Tile, last: Tile, visit: fn(edit Cell)) {
+  var tile = first, way = Direction.east, dx = 1, dy = 0
   loop {
-    edit chunk = @chunks[@find(tile.x >> 4, tile.y >> 4)]
+    id = @find(tile)
     loop {
-      if not chunk.has(offset_of(tile)) { panic("a path has a value on each tile") }
-      way = visit(edit chunk.values[chunk.count_before(offset_of(tile))])
+      edit belt = @cells[id][offset_of(tile)]
+      if belt.is_empty() { panic("a run has a belt on each tile") }
+      visit(edit belt)
       if tile == last { return }
-      tile = Tile { x: tile.x + way.dx, y: tile.y + way.dy }
-      if tile.x >> 4 != chunk.x or tile.y >> 4 != chunk.y { break }
+
+      // As a branch, this lets the processor run ahead along a straight line.
+      if belt.others() != way {
+        way = belt.others()
+        (dx, dy) = (way.dx, way.dy)
+      }
+
+      tile = Tile { x: tile.x + dx, y: tile.y + dy }
+      if not @chunks[id].covers(tile) { break }
     }
   }
 }
 
-inline fn offset_of(tile: Tile) -> Offset { (tile.y & 15) * 16 + (tile.x & 15) }
+inline fn offset_of(tile: Tile) -> Int { (tile.y & (side - 1)) * side + (tile.x & (side - 1)) }
 
-inline fn Chunk.has(self, offset: Offset) -> Bool {
-  ((@in_use[offset / 64] >> (offset % 64)) & 1) == 1
-}
-
-inline fn Chunk.count_before(self, offset: Offset) -> Int {
-  earlier = @in_use[offset / 64] & ((u64(1) << (offset % 64)) - 1)
-  Int(@before[offset / 64]) + earlier.count_ones()
-}
-
-fn Chunk.flip(edit self, offset: Offset) {
-  @in_use[offset / 64] ^= u64(1) << (offset % 64)
-  var count = 0
-  for word in 0..3 {
-    count += @in_use[word].count_ones()
-    @before[word + 1] = u8(count)
-  }
+inline fn Chunk.covers(self, tile: Tile) -> Bool {
+  @x == tile.x >> side_bits and @y == tile.y >> side_bits
 }
 
 // Up to 64 chunks in a row get buckets in a row, so the table is read in few places. The
@@ -107,18 +95,14 @@ inline fn Grid.bucket_of(self, x: Int, y: Int) -> Int {
   (Int(hash.mul_high(u64(@buckets.size))) +% x) & (@buckets.size - 1)
 }
 
-// The first try has no loop, so a caller that asks about one tile several times shares the work.
-inline fn Grid.find(self, x: Int, y: Int) -> ChunkId {
-  id = @buckets[@bucket_of(x, y)]
-  if @chunks[id].x == x and @chunks[id].y == y { id } else { @find_from(id, x, y) }
+inline fn Grid.find(self, tile: Tile) -> ChunkId {
+  id = @buckets[@bucket_of(tile.x >> side_bits, tile.y >> side_bits)]
+  if @chunks[id].covers(tile) { id } else { @find_after(id, tile) }
 }
 
-fn Grid.find_from(self, first: ChunkId, x: Int, y: Int) -> ChunkId {
-  var id = first
-  while id != no_chunk and (@chunks[id].x != x or @chunks[id].y != y) {
-    id = @chunks[id].next_in_bucket
-  }
-
+fn Grid.find_after(self, first: ChunkId, tile: Tile) -> ChunkId {
+  var id = @chunks[first].next_in_bucket
+  while id != no_chunk and not @chunks[id].covers(tile) { id = @chunks[id].next_in_bucket }
   id
 }
 
@@ -129,7 +113,8 @@ fn Grid.add_chunk(edit self, x: Int, y: Int) -> ChunkId {
     for other in 1..id { @link(u32(other)) }
   }
 
-  @chunks.push(Chunk<T> { x, y })
+  @chunks.push(Chunk { x, y })
+  @cells.push(no_cells)
   @link(id)
   id
 }
@@ -140,6 +125,7 @@ fn Grid.remove_chunk(edit self, id: ChunkId) {
   @unlink(id)
   if id != last { @unlink(last) }
   @chunks.swap_remove(id)
+  @cells.swap_remove(id)
   if id != last { @link(id) }
 }
 

@@ -16,7 +16,7 @@ pub type Layout {
   pub readonly slots_per_belt: Size,
   lane_limit: Size,
   pub traffic: Traffic,
-  grid: Grid<Cell> = Grid(),
+  grid: Grid = Grid(),
 }
 
 // Some of a tile's neighbors, by side.
@@ -28,17 +28,18 @@ pub fn Layout.new(slots_per_belt: Size, lane_limit: Size = tracks.most_slots) ->
   Layout { slots_per_belt, lane_limit, traffic: Traffic() }
 }
 
-pub inline fn Layout.has_piece(self, tile: Tile) -> Bool { @grid.get(tile) is not none }
+pub inline fn Layout.has_piece(self, tile: Tile) -> Bool { not @grid.at(tile).is_empty() }
 
 pub fn Layout.piece_at(self, tile: Tile) -> Piece? {
-  cell = try @grid.get(tile)
+  cell = @grid.at(tile)
+  if cell.is_empty() { return none }
   cell.piece(if cell.is_belt() { 0 } else { @traffic.exits(cell.lane()).kind })
 }
 
 // A sorter counts as a belt here.
 pub inline fn Layout.belt_at(self, tile: Tile) -> Cell? {
-  cell = try @grid.get(tile)
-  if cell.is_sink() { none } else { cell }
+  cell = @grid.at(tile)
+  if cell.carries() { cell } else { none }
 }
 
 pub inline fn Layout.has_chains(self) -> Bool { @slots_per_belt > @lane_limit }
@@ -81,21 +82,24 @@ inline fn Layout.entrance(self, cell: Cell) -> LaneId {
 }
 
 inline fn Layout.cell(self, tile: Tile) -> edit Cell {
-  @grid.get(tile) else panic("the tile is known to have a piece")
+  edit cell = @grid.at(tile)
+  if cell.is_empty() { panic("the tile is known to have a piece") }
+  cell
 }
 
 // Returns the tile on one side of a piece, if the piece sends items there and they're taken.
 inline fn Layout.target_of(self, tile: Tile, cell: Cell, side: Direction) -> Tile? {
   if not cell.sends_to(side) { return none }
   next = try tile.neighbor(side)
-  if (try @grid.get(next)).sends_to(side.opposite()) { none } else { next }
+  target = @grid.at(next)
+  if target.is_empty() or target.sends_to(side.opposite()) { none } else { next }
 }
 
 // Returns the tile on one side of a piece, if the piece takes items from it.
 inline fn Layout.source_of(self, tile: Tile, cell: Cell, side: Direction) -> Tile? {
   if cell.sends_to(side) { return none }
   previous = try tile.neighbor(side)
-  if (try @grid.get(previous)).sends_to(side.opposite()) { previous } else { none }
+  if @grid.at(previous).sends_to(side.opposite()) { previous } else { none }
 }
 
 pub fn Layout.tick(edit self) {
@@ -289,10 +293,9 @@ fn Layout.relabel(edit self, id: LaneId, run: Ends, end: Size) {
   var slot = end - 1
   traffic = @traffic
   slots_per_belt = @slots_per_belt
-  @grid.edit_path(run.back, run.front, (edit cell) => {
+  @grid.edit_run(run.back, run.front, (edit cell) => {
     cell.set_lane(id)
     cell.set_mark(traffic.mark_of(id, slot))
     slot -= slots_per_belt
-    cell.others()
   })
 }
