@@ -14,6 +14,9 @@ pub type Slot = Int where 0 <= it < most_rows * 64
 // The bits that are past a lane's last slot are always 0.
 pub type Row = [u64; columns]
 
+// A number for each lane.
+pub type Numbers = [u16; columns]
+
 // The slots of one lane, away from its rows.
 pub type Bits = [u64; most_rows]
 
@@ -62,31 +65,55 @@ inline fn slot_in_row(slot: u64, row: Size) -> u64 {
 }
 
 // This is in no row.
-pub const no_slot: u64 = 0xffff
+pub const no_slot: u16 = 0xffff
 
 // `arrived` has a bit for each lane that has a new item in its front slot.
 pub data Advanced { arrived: u64, any_moved: Bool }
 
 // Runs one tick. A lane loses its front item if it has a 1 in `leaving`, every item with a gap
 // somewhere ahead moves one slot, and then the slot in `entering` is filled.
-pub inline fn advance(edit rows: [Row], leaving: Row, entering: Row) -> Advanced {
+pub inline fn advance(edit rows: [Row], leaving: Numbers, entering: Numbers) -> Advanced {
   require rows.size >= 1
 
-  var carry = [u64(0); columns], ahead = [u64(0); columns]
-  var movers = [u64(0); columns], staying = [u64(0); columns]
-  for k in 0..columns {
-    word = rows[0][k] & ~leaving[k]
+  var arrived = u64(0), movers = [u64(0); strip]
+  for first in 0..columns by strip {
+    arrived |= u64(advance_strip(edit rows, first, leaving, entering, edit movers)) << first
+  }
+
+  var any_mover = u64(0)
+  for k in 0..strip { any_mover |= movers[k] }
+  Advanced { arrived, any_moved: any_mover != 0 }
+}
+
+// This many columns are advanced together, which is as many as there are registers for.
+const strip = 32
+
+// Returns the strip's part of `arrived`, and adds a bit to `movers` for each item that moves.
+inline fn advance_strip(
+  edit rows: [Row],
+  first: Int,
+  leaving: Numbers,
+  entering: Numbers,
+  edit movers: [u64; strip],
+) -> u32 {
+  require rows.size >= 1, 0 <= first <= columns - strip
+
+  var carry = [u64(0); strip], ahead = [u64(0); strip]
+  var entry = [u64(0); strip], staying = [u64(0); strip]
+  for k in 0..strip {
+    word = rows[0][first + k] & ~u64(leaving[first + k])
+    entry[k] = u64(entering[first + k])
     staying[k] = word
-    movers[k] = word ^ jammed(word, 1)
+    movers[k] |= word ^ jammed(word, 1)
     carry[k] = jammed(word, 1) >> 63
     ahead[k] = gap_filled(word, 1)
   }
 
   for row in 1..rows.size {
-    for k in 0..columns {
-      word = rows[row][k]
+    for k in 0..strip {
+      word = rows[row][first + k]
       filled = gap_filled(word, carry[k])
-      rows[row - 1][k] = shifted(ahead[k], filled) | slot_in_row(entering[k], row - 1)
+      rows[row - 1][first + k] = shifted(ahead[k], filled) | slot_in_row(entry[k], row - 1)
       movers[k] |= word ^ jammed(word, carry[k])
       carry[k] = jammed(word, carry[k]) >> 63
       ahead[k] = filled
@@ -94,16 +121,11 @@ pub inline fn advance(edit rows: [Row], leaving: Row, entering: Row) -> Advanced
   }
 
   last = rows.size - 1
-  var any_mover = u64(0)
-  for k in 0..columns {
-    rows[last][k] = shifted(ahead[k], carry[k]) | slot_in_row(entering[k], last)
-    any_mover |= movers[k]
+  for k in 0..strip {
+    rows[last][first + k] = shifted(ahead[k], carry[k]) | slot_in_row(entry[k], last)
   }
 
-  Advanced {
-    arrived: masks.bitmask_x64(k => bit(rows[0][k] & ~staying[k], 0)),
-    any_moved: any_mover != 0,
-  }
+  masks.bitmask_x32(k => bit(rows[0][first + k] & ~staying[k], 0))
 }
 
 pub inline fn has(rows: [Row], column: Column, slot: Slot) -> Bool {

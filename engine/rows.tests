@@ -1,7 +1,7 @@
 import random
 
 const all_ones = u64.max_value()
-const nothing_leaves = [u64(0); columns]
+const nothing_leaves = [u16(0); columns]
 const nothing_enters = [no_slot; columns]
 
 // Every lane gets the same words.
@@ -59,7 +59,7 @@ test "advancing is the same as moving one item at a time" (full: u8, rest: List<
 
   any_moved = slots != before
   entry = rng.below(slots.size)
-  if not slots[entry] { (slots[entry], entering[column]) = (true, u64(entry)) }
+  if not slots[entry] { (slots[entry], entering[column]) = (true, u16(entry)) }
 
   expect advance(edit rows, leaving, entering)
     == Advanced { arrived: u64(slots[0] and not had_front) << column, any_moved }

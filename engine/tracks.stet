@@ -4,14 +4,11 @@
 import masks
 import ./packed { Packed, Width }
 import ./pieces { Kind }
-import ./rows { Advanced, Bits, Column, Row, Slot, columns, slots_before, window }
+import ./rows { Advanced, Bits, Column, Numbers, Row, Slot, columns, slots_before, window }
 
 pub const most_slots = rows.most_rows * 64
 
 pub type Capacity = Int where 0 <= it <= most_slots
-
-// A number for each lane.
-pub type Numbers = [u16; columns]
 
 // Slot 0 is the front. A lane that isn't in use has no slots.
 pub type Tracks {
@@ -156,13 +153,12 @@ pub inline fn Tracks.advance(edit self, leaves: Numbers, enters: Numbers) -> Adv
     return Advanced { arrived: masks.bitmask_x64(k => leaves[k] == 1), any_moved: false }
   }
 
-  var leaving = [u64(0); columns], entering = [u64(0); columns]
+  var entering: Numbers = [0; columns]
   for k in 0..columns {
-    leaving[k] = u64(leaves[k])
-    entering[k] = u64(if enters[k] == 1 { @sizes[k] -% 1 } else { u16(rows.no_slot) })
+    entering[k] = if enters[k] == 1 { @sizes[k] -% 1 } else { rows.no_slot }
   }
 
-  rows.advance(edit @bits, leaving, entering)
+  rows.advance(edit @bits, leaves, entering)
 }
 
 // Removes some slots from the front of a lane.

@@ -15,8 +15,8 @@ import ./gate { Gate, Side }
 import ./merge
 import ./packed { Width }
 import ./pieces { Delivery, Direction, Kind, Tile }
-import ./rows { Column, Slot, columns }
-import ./tracks { Capacity, Numbers, Stretch, Tracks }
+import ./rows { Column, Numbers, Slot, columns }
+import ./tracks { Capacity, Stretch, Tracks }
 
 // A lane's page, times 64, plus its column.
 pub type LaneId = u32
