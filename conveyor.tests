@@ -2,24 +2,34 @@
 import random { Rng }
 import ./tests/plain { Plain, Spot, beside }
 
-const grid_size = 5
+type Game {
+  factory: Factory,
+  plain: Plain,
+  rng: Rng,
+  grid_size: Int = 5,
+  longest_run: Int = 2,
 
-type Game { factory: Factory, plain: Plain, rng: Rng }
+  // One more of these comes into use every ten steps.
+  kinds: List<Kind> = [0, 1, 2, 3, 4],
+  kinds_in_use: Int = 5,
+}
 
 // A short limit on lanes ends them in places where the real one would take a very large grid.
-fn Game.new(seed: u64, slots_per_belt: Int, belts_per_lane: Int) -> Game {
+fn Game.new(seed: u64, slots_per_belt: Int, lane_limit: Int) -> Game {
   Game {
-    factory: Factory { layout: Layout(slots_per_belt, slots_per_belt * belts_per_lane) },
+    factory: Factory { layout: Layout(slots_per_belt, lane_limit) },
     plain: Plain { slots_per_belt },
     rng: random.new(seed),
   }
 }
 
-fn Game.any_tile(edit self) -> Tile { Tile { x: @rng.below(grid_size), y: @rng.below(grid_size) } }
+fn Game.any_tile(edit self) -> Tile {
+  Tile { x: @rng.below(@grid_size), y: @rng.below(@grid_size) }
+}
 
 fn Game.any_direction(edit self) -> Direction { Direction.all[@rng.below(4)] }
 
-fn Game.any_kind(edit self) -> Kind { u16(@rng.below(5)) }
+fn Game.any_kind(edit self) -> Kind { @kinds[@rng.below(@kinds_in_use)] }
 
 fn Game.has_belt(self, tile: Tile) -> Bool { (@plain.pieces.get(tile) else :sink) is not :sink }
 
@@ -50,7 +60,7 @@ fn Game.lay_sorter(edit self, tile: Tile) {
 // Turning right at every corner makes a loop.
 fn Game.lay_path(edit self, is_loop: Bool) {
   var tile = @any_tile(), direction = @any_direction()
-  length = @rng.between(1, 2)
+  length = @rng.between(1, @longest_run)
   for _ in 0..4 {
     for _ in 0..length {
       @lay(tile, :belt(direction))
@@ -115,6 +125,7 @@ fn Game.step(edit self) {
 }
 
 fn Game.compare(self) {
+  for tile, piece in @plain.pieces { expect @factory.piece_at(tile) == piece }
   for spot in @spots() {
     expect @factory.item_at(spot.tile, spot.slot) == @plain.items.get(spot)
   }
@@ -142,6 +153,7 @@ fn Game.play(edit self, steps: Size) {
   @lay_path(false)
   for step in 0..steps {
     @step()
+    if step % 10 == 9 { @kinds_in_use = min(@kinds_in_use + 1, @kinds.size) }
     @compare()
 
     // The plain version follows every item to the end of its jam, which is slow on long belts.
@@ -151,12 +163,45 @@ fn Game.play(edit self, steps: Size) {
 
 test "a factory does just what the plain version does" (seed: u64) {
   set_time_limit(120s)
-  var game = Game(seed, 1 + Int(seed % 3), each(1, 3, 100))
+  slots = 1 + Int(seed % 3)
+  var game = Game(seed, slots, slots * each(1, 3, 100))
   game.play(80)
 }
 
 test "so does one whose lanes span several words" {
   set_time_limit(120s)
-  var game = Game(u64(each(0..4)), each(21, 32, 65), 100)
+  var game = Game(u64(each(0..4)), each(21, 32, 65), 1024)
   game.play(100)
+}
+
+test "and one whose belts are each longer than a lane" (seed: u64) {
+  set_time_limit(120s)
+  var game = Game(seed, 3 + Int(seed % 2), each(1, 2))
+  game.play(60)
+}
+
+test "and one whose kinds grow wider while it runs" (seed: u64) {
+  set_time_limit(120s)
+  var game = Game(seed, 2, 1024)
+  (game.kinds, game.kinds_in_use) = ([0, 3, 4, 15, 16, 255, 256, 65_535], 2)
+  game.play(80)
+}
+
+test "and one whose lanes grow to the real limit, and move from page to page" {
+  set_time_limit(120s)
+  var game = Game(u64(each(0..4)), 30, 1024)
+  (game.grid_size, game.longest_run) = (3, 12)
+  game.play(60)
+}
+
+test "and one with several pages of lanes and sinks, across several chunks" {
+  set_time_limit(120s)
+  var game = Game(u64(each(0..3)), 1, 1024)
+  game.grid_size = 20
+  for _ in 0..100 { game.lay(game.any_tile(), :sink) }
+  for _ in 0..60 { game.lay_path(game.rng.chance(0.3)) }
+  for _ in 0..4 {
+    game.fill(0.9)
+    game.play(20)
+  }
 }

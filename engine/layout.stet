@@ -14,17 +14,19 @@ import ./traffic { Ends, Exits, LaneId, Traffic, inlet, lane_of }
 // of lanes, which are all at the limit but the last, and its cell names the first.
 pub type Layout {
   pub readonly slots_per_belt: Size,
-  lane_limit: Size,
+  lane_limit: LaneLimit,
   pub traffic: Traffic,
   grid: Grid = Grid(),
 }
+
+type LaneLimit = Int where 1 <= it <= tracks.most_slots
 
 // Some of a tile's neighbors, by side.
 type Around = [Tile?; 4]
 
 const no_tiles: Around = [none; 4]
 
-pub fn Layout.new(slots_per_belt: Size, lane_limit: Size = tracks.most_slots) -> Layout {
+pub fn Layout.new(slots_per_belt: Size, lane_limit: LaneLimit = tracks.most_slots) -> Layout {
   Layout { slots_per_belt, lane_limit, traffic: Traffic() }
 }
 
