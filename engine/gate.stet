@@ -59,7 +59,25 @@ pub inline fn with_last_served(gate: Gate, side: Direction) -> Gate {
 }
 
 // Returns the gate once the item whose turn it is has been let in. An item has to be waiting.
-pub inline fn admitted(gate: Gate) -> Gate { gate ^ changes[gate & (served_side | waiting_sides)] }
+pub inline fn admitted(gate: Gate) -> Gate {
+  claim if is_waited_for(gate) {
+    last_served(result) == merge.next_side(waiting_list(gate), last_served(gate))
+  }
+
+  // The item that's let in was waiting, it's the only one, and no side gets two turns running while
+  // another waits.
+  claim if is_waited_for(gate) {
+    (gate & waiting_on(served_index(result))) != 0
+      and (result & waiting_sides) == (gate & waiting_sides & ~waiting_on(served_index(result)))
+      and (served_index(result) != served_index(gate) or not is_waited_for(result))
+  }
+
+  gate ^ changes[gate & (served_side | waiting_sides)]
+}
+
+spec fn waiting_list(gate: Gate) -> [Bool; 4] {
+  [(gate & 1) != 0, (gate & 2) != 0, (gate & 4) != 0, (gate & 8) != 0]
+}
 
 // Returns the side whose turn it is. An item has to be waiting.
 pub inline fn turn(gate: Gate) -> Side { served_index(admitted(gate)) }

@@ -57,6 +57,20 @@ inline fn shifted(word: u64, behind: u64) -> u64 {
   (word >> 1) | (behind <<% 63)
 }
 
+// What `advance` does to each word of a lane. It leaves the jam where it is and moves every other
+// item one slot, and the only items that cross the word's ends are those that should.
+pub proof fn a_word_advances(word: u64, carry: u64, behind: u64) {
+  require carry <= 1
+
+  spec stays = jammed(word, carry)
+  spec after = shifted(gap_filled(word, carry), gap_filled(behind, stays >> 63))
+
+  claim every at in 0..63 { bit(after, at) == (bit(stays, at) or bit(word, at + 1)) }
+  claim bit(after, 63) == (bit(stays, 63) or bit(behind, 0))
+  claim after.count_ones() + Int(bit(word & ~stays, 0))
+    == word.count_ones() + Int(bit(behind & ~jammed(behind, stays >> 63), 0))
+}
+
 // Returns a slot as a bit of one row, or 0 if it's in another. A row before the slot's makes the
 // offset too large, and so does one after it, by wrapping.
 inline fn slot_in_row(slot: u64, row: Size) -> u64 {
@@ -73,7 +87,15 @@ pub data Advanced { arrived: u64, any_moved: Bool }
 // Runs one tick. A lane loses its front item if it has a 1 in `leaving`, every item with a gap
 // somewhere ahead moves one slot, and then the slot in `entering` is filled.
 pub inline fn advance(edit rows: [Row], leaving: Numbers, entering: Numbers) -> Advanced {
-  require rows.size >= 1
+  require rows.size >= 1, leaving.all(leaves => leaves <= 1)
+  tested claim every column in 0..columns {
+    spec leaves = Int(leaving[column] == 1 and is_taken(old rows, column, 0))
+    spec jam = if leaves == 1 { 0 } else { jam_size(old rows, column) }
+    every slot in 0..rows.size * 64 {
+      is_taken(rows, column, slot)
+        == (slot < jam or is_taken(old rows, column, slot + 1) or slot == entering[column])
+    }
+  }
 
   var arrived = u64(0), movers = [u64(0); strip]
   for first in 0..columns by strip {
@@ -149,11 +171,28 @@ pub inline fn count_from(rows: [Row], column: Column, slot: Slot) -> Size {
 
 // Counts the items that have no gap ahead of them.
 pub fn jam_size(rows: [Row], column: Column) -> Size {
+  claim every slot in 0..result { is_taken(rows, column, slot) }
+  claim not is_taken(rows, column, result)
+
   for index, row in rows {
-    if row[column] != u64.max_value() { return index * 64 + (~row[column]).trailing_zeros() }
+    if row[column] != u64.max_value() { return index * 64 + first_gap(row[column]) }
   }
 
   rows.size * 64
+}
+
+inline fn first_gap(word: u64) -> Int {
+  require word != u64.max_value()
+  claim 0 <= result < 64 and not bit(word, result)
+  claim every at in 0..64 {
+    if at < result { bit(word, at) }
+  }
+
+  (~word).trailing_zeros()
+}
+
+spec fn is_taken(rows: [Row], column: Column, slot: Int) -> Bool {
+  0 <= slot < rows.size * 64 and bit(rows[slot / 64][column], slot % 64)
 }
 
 // Returns a word's first slots. There may be none of them, or more than it has.

@@ -177,6 +177,14 @@ pub inline fn Traffic.each_with_front_item(self, visit: fn(LaneId)) {
 
 // Returns where the item in the front slot wants to go. There has to be one.
 pub inline fn Traffic.wanted(self, id: LaneId) -> Inlet {
+  spec exits = @exits(id)
+  claim result
+    == if @page(id).front_kinds[column_of(id)] == exits.kind {
+      exits.matching
+    } else {
+      exits.others
+    }
+
   @page(id).exit_for(column_of(id), @page(id).front_kinds[column_of(id)])
 }
 
