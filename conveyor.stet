@@ -58,10 +58,10 @@ pub fn Factory.remove(edit self, tile: Tile) -> List<Kind> fails Refusal {
   @layout.remove(tile)
 }
 
-// A game calls this and `put` for most of its work, so they're inlined, and each keeps the case of
-// very long belts apart from the usual one.
 pub inline fn Factory.item_at(self, tile: Tile, slot: Int) -> Kind? fails Refusal {
   belt = @belt_with(tile, slot)
+
+  // Going through `locate` would find the lane's page twice, and a game calls this for every slot.
   if @layout.has_chains() { return @layout.get_in_chain(belt, slot) }
   @layout.traffic.get(belt.lane(), @layout.slot_in_lane(belt, slot))
 }

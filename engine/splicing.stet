@@ -3,7 +3,7 @@
 // marks.
 part of traffic
 
-// A lane moves to a smaller page once it needs less than this share of its room.
+// A lane moves to a smaller page once its own has over this many times the room that it needs.
 const most_spare_room = 4
 
 inline fn class_for(size: Size) -> Int {

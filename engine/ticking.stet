@@ -8,6 +8,8 @@ part of traffic
 
 pub fn Traffic.tick(edit self) {
   @ticks += 1
+
+  // This puts the sinks' pages to sleep, so the next three steps only see lanes.
   var count = @deliver()
   count = admit_all(edit @pages, edit @awake, edit @followers, count)
   admit_followers(edit @pages, edit @awake, edit @followers, count)
