@@ -10,7 +10,7 @@ fn Tracks.slots(self, column: Column) -> List<Kind?> {
 }
 
 fn Tracks.add(edit self, column: Column, slots: [Kind?]) {
-  @add_back(column, Stretch.empty(slots.size, @kinds.width))
+  @add_back(column, Stretch.empty(slots.size, @queues.width()))
   for slot, item in slots {
     if item is some(kind) { @put(column, slot, kind) }
   }
@@ -48,7 +48,7 @@ test "a steady flow keeps its order, and needs no more memory" {
   for kind in 0..200 {
     expect tracks.first_kind(lane) == u16(kind)
     _ = tracks.advance_one(true, u16(kind + length))
-    expect tracks.kinds.size() == columns * 64
+    expect tracks.queues.size() == columns * 64
   }
 }
 
@@ -98,7 +98,7 @@ test "a track behaves like a list of slots" (steps: List<Step>, spare: Bool, wid
     }
 
     expect tracks.slots(lane) == slots
-    expect Int(tracks.counts[lane]) == slots.count(slot => slot is not none)
+    expect Int(tracks.queues.counts[lane]) == slots.count(slot => slot is not none)
     expect tracks.is_full(lane) == not slots.has(none)
     expect tracks.jam_size(lane) == (slots.find(none) else size)
     if slots[0] is some(kind) { expect tracks.first_kind(lane) == kind }
