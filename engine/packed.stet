@@ -32,6 +32,16 @@ pub spec fn Packed.at(self, index: Int) -> Kind {
   field(@words, @width, index)
 }
 
+pub spec fn Packed.first_kinds(self, count: Int) -> [Kind] {
+  opaque
+
+  require count >= 0
+  claim result.size == count
+  claim every index in 0..count { result[index] == @at(index) }
+
+  range_list(0, count).map(index => @at(index))
+}
+
 // There's room for at least `size` kinds.
 pub fn Packed.new(size: Size, width: Width) -> Packed {
   claim result.width == width and result.room() >= size
