@@ -58,6 +58,27 @@ pub spec fn has_advanced(before: [u64], after: [u64], leaves: Bool, entering: In
   }
 }
 
+// Returns whether each of a lane's first slots is taken.
+pub spec fn taken_slots(words: [u64], size: Int) -> [Bool] {
+  opaque
+
+  require size >= 0
+  claim result.size == size
+  claim every slot in 0..size { result[slot] == is_taken(words, slot) }
+
+  range_list(0, size).map(slot => is_taken(words, slot))
+}
+
+pub spec fn is_empty_from(words: [u64], first: Int) -> Bool {
+  every slot in first..words.size * 64 { not is_taken(words, slot) }
+}
+
+pub spec fn differ_only_in(rows: [Row], before: [Row], column: Int) -> Bool {
+  every other in 0..columns {
+    other == column or words_in(rows, other) == words_in(before, other)
+  }
+}
+
 // Counts the items that are ahead of a slot.
 pub spec fn count_ahead(words: [u64], slot: Int) -> Int {
   claim 0 <= result <= max(slot, 0)
@@ -326,17 +347,41 @@ inline fn advance_strip(
 }
 
 pub inline fn has(rows: [Row], column: Column, slot: Slot) -> Bool {
+  claim result == is_taken(words_in(rows, column), slot)
+
   bit(rows[slot / 64][column], slot % 64)
 }
 
 pub inline fn flip(edit rows: [Row], column: Column, slot: Slot) {
+  claim differ_only_in(rows, old rows, column)
+  claim slot < rows.size * 64
+  claim every other in 0..rows.size * 64 {
+    is_taken(words_in(rows, column), other)
+      == (is_taken(words_in(old rows, column), other) != (other == slot))
+  }
+
   rows[slot / 64][column] ^= u64(1) << (slot % 64)
+  prove every other in 0..rows.size * 64 {
+    is_taken(words_in(rows, column), other)
+      == (is_taken(words_in(old rows, column), other) != (other == slot))
+  } by {
+    bit_is_flipped((old rows)[other / 64][column], slot % 64, other % 64)
+  }
 }
 
 // Counts the items that are in a slot or behind it.
 pub inline fn count_from(rows: [Row], column: Column, slot: Slot) -> Size {
+  spec words = words_in(rows, column)
+
+  claim result == item_count(words) - count_ahead(words, slot)
+
+  proof ones_are_counted(words, slot / 64, slot % 64)
   var count = (rows[slot / 64][column] >> (slot % 64)).count_ones(), row = slot / 64 + 1
   while row < rows.size {
+    invariant 1 <= row <= rows.size
+      and count == count_ahead(words, row * 64) - count_ahead(words, slot)
+
+    proof ones_are_counted(words, row, 0)
     count += rows[row][column].count_ones()
     row += 1
   }
@@ -368,18 +413,40 @@ inline fn first_gap(word: u64) -> Int {
 
 // Returns a word's first slots. There may be none of them, or more than it has.
 pub inline fn slots_before(end: Int) -> u64 {
+  claim every at in 0..64 { bit(result, at) == (at < end) }
+
   if end >= 64 { u64.max_value() } else { (u64(1) << max(end, 0)) - 1 }
 }
 
 pub inline fn column_of(rows: [Row], column: Column) -> Bits {
+  claim every slot in 0..most_rows * 64 {
+    is_taken(result, slot) == is_taken(words_in(rows, column), slot)
+  }
+
   var bits = [u64(0); most_rows]
-  for index, row in rows { bits[index] = row[column] }
+  for index, row in rows {
+    invariant every other in 0..most_rows {
+      bits[other] == if other < index { rows[other][column] } else { 0 }
+    }
+
+    bits[index] = row[column]
+  }
+
   bits
 }
 
 // Returns the 64 slots from `first` on. Those that are off either end are empty.
 pub inline fn window(bits: Bits, first: Int) -> u64 {
+  claim every at in 0..64 { bit(result, at) == is_taken(bits, first + at) }
+
   low = bits.get(first >> 6) else 0
   high = bits.get((first >> 6) + 1) else 0
+  prove every at in 0..64 {
+    bit((low >> (first & 63)) | (high <<% 1 <<% (63 - (first & 63))), at)
+      == is_taken(bits, first + at)
+  } by {
+    window_bit(low, high, first & 63, at)
+  }
+
   (low >> (first & 63)) | (high <<% 1 <<% (63 - (first & 63)))
 }

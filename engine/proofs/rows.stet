@@ -228,3 +228,63 @@ proof fn still_is_closed_up(words: [u64], end: Int) {
     }
   }
 }
+
+proof fn bit_is_flipped(word: u64, flipped: Int, at: Int) {
+  require 0 <= flipped < 64, 0 <= at < 64
+  claim bit(word ^ (u64(1) <<% flipped), at) == (bit(word, at) != (at == flipped))
+}
+
+proof fn window_bit(low: u64, high: u64, offset: Int, at: Int) {
+  require 0 <= offset < 64, 0 <= at < 64
+  claim bit((low >> offset) | (high <<% 1 <<% (63 - offset)), at)
+    == if offset + at < 64 { bit(low, offset + at) } else { bit(high, offset + at - 64) }
+}
+
+proof fn lowest_one(word: u64, at: Int) {
+  require 0 <= at < 64
+  claim (word >> at).count_ones()
+    == Int(bit(word, at)) + if at < 63 { (word >> (at + 1)).count_ones() } else { 0 }
+}
+
+pub proof fn ones_are_counted(words: [u64], row: Int, at: Int) {
+  require 0 <= at < 64
+  decreases 64 - at
+  claim if 0 <= row < words.size {
+    (words[row] >> at).count_ones()
+      == count_ahead(words, row * 64 + 64) - count_ahead(words, row * 64 + at)
+  }
+
+  if 0 <= row < words.size {
+    lowest_one(words[row], at)
+    if at < 63 { ones_are_counted(words, row, at + 1) }
+    prove count_ahead(words, row * 64 + at + 1)
+      == count_ahead(words, row * 64 + at) + Int(bit(words[row], at))
+  }
+}
+
+pub proof fn counts_agree(words: [u64], size: Int, slot: Int) {
+  require 0 <= slot <= size
+  claim count_ahead(words, slot) == taken_slots(words, size)[..slot].count_of(true)
+
+  if slot > 0 {
+    counts_agree(words, size, slot - 1)
+    prove taken_slots(words, size)[..slot]
+      == taken_slots(words, size)[..slot - 1] + [is_taken(words, slot - 1)]
+    count_of_concat(taken_slots(words, size)[..slot - 1], [is_taken(words, slot - 1)], true)
+  }
+}
+
+// A lane's items are all counted by the time that its last slot is.
+pub proof fn all_are_counted(words: [u64], size: Int, end: Int) {
+  require 0 <= size <= end, is_empty_from(words, size)
+  claim count_ahead(words, end) == taken_slots(words, size).count_of(true)
+
+  if end > size { all_are_counted(words, size, end - 1) } else { counts_agree(words, size, size) }
+}
+
+pub proof fn jam_ends_at(words: [u64], gap: Int, slot: Int) {
+  require gap >= 0, not is_taken(words, gap), every ahead in 0..gap { is_taken(words, ahead) }
+  claim is_jammed(words, slot) == (slot < gap)
+
+  if slot >= 0 { jam_ends_at(words, gap, slot - 1) }
+}

@@ -1,0 +1,191 @@
+// What a lane is, for claims: a list of slots, front first, each of which may hold an item. The
+// lemmas say how that list follows the edits of a lane's bits and of its queue.
+import ./pieces { Kind }
+
+// Hands out a queue's kinds, in order, to the slots that are taken.
+pub spec fn dealt(taken: [Bool], kinds: [Kind]) -> [Kind?] {
+  opaque
+
+  claim result.size == taken.size
+  claim every slot in 0..taken.size {
+    result[slot] == if taken[slot] { kinds.get(taken[..slot].count_of(true)) } else { none }
+  }
+
+  range_list(0, taken.size)
+    .map(slot => if taken[slot] { kinds.get(taken[..slot].count_of(true)) } else { none })
+}
+
+// Returns the items, front first.
+pub spec fn items_in(slots: [Kind?]) -> [Kind] {
+  if slots.size == 0 { return [] }
+  ahead = items_in(slots[..slots.size - 1])
+  if slots[slots.size - 1] is some(kind) { ahead + [kind] } else { ahead }
+}
+
+pub spec fn empty(size: Int) -> [Kind?] {
+  opaque
+
+  require size >= 0
+  claim result.size == size
+  claim every slot in 0..size { result[slot] is none }
+
+  range_list(0, size).map(_ => none)
+}
+
+// Counts the items that have no gap ahead of them.
+pub spec fn jam_of(slots: [Kind?]) -> Int {
+  opaque
+
+  claim 0 <= result <= slots.size and (result == slots.size or slots[result] is none)
+  claim every slot in 0..result { slots[slot] is not none }
+
+  slots.find_where(slot => slot is none) else slots.size
+}
+
+// Returns a lane after a tick. It loses its front item if that leaves, and otherwise its first gap.
+// So the jam stays where it is, all that's behind moves one slot, and the last slot is free for an
+// item to enter.
+pub spec fn advanced(slots: [Kind?], leaves: Bool, entering: Kind?) -> [Kind?] {
+  gap = if leaves { 0 } else { jam_of(slots) }
+  if gap == slots.size { slots } else { slots[..gap] + slots[gap + 1..] + [entering] }
+}
+
+pub proof fn taken_slots_have_kinds(taken: [Bool], kinds: [Kind]) {
+  require taken.count_of(true) == kinds.size
+  claim every slot in 0..taken.size { (dealt(taken, kinds)[slot] is not none) == taken[slot] }
+
+  prove every slot in 0..taken.size { (dealt(taken, kinds)[slot] is not none) == taken[slot] } by {
+    count_splits(taken, slot)
+  }
+}
+
+pub proof fn count_splits(taken: [Bool], slot: Int) {
+  require 0 <= slot < taken.size
+  claim taken.count_of(true)
+    == taken[..slot].count_of(true) + Int(taken[slot]) + taken[slot + 1..].count_of(true)
+
+  prove taken == taken[..slot] + [taken[slot]] + taken[slot + 1..]
+
+  count_of_concat(taken[..slot], [taken[slot]], true)
+  count_of_concat(taken[..slot] + [taken[slot]], taken[slot + 1..], true)
+}
+
+pub proof fn runs_join(ahead: [Bool], first: [Kind], behind: [Bool], rest: [Kind]) {
+  require ahead.count_of(true) == first.size
+  claim dealt(ahead + behind, first + rest) == dealt(ahead, first) + dealt(behind, rest)
+
+  prove every slot in 0..ahead.size {
+    dealt(ahead + behind, first + rest)[slot] == dealt(ahead, first)[slot]
+  } by {
+    count_splits(ahead, slot)
+    prove (ahead + behind)[..slot] == ahead[..slot]
+  }
+
+  prove every slot in ahead.size..ahead.size + behind.size {
+    dealt(ahead + behind, first + rest)[slot] == dealt(behind, rest)[slot - ahead.size]
+  } by {
+    prove (ahead + behind)[..slot] == ahead + behind[..slot - ahead.size]
+    count_of_concat(ahead, behind[..slot - ahead.size], true)
+  }
+}
+
+pub spec fn listed(item: Kind?) -> [Kind] {
+  if item is some(kind) { [kind] } else { [] }
+}
+
+proof fn one_slot(item: Kind?) { claim dealt([item is not none], listed(item)) == [item] }
+
+// A lane is the slots ahead of any one slot, that slot, and those behind it.
+proof fn three_parts(ahead: [Bool], first: [Kind], item: Kind?, behind: [Bool], rest: [Kind]) {
+  require ahead.count_of(true) == first.size
+  claim dealt(ahead + [item is not none] + behind, first + listed(item) + rest)
+    == dealt(ahead, first) + [item] + dealt(behind, rest)
+
+  one_slot(item)
+  count_of_concat(ahead, [item is not none], true)
+  runs_join(ahead, first, [item is not none], listed(item))
+  runs_join(ahead + [item is not none], first + listed(item), behind, rest)
+}
+
+// Taking a slot, and adding a kind at its rank, puts that kind in that slot.
+pub proof fn slot_is_filled(taken: [Bool], kinds: [Kind], slot: Int, rank: Int, kind: Kind) {
+  require 0 <= slot < taken.size, not taken[slot]
+  require rank == taken[..slot].count_of(true), rank <= kinds.size
+  claim dealt(taken.with_item_at(slot, true), kinds[..rank] + [kind] + kinds[rank..])
+    == dealt(taken, kinds).with_item_at(slot, kind)
+
+  three_parts(taken[..slot], kinds[..rank], kind, taken[slot + 1..], kinds[rank..])
+  three_parts(taken[..slot], kinds[..rank], none, taken[slot + 1..], kinds[rank..])
+  prove taken == taken[..slot] + [false] + taken[slot + 1..]
+  prove taken.with_item_at(slot, true) == taken[..slot] + [true] + taken[slot + 1..]
+  prove kinds == kinds[..rank] + listed(none) + kinds[rank..]
+}
+
+pub proof fn slot_is_emptied(taken: [Bool], kinds: [Kind], slot: Int, rank: Int) {
+  require 0 <= slot < taken.size, taken[slot]
+  require rank == taken[..slot].count_of(true), rank < kinds.size
+  claim dealt(taken.with_item_at(slot, false), kinds[..rank] + kinds[rank + 1..])
+    == dealt(taken, kinds).with_item_at(slot, none)
+
+  three_parts(taken[..slot], kinds[..rank], kinds[rank], taken[slot + 1..], kinds[rank + 1..])
+  three_parts(taken[..slot], kinds[..rank], none, taken[slot + 1..], kinds[rank + 1..])
+  prove taken == taken[..slot] + [true] + taken[slot + 1..]
+  prove taken.with_item_at(slot, false) == taken[..slot] + [false] + taken[slot + 1..]
+  prove kinds == kinds[..rank] + listed(kinds[rank]) + kinds[rank + 1..]
+  prove kinds[..rank] + kinds[rank + 1..] == kinds[..rank] + listed(none) + kinds[rank + 1..]
+}
+
+// The slot that a tick drops is the front one, whose item leaves, or else a gap.
+pub proof fn slot_is_dropped(
+  taken: [Bool],
+  kinds: [Kind],
+  gap: Int,
+  leaves: Bool,
+  entering: Kind?,
+) {
+  spec before = dealt(taken, kinds)
+  spec after = taken[..gap] + taken[gap + 1..] + [entering is not none]
+
+  require 0 <= gap < taken.size, taken[gap] == leaves, gap == 0 or not leaves
+  require taken.count_of(true) == kinds.size
+
+  claim kinds.size >= Int(leaves)
+  claim dealt(after, kinds[Int(leaves)..] + listed(entering))
+    == before[..gap] + before[gap + 1..] + [entering]
+
+  count_splits(taken, gap)
+  spec rank = taken[..gap].count_of(true)
+  spec item = if leaves { kinds.get(0) } else { none }
+  spec rest = kinds[rank + Int(leaves)..]
+  three_parts(taken[..gap], kinds[..rank], item, taken[gap + 1..], rest)
+  prove taken == taken[..gap] + [item is not none] + taken[gap + 1..]
+  prove kinds == kinds[..rank] + listed(item) + rest
+  prove kinds[Int(leaves)..] == kinds[..rank] + rest
+  prove before[..gap] == dealt(taken[..gap], kinds[..rank])
+  prove before[gap + 1..] == dealt(taken[gap + 1..], rest)
+  runs_join(taken[..gap], kinds[..rank], taken[gap + 1..], rest)
+  count_of_concat(taken[..gap], taken[gap + 1..], true)
+  runs_join(
+    taken[..gap] + taken[gap + 1..],
+    kinds[..rank] + rest,
+    [entering is not none],
+    listed(entering),
+  )
+  one_slot(entering)
+}
+
+pub proof fn all_are_dealt(taken: [Bool], kinds: [Kind]) {
+  require taken.count_of(true) == kinds.size
+  decreases taken.size
+  claim items_in(dealt(taken, kinds)) == kinds
+
+  if taken.size > 0 {
+    spec last = taken.size - 1
+    spec rank = taken[..last].count_of(true)
+    count_splits(taken, last)
+    all_are_dealt(taken[..last], kinds[..rank])
+    runs_join(taken[..last], kinds[..rank], taken[last..], kinds[rank..])
+    prove taken == taken[..last] + taken[last..] and kinds == kinds[..rank] + kinds[rank..]
+    prove dealt(taken, kinds)[..last] == dealt(taken[..last], kinds[..rank])
+  }
+}
