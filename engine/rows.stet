@@ -157,6 +157,7 @@ pub data Advanced { arrived: u64, any_moved: Bool }
 // somewhere ahead moves one slot, and then the slot in `entering` is filled.
 pub inline fn advance(edit rows: [Row], leaving: Numbers, entering: Numbers) -> Advanced {
   require rows.size >= 1, leaving.all(leaves => leaves <= 1)
+  claim every column in 0..columns { leaving[column] == 0 or bit((old rows)[0][column], 0) }
   claim every column in 0..columns {
     spec before = words_in(old rows, column)
     spec after = words_in(rows, column)
@@ -179,6 +180,7 @@ pub inline fn advance(edit rows: [Row], leaving: Numbers, entering: Numbers) -> 
     invariant every column in 0..columns {
       if column < first {
         is_done(old rows, rows, column, leaving[column], entering[column])
+          and u64(leaving[column]) & ~(old rows)[0][column] == 0
           and bit(arrived, column) == has_arrived(old rows, rows, column, leaving[column])
           and (movers[column % strip] != 0
             or is_still(staying_in(old rows, column, leaving[column]), rows.size))
@@ -248,6 +250,7 @@ inline fn advance_strip(
     }
   }
 
+  claim every column in first..first + strip { u64(leaving[column]) & ~(old rows)[0][column] == 0 }
   claim every k in 0..strip {
     bit(result, k) == has_arrived(old rows, rows, first + k, leaving[first + k])
   }
@@ -259,7 +262,7 @@ inline fn advance_strip(
   }
 
   var carry = [u64(0); strip], ahead = [u64(0); strip]
-  var entry = [u64(0); strip], staying = [u64(0); strip]
+  var entry = [u64(0); strip], staying = [u64(0); strip], missing = u64(0)
   for k in 0..strip {
     invariant every j in 0..strip {
       spec words = staying_in(old rows, first + j, leaving[first + j])
@@ -272,6 +275,11 @@ inline fn advance_strip(
       }
     }
 
+    invariant every column in first..first + k {
+      missing != 0 or u64(leaving[column]) & ~rows[0][column] == 0
+    }
+
+    missing |= u64(leaving[first + k]) & ~rows[0][first + k]
     word = rows[0][first + k] & ~u64(leaving[first + k])
     entry[k] = u64(entering[first + k])
     staying[k] = word
@@ -279,6 +287,9 @@ inline fn advance_strip(
     carry[k] = jammed(word, 1) >> 63
     ahead[k] = gap_filled(word, 1)
   }
+
+  // Tested here, where the words are already in registers, this costs nothing.
+  if missing != 0 { panic("an item only leaves from the front slot") }
 
   for row in 1..rows.size {
     invariant every j in 0..strip {

@@ -50,6 +50,30 @@ pub spec fn advanced(slots: [Kind?], leaves: Bool, entering: Kind?) -> [Kind?] {
   if gap == slots.size { slots } else { slots[..gap] + slots[gap + 1..] + [entering] }
 }
 
+// An item can only leave from the front slot, and only enter if the last slot will be free.
+pub spec fn can_advance(slots: [Kind?], leaves: Bool, enters: Bool) -> Bool {
+  if leaves { front_of(slots) is not none } else { not enters or jam_of(slots) < slots.size }
+}
+
+// Two lanes are the same, except perhaps for the kind at the front if they're both full.
+pub spec fn is_same_but_for_full_front(a: [Kind?], b: [Kind?]) -> Bool {
+  a == b
+    or (a.size == b.size
+      and a.size > 0
+      and jam_of(b) == b.size
+      and a[0] is not none
+      and a[1..] == b[1..])
+}
+
+// No item has a gap ahead of it.
+pub spec fn is_closed_up(slots: [Kind?]) -> Bool {
+  every slot in jam_of(slots)..slots.size { slots[slot] is none }
+}
+
+pub spec fn front_of(slots: [Kind?]) -> Kind? {
+  if slots.size > 0 { slots[0] } else { none }
+}
+
 pub proof fn taken_slots_have_kinds(taken: [Bool], kinds: [Kind]) {
   require taken.count_of(true) == kinds.size
   claim every slot in 0..taken.size { (dealt(taken, kinds)[slot] is not none) == taken[slot] }

@@ -5,7 +5,7 @@ type Step = put(u8, Kind) | pick(u8) | fill(u8) | advance(Bool, Kind?) | turn(u8
 // Most of these tests use one lane, which is between two others.
 const lane: Column = 5
 
-fn Tracks.slots(self, column: Column) -> List<Kind?> {
+fn Tracks.contents(self, column: Column) -> List<Kind?> {
   List.filled_by(@sizes[column], slot => @get(column, slot))
 }
 
@@ -29,9 +29,9 @@ test "kinds stay with their items as the items close up" {
   var tracks = Tracks(5, 4)
   tracks.add(lane, [7, none, 8, none, 9])
   expect tracks.advance_one(false, none)
-  expect tracks.slots(lane) == [7, 8, none, 9, none]
+  expect tracks.contents(lane) == [7, 8, none, 9, none]
   expect tracks.advance_one(true, 6)
-  expect tracks.slots(lane) == [8, none, 9, none, 6]
+  expect tracks.contents(lane) == [8, none, 9, none, 6]
 }
 
 test "a track whose items are all jammed reports no change" {
@@ -97,7 +97,7 @@ test "a track behaves like a list of slots" (steps: List<Step>, spare: Bool, wid
       }
     }
 
-    expect tracks.slots(lane) == slots
+    expect tracks.contents(lane) == slots
     expect Int(tracks.queues.counts[lane]) == slots.count(slot => slot is not none)
     expect tracks.is_full(lane) == not slots.has(none)
     expect tracks.jam_size(lane) == (slots.find(none) else size)
@@ -105,8 +105,8 @@ test "a track behaves like a list of slots" (steps: List<Step>, spare: Bool, wid
   }
 
   tracks.widen(16)
-  expect tracks.slots(lane) == slots
-  expect tracks.slots(lane - 1) == beside and tracks.slots(lane + 1) == beside
+  expect tracks.contents(lane) == slots
+  expect tracks.contents(lane - 1) == beside and tracks.contents(lane + 1) == beside
 }
 
 test "a track can be split anywhere, and joined again" (gaps: List<u8>) {
@@ -119,8 +119,8 @@ test "a track can be split anywhere, and joined again" (gaps: List<u8>) {
     behind = tracks.take_back(lane, size - at)
     expect behind.items() == slots[at..].filter_map(slot => slot)
     other.add_front(0, behind)
-    expect tracks.slots(lane) == slots[..at] and other.slots(0) == slots[at..]
+    expect tracks.contents(lane) == slots[..at] and other.contents(0) == slots[at..]
     tracks.add_back(lane, other.take_front(0, size - at))
-    expect tracks.slots(lane) == slots
+    expect tracks.contents(lane) == slots
   }
 }
