@@ -15,9 +15,9 @@ type Game {
 }
 
 // A short limit on lanes ends them in places where the real one would take a very large grid.
-fn Game.new(seed: u64, slots_per_belt: Int, lane_limit: Int) -> Game {
+fn Game.new(seed: u64, slots_per_belt: Int, lane_limit: Int, lanes_per_page: Int = 64) -> Game {
   Game {
-    factory: Factory { layout: Layout(slots_per_belt, lane_limit) },
+    factory: Factory { layout: Layout(slots_per_belt, lane_limit, lanes_per_page) },
     plain: Plain { slots_per_belt },
     rng: random.new(seed),
   }
@@ -103,6 +103,11 @@ fn Game.fill(edit self, share: F64) {
   }
 }
 
+fn Game.tick(edit self) {
+  @factory.tick()
+  expect @factory.take_deliveries() == @plain.tick()
+}
+
 fn Game.step(edit self) {
   tile = @any_tile()
   spot = Spot { tile, slot: @rng.below(@plain.slots_per_belt) }
@@ -117,10 +122,7 @@ fn Game.step(edit self) {
     8..=10 => @pick(spot)
     11..=14 => @remove(tile)
     15..=16 => @lay_sorter(tile)
-    else => {
-      @factory.tick()
-      expect @factory.take_deliveries() == @plain.tick()
-    }
+    else => @tick()
   }
 }
 
@@ -158,6 +160,15 @@ fn Game.play(edit self, steps: Size) {
 
     // The plain version follows every item to the end of its jam, which is slow on long belts.
     if step % @plain.slots_per_belt == 0 { @compare_jams() }
+  }
+}
+
+// Lets the factory come to rest before each change, so that the change has to wake what it moves.
+fn Game.play_slowly(edit self, steps: Size) {
+  for _ in 0..steps {
+    @step()
+    for _ in 0..4 { @tick() }
+    @compare()
   }
 }
 
@@ -203,5 +214,27 @@ test "and one with several pages of lanes and sinks, across several chunks" {
   for _ in 0..4 {
     game.fill(0.9)
     game.play(20)
+  }
+}
+
+test "and one with a page for each lane, where no lane can hide another's missed wake" (seed: u64) {
+  set_time_limit(120s)
+  slots = 1 + Int(seed % 2)
+  var game = Game(seed, slots, slots * each(1, 100), lanes_per_page: 1)
+  game.grid_size = 4
+  game.play(40)
+  game.fill(1.0)
+  game.play_slowly(20)
+}
+
+test "and one whose lanes and sinks are spread over many small pages" (seed: u64) {
+  set_time_limit(120s)
+  var game = Game(seed, 1, 1024, lanes_per_page: 3)
+  game.grid_size = 7
+  for _ in 0..8 { game.lay(game.any_tile(), :sink) }
+  for _ in 0..8 { game.lay_path(game.rng.chance(0.3)) }
+  for _ in 0..3 {
+    game.fill(0.9)
+    game.play(15)
   }
 }

@@ -7,7 +7,7 @@ import ./grid { Grid }
 import ./pieces { Direction, Kind, Piece, Tile }
 import ./rows { Slot }
 import ./tracks
-import ./traffic { Ends, Exits, LaneId, Traffic, inlet, lane_of }
+import ./traffic { Ends, Exits, LaneId, LanesPerPage, Traffic, inlet, lane_of }
 
 // No lane has more slots than `lane_limit`. That bounds the cost of an edit, and lets the stalled
 // part of a long line sleep while the rest of it moves. A belt that has more by itself is a chain
@@ -26,8 +26,12 @@ type Around = [Tile?; 4]
 
 const no_tiles: Around = [none; 4]
 
-pub fn Layout.new(slots_per_belt: Size, lane_limit: LaneLimit = tracks.most_slots) -> Layout {
-  Layout { slots_per_belt, lane_limit, traffic: Traffic() }
+pub fn Layout.new(
+  slots_per_belt: Size,
+  lane_limit: LaneLimit = tracks.most_slots,
+  lanes_per_page: LanesPerPage = rows.columns,
+) -> Layout {
+  Layout { slots_per_belt, lane_limit, traffic: Traffic(lanes_per_page) }
 }
 
 pub inline fn Layout.has_piece(self, tile: Tile) -> Bool { not @grid.at(tile).is_empty() }

@@ -89,7 +89,7 @@ pub fn Traffic.sort_sinks(edit self) -> List<LaneId> {
   for index in 1..@pages.size {
     if @pages[index].role is not :sink { continue }
     @awake[index] = true
-    for column in 0..columns { ids.push(lane_at(index, column)) }
+    for column in 0..@lanes_per_page { ids.push(lane_at(index, column)) }
   }
 
   vacant = Set.of(@vacancies(:sink, 0))

@@ -81,8 +81,13 @@ inline fn Page.exit_for(self, column: Column, kind: Kind) -> Inlet {
 // A lane is kept in a page of the first of these capacities that's enough for it.
 const capacities: [Capacity; 10] = [0, 16, 64, 128, 192, 256, 384, 512, 768, tracks.most_slots]
 
+// Tests use fewer than all of a page's columns. A page is awake if any of its lanes is, so only a
+// lane that's alone in one shows when it should have been woken.
+pub type LanesPerPage = Int where 1 <= it <= columns
+
 pub type Traffic {
   pages: List<Page>,
+  lanes_per_page: LanesPerPage,
   awake: List<Bool> = [false],
   ends: List<Ends> = List.filled(columns, nowhere),
 
@@ -101,8 +106,8 @@ pub type Traffic {
 
 const nowhere = Ends { front: Tile { x: 0, y: 0 }, back: Tile { x: 0, y: 0 } }
 
-pub fn Traffic.new() -> Traffic {
-  Traffic { pages: [Page { role: :sink, tracks: Tracks(0, packed.narrowest) }] }
+pub fn Traffic.new(lanes_per_page: LanesPerPage = columns) -> Traffic {
+  Traffic { pages: [Page { role: :sink, tracks: Tracks(0, packed.narrowest) }], lanes_per_page }
 }
 
 inline fn Traffic.page(self, id: LaneId) -> edit Page { @pages[page_of(id)] }

@@ -17,7 +17,7 @@ fn Traffic.link(edit self, id: LaneId, direction: Direction, target: LaneId) {
   @set_exits(id, Exits { matching: exit, others: exit })
 }
 
-fn Traffic.slots(self, id: LaneId) -> List<Kind?> {
+fn Traffic.seen(self, id: LaneId) -> List<Kind?> {
   List.filled_by(@size(id), slot => @get(id, slot))
 }
 
@@ -25,7 +25,7 @@ fn Traffic.slots(self, id: LaneId) -> List<Kind?> {
 fn Traffic.awake_count(self) -> Size { @awake[1..].count(is_awake => is_awake) }
 
 test "an item crosses one slot a tick, and is then delivered" {
-  var traffic = Traffic()
+  var traffic = Traffic(each(1, 64))
   back = traffic.holding([none, 7])
   front = traffic.holding([none])
   traffic.link(back, :east, front)
@@ -36,7 +36,7 @@ test "an item crosses one slot a tick, and is then delivered" {
 }
 
 test "stalled lanes sleep, and all start in the tick that the way opens" {
-  var traffic = Traffic()
+  var traffic = Traffic(each(1, 64))
   back = traffic.holding([4, 5, none])
   middle = traffic.holding([2, 3])
   front = traffic.holding([1])
@@ -47,12 +47,11 @@ test "stalled lanes sleep, and all start in the tick that the way opens" {
 
   traffic.link(front, :east, traffic.sink())
   traffic.tick()
-  expect traffic.slots(front) + traffic.slots(middle) + traffic.slots(back)
-    == [2, 3, 4, 5, none, none]
+  expect traffic.seen(front) + traffic.seen(middle) + traffic.seen(back) == [2, 3, 4, 5, none, none]
 }
 
 test "two lanes take turns to enter a third" {
-  var traffic = Traffic()
+  var traffic = Traffic(each(1, 64))
   merged = traffic.holding([none])
   traffic.link(merged, :east, traffic.sink())
   traffic.link(traffic.holding([1, 2, 3, 4]), :south, merged)
@@ -62,24 +61,79 @@ test "two lanes take turns to enter a third" {
 }
 
 test "a full loop of one lane keeps turning" {
-  var traffic = Traffic()
+  var traffic = Traffic(each(1, 64))
   ring = traffic.holding([1, 2, 3])
   traffic.link(ring, :east, ring)
   for _ in 0..4 { traffic.tick() }
-  expect traffic.slots(ring) == [2, 3, 1]
+  expect traffic.seen(ring) == [2, 3, 1]
 }
 
 test "a full loop of two lanes turns until a third has its turn to enter" {
-  var traffic = Traffic()
+  var traffic = Traffic(each(1, 64))
   top = traffic.holding([1, 2])
   bottom = traffic.holding([3, 4])
   traffic.link(top, :east, bottom)
   traffic.link(bottom, :west, top)
   traffic.tick()
-  expect traffic.slots(top) + traffic.slots(bottom) == [2, 3, 4, 1]
+  expect traffic.seen(top) + traffic.seen(bottom) == [2, 3, 4, 1]
 
   traffic.link(traffic.holding([9]), :south, top)
   traffic.tick()
-  expect traffic.slots(top) + traffic.slots(bottom) == [2, 3, 4, 1]
+  expect traffic.seen(top) + traffic.seen(bottom) == [2, 3, 4, 1]
   expect traffic.awake_count() == 0
+}
+
+// Each lane has a page to itself, and all of them are asleep when this returns.
+fn stalled_line() -> (Traffic, [LaneId; 3]) {
+  var traffic = Traffic(lanes_per_page: 1)
+  line = [traffic.holding([1, 2]), traffic.holding([3, 4]), traffic.holding([5, none])]
+  traffic.link(line[2], :east, line[1])
+  traffic.link(line[1], :east, line[0])
+  traffic.tick()
+  expect traffic.awake_count() == 0
+  (traffic, line)
+}
+
+test "picking an item wakes its lane, and those behind it" {
+  var (traffic, line) = stalled_line()
+  slot = each(0, 1)
+  expect traffic.pick(line[0], slot) == u16(slot + 1)
+  traffic.tick()
+  expect line.flat_map(id => traffic.seen(id)) == [u16(2 - slot), 3, 4, 5, none, none]
+}
+
+test "an item that's put behind a gap wakes its lane" {
+  var (traffic, line) = stalled_line()
+  expect traffic.pick(line[2], 0) == 5
+  traffic.tick()
+  expect traffic.awake_count() == 0 and traffic.put(line[2], 1, 6)
+  traffic.tick()
+  expect traffic.seen(line[2]) == [6, none]
+}
+
+test "a stalled line starts to turn when its ends are linked, and its last gap is filled" {
+  var (traffic, line) = stalled_line()
+  is_linked_first = each(true, false)
+  if is_linked_first { traffic.link(line[0], :east, line[2]) }
+  expect traffic.put(line[2], 1, 6)
+  if not is_linked_first {
+    traffic.tick()
+    expect traffic.awake_count() == 0
+    traffic.link(line[0], :east, line[2])
+  }
+
+  for _ in 0..2 { traffic.tick() }
+  expect line.flat_map(id => traffic.seen(id)) == [3, 4, 5, 6, 1, 2]
+}
+
+test "a locked loop wakes when the item that had the turn is picked" {
+  var traffic = Traffic(lanes_per_page: 1)
+  (top, bottom, spur) = (traffic.holding([1, 2]), traffic.holding([3, 4]), traffic.holding([9]))
+  traffic.link(top, :east, bottom)
+  traffic.link(bottom, :west, top)
+  traffic.link(spur, :south, top)
+  traffic.tick()
+  expect traffic.awake_count() == 0 and traffic.pick(spur, 0) == 9
+  traffic.tick()
+  expect traffic.seen(top) + traffic.seen(bottom) == [2, 3, 4, 1]
 }
