@@ -24,7 +24,7 @@ inline fn Traffic.vacancies(self, role: Role, room: Size) -> edit List<LaneId> {
 
 fn Traffic.add_holding(edit self, role: Role, stretch: Stretch, room: Size) -> LaneId {
   id = @vacancies(role, room).pop() else @add_page(role, room)
-  @gate(id) = gate.fresh
+  @restart_turns(id)
   @page(id).tracks.add_back(column_of(id), stretch)
   @stir(id)
   id

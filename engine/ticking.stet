@@ -93,7 +93,7 @@ inline fn release(
 
   edit source = pages[page_of(feeder)]
   state = source.gates[column_of(feeder)]
-  source.gates[column_of(feeder)] = state | gate.leaves
+  source.gates[column_of(feeder)] = gate.marked_leaving(state)
   awake[page_of(feeder)] = true
   followers[count] = feeder
   count += Int(gate.is_backed_up(state))
@@ -122,7 +122,7 @@ inline fn is_in_full_loop(edit pages: [Page], edit awake: [Bool], first: LaneId)
     edit page = pages[page_of(id)]
     state = page.gates[column_of(id)]
     if not gate.is_stuck(state) { return false }
-    page.gates[column_of(id)] = state | gate.searched
+    page.gates[column_of(id)] = gate.marked_searched(state)
     awake[page_of(id)] = true
     id = page.feeders[gate.turn(state)][column_of(id)]
     if id == first { return true }
@@ -151,8 +151,8 @@ simd fn advance_all(edit pages: [Page], edit awake: [Bool]) {
 inline fn Page.advance(edit self) -> rows.Advanced {
   var leaves: Numbers = [0; columns], enters: Numbers = [0; columns]
   for k in 0..columns {
-    leaves[k] = u16((@gates[k] & gate.leaves) != 0)
-    enters[k] = u16((@gates[k] & gate.enters) != 0)
+    leaves[k] = u16(gate.is_left(@gates[k]))
+    enters[k] = u16(gate.is_entered(@gates[k]))
   }
 
   advanced = @tracks.advance(leaves, enters)

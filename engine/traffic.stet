@@ -273,7 +273,7 @@ inline fn Page.stir(edit self, column: Column) {
 inline fn Traffic.withdraw(edit self, id: LaneId) {
   if not @has_offer(id) { return }
   exit = @wanted(id)
-  @gate(lane_of(exit)) &= ~gate.waiting_on(side_of(exit))
+  @gate(lane_of(exit)) = gate.without_waiting(@gate(lane_of(exit)), side_of(exit))
   @stir(lane_of(exit))
 }
 
@@ -291,6 +291,7 @@ inline fn offer_front(edit pages: [Page], edit awake: [Bool], index: Size, colum
   page.front_kinds[column] = kind
   exit = page.exit_for(column, kind)
   target = lane_of(exit)
-  pages[page_of(target)].gates[column_of(target)] |= gate.waiting_on(side_of(exit))
+  edit waited_for = pages[page_of(target)].gates[column_of(target)]
+  waited_for = gate.with_waiting(waited_for, side_of(exit))
   awake[page_of(target)] = true
 }
