@@ -107,7 +107,9 @@ pub fn Queues.size(self) -> Size { @kinds.size() }
 
 // This has to be called before a kind that doesn't fit is added.
 pub fn Queues.widen(edit self, width: Width) {
-  claim @width() == width and @capacity() == old @capacity() and @counts == old @counts
+  claim @width() == width >= old @width()
+    and @capacity() == old @capacity()
+    and @counts == old @counts
   claim every column in 0..columns { @items(column) == (old self).items(column) }
 
   @kinds = @kinds.widened(width)
@@ -120,6 +122,7 @@ pub fn Queues.widen(edit self, width: Width) {
 // The queue has to have an item.
 pub inline fn Queues.first(self, column: Column) -> Kind {
   claim if @counts[column] > 0 { result == @items(column)[0] }
+  claim fits(result, @width())
 
   @kinds.get(@heads[column])
 }

@@ -32,6 +32,15 @@ pub spec fn empty(size: Int) -> [Kind?] {
   range_list(0, size).map(_ => none)
 }
 
+pub spec fn count_in(slots: [Kind?], kind: Kind) -> Int { slots.count_of(some(kind)) }
+
+// Moves some slots from the front to the back.
+pub spec fn rotated(slots: [Kind?], count: Int) -> [Kind?] {
+  require 0 <= count <= slots.size
+
+  slots[count..] + slots[..count]
+}
+
 // Counts the items that have no gap ahead of them.
 pub spec fn jam_of(slots: [Kind?]) -> Int {
   opaque

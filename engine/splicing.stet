@@ -34,7 +34,7 @@ fn Traffic.add_holding(edit self, role: Role, stretch: Stretch, room: Size) -> L
 fn Traffic.add_page(edit self, role: Role, room: Size) -> LaneId {
   index = @pages.size
   for column in reverse 1..@lanes_per_page { @vacancies(role, room).push(lane_at(index, column)) }
-  @pages.push(Page { role, tracks: Tracks(capacities[class_for(room)], @width) })
+  @pages.push(Page(role, capacities[class_for(room)], @width))
   @awake.push(false)
   @ends.grow_by(columns, nowhere)
   @followers.grow_by(columns, no_lane)

@@ -102,7 +102,7 @@ pub fn Tracks.new(capacity: Capacity, width: Width) -> Tracks {
 
 // This has to be called before a kind that doesn't fit is added.
 pub fn Tracks.widen(edit self, width: Width) {
-  claim @width() == width and @capacity == old @capacity
+  claim @width() == width >= (old self).width() and @capacity == old @capacity
   claim every column in 0..columns { @slots(column) == (old self).slots(column) }
 
   @queues.widen(width)
@@ -136,6 +136,7 @@ pub inline fn Tracks.jam_size(self, column: Column) -> Size {
 // The lane has to have an item.
 pub inline fn Tracks.first_kind(self, column: Column) -> Kind {
   claim if front_of(@slots(column)) is some(kind) { result == kind }
+  claim fits(result, @width())
 
   proof lane_is_read(self, column)
   proof slot_is_read(self, column, 0)

@@ -8,14 +8,15 @@
 // An item in a front slot is always on offer: the gate of the lane that it wants to enter has a bit
 // set for it. Anything that changes a lane's front or its exits has to withdraw the offer first,
 // and then make it again.
-part ticking, splicing, sinks
+part soundness, ticking, splicing, sinks, proofs/traffic
 
 import masks
-import ./gate { Gate, Side }
+import ./gate { Flags, Gate, Side }
 import ./merge
 import ./packed { Width }
 import ./pieces { Delivery, Direction, Kind, Tile }
 import ./rows { Column, Numbers, Slot, columns }
+import ./slots { count_in, front_of, jam_of }
 import ./tracks { Capacity, Stretch, Tracks }
 
 // A lane's page, times 64, plus its column.
@@ -51,7 +52,7 @@ pub data Ends { front: Tile, back: Tile }
 // A page's lanes all have the same role. A carousel is a loop that nothing can enter or leave. All
 // of its slots move in every tick, so it's stored as it would have been before the first one, and a
 // tick never touches it.
-type Role = lane | carousel | sink
+pub type Role = lane | carousel | sink
 
 type Page {
   role: Role,
@@ -74,6 +75,13 @@ type Page {
   front_marks: [u16; columns] = [0; columns],
 }
 
+fn Page.new(role: Role, capacity: Capacity, width: Width) -> Page {
+  claim result.role == role and every column in 0..columns { result.lane(column).is_blank(width) }
+
+  proof unfold gate.flags_of(0)
+  Page { role, tracks: Tracks(capacity, width) }
+}
+
 inline fn Page.exit_for(self, column: Column, kind: Kind) -> Inlet {
   @exits[Int(kind == @sorted_kinds[column])][column]
 }
@@ -84,6 +92,8 @@ const capacities: [Capacity; 10] = [0, 16, 64, 128, 192, 256, 384, 512, 768, tra
 // Tests use fewer than all of a page's columns. A page is awake if any of its lanes is, so only a
 // lane that's alone in one shows when it should have been woken.
 pub type LanesPerPage = Int where 1 <= it <= columns
+
+type TickCount = Int where it >= 0
 
 pub type Traffic {
   pages: List<Page>,
@@ -98,7 +108,7 @@ pub type Traffic {
   width: Width = packed.narrowest,
 
   outbox: Outbox = Outbox {},
-  ticks: Int = 0,
+  ticks: TickCount = 0,
 
   // Scratch space for a tick, with room for every lane and one more.
   followers: List<LaneId> = List.filled(columns, no_lane),
@@ -107,7 +117,19 @@ pub type Traffic {
 const nowhere = Ends { front: Tile { x: 0, y: 0 }, back: Tile { x: 0, y: 0 } }
 
 pub fn Traffic.new(lanes_per_page: LanesPerPage = columns) -> Traffic {
-  Traffic { pages: [Page { role: :sink, tracks: Tracks(0, packed.narrowest) }], lanes_per_page }
+  claim result.is_sound() and every kind: Kind { result.count_of(kind) == 0 }
+
+  traffic = Traffic { pages: [Page(:sink, 0, packed.narrowest)], lanes_per_page }
+  proof blanks_are_sound(
+    Network { lanes: [], awake: [], width: packed.narrowest },
+    traffic.network(),
+  )
+  prove every load in traffic.loads() { load.slots == [] }
+  prove every kind: Kind { census(traffic.loads(), kind) == 0 } by {
+    unfold census(traffic.loads(), kind)
+  }
+
+  traffic
 }
 
 inline fn Traffic.page(self, id: LaneId) -> edit Page { @pages[page_of(id)] }
@@ -127,7 +149,11 @@ pub inline fn Traffic.slot_of(self, id: LaneId, mark: Int) -> Slot {
   (Int(@page(id).front_marks[column_of(id)]) -% mark) & (tracks.most_slots - 1)
 }
 
-pub inline fn Traffic.size(self, id: LaneId) -> Size { @page(id).tracks.sizes[column_of(id)] }
+pub inline fn Traffic.size(self, id: LaneId) -> Size {
+  claim id < @loads().size and result == @contents(id).size
+
+  @page(id).tracks.sizes[column_of(id)]
+}
 
 pub inline fn Traffic.capacity(self, id: LaneId) -> Size { @page(id).tracks.capacity }
 
@@ -169,6 +195,10 @@ pub fn Traffic.sole_feeder(self, id: LaneId) -> LaneId? {
 }
 
 inline fn Traffic.has_offer(self, id: LaneId) -> Bool {
+  claim id < lanes_in(@pages).size
+  claim result
+    == (lanes_in(@pages)[id].role is :lane and front_of(lanes_in(@pages)[id].slots) is not none)
+
   @page(id).role is :lane and @page(id).tracks.has(column_of(id), 0)
 }
 
@@ -182,18 +212,20 @@ pub inline fn Traffic.each_with_front_item(self, visit: fn(LaneId)) {
 
 // Returns where the item in the front slot wants to go. There has to be one.
 pub inline fn Traffic.wanted(self, id: LaneId) -> Inlet {
-  spec exits = @exits(id)
-  claim result
-    == if @page(id).front_kinds[column_of(id)] == exits.kind {
-      exits.matching
-    } else {
-      exits.others
-    }
+  spec lane = lanes_in(@pages)[id]
 
+  claim id < lanes_in(@pages).size and result == lane.exits.for_kind(lane.front_kind)
+  claim if @is_sound() and lane.role is :lane and front_of(lane.slots) is not none {
+    result == lane.wanted()
+  }
+
+  proof if @is_sound() and id < lanes_in(@pages).size { lane_is_sound(@network(), id, no_id) }
   @page(id).exit_for(column_of(id), @page(id).front_kinds[column_of(id)])
 }
 
 pub inline fn Traffic.exits(self, id: LaneId) -> Exits {
+  claim id < lanes_in(@pages).size and result == lanes_in(@pages)[id].exits
+
   page = @page(id)
   column = column_of(id)
   Exits {
@@ -205,23 +237,75 @@ pub inline fn Traffic.exits(self, id: LaneId) -> Exits {
 
 // Points a lane's front at other lanes, and those lanes back at it.
 pub fn Traffic.set_exits(edit self, id: LaneId, exits: Exits) {
+  proved require @is_sound()
+  claim @has_items_of(old self)
+
   former = @exits(id)
   if exits == former { return @offer(id) }
   @withdraw(id)
-  for exit in [former.matching, former.others] { @feeder_at(exit) = no_lane }
-  for exit in [exits.matching, exits.others] { @feeder_at(exit) = id }
+  if not (@can_link(id, exits.matching) and @can_link(id, exits.others)) {
+    panic("an inlet has one feeder, and a carousel has no links")
+  }
 
+  spec withdrawn = @network()
+  @set_feeder(former.matching, no_lane)
+  @set_feeder(former.others, no_lane)
+  @set_feeder(exits.matching, id)
+  @set_feeder(exits.others, id)
+
+  spec fed = @pages
   edit page = @page(id)
   column = column_of(id)
   page.sorted_kinds[column] = exits.kind
   page.exits[1][column] = exits.matching
   page.exits[0][column] = exits.others
+  proof lane_is_replaced(fed, @pages, id)
+  prove lanes_in(@pages) == lanes_in(fed).with_item_at(id, Lane { ..lanes_in(fed)[id], exits })
+  proof linking_is_sound(withdrawn, lanes_in(@pages), id, exits)
   @offer(id)
+}
+
+inline fn Traffic.can_link(self, id: LaneId, exit: Inlet) -> Bool {
+  claim if result and id < lanes_in(@pages).size { can_link(lanes_in(@pages), id, exit) }
+
+  feeder = @feeder_at(exit)
+  page_of(lane_of(exit)) == 0
+    or (@page(id).role is :lane
+      and not @is_carousel(lane_of(exit))
+      and (feeder == no_lane or feeder == id))
+}
+
+inline fn Traffic.set_feeder(edit self, inlet: Inlet, feeder: LaneId) {
+  claim inlet / 4 < lanes_in(old @pages).size
+  claim lanes_in(@pages) == with_feeder(lanes_in(old @pages), inlet, feeder)
+
+  @feeder_at(inlet) = feeder
+  proof lane_is_replaced(old @pages, @pages, inlet / 4)
+  proof unfold with_feeder(lanes_in(old @pages), inlet, feeder)
 }
 
 // Makes a lane forget which side it served last.
 pub fn Traffic.restart_turns(edit self, id: LaneId) {
-  @gate(id) = gate.with_last_served(@gate(id), merge.served_at_first)
+  proved require @is_sound()
+  claim @has_items_of(old self)
+
+  @set_last_served(id, merge.served_at_first)
+}
+
+inline fn Traffic.set_last_served(edit self, id: LaneId, side: Direction) {
+  proved require @is_sound()
+  claim @has_items_of(old self)
+
+  @set_gate(id, gate.with_last_served(@gate(id), side))
+  proof turns_are_free((old self).network(), id, Int(side))
+}
+
+inline fn Traffic.set_gate(edit self, id: LaneId, state: Gate) {
+  claim id < lanes_in(old @pages).size
+  claim lanes_in(@pages) == with_flags(lanes_in(old @pages), id, gate.flags_of(state))
+
+  @gate(id) = state
+  proof lane_is_replaced(old @pages, @pages, id)
 }
 
 // Returns where one of a lane's slots is stored.
@@ -230,68 +314,179 @@ inline fn Traffic.stored(self, id: LaneId, slot: Slot) -> Slot {
 }
 
 pub inline fn Traffic.get(self, id: LaneId, slot: Slot) -> Kind? {
+  claim if slot < @slots(id).size { result == @slots(id)[slot] }
+
+  proof slot_is_stored(self, id, slot)
   @page(id).tracks.get(column_of(id), @stored(id, slot))
 }
 
 // Returns false, and changes nothing, if the slot is taken.
 pub inline fn Traffic.put(edit self, id: LaneId, slot: Slot, kind: Kind) -> Bool {
+  spec before = (old self).slots(id)
+
+  proved require @is_sound()
+  claim if result { @differs_only_in(old self, id) } else { @has_items_of(old self) }
+  claim if slot < before.size {
+    result == (before[slot] is none)
+      and (not result or @slots(id) == before.with_item_at(slot, kind))
+  }
+
+  claim every other: Kind {
+    @count_of(other) == (old self).count_of(other) + Int(result and other == kind)
+  }
+
   if (Int(kind) >> Int(@width)) != 0 { @widen(packed.width_for(kind)) }
+  prove packed.fits(kind, @width)
+  spec wide = self
   stored = @stored(id, slot)
-  edit page = @page(id)
-  if page.tracks.has(column_of(id), stored) { return false }
-  page.tracks.put(column_of(id), stored, kind)
-  page.stir(column_of(id))
-  @awake[page_of(id)] = true
+  proof slot_is_stored(self, id, slot)
+  if @page(id).tracks.has(column_of(id), stored) { return false }
+  proof lane_is_sound(@network(), id, no_id)
+  @page(id).tracks.put(column_of(id), stored, kind)
+  proof items_are_edited(wide.pages, @pages, id)
+  spec lane = lanes_in(@pages)[id]
+  prove lane.slots == wide.contents(id).with_item_at(stored, kind)
+  @stir(id)
+  proof if slot == 0 { nothing_is_offered(wide.network(), id) }
+  proof editing_is_sound(
+    wide.network(),
+    id,
+    lane.slots,
+    lane.announced,
+    if slot == 0 { id } else { no_id },
+  )
   if slot == 0 { @offer(id) }
+  proof slot_is_written(wide, self, id, slot, stored, kind)
   true
 }
 
 pub fn Traffic.pick(edit self, id: LaneId, slot: Slot) -> Kind? {
+  spec before = (old self).slots(id)
+
+  proved require @is_sound()
+  claim if result is none { @has_items_of(old self) } else { @differs_only_in(old self, id) }
+  claim if slot < before.size {
+    result == before[slot] and (result is none or @slots(id) == before.with_item_at(slot, none))
+  }
+
+  claim every kind: Kind {
+    @count_of(kind) == (old self).count_of(kind) - Int(result == kind)
+  }
+
   stored = @stored(id, slot)
+  proof slot_is_stored(self, id, slot)
   if not @page(id).tracks.has(column_of(id), stored) { return none }
+  proof lane_is_sound(@network(), id, no_id)
   if slot == 0 { @withdraw(id) }
+  spec ready = self
+  prove ready.contents(id) == (old self).contents(id)
   kind = @page(id).tracks.pick(column_of(id), stored)
+  proof items_are_edited(ready.pages, @pages, id)
+  spec lane = lanes_in(@pages)[id]
+  prove lane.slots == ready.contents(id).with_item_at(stored, none)
   @stir(id)
+  proof editing_is_sound(
+    ready.network(),
+    id,
+    lane.slots,
+    lane.announced,
+    if slot == 0 { id } else { no_id },
+  )
+  proof if slot == 0 { nothing_is_offered(@network(), id) }
+  proof slot_is_written(old self, self, id, slot, stored, none)
   kind
 }
 
 fn Traffic.widen(edit self, width: Width) {
+  proved require @is_sound()
+  claim @has_items_of(old self) and @width == width
+
+  proof lane_is_sound(@network(), no_lane, no_id)
   @width = width
-  for edit page in @pages { page.tracks.widen(width) }
+  for index, edit page in @pages {
+    invariant index == 0 or width >= old @width
+    invariant every other in 0..@pages.size {
+      if other < index {
+        @pages[other].is_widened((old @pages)[other], width)
+      } else {
+        identical(@pages[other], (old @pages)[other])
+      }
+    }
+
+    page.tracks.widen(width)
+  }
+
+  proof widening_is_sound((old self).network(), @network())
 }
 
 // This has to be called after any change to a lane's items or gate, other than by a tick.
 inline fn Traffic.stir(edit self, id: LaneId) {
-  @page(id).stir(column_of(id))
+  claim id < lanes_in(old @pages).size
+  claim if (old self).network().has(id) { @network() == (old self).network().stirred(id) }
+
+  @set_gate(id, gate.settled(@gate(id), @is_full(id), true))
   @awake[page_of(id)] = true
 }
 
-inline fn Page.stir(edit self, column: Column) {
-  @gates[column] = gate.settled(@gates[column], @tracks.is_full(column), true)
-}
-
 inline fn Traffic.withdraw(edit self, id: LaneId) {
-  if not @has_offer(id) { return }
+  proved require @is_sound()
+  claim @network().is_sound_but_for(id) and @loads() == (old self).loads()
+  claim id < lanes_in(@pages).size and lanes_in(@pages)[id].exits == lanes_in(old @pages)[id].exits
+
+  if not @has_offer(id) {
+    proof nothing_is_offered(@network(), id)
+    return
+  }
+
   exit = @wanted(id)
-  @gate(lane_of(exit)) = gate.without_waiting(@gate(lane_of(exit)), side_of(exit))
+  @set_gate(lane_of(exit), gate.without_waiting(@gate(lane_of(exit)), side_of(exit)))
   @stir(lane_of(exit))
+  proof withdrawing_is_sound((old self).network(), id, exit)
 }
 
 fn Traffic.offer(edit self, id: LaneId) {
+  spec withdrawn = if (old self).is_sound() { no_id } else { id }
+
+  proved require @is_sound() or @network().is_sound_but_for(id)
+  claim @has_items_of(old self)
+
   @stir(id)
+  proof stirring_is_sound((old self).network(), id, withdrawn)
+  spec stirred = @network()
+  proof lane_is_sound(stirred, id, withdrawn)
   if @has_offer(id) {
     offer_front(edit @pages, edit @awake, page_of(id), column_of(id))
+    proof offering_is_sound(stirred, id, withdrawn)
+  } else {
+    proof nothing_is_offered(stirred, id)
   }
 }
 
-// The lane's front slot has to have an item.
+// Offers a lane's front item to the lane that its kind sends it to.
 inline fn offer_front(edit pages: [Page], edit awake: [Bool], index: Size, column: Column) {
+  spec id = index * columns + column
+  spec before = lanes_in(old pages)
+
+  proved require id < before.size
+    and before[id].role is :lane
+    and front_of(before[id].slots) is not none
+  claim before[id].wanted() / 4 < before.size and lanes_in(pages) == offered(before, id)
+  claim before[id].wanted() / 4 / columns < awake.size
+  claim awake == (old awake).with_item_at(before[id].wanted() / 4 / columns, true)
+  claim packed.fits(front_of(before[id].slots) else 0, before[id].width)
+
   edit page = pages[index]
   kind = page.tracks.first_kind(column)
   page.front_kinds[column] = kind
   exit = page.exit_for(column, kind)
+  proof lane_is_replaced(old pages, pages, id)
+  prove exit == before[id].wanted()
+    and lanes_in(pages) == before.with_item_at(id, Lane { ..before[id], front_kind: kind })
+
+  spec noted = pages
   target = lane_of(exit)
   edit waited_for = pages[page_of(target)].gates[column_of(target)]
   waited_for = gate.with_waiting(waited_for, side_of(exit))
+  proof lane_is_replaced(noted, pages, target)
   awake[page_of(target)] = true
 }

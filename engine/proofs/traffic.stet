@@ -1,0 +1,486 @@
+// Each small step of an edit, as a change to the plain list of lanes, and why it keeps them sound.
+part of traffic
+
+spec fn with_flags(lanes: [Lane], id: Int, flags: Flags) -> [Lane] {
+  require 0 <= id < lanes.size
+
+  lanes.with_item_at(id, Lane { ..lanes[id], flags })
+}
+
+spec fn with_items(lanes: [Lane], id: Int, slots: [Kind?], announced: Kind) -> [Lane] {
+  require 0 <= id < lanes.size
+
+  lanes.with_item_at(id, Lane { ..lanes[id], slots, announced })
+}
+
+spec fn Network.has(self, id: Int) -> Bool {
+  0 <= id < @lanes.size and @awake.size * columns == @lanes.size
+}
+
+spec fn Network.stirred(self, id: Int) -> Network {
+  require @has(id)
+
+  lanes = with_flags(@lanes, id, @lanes[id].flags.settled(@lanes[id].is_full()))
+  Network { ..self, lanes, awake: @awake.with_item_at(id / columns, true) }
+}
+
+// Notes the kind of a lane's front item, and marks it as waiting at the inlet that it wants.
+spec fn offered(lanes: [Lane], id: Int) -> [Lane] {
+  require 0 <= id < lanes.size, lanes[id].wanted() / 4 < lanes.size
+
+  exit = lanes[id].wanted()
+  noted = lanes.with_item_at(id, Lane { ..lanes[id], front_kind: front_of(lanes[id].slots) else 0 })
+  with_flags(noted, exit / 4, noted[exit / 4].flags.with_waiting(exit % 4, true))
+}
+
+spec fn with_feeder(lanes: [Lane], inlet: Inlet, feeder: LaneId) -> [Lane] {
+  opaque
+
+  require inlet / 4 < lanes.size
+  claim result.size == lanes.size
+  claim every id in 0..lanes.size {
+    result[id] == Lane { ..lanes[id], feeders: result[id].feeders } and every side in 0..4 {
+      result[id].feeders[side]
+        == if id * 4 + side == inlet { feeder } else { lanes[id].feeders[side] }
+    }
+  }
+
+  var feeders = lanes[inlet / 4].feeders
+  feeders[inlet % 4] = feeder
+  lanes.with_item_at(inlet / 4, Lane { ..lanes[inlet / 4], feeders })
+}
+
+// Two lists of pages differ in one lane at most.
+proof fn lane_is_replaced(before: [Page], after: [Page], id: Int) {
+  spec index = id / columns
+
+  require 0 <= id < before.size * columns, after.size == before.size
+  require every other in 0..before.size { other == index or identical(after[other], before[other]) }
+  require every column in 0..columns {
+    column == id % columns or after[index].lane(column) == before[index].lane(column)
+  }
+
+  claim lanes_in(after) == lanes_in(before).with_item_at(id, after[index].lane(id % columns))
+
+  prove every other in 0..before.size * columns {
+    other == id or lanes_in(after)[other] == lanes_in(before)[other]
+  } by {
+    cases other / columns == index
+  }
+}
+
+proof fn items_are_edited(before: [Page], after: [Page], id: Int) {
+  spec tracks = after[id / columns].tracks
+
+  require 0 <= id < before.size * columns, after.size == before.size
+  require identical(after, before.with_item_at(id / columns, Page {
+    ..before[id / columns],
+    tracks,
+  }))
+
+  require tracks.differs_only_in(before[id / columns].tracks, id % columns)
+
+  claim lanes_in(after)
+    == with_items(lanes_in(before), id, tracks.slots(id % columns), tracks.announced(id % columns))
+
+  lane_is_replaced(before, after, id)
+}
+
+proof fn stirring_is_sound(network: Network, id: Int, withdrawn: Int) {
+  require network.has(id), network.is_sound_but_for(withdrawn)
+  claim network.stirred(id).is_sound_but_for(withdrawn)
+  claim loads_of(network.stirred(id).lanes) == loads_of(network.lanes)
+
+  gates_change(network, network.stirred(id), withdrawn)
+  unfold are_settled(network.lanes, network.awake)
+  unfold are_settled(network.stirred(id).lanes, network.stirred(id).awake)
+}
+
+// The links and the offers don't depend on any of a gate's flags but those for waiting.
+proof fn gates_change(before: Network, after: Network, withdrawn: Int) {
+  require before.is_sound_but_for(withdrawn), after.lanes.size == before.lanes.size
+  require every id in 0..before.lanes.size {
+    after.lanes[id] == Lane { ..before.lanes[id], flags: after.lanes[id].flags }
+      and after.lanes[id].flags.waiting == before.lanes[id].flags.waiting
+  }
+
+  claim are_linked(after.lanes, before.width) and are_offered(after.lanes, withdrawn)
+  claim loads_of(after.lanes) == loads_of(before.lanes)
+
+  links_are_kept(before.lanes, after.lanes, before.width, before.width)
+  unfold are_offered(before.lanes, withdrawn)
+  unfold are_offered(after.lanes, withdrawn)
+}
+
+spec fn Lane.has_links_of(self, other: Lane) -> Bool {
+  @role == other.role and @exits == other.exits and @feeders == other.feeders
+}
+
+proof fn links_are_kept(before: [Lane], after: [Lane], old_width: Width, width: Width) {
+  require are_linked(before, old_width), after.size == before.size, width >= old_width
+  require every id in 0..before.size {
+    after[id].has_links_of(before[id])
+      and (after[id].width == width or (width == old_width and after[id].width == before[id].width))
+      and (after[id].front_kind == before[id].front_kind
+        or packed.fits(after[id].front_kind, width))
+  }
+
+  claim are_linked(after, width)
+
+  unfold are_linked(before, old_width)
+  unfold are_linked(after, width)
+}
+
+// What soundness says of one lane.
+proof fn lane_is_sound(network: Network, id: Int, withdrawn: Int) {
+  spec lane = network.lanes[id]
+
+  require 0 <= id < network.lanes.size, network.is_sound_but_for(withdrawn)
+
+  claim network.lanes.size >= columns
+    and lane.width == network.width
+    and packed.fits(lane.front_kind, network.width)
+  claim id >= columns or lane.role is :sink
+  claim is_linked(network.lanes, id, lane.exits.matching)
+    and is_linked(network.lanes, id, lane.exits.others)
+  claim is_linked(network.lanes, id, lane.wanted())
+  claim id == withdrawn
+    or (lane.knows_front()
+      and (not is_open(lane.wanted()) or is_waiting_at(network.lanes, lane.wanted())))
+  claim lane.is_settled() and (id < columns or network.awake[id / columns] or lane.is_at_rest())
+
+  unfold are_linked(network.lanes, network.width)
+  unfold are_offered(network.lanes, withdrawn)
+  unfold are_settled(network.lanes, network.awake)
+}
+
+// If a lane has nothing to offer, it makes no difference whether its offer is withdrawn.
+proof fn nothing_is_offered(network: Network, id: Int) {
+  require 0 <= id < network.lanes.size, not is_open(network.lanes[id].wanted())
+  claim if network.is_sound_but_for(no_id) { network.is_sound_but_for(id) }
+  claim if network.is_sound_but_for(id) and network.lanes[id].knows_front() {
+    network.is_sound_but_for(no_id)
+  }
+
+  unfold are_offered(network.lanes, no_id)
+  unfold are_offered(network.lanes, id)
+}
+
+proof fn withdrawing_is_sound(network: Network, id: Int, exit: Inlet) {
+  spec cleared = Network {
+    ..network,
+    lanes: with_flags(
+      network.lanes,
+      exit / 4,
+      network.lanes[exit / 4].flags.with_waiting(exit % 4, false),
+    ),
+  }
+
+  spec after = cleared.stirred(exit / 4)
+
+  require network.has(id),
+    network.has(exit / 4),
+    network.is_sound_but_for(no_id),
+    exit == network.lanes[id].wanted()
+
+  claim after.is_sound_but_for(id) and loads_of(after.lanes) == loads_of(network.lanes)
+
+  lane_is_sound(network, id, no_id)
+  links_are_kept(network.lanes, after.lanes, network.width, network.width)
+  prove every other in 0..network.lanes.size {
+    other == id or not is_open(exit) or network.lanes[other].wanted() != exit
+  } by {
+    lane_is_sound(network, other, no_id)
+  }
+
+  prove are_offered(after.lanes, id) by {
+    unfold are_offered(network.lanes, no_id)
+    unfold are_offered(after.lanes, id)
+  }
+
+  unfold are_settled(network.lanes, network.awake)
+  unfold are_settled(after.lanes, after.awake)
+}
+
+proof fn offering_is_sound(network: Network, id: Int, withdrawn: Int) {
+  spec exit = network.lanes[id].wanted()
+  spec after = Network {
+    ..network,
+    lanes: offered(network.lanes, id),
+    awake: network.awake.with_item_at(exit / 4 / columns, true),
+  }
+
+  require network.has(id),
+    network.has(exit / 4),
+    network.is_sound_but_for(withdrawn),
+    withdrawn == id or withdrawn == no_id
+  require packed.fits(front_of(network.lanes[id].slots) else 0, network.width)
+
+  claim after.is_sound_but_for(no_id) and loads_of(after.lanes) == loads_of(network.lanes)
+
+  lane_is_sound(network, id, withdrawn)
+  links_are_kept(network.lanes, after.lanes, network.width, network.width)
+  prove are_offered(after.lanes, no_id) by {
+    unfold are_offered(network.lanes, withdrawn)
+    unfold are_offered(after.lanes, no_id)
+  }
+
+  unfold are_settled(network.lanes, network.awake)
+  unfold are_settled(after.lanes, after.awake)
+}
+
+// A lane's items can change in any way that leaves its offer as it was, if it's then stirred.
+proof fn editing_is_sound(
+  network: Network,
+  id: Int,
+  slots: [Kind?],
+  announced: Kind,
+  withdrawn: Int,
+) {
+  spec lanes = with_items(network.lanes, id, slots, announced)
+  spec after = Network { ..network, lanes }.stirred(id)
+
+  require network.has(id), network.is_sound_but_for(withdrawn)
+  require withdrawn == id
+    or (lanes[id].wanted() == network.lanes[id].wanted() and lanes[id].knows_front())
+
+  claim after.is_sound_but_for(withdrawn)
+  claim loads_of(after.lanes)
+    == loads_of(network.lanes).with_item_at(id, Load { role: lanes[id].role, slots })
+
+  links_are_kept(network.lanes, after.lanes, network.width, network.width)
+  prove are_offered(after.lanes, withdrawn) by {
+    unfold are_offered(network.lanes, withdrawn)
+    unfold are_offered(after.lanes, withdrawn)
+  }
+
+  unfold are_settled(network.lanes, network.awake)
+  unfold are_settled(after.lanes, after.awake)
+}
+
+proof fn turns_are_free(network: Network, id: Int, served: Int) {
+  spec after = Network {
+    ..network,
+    lanes: with_flags(network.lanes, id, Flags { ..network.lanes[id].flags, served }),
+  }
+
+  require network.has(id), network.is_sound_but_for(no_id)
+
+  claim after.is_sound_but_for(no_id) and loads_of(after.lanes) == loads_of(network.lanes)
+
+  gates_change(network, after, no_id)
+  unfold are_settled(network.lanes, network.awake)
+  unfold are_settled(after.lanes, after.awake)
+}
+
+proof fn widening_is_sound(before: Network, after: Network) {
+  require before.is_sound_but_for(no_id),
+    after.awake == before.awake,
+    after.width >= before.width,
+    after.lanes.size == before.lanes.size
+  require every id in 0..before.lanes.size {
+    after.lanes[id]
+      == Lane { ..before.lanes[id], width: after.width, announced: after.lanes[id].announced }
+  }
+
+  claim after.is_sound_but_for(no_id) and loads_of(after.lanes) == loads_of(before.lanes)
+
+  links_are_kept(before.lanes, after.lanes, before.width, after.width)
+  unfold are_offered(before.lanes, no_id)
+  unfold are_offered(after.lanes, no_id)
+  unfold are_settled(before.lanes, before.awake)
+  unfold are_settled(after.lanes, after.awake)
+}
+
+// A lane may lead onto an inlet that no other lane does, unless either of them never advances.
+spec fn can_link(lanes: [Lane], id: Int, exit: Inlet) -> Bool {
+  require 0 <= id < lanes.size
+
+  exit / 4 < lanes.size
+    and (not is_open(exit)
+      or (lanes[id].role is :lane
+        and lanes[exit / 4].role is not :carousel
+        and (lanes[exit / 4].feeders[exit % 4] == no_lane
+          or lanes[exit / 4].feeders[exit % 4] == id)))
+}
+
+spec fn is_relinked(before: [Lane], after: [Lane], id: Int, exits: Exits) -> Bool {
+  require 0 <= id < before.size
+
+  after.size == before.size and every other in 0..before.size {
+    after[other] == Lane {
+      ..before[other],
+      feeders: after[other].feeders,
+      exits: if other == id { exits } else { before[other].exits },
+    }
+      and every side in 0..4 {
+        spec inlet = other * 4 + side
+        after[other].feeders[side]
+          == if inlet == exits.matching or inlet == exits.others {
+            id
+          } else if inlet == before[id].exits.matching or inlet == before[id].exits.others {
+            no_lane
+          } else {
+            before[other].feeders[side]
+          }
+      }
+  }
+}
+
+proof fn linking_is_sound(network: Network, lanes: [Lane], id: Int, exits: Exits) {
+  require network.has(id),
+    network.is_sound_but_for(id),
+    is_relinked(network.lanes, lanes, id, exits)
+  require can_link(network.lanes, id, exits.matching), can_link(network.lanes, id, exits.others)
+  claim Network { ..network, lanes }.is_sound_but_for(id)
+    and loads_of(lanes) == loads_of(network.lanes)
+
+  lane_is_sound(network, id, id)
+  lane_is_sound(network, no_lane, id)
+  prove are_linked(lanes, network.width) by {
+    prove every other in 0..lanes.size { is_linked(lanes, other, lanes[other].exits.matching) } by {
+      lane_is_sound(network, other, id)
+    }
+
+    prove every other in 0..lanes.size { is_linked(lanes, other, lanes[other].exits.others) } by {
+      lane_is_sound(network, other, id)
+    }
+
+    unfold are_linked(network.lanes, network.width)
+    unfold are_linked(lanes, network.width)
+  }
+
+  prove are_offered(lanes, id) by {
+    unfold are_offered(network.lanes, id)
+    prove every other in columns..lanes.size {
+      every side in 0..4 {
+        not lanes[other].flags.waiting[side]
+          or lanes[other].feeders[side] == network.lanes[other].feeders[side]
+      }
+    }
+
+    unfold are_offered(lanes, id)
+  }
+
+  unfold are_settled(network.lanes, network.awake)
+  unfold are_settled(lanes, network.awake)
+}
+
+// The count of a kind changes by just what it does in the one lane that has changed.
+proof fn census_changes(before: Traffic, after: Traffic, id: LaneId) {
+  require after.differs_only_in(before, id)
+  claim every kind: Kind {
+    after.count_of(kind) - count_in(after.contents(id), kind)
+      == before.count_of(kind) - count_in(before.contents(id), kind)
+  } by {
+    unfold census(before.loads(), kind)
+    unfold census(after.loads(), kind)
+    sum_with(before.loads(), id, after.loads()[id], load => count_in(load.slots, kind))
+  }
+}
+
+spec fn Lane.is_blank(self, width: Width) -> Bool {
+  @width == width
+    and @slots == []
+    and @is_detached()
+    and @front_kind == 0
+    and not @flags.is_waited_for()
+    and not @flags.enters
+    and not @flags.leaves
+}
+
+// Blank lanes can be added to a sound network, or be the first page of a new one.
+proof fn blanks_are_sound(before: Network, after: Network) {
+  require before.is_sound_but_for(no_id)
+    or (before.lanes == []
+      and before.awake == []
+      and every lane in after.lanes { lane.role is :sink })
+  require after.width == before.width,
+    after.awake == before.awake + [false],
+    after.lanes.size == before.lanes.size + columns
+  require every id in 0..after.lanes.size {
+    if id < before.lanes.size {
+      after.lanes[id] == before.lanes[id]
+    } else {
+      after.lanes[id].is_blank(after.width)
+    }
+  }
+
+  claim after.is_sound_but_for(no_id)
+
+  prove are_linked(after.lanes, after.width) by {
+    unfold are_linked(before.lanes, before.width)
+    unfold are_linked(after.lanes, after.width)
+  }
+
+  prove are_offered(after.lanes, no_id) by {
+    unfold are_offered(before.lanes, no_id)
+    unfold are_offered(after.lanes, no_id)
+  }
+
+  unfold are_settled(before.lanes, before.awake)
+  unfold are_settled(after.lanes, after.awake)
+}
+
+spec fn Page.is_widened(self, before: Page, width: Width) -> Bool {
+  every column in 0..columns {
+    @lane(column) == Lane { ..before.lane(column), width, announced: @tracks.announced(column) }
+  }
+}
+
+spec fn Traffic.place_of(self, id: LaneId, slot: Int) -> Int {
+  size = @contents(id).size
+  if size > 0 and @loads()[id].role is :carousel { (slot + @ticks) % size } else { slot }
+}
+
+proof fn slot_is_stored(traffic: Traffic, id: LaneId, slot: Int) {
+  spec size = traffic.contents(id).size
+  spec place = traffic.place_of(id, slot)
+
+  require slot >= 0
+
+  claim traffic.slots(id).size == size
+  claim if slot < size and traffic.loads()[id].role is :carousel {
+    place == slot + traffic.ticks % size - if slot + traffic.ticks % size < size { 0 } else { size }
+  }
+
+  claim if slot < size {
+    0 <= place < size and traffic.slots(id)[slot] == traffic.contents(id)[place]
+  }
+
+  if slot < size { sum_wraps(slot, traffic.ticks, size) }
+}
+
+proof fn sum_wraps(slot: Int, ticks: Int, size: Int) {
+  require 0 <= slot < size, ticks >= 0
+  claim (slot + ticks) % size
+    == slot + ticks % size - if slot + ticks % size < size { 0 } else { size }
+}
+
+proof fn slot_is_written(
+  before: Traffic,
+  after: Traffic,
+  id: LaneId,
+  slot: Int,
+  place: Int,
+  item: Kind?,
+) {
+  require after.differs_only_in(before, id),
+    slot >= 0,
+    place == before.place_of(id, slot),
+    0 <= place < before.contents(id).size
+  require after.contents(id) == before.contents(id).with_item_at(place, item)
+  claim if slot < before.slots(id).size {
+    after.slots(id) == before.slots(id).with_item_at(slot, item)
+  }
+
+  claim every kind: Kind {
+    after.count_of(kind)
+      == before.count_of(kind) + Int(item == kind) - Int(before.contents(id)[place] == kind)
+  } by {
+    census_changes(before, after, id)
+    count_of_with(before.contents(id), place, item, some(kind))
+  }
+
+  slot_is_stored(before, id, slot)
+}

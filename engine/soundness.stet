@@ -1,0 +1,213 @@
+// What holds of all the lanes between one call and the next. It's said of a plain list of lanes,
+// in which a lane's position is its id, so that no claim has to mention pages or bits.
+part of traffic
+
+spec data Lane {
+  role: Role,
+  width: Width,
+  flags: Flags,
+  slots: List<Kind?>,
+  announced: Kind,
+  front_kind: Kind,
+  exits: Exits,
+  feeders: [LaneId; 4],
+}
+
+spec fn Page.lane(self, column: Int) -> Lane {
+  require 0 <= column < columns
+
+  Lane {
+    role: @role,
+    width: @tracks.width(),
+    flags: gate.flags_of(@gates[column]),
+    slots: @tracks.slots(column),
+    announced: @tracks.announced(column),
+    front_kind: @front_kinds[column],
+    exits: Exits {
+      kind: @sorted_kinds[column],
+      matching: @exits[1][column],
+      others: @exits[0][column],
+    },
+    feeders: [@feeders[0][column], @feeders[1][column], @feeders[2][column], @feeders[3][column]],
+  }
+}
+
+spec fn lanes_in(pages: [Page]) -> [Lane] {
+  opaque
+
+  claim result.size == pages.size * columns
+  claim every id in 0..result.size { result[id] == pages[id / columns].lane(id % columns) }
+
+  range_list(0, pages.size * columns).map(id => pages[id / columns].lane(id % columns))
+}
+
+// An inlet of the first page leads nowhere.
+pub spec fn is_open(inlet: Int) -> Bool { inlet >= columns * 4 }
+
+// A sorter's own kind takes its `matching` exit, and every other kind takes the other.
+pub spec fn Exits.for_kind(self, kind: Kind) -> Inlet {
+  if kind == @kind { @matching } else { @others }
+}
+
+// Returns where a lane's front item wants to go, by the kind that's really there.
+spec fn Lane.wanted(self) -> Inlet {
+  if @role is :lane and front_of(@slots) is some(kind) { @exits.for_kind(kind) } else { closed }
+}
+
+spec fn Lane.is_detached(self) -> Bool { @exits.matching == closed and @exits.others == closed }
+
+spec fn Lane.knows_front(self) -> Bool {
+  @role is not :lane or @is_detached() or (front_of(@slots) else @front_kind) == @front_kind
+}
+
+spec fn Lane.is_full(self) -> Bool { jam_of(@slots) == @slots.size }
+
+// Nothing would happen in a tick, unless the lane's front item were taken.
+spec fn Lane.is_at_rest(self) -> Bool {
+  match @role {
+    :lane => slots.is_closed_up(@slots) and not @flags.can_admit()
+    :sink => not @flags.is_waited_for()
+    :carousel => true
+  }
+}
+
+spec fn is_linked(lanes: [Lane], id: Int, exit: Inlet) -> Bool {
+  require 0 <= id < lanes.size
+
+  not is_open(exit)
+    or (lanes[id].role is :lane
+      and exit / 4 < lanes.size
+      and lanes[exit / 4].role is not :carousel
+      and lanes[exit / 4].feeders[exit % 4] == id)
+}
+
+// Each inlet that a lane leads onto names that lane as its feeder, so no two share one.
+spec fn are_linked(lanes: [Lane], width: Width) -> Bool {
+  opaque
+
+  lanes.size >= columns and every id in 0..lanes.size {
+    lanes[id].width == width
+      and packed.fits(lanes[id].front_kind, width)
+      and (id >= columns or lanes[id].role is :sink)
+      and is_linked(lanes, id, lanes[id].exits.matching)
+      and is_linked(lanes, id, lanes[id].exits.others)
+  }
+}
+
+spec fn is_waiting_at(lanes: [Lane], inlet: Inlet) -> Bool {
+  inlet / 4 < lanes.size and lanes[inlet / 4].flags.waiting[inlet % 4]
+}
+
+// A gate says that an item is waiting on a side exactly if one is. One lane's offer may have been
+// withdrawn.
+spec fn are_offered(lanes: [Lane], withdrawn: Int) -> Bool {
+  opaque
+
+  (every id in 0..lanes.size {
+    id == withdrawn
+      or (lanes[id].knows_front()
+        and (not is_open(lanes[id].wanted()) or is_waiting_at(lanes, lanes[id].wanted())))
+  })
+    and every id in columns..lanes.size {
+      every side in 0..4 {
+        spec feeder = lanes[id].feeders[side]
+        not lanes[id].flags.waiting[side]
+          or (feeder != withdrawn
+            and feeder < lanes.size
+            and lanes[feeder].wanted() == id * 4 + side)
+      }
+    }
+}
+
+// No tick is under way, and a gate knows whether its lane is full.
+spec fn Lane.is_settled(self) -> Bool {
+  @role is not :lane
+    or (not @flags.enters
+      and not @flags.leaves
+      and (@slots.size == 0 or @flags.is_full == @is_full()))
+}
+
+// A page only sleeps while each of its lanes is at rest.
+spec fn are_settled(lanes: [Lane], awake: [Bool]) -> Bool {
+  opaque
+
+  awake.size * columns == lanes.size and every id in columns..lanes.size {
+    lanes[id].is_settled() and (awake[id / columns] or lanes[id].is_at_rest())
+  }
+}
+
+spec data Network { lanes: List<Lane>, awake: List<Bool>, width: Width }
+
+spec fn Traffic.network(self) -> Network {
+  Network { lanes: lanes_in(@pages), awake: @awake, width: @width }
+}
+
+spec fn Network.is_sound_but_for(self, withdrawn: Int) -> Bool {
+  @awake.size * columns == @lanes.size
+    and are_linked(@lanes, @width)
+    and are_offered(@lanes, withdrawn)
+    and are_settled(@lanes, @awake)
+}
+
+const no_id = -1
+
+pub spec fn Traffic.is_sound(self) -> Bool { @network().is_sound_but_for(no_id) }
+
+// What a lane holds, without its links.
+pub spec data Load { role: Role, slots: List<Kind?> }
+
+spec fn loads_of(lanes: [Lane]) -> [Load] {
+  opaque
+
+  claim result.size == lanes.size
+  claim every id in 0..lanes.size {
+    result[id] == Load { role: lanes[id].role, slots: lanes[id].slots }
+  }
+
+  lanes.map(lane => Load { role: lane.role, slots: lane.slots })
+}
+
+pub spec fn Traffic.loads(self) -> [Load] { loads_of(lanes_in(@pages)) }
+
+// Returns a lane's slots as they're stored. An id that isn't in use has none.
+pub spec fn Traffic.contents(self, id: LaneId) -> [Kind?] {
+  if id < @loads().size { @loads()[id].slots } else { [] }
+}
+
+// Returns a lane's slots as callers see them. Only a carousel's are stored in another order.
+pub spec fn Traffic.slots(self, id: LaneId) -> [Kind?] {
+  contents = @contents(id)
+  if contents.size > 0 and @loads()[id].role is :carousel {
+    slots.rotated(contents, @ticks % contents.size)
+  } else {
+    contents
+  }
+}
+
+spec fn census(loads: [Load], kind: Kind) -> Int {
+  opaque
+
+  loads.sum(load => count_in(load.slots, kind))
+}
+
+// Counts the items of a kind that are on a lane, or are delivered and not yet taken.
+pub spec fn Traffic.count_of(self, kind: Kind) -> Int {
+  census(@loads(), kind) + @outbox.deliveries.count(delivery => delivery.kind == kind)
+}
+
+// An edit has left the lanes sound, and hasn't touched the clock or the deliveries.
+pub spec fn Traffic.follows(self, before: Traffic) -> Bool {
+  @is_sound() and @ticks == before.ticks and @outbox.deliveries == before.outbox.deliveries
+}
+
+pub spec fn Traffic.has_items_of(self, before: Traffic) -> Bool {
+  @follows(before) and @loads() == before.loads()
+}
+
+// Only one lane's slots have changed.
+pub spec fn Traffic.differs_only_in(self, before: Traffic, id: LaneId) -> Bool {
+  @follows(before)
+    and id < before.loads().size
+    and @loads()
+      == before.loads().with_item_at(id, Load { ..before.loads()[id], slots: @contents(id) })
+}
