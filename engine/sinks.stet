@@ -85,37 +85,56 @@ pub inline fn Traffic.should_sort_sinks(self) -> Bool {
 
 // Shares the sinks' ids out again, in order of row and column, and returns them.
 pub fn Traffic.sort_sinks(edit self) -> List<LaneId> {
+  proved require @is_sound()
+  claim @has_items_of(old self)
+
+  ids = @sink_ids()
+  sinks = ids
+    .sorted_by(id => (@ends[id].back.y, @ends[id].back.x))
+    .map(id => Sink { ends: @ends[id], feeders: @feeders_of(id) })
+
+  for id in ids {
+    invariant @has_items_of(old self)
+
+    @move_feeders(id, parked)
+  }
+
+  for index, id in ids {
+    invariant @has_items_of(old self)
+
+    @place_sink(id, sinks[index])
+  }
+
+  @outbox.unsorted_count = none
+  ids
+}
+
+fn Traffic.sink_ids(self) -> List<LaneId> {
   var ids = List<LaneId>()
   for index in 1..@pages.size {
     if @pages[index].role is not :sink { continue }
-    @awake[index] = true
     for column in 0..@lanes_per_page { ids.push(lane_at(index, column)) }
   }
 
   vacant = Set.of(@vacancies(:sink, 0))
   ids.retain(id => not vacant.has(id))
-  sinks = ids
-    .sorted_by(id => (@ends[id].back.y, @ends[id].back.x))
-    .map(id => Sink { ends: @ends[id], gate: @gate(id), feeders: @feeders_of(id) })
-
-  for index, id in ids { @place_sink(id, sinks[index]) }
-  @outbox.unsorted_count = none
   ids
 }
 
-data Sink { ends: Ends, gate: Gate, feeders: [LaneId; 4] }
+data Sink { ends: Ends, feeders: [LaneId; 4] }
 
-// The sink's gate comes with it, so the offers that were made to it still stand.
+// While the sinks change places, their feeders lead to this lane of the first page. That's as good
+// as closed, but each exit still says which side it's for.
+const parked: LaneId = 1
+
 fn Traffic.place_sink(edit self, id: LaneId, sink: Sink) {
+  proved require @is_sound()
+  claim @has_items_of(old self)
+
   @ends[id] = sink.ends
-  @gate(id) = sink.gate
   for side in Direction.all {
-    feeder = sink.feeders[Int(side)]
-    @feeder(id, side) = feeder
-    if feeder == no_lane { continue }
-    for way in 0..2 {
-      edit exit = @page(feeder).exits[way][column_of(feeder)]
-      if exit != closed and side_of(exit) == Int(side) { exit = inlet(id, side) }
-    }
+    invariant @has_items_of(old self)
+
+    @redirect(sink.feeders[Int(side)], inlet(parked, side), inlet(id, side))
   }
 }

@@ -222,3 +222,31 @@ pub proof fn all_are_dealt(taken: [Bool], kinds: [Kind]) {
     prove dealt(taken, kinds)[..last] == dealt(taken[..last], kinds[..rank])
   }
 }
+
+pub proof fn counts_join(a: [Kind?], b: [Kind?]) {
+  claim every kind: Kind {
+    count_in(a + b, kind) == count_in(a, kind) + count_in(b, kind)
+  } by {
+    count_of_concat(a, b, some(kind))
+  }
+}
+
+pub proof fn empty_has_none(size: Int) {
+  require size >= 0
+  claim every kind: Kind { count_in(empty(size), kind) == 0 }
+}
+
+pub proof fn items_are_counted(slots: [Kind?]) {
+  claim every kind: Kind { items_in(slots).count_of(kind) == count_in(slots, kind) }
+
+  if slots.size > 0 {
+    items_are_counted(slots[..slots.size - 1])
+    counts_join(slots[..slots.size - 1], [slots[slots.size - 1]])
+    prove slots == slots[..slots.size - 1] + [slots[slots.size - 1]]
+  }
+}
+
+pub proof fn rotation_is_undone(slots: [Kind?], count: Int) {
+  require 0 <= count <= slots.size
+  claim rotated(rotated(slots, slots.size - count), count) == slots
+}

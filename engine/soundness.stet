@@ -211,3 +211,39 @@ pub spec fn Traffic.differs_only_in(self, before: Traffic, id: LaneId) -> Bool {
     and @loads()
       == before.loads().with_item_at(id, Load { ..before.loads()[id], slots: @contents(id) })
 }
+
+// An edit has neither lost an item nor added one.
+pub spec fn Traffic.keeps_items_of(self, before: Traffic) -> Bool {
+  @follows(before) and every kind: Kind { @count_of(kind) == before.count_of(kind) }
+}
+
+// Every other lane has the slots that it had, and no lane's role has changed.
+pub spec fn Traffic.keeps_all_but(self, before: Traffic, ids: [LaneId]) -> Bool {
+  every id: LaneId {
+    (ids.has(id) or @contents(id) == before.contents(id))
+      and (before.role_of(id) is none or @role_of(id) == before.role_of(id))
+  }
+}
+
+// Some lanes have been replaced by others, which may have the same ids or vacant ones.
+pub spec fn Traffic.has_moved(self, before: Traffic, from: [LaneId], to: [LaneId]) -> Bool {
+  @keeps_all_but(before, from + to)
+    and (every id in from { to.has(id) or @contents(id) == [] })
+    and every id in to { from.has(id) or before.contents(id) == [] }
+}
+
+pub spec fn Traffic.role_of(self, id: LaneId) -> Role? {
+  if id < @loads().size { @loads()[id].role } else { none }
+}
+
+spec fn Traffic.has_lost(self, before: Traffic, id: LaneId, taken: [Kind?]) -> Bool {
+  @follows(before) and @keeps_all_but(before, [id]) and every kind: Kind {
+    @count_of(kind) == before.count_of(kind) - count_in(taken, kind)
+  }
+}
+
+spec fn Traffic.has_gained(self, before: Traffic, id: LaneId, added: [Kind?]) -> Bool {
+  @follows(before) and @keeps_all_but(before, [id]) and every kind: Kind {
+    @count_of(kind) == before.count_of(kind) + count_in(added, kind)
+  }
+}

@@ -16,7 +16,7 @@ import ./merge
 import ./packed { Width }
 import ./pieces { Delivery, Direction, Kind, Tile }
 import ./rows { Column, Numbers, Slot, columns }
-import ./slots { count_in, front_of, jam_of }
+import ./slots { count_in, front_of, items_in, jam_of }
 import ./tracks { Capacity, Stretch, Tracks }
 
 // A lane's page, times 64, plus its column.

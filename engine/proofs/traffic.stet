@@ -484,3 +484,91 @@ proof fn slot_is_written(
 
   slot_is_stored(before, id, slot)
 }
+
+proof fn lane_is_spliced(
+  before: Traffic,
+  after: Traffic,
+  id: LaneId,
+  slots: [Kind?],
+  announced: Kind,
+) {
+  spec lanes = lanes_in(before.pages)
+
+  require before.is_sound(),
+    id < lanes.size,
+    after.ticks == before.ticks,
+    after.outbox.deliveries == before.outbox.deliveries
+  require after.network()
+    == Network { ..before.network(), lanes: with_items(lanes, id, slots, announced) }.stirred(id)
+  require lanes[id].is_detached() or front_of(slots) == front_of(lanes[id].slots)
+
+  claim after.follows(before) and after.contents(id) == slots and after.keeps_all_but(before, [id])
+  claim every kind: Kind {
+    after.count_of(kind) - count_in(slots, kind)
+      == before.count_of(kind) - count_in(before.contents(id), kind)
+  }
+
+  lane_is_sound(before.network(), id, no_id)
+  editing_is_sound(before.network(), id, slots, announced, no_id)
+  census_changes(before, after, id)
+}
+
+proof fn page_is_added(before: Traffic, after: Traffic) {
+  spec count = before.loads().size
+
+  require before.is_sound(),
+    after.ticks == before.ticks,
+    after.outbox.deliveries == before.outbox.deliveries
+  require after.width == before.width,
+    after.awake == before.awake + [false],
+    after.pages.size == before.pages.size + 1
+  require every index in 0..before.pages.size { identical(after.pages[index], before.pages[index]) }
+  require every column in 0..columns {
+    after.pages[before.pages.size].lane(column).is_blank(after.width)
+  }
+
+  claim after.keeps_items_of(before) and after.keeps_all_but(before, [])
+
+  prove every id in 0..count { lanes_in(after.pages)[id] == lanes_in(before.pages)[id] }
+  prove every id in count..count + columns { lanes_in(after.pages)[id].is_blank(after.width) }
+  blanks_are_sound(before.network(), after.network())
+  prove after.loads() == before.loads() + after.loads()[count..]
+  prove every load in after.loads()[count..] { load.slots == [] }
+  prove every kind: Kind { census(after.loads(), kind) == census(before.loads(), kind) } by {
+    unfold census(after.loads(), kind)
+    unfold census(before.loads(), kind)
+    sum_join(before.loads(), after.loads()[count..], load => count_in(load.slots, kind))
+    sum_bounds(after.loads()[count..], load => count_in(load.slots, kind), 0, 0)
+  }
+}
+
+// A lane has been cut in two, and the part that kept its id has then moved.
+proof fn part_is_moved(
+  before: Traffic,
+  cut: Traffic,
+  after: Traffic,
+  id: LaneId,
+  other: LaneId,
+  moved: LaneId,
+) {
+  require cut.keeps_all_but(before, [id, other]), after.has_moved(cut, [id], [moved])
+  require other != id, before.contents(other) == [], cut.contents(other).size > 0
+  claim after.contents(other) == cut.contents(other)
+  claim after.has_moved(before, [id], [other, moved])
+    and after.has_moved(before, [id], [moved, other])
+}
+
+// A lane has moved, and has then taken in all of another.
+proof fn part_is_absorbed(
+  before: Traffic,
+  fitted: Traffic,
+  after: Traffic,
+  id: LaneId,
+  other: LaneId,
+  moved: LaneId,
+) {
+  require fitted.has_moved(before, [id], [moved]), after.keeps_all_but(fitted, [moved, other])
+  require other != id, after.contents(other) == []
+  claim after.has_moved(before, [id, other], [moved])
+    and after.has_moved(before, [other, id], [moved])
+}
