@@ -63,7 +63,9 @@ simd fn deliver_all(
   for index in 1..pages.size {
     if not awake[index] or pages[index].role is not :sink { continue }
     awake[index] = false
-    each_column(masks.bitmask_x64(k => gate.is_waited_for(pages[index].gates[k])), column => {
+    var left = masks.bitmask_x64(k => gate.is_waited_for(pages[index].gates[k]))
+    while left != 0 {
+      column = take_column(edit left)
       sink = ends[lane_at(index, column)].back
       first = deliveries.size
       loop {
@@ -73,7 +75,7 @@ simd fn deliver_all(
       }
 
       if deliveries.size > first + 1 { deliveries[first..].sort_by(each => each.kind) }
-    })
+    }
   }
 
   count

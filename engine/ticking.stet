@@ -17,12 +17,17 @@ pub fn Traffic.tick(edit self) {
   advance_all(edit @pages, edit @awake)
 }
 
-inline fn each_column(mask: u64, visit: fn(Column)) {
-  var left = mask
-  while left != 0 {
-    visit(left.trailing_zeros() % columns)
-    left &= left - 1
+// Removes the first column from a set of them, and returns it.
+inline fn take_column(edit left: u64) -> Column {
+  proved require left != 0
+  claim bit(old left, result) and left < old left
+  claim every column in 0..columns {
+    bit(left, column) == (bit(old left, column) and column != result)
   }
+
+  column = left.trailing_zeros() % columns
+  left &= left - 1
+  column
 }
 
 inline fn lane_at(page: Size, column: Column) -> LaneId { u32(page * columns + column) }
@@ -40,9 +45,11 @@ simd fn admit_all(
   var count = first_count
   for index in 1..pages.size {
     if not awake[index] { continue }
-    each_column(masks.bitmask_x64(k => gate.can_admit(pages[index].gates[k])), column => {
+    var left = masks.bitmask_x64(k => gate.can_admit(pages[index].gates[k]))
+    while left != 0 {
+      column = take_column(edit left)
       admit(edit pages, edit awake, edit followers, edit count, index, column)
-    })
+    }
   }
 
   count
@@ -104,13 +111,14 @@ inline fn release(
 simd fn turn_full_loops(edit pages: [Page], edit awake: [Bool], edit followers: [LaneId]) {
   for index in 1..pages.size {
     if not awake[index] { continue }
-    each_column(masks.bitmask_x64(k => gate.starts_search(pages[index].gates[k])), column => {
-      id = lane_at(index, column)
+    var left = masks.bitmask_x64(k => gate.starts_search(pages[index].gates[k]))
+    while left != 0 {
+      id = lane_at(index, take_column(edit left))
       if is_in_full_loop(edit pages, edit awake, id) {
         followers[0] = id
         admit_followers(edit pages, edit awake, edit followers, 1)
       }
-    })
+    }
   }
 }
 
@@ -143,7 +151,11 @@ simd fn advance_all(edit pages: [Page], edit awake: [Bool]) {
     pages[index].prefetch_for_offers()
     advanced = pages[index].advance()
     awake[index] = advanced.any_moved
-    each_column(advanced.arrived, column => { offer_front(edit pages, edit awake, index, column) })
+    var left = advanced.arrived
+    while left != 0 {
+      column = take_column(edit left)
+      offer_front(edit pages, edit awake, index, column)
+    }
   }
 }
 

@@ -15,7 +15,7 @@ import ./gate { Flags, Gate, Side }
 import ./merge
 import ./packed { Width }
 import ./pieces { Delivery, Direction, Kind, Tile }
-import ./rows { Column, Numbers, Slot, columns }
+import ./rows { Column, Numbers, Slot, bit, columns }
 import ./slots { count_in, front_of, items_in, jam_of }
 import ./tracks { Capacity, Stretch, Tracks }
 
@@ -206,7 +206,8 @@ inline fn Traffic.has_offer(self, id: LaneId) -> Bool {
 pub inline fn Traffic.each_with_front_item(self, visit: fn(LaneId)) {
   for index, page in @pages {
     if page.role is not :lane { continue }
-    each_column(page.tracks.fronts(), column => visit(lane_at(index, column)))
+    var left = page.tracks.fronts()
+    while left != 0 { visit(lane_at(index, take_column(edit left))) }
   }
 }
 
