@@ -35,11 +35,25 @@ pub fn Traffic.take_deliveries(edit self) -> List<Delivery> {
 
 // Delivers every item that's waiting at a sink, and returns the number of followers.
 fn Traffic.deliver(edit self) -> Size {
+  proved require @is_sound()
+  claim result <= @followers.size
+    and is_delivering((old self).network(), lanes_in(@pages), @awake, @followers[..result])
+  claim are_drained(lanes_in(@pages), lanes_in(@pages).size)
+    and are_delivered(lanes_in(@pages), @ends, @ticks, old @outbox.deliveries, @outbox.deliveries)
+
+  start: Start = proof_only(@network())
   edit outbox = @outbox
   first = outbox.deliveries.size
   outbox.deliveries.reserve(outbox.last_count + outbox.last_count / 8)
-  count =
-    deliver_all(edit @pages, edit @awake, edit @followers, @ends, edit outbox.deliveries, @ticks)
+  count = deliver_all(
+    edit @pages,
+    edit @awake,
+    edit @followers,
+    @ends,
+    edit outbox.deliveries,
+    @ticks,
+    start,
+  )
   outbox.last_count = outbox.deliveries.size - first
   if edit outbox.unsorted_count is some(unsorted) {
     unsorted += outbox.last_count
@@ -56,29 +70,125 @@ simd fn deliver_all(
   ends: [Ends],
   edit deliveries: List<Delivery>,
   tick: Int,
+  start: Start,
 ) -> Size {
   require awake.size == pages.size
+  proved require start.is_sound_but_for(no_id)
+    and start.lanes == lanes_in(pages)
+    and start.awake == awake
+  claim result <= followers.size
+    and is_delivering(start, lanes_in(pages), awake, followers[..result])
+  claim are_drained(lanes_in(pages), lanes_in(pages).size)
+  claim are_delivered(lanes_in(pages), ends, tick, old deliveries, deliveries)
 
+  proof nothing_is_delivered(start, ends, tick, deliveries)
   var count: Size = 0
+  prove followers[..count] == []
   for index in 1..pages.size {
-    if not awake[index] or pages[index].role is not :sink { continue }
+    spec lanes = lanes_in(pages)
+
+    invariant count <= followers.size and is_delivering(start, lanes, awake, followers[..count])
+    invariant are_drained(lanes, index * columns)
+      and are_delivered(lanes, ends, tick, old deliveries, deliveries)
+    invariant every later in index..awake.size { awake[later] or not start.awake[later] }
+
+    if not awake[index] or pages[index].role is not :sink {
+      prove every id in index * columns..index * columns + columns {
+        lanes_in(pages)[id].role is not :sink or not lanes_in(pages)[id].flags.is_waited_for()
+      } by {
+        lane_is_decided(start, lanes_in(pages), awake, id)
+      }
+
+      continue
+    }
+
+    proof sinks_may_sleep(start, lanes_in(pages), awake, index)
     awake[index] = false
     var left = masks.bitmask_x64(k => gate.is_waited_for(pages[index].gates[k]))
     while left != 0 {
-      column = take_column(edit left)
-      sink = ends[lane_at(index, column)].back
-      first = deliveries.size
-      loop {
-        kind = release(edit pages, edit awake, edit followers, edit count, index, column)
-        deliveries.push(Delivery { tick, sink, kind })
-        if not gate.is_waited_for(pages[index].gates[column]) { break }
+      spec now = lanes_in(pages)
+
+      invariant count <= followers.size and is_delivering(start, now, awake, followers[..count])
+      invariant are_drained(now, index * columns)
+        and are_delivered(now, ends, tick, old deliveries, deliveries)
+      invariant every later in index + 1..awake.size { awake[later] or not start.awake[later] }
+      invariant every id in index * columns..index * columns + columns {
+        now[id].role is :sink and now[id].flags.is_waited_for() == bit(left, id % columns)
       }
 
-      if deliveries.size > first + 1 { deliveries[first..].sort_by(each => each.kind) }
+      decreases left
+
+      id = lane_at(index, take_column(edit left))
+      drain(
+        edit pages,
+        edit awake,
+        edit followers,
+        edit count,
+        id,
+        ends,
+        edit deliveries,
+        tick,
+        start,
+        proof_only(old deliveries),
+      )
     }
   }
 
   count
+}
+
+// Delivers every item that's waiting at one sink, in order of kind.
+inline fn drain(
+  edit pages: [Page],
+  edit awake: [Bool],
+  edit followers: [LaneId],
+  edit count: Size,
+  id: LaneId,
+  ends: [Ends],
+  edit deliveries: List<Delivery>,
+  tick: Int,
+  start: Start,
+  earlier: ProofOnly<List<Delivery>>,
+) {
+  spec before = lanes_in(old pages)
+
+  proved require count <= followers.size and is_delivering(start, before, awake, followers[..count])
+  proved require are_delivered(before, ends, tick, earlier, deliveries)
+  proved require columns <= id < before.size
+    and before[id].role is :sink
+    and before[id].flags.is_waited_for()
+  claim count <= followers.size and is_delivering(start, lanes_in(pages), awake, followers[..count])
+  claim are_delivered(lanes_in(pages), ends, tick, earlier, deliveries)
+  claim not lanes_in(pages)[id].flags.is_waited_for()
+    and has_same_offers_but_at(lanes_in(pages), before, id)
+  claim every index in 0..awake.size { awake[index] or not (old awake)[index] }
+
+  sink = ends[id].back
+  first = deliveries.size
+  loop {
+    spec lanes = lanes_in(pages)
+
+    invariant count <= followers.size and is_delivering(start, lanes, awake, followers[..count])
+    invariant first <= deliveries.size and are_delivered(lanes, ends, tick, earlier, deliveries)
+    invariant has_same_offers_but_at(lanes, before, id) and lanes[id].flags.is_waited_for()
+    invariant every index in 0..awake.size { awake[index] or not (old awake)[index] }
+
+    spec was = lanes_in(pages)
+    spec was_awake = awake
+    spec pending = followers[..count]
+    kind = release(edit pages, edit awake, edit followers, edit count, page_of(id), column_of(id))
+    proof offer_is_taken(start, was, was_awake, id, was[id].slots, was[id].announced)
+    prove with_items(released(was, id), id, was[id].slots, was[id].announced) == lanes_in(pages)
+    proof follower_is_listed(was, lanes_in(pages), pending, no_id, id)
+    proof item_is_delivered(was, id, ends, tick, earlier, deliveries, Delivery { tick, sink, kind })
+    prove has_served(lanes_in(pages), was, id)
+    deliveries.push(Delivery { tick, sink, kind })
+    if not gate.is_waited_for(pages[page_of(id)].gates[column_of(id)]) { break }
+  }
+
+  spec unsorted = deliveries
+  if deliveries.size > first + 1 { deliveries[first..].sort_by(each => each.kind) }
+  proof order_is_free(lanes_in(pages), ends, tick, earlier, unsorted, deliveries)
 }
 
 pub inline fn Traffic.should_sort_sinks(self) -> Bool {

@@ -54,6 +54,9 @@ spec fn Lane.wanted(self) -> Inlet {
   if @role is :lane and front_of(@slots) is some(kind) { @exits.for_kind(kind) } else { closed }
 }
 
+// Returns the feeder whose turn it is, if any has an item waiting.
+spec fn Lane.source(self) -> LaneId { @feeders[@flags.turn()] }
+
 spec fn Lane.is_detached(self) -> Bool { @exits.matching == closed and @exits.others == closed }
 
 spec fn Lane.knows_front(self) -> Bool {
@@ -124,6 +127,7 @@ spec fn Lane.is_settled(self) -> Bool {
   @role is not :lane
     or (not @flags.enters
       and not @flags.leaves
+      and not @flags.is_searched
       and (@slots.size == 0 or @flags.is_full == @is_full()))
 }
 
@@ -190,9 +194,13 @@ spec fn census(loads: [Load], kind: Kind) -> Int {
   loads.sum(load => count_in(load.slots, kind))
 }
 
+pub spec fn count_delivered(deliveries: [Delivery], kind: Kind) -> Int {
+  deliveries.count(delivery => delivery.kind == kind)
+}
+
 // Counts the items of a kind that are on a lane, or are delivered and not yet taken.
 pub spec fn Traffic.count_of(self, kind: Kind) -> Int {
-  census(@loads(), kind) + @outbox.deliveries.count(delivery => delivery.kind == kind)
+  census(@loads(), kind) + count_delivered(@outbox.deliveries, kind)
 }
 
 // An edit has left the lanes sound, and hasn't touched the clock or the deliveries.

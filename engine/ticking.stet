@@ -7,15 +7,21 @@
 part of traffic
 
 pub fn Traffic.tick(edit self) {
+  proved require @is_sound()
+
   @ticks += 1
+  start: Start = proof_only(@network())
 
   // This puts the sinks' pages to sleep, so the next three steps only see lanes.
   var count = @deliver()
-  count = admit_all(edit @pages, edit @awake, edit @followers, count)
-  admit_followers(edit @pages, edit @awake, edit @followers, count)
-  turn_full_loops(edit @pages, edit @awake, edit @followers)
+  count = admit_all(edit @pages, edit @awake, edit @followers, count, start)
+  admit_followers(edit @pages, edit @awake, edit @followers, count, start)
+  turn_full_loops(edit @pages, edit @awake, edit @followers, start)
   advance_all(edit @pages, edit @awake)
 }
+
+// The lanes as they were when the tick began, which only the proofs read.
+type Start = ProofOnly<Network>
 
 // Removes the first column from a set of them, and returns it.
 inline fn take_column(edit left: u64) -> Column {
@@ -39,16 +45,61 @@ simd fn admit_all(
   edit awake: [Bool],
   edit followers: [LaneId],
   first_count: Size,
+  start: Start,
 ) -> Size {
   require awake.size == pages.size
+  proved require first_count <= followers.size
+    and is_deciding(start, lanes_in(pages), awake, followers[..first_count], no_id)
+  proved require are_drained(lanes_in(pages), lanes_in(pages).size)
+    and are_unserved(lanes_in(pages), 0)
+  claim result <= followers.size
+    and is_deciding(start, lanes_in(pages), awake, followers[..result], no_id)
+  claim are_served(lanes_in(pages)) and has_same_flow(lanes_in(pages), lanes_in(old pages))
 
   var count = first_count
   for index in 1..pages.size {
-    if not awake[index] { continue }
+    spec lanes = lanes_in(pages)
+
+    invariant count <= followers.size
+      and is_deciding(start, lanes, awake, followers[..count], no_id)
+    invariant are_drained(lanes, lanes.size) and has_same_flow(lanes, lanes_in(old pages))
+    invariant are_unserved(lanes, index * columns)
+    invariant every id in columns..min(index * columns, lanes.size) { not lanes[id].is_ready() }
+
+    if not awake[index] {
+      prove every id in index * columns..index * columns + columns {
+        not lanes_in(pages)[id].is_ready()
+      } by {
+        lane_is_decided(start, lanes_in(pages), awake, id)
+      }
+
+      continue
+    }
+
     var left = masks.bitmask_x64(k => gate.can_admit(pages[index].gates[k]))
+    prove every k in 0..columns {
+      bit(left, k) == lanes_in(pages)[index * columns + k].is_ready()
+    } by {
+      lane_is_decided(start, lanes_in(pages), awake, index * columns + k)
+    }
+
     while left != 0 {
+      spec now = lanes_in(pages)
+
+      invariant count <= followers.size
+        and is_deciding(start, now, awake, followers[..count], no_id)
+      invariant are_drained(now, now.size) and has_same_flow(now, lanes_in(old pages))
+      invariant awake[index] and are_unserved(now, index * columns + columns)
+      invariant every id in columns..index * columns + columns {
+        now[id].is_ready() == (id >= index * columns and bit(left, id % columns))
+      }
+
+      decreases left
+
       column = take_column(edit left)
-      admit(edit pages, edit awake, edit followers, edit count, index, column)
+      prove lanes_in(pages)[index * columns + column].is_ready()
+      proof other_is_next(lanes_in(pages), followers[..count], index * columns + column)
+      admit(edit pages, edit awake, edit followers, edit count, index, column, start, proof_only(0))
     }
   }
 
@@ -61,17 +112,48 @@ simd fn admit_followers(
   edit awake: [Bool],
   edit followers: [LaneId],
   first_count: Size,
+  start: Start,
 ) {
   require awake.size == pages.size
+  proved require first_count <= followers.size and are_served(lanes_in(pages))
+  proved require is_deciding(start, lanes_in(pages), awake, followers[..first_count], no_id)
+    or is_next(start, lanes_in(pages), awake, followers[..first_count])
+  claim is_deciding(start, lanes_in(pages), awake, [], no_id)
+  claim are_served(lanes_in(pages)) and has_same_flow(lanes_in(pages), lanes_in(old pages))
 
-  var count = first_count, done = 0
+  var count = first_count, done: Size = 0
   while done < count {
+    spec lanes = lanes_in(pages)
+
+    invariant done <= count <= followers.size
+    invariant is_deciding(start, lanes, awake, followers[done..count], no_id)
+      or is_next(start, lanes, awake, followers[done..count])
+    invariant are_served(lanes) and has_same_flow(lanes, lanes_in(old pages))
+
+    spec pending = followers[done..count]
+    proof if not is_next(start, lanes_in(pages), awake, pending) {
+      follower_is_next(start, lanes_in(pages), awake, pending)
+    }
+
     id = followers[done]
-    admit(edit pages, edit awake, edit followers, edit count, page_of(id), column_of(id))
     done += 1
+    prove pending[1..] == followers[done..count]
+    admit(
+      edit pages,
+      edit awake,
+      edit followers,
+      edit count,
+      page_of(id),
+      column_of(id),
+      start,
+      proof_only(done),
+    )
   }
+
+  prove followers[done..count] == []
 }
 
+// The followers before `done` have been served.
 inline fn admit(
   edit pages: [Page],
   edit awake: [Bool],
@@ -79,9 +161,35 @@ inline fn admit(
   edit count: Size,
   index: Size,
   column: Column,
+  start: Start,
+  done: ProofOnly<Size>,
 ) {
+  spec id = index * columns + column
+  spec before = lanes_in(old pages)
+
+  proved require done <= count <= followers.size
+    and is_deciding(start, before, awake, followers[done..count], id)
+  proved require 1 <= index < awake.size and awake[index] and before[id].can_be_served()
+  claim done <= count <= followers.size
+    and is_deciding(start, lanes_in(pages), awake, followers[done..count], no_id)
+  claim awake[index]
+    and has_served(lanes_in(pages), before, id)
+    and has_same_flow(lanes_in(pages), before)
+
   kind = release(edit pages, edit awake, edit followers, edit count, index, column)
+  spec taken = pages
+  prove taken[index].lane(column) == released(before, id)[id]
   pages[index].tracks.announce(column, kind)
+  proof items_are_edited(taken, pages, id)
+  spec lane = lanes_in(pages)[id]
+  proof offer_is_taken(start, before, old awake, id, lane.slots, lane.announced)
+  proof follower_is_listed(before, lanes_in(pages), (old followers)[done..old count], id, id)
+  prove followers[done..count] == (old followers)[done..old count] + follower_of(before, id)
+  prove every other: Kind {
+    in_flight(lanes_in(pages), other) == in_flight(before, other)
+  } by {
+    flow_changes(before, id, lane.slots, lane.announced, other)
+  }
 }
 
 // Tells the item whose turn it is at a lane to leave its own, and returns its kind.
@@ -93,30 +201,69 @@ inline fn release(
   index: Size,
   column: Column,
 ) -> Kind {
+  spec id = index * columns + column
+  spec before = lanes_in(old pages)
+
+  proved require id < before.size and before[id].flags.is_waited_for()
+  claim before[id].source() < before.size and lanes_in(pages) == released(before, id)
+  claim result == before[before[id].source()].front_kind
+  claim before[id].source() / columns < awake.size
+    and awake == (old awake).with_item_at(before[id].source() / columns, true)
+  claim old count <= count <= followers.size
+    and followers[..count] == (old followers)[..old count] + follower_of(before, id)
+
   edit page = pages[index]
   admitted = gate.admitted(page.gates[column])
   page.gates[column] = admitted
   feeder = page.feeders[gate.served_index(admitted)][column]
+  proof lane_is_replaced(old pages, pages, id)
+  prove feeder == before[id].source()
+    and lanes_in(pages) == with_flags(before, id, before[id].flags.admitted())
 
+  spec served = pages
   edit source = pages[page_of(feeder)]
   state = source.gates[column_of(feeder)]
   source.gates[column_of(feeder)] = gate.marked_leaving(state)
+  kind = source.front_kinds[column_of(feeder)]
+  proof lane_is_replaced(served, pages, feeder)
+  prove gate.flags_of(state) == lanes_in(served)[feeder].flags
+    and lanes_in(pages) == released(before, id)
+
   awake[page_of(feeder)] = true
   followers[count] = feeder
   count += Int(gate.is_backed_up(state))
-  source.front_kinds[column_of(feeder)]
+  kind
 }
 
 // A full loop has no gap to start from, but each of its items can take the place of the next.
-simd fn turn_full_loops(edit pages: [Page], edit awake: [Bool], edit followers: [LaneId]) {
+simd fn turn_full_loops(
+  edit pages: [Page],
+  edit awake: [Bool],
+  edit followers: [LaneId],
+  start: Start,
+) {
+  proved require is_deciding(start, lanes_in(pages), awake, [], no_id)
+    and are_served(lanes_in(pages))
+  claim is_deciding(start, lanes_in(pages), awake, [], no_id)
+  claim are_served(lanes_in(pages)) and has_same_flow(lanes_in(pages), lanes_in(old pages))
+
   for index in 1..pages.size {
+    invariant is_deciding(start, lanes_in(pages), awake, [], no_id)
+    invariant are_served(lanes_in(pages)) and has_same_flow(lanes_in(pages), lanes_in(old pages))
+
     if not awake[index] { continue }
     var left = masks.bitmask_x64(k => gate.starts_search(pages[index].gates[k]))
     while left != 0 {
+      invariant is_deciding(start, lanes_in(pages), awake, [], no_id)
+      invariant are_served(lanes_in(pages)) and has_same_flow(lanes_in(pages), lanes_in(old pages))
+      decreases left
+
       id = lane_at(index, take_column(edit left))
-      if is_in_full_loop(edit pages, edit awake, id) {
+      if is_in_full_loop(edit pages, edit awake, id, start) {
         followers[0] = id
-        admit_followers(edit pages, edit awake, edit followers, 1)
+        proof other_is_next(lanes_in(pages), [], id)
+        prove followers[..1] == [id] and followers[..1][1..] == []
+        admit_followers(edit pages, edit awake, edit followers, 1, start)
       }
     }
   }
@@ -124,15 +271,44 @@ simd fn turn_full_loops(edit pages: [Page], edit awake: [Bool], edit followers: 
 
 // Follows the lanes whose turn it is back from a full lane, to see whether they lead round to it. A
 // lane has the turn at one other lane at most, so a search that meets an earlier one can stop.
-inline fn is_in_full_loop(edit pages: [Page], edit awake: [Bool], first: LaneId) -> Bool {
+inline fn is_in_full_loop(
+  edit pages: [Page],
+  edit awake: [Bool],
+  first: LaneId,
+  start: Start,
+) -> Bool {
+  proved require is_deciding(start, lanes_in(pages), awake, [], no_id)
+    and are_served(lanes_in(pages))
+  proved require columns <= first < lanes_in(pages).size
+  claim is_deciding(start, lanes_in(pages), awake, [], no_id)
+  claim are_served(lanes_in(pages)) and has_same_flow(lanes_in(pages), lanes_in(old pages))
+  claim if result {
+    awake[first / columns] and lanes_in(pages)[first].can_start_loop()
+  }
+
   var id = first
   loop {
+    spec lanes = lanes_in(pages)
+
+    invariant is_deciding(start, lanes, awake, [], no_id) and columns <= id < lanes.size
+    invariant are_served(lanes) and has_same_flow(lanes, lanes_in(old pages))
+    invariant id == first or (awake[first / columns] and lanes[first].can_start_loop())
+
+    spec before = pages
+    spec was_awake = awake
     edit page = pages[page_of(id)]
     state = page.gates[column_of(id)]
     if not gate.is_stuck(state) { return false }
     page.gates[column_of(id)] = gate.marked_searched(state)
+    next = page.feeders[gate.turn(state)][column_of(id)]
     awake[page_of(id)] = true
-    id = page.feeders[gate.turn(state)][column_of(id)]
+    proof lane_is_replaced(before, pages, id)
+    prove lanes_in(pages)
+      == with_flags(lanes_in(before), id, Flags { ..lanes_in(before)[id].flags, is_searched: true })
+    proof lane_is_decided(start, lanes_in(before), was_awake, id)
+    proof search_is_noted(start, lanes_in(before), was_awake, id)
+    prove next == lanes_in(before)[id].source() and lanes_in(pages)[id].can_start_loop()
+    id = next
     if id == first { return true }
   }
 }

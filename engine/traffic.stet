@@ -8,7 +8,8 @@
 // An item in a front slot is always on offer: the gate of the lane that it wants to enter has a bit
 // set for it. Anything that changes a lane's front or its exits has to withdraw the offer first,
 // and then make it again.
-part soundness, ticking, splicing, sinks, proofs/traffic
+part soundness, ticking, splicing, sinks
+part proofs/traffic, proofs/deciding
 
 import masks
 import ./gate { Flags, Gate, Side }

@@ -387,6 +387,7 @@ spec fn Lane.is_blank(self, width: Width) -> Bool {
     and not @flags.is_waited_for()
     and not @flags.enters
     and not @flags.leaves
+    and not @flags.is_searched
 }
 
 // Blank lanes can be added to a sound network, or be the first page of a new one.
