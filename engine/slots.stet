@@ -250,3 +250,32 @@ pub proof fn rotation_is_undone(slots: [Kind?], count: Int) {
   require 0 <= count <= slots.size
   claim rotated(rotated(slots, slots.size - count), count) == slots
 }
+
+// A full lane that lets an item in has lost its front item, so that item's kind makes no
+// difference.
+pub proof fn full_front_is_dropped(a: [Kind?], b: [Kind?], entering: Kind?) {
+  require is_same_but_for_full_front(a, b), a != b
+  claim jam_of(a) == a.size and jam_of(b) == b.size and b[0] is not none and a[0] is not none
+  claim advanced(a, true, entering) == advanced(b, true, entering)
+
+  prove every slot in 1..a.size { a[slot] == a[1..][slot - 1] and b[slot] == b[1..][slot - 1] }
+}
+
+pub proof fn closed_up_stays(slots: [Kind?]) {
+  claim if is_closed_up(slots) { advanced(slots, false, none) == slots }
+}
+
+pub proof fn advancing_keeps_items(slots: [Kind?], leaves: Bool, entering: Kind?, kind: Kind) {
+  require can_advance(slots, leaves, entering is not none)
+  claim count_in(advanced(slots, leaves, entering), kind)
+    == count_in(slots, kind) - Int(leaves and front_of(slots) == kind) + Int(entering == kind)
+
+  spec gap = if leaves { 0 } else { jam_of(slots) }
+  if gap < slots.size {
+    prove slots == slots[..gap] + [slots[gap]] + slots[gap + 1..]
+    counts_join(slots[..gap], [slots[gap]])
+    counts_join(slots[..gap] + [slots[gap]], slots[gap + 1..])
+    counts_join(slots[..gap], slots[gap + 1..])
+    counts_join(slots[..gap] + slots[gap + 1..], [entering])
+  }
+}

@@ -7,17 +7,123 @@
 part of traffic
 
 pub fn Traffic.tick(edit self) {
+  spec before = lanes_in(old @pages)
+
   proved require @is_sound()
+  claim @is_sound()
+  claim any leavers: Leavers { is_one_tick(before, lanes_in(@pages), leavers.by_id) }
+
+  // Each item that's waiting at a sink is delivered there once, and nothing else is.
+  claim every delivery: Delivery {
+    @outbox.deliveries.count_of(delivery)
+      == (old @outbox.deliveries).count_of(delivery) + bound_for(before, @ends, @ticks, delivery)
+  }
+
+  // No item is lost or duplicated.
+  claim every kind: Kind { @count_of(kind) == (old self).count_of(kind) }
 
   @ticks += 1
   start: Start = proof_only(@network())
 
   // This puts the sinks' pages to sleep, so the next three steps only see lanes.
   var count = @deliver()
+  spec delivered = lanes_in(@pages)
+  proof unfold are_delivered(delivered, @ends, @ticks, old @outbox.deliveries, @outbox.deliveries)
+  prove every delivery: Delivery {
+    delivered_by(delivered, @ends, @ticks, delivery) == bound_for(before, @ends, @ticks, delivery)
+  } by {
+    sinks_get_their_own(start, delivered, @awake, @followers[..count], @ends, @ticks, delivery)
+  }
+
   count = admit_all(edit @pages, edit @awake, edit @followers, count, start)
   admit_followers(edit @pages, edit @awake, edit @followers, count, start)
   turn_full_loops(edit @pages, edit @awake, edit @followers, start)
-  advance_all(edit @pages, edit @awake)
+
+  spec decided = @network()
+  spec plans = plans_for(before, decided.lanes)
+  proof advancing_starts(start, decided.lanes, decided.awake)
+  advance_all(edit @pages, edit @awake, proof_only(plans), proof_only(@width))
+  proof passes_make_a_tick(start, decided.lanes, decided.awake, lanes_in(@pages))
+  proof some_leavers_fit(before, lanes_in(@pages), leavers_in(plans))
+  prove every kind: Kind {
+    census(@loads(), kind) == census(loads_of(before), kind) - in_flight(delivered, kind)
+  } by {
+    tick_keeps_items(start, decided.lanes, decided.awake, lanes_in(@pages), kind)
+  }
+}
+
+// Says of each lane whether its front item leaves it.
+spec data Leavers { by_id: List<Bool> }
+
+// These are the rules of a tick. They're about every lane, whether its page is asleep or awake.
+spec fn is_one_tick(before: [Lane], after: [Lane], leaves: [Bool]) -> Bool {
+  opaque
+
+  after.size == before.size and leaves.size == before.size and every id in 0..before.size {
+    goes_where_it_wants(before, leaves, id) and moves_one_slot(before, after[id], leaves, id)
+  }
+}
+
+// An item only leaves by the exit for its kind. A sink always takes it, and a lane only in its
+// turn.
+spec fn goes_where_it_wants(before: [Lane], leaves: [Bool], id: Int) -> Bool {
+  require 0 <= id < before.size, leaves.size == before.size
+
+  exit = before[id].wanted()
+  if not is_open(exit) { return not leaves[id] }
+  exit / 4 < before.size
+    and if before[exit / 4].role is :sink {
+      leaves[id]
+    } else {
+      not leaves[id] or before[exit / 4].is_served_by(id)
+    }
+}
+
+spec fn Lane.is_served_by(self, feeder: Int) -> Bool {
+  @role is :lane and @flags.is_waited_for() and @source() == feeder
+}
+
+// A lane advances by one slot, and gains the item whose turn it is exactly if that leaves its own
+// lane, as it does whenever there's room. Only then does the turn move on.
+spec fn moves_one_slot(before: [Lane], after: Lane, leaves: [Bool], id: Int) -> Bool {
+  require 0 <= id < before.size, leaves.size == before.size
+
+  was = before[id]
+  if was.role is not :lane { return after.has_links_of(was) and after.slots == was.slots }
+  is_wanted = was.flags.is_waited_for()
+  if is_wanted and not (was.source() < before.size and before[was.source()].wanted() / 4 == id) {
+    return false
+  }
+
+  has_room = was.slots.size > 0 and (not was.is_full() or leaves[id])
+  enters = is_wanted and leaves[was.source()]
+  entering = if enters { front_of(before[was.source()].slots) } else { none }
+  after.has_links_of(was)
+    and after.slots == slots.advanced(was.slots, leaves[id], entering)
+    and enters == (is_wanted and has_room)
+    and after.flags.served == if enters { was.flags.turn() } else { was.flags.served }
+}
+
+// Counts the lanes whose front item wants a sink, and would be a given delivery there.
+spec fn bound_for(lanes: [Lane], ends: [Ends], tick: Int, delivery: Delivery) -> Int {
+  opaque
+
+  lanes.count(lane => is_bound_for(lanes, lane, ends, tick, delivery))
+}
+
+spec fn is_bound_for(
+  lanes: [Lane],
+  lane: Lane,
+  ends: [Ends],
+  tick: Int,
+  delivery: Delivery,
+) -> Bool {
+  sink = lane.wanted() / 4
+  columns <= sink < min(lanes.size, ends.size)
+    and lanes[sink].role is :sink
+    and delivery.tick == tick
+    and delivery.sink == ends[sink].back
+    and front_of(lane.slots) == delivery.kind
 }
 
 // The lanes as they were when the tick began, which only the proofs read.
@@ -313,12 +419,36 @@ inline fn is_in_full_loop(
   }
 }
 
-simd fn advance_all(edit pages: [Page], edit awake: [Bool]) {
+simd fn advance_all(
+  edit pages: [Page],
+  edit awake: [Bool],
+  plans: ProofOnly<List<Plan>>,
+  width: ProofOnly<Width>,
+) {
   require awake.size == pages.size
+  proved require pages.size >= 1 and is_advancing(plans, lanes_in(pages), awake, width, columns, 0)
+  claim Network { lanes: lanes_in(pages), awake, width }.is_sound_but_for(no_id)
+    and are_done(plans, lanes_in(pages))
 
   for index in 1..pages.size {
-    if not awake[index] { continue }
+    invariant is_advancing(plans, lanes_in(pages), awake, width, index * columns, 0)
+
+    spec before = pages
+    spec was_awake = awake
+    spec role = pages[index].role
+    prove every id in index * columns..index * columns + columns {
+      lanes_in(pages)[id].role == role
+    }
+
+    if not awake[index] {
+      proof page_is_skipped(plans, lanes_in(pages), awake, width, index, role, false)
+      prove awake.with_item_at(index, false) == awake
+      continue
+    }
+
     if pages[index].role is not :lane {
+      proof page_is_skipped(plans, lanes_in(pages), awake, width, index, role, role is :sink)
+
       // A sink's page has to stay awake for the next deliveries.
       awake[index] = pages[index].role is :sink
       continue
@@ -327,28 +457,88 @@ simd fn advance_all(edit pages: [Page], edit awake: [Bool]) {
     pages[index].prefetch_for_offers()
     advanced = pages[index].advance()
     awake[index] = advanced.any_moved
+    proof page_advances(
+      plans,
+      lanes_in(before),
+      lanes_in(pages),
+      was_awake,
+      width,
+      index,
+      advanced.arrived,
+      advanced.any_moved,
+    )
+
+    spec end = index * columns + columns
     var left = advanced.arrived
     while left != 0 {
+      invariant is_advancing(plans, lanes_in(pages), awake, width, end, left)
+      invariant every id in end - columns..end {
+        not bit(left, id % columns) or plans[id].has_arrival()
+      }
+
+      decreases left
+
+      spec unoffered = left
+      spec lanes = lanes_in(pages)
+      spec woken = awake
       column = take_column(edit left)
+      proof arrival_is_at_front(plans, lanes, awake, end, index * columns + column)
       offer_front(edit pages, edit awake, index, column)
+      proof arrival_is_offered(
+        plans,
+        lanes,
+        woken,
+        width,
+        end,
+        unoffered,
+        index * columns + column,
+        left,
+      )
     }
   }
+
+  proof advancing_ends(plans, lanes_in(pages), awake, width)
 }
 
 // A page also counts as moving if an item is about to enter it.
 inline fn Page.advance(edit self) -> rows.Advanced {
+  claim every k in 0..columns {
+    @lane(k).is_advanced_from((old self).lane(k), bit(result.arrived, k), result.any_moved)
+  }
+
   var leaves: Numbers = [0; columns], enters: Numbers = [0; columns]
   for k in 0..columns {
+    invariant every j in 0..k {
+      leaves[j] == Int(gate.flags_of(@gates[j]).leaves)
+        and enters[j] == Int(gate.flags_of(@gates[j]).enters)
+    }
+
     leaves[k] = u16(gate.is_left(@gates[k]))
     enters[k] = u16(gate.is_entered(@gates[k]))
   }
 
   advanced = @tracks.advance(leaves, enters)
   for k in 0..columns {
+    invariant every j in 0..columns {
+      spec was = gate.flags_of((old @gates)[j])
+      gate.flags_of(@gates[j])
+        == if j < k { was.settled(jam_of(@tracks.slots(j)) == @tracks.sizes[j]) } else { was }
+    }
+
     @gates[k] = gate.settled(@gates[k], @tracks.is_full(k), enters[k] == 1)
   }
 
   busy = masks.bitmask_x64(k => ((leaves[k] | enters[k]) != 0) | gate.can_admit(@gates[k]))
+  prove every k in 0..columns {
+    busy != 0 or (leaves[k] == 0 and enters[k] == 0 and not gate.flags_of(@gates[k]).can_admit())
+  }
+
+  prove every k in 0..columns {
+    advanced.any_moved or busy != 0 or slots.is_closed_up(@tracks.slots(k))
+  } by {
+    slots.closed_up_stays((old @tracks).slots(k))
+  }
+
   rows.Advanced { ..advanced, any_moved: advanced.any_moved | (busy != 0) }
 }
 

@@ -9,7 +9,7 @@
 // set for it. Anything that changes a lane's front or its exits has to withdraw the offer first,
 // and then make it again.
 part soundness, ticking, splicing, sinks
-part proofs/traffic, proofs/deciding
+part proofs/traffic, proofs/deciding, proofs/advancing, proofs/ticking
 
 import masks
 import ./gate { Flags, Gate, Side }

@@ -1,0 +1,214 @@
+// Puts the two passes of a tick together.
+part of traffic
+
+spec fn leavers_in(plans: [Plan]) -> [Bool] {
+  opaque
+
+  claim result.size == plans.size
+  claim every id in 0..plans.size { result[id] == plans[id].leaves }
+
+  plans.map(plan => plan.leaves)
+}
+
+// Once the first pass is over, a lane's gate says the same as its feeders' do.
+proof fn entry_is_matched(start: Network, decided: [Lane], awake: [Bool], id: Int) {
+  spec was = start.lanes[id]
+  spec lane = decided[id]
+
+  require is_deciding(start, decided, awake, [], no_id),
+    are_served(decided),
+    columns <= id < decided.size,
+    was.role is :lane
+
+  claim if was.flags.is_waited_for() {
+    was.source() < decided.size
+      and start.lanes[was.source()].role is :lane
+      and start.lanes[was.source()].wanted() / 4 == id
+      and lane.flags.enters == decided[was.source()].flags.leaves
+      and (not lane.flags.enters or front_of(start.lanes[was.source()].slots) == lane.announced)
+      and (lane.flags.enters or was.slots.size == 0 or (was.is_full() and not lane.flags.leaves))
+  } else {
+    not lane.flags.enters
+  }
+
+  claim lane.flags.served == if lane.flags.enters { was.flags.turn() } else { was.flags.served }
+
+  lane_is_decided(start, decided, awake, id)
+  lane_is_sound(start, id, no_id)
+  prove not lane.is_following() by { unfold are_listed(decided, [], no_id) }
+  prove not lane.is_ready()
+  if was.flags.is_waited_for() {
+    offer_is_real(start, id, was.flags.turn())
+    lane_is_decided(start, decided, awake, was.source())
+  }
+}
+
+proof fn exit_is_matched(start: Network, decided: [Lane], awake: [Bool], id: Int) {
+  spec exit = start.lanes[id].wanted()
+  spec leaves = start.lanes[id].role is :lane and decided[id].flags.leaves
+
+  require is_deciding(start, decided, awake, [], no_id), are_served(decided), 0 <= id < decided.size
+
+  claim if is_open(exit) {
+    exit / 4 < decided.size
+      and if start.lanes[exit / 4].role is :sink {
+        leaves
+      } else {
+        not leaves or start.lanes[exit / 4].is_served_by(id)
+      }
+  } else {
+    not leaves
+  }
+
+  claim if leaves {
+    front_of(start.lanes[id].slots) == decided[id].front_kind
+      and decided[id].exits == start.lanes[id].exits
+  }
+
+  claim decided[id].role == start.lanes[id].role
+
+  unfold are_decided_so_far(start, decided, awake)
+  prove is_decided_so_far(start, decided, awake, id)
+  lane_is_sound(start, id, no_id)
+  if is_open(exit) { lane_is_decided(start, decided, awake, exit / 4) }
+}
+
+proof fn passes_make_a_tick(start: Network, decided: [Lane], awake: [Bool], after: [Lane]) {
+  spec plans = plans_for(start.lanes, decided)
+
+  require is_deciding(start, decided, awake, [], no_id), are_served(decided), are_done(plans, after)
+
+  claim is_one_tick(start.lanes, after, leavers_in(plans))
+
+  prove every id in 0..after.size { goes_where_it_wants(start.lanes, leavers_in(plans), id) } by {
+    exit_is_matched(start, decided, awake, id)
+  }
+
+  prove every id in 0..after.size {
+    moves_one_slot(start.lanes, after[id], leavers_in(plans), id)
+  } by {
+    prove start.is_sound_but_for(no_id) by { unfold are_decided_so_far(start, decided, awake) }
+    lane_is_sound(start, id, no_id)
+    if start.lanes[id].role is :lane {
+      entry_is_matched(start, decided, awake, id)
+      unfold plans[id].slots()
+    }
+  }
+
+  unfold is_one_tick(start.lanes, after, leavers_in(plans))
+}
+
+// The lanes lose just the items that are in flight.
+proof fn census_follows_flow(start: [Lane], decided: [Lane], after: [Lane], kind: Kind) {
+  require decided.size == start.size, after.size == start.size
+  require every id in 0..start.size {
+    count_in(after[id].slots, kind) == count_in(start[id].slots, kind) - decided[id].outflow(kind)
+  }
+
+  claim census(loads_of(after), kind) == census(loads_of(start), kind) - in_flight(decided, kind)
+
+  sums_follow_flow(loads_of(start), decided, loads_of(after), kind, start.size)
+  unfold census(loads_of(after), kind)
+  unfold census(loads_of(start), kind)
+  unfold in_flight(decided, kind)
+}
+
+proof fn sums_follow_flow(start: [Load], decided: [Lane], after: [Load], kind: Kind, end: Int) {
+  require decided.size == start.size, after.size == start.size, 0 <= end <= start.size
+  require every id in 0..start.size {
+    count_in(after[id].slots, kind) == count_in(start[id].slots, kind) - decided[id].outflow(kind)
+  }
+
+  claim after[..end].sum(load => count_in(load.slots, kind))
+    == start[..end].sum(load => count_in(load.slots, kind))
+      - decided[..end].sum(lane => lane.outflow(kind))
+
+  if end > 0 { sums_follow_flow(start, decided, after, kind, end - 1) }
+}
+
+proof fn tick_keeps_items(
+  start: Network,
+  decided: [Lane],
+  awake: [Bool],
+  after: [Lane],
+  kind: Kind,
+) {
+  spec plans = plans_for(start.lanes, decided)
+
+  require is_deciding(start, decided, awake, [], no_id), are_served(decided), are_done(plans, after)
+
+  claim census(loads_of(after), kind)
+    == census(loads_of(start.lanes), kind) - in_flight(decided, kind)
+
+  prove every id in 0..after.size {
+    count_in(after[id].slots, kind)
+      == count_in(start.lanes[id].slots, kind) - decided[id].outflow(kind)
+  } by {
+    exit_is_matched(start, decided, awake, id)
+    unfold plans[id].slots()
+    if start.lanes[id].role is :lane {
+      slots.advancing_keeps_items(start.lanes[id].slots, plans[id].leaves, plans[id].entering, kind)
+    }
+  }
+
+  census_follows_flow(start.lanes, decided, after, kind)
+}
+
+// Once the sinks are drained, the items that are leaving are those that wanted a sink.
+proof fn sinks_get_their_own(
+  start: Network,
+  lanes: [Lane],
+  awake: [Bool],
+  pending: [LaneId],
+  ends: [Ends],
+  tick: Int,
+  delivery: Delivery,
+) {
+  require is_delivering(start, lanes, awake, pending), are_drained(lanes, lanes.size)
+  claim delivered_by(lanes, ends, tick, delivery) == bound_for(start.lanes, ends, tick, delivery)
+
+  unfold are_decided_so_far(start, lanes, awake)
+  prove every id in 0..lanes.size {
+    lanes[id].delivers(ends, tick, delivery)
+      == Int(is_bound_for(start.lanes, start.lanes[id], ends, tick, delivery))
+  } by {
+    prove is_decided_so_far(start, lanes, awake, id)
+    lane_is_sound(start, id, no_id)
+    if is_open(start.lanes[id].wanted()) {
+      lane_is_decided(start, lanes, awake, start.lanes[id].wanted() / 4)
+    }
+  }
+
+  deliveries_add_up(start.lanes, lanes, ends, tick, delivery, lanes.size)
+  unfold delivered_by(lanes, ends, tick, delivery)
+  unfold bound_for(start.lanes, ends, tick, delivery)
+}
+
+proof fn deliveries_add_up(
+  start: [Lane],
+  lanes: [Lane],
+  ends: [Ends],
+  tick: Int,
+  delivery: Delivery,
+  end: Int,
+) {
+  require lanes.size == start.size, 0 <= end <= start.size
+  require every id in 0..lanes.size {
+    lanes[id].delivers(ends, tick, delivery)
+      == Int(is_bound_for(start, start[id], ends, tick, delivery))
+  }
+
+  claim lanes[..end].sum(lane => lane.delivers(ends, tick, delivery))
+    == start[..end].count(lane => is_bound_for(start, lane, ends, tick, delivery))
+
+  if end > 0 {
+    deliveries_add_up(start, lanes, ends, tick, delivery, end - 1)
+  }
+}
+
+proof fn some_leavers_fit(before: [Lane], after: [Lane], leaves: [Bool]) {
+  require is_one_tick(before, after, leaves)
+  claim any leavers: Leavers { is_one_tick(before, after, leavers.by_id) }
+
+  prove is_one_tick(before, after, Leavers { by_id: leaves }.by_id)
+}
