@@ -38,7 +38,13 @@ Refusal is Shown {
 
 pub type Factory { layout: Layout }
 
+// Counts the items of a kind that the factory has, on its belts or as deliveries that haven't been
+// taken. Each call says just how it changes this, so no item is ever lost or duplicated.
+pub spec fn Factory.count_of(self, kind: Kind) -> Int { @layout.count_of(kind) }
+
 pub fn Factory.new(slots_per_belt: SlotsPerBelt = 4) -> Factory {
+  claim every kind: Kind { result.count_of(kind) == 0 }
+
   Factory { layout: Layout(slots_per_belt) }
 }
 
@@ -48,12 +54,18 @@ pub fn Factory.slots_per_belt(self) -> Size { @layout.slots_per_belt }
 pub fn Factory.piece_at(self, tile: Tile) -> Piece? { @layout.piece_at(tile) }
 
 pub fn Factory.lay(edit self, tile: Tile, piece: Piece) fails Refusal {
+  claim every kind: Kind { @count_of(kind) == (old self).count_of(kind) }
+
   if @layout.has_piece(tile) { fail :tile_taken }
   @layout.lay(tile, piece)
 }
 
 // Removes a piece, and returns the items that were on it, in the order that they would have left.
 pub fn Factory.remove(edit self, tile: Tile) -> List<Kind> fails Refusal {
+  claim every kind: Kind {
+    @count_of(kind) == (old self).count_of(kind) - if succeeds { result.count_of(kind) } else { 0 }
+  }
+
   if not @layout.has_piece(tile) { fail :tile_empty }
   @layout.remove(tile)
 }
@@ -68,14 +80,22 @@ pub inline fn Factory.item_at(self, tile: Tile, slot: Int) -> Kind? fails Refusa
 
 // Puts a new item on a belt. It fails with :slot_taken if there's one there already.
 pub inline fn Factory.put(edit self, tile: Tile, slot: Int, kind: Kind) fails Refusal {
-  (lane, position) = @layout.locate(@belt_with(tile, slot), slot)
-  if not @layout.traffic.put(lane, position, kind) { fail :slot_taken }
+  claim every other: Kind {
+    @count_of(other) == (old self).count_of(other) + Int(succeeds and other == kind)
+  }
+
+  belt = @belt_with(tile, slot)
+  if not @layout.put(belt, slot, kind) { fail :slot_taken }
 }
 
 // Takes an item off a belt, or returns none if the slot is empty.
 pub fn Factory.pick(edit self, tile: Tile, slot: Int) -> Kind? fails Refusal {
-  (lane, position) = @layout.locate(@belt_with(tile, slot), slot)
-  @layout.traffic.pick(lane, position)
+  claim every kind: Kind {
+    @count_of(kind) == (old self).count_of(kind) - Int(succeeds and result == kind)
+  }
+
+  belt = @belt_with(tile, slot)
+  @layout.pick(belt, slot)
 }
 
 // Returns the belt on a tile, if it has the slot.
@@ -85,10 +105,20 @@ inline fn Factory.belt_with(self, tile: Tile, slot: Int) -> Cell fails Refusal {
   belt
 }
 
-pub fn Factory.tick(edit self) { @layout.tick() }
+pub fn Factory.tick(edit self) {
+  claim every kind: Kind { @count_of(kind) == (old self).count_of(kind) }
+
+  @layout.tick()
+}
 
 // Returns what has reached a sink since the last call, in order of tick, row, column and kind.
-pub fn Factory.take_deliveries(edit self) -> List<Delivery> { @layout.traffic.take_deliveries() }
+pub fn Factory.take_deliveries(edit self) -> List<Delivery> {
+  claim every kind: Kind {
+    @count_of(kind) == (old self).count_of(kind) - result.count(each => each.kind == kind)
+  }
+
+  @layout.take_deliveries()
+}
 
 // Returns each junction that would keep items from moving in the next tick, in order of row and
 // column. It looks at every lane, including those that are asleep.

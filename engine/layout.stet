@@ -4,10 +4,10 @@
 // enter or leave it. Callers can't tell where the lanes end, except by the speed.
 import ./cell { Cell }
 import ./grid { Grid }
-import ./pieces { Direction, Kind, Piece, Tile }
+import ./pieces { Delivery, Direction, Kind, Piece, Tile }
 import ./rows { Slot }
 import ./tracks
-import ./traffic { Ends, Exits, LaneId, LanesPerPage, Traffic, inlet, lane_of }
+import ./traffic { Ends, Exits, LaneId, LanesPerPage, Traffic, count_delivered, inlet, lane_of }
 
 // No lane has more slots than `lane_limit`. That bounds the cost of an edit, and lets the stalled
 // part of a long line sleep while the rest of it moves. A belt that has more by itself is a chain
@@ -15,9 +15,17 @@ import ./traffic { Ends, Exits, LaneId, LanesPerPage, Traffic, inlet, lane_of }
 pub type Layout {
   pub readonly slots_per_belt: Size,
   lane_limit: LaneLimit,
-  pub traffic: Traffic,
+  pub readonly traffic: Traffic,
   grid: Grid = Grid(),
 }
+  claim @traffic.is_sound()
+
+  // However the lanes are cut, joined and linked, no item is lost or duplicated.
+  claim every method except [cell, put, pick, take_deliveries, remove, remove_chain] {
+    every kind: Kind { @count_of(kind) == (old self).count_of(kind) }
+  }
+
+pub spec fn Layout.count_of(self, kind: Kind) -> Int { @traffic.count_of(kind) }
 
 type LaneLimit = Int where 1 <= it <= tracks.most_slots
 
@@ -31,6 +39,8 @@ pub fn Layout.new(
   lane_limit: LaneLimit = tracks.most_slots,
   lanes_per_page: LanesPerPage = rows.columns,
 ) -> Layout {
+  claim every kind: Kind { result.count_of(kind) == 0 }
+
   Layout { slots_per_belt, lane_limit, traffic: Traffic(lanes_per_page) }
 }
 
@@ -108,6 +118,33 @@ inline fn Layout.source_of(self, tile: Tile, cell: Cell, side: Direction) -> Til
   if @grid.at(previous).sends_to(side.opposite()) { previous } else { none }
 }
 
+// Returns false if the slot is taken.
+pub inline fn Layout.put(edit self, belt: Cell, slot: Size, kind: Kind) -> Bool {
+  claim every other: Kind {
+    @count_of(other) == (old self).count_of(other) + Int(result and other == kind)
+  }
+
+  (lane, position) = @locate(belt, slot)
+  @traffic.put(lane, position, kind)
+}
+
+pub inline fn Layout.pick(edit self, belt: Cell, slot: Size) -> Kind? {
+  claim every kind: Kind {
+    @count_of(kind) == (old self).count_of(kind) - Int(result == kind)
+  }
+
+  (lane, position) = @locate(belt, slot)
+  @traffic.pick(lane, position)
+}
+
+pub fn Layout.take_deliveries(edit self) -> List<Delivery> {
+  claim every kind: Kind {
+    @count_of(kind) == (old self).count_of(kind) - count_delivered(result, kind)
+  }
+
+  @traffic.take_deliveries()
+}
+
 pub fn Layout.tick(edit self) {
   @traffic.tick()
   if not @traffic.should_sort_sinks() { return }
@@ -160,12 +197,16 @@ inline fn Layout.extend_line(edit self, sources: Around, tile: Tile) -> LaneId? 
 
 // Removes the piece on a tile, and returns the items that it carried, front first.
 pub fn Layout.remove(edit self, tile: Tile) -> List<Kind> {
+  claim every kind: Kind {
+    @count_of(kind) + result.count_of(kind) == (old self).count_of(kind)
+  }
+
   var targets = no_tiles
   for side in Direction.all { targets[Int(side)] = @target_of(tile, @cell(tile), side) }
 
   var items = List<Kind>()
   if @cell(tile).is_sink() {
-    _ = @traffic.remove(@cell(tile).lane())
+    items = @traffic.remove(@cell(tile).lane())
   } else {
     // Cuts on both sides of the belt leave it with lanes of its own.
     @cut_behind(tile)
@@ -201,8 +242,17 @@ fn Layout.add_lanes(edit self, tile: Tile, piece: Piece) -> LaneId {
 
 // Removes the lanes of a belt that shares none, and returns their items.
 fn Layout.remove_chain(edit self, first: LaneId) -> List<Kind> {
+  claim every kind: Kind {
+    @count_of(kind) + result.count_of(kind) == (old self).count_of(kind)
+  }
+
   var items = List<Kind>(), id = first
   for _ in @lane_limit..@slots_per_belt by @lane_limit {
+    invariant @traffic.is_sound()
+    invariant every kind: Kind {
+      @traffic.count_of(kind) + items.count_of(kind) == (old self).count_of(kind)
+    }
+
     behind = @behind_in_chain(id)
     items.append(@traffic.remove(replace(edit id, behind)))
   }

@@ -25,6 +25,12 @@ fn Outbox.note_new_sink(edit self) {
 
 // Returns what has reached a sink since the last call, in order of tick, row, column and kind.
 pub fn Traffic.take_deliveries(edit self) -> List<Delivery> {
+  claim is_permutation(result, old @outbox.deliveries) and @outbox.deliveries == []
+  claim @network() == (old self).network()
+  claim every kind: Kind {
+    @count_of(kind) == (old self).count_of(kind) - count_delivered(result, kind)
+  }
+
   var deliveries = @outbox.deliveries.take()
   if not replace(edit @outbox.is_sorted, true) {
     deliveries.sort_by(each => (each.tick, each.sink.y, each.sink.x, each.kind))
