@@ -9,6 +9,7 @@ import ./engine/cell { Cell }
 import ./engine/jams
 import ./engine/layout { Layout }
 import ./engine/pieces
+import ./engine/slots
 
 pub type Tile = pieces.Tile
 pub type Direction = pieces.Direction
@@ -62,6 +63,12 @@ pub fn Factory.lay(edit self, tile: Tile, piece: Piece) fails Refusal {
 
 // Removes a piece, and returns the items that were on it, in the order that they would have left.
 pub fn Factory.remove(edit self, tile: Tile) -> List<Kind> fails Refusal {
+  // It returns just the items that `item_at` showed on the belt. That's only tested for a belt of
+  // over 1,024 slots, which is a chain of lanes.
+  claim if succeeds and (old @layout).belt_at(tile) is some(belt) and not @layout.has_chains() {
+    (old @layout).has_lane_for(belt) and result == slots.items_in((old @layout).slots_on(belt))
+  }
+
   claim every kind: Kind {
     @count_of(kind) == (old self).count_of(kind) - if succeeds { result.count_of(kind) } else { 0 }
   }
@@ -71,11 +78,14 @@ pub fn Factory.remove(edit self, tile: Tile) -> List<Kind> fails Refusal {
 }
 
 pub inline fn Factory.item_at(self, tile: Tile, slot: Int) -> Kind? fails Refusal {
-  belt = @belt_with(tile, slot)
+  claim if succeeds
+      and @layout.belt_at(tile) is some(belt)
+      and not @layout.has_chains()
+      and @layout.has_lane_for(belt) {
+    result == @layout.slots_on(belt)[@slots_per_belt() - 1 - slot]
+  }
 
-  // Going through `locate` would find the lane's page twice, and a game calls this for every slot.
-  if @layout.has_chains() { return @layout.get_in_chain(belt, slot) }
-  @layout.traffic.get(belt.lane(), @layout.slot_in_lane(belt, slot))
+  @layout.get(@belt_with(tile, slot), slot)
 }
 
 // Puts a new item on a belt. It fails with :slot_taken if there's one there already.

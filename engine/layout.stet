@@ -6,6 +6,7 @@ import ./cell { Cell }
 import ./grid { Grid }
 import ./pieces { Delivery, Direction, Kind, Piece, Tile }
 import ./rows { Slot }
+import ./slots { items_in }
 import ./tracks
 import ./traffic { Ends, Exits, LaneId, LanesPerPage, Traffic, count_delivered, inlet, lane_of }
 
@@ -62,6 +63,8 @@ pub inline fn Layout.has_chains(self) -> Bool { @slots_per_belt > @lane_limit }
 
 // Counts the slots of a belt's lane that are ahead of the belt.
 pub inline fn Layout.slots_ahead(self, belt: Cell) -> Size {
+  claim if not @has_chains() { result == @first_slot(belt) }
+
   if @has_chains() { 0 } else { @slot_in_lane(belt, @slots_per_belt - 1) }
 }
 
@@ -70,13 +73,40 @@ pub inline fn Layout.slot_in_lane(self, belt: Cell, slot: Size) -> Slot {
   @traffic.slot_of(belt.lane(), Int(belt.mark()) + slot)
 }
 
+// Counts the same for claims.
+spec fn Layout.first_slot(self, belt: Cell) -> Int {
+  @traffic.slot_marked(belt.lane(), belt.mark() + @slots_per_belt - 1)
+}
+
+// All of a belt's slots are inside its lane.
+pub spec fn Layout.has_lane_for(self, belt: Cell) -> Bool {
+  @first_slot(belt) + @slots_per_belt <= @traffic.slots(belt.lane()).size
+}
+
+// Returns what's in each of a belt's slots, front first, if belts aren't chains.
+pub spec fn Layout.slots_on(self, belt: Cell) -> [Kind?] {
+  require @has_lane_for(belt)
+
+  @traffic.slots(belt.lane())[@first_slot(belt)..@first_slot(belt) + @slots_per_belt]
+}
+
+pub inline fn Layout.get(self, belt: Cell, slot: Size) -> Kind? {
+  claim if not @has_chains() and @has_lane_for(belt) and slot < @slots_per_belt {
+    result == @slots_on(belt)[@slots_per_belt - 1 - slot]
+  }
+
+  // Going through `locate` would find the lane's page twice, and a game calls this for every slot.
+  if @has_chains() { return @get_in_chain(belt, slot) }
+  @traffic.get(belt.lane(), @slot_in_lane(belt, slot))
+}
+
 // Returns the lane that has one of a belt's slots, and the slot's distance from the lane's front.
 pub inline fn Layout.locate(self, belt: Cell, slot: Size) -> (LaneId, Slot) {
   if @has_chains() { return @locate_in_chain(belt.lane(), slot) }
   (belt.lane(), @slot_in_lane(belt, slot))
 }
 
-pub fn Layout.get_in_chain(self, belt: Cell, slot: Size) -> Kind? {
+fn Layout.get_in_chain(self, belt: Cell, slot: Size) -> Kind? {
   (lane, position) = @locate_in_chain(belt.lane(), slot)
   @traffic.get(lane, position)
 }
@@ -197,26 +227,41 @@ inline fn Layout.extend_line(edit self, sources: Around, tile: Tile) -> LaneId? 
 
 // Removes the piece on a tile, and returns the items that it carried, front first.
 pub fn Layout.remove(edit self, tile: Tile) -> List<Kind> {
+  claim if not @has_chains() and (old self).belt_at(tile) is some(belt) {
+    (old self).has_lane_for(belt) and result == items_in((old self).slots_on(belt))
+  }
+
   claim every kind: Kind {
     @count_of(kind) + result.count_of(kind) == (old self).count_of(kind)
   }
 
+  cell = @cell(tile)
   var targets = no_tiles
-  for side in Direction.all { targets[Int(side)] = @target_of(tile, @cell(tile), side) }
+  for side in Direction.all { targets[Int(side)] = @target_of(tile, cell, side) }
 
   var items = List<Kind>()
-  if @cell(tile).is_sink() {
-    items = @traffic.remove(@cell(tile).lane())
+  if cell.is_sink() {
+    items = @traffic.remove(cell.lane())
+  } else if @has_chains() {
+    items = @remove_chain(cell.lane())
   } else {
-    // Cuts on both sides of the belt leave it with lanes of its own.
-    @cut_behind(tile)
-    if @slots_ahead(@cell(tile)) > 0 { @cut_behind(next_in_lane(tile, @cell(tile))) }
-    items = @remove_chain(@cell(tile).lane())
+    id = @cut_out(tile, cell)
+    items = @traffic.remove(id)
   }
 
   @grid.remove(tile)
   @mend_all(targets)
   items
+}
+
+// Cuts on both sides of a belt leave it with a lane of its own, which this returns.
+inline fn Layout.cut_out(edit self, tile: Tile, belt: Cell) -> LaneId {
+  proved require not @has_chains()
+  claim (old self).has_lane_for(belt) and @traffic.contents(result) == (old self).slots_on(belt)
+
+  ahead = @slots_ahead(belt)
+  id = @cut_behind(tile, belt)
+  if ahead == 0 { id } else { @cut(id, ahead, next_in_lane(tile, belt)).1 }
 }
 
 inline fn next_in_lane(tile: Tile, cell: Cell) -> Tile {
@@ -264,7 +309,7 @@ fn Layout.remove_chain(edit self, first: LaneId) -> List<Kind> {
 // Gets a piece ready for one more to lead onto it.
 fn Layout.open_for_input(edit self, tile: Tile) {
   if @cell(tile).is_sink() { return }
-  @cut_behind(tile)
+  _ = @cut_behind(tile, @cell(tile))
 
   // Only a merge has a history. Anywhere else it would depend on where the lanes happen to end.
   id = @entrance(@cell(tile))
@@ -280,30 +325,48 @@ fn Layout.connect(edit self, from: Cell, side: Direction, to: Cell) {
   @traffic.set_exits(from.lane(), exits)
 }
 
-// Makes a belt the back of its lane. If there were belts behind it, they become another lane.
-fn Layout.cut_behind(edit self, tile: Tile) {
-  if @traffic.is_carousel(@cell(tile).lane()) { @open_loop(@cell(tile).lane()) }
-  cell = @cell(tile)
-  id = cell.lane()
-  kept = @slots_ahead(cell) + @slots_per_belt
-  if kept >= @traffic.size(id) { return }
+// Makes a belt the back of its lane, and returns that. Any belts behind it become another lane.
+fn Layout.cut_behind(edit self, tile: Tile, belt: Cell) -> LaneId {
+  claim if not @has_chains() {
+    (old self).has_lane_for(belt)
+      and @traffic.contents(result)
+        == (old @traffic).slots(belt.lane())[..(old self).first_slot(belt) + @slots_per_belt]
+  }
 
-  side = Direction.all.first_where(side => @source_of(tile, cell, side) is not none)
+  if @has_chains() { return belt.lane() }
+  kept = @slots_ahead(belt) + @slots_per_belt
+  id = if @traffic.is_carousel(belt.lane()) { @open_loop(belt.lane()) } else { belt.lane() }
+  if kept == @traffic.size(id) { id } else { @cut(id, kept, tile).0 }
+}
+
+// Cuts a lane after its first `size` slots, of which the last are on the tile `back`. It returns
+// the part ahead and the part behind.
+fn Layout.cut(edit self, id: LaneId, size: Size, back: Tile) -> (LaneId, LaneId) {
+  claim @traffic.contents(result.0).size == size
+  claim @traffic.contents(result.0) + @traffic.contents(result.1) == (old @traffic).contents(id)
+
+  cell = @cell(back)
+  side = Direction.all.first_where(side => @source_of(back, cell, side) is not none)
     else panic("there's a belt behind")
 
-  (ahead, behind) = @traffic.split(id, kept, side)
-  @traffic.ends_of(ahead).back = tile
-  @traffic.ends_of(behind).front = tile.neighbor(side) else panic("there's a belt behind")
-  if ahead != id { @relabel(ahead, @traffic.ends_of(ahead), kept) }
+  (ahead, behind) = @traffic.split(id, size, side)
+  @traffic.ends_of(ahead).back = back
+  @traffic.ends_of(behind).front = back.neighbor(side) else panic("there's a belt behind")
+  if ahead != id { @relabel(ahead, @traffic.ends_of(ahead), size) }
   if behind != id {
     @relabel(behind, @traffic.ends_of(behind), @traffic.size(behind))
   }
+
+  (ahead, behind)
 }
 
-fn Layout.open_loop(edit self, carousel: LaneId) {
+fn Layout.open_loop(edit self, carousel: LaneId) -> LaneId {
+  claim @traffic.contents(result) == (old @traffic).slots(carousel)
+
   ends = @traffic.ends_of(carousel)
   id = @traffic.open_loop(carousel, @cell(ends.front).others().opposite())
   @relabel(id, ends, @traffic.size(id))
+  id
 }
 
 fn Layout.mend_all(edit self, tiles: Around) {

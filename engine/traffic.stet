@@ -147,11 +147,19 @@ pub inline fn Traffic.mark_of(self, id: LaneId, slot: Size) -> Mark { u16(@slot_
 
 // Does the opposite, for a mark that may not have been wrapped.
 pub inline fn Traffic.slot_of(self, id: LaneId, mark: Int) -> Slot {
+  claim result == @slot_marked(id, mark)
+
   (Int(@page(id).front_marks[column_of(id)]) -% mark) & (tracks.most_slots - 1)
 }
 
+// Says the same for claims, of any id.
+pub spec fn Traffic.slot_marked(self, id: LaneId, mark: Int) -> Int {
+  page = @pages.get(id / columns) else return 0
+  (page.front_marks[id % columns] - mark).floor_mod(tracks.most_slots)
+}
+
 pub inline fn Traffic.size(self, id: LaneId) -> Size {
-  claim id < @loads().size and result == @contents(id).size
+  claim id < @loads().size and result == @contents(id).size <= tracks.most_slots
 
   @page(id).tracks.sizes[column_of(id)]
 }
@@ -160,7 +168,11 @@ pub inline fn Traffic.capacity(self, id: LaneId) -> Size { @page(id).tracks.capa
 
 pub inline fn Traffic.is_sink(self, id: LaneId) -> Bool { @page(id).role is :sink }
 
-pub inline fn Traffic.is_carousel(self, id: LaneId) -> Bool { @page(id).role is :carousel }
+pub inline fn Traffic.is_carousel(self, id: LaneId) -> Bool {
+  claim result == (@role_of(id) == Role.carousel)
+
+  @page(id).role is :carousel
+}
 
 pub inline fn Traffic.is_full(self, id: LaneId) -> Bool { @page(id).tracks.is_full(column_of(id)) }
 
