@@ -124,7 +124,7 @@ simd fn deliver_all(
 
       decreases left
 
-      id = lane_at(index, take_column(edit left))
+      id = lane_at(index, first_column(left))
       drain(
         edit pages,
         edit awake,
@@ -137,6 +137,8 @@ simd fn deliver_all(
         start,
         proof_only(old deliveries),
       )
+
+      left = without_first(left)
     }
   }
 

@@ -129,17 +129,23 @@ spec fn is_bound_for(
 // The lanes as they were when the tick began, which only the proofs read.
 type Start = ProofOnly<Network>
 
-// Removes the first column from a set of them, and returns it.
-inline fn take_column(edit left: u64) -> Column {
+// These two walk a set of columns. A tick is a tenth slower if the first is dropped before it's
+// used.
+inline fn first_column(left: u64) -> Column {
   proved require left != 0
-  claim bit(old left, result) and left < old left
+  claim bit(left, result) and every column in 0..result { not bit(left, column) }
+
+  left.trailing_zeros() % columns
+}
+
+inline fn without_first(left: u64) -> u64 {
+  require left != 0
+  claim result < left
   claim every column in 0..columns {
-    bit(left, column) == (bit(old left, column) and column != result)
+    bit(result, column) == (bit(left, column) and column != first_column(left))
   }
 
-  column = left.trailing_zeros() % columns
-  left &= left - 1
-  column
+  left & (left - 1)
 }
 
 inline fn lane_at(page: Size, column: Column) -> LaneId { u32(page * columns + column) }
@@ -202,10 +208,11 @@ simd fn admit_all(
 
       decreases left
 
-      column = take_column(edit left)
+      column = first_column(left)
       prove lanes_in(pages)[index * columns + column].is_ready()
       proof other_is_next(lanes_in(pages), followers[..count], index * columns + column)
       admit(edit pages, edit awake, edit followers, edit count, index, column, start, proof_only(0))
+      left = without_first(left)
     }
   }
 
@@ -364,13 +371,15 @@ simd fn turn_full_loops(
       invariant are_served(lanes_in(pages)) and has_same_flow(lanes_in(pages), lanes_in(old pages))
       decreases left
 
-      id = lane_at(index, take_column(edit left))
+      id = lane_at(index, first_column(left))
       if is_in_full_loop(edit pages, edit awake, id, start) {
         followers[0] = id
         proof other_is_next(lanes_in(pages), [], id)
         prove followers[..1] == [id] and followers[..1][1..] == []
         admit_followers(edit pages, edit awake, edit followers, 1, start)
       }
+
+      left = without_first(left)
     }
   }
 }
@@ -481,9 +490,10 @@ simd fn advance_all(
       spec unoffered = left
       spec lanes = lanes_in(pages)
       spec woken = awake
-      column = take_column(edit left)
+      column = first_column(left)
       proof arrival_is_at_front(plans, lanes, awake, end, index * columns + column)
       offer_front(edit pages, edit awake, index, column)
+      left = without_first(left)
       proof arrival_is_offered(
         plans,
         lanes,

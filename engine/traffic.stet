@@ -220,7 +220,10 @@ pub inline fn Traffic.each_with_front_item(self, visit: fn(LaneId)) {
   for index, page in @pages {
     if page.role is not :lane { continue }
     var left = page.tracks.fronts()
-    while left != 0 { visit(lane_at(index, take_column(edit left))) }
+    while left != 0 {
+      visit(lane_at(index, first_column(left)))
+      left = without_first(left)
+    }
   }
 }
 
