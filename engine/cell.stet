@@ -10,6 +10,7 @@ pub type Cell {
   // a sorter and a sink, and the mark of slot 0. A sorter's kind is kept by its lane.
   rest: u16,
 }
+  claim @rest & (sorter_bit | sink_bit) != 0 or @rest / 4 % 4 == @rest % 4
 
 const sorter_bit: u16 = 1 << 4
 const sink_bit: u16 = 1 << 5
@@ -19,6 +20,9 @@ const mark_shift = 6
 pub const empty = Cell { rest: sorter_bit | sink_bit }
 
 pub fn Cell.new(piece: Piece) -> Cell {
+  claim result.piece(if piece is :sorter(sorter) { sorter.kind } else { 0 }) == piece
+    and not result.is_empty()
+
   Cell {
     rest: match piece {
       :belt(direction) => ways(direction, direction)
@@ -53,15 +57,23 @@ pub inline fn Cell.matching(self) -> Direction { Direction.all[@rest / 4 % 4] }
 pub inline fn Cell.others(self) -> Direction { Direction.all[@rest % 4] }
 
 pub inline fn Cell.sends_to(self, side: Direction) -> Bool {
+  claim @is_empty() or result == @piece(0).sends_to(side)
+
   @carries() & ((side == @matching()) | (side == @others()))
 }
 
 pub inline fn Cell.lane(self) -> LaneId { u32(@lane_halves[0]) | (u32(@lane_halves[1]) << 16) }
 
-pub inline fn Cell.set_lane(edit self, id: LaneId) { @lane_halves = [u16.wrap(id), u16(id >> 16)] }
+pub inline fn Cell.set_lane(edit self, id: LaneId) {
+  claim @lane() == id and @rest == old @rest
+
+  @lane_halves = [u16.wrap(id), u16(id >> 16)]
+}
 
 pub inline fn Cell.mark(self) -> Mark { @rest >> mark_shift }
 
 pub inline fn Cell.set_mark(edit self, mark: Mark) {
+  claim @mark() == mark and @lane() == old @lane() and @piece(0) == old @piece(0)
+
   @rest = (@rest % (1 << mark_shift)) | (mark << mark_shift)
 }

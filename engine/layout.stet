@@ -318,6 +318,21 @@ fn Layout.open_for_input(edit self, tile: Tile) {
 
 // Links the front of one piece's lane to the piece on one side of it.
 fn Layout.connect(edit self, from: Cell, side: Direction, to: Cell) {
+  spec before = (old @traffic).exits_of(from.lane())
+
+  // The lane now sends to that piece just the kinds whose way out is that side, and the rest as it
+  // did.
+  claim every kind: Kind {
+    if from.carries() {
+      @traffic.exits_of(from.lane()).for_kind(kind)
+        == if from.piece(before.kind).way_out(kind) == side {
+          inlet((old self).entrance(to), side.opposite())
+        } else {
+          before.for_kind(kind)
+        }
+    }
+  }
+
   var exits = @traffic.exits(from.lane())
   exit = inlet(@entrance(to), side.opposite())
   if side == from.matching() { exits.matching = exit }

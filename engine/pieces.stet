@@ -32,7 +32,8 @@ pub data Sorter { kind: Kind, matching: Direction, others: Direction }
 // A belt carries items in its direction. A sink takes all that reaches it, as deliveries.
 pub type Piece = belt(Direction) | sorter(Sorter) | sink
 
-// Returns the way that an item goes when it leaves this piece.
+// Returns the way that an item goes when it leaves this piece. The engine doesn't ask this as it
+// runs, but `Layout.connect` is proved to link a piece's lane by it.
 pub fn Piece.way_out(self, kind: Kind) -> Direction? {
   claim if result is some(side) { @sends_to(side) } else { self is :sink }
   claim if self is :sorter(sorter) and sorter.matching != sorter.others {

@@ -240,6 +240,10 @@ pub spec fn Traffic.has_moved(self, before: Traffic, from: [LaneId], to: [LaneId
     and every id in to { from.has(id) or before.contents(id) == [] }
 }
 
+pub spec fn Traffic.exits_of(self, id: LaneId) -> Exits {
+  if id < lanes_in(@pages).size { lanes_in(@pages)[id].exits } else { Exits {} }
+}
+
 pub spec fn Traffic.role_of(self, id: LaneId) -> Role? {
   if id < @loads().size { @loads()[id].role } else { none }
 }

@@ -241,7 +241,7 @@ pub inline fn Traffic.wanted(self, id: LaneId) -> Inlet {
 }
 
 pub inline fn Traffic.exits(self, id: LaneId) -> Exits {
-  claim id < lanes_in(@pages).size and result == lanes_in(@pages)[id].exits
+  claim id < lanes_in(@pages).size and result == @exits_of(id)
 
   page = @page(id)
   column = column_of(id)
@@ -255,7 +255,7 @@ pub inline fn Traffic.exits(self, id: LaneId) -> Exits {
 // Points a lane's front at other lanes, and those lanes back at it.
 pub fn Traffic.set_exits(edit self, id: LaneId, exits: Exits) {
   proved require @is_sound()
-  claim @has_items_of(old self)
+  claim @has_items_of(old self) and @exits_of(id) == exits
 
   former = @exits(id)
   if exits == former { return @offer(id) }
@@ -465,7 +465,7 @@ fn Traffic.offer(edit self, id: LaneId) {
   spec withdrawn = if (old self).is_sound() { no_id } else { id }
 
   proved require @is_sound() or @network().is_sound_but_for(id)
-  claim @has_items_of(old self)
+  claim @has_items_of(old self) and @exits_of(id) == (old self).exits_of(id)
 
   @stir(id)
   proof stirring_is_sound((old self).network(), id, withdrawn)
