@@ -146,7 +146,7 @@ pub inline fn Queues.get(self, column: Column, from_back: Size) -> Kind {
   @kinds.get(@place_of(column, from_back))
 }
 
-pub inline fn Queues.push_back(edit self, column: Column, kind: Kind) {
+internal inline fn Queues.push_back(edit self, column: Column, kind: Kind) {
   proved require @counts[column] < @capacity()
   claim @counts[column] == old @counts[column] + 1
   claim if fits(kind, @width()) { @items(column) == (old self).items(column) + [kind] }
@@ -161,7 +161,7 @@ pub inline fn Queues.push_back(edit self, column: Column, kind: Kind) {
 }
 
 // Adds a kind ahead of the last `behind` of them.
-pub fn Queues.insert(edit self, column: Column, behind: Size, kind: Kind) {
+internal fn Queues.insert(edit self, column: Column, behind: Size, kind: Kind) {
   spec before = (old self).items(column)
   spec index = before.size - behind
 
@@ -191,7 +191,7 @@ pub fn Queues.insert(edit self, column: Column, behind: Size, kind: Kind) {
   }
 }
 
-pub inline fn Queues.remove(edit self, column: Column, from_back: Size) -> Kind {
+internal inline fn Queues.remove(edit self, column: Column, from_back: Size) -> Kind {
   spec before = (old self).items(column)
   spec index = before.size - from_back
 
@@ -260,7 +260,7 @@ pub inline fn Queues.announce(edit self, column: Column, kind: Kind) {
 
 // A queue drops its front item if it has a 1 in `leaves`, and adds the one that was announced if it
 // has a 1 in `enters`.
-pub inline fn Queues.advance(edit self, leaves: Numbers, enters: Numbers) {
+internal inline fn Queues.advance(edit self, leaves: Numbers, enters: Numbers) {
   proved require every k in 0..columns {
     leaves[k] <= min(@counts[k], 1)
       and enters[k] <= 1
@@ -301,7 +301,7 @@ pub inline fn Queues.advance(edit self, leaves: Numbers, enters: Numbers) {
   }
 }
 
-pub inline fn Queues.take_front(edit self, column: Column, count: Size) -> Packed {
+internal inline fn Queues.take_front(edit self, column: Column, count: Size) -> Packed {
   proved require count <= @counts[column]
   claim result.width == @width()
   claim result.first_kinds(count) + @items(column) == (old self).items(column)
@@ -316,7 +316,7 @@ pub inline fn Queues.take_front(edit self, column: Column, count: Size) -> Packe
   taken
 }
 
-pub inline fn Queues.take_back(edit self, column: Column, count: Size) -> Packed {
+internal inline fn Queues.take_back(edit self, column: Column, count: Size) -> Packed {
   proved require count <= @counts[column]
   claim result.width == @width()
   claim @items(column) + result.first_kinds(count) == (old self).items(column)
@@ -330,7 +330,7 @@ pub inline fn Queues.take_back(edit self, column: Column, count: Size) -> Packed
   @ring.copy_out(@kinds, @tails[column], count)
 }
 
-pub inline fn Queues.add_front(edit self, column: Column, added: Packed, count: Size) {
+internal inline fn Queues.add_front(edit self, column: Column, added: Packed, count: Size) {
   proved require @counts[column] + count <= @capacity()
   claim @items(column) == added.first_kinds(count) + (old self).items(column)
   claim @differs_only_in(old self, column)
@@ -344,7 +344,7 @@ pub inline fn Queues.add_front(edit self, column: Column, added: Packed, count: 
   proof run_splits(@ring, @kinds, @heads[column], count, old @heads[column], old @counts[column])
 }
 
-pub inline fn Queues.add_back(edit self, column: Column, added: Packed, count: Size) {
+internal inline fn Queues.add_back(edit self, column: Column, added: Packed, count: Size) {
   proved require @counts[column] + count <= @capacity()
   claim @items(column) == (old self).items(column) + added.first_kinds(count)
   claim @differs_only_in(old self, column)

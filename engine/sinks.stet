@@ -204,7 +204,7 @@ pub inline fn Traffic.should_sort_sinks(self) -> Bool {
 }
 
 // Shares the sinks' ids out again, in order of row and column, and returns them.
-pub fn Traffic.sort_sinks(edit self) -> List<LaneId> {
+internal fn Traffic.sort_sinks(edit self) -> List<LaneId> {
   proved require @is_sound()
   claim @has_items_of(old self)
 

@@ -11,7 +11,7 @@ inline fn class_for(size: Size) -> Int {
 }
 
 // Adds an empty lane with no links, or a sink if the size is 0.
-pub fn Traffic.add(edit self, size: Size, ends: Ends) -> LaneId {
+internal fn Traffic.add(edit self, size: Size, ends: Ends) -> LaneId {
   proved require @is_sound()
   claim @keeps_items_of(old self) and @contents(result) == slots.empty(size)
   claim (old self).contents(result) == [] and @keeps_all_but(old self, [result])
@@ -61,7 +61,7 @@ fn Traffic.add_page(edit self, role: Role, room: Size) -> LaneId {
 }
 
 // Removes a lane or a sink, with its links, and returns the items that were on it.
-pub fn Traffic.remove(edit self, id: LaneId) -> List<Kind> {
+internal fn Traffic.remove(edit self, id: LaneId) -> List<Kind> {
   proved require @is_sound()
   claim @follows(old self) and result == items_in((old self).contents(id))
   claim @contents(id) == [] and @keeps_all_but(old self, [id])
@@ -170,7 +170,7 @@ inline fn Traffic.add_back(edit self, id: LaneId, stretch: Stretch) {
 }
 
 // Adds empty slots at the front of a lane that leads nowhere, and has the capacity for them.
-pub fn Traffic.extend_front(edit self, id: LaneId, size: Size, front: Tile) {
+internal fn Traffic.extend_front(edit self, id: LaneId, size: Size, front: Tile) {
   proved require @is_sound()
   claim @keeps_items_of(old self) and @keeps_all_but(old self, [id])
   claim @contents(id) == slots.empty(size) + (old self).contents(id)
@@ -182,7 +182,7 @@ pub fn Traffic.extend_front(edit self, id: LaneId, size: Size, front: Tile) {
 
 // Cuts a lane after its first `size` slots, and returns the part ahead and the part behind. Items
 // pass from one to the other by the given side. The caller has to set the two new ends.
-pub fn Traffic.split(edit self, id: LaneId, size: Size, side: Direction) -> (LaneId, LaneId) {
+internal fn Traffic.split(edit self, id: LaneId, size: Size, side: Direction) -> (LaneId, LaneId) {
   require 0 < size < @size(id)
   proved require @is_sound()
   claim @keeps_items_of(old self) and @contents(result.0).size == size
@@ -228,7 +228,7 @@ pub fn Traffic.split(edit self, id: LaneId, size: Size, side: Direction) -> (Lan
 }
 
 // Joins a lane to the only one that leads onto it, and returns the id of the whole.
-pub fn Traffic.join(edit self, ahead: LaneId, behind: LaneId) -> LaneId {
+internal fn Traffic.join(edit self, ahead: LaneId, behind: LaneId) -> LaneId {
   require ahead != behind, @size(ahead) > 0, @size(behind) > 0
   proved require @is_sound()
   claim @keeps_items_of(old self)
@@ -271,7 +271,7 @@ pub fn Traffic.join(edit self, ahead: LaneId, behind: LaneId) -> LaneId {
 }
 
 // Makes a carousel of a lane that only leads onto itself, with nothing else leading onto it.
-pub fn Traffic.close_loop(edit self, id: LaneId) -> LaneId {
+internal fn Traffic.close_loop(edit self, id: LaneId) -> LaneId {
   proved require @is_sound()
   claim @keeps_items_of(old self) and @has_moved(old self, [id], [result])
   claim @slots(result) == (old self).contents(id)
@@ -283,7 +283,7 @@ pub fn Traffic.close_loop(edit self, id: LaneId) -> LaneId {
 }
 
 // Does the opposite. The loop's back is fed from the given side.
-pub fn Traffic.open_loop(edit self, carousel: LaneId, side: Direction) -> LaneId {
+internal fn Traffic.open_loop(edit self, carousel: LaneId, side: Direction) -> LaneId {
   require @is_carousel(carousel)
   proved require @is_sound()
   claim @keeps_items_of(old self) and @has_moved(old self, [carousel], [result])

@@ -6,7 +6,7 @@
 // for each item that changes lanes, with no branch that depends on the item.
 part of traffic
 
-pub fn Traffic.tick(edit self) {
+internal fn Traffic.tick(edit self) {
   spec before = lanes_in(old @pages)
 
   proved require @is_sound()

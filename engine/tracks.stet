@@ -151,7 +151,7 @@ pub inline fn Tracks.get(self, column: Column, slot: Slot) -> Kind? {
   if @has(column, slot) { @queues.get(column, rows.count_from(@bits, column, slot)) } else { none }
 }
 
-pub inline fn Tracks.put(edit self, column: Column, slot: Slot, kind: Kind) {
+internal inline fn Tracks.put(edit self, column: Column, slot: Slot, kind: Kind) {
   require slot < @sizes[column]
   proved require slot >= @sizes[column] or @slots(column)[slot] is none
   claim @sizes == old @sizes
@@ -187,7 +187,7 @@ pub inline fn Tracks.put(edit self, column: Column, slot: Slot, kind: Kind) {
   proof others_are_kept(old self, self, column)
 }
 
-pub inline fn Tracks.pick(edit self, column: Column, slot: Slot) -> Kind {
+internal inline fn Tracks.pick(edit self, column: Column, slot: Slot) -> Kind {
   proved require slot < @sizes[column] and @slots(column)[slot] is not none
   claim result == (old self).slots(column)[slot]
   claim @slots(column) == (old self).slots(column).with_item_at(slot, none)
@@ -228,7 +228,7 @@ pub inline fn Tracks.announce(edit self, column: Column, kind: Kind) {
 
 // Runs one tick. A lane's front item leaves if it has a 1 in `leaves`, and the item that was
 // announced enters its last slot if it has a 1 in `enters`.
-pub inline fn Tracks.advance(edit self, leaves: Numbers, enters: Numbers) -> Advanced {
+internal inline fn Tracks.advance(edit self, leaves: Numbers, enters: Numbers) -> Advanced {
   proved require every k in 0..columns { leaves[k] <= 1 and enters[k] <= 1 }
   claim @capacity == old @capacity and @width() == (old self).width() and @sizes == old @sizes
   claim every k in 0..columns {

@@ -253,7 +253,7 @@ pub inline fn Traffic.exits(self, id: LaneId) -> Exits {
 }
 
 // Points a lane's front at other lanes, and those lanes back at it.
-pub fn Traffic.set_exits(edit self, id: LaneId, exits: Exits) {
+internal fn Traffic.set_exits(edit self, id: LaneId, exits: Exits) {
   proved require @is_sound()
   claim @has_items_of(old self) and @exits_of(id) == exits
 
@@ -302,7 +302,7 @@ inline fn Traffic.set_feeder(edit self, inlet: Inlet, feeder: LaneId) {
 }
 
 // Makes a lane forget which side it served last.
-pub fn Traffic.restart_turns(edit self, id: LaneId) {
+internal fn Traffic.restart_turns(edit self, id: LaneId) {
   proved require @is_sound()
   claim @has_items_of(old self)
 
@@ -338,7 +338,7 @@ pub inline fn Traffic.get(self, id: LaneId, slot: Slot) -> Kind? {
 }
 
 // Returns false, and changes nothing, if the slot is taken.
-pub inline fn Traffic.put(edit self, id: LaneId, slot: Slot, kind: Kind) -> Bool {
+internal inline fn Traffic.put(edit self, id: LaneId, slot: Slot, kind: Kind) -> Bool {
   spec before = (old self).slots(id)
 
   proved require @is_sound()
@@ -377,7 +377,7 @@ pub inline fn Traffic.put(edit self, id: LaneId, slot: Slot, kind: Kind) -> Bool
   true
 }
 
-pub fn Traffic.pick(edit self, id: LaneId, slot: Slot) -> Kind? {
+internal fn Traffic.pick(edit self, id: LaneId, slot: Slot) -> Kind? {
   spec before = (old self).slots(id)
 
   proved require @is_sound()
