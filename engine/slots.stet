@@ -55,6 +55,13 @@ pub spec fn jam_of(slots: [Kind?]) -> Int {
 // So the jam stays where it is, all that's behind moves one slot, and the last slot is free for an
 // item to enter.
 pub spec fn advanced(slots: [Kind?], leaves: Bool, entering: Kind?) -> [Kind?] {
+  // No item moves more than one slot, or backward.
+  claim if slots.size > 0 {
+    result.size == slots.size and every slot in 0..slots.size - 1 {
+      result[slot] == slots[slot] or result[slot] == slots[slot + 1]
+    }
+  }
+
   gap = if leaves { 0 } else { jam_of(slots) }
   if gap == slots.size { slots } else { slots[..gap] + slots[gap + 1..] + [entering] }
 }

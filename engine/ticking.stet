@@ -10,8 +10,17 @@ internal fn Traffic.tick(edit self) {
   spec before = lanes_in(old @pages)
 
   proved require @is_sound()
-  claim @is_sound()
+  claim @is_sound() and @ticks == old @ticks + 1
   claim any leavers: Leavers { is_one_tick(before, lanes_in(@pages), leavers.by_id) }
+
+  // Every slot of a carousel moves on by one.
+  claim every id: LaneId {
+    if (old self).role_of(id) == Role.carousel and (old self).slots(id).size > 0 {
+      @slots(id) == slots.rotated((old self).slots(id), 1)
+    }
+  } by {
+    carousel_turns(old self, self, id)
+  }
 
   // Each item that's waiting at a sink is delivered there once, and nothing else is.
   claim every delivery: Delivery {

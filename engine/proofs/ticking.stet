@@ -212,3 +212,17 @@ proof fn some_leavers_fit(before: [Lane], after: [Lane], leaves: [Bool]) {
 
   prove is_one_tick(before, after, Leavers { by_id: leaves }.by_id)
 }
+
+proof fn carousel_turns(before: Traffic, after: Traffic, id: LaneId) {
+  spec contents = before.contents(id)
+
+  claim if before.role_of(id) == Role.carousel
+      and contents.size > 0
+      and after.role_of(id) == Role.carousel
+      and after.contents(id) == contents
+      and after.ticks == before.ticks + 1 {
+    after.slots(id) == slots.rotated(before.slots(id), 1)
+  }
+
+  if contents.size > 1 { sum_wraps(1, before.ticks, contents.size) }
+}
