@@ -221,12 +221,9 @@ proof fn turn_is_taken(gate: Gate, after: Gate) {
 
   unfold flags_of(gate)
   unfold flags_of(after)
-  unfold flags_of(gate).turn()
-  prove served_index(after) == flags_of(gate).turn() by { cases served_index(gate) }
+  prove served_index(after) == flags_of(gate).turn()
   prove after & waiting_sides == gate & waiting_sides & ~waiting_on(served_index(after))
-  prove flags_of(after).waiting == flags_of(gate).admitted().waiting by {
-    cases served_index(after)
-  }
+  prove flags_of(after).waiting == flags_of(gate).admitted().waiting
 }
 
 spec fn waiting_list(gate: Gate) -> [Bool; 4] {

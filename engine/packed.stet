@@ -67,7 +67,6 @@ inline fn Packed.first_bit(self, index: u16) -> u32 { u32(index) * u32(@width) }
 pub inline fn Packed.get(self, index: u16) -> Kind {
   claim result == @at(index)
 
-  proof unfold @at(index)
   at = @first_bit(index)
   u16.wrap((@words[at / 64] >> (at % 64)) & @mask)
 }
@@ -109,7 +108,6 @@ pub inline fn Packed.shift_in(edit self, first: u16, last: u16, kind: Kind) -> K
   end = @first_bit(last) + @width - 1
   var carried = u64(0), mask = u64.max_value() <<% (start % 64)
   for index in start / 64..end / 64 + 1 {
-    invariant is_shifted(old @words, @words, @width, start, end, index)
     invariant mask
       == if index == start / 64 { u64.max_value() <<% (start % 64) } else { u64.max_value() }
     invariant if index > start / 64 { carried == (old @words)[index - 1] >> (64 - @width) }
@@ -146,7 +144,6 @@ pub fn Packed.copy_in(edit self, to: Size, source: Packed, from: Size, count: Si
   while left > 0 {
     invariant left >= 0 and target >= to * @width and target + left == (to + count) * @width
     invariant at - target == from * @width - to * @width
-    invariant is_copied(old @words, @words, source.words, to * @width, target, at - target)
     decreases left
 
     spec before = @words
@@ -171,12 +168,7 @@ pub fn Packed.widened(self, width: Width) -> Packed {
   claim every index in 0..@room() { result.at(index) == @at(index) }
 
   var wide = Packed(@size(), width)
-  for index in 0..@size() {
-    invariant wide.width == width and wide.room() >= @room()
-    invariant every done in 0..index { wide.at(done) == @at(done) }
-
-    wide.set(u16(index), @get(u16(index)))
-  }
+  for index in 0..@size() { wide.set(u16(index), @get(u16(index))) }
 
   wide
 }

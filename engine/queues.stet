@@ -74,7 +74,6 @@ inline fn Ring.after(self, place: u16, distance: Int) -> u16 {
   claim if -@size() <= distance <= @size() { result == @wrap(place, distance) }
   claim @start_of(result) == @start_of(place)
 
-  proof steps_round(self, place, distance)
   place ^ ((place ^ (place +% u16.wrap(distance))) & @mask)
 }
 
@@ -86,11 +85,7 @@ pub fn Queues.new(capacity: Size, width: Width) -> Queues {
 
   ring_size = 1 << max(capacity - 1, 0).bit_width()
   var starts: Numbers = [0; columns]
-  for column in 0..columns {
-    invariant every done in 0..column { starts[done] == done * ring_size }
-
-    starts[column] = u16(column * ring_size)
-  }
+  for column in 0..columns { starts[column] = u16(column * ring_size) }
 
   ring = Ring { mask: u16(ring_size - 1) }
   prove every column in 0..columns { ring.is_for(starts[column], column) } by {
@@ -115,7 +110,6 @@ pub fn Queues.widen(edit self, width: Width) {
   @kinds = @kinds.widened(width)
   prove every column in 0..columns { @items(column) == (old self).items(column) } by {
     is_inside(@ring, @heads[column], column)
-    same_run(@ring, old @kinds, @kinds, @heads[column], @counts[column])
   }
 }
 
@@ -134,7 +128,6 @@ inline fn Queues.place_of(self, column: Column, from_back: Size) -> u16 {
     result == @ring.wrap(@heads[column], @counts[column] - from_back)
   }
 
-  proof same_ring(@ring, @heads[column], @tails[column])
   @ring.after(@tails[column], -from_back)
 }
 
@@ -205,9 +198,6 @@ internal inline fn Queues.remove(edit self, column: Column, from_back: Size) -> 
   @heads[column] = @ring.after(head, 1)
   @counts[column] -= 1
   proof others_are_kept(old self, self, column)
-  prove every i in 0..before.size - 1 {
-    @items(column)[i] == if i < index { before[i] } else { before[i + 1] }
-  }
 
   kind
 }
@@ -307,12 +297,9 @@ internal inline fn Queues.take_front(edit self, column: Column, count: Size) -> 
   claim result.first_kinds(count) + @items(column) == (old self).items(column)
   claim @differs_only_in(old self, column)
 
-  proof is_inside(@ring, @heads[column], column)
   taken = @ring.copy_out(@kinds, @heads[column], count)
   @heads[column] = @ring.after(@heads[column], count)
   @counts[column] -= u16(count)
-  proof others_are_kept(old self, self, column)
-  proof run_splits(@ring, @kinds, old @heads[column], count, @heads[column], @counts[column])
   taken
 }
 
@@ -322,11 +309,8 @@ internal inline fn Queues.take_back(edit self, column: Column, count: Size) -> P
   claim @items(column) + result.first_kinds(count) == (old self).items(column)
   claim @differs_only_in(old self, column)
 
-  proof is_inside(@ring, @heads[column], column)
   @tails[column] = @place_of(column, count)
   @counts[column] -= u16(count)
-  proof others_are_kept(old self, self, column)
-  proof run_splits(@ring, @kinds, @heads[column], @counts[column], @tails[column], count)
   @ring.copy_out(@kinds, @tails[column], count)
 }
 
@@ -340,8 +324,6 @@ internal inline fn Queues.add_front(edit self, column: Column, added: Packed, co
   @ring.copy_in(edit @kinds, @heads[column], added, count)
   @counts[column] += u16(count)
   proof others_are_kept(old self, self, column)
-  prove @ring.run(@kinds, old @heads[column], old @counts[column]) == (old self).items(column)
-  proof run_splits(@ring, @kinds, @heads[column], count, old @heads[column], old @counts[column])
 }
 
 internal inline fn Queues.add_back(edit self, column: Column, added: Packed, count: Size) {
@@ -355,8 +337,6 @@ internal inline fn Queues.add_back(edit self, column: Column, added: Packed, cou
   @tails[column] = @ring.after(@tails[column], count)
   @counts[column] += u16(count)
   proof others_are_kept(old self, self, column)
-  prove @ring.run(@kinds, @heads[column], old @counts[column]) == (old self).items(column)
-  proof run_splits(@ring, @kinds, @heads[column], old @counts[column], old @tails[column], count)
 }
 
 inline fn Ring.copy_out(self, kinds: Packed, place: u16, count: Size) -> Packed {
@@ -367,7 +347,6 @@ inline fn Ring.copy_out(self, kinds: Packed, place: u16, count: Size) -> Packed 
   run = min(count, Int(@last(place) - place) + 1)
   taken.copy_in(0, kinds, place, run)
   taken.copy_in(run, kinds, @start(place), count - run)
-  prove every index in 0..count { taken.at(index) == kinds.at(@wrap(place, index)) }
   taken
 }
 
@@ -387,7 +366,6 @@ inline fn Ring.copy_in(self, edit kinds: Packed, place: u16, added: Packed, coun
   run = min(count, Int(@last(place) - place) + 1)
   kinds.copy_in(place, added, 0, run)
   kinds.copy_in(@start(place), added, run, count - run)
-  prove every index in 0..count { kinds.at(@wrap(place, index)) == added.at(index) }
 }
 
 // Asks for the first 512 bytes of kinds, which are all of them in a page of short lanes.

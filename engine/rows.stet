@@ -275,10 +275,6 @@ inline fn advance_strip(
       }
     }
 
-    invariant every column in first..first + k {
-      missing != 0 or u64(leaving[column]) & ~rows[0][column] == 0
-    }
-
     missing |= u64(leaving[first + k]) & ~rows[0][first + k]
     word = rows[0][first + k] & ~u64(leaving[first + k])
     entry[k] = u64(entering[first + k])
@@ -292,19 +288,6 @@ inline fn advance_strip(
   if missing != 0 { panic("an item only leaves from the front slot") }
 
   for row in 1..rows.size {
-    invariant every j in 0..strip {
-      is_reached(
-        staying_in(old rows, first + j, leaving[first + j]),
-        row,
-        carry[j],
-        ahead[j],
-        movers[j],
-        (old movers)[j],
-      )
-    }
-
-    invariant is_written(old rows, rows, leaving, entering, first, row - 1, 0)
-
     for k in 0..strip {
       invariant every j in 0..strip {
         is_reached(
@@ -372,12 +355,6 @@ pub inline fn flip(edit rows: [Row], column: Column, slot: Slot) {
   }
 
   rows[slot / 64][column] ^= u64(1) << (slot % 64)
-  prove every other in 0..rows.size * 64 {
-    is_taken(words_in(rows, column), other)
-      == (is_taken(words_in(old rows, column), other) != (other == slot))
-  } by {
-    bit_is_flipped((old rows)[other / 64][column], slot % 64, other % 64)
-  }
 }
 
 // Counts the items that are in a slot or behind it.
@@ -435,13 +412,7 @@ pub inline fn column_of(rows: [Row], column: Column) -> Bits {
   }
 
   var bits = [u64(0); most_rows]
-  for index, row in rows {
-    invariant every other in 0..most_rows {
-      bits[other] == if other < index { rows[other][column] } else { 0 }
-    }
-
-    bits[index] = row[column]
-  }
+  for index, row in rows { bits[index] = row[column] }
 
   bits
 }

@@ -89,13 +89,7 @@ simd fn deliver_all(
 
   proof nothing_is_delivered(start, ends, tick, deliveries)
   var count: Size = 0
-  prove followers[..count] == []
   for index in 1..pages.size {
-    spec lanes = lanes_in(pages)
-
-    invariant count <= followers.size and is_delivering(start, lanes, awake, followers[..count])
-    invariant are_drained(lanes, index * columns)
-      and are_delivered(lanes, ends, tick, old deliveries, deliveries)
     invariant every later in index..awake.size { awake[later] or not start.awake[later] }
 
     if not awake[index] or pages[index].role is not :sink {
@@ -177,9 +171,7 @@ inline fn drain(
     spec lanes = lanes_in(pages)
 
     invariant count <= followers.size and is_delivering(start, lanes, awake, followers[..count])
-    invariant first <= deliveries.size and are_delivered(lanes, ends, tick, earlier, deliveries)
     invariant has_same_offers_but_at(lanes, before, id) and lanes[id].flags.is_waited_for()
-    invariant every index in 0..awake.size { awake[index] or not (old awake)[index] }
 
     spec was = lanes_in(pages)
     spec was_awake = awake
@@ -189,7 +181,6 @@ inline fn drain(
     prove with_items(released(was, id), id, was[id].slots, was[id].announced) == lanes_in(pages)
     proof follower_is_listed(was, lanes_in(pages), pending, no_id, id)
     proof item_is_delivered(was, id, ends, tick, earlier, deliveries, Delivery { tick, sink, kind })
-    prove has_served(lanes_in(pages), was, id)
     deliveries.push(Delivery { tick, sink, kind })
     if not gate.is_waited_for(pages[page_of(id)].gates[column_of(id)]) { break }
   }
@@ -213,17 +204,9 @@ internal fn Traffic.sort_sinks(edit self) -> List<LaneId> {
     .sorted_by(id => (@ends[id].back.y, @ends[id].back.x))
     .map(id => Sink { ends: @ends[id], feeders: @feeders_of(id) })
 
-  for id in ids {
-    invariant @has_items_of(old self)
+  for id in ids { @move_feeders(id, parked) }
 
-    @move_feeders(id, parked)
-  }
-
-  for index, id in ids {
-    invariant @has_items_of(old self)
-
-    @place_sink(id, sinks[index])
-  }
+  for index, id in ids { @place_sink(id, sinks[index]) }
 
   @outbox.unsorted_count = none
   ids
@@ -253,8 +236,6 @@ fn Traffic.place_sink(edit self, id: LaneId, sink: Sink) {
 
   @ends[id] = sink.ends
   for side in Direction.all {
-    invariant @has_items_of(old self)
-
     @redirect(sink.feeders[Int(side)], inlet(parked, side), inlet(id, side))
   }
 }

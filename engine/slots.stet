@@ -93,47 +93,22 @@ pub spec fn front_of(slots: [Kind?]) -> Kind? {
 pub proof fn taken_slots_have_kinds(taken: [Bool], kinds: [Kind]) {
   require taken.count_of(true) == kinds.size
   claim every slot in 0..taken.size { (dealt(taken, kinds)[slot] is not none) == taken[slot] }
-
-  prove every slot in 0..taken.size { (dealt(taken, kinds)[slot] is not none) == taken[slot] } by {
-    count_splits(taken, slot)
-  }
 }
 
 pub proof fn count_splits(taken: [Bool], slot: Int) {
   require 0 <= slot < taken.size
   claim taken.count_of(true)
     == taken[..slot].count_of(true) + Int(taken[slot]) + taken[slot + 1..].count_of(true)
-
-  prove taken == taken[..slot] + [taken[slot]] + taken[slot + 1..]
-
-  count_of_concat(taken[..slot], [taken[slot]], true)
-  count_of_concat(taken[..slot] + [taken[slot]], taken[slot + 1..], true)
 }
 
 pub proof fn runs_join(ahead: [Bool], first: [Kind], behind: [Bool], rest: [Kind]) {
   require ahead.count_of(true) == first.size
   claim dealt(ahead + behind, first + rest) == dealt(ahead, first) + dealt(behind, rest)
-
-  prove every slot in 0..ahead.size {
-    dealt(ahead + behind, first + rest)[slot] == dealt(ahead, first)[slot]
-  } by {
-    count_splits(ahead, slot)
-    prove (ahead + behind)[..slot] == ahead[..slot]
-  }
-
-  prove every slot in ahead.size..ahead.size + behind.size {
-    dealt(ahead + behind, first + rest)[slot] == dealt(behind, rest)[slot - ahead.size]
-  } by {
-    prove (ahead + behind)[..slot] == ahead + behind[..slot - ahead.size]
-    count_of_concat(ahead, behind[..slot - ahead.size], true)
-  }
 }
 
 pub spec fn listed(item: Kind?) -> [Kind] {
   if item is some(kind) { [kind] } else { [] }
 }
-
-proof fn one_slot(item: Kind?) { claim dealt([item is not none], listed(item)) == [item] }
 
 // A lane is the slots ahead of any one slot, that slot, and those behind it.
 proof fn three_parts(ahead: [Bool], first: [Kind], item: Kind?, behind: [Bool], rest: [Kind]) {
@@ -141,10 +116,7 @@ proof fn three_parts(ahead: [Bool], first: [Kind], item: Kind?, behind: [Bool], 
   claim dealt(ahead + [item is not none] + behind, first + listed(item) + rest)
     == dealt(ahead, first) + [item] + dealt(behind, rest)
 
-  one_slot(item)
-  count_of_concat(ahead, [item is not none], true)
   runs_join(ahead, first, [item is not none], listed(item))
-  runs_join(ahead + [item is not none], first + listed(item), behind, rest)
 }
 
 // Taking a slot, and adding a kind at its rank, puts that kind in that slot.
@@ -156,9 +128,6 @@ pub proof fn slot_is_filled(taken: [Bool], kinds: [Kind], slot: Int, rank: Int, 
 
   three_parts(taken[..slot], kinds[..rank], kind, taken[slot + 1..], kinds[rank..])
   three_parts(taken[..slot], kinds[..rank], none, taken[slot + 1..], kinds[rank..])
-  prove taken == taken[..slot] + [false] + taken[slot + 1..]
-  prove taken.with_item_at(slot, true) == taken[..slot] + [true] + taken[slot + 1..]
-  prove kinds == kinds[..rank] + listed(none) + kinds[rank..]
 }
 
 pub proof fn slot_is_emptied(taken: [Bool], kinds: [Kind], slot: Int, rank: Int) {
@@ -166,13 +135,6 @@ pub proof fn slot_is_emptied(taken: [Bool], kinds: [Kind], slot: Int, rank: Int)
   require rank == taken[..slot].count_of(true), rank < kinds.size
   claim dealt(taken.with_item_at(slot, false), kinds[..rank] + kinds[rank + 1..])
     == dealt(taken, kinds).with_item_at(slot, none)
-
-  three_parts(taken[..slot], kinds[..rank], kinds[rank], taken[slot + 1..], kinds[rank + 1..])
-  three_parts(taken[..slot], kinds[..rank], none, taken[slot + 1..], kinds[rank + 1..])
-  prove taken == taken[..slot] + [true] + taken[slot + 1..]
-  prove taken.with_item_at(slot, false) == taken[..slot] + [false] + taken[slot + 1..]
-  prove kinds == kinds[..rank] + listed(kinds[rank]) + kinds[rank + 1..]
-  prove kinds[..rank] + kinds[rank + 1..] == kinds[..rank] + listed(none) + kinds[rank + 1..]
 }
 
 // The slot that a tick drops is the front one, whose item leaves, or else a gap.
@@ -193,25 +155,14 @@ pub proof fn slot_is_dropped(
   claim dealt(after, kinds[Int(leaves)..] + listed(entering))
     == before[..gap] + before[gap + 1..] + [entering]
 
-  count_splits(taken, gap)
   spec rank = taken[..gap].count_of(true)
   spec item = if leaves { kinds.get(0) } else { none }
   spec rest = kinds[rank + Int(leaves)..]
   three_parts(taken[..gap], kinds[..rank], item, taken[gap + 1..], rest)
   prove taken == taken[..gap] + [item is not none] + taken[gap + 1..]
-  prove kinds == kinds[..rank] + listed(item) + rest
-  prove kinds[Int(leaves)..] == kinds[..rank] + rest
   prove before[..gap] == dealt(taken[..gap], kinds[..rank])
-  prove before[gap + 1..] == dealt(taken[gap + 1..], rest)
   runs_join(taken[..gap], kinds[..rank], taken[gap + 1..], rest)
   count_of_concat(taken[..gap], taken[gap + 1..], true)
-  runs_join(
-    taken[..gap] + taken[gap + 1..],
-    kinds[..rank] + rest,
-    [entering is not none],
-    listed(entering),
-  )
-  one_slot(entering)
 }
 
 pub proof fn all_are_dealt(taken: [Bool], kinds: [Kind]) {
@@ -222,19 +173,14 @@ pub proof fn all_are_dealt(taken: [Bool], kinds: [Kind]) {
   if taken.size > 0 {
     spec last = taken.size - 1
     spec rank = taken[..last].count_of(true)
-    count_splits(taken, last)
     all_are_dealt(taken[..last], kinds[..rank])
     runs_join(taken[..last], kinds[..rank], taken[last..], kinds[rank..])
-    prove taken == taken[..last] + taken[last..] and kinds == kinds[..rank] + kinds[rank..]
-    prove dealt(taken, kinds)[..last] == dealt(taken[..last], kinds[..rank])
   }
 }
 
 pub proof fn counts_join(a: [Kind?], b: [Kind?]) {
   claim every kind: Kind {
     count_in(a + b, kind) == count_in(a, kind) + count_in(b, kind)
-  } by {
-    count_of_concat(a, b, some(kind))
   }
 }
 
@@ -246,11 +192,7 @@ pub proof fn empty_has_none(size: Int) {
 pub proof fn items_are_counted(slots: [Kind?]) {
   claim every kind: Kind { items_in(slots).count_of(kind) == count_in(slots, kind) }
 
-  if slots.size > 0 {
-    items_are_counted(slots[..slots.size - 1])
-    counts_join(slots[..slots.size - 1], [slots[slots.size - 1]])
-    prove slots == slots[..slots.size - 1] + [slots[slots.size - 1]]
-  }
+  if slots.size > 0 { items_are_counted(slots[..slots.size - 1]) }
 }
 
 pub proof fn rotation_is_undone(slots: [Kind?], count: Int) {
@@ -264,8 +206,6 @@ pub proof fn full_front_is_dropped(a: [Kind?], b: [Kind?], entering: Kind?) {
   require is_same_but_for_full_front(a, b), a != b
   claim jam_of(a) == a.size and jam_of(b) == b.size and b[0] is not none and a[0] is not none
   claim advanced(a, true, entering) == advanced(b, true, entering)
-
-  prove every slot in 1..a.size { a[slot] == a[1..][slot - 1] and b[slot] == b[1..][slot - 1] }
 }
 
 pub proof fn closed_up_stays(slots: [Kind?]) {
@@ -276,13 +216,4 @@ pub proof fn advancing_keeps_items(slots: [Kind?], leaves: Bool, entering: Kind?
   require can_advance(slots, leaves, entering is not none)
   claim count_in(advanced(slots, leaves, entering), kind)
     == count_in(slots, kind) - Int(leaves and front_of(slots) == kind) + Int(entering == kind)
-
-  spec gap = if leaves { 0 } else { jam_of(slots) }
-  if gap < slots.size {
-    prove slots == slots[..gap] + [slots[gap]] + slots[gap + 1..]
-    counts_join(slots[..gap], [slots[gap]])
-    counts_join(slots[..gap] + [slots[gap]], slots[gap + 1..])
-    counts_join(slots[..gap], slots[gap + 1..])
-    counts_join(slots[..gap] + slots[gap + 1..], [entering])
-  }
 }

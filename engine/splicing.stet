@@ -166,7 +166,6 @@ inline fn Traffic.add_back(edit self, id: LaneId, stretch: Stretch) {
   spec lane = lanes_in(@pages)[id]
   @stir(id)
   proof lane_is_spliced(old self, self, id, lane.slots, lane.announced)
-  proof slots.counts_join((old self).contents(id), stretch.slots())
 }
 
 // Adds empty slots at the front of a lane that leads nowhere, and has the capacity for them.
@@ -176,7 +175,6 @@ internal fn Traffic.extend_front(edit self, id: LaneId, size: Size, front: Tile)
   claim @contents(id) == slots.empty(size) + (old self).contents(id)
 
   @add_front(id, Stretch.empty(size, @width))
-  proof slots.empty_has_none(size)
   @ends[id].front = front
 }
 
@@ -247,7 +245,6 @@ internal fn Traffic.join(edit self, ahead: LaneId, behind: LaneId) -> LaneId {
       and @contents(behind) == (old self).contents(behind)
     @add_back(id, @take_all(behind))
     prove @contents(id) == fitted.contents(id) + fitted.contents(behind)
-    prove @keeps_all_but(fitted, [id, behind]) and @contents(behind) == []
     proof part_is_absorbed(old self, fitted, self, ahead, behind, id)
     @move_feeders(behind, id)
     @vacate(behind)
@@ -260,7 +257,6 @@ internal fn Traffic.join(edit self, ahead: LaneId, behind: LaneId) -> LaneId {
       and @contents(ahead) == (old self).contents(ahead)
     @add_front(id, @take_all(ahead))
     prove @contents(id) == fitted.contents(ahead) + fitted.contents(id)
-    prove @keeps_all_but(fitted, [id, ahead]) and @contents(ahead) == []
     proof part_is_absorbed(old self, fitted, self, behind, ahead, id)
     @set_exits(id, exits)
     @vacate(ahead)
@@ -278,7 +274,6 @@ internal fn Traffic.close_loop(edit self, id: LaneId) -> LaneId {
 
   _ = @detach(id)
   @rotate(id, @size(id) - @ticks % @size(id))
-  proof slots.rotation_is_undone((old self).contents(id), @ticks % @contents(id).size)
   @recast(id, :carousel)
 }
 
@@ -338,7 +333,6 @@ inline fn Traffic.set_front_mark(edit self, id: LaneId, mark: Mark) {
   claim lanes_in(@pages) == lanes_in(old @pages)
 
   @page(id).front_marks[column_of(id)] = mark
-  proof lane_is_replaced(old @pages, @pages, id)
 }
 
 // Closes a lane's exits, and returns them.
@@ -358,8 +352,6 @@ fn Traffic.move_feeders(edit self, from: LaneId, to: LaneId) {
 
   @set_last_served(to, gate.last_served(@gate(from)))
   for side in Direction.all {
-    invariant @has_items_of(old self)
-
     @redirect(
       @feeder(from, side),
       inlet(from, side),

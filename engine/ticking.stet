@@ -207,10 +207,6 @@ simd fn admit_all(
     while left != 0 {
       spec now = lanes_in(pages)
 
-      invariant count <= followers.size
-        and is_deciding(start, now, awake, followers[..count], no_id)
-      invariant are_drained(now, now.size) and has_same_flow(now, lanes_in(old pages))
-      invariant awake[index] and are_unserved(now, index * columns + columns)
       invariant every id in columns..index * columns + columns {
         now[id].is_ready() == (id >= index * columns and bit(left, id % columns))
       }
@@ -218,7 +214,6 @@ simd fn admit_all(
       decreases left
 
       column = first_column(left)
-      prove lanes_in(pages)[index * columns + column].is_ready()
       proof other_is_next(lanes_in(pages), followers[..count], index * columns + column)
       admit(edit pages, edit awake, edit followers, edit count, index, column, start, proof_only(0))
       left = without_first(left)
@@ -245,12 +240,10 @@ simd fn admit_followers(
 
   var count = first_count, done: Size = 0
   while done < count {
-    spec lanes = lanes_in(pages)
-
+    // The followers that are left are all the full lanes that have room and have yet to use it.
     invariant done <= count <= followers.size
-    invariant is_deciding(start, lanes, awake, followers[done..count], no_id)
-      or is_next(start, lanes, awake, followers[done..count])
-    invariant are_served(lanes) and has_same_flow(lanes, lanes_in(old pages))
+      and (is_deciding(start, lanes_in(pages), awake, followers[done..count], no_id)
+        or is_next(start, lanes_in(pages), awake, followers[done..count]))
 
     spec pending = followers[done..count]
     proof if not is_next(start, lanes_in(pages), awake, pending) {
@@ -259,7 +252,6 @@ simd fn admit_followers(
 
     id = followers[done]
     done += 1
-    prove pending[1..] == followers[done..count]
     admit(
       edit pages,
       edit awake,
@@ -271,8 +263,6 @@ simd fn admit_followers(
       proof_only(done),
     )
   }
-
-  prove followers[done..count] == []
 }
 
 // The followers before `done` have been served.
@@ -306,7 +296,6 @@ inline fn admit(
   spec lane = lanes_in(pages)[id]
   proof offer_is_taken(start, before, old awake, id, lane.slots, lane.announced)
   proof follower_is_listed(before, lanes_in(pages), (old followers)[done..old count], id, id)
-  prove followers[done..count] == (old followers)[done..old count] + follower_of(before, id)
   prove every other: Kind {
     in_flight(lanes_in(pages), other) == in_flight(before, other)
   } by {
@@ -371,20 +360,16 @@ simd fn turn_full_loops(
 
   for index in 1..pages.size {
     invariant is_deciding(start, lanes_in(pages), awake, [], no_id)
-    invariant are_served(lanes_in(pages)) and has_same_flow(lanes_in(pages), lanes_in(old pages))
 
     if not awake[index] { continue }
     var left = masks.bitmask_x64(k => gate.starts_search(pages[index].gates[k]))
     while left != 0 {
-      invariant is_deciding(start, lanes_in(pages), awake, [], no_id)
-      invariant are_served(lanes_in(pages)) and has_same_flow(lanes_in(pages), lanes_in(old pages))
       decreases left
 
       id = lane_at(index, first_column(left))
       if is_in_full_loop(edit pages, edit awake, id, start) {
         followers[0] = id
         proof other_is_next(lanes_in(pages), [], id)
-        prove followers[..1] == [id] and followers[..1][1..] == []
         admit_followers(edit pages, edit awake, edit followers, 1, start)
       }
 
@@ -414,7 +399,6 @@ inline fn is_in_full_loop(
   loop {
     spec lanes = lanes_in(pages)
 
-    invariant is_deciding(start, lanes, awake, [], no_id) and columns <= id < lanes.size
     invariant are_served(lanes) and has_same_flow(lanes, lanes_in(old pages))
     invariant id == first or (awake[first / columns] and lanes[first].can_start_loop())
 
@@ -454,13 +438,9 @@ simd fn advance_all(
     spec before = pages
     spec was_awake = awake
     spec role = pages[index].role
-    prove every id in index * columns..index * columns + columns {
-      lanes_in(pages)[id].role == role
-    }
 
     if not awake[index] {
       proof page_is_skipped(plans, lanes_in(pages), awake, width, index, role, false)
-      prove awake.with_item_at(index, false) == awake
       continue
     }
 
@@ -489,7 +469,6 @@ simd fn advance_all(
     spec end = index * columns + columns
     var left = advanced.arrived
     while left != 0 {
-      invariant is_advancing(plans, lanes_in(pages), awake, width, end, left)
       invariant every id in end - columns..end {
         not bit(left, id % columns) or plans[id].has_arrival()
       }
@@ -538,12 +517,6 @@ inline fn Page.advance(edit self) -> rows.Advanced {
 
   advanced = @tracks.advance(leaves, enters)
   for k in 0..columns {
-    invariant every j in 0..columns {
-      spec was = gate.flags_of((old @gates)[j])
-      gate.flags_of(@gates[j])
-        == if j < k { was.settled(jam_of(@tracks.slots(j)) == @tracks.sizes[j]) } else { was }
-    }
-
     @gates[k] = gate.settled(@gates[k], @tracks.is_full(k), enters[k] == 1)
   }
 
@@ -554,8 +527,6 @@ inline fn Page.advance(edit self) -> rows.Advanced {
 
   prove every k in 0..columns {
     advanced.any_moved or busy != 0 or slots.is_closed_up(@tracks.slots(k))
-  } by {
-    slots.closed_up_stays((old @tracks).slots(k))
   }
 
   rows.Advanced { ..advanced, any_moved: advanced.any_moved | (busy != 0) }

@@ -76,7 +76,6 @@ pub fn Stretch.empty(size: Size, width: Width) -> Stretch {
   claim result.size == size and result.slots() == empty(size)
 
   bits = [u64(0); rows.most_rows]
-  proof nothing_is_in_step(bits, size)
   Stretch { size, bits, count: 0, kinds: Packed(0, width) }
 }
 
@@ -93,9 +92,6 @@ pub fn Tracks.new(capacity: Capacity, width: Width) -> Tracks {
   claim every column in 0..columns { result.sizes[column] == 0 }
 
   bits = List.filled(capacity.ceil_div(64), [u64(0); columns])
-  prove every column in 0..columns { is_in_step(words_in(bits, column), 0, 0) } by {
-    nothing_is_in_step(words_in(bits, column), 0)
-  }
 
   Tracks { capacity, bits, queues: Queues(capacity, width) }
 }
@@ -138,15 +134,12 @@ pub inline fn Tracks.first_kind(self, column: Column) -> Kind {
   claim if front_of(@slots(column)) is some(kind) { result == kind }
   claim fits(result, @width())
 
-  proof lane_is_read(self, column)
-  proof slot_is_read(self, column, 0)
   @queues.first(column)
 }
 
 pub inline fn Tracks.get(self, column: Column, slot: Slot) -> Kind? {
   claim result == if slot < @sizes[column] { @slots(column)[slot] } else { none }
 
-  proof lane_is_read(self, column)
   proof slot_is_read(self, column, slot)
   if @has(column, slot) { @queues.get(column, rows.count_from(@bits, column, slot)) } else { none }
 }
@@ -320,7 +313,6 @@ pub fn Tracks.take_front(edit self, column: Column, size: Size) -> Stretch {
   }
 
   proof bits_join(words_in(old @bits, column), bits, size, words_in(@bits, column), @sizes[column])
-  prove taken_slots(bits, size).count_of(true) == count by { unfold is_in_step(bits, size, count) }
   prove rows.differ_only_in(@bits, old @bits, column)
   stretch = Stretch { size, bits, count, kinds: @queues.take_front(column, count) }
   prove @queues.counts[column] == old @queues.counts[column] - count
@@ -345,9 +337,6 @@ pub fn Tracks.take_back(edit self, column: Column, size: Size) -> Stretch {
   (bits, count) = cut_out(rows.column_of(@bits, column), kept, size)
   for index in 0..@bits.size {
     invariant is_rewritten(@bits, old @bits, column, index)
-    invariant every row in 0..index {
-      @bits[row][column] == (old @bits)[row][column] & slots_before(kept - row * 64)
-    }
 
     @bits[index][column] &= slots_before(kept - index * 64)
   }
@@ -356,20 +345,12 @@ pub fn Tracks.take_back(edit self, column: Column, size: Size) -> Stretch {
   prove every slot in 0..most_slots {
     is_taken(words_in(@bits, column), slot)
       == (slot < kept and is_taken(words_in(old @bits, column), slot))
-  } by {
-    bits_combine(
-      words_in(old @bits, column).get(slot / 64) else 0,
-      slots_before(kept - slot / 64 * 64),
-      slot % 64,
-    )
-    cases slot < @bits.size * 64
   }
 
   proof bits_join(words_in(old @bits, column), words_in(@bits, column), kept, bits, size)
-  prove taken_slots(bits, size).count_of(true) == count by { unfold is_in_step(bits, size, count) }
+  prove taken_slots(bits, size).count_of(true) == count
   prove rows.differ_only_in(@bits, old @bits, column)
   stretch = Stretch { size, bits, count, kinds: @queues.take_back(column, count) }
-  prove @queues.counts[column] == old @queues.counts[column] - count
   proof slots.runs_join(
     @taken(column),
     @queues.items(column),
@@ -386,23 +367,9 @@ pub fn Tracks.add_front(edit self, column: Column, stretch: Stretch) {
   claim @differs_only_in(old self, column)
 
   proof lane_is_read(self, column)
-  proof unfold is_in_step(stretch.bits, stretch.size, stretch.count)
   bits = rows.column_of(@bits, column)
   for index in 0..@bits.size {
-    invariant is_rewritten(@bits, old @bits, column, index)
-    invariant every row in 0..index {
-      @bits[row][column] == stretch.bits[row] | window(bits, row * 64 - stretch.size)
-    }
-
     @bits[index][column] = stretch.bits[index] | window(bits, index * 64 - stretch.size)
-  }
-
-  prove every slot in 0..most_slots {
-    is_taken(words_in(@bits, column), slot)
-      == (is_taken(stretch.bits, slot) or is_taken(bits, slot - stretch.size))
-  } by {
-    bits_combine(stretch.bits[slot / 64], window(bits, slot / 64 * 64 - stretch.size), slot % 64)
-    cases slot < @bits.size * 64
   }
 
   proof bits_join(
@@ -493,10 +460,6 @@ inline fn cut_out(all: Bits, first: Size, size: Size) -> (Bits, Size) {
 
     bits[index] = window(all, first + index * 64) & slots_before(size - index * 64)
     count += bits[index].count_ones()
-  }
-
-  prove every slot in 0..most_slots {
-    is_taken(bits, slot) == (slot < size and is_taken(all, first + slot))
   }
 
   proof words_are_counted(bits, size.ceil_div(64))

@@ -79,7 +79,6 @@ type Page {
 fn Page.new(role: Role, capacity: Capacity, width: Width) -> Page {
   claim result.role == role and every column in 0..columns { result.lane(column).is_blank(width) }
 
-  proof unfold gate.flags_of(0)
   Page { role, tracks: Tracks(capacity, width) }
 }
 
@@ -126,9 +125,6 @@ pub fn Traffic.new(lanes_per_page: LanesPerPage = columns) -> Traffic {
     traffic.network(),
   )
   prove every load in traffic.loads() { load.slots == [] }
-  prove every kind: Kind { census(traffic.loads(), kind) == 0 } by {
-    unfold census(traffic.loads(), kind)
-  }
 
   traffic
 }
@@ -298,7 +294,6 @@ inline fn Traffic.set_feeder(edit self, inlet: Inlet, feeder: LaneId) {
 
   @feeder_at(inlet) = feeder
   proof lane_is_replaced(old @pages, @pages, inlet / 4)
-  proof unfold with_feeder(lanes_in(old @pages), inlet, feeder)
 }
 
 // Makes a lane forget which side it served last.
@@ -322,7 +317,6 @@ inline fn Traffic.set_gate(edit self, id: LaneId, state: Gate) {
   claim lanes_in(@pages) == with_flags(lanes_in(old @pages), id, gate.flags_of(state))
 
   @gate(id) = state
-  proof lane_is_replaced(old @pages, @pages, id)
 }
 
 // Returns where one of a lane's slots is stored.
@@ -333,7 +327,6 @@ inline fn Traffic.stored(self, id: LaneId, slot: Slot) -> Slot {
 pub inline fn Traffic.get(self, id: LaneId, slot: Slot) -> Kind? {
   claim if slot < @slots(id).size { result == @slots(id)[slot] }
 
-  proof slot_is_stored(self, id, slot)
   @page(id).tracks.get(column_of(id), @stored(id, slot))
 }
 
@@ -470,7 +463,6 @@ fn Traffic.offer(edit self, id: LaneId) {
   @stir(id)
   proof stirring_is_sound((old self).network(), id, withdrawn)
   spec stirred = @network()
-  proof lane_is_sound(stirred, id, withdrawn)
   if @has_offer(id) {
     offer_front(edit @pages, edit @awake, page_of(id), column_of(id))
     proof offering_is_sound(stirred, id, withdrawn)

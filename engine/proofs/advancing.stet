@@ -124,9 +124,6 @@ proof fn offers_are_kept(before: [Lane], after: [Lane]) {
   require are_offered(before, no_id), after.size == before.size
   require every id in 0..before.size { after[id].has_offers_of(before[id]) }
   claim are_offered(after, no_id)
-
-  unfold are_offered(before, no_id)
-  unfold are_offered(after, no_id)
 }
 
 proof fn advancing_starts(start: Network, decided: [Lane], awake: [Bool]) {
@@ -142,8 +139,6 @@ proof fn advancing_starts(start: Network, decided: [Lane], awake: [Bool]) {
     decided[id].has_links_of(start.lanes[id])
       and decided[id].width == start.lanes[id].width
       and decided[id].front_kind == start.lanes[id].front_kind
-  } by {
-    prove is_decided_so_far(start, decided, awake, id)
   }
 
   links_are_kept(start.lanes, decided, start.width, start.width)
@@ -154,24 +149,17 @@ proof fn advancing_starts(start: Network, decided: [Lane], awake: [Bool]) {
     } else {
       lane.is_about_to(plans[id])
     }) and (id < columns or awake[id / columns] or (lane.is_at_rest() and lane.is_settled()))
-  } by {
-    prove is_decided_so_far(start, decided, awake, id)
-    lane_is_sound(start, id, no_id)
   }
 
-  unfold are_advanced(plans, decided, awake, columns)
   prove every id in 0..seen.size {
     seen[id].knows_front()
       and seen[id].wanted() == if plans[id].leaves { closed } else { start.lanes[id].wanted() }
   } by {
-    prove is_decided_so_far(start, decided, awake, id)
     lane_is_sound(start, id, no_id)
   }
 
   prove every id in 0..seen.size {
     not is_open(seen[id].wanted()) or is_waiting_at(seen, seen[id].wanted())
-  } by {
-    prove is_decided_so_far(start, decided, awake, id)
   }
 
   prove every id in columns..seen.size {
@@ -179,29 +167,6 @@ proof fn advancing_starts(start: Network, decided: [Lane], awake: [Bool]) {
       spec feeder = seen[id].feeders[side]
       not seen[id].flags.waiting[side]
         or (feeder < seen.size and seen[feeder].wanted() == id * 4 + side)
-    }
-  } by {
-    offers_stand(start, decided, awake, id)
-  }
-
-  unfold are_offered(seen, no_id)
-}
-
-// An offer that hasn't been taken is of an item that isn't leaving.
-proof fn offers_stand(start: Network, decided: [Lane], awake: [Bool], id: Int) {
-  require are_decided_so_far(start, decided, awake), columns <= id < decided.size
-  claim every side in 0..4 {
-    spec feeder = decided[id].feeders[side]
-    not decided[id].flags.waiting[side]
-      or (feeder < decided.size
-        and feeder < start.lanes.size
-        and start.lanes[feeder].wanted() == id * 4 + side
-        and not decided[feeder].flags.leaves)
-  } by {
-    lane_is_decided(start, decided, awake, id)
-    if decided[id].flags.waiting[side] {
-      offer_is_real(start, id, side)
-      lane_is_decided(start, decided, awake, decided[id].feeders[side])
     }
   }
 }
@@ -219,19 +184,6 @@ spec fn Lane.is_advanced_from(self, was: Lane, has_arrival: Bool, any_moved: Boo
     and has_arrival
       == (front_of(@slots) is not none and (was.flags.leaves or front_of(was.slots) is none))
     and (any_moved or (slots.is_closed_up(@slots) and not @flags.can_admit()))
-}
-
-proof fn plan_is_done(plan: Plan, was: Lane, lane: Lane, has_arrival: Bool, any_moved: Bool) {
-  require plan.was.role is :lane,
-    was.role is :lane,
-    was.is_about_to(plan),
-    lane.is_advanced_from(was, has_arrival, any_moved)
-  claim lane.has_done(plan) and has_arrival == plan.has_arrival()
-
-  unfold plan.slots()
-  if was.slots != plan.was.slots {
-    slots.full_front_is_dropped(was.slots, plan.was.slots, plan.entering)
-  }
 }
 
 proof fn page_advances(
@@ -262,21 +214,12 @@ proof fn page_advances(
   claim is_advancing(plans, after, woken, width, first + columns, arrived)
   claim every id in first..first + columns { bit(arrived, id % columns) == plans[id].has_arrival() }
 
-  unfold are_advanced(plans, before, awake, first)
   prove every id in first..first + columns {
     after[id].has_done(plans[id]) and bit(arrived, id % columns) == plans[id].has_arrival()
-  } by {
-    plan_is_done(plans[id], before[id], after[id], bit(arrived, id % columns), any_moved)
   }
 
   links_are_kept(before, after, width, width)
-  prove are_advanced(plans, after, woken, first + columns) by {
-    unfold are_advanced(plans, after, woken, first + columns)
-  }
-
-  prove every id in 0..before.size {
-    is_unoffered(plans, id, first + columns, arrived) == is_unoffered(plans, id, first, 0)
-  }
+  prove are_advanced(plans, after, woken, first + columns)
 
   offers_are_kept(
     as_offered(plans, before, first, 0),
@@ -306,22 +249,7 @@ proof fn page_is_skipped(
   unfold are_advanced(plans, lanes, awake, first)
   prove every id in first..first + columns {
     lanes[id].has_done(plans[id]) and not plans[id].has_arrival()
-  } by {
-    if role is :lane {
-      unfold plans[id].slots()
-      slots.closed_up_stays(lanes[id].slots)
-    }
   }
-
-  prove are_advanced(plans, lanes, woken, first + columns) by {
-    unfold are_advanced(plans, lanes, woken, first + columns)
-  }
-
-  prove every id in 0..lanes.size {
-    is_unoffered(plans, id, first + columns, 0) == is_unoffered(plans, id, first, 0)
-  }
-
-  offers_are_kept(as_offered(plans, lanes, first, 0), as_offered(plans, lanes, first + columns, 0))
 }
 
 proof fn arrival_is_at_front(plans: [Plan], lanes: [Lane], awake: [Bool], end: Int, id: Int) {
@@ -333,8 +261,6 @@ proof fn arrival_is_at_front(plans: [Plan], lanes: [Lane], awake: [Bool], end: I
     and lanes[id].role is :lane
     and front_of(lanes[id].slots) is not none
     and lanes[id].slots == plans[id].slots()
-
-  unfold are_advanced(plans, lanes, awake, end)
 }
 
 proof fn arrival_is_offered(
@@ -412,7 +338,5 @@ proof fn advancing_ends(plans: [Plan], lanes: [Lane], awake: [Bool], width: Widt
   require is_advancing(plans, lanes, awake, width, lanes.size, 0)
   claim Network { lanes, awake, width }.is_sound_but_for(no_id) and are_done(plans, lanes)
 
-  unfold are_advanced(plans, lanes, awake, lanes.size)
   prove as_offered(plans, lanes, lanes.size, 0) == lanes
-  unfold are_settled(lanes, awake)
 }

@@ -143,26 +143,6 @@ spec fn are_unserved(lanes: [Lane], first: Int) -> Bool {
   }
 }
 
-proof fn nothing_is_decided(start: Network) {
-  require start.is_sound_but_for(no_id)
-  claim is_deciding(start, start.lanes, start.awake, [], no_id) and are_unserved(start.lanes, 0)
-  claim every lane in start.lanes { lane.role is not :lane or not lane.flags.leaves }
-  claim every kind: Kind { in_flight(start.lanes, kind) == 0 }
-
-  prove every id in 0..start.lanes.size {
-    start.lanes[id].is_settled() and is_decided_so_far(start, start.lanes, start.awake, id)
-  } by {
-    lane_is_sound(start, id, no_id)
-  }
-
-  unfold are_decided_so_far(start, start.lanes, start.awake)
-  unfold are_listed(start.lanes, [], no_id)
-  prove every kind: Kind { in_flight(start.lanes, kind) == 0 } by {
-    unfold in_flight(start.lanes, kind)
-    sum_bounds(start.lanes, lane => lane.outflow(kind), 0, 0)
-  }
-}
-
 // An item that's waiting at a gate is the front item of the feeder on that side.
 proof fn offer_is_real(start: Network, id: Int, side: Int) {
   spec feeder = start.lanes[id].feeders[side]
@@ -178,10 +158,6 @@ proof fn offer_is_real(start: Network, id: Int, side: Int) {
   claim start.lanes[feeder].wanted() == id * 4 + side
   claim front_of(start.lanes[feeder].slots) == start.lanes[feeder].front_kind
   claim packed.fits(start.lanes[feeder].front_kind, start.lanes[id].width)
-
-  unfold are_offered(start.lanes, no_id)
-  lane_is_sound(start, feeder, no_id)
-  lane_is_sound(start, id, no_id)
 }
 
 proof fn lane_is_decided(start: Network, lanes: [Lane], awake: [Bool], id: Int) {
@@ -200,8 +176,6 @@ proof fn lane_is_decided(start: Network, lanes: [Lane], awake: [Bool], id: Int) 
       and start.lanes[id].flags.waiting[lane.flags.turn()]
   }
 
-  unfold are_decided_so_far(start, lanes, awake)
-  lane_is_sound(start, id, no_id)
   if lane.flags.is_waited_for() { offer_is_real(start, id, lane.flags.turn()) }
 }
 
@@ -247,16 +221,10 @@ proof fn offer_is_taken(
   }
 
   prove every other in 0..lanes.size { is_decided_so_far(start, lanes, woken, other) } by {
-    prove is_decided_so_far(start, before, awake, other) by {
-      unfold are_decided_so_far(start, before, awake)
-    }
+    prove is_decided_so_far(start, before, awake, other)
 
     lane_is_sound(start, other, no_id)
-    prove other == feeder or start.lanes[other].wanted() != id * 4 + side
-    cases other == id, other == feeder
   }
-
-  unfold are_decided_so_far(start, lanes, woken)
 }
 
 spec fn Lane.can_be_served(self) -> Bool {
@@ -269,9 +237,6 @@ spec fn Lane.can_be_served(self) -> Bool {
 proof fn same_turn(a: Flags, b: Flags) {
   require a.waiting == b.waiting, a.served == b.served
   claim a.turn() == b.turn()
-
-  unfold a.turn()
-  unfold b.turn()
 }
 
 proof fn follower_is_listed(before: [Lane], lanes: [Lane], pending: [LaneId], next: Int, id: Int) {
@@ -292,13 +257,6 @@ proof fn follower_is_listed(before: [Lane], lanes: [Lane], pending: [LaneId], ne
   claim are_listed(lanes, pending + follower_of(before, id), no_id)
 
   unfold are_listed(before, pending, next)
-  prove not pending.has(feeder)
-  prove every other in pending { lanes[other].is_following() }
-  prove every other in 0..lanes.size {
-    not lanes[other].is_following() or pending.has(other) or follower_of(before, id).has(other)
-  }
-
-  unfold are_listed(lanes, pending + follower_of(before, id), no_id)
 }
 
 proof fn flow_changes(before: [Lane], id: Int, held: [Kind?], announced: Kind, kind: Kind) {
@@ -326,27 +284,12 @@ proof fn flow_of_one(lanes: [Lane], id: Int, lane: Lane, kind: Kind) {
   require 0 <= id < lanes.size
   claim in_flight(lanes.with_item_at(id, lane), kind)
     == in_flight(lanes, kind) - lanes[id].outflow(kind) + lane.outflow(kind)
-
-  unfold in_flight(lanes, kind)
-  unfold in_flight(lanes.with_item_at(id, lane), kind)
-  sum_with(lanes, id, lane, each => each.outflow(kind))
 }
 
 // The first of the pending followers is the next to be served.
 proof fn follower_is_next(start: Network, lanes: [Lane], awake: [Bool], pending: [LaneId]) {
   require is_deciding(start, lanes, awake, pending, no_id), pending.size > 0
   claim is_next(start, lanes, awake, pending)
-
-  unfold are_listed(lanes, pending, no_id)
-  unfold are_listed(lanes, pending[1..], pending[0])
-  prove pending == [pending[0]] + pending[1..]
-  prove pending[0] < lanes.size and lanes[pending[0]].is_following()
-  prove pending[0] >= columns by {
-    unfold are_decided_so_far(start, lanes, awake)
-    lane_is_sound(start, pending[0], no_id)
-  }
-
-  lane_is_decided(start, lanes, awake, pending[0])
 }
 
 spec fn is_next(start: Network, lanes: [Lane], awake: [Bool], pending: [LaneId]) -> Bool {
@@ -361,9 +304,6 @@ spec fn is_next(start: Network, lanes: [Lane], awake: [Bool], pending: [LaneId])
 proof fn other_is_next(lanes: [Lane], pending: [LaneId], id: Int) {
   require are_listed(lanes, pending, no_id), 0 <= id < lanes.size, not lanes[id].is_following()
   claim are_listed(lanes, pending, id)
-
-  unfold are_listed(lanes, pending, no_id)
-  unfold are_listed(lanes, pending, id)
 }
 
 proof fn search_is_noted(start: Network, before: [Lane], awake: [Bool], id: Int) {
@@ -374,19 +314,11 @@ proof fn search_is_noted(start: Network, before: [Lane], awake: [Bool], id: Int)
 
   claim is_deciding(start, lanes, woken, [], no_id) and has_same_flow(lanes, before)
 
-  unfold are_decided_so_far(start, before, awake)
-  prove every inlet: Inlet { is_waiting_at(lanes, inlet) == is_waiting_at(before, inlet) }
   prove every other in 0..lanes.size { is_decided_so_far(start, lanes, woken, other) } by {
     prove is_decided_so_far(start, before, awake, other)
-    cases other == id
   }
 
-  unfold are_decided_so_far(start, lanes, woken)
   unfold are_listed(before, [], no_id)
-  unfold are_listed(lanes, [], no_id)
-  prove every kind: Kind { in_flight(lanes, kind) == in_flight(before, kind) } by {
-    flow_of_one(before, id, lanes[id], kind)
-  }
 }
 
 // Whether a sink's page is awake makes no difference to the lanes.
@@ -399,13 +331,6 @@ proof fn sinks_may_sleep(start: Network, lanes: [Lane], awake: [Bool], index: In
   require every id in index * columns..index * columns + columns { lanes[id].role is :sink }
 
   claim are_decided_so_far(start, lanes, after)
-
-  unfold are_decided_so_far(start, lanes, awake)
-  prove every id in 0..lanes.size { is_decided_so_far(start, lanes, after, id) } by {
-    prove is_decided_so_far(start, lanes, awake, id)
-  }
-
-  unfold are_decided_so_far(start, lanes, after)
 }
 
 spec fn Lane.can_start_loop(self) -> Bool { @can_be_served() and not @flags.leaves }
@@ -459,18 +384,6 @@ proof fn nothing_is_delivered(start: Network, ends: [Ends], tick: Int, deliverie
   require start.is_sound_but_for(no_id)
   claim is_delivering(start, start.lanes, start.awake, [])
     and are_delivered(start.lanes, ends, tick, deliveries, deliveries)
-
-  nothing_is_decided(start)
-  prove every id in 0..start.lanes.size { start.lanes[id].is_settled() } by {
-    lane_is_sound(start, id, no_id)
-  }
-
-  prove every each: Delivery { delivered_by(start.lanes, ends, tick, each) == 0 } by {
-    unfold delivered_by(start.lanes, ends, tick, each)
-    sum_bounds(start.lanes, lane => lane.delivers(ends, tick, each), 0, 0)
-  }
-
-  unfold are_delivered(start.lanes, ends, tick, deliveries, deliveries)
 }
 
 proof fn item_is_delivered(
@@ -500,15 +413,12 @@ proof fn item_is_delivered(
     flow_changes(before, id, lanes[id].slots, lanes[id].announced, kind)
   }
 
-  spec admitted = with_flags(before, id, before[id].flags.admitted())
   prove every each: Delivery {
     delivered_by(lanes, ends, tick, each)
       == delivered_by(before, ends, tick, each) + Int(added == each)
   } by {
     unfold delivered_by(lanes, ends, tick, each)
     unfold delivered_by(before, ends, tick, each)
-    sum_with(before, id, admitted[id], lane => lane.delivers(ends, tick, each))
-    sum_with(admitted, feeder, lanes[feeder], lane => lane.delivers(ends, tick, each))
   }
 
   unfold are_delivered(before, ends, tick, first, deliveries)
@@ -525,9 +435,6 @@ proof fn order_is_free(
 ) {
   require are_delivered(lanes, ends, tick, first, unsorted), is_permutation(sorted, unsorted)
   claim are_delivered(lanes, ends, tick, first, sorted)
-
-  unfold are_delivered(lanes, ends, tick, first, unsorted)
-  unfold are_delivered(lanes, ends, tick, first, sorted)
 }
 
 spec fn has_same_offers_but_at(lanes: [Lane], before: [Lane], id: Int) -> Bool {

@@ -8,8 +8,6 @@ spec fn field(words: [u64], width: Width, index: Int) -> Kind {
   u16.wrap((words[at / 64] >> (at % 64)) & u64((1 << Int(width)) - 1))
 }
 
-proof fn widths(width: Width) { claim width == 2 or width == 4 or width == 8 or width == 16 }
-
 proof fn field_bit(word: u64, offset: Int, width: Width, at: Int) {
   require 0 <= offset <= 64 - width, 0 <= at < 16
   claim bit(u16.wrap((word >> offset) & u64((1 << Int(width)) - 1)), at)
@@ -18,10 +16,7 @@ proof fn field_bit(word: u64, offset: Int, width: Width, at: Int) {
 
 // No kind straddles two words.
 proof fn is_in_one_word(index: Int, width: Width) {
-  claim (index * width).floor_mod(64) + width <= 64 by {
-    widths(width)
-    cases width == 2, width == 4, width == 8
-  }
+  claim (index * width).floor_mod(64) + width <= 64
 }
 
 proof fn kind_bit(array: Packed, index: Int, at: Int) {
@@ -29,17 +24,10 @@ proof fn kind_bit(array: Packed, index: Int, at: Int) {
   claim bit(array.at(index), at)
     == (at < array.width and is_taken(array.words, index * array.width + at))
 
-  unfold array.at(index)
-  is_in_one_word(index, array.width)
   spec start = index * array.width
   if 0 <= start < array.words.size * 64 {
     field_bit(array.words[start / 64], start % 64, array.width, at)
   }
-}
-
-proof fn same_bits(a: Kind, b: Kind) {
-  require every at in 0..16 { bit(a, at) == bit(b, at) }
-  claim a == b by bits
 }
 
 proof fn same_kind(a: Packed, i: Int, b: Packed, j: Int) {
@@ -54,8 +42,6 @@ proof fn same_kind(a: Packed, i: Int, b: Packed, j: Int) {
     kind_bit(a, i, at)
     kind_bit(b, j, at)
   }
-
-  same_bits(a.at(i), b.at(j))
 }
 
 // Kinds don't overlap.
@@ -63,16 +49,6 @@ proof fn is_in_order(i: Int, j: Int, width: Width) {
   claim if i < j { i * width + width <= j * width }
   claim if i == j { i * width == j * width }
   claim if j < i { j * width + width <= i * width }
-}
-
-proof fn shifted_left(word: u64, distance: Int, at: Int) {
-  require 0 <= distance < 64, 0 <= at < 64
-  claim bit(word <<% distance, at) == (at >= distance and bit(word, at - distance))
-}
-
-proof fn shifted_right(word: u64, distance: Int, at: Int) {
-  require 0 <= distance < 64, 0 <= at < 64
-  claim bit(word >> distance, at) == (at + distance < 64 and bit(word, at + distance))
 }
 
 proof fn mask_bit(array: Packed, kind: Kind, at: Int) {
@@ -101,25 +77,17 @@ proof fn one_is_set(before: Packed, after: Packed, index: Int, kind: Kind) {
       } else {
         is_taken(before.words, at)
       }
-  } by {
-    shifted_left(kind, start % 64, at % 64)
-    shifted_left(before.mask, start % 64, at % 64)
-    if at % 64 >= start % 64 { mask_bit(before, kind, at % 64 - start % 64) }
   }
 
   if fits(kind, after.width) {
     prove every at in 0..16 { bit(after.at(index), at) == bit(kind, at) } by {
-      kind_bit(after, index, at)
       mask_bit(after, kind, at)
     }
-
-    same_bits(after.at(index), kind)
   }
 
   prove every other in 0..after.room() {
     other == index or after.at(other) == before.at(other)
   } by {
-    is_in_order(other, index, after.width)
     if other != index { same_kind(after, other, before, other) }
   }
 }
@@ -168,28 +136,6 @@ proof fn word_is_shifted(
     == before.with_item_at(row, blended(before[row], (before[row] <<% width) | carried, mask))
 
   claim is_shifted(original, after, width, start, end, row + 1)
-
-  prove every at in 0..64 { bit(mask, at) == (start <= row * 64 + at <= end) } by {
-    shifted_left(u64.max_value(), start % 64, at)
-  }
-
-  prove every at in 0..64 {
-    row * 64 + at < start + width
-      or bit((before[row] <<% width) | carried, at) == is_taken(original, row * 64 + at - width)
-  } by {
-    shifted_left(before[row], width, at)
-    if row > 0 { shifted_right(original[row - 1], 64 - width, at) }
-  }
-
-  prove every at in 0..after.size * 64 {
-    start <= at < start + width
-      or is_taken(after, at) == is_taken(
-        original,
-        if start <= at <= end and at < row * 64 + 64 { at - width } else { at },
-      )
-  } by {
-    cases at / 64 == row
-  }
 }
 
 proof fn kind_is_shifted(before: Packed, after: Packed, first: Int, last: Int, index: Int) {
@@ -209,8 +155,6 @@ proof fn kind_is_shifted(before: Packed, after: Packed, first: Int, last: Int, i
   claim index == first
     or after.at(index) == before.at(if first < index <= last { index - 1 } else { index })
 
-  is_in_order(index, first, before.width)
-  is_in_order(index, last, before.width)
   if first < index <= last {
     same_kind(after, index, before, index - 1)
   } else {
@@ -255,21 +199,6 @@ proof fn run_is_copied(
     ),
   )
   claim is_copied(original, after, source, start, target + run, from - target)
-
-  prove every at in 0..after.size * 64 {
-    is_taken(after, at)
-      == if target <= at < target + run {
-        is_taken(source, at + from - target)
-      } else {
-        is_taken(before, at)
-      }
-  } by {
-    shifted_left(low_bits(run), target % 64, at % 64)
-    shifted_left(source[from / 64] >> (from % 64), target % 64, at % 64)
-    if at % 64 >= target % 64 {
-      shifted_right(source[from / 64], from % 64, at % 64 - target % 64)
-    }
-  }
 }
 
 proof fn kind_is_copied(

@@ -47,68 +47,21 @@ spec fn Ring.run(self, kinds: Packed, place: u16, count: Int) -> [Kind] {
 proof fn same_ring(ring: Ring, place: u16, other: u16) {
   require ring.start_of(place) <= other <= ring.start_of(place) + ring.mask
   claim ring.start_of(other) == ring.start_of(place)
-
-  unfold ring.start_of(place)
-  unfold ring.start_of(other)
-}
-
-proof fn steps_round(ring: Ring, place: u16, distance: Int) {
-  spec after = place ^ ((place ^ (place +% u16.wrap(distance))) & ring.mask)
-
-  require Int.min_value() <= distance <= Int.max_value()
-
-  claim ring.start_of(after) == ring.start_of(place)
-  claim if -ring.size() <= distance <= ring.size() { after == ring.wrap(place, distance) }
-
-  unfold ring.start_of(place)
-  unfold ring.start_of(after)
 }
 
 proof fn starts_its_ring(ring: Ring, column: Int) {
   require 0 <= column < columns
   claim 0 <= column * ring.size() < 1 << 16
   claim ring.is_for(u16(column * ring.size()), column)
-
-  prove 0 <= column * ring.size() < 1 << 16
-  prove u16(column * ring.size()) & ring.mask == 0 by bits
-
-  unfold ring.start_for(column)
-  unfold ring.start_of(u16(column * ring.size()))
 }
 
 proof fn is_inside(ring: Ring, place: u16, column: Int) {
   require 0 <= column < columns, ring.is_for(place, column)
   claim ring.start_of(place) + ring.size() <= columns * ring.size()
-
-  unfold ring.start_for(column)
 }
 
 proof fn rings_are_apart(ring: Ring, a: Int, b: Int) {
   claim a == b or (ring.start_for(a) - ring.start_for(b)).abs() >= ring.size()
-
-  unfold ring.start_for(a)
-  unfold ring.start_for(b)
-  cases a < b
-}
-
-proof fn same_run(ring: Ring, before: Packed, after: Packed, place: u16, count: Int) {
-  require 0 <= count <= ring.size()
-  require every other in ring.start_of(place)..ring.start_of(place) + ring.size() {
-    after.at(other) == before.at(other)
-  }
-
-  claim ring.run(after, place, count) == ring.run(before, place, count)
-}
-
-proof fn run_splits(ring: Ring, kinds: Packed, place: u16, count: Int, next: u16, rest: Int) {
-  require count >= 0, rest >= 0, count + rest <= ring.size(), next == ring.wrap(place, count)
-  claim ring.run(kinds, place, count + rest)
-    == ring.run(kinds, place, count) + ring.run(kinds, next, rest)
-
-  same_ring(ring, place, next)
-  prove every index in 0..rest {
-    ring.run(kinds, next, rest)[index] == ring.run(kinds, place, count + rest)[count + index]
-  }
 }
 
 proof fn run_moves_on(
@@ -130,9 +83,6 @@ proof fn run_moves_on(
       + if enters == 1 { [kinds.at(ring.wrap(head, count))] } else { [] }
 
   same_ring(ring, head, next)
-  prove every index in 0..count + enters - leaves {
-    ring.wrap(next, index) == ring.wrap(head, index + leaves)
-  }
 }
 
 // An edit that stays inside one ring leaves the other queues alone.
@@ -157,9 +107,5 @@ proof fn others_are_kept(before: Queues, after: Queues, column: Int) {
         and after.announced(other) == before.announced(other))
   } by {
     rings_are_apart(before.ring, other, column)
-    is_inside(before.ring, before.heads[other], other)
-    if other != column {
-      same_run(before.ring, before.kinds, after.kinds, before.heads[other], before.counts[other])
-    }
   }
 }

@@ -83,8 +83,6 @@ proof fn row_is_reached(
   )
   claim word_after(words, row - 1, entering)
     == shifted(ahead, gap_filled(word, carry)) | slot_in_row(u64(entering), row - 1)
-
-  unfold word_after(words, row - 1, entering)
 }
 
 // The strip has its new words in the rows before `end`, and in the first `count` lanes of that row.
@@ -161,7 +159,6 @@ proof fn slot_advances(words: [u64], row: Int, at: Int, entering: u16) {
       or is_taken(words, row * 64 + at + 1)
       or row * 64 + at == entering)
 
-  unfold word_after(words, row, entering)
   if at < 63 { gap_is_filled(words, row, at + 1) } else { gap_is_filled(words, row + 1, 0) }
 }
 
@@ -187,7 +184,6 @@ proof fn lane_advances(before: [Row], rows: [Row], column: Int, leaving: u16, en
   } by {
     slot_advances(staying_in(before, column, leaving), slot / 64, slot % 64, entering)
     staying_jam(before, column, leaving, slot)
-    staying_jam(before, column, leaving, slot + 1)
   }
 
   count_advances(
@@ -218,20 +214,7 @@ proof fn still_is_closed_up(words: [u64], end: Int) {
   require 0 <= end <= words.size, is_still(words, end)
   claim every slot in 0..end * 64 { is_taken(words, slot) == is_jammed(words, slot) }
 
-  if end > 0 {
-    still_is_closed_up(words, end - 1)
-    carry_finds_jam(words, end - 1)
-    prove every slot in (end - 1) * 64..end * 64 {
-      is_taken(words, slot) == is_jammed(words, slot)
-    } by {
-      word_finds_jam(words, end - 1, carry_into(words, end - 1), slot % 64)
-    }
-  }
-}
-
-proof fn bit_is_flipped(word: u64, flipped: Int, at: Int) {
-  require 0 <= flipped < 64, 0 <= at < 64
-  claim bit(word ^ (u64(1) <<% flipped), at) == (bit(word, at) != (at == flipped))
+  if end > 0 { still_is_closed_up(words, end - 1) }
 }
 
 proof fn window_bit(low: u64, high: u64, offset: Int, at: Int) {
@@ -257,8 +240,6 @@ pub proof fn ones_are_counted(words: [u64], row: Int, at: Int) {
   if 0 <= row < words.size {
     lowest_one(words[row], at)
     if at < 63 { ones_are_counted(words, row, at + 1) }
-    prove count_ahead(words, row * 64 + at + 1)
-      == count_ahead(words, row * 64 + at) + Int(bit(words[row], at))
   }
 }
 
@@ -266,12 +247,7 @@ pub proof fn counts_agree(words: [u64], size: Int, slot: Int) {
   require 0 <= slot <= size
   claim count_ahead(words, slot) == taken_slots(words, size)[..slot].count_of(true)
 
-  if slot > 0 {
-    counts_agree(words, size, slot - 1)
-    prove taken_slots(words, size)[..slot]
-      == taken_slots(words, size)[..slot - 1] + [is_taken(words, slot - 1)]
-    count_of_concat(taken_slots(words, size)[..slot - 1], [is_taken(words, slot - 1)], true)
-  }
+  if slot > 0 { counts_agree(words, size, slot - 1) }
 }
 
 // A lane's items are all counted by the time that its last slot is.

@@ -34,13 +34,8 @@ proof fn entry_is_matched(start: Network, decided: [Lane], awake: [Bool], id: In
   claim lane.flags.served == if lane.flags.enters { was.flags.turn() } else { was.flags.served }
 
   lane_is_decided(start, decided, awake, id)
-  lane_is_sound(start, id, no_id)
-  prove not lane.is_following() by { unfold are_listed(decided, [], no_id) }
-  prove not lane.is_ready()
-  if was.flags.is_waited_for() {
-    offer_is_real(start, id, was.flags.turn())
-    lane_is_decided(start, decided, awake, was.source())
-  }
+  prove not lane.is_following()
+  if was.flags.is_waited_for() { offer_is_real(start, id, was.flags.turn()) }
 }
 
 proof fn exit_is_matched(start: Network, decided: [Lane], awake: [Bool], id: Int) {
@@ -68,9 +63,7 @@ proof fn exit_is_matched(start: Network, decided: [Lane], awake: [Bool], id: Int
   claim decided[id].role == start.lanes[id].role
 
   unfold are_decided_so_far(start, decided, awake)
-  prove is_decided_so_far(start, decided, awake, id)
   lane_is_sound(start, id, no_id)
-  if is_open(exit) { lane_is_decided(start, decided, awake, exit / 4) }
 }
 
 proof fn passes_make_a_tick(start: Network, decided: [Lane], awake: [Bool], after: [Lane]) {
@@ -87,43 +80,8 @@ proof fn passes_make_a_tick(start: Network, decided: [Lane], awake: [Bool], afte
   prove every id in 0..after.size {
     moves_one_slot(start.lanes, after[id], leavers_in(plans), id)
   } by {
-    prove start.is_sound_but_for(no_id) by { unfold are_decided_so_far(start, decided, awake) }
-    lane_is_sound(start, id, no_id)
-    if start.lanes[id].role is :lane {
-      entry_is_matched(start, decided, awake, id)
-      unfold plans[id].slots()
-    }
+    if start.lanes[id].role is :lane { entry_is_matched(start, decided, awake, id) }
   }
-
-  unfold is_one_tick(start.lanes, after, leavers_in(plans))
-}
-
-// The lanes lose just the items that are in flight.
-proof fn census_follows_flow(start: [Lane], decided: [Lane], after: [Lane], kind: Kind) {
-  require decided.size == start.size, after.size == start.size
-  require every id in 0..start.size {
-    count_in(after[id].slots, kind) == count_in(start[id].slots, kind) - decided[id].outflow(kind)
-  }
-
-  claim census(loads_of(after), kind) == census(loads_of(start), kind) - in_flight(decided, kind)
-
-  sums_follow_flow(loads_of(start), decided, loads_of(after), kind, start.size)
-  unfold census(loads_of(after), kind)
-  unfold census(loads_of(start), kind)
-  unfold in_flight(decided, kind)
-}
-
-proof fn sums_follow_flow(start: [Load], decided: [Lane], after: [Load], kind: Kind, end: Int) {
-  require decided.size == start.size, after.size == start.size, 0 <= end <= start.size
-  require every id in 0..start.size {
-    count_in(after[id].slots, kind) == count_in(start[id].slots, kind) - decided[id].outflow(kind)
-  }
-
-  claim after[..end].sum(load => count_in(load.slots, kind))
-    == start[..end].sum(load => count_in(load.slots, kind))
-      - decided[..end].sum(lane => lane.outflow(kind))
-
-  if end > 0 { sums_follow_flow(start, decided, after, kind, end - 1) }
 }
 
 proof fn tick_keeps_items(
@@ -145,13 +103,10 @@ proof fn tick_keeps_items(
       == count_in(start.lanes[id].slots, kind) - decided[id].outflow(kind)
   } by {
     exit_is_matched(start, decided, awake, id)
-    unfold plans[id].slots()
     if start.lanes[id].role is :lane {
       slots.advancing_keeps_items(start.lanes[id].slots, plans[id].leaves, plans[id].entering, kind)
     }
   }
-
-  census_follows_flow(start.lanes, decided, after, kind)
 }
 
 // Once the sinks are drained, the items that are leaving are those that wanted a sink.
@@ -171,46 +126,12 @@ proof fn sinks_get_their_own(
   prove every id in 0..lanes.size {
     lanes[id].delivers(ends, tick, delivery)
       == Int(is_bound_for(start.lanes, start.lanes[id], ends, tick, delivery))
-  } by {
-    prove is_decided_so_far(start, lanes, awake, id)
-    lane_is_sound(start, id, no_id)
-    if is_open(start.lanes[id].wanted()) {
-      lane_is_decided(start, lanes, awake, start.lanes[id].wanted() / 4)
-    }
-  }
-
-  deliveries_add_up(start.lanes, lanes, ends, tick, delivery, lanes.size)
-  unfold delivered_by(lanes, ends, tick, delivery)
-  unfold bound_for(start.lanes, ends, tick, delivery)
-}
-
-proof fn deliveries_add_up(
-  start: [Lane],
-  lanes: [Lane],
-  ends: [Ends],
-  tick: Int,
-  delivery: Delivery,
-  end: Int,
-) {
-  require lanes.size == start.size, 0 <= end <= start.size
-  require every id in 0..lanes.size {
-    lanes[id].delivers(ends, tick, delivery)
-      == Int(is_bound_for(start, start[id], ends, tick, delivery))
-  }
-
-  claim lanes[..end].sum(lane => lane.delivers(ends, tick, delivery))
-    == start[..end].count(lane => is_bound_for(start, lane, ends, tick, delivery))
-
-  if end > 0 {
-    deliveries_add_up(start, lanes, ends, tick, delivery, end - 1)
   }
 }
 
 proof fn some_leavers_fit(before: [Lane], after: [Lane], leaves: [Bool]) {
   require is_one_tick(before, after, leaves)
   claim any leavers: Leavers { is_one_tick(before, after, leavers.by_id) }
-
-  prove is_one_tick(before, after, Leavers { by_id: leaves }.by_id)
 }
 
 proof fn carousel_turns(before: Traffic, after: Traffic, id: LaneId) {
@@ -223,6 +144,4 @@ proof fn carousel_turns(before: Traffic, after: Traffic, id: LaneId) {
       and after.ticks == before.ticks + 1 {
     after.slots(id) == slots.rotated(before.slots(id), 1)
   }
-
-  if contents.size > 1 { sum_wraps(1, before.ticks, contents.size) }
 }

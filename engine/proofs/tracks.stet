@@ -23,14 +23,6 @@ spec fn is_rewritten(bits: [Row], before: [Row], column: Int, end: Int) -> Bool 
   }
 }
 
-proof fn nothing_is_in_step(words: [u64], size: Int) {
-  require size >= 0, every row in 0..words.size { words[row] == 0 }
-  claim is_in_step(words, size, 0)
-  claim every slot in 0..size { not is_taken(words, slot) }
-
-  unfold is_in_step(words, size, 0)
-}
-
 proof fn words_are_counted(words: [u64], end: Int) {
   require 0 <= end <= words.size
   claim words[..end].sum(word => word.count_ones()) == rows.count_ahead(words, end * 64)
@@ -56,15 +48,7 @@ proof fn lane_is_read(tracks: Tracks, column: Int) {
 
   claim count <= size and (count == size) == (jam_of(tracks.slots(column)) == size)
 
-  unfold is_in_step(words, size, count)
-  unfold tracks.slots(column)
   slots.taken_slots_have_kinds(tracks.taken(column), tracks.queues.items(column))
-  all_are_taken(tracks.taken(column))
-}
-
-proof fn all_are_taken(taken: [Bool]) {
-  claim taken.count_of(true) <= taken.size
-  claim (taken.count_of(true) == taken.size) == every slot in 0..taken.size { taken[slot] }
 }
 
 proof fn slot_is_read(tracks: Tracks, column: Int, slot: Int) {
@@ -84,12 +68,8 @@ proof fn slot_is_read(tracks: Tracks, column: Int, slot: Int) {
         or tracks.slots(column)[slot] == tracks.queues.items(column)[rank])
   }
 
-  lane_is_read(tracks, column)
   rows.all_are_counted(words, size, words.size * 64)
-  if slot < size {
-    rows.counts_agree(words, size, slot)
-    slots.count_splits(tracks.taken(column), slot)
-  }
+  if slot < size { rows.counts_agree(words, size, slot) }
 }
 
 proof fn slot_is_flipped(before: [u64], after: [u64], size: Int, count: Int, slot: Int) {
@@ -103,12 +83,6 @@ proof fn slot_is_flipped(before: [u64], after: [u64], size: Int, count: Int, slo
   claim taken_slots(after, size)
     == taken_slots(before, size).with_item_at(slot, not is_taken(before, slot))
   claim is_in_step(after, size, if is_taken(before, slot) { count - 1 } else { count + 1 })
-
-  unfold is_in_step(before, size, count)
-  unfold is_in_step(after, size, if is_taken(before, slot) { count - 1 } else { count + 1 })
-  prove taken_slots(after, size)
-    == taken_slots(before, size).with_item_at(slot, not is_taken(before, slot))
-  count_of_with(taken_slots(before, size), slot, not is_taken(before, slot), true)
 }
 
 // If a lane's bits are those of one run followed by another's, their counts add up.
@@ -127,14 +101,6 @@ proof fn bits_join(whole: [u64], ahead: [u64], first: Int, behind: [u64], rest: 
   claim is_in_step(ahead, first, counts.0) and is_in_step(behind, rest, counts.1)
   claim is_in_step(whole, first + rest, counts.0 + counts.1)
   claim counts.0 <= first and counts.1 <= rest
-
-  prove taken_slots(whole, first + rest) == taken_slots(ahead, first) + taken_slots(behind, rest)
-  count_of_concat(taken_slots(ahead, first), taken_slots(behind, rest), true)
-  all_are_taken(taken_slots(ahead, first))
-  all_are_taken(taken_slots(behind, rest))
-  unfold is_in_step(ahead, first, counts.0)
-  unfold is_in_step(behind, rest, counts.1)
-  unfold is_in_step(whole, first + rest, counts.0 + counts.1)
 }
 
 proof fn others_are_kept(before: Tracks, after: Tracks, column: Int) {
@@ -144,14 +110,6 @@ proof fn others_are_kept(before: Tracks, after: Tracks, column: Int) {
   require every other in 0..columns { other == column or after.sizes[other] == before.sizes[other] }
   claim after.differs_only_in(before, column)
   claim after.slots(column) == dealt(after.taken(column), after.queues.items(column))
-
-  lane_is_read(after, column)
-  prove every other in 0..columns {
-    other == column or after.slots(other) == before.slots(other)
-  } by {
-    unfold after.slots(other)
-    unfold before.slots(other)
-  }
 }
 
 proof fn front_is_overwritten(before: Tracks, after: Tracks, column: Int) {
@@ -170,14 +128,6 @@ proof fn front_is_overwritten(before: Tracks, after: Tracks, column: Int) {
   claim slots.is_same_but_for_full_front(after.slots(column), before.slots(column))
 
   lane_is_read(before, column)
-  lane_is_read(after, column)
-  if kinds.size >= before.queues.capacity() {
-    prove every slot in 1..Int(before.sizes[column]) {
-      after.slots(column)[slot] == before.slots(column)[slot]
-    } by {
-      slots.count_splits(before.taken(column)[..slot], 0)
-    }
-  }
 }
 
 // A lane's new bits are its old ones without the slot that a tick drops.
@@ -206,7 +156,6 @@ proof fn full_lane_ticks(before: Tracks, column: Int, leaves: Int) {
   claim is_in_step(words, before.sizes[column], before.queues.counts[column])
 
   lane_is_read(before, column)
-  unfold has_ticked(before, column, words, leaves, leaves)
 }
 
 proof fn lane_ticks(
@@ -252,17 +201,6 @@ proof fn ticked_is_in_step(before: Tracks, column: Int, words: [u64], leaves: In
     has_ticked(before, column, words, leaves, enters)
 
   claim is_in_step(words, size, count)
-
-  lane_is_read(before, column)
-  unfold has_ticked(before, column, words, leaves, enters)
-  unfold is_in_step(words, size, count)
-  spec taken = before.taken(column)
-  spec gap = if leaves == 1 { 0 } else { jam_of(before.slots(column)) }
-  if gap < size {
-    slots.count_splits(taken, gap)
-    count_of_concat(taken[..gap], taken[gap + 1..], true)
-    count_of_concat(taken[..gap] + taken[gap + 1..], [enters == 1], true)
-  }
 }
 
 proof fn lane_has_ticked(before: Tracks, after: Tracks, column: Int, leaves: Int, enters: Int) {
@@ -323,16 +261,12 @@ proof fn page_has_ticked(before: Tracks, after: Tracks, leaves: Numbers, enters:
 
 proof fn bits_are_closed_up(tracks: Tracks, column: Int) {
   spec words = words_in(tracks.bits, column)
-  spec jam = jam_of(tracks.slots(column))
 
   require 0 <= column < columns
 
   claim if rows.is_closed_up(words) { slots.is_closed_up(tracks.slots(column)) }
 
   lane_is_read(tracks, column)
-  prove every slot in 0..words.size * 64 { rows.is_jammed(words, slot) == (slot < jam) } by {
-    rows.jam_ends_at(words, jam, slot)
-  }
 }
 
 proof fn bits_combine(a: u64, b: u64, at: Int) {

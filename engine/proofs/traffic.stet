@@ -61,12 +61,6 @@ proof fn lane_is_replaced(before: [Page], after: [Page], id: Int) {
   }
 
   claim lanes_in(after) == lanes_in(before).with_item_at(id, after[index].lane(id % columns))
-
-  prove every other in 0..before.size * columns {
-    other == id or lanes_in(after)[other] == lanes_in(before)[other]
-  } by {
-    cases other / columns == index
-  }
 }
 
 proof fn items_are_edited(before: [Page], after: [Page], id: Int) {
@@ -92,8 +86,6 @@ proof fn stirring_is_sound(network: Network, id: Int, withdrawn: Int) {
   claim loads_of(network.stirred(id).lanes) == loads_of(network.lanes)
 
   gates_change(network, network.stirred(id), withdrawn)
-  unfold are_settled(network.lanes, network.awake)
-  unfold are_settled(network.stirred(id).lanes, network.stirred(id).awake)
 }
 
 // The links and the offers don't depend on any of a gate's flags but those for waiting.
@@ -106,10 +98,6 @@ proof fn gates_change(before: Network, after: Network, withdrawn: Int) {
 
   claim are_linked(after.lanes, before.width) and are_offered(after.lanes, withdrawn)
   claim loads_of(after.lanes) == loads_of(before.lanes)
-
-  links_are_kept(before.lanes, after.lanes, before.width, before.width)
-  unfold are_offered(before.lanes, withdrawn)
-  unfold are_offered(after.lanes, withdrawn)
 }
 
 spec fn Lane.has_links_of(self, other: Lane) -> Bool {
@@ -126,9 +114,6 @@ proof fn links_are_kept(before: [Lane], after: [Lane], old_width: Width, width: 
   }
 
   claim are_linked(after, width)
-
-  unfold are_linked(before, old_width)
-  unfold are_linked(after, width)
 }
 
 // What soundness says of one lane.
@@ -148,10 +133,6 @@ proof fn lane_is_sound(network: Network, id: Int, withdrawn: Int) {
     or (lane.knows_front()
       and (not is_open(lane.wanted()) or is_waiting_at(network.lanes, lane.wanted())))
   claim lane.is_settled() and (id < columns or network.awake[id / columns] or lane.is_at_rest())
-
-  unfold are_linked(network.lanes, network.width)
-  unfold are_offered(network.lanes, withdrawn)
-  unfold are_settled(network.lanes, network.awake)
 }
 
 // If a lane has nothing to offer, it makes no difference whether its offer is withdrawn.
@@ -161,9 +142,6 @@ proof fn nothing_is_offered(network: Network, id: Int) {
   claim if network.is_sound_but_for(id) and network.lanes[id].knows_front() {
     network.is_sound_but_for(no_id)
   }
-
-  unfold are_offered(network.lanes, no_id)
-  unfold are_offered(network.lanes, id)
 }
 
 proof fn withdrawing_is_sound(network: Network, id: Int, exit: Inlet) {
@@ -189,17 +167,9 @@ proof fn withdrawing_is_sound(network: Network, id: Int, exit: Inlet) {
   links_are_kept(network.lanes, after.lanes, network.width, network.width)
   prove every other in 0..network.lanes.size {
     other == id or not is_open(exit) or network.lanes[other].wanted() != exit
-  } by {
-    lane_is_sound(network, other, no_id)
   }
 
-  prove are_offered(after.lanes, id) by {
-    unfold are_offered(network.lanes, no_id)
-    unfold are_offered(after.lanes, id)
-  }
-
-  unfold are_settled(network.lanes, network.awake)
-  unfold are_settled(after.lanes, after.awake)
+  prove are_offered(after.lanes, id) by { unfold are_offered(network.lanes, no_id) }
 }
 
 proof fn offering_is_sound(network: Network, id: Int, withdrawn: Int) {
@@ -220,13 +190,7 @@ proof fn offering_is_sound(network: Network, id: Int, withdrawn: Int) {
 
   lane_is_sound(network, id, withdrawn)
   links_are_kept(network.lanes, after.lanes, network.width, network.width)
-  prove are_offered(after.lanes, no_id) by {
-    unfold are_offered(network.lanes, withdrawn)
-    unfold are_offered(after.lanes, no_id)
-  }
-
-  unfold are_settled(network.lanes, network.awake)
-  unfold are_settled(after.lanes, after.awake)
+  prove are_offered(after.lanes, no_id) by { unfold are_offered(network.lanes, withdrawn) }
 }
 
 // A lane's items can change in any way that leaves its offer as it was, if it's then stirred.
@@ -249,13 +213,7 @@ proof fn editing_is_sound(
     == loads_of(network.lanes).with_item_at(id, Load { role: lanes[id].role, slots })
 
   links_are_kept(network.lanes, after.lanes, network.width, network.width)
-  prove are_offered(after.lanes, withdrawn) by {
-    unfold are_offered(network.lanes, withdrawn)
-    unfold are_offered(after.lanes, withdrawn)
-  }
-
-  unfold are_settled(network.lanes, network.awake)
-  unfold are_settled(after.lanes, after.awake)
+  prove are_offered(after.lanes, withdrawn)
 }
 
 proof fn turns_are_free(network: Network, id: Int, served: Int) {
@@ -269,8 +227,6 @@ proof fn turns_are_free(network: Network, id: Int, served: Int) {
   claim after.is_sound_but_for(no_id) and loads_of(after.lanes) == loads_of(network.lanes)
 
   gates_change(network, after, no_id)
-  unfold are_settled(network.lanes, network.awake)
-  unfold are_settled(after.lanes, after.awake)
 }
 
 proof fn widening_is_sound(before: Network, after: Network) {
@@ -288,7 +244,6 @@ proof fn widening_is_sound(before: Network, after: Network) {
   links_are_kept(before.lanes, after.lanes, before.width, after.width)
   unfold are_offered(before.lanes, no_id)
   unfold are_offered(after.lanes, no_id)
-  unfold are_settled(before.lanes, before.awake)
   unfold are_settled(after.lanes, after.awake)
 }
 
@@ -335,48 +290,19 @@ proof fn linking_is_sound(network: Network, lanes: [Lane], id: Int, exits: Exits
   claim Network { ..network, lanes }.is_sound_but_for(id)
     and loads_of(lanes) == loads_of(network.lanes)
 
-  lane_is_sound(network, id, id)
   lane_is_sound(network, no_lane, id)
-  prove are_linked(lanes, network.width) by {
-    prove every other in 0..lanes.size { is_linked(lanes, other, lanes[other].exits.matching) } by {
-      lane_is_sound(network, other, id)
-    }
-
-    prove every other in 0..lanes.size { is_linked(lanes, other, lanes[other].exits.others) } by {
-      lane_is_sound(network, other, id)
-    }
-
-    unfold are_linked(network.lanes, network.width)
-    unfold are_linked(lanes, network.width)
-  }
+  prove are_linked(lanes, network.width)
 
   prove are_offered(lanes, id) by {
-    unfold are_offered(network.lanes, id)
     prove every other in columns..lanes.size {
       every side in 0..4 {
         not lanes[other].flags.waiting[side]
           or lanes[other].feeders[side] == network.lanes[other].feeders[side]
       }
     }
-
-    unfold are_offered(lanes, id)
   }
 
   unfold are_settled(network.lanes, network.awake)
-  unfold are_settled(lanes, network.awake)
-}
-
-// The count of a kind changes by just what it does in the one lane that has changed.
-proof fn census_changes(before: Traffic, after: Traffic, id: LaneId) {
-  require after.differs_only_in(before, id)
-  claim every kind: Kind {
-    after.count_of(kind) - count_in(after.contents(id), kind)
-      == before.count_of(kind) - count_in(before.contents(id), kind)
-  } by {
-    unfold census(before.loads(), kind)
-    unfold census(after.loads(), kind)
-    sum_with(before.loads(), id, after.loads()[id], load => count_in(load.slots, kind))
-  }
 }
 
 spec fn Lane.is_blank(self, width: Width) -> Bool {
@@ -408,19 +334,6 @@ proof fn blanks_are_sound(before: Network, after: Network) {
   }
 
   claim after.is_sound_but_for(no_id)
-
-  prove are_linked(after.lanes, after.width) by {
-    unfold are_linked(before.lanes, before.width)
-    unfold are_linked(after.lanes, after.width)
-  }
-
-  prove are_offered(after.lanes, no_id) by {
-    unfold are_offered(before.lanes, no_id)
-    unfold are_offered(after.lanes, no_id)
-  }
-
-  unfold are_settled(before.lanes, before.awake)
-  unfold are_settled(after.lanes, after.awake)
 }
 
 spec fn Page.is_widened(self, before: Page, width: Width) -> Bool {
@@ -448,14 +361,6 @@ proof fn slot_is_stored(traffic: Traffic, id: LaneId, slot: Int) {
   claim if slot < size {
     0 <= place < size and traffic.slots(id)[slot] == traffic.contents(id)[place]
   }
-
-  if slot < size { sum_wraps(slot, traffic.ticks, size) }
-}
-
-proof fn sum_wraps(slot: Int, ticks: Int, size: Int) {
-  require 0 <= slot < size, ticks >= 0
-  claim (slot + ticks) % size
-    == slot + ticks % size - if slot + ticks % size < size { 0 } else { size }
 }
 
 proof fn slot_is_written(
@@ -478,12 +383,7 @@ proof fn slot_is_written(
   claim every kind: Kind {
     after.count_of(kind)
       == before.count_of(kind) + Int(item == kind) - Int(before.contents(id)[place] == kind)
-  } by {
-    census_changes(before, after, id)
-    count_of_with(before.contents(id), place, item, some(kind))
   }
-
-  slot_is_stored(before, id, slot)
 }
 
 proof fn lane_is_spliced(
@@ -511,7 +411,6 @@ proof fn lane_is_spliced(
 
   lane_is_sound(before.network(), id, no_id)
   editing_is_sound(before.network(), id, slots, announced, no_id)
-  census_changes(before, after, id)
 }
 
 proof fn page_is_added(before: Traffic, after: Traffic) {
@@ -530,16 +429,11 @@ proof fn page_is_added(before: Traffic, after: Traffic) {
 
   claim after.keeps_items_of(before) and after.keeps_all_but(before, [])
 
-  prove every id in 0..count { lanes_in(after.pages)[id] == lanes_in(before.pages)[id] }
-  prove every id in count..count + columns { lanes_in(after.pages)[id].is_blank(after.width) }
   blanks_are_sound(before.network(), after.network())
   prove after.loads() == before.loads() + after.loads()[count..]
   prove every load in after.loads()[count..] { load.slots == [] }
   prove every kind: Kind { census(after.loads(), kind) == census(before.loads(), kind) } by {
     unfold census(after.loads(), kind)
-    unfold census(before.loads(), kind)
-    sum_join(before.loads(), after.loads()[count..], load => count_in(load.slots, kind))
-    sum_bounds(after.loads()[count..], load => count_in(load.slots, kind), 0, 0)
   }
 }
 
