@@ -116,6 +116,8 @@ inline fn Factory.belt_with(self, tile: Tile, slot: Int) -> Cell fails Refusal {
 }
 
 pub fn Factory.tick(edit self) {
+  // The lanes have exactly one tick, whose rules are claimed in engine/ticking.stet.
+  claim @layout.traffic.tick_count() == (old @layout).traffic.tick_count() + 1
   claim every kind: Kind { @count_of(kind) == (old self).count_of(kind) }
 
   @layout.tick()

@@ -176,6 +176,8 @@ pub fn Layout.take_deliveries(edit self) -> List<Delivery> {
 }
 
 pub fn Layout.tick(edit self) {
+  claim @traffic.tick_count() == (old @traffic).tick_count() + 1
+
   @traffic.tick()
   if not @traffic.should_sort_sinks() { return }
   for id in @traffic.sort_sinks() {

@@ -244,6 +244,8 @@ pub spec fn Traffic.exits_of(self, id: LaneId) -> Exits {
   if id < lanes_in(@pages).size { lanes_in(@pages)[id].exits } else { Exits {} }
 }
 
+pub spec fn Traffic.tick_count(self) -> Int { @ticks }
+
 pub spec fn Traffic.role_of(self, id: LaneId) -> Role? {
   if id < @loads().size { @loads()[id].role } else { none }
 }
