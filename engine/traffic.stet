@@ -7,7 +7,7 @@
 //
 // An item in a front slot is always on offer: the gate of the lane that it wants to enter has a bit
 // set for it. Anything that changes a lane's front or its exits has to withdraw the offer first,
-// and then make it again.
+// and then make it again. soundness.stet states that, and the rest of what holds between calls.
 part soundness, ticking, splicing, sinks
 part proofs/traffic, proofs/deciding, proofs/advancing, proofs/ticking
 
