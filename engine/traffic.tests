@@ -137,3 +137,12 @@ test "a locked loop wakes when the item that had the turn is picked" {
   traffic.tick()
   expect traffic.seen(top) + traffic.seen(bottom) == [2, 3, 4, 1]
 }
+
+test "a large kind only widens the queues once its put is accepted" {
+  var traffic = Traffic()
+  lane = traffic.holding([1, none])
+  expect not traffic.put(lane, 0, 300)
+  expect traffic.width == 2
+  expect traffic.put(lane, 1, 300)
+  expect traffic.width == 16 and traffic.seen(lane) == [1, 300]
+}
