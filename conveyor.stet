@@ -38,6 +38,10 @@ Refusal is Shown {
 }
 
 pub type Factory { layout: Layout }
+  // A call that's refused changes nothing, not even how the items are stored.
+  claim every pub method {
+    if fails { identical(self, old self) }
+  }
 
 // Counts the items of a kind that the factory has, on its belts or as deliveries that haven't been
 // taken. Each call says just how it changes this, so no item is ever lost or duplicated.
