@@ -335,7 +335,7 @@ internal inline fn Traffic.put(edit self, id: LaneId, slot: Slot, kind: Kind) ->
   spec before = (old self).slots(id)
 
   proved require @is_sound()
-  claim if result { @differs_only_in(old self, id) } else { @has_items_of(old self) }
+  claim if result { @differs_only_in(old self, id) } else { identical(self, old self) }
   claim if slot < before.size {
     result == (before[slot] is none)
       and (not result or @slots(id) == before.with_item_at(slot, kind))
@@ -345,12 +345,12 @@ internal inline fn Traffic.put(edit self, id: LaneId, slot: Slot, kind: Kind) ->
     @count_of(other) == (old self).count_of(other) + Int(result and other == kind)
   }
 
-  if (Int(kind) >> Int(@width)) != 0 { @widen(packed.width_for(kind)) }
-  prove packed.fits(kind, @width)
-  spec wide = self
   stored = @stored(id, slot)
   proof slot_is_stored(self, id, slot)
   if @page(id).tracks.has(column_of(id), stored) { return false }
+  if (Int(kind) >> Int(@width)) != 0 { @widen(packed.width_for(kind)) }
+  prove packed.fits(kind, @width)
+  spec wide = self
   proof lane_is_sound(@network(), id, no_id)
   @page(id).tracks.put(column_of(id), stored, kind)
   proof items_are_edited(wide.pages, @pages, id)
