@@ -59,6 +59,7 @@ pub fn Factory.slots_per_belt(self) -> Size { @layout.slots_per_belt }
 pub fn Factory.piece_at(self, tile: Tile) -> Piece? { @layout.piece_at(tile) }
 
 pub fn Factory.lay(edit self, tile: Tile, piece: Piece) fails Refusal {
+  claim if (old self).piece_at(tile) returns found { succeeds == (found is none) }
   claim every kind: Kind { @count_of(kind) == (old self).count_of(kind) }
 
   if @layout.has_piece(tile) { fail :tile_taken }
@@ -67,6 +68,8 @@ pub fn Factory.lay(edit self, tile: Tile, piece: Piece) fails Refusal {
 
 // Removes a piece, and returns the items that were on it, in the order that they would have left.
 pub fn Factory.remove(edit self, tile: Tile) -> List<Kind> fails Refusal {
+  claim if (old self).piece_at(tile) returns found { fails == (found is none) }
+
   // It returns just the items that `item_at` showed on the belt. That's only tested for a belt of
   // over 1,024 slots, which is a chain of lanes.
   claim if succeeds and (old @layout).belt_at(tile) is some(belt) and not @layout.has_chains() {
@@ -81,7 +84,12 @@ pub fn Factory.remove(edit self, tile: Tile) -> List<Kind> fails Refusal {
   @layout.remove(tile)
 }
 
+spec fn Factory.is_slot_of(self, piece: Piece?, slot: Int) -> Bool {
+  piece is some(:belt(_) | :sorter(_)) and 0 <= slot < @slots_per_belt()
+}
+
 pub inline fn Factory.item_at(self, tile: Tile, slot: Int) -> Kind? fails Refusal {
+  claim if @piece_at(tile) returns found { succeeds == @is_slot_of(found, slot) }
   claim if succeeds
       and @layout.belt_at(tile) is some(belt)
       and not @layout.has_chains()
@@ -94,6 +102,10 @@ pub inline fn Factory.item_at(self, tile: Tile, slot: Int) -> Kind? fails Refusa
 
 // Puts a new item on a belt. It fails with :slot_taken if there's one there already.
 pub inline fn Factory.put(edit self, tile: Tile, slot: Int, kind: Kind) fails Refusal {
+  claim if (old self).piece_at(tile) returns found {
+    (succeeds or fails :slot_taken) == (old self).is_slot_of(found, slot)
+  }
+
   claim every other: Kind {
     @count_of(other) == (old self).count_of(other) + Int(succeeds and other == kind)
   }
@@ -104,6 +116,10 @@ pub inline fn Factory.put(edit self, tile: Tile, slot: Int, kind: Kind) fails Re
 
 // Takes an item off a belt, or returns none if the slot is empty.
 pub fn Factory.pick(edit self, tile: Tile, slot: Int) -> Kind? fails Refusal {
+  claim if (old self).piece_at(tile) returns found {
+    succeeds == (old self).is_slot_of(found, slot)
+  }
+
   claim every kind: Kind {
     @count_of(kind) == (old self).count_of(kind) - Int(succeeds and result == kind)
   }
@@ -129,6 +145,7 @@ pub fn Factory.tick(edit self) {
 
 // Returns what has reached a sink since the last call, in order of tick, row, column and kind.
 pub fn Factory.take_deliveries(edit self) -> List<Delivery> {
+  claim is_permutation(result, (old @layout).traffic.deliveries())
   claim every kind: Kind {
     @count_of(kind) == (old self).count_of(kind) - result.count(each => each.kind == kind)
   }

@@ -168,6 +168,7 @@ pub inline fn Layout.pick(edit self, belt: Cell, slot: Size) -> Kind? {
 }
 
 pub fn Layout.take_deliveries(edit self) -> List<Delivery> {
+  claim is_permutation(result, (old @traffic).deliveries())
   claim every kind: Kind {
     @count_of(kind) == (old self).count_of(kind) - count_delivered(result, kind)
   }

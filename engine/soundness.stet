@@ -246,6 +246,9 @@ pub spec fn Traffic.exits_of(self, id: LaneId) -> Exits {
 
 pub spec fn Traffic.tick_count(self) -> Int { @ticks }
 
+// Returns the deliveries that haven't been taken.
+pub spec fn Traffic.deliveries(self) -> [Delivery] { @outbox.deliveries }
+
 pub spec fn Traffic.role_of(self, id: LaneId) -> Role? {
   if id < @loads().size { @loads()[id].role } else { none }
 }
