@@ -1,4 +1,4 @@
-import conveyor { Delivery, Factory }
+import conveyor { Delivery, Direction, Factory }
 import ./drawing { at, drawn, run }
 
 test "an item takes one tick for each slot, in whatever order the belts were laid" {
@@ -97,10 +97,32 @@ test "a call that's refused changes nothing" {
   expect run(edit factory, 5) == [7]
 }
 
-test "the grid doesn't wrap at the largest coordinates" {
+test "the grid doesn't wrap at any of its edges" {
+  (least, most) = (Int.min_value(), Int.max_value())
+  (edge, way, far_edge) = each(
+    (at(0, least), Direction.north, at(0, most)),
+    (at(most, 0), Direction.east, at(least, 0)),
+    (at(0, most), Direction.south, at(0, least)),
+    (at(least, 0), Direction.west, at(most, 0)),
+  )
+
   var factory = Factory(1)
-  factory.lay(at(Int.max_value(), 0), :belt(:east))
-  factory.lay(at(Int.min_value(), 0), :sink)
-  factory.put(at(Int.max_value(), 0), 0, 7)
+  factory.lay(edge, :belt(way))
+  factory.lay(far_edge, :sink)
+  factory.put(edge, 0, 7)
   expect run(edit factory, 2) == []
+}
+
+test "a belt that fills a lane, or needs several, returns just its own items" {
+  slots = each(1024, 1025, 2049)
+  var factory = drawn([">>>#"], slots)
+  for position in 0..3 * slots {
+    factory.put(at(position / slots, 0), position % slots, u16(position))
+  }
+
+  expect run(edit factory, 1) == [u16(3 * slots - 1)]
+  for x in [1, 2] {
+    front = (x + 1) * slots - 2
+    expect factory.remove(at(x, 0)) == List.filled_by(slots, index => u16(front - index))
+  }
 }
