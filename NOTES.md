@@ -4,6 +4,9 @@
 - **Should a full loop keep turning when a belt is waiting to merge into it?** It could only do so
   by passing that belt over at every turn, and SPEC.md says that a merge alternates. So the loop
   stops, and is reported as a gridlock at that merge. A full loop with nothing waiting keeps turning.
+  The cost is that a locked loop never frees itself, even if a sorter on it could let items out. A
+  loop of six belts, fed two kinds in turn and with a sorter for one of them, locks within 60 ticks
+  with five items that could have left. If a full loop had the right of way, they would.
 
 ## Rules that must always hold
 1. No item is ever duplicated or lost. Each one is on a belt, delivered, or back with the caller.
