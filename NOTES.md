@@ -1,26 +1,35 @@
 # Notes
 
 ## Open questions
-- **Should a full loop keep turning when a belt is waiting to merge into it?** It could only do so
-  by passing that belt over at every turn, and SPEC.md says that a merge alternates. So the loop
-  stops, and is reported as a gridlock at that merge. A full loop with nothing waiting keeps turning.
-  The cost is that a locked loop never frees itself, even if a sorter on it could let items out. A
-  loop of six belts, fed two kinds in turn and with a sorter for one of them, locks within 60 ticks
-  with five items that could have left. If a full loop had the right of way, they would.
+- **Should a splitter's favor count on a full loop?** The ticket says that a full loop which the
+  offers leave standing turns, so its splitters send their items round it, whichever way they favor.
+  A loop that turns like that offers no place to an item outside it, as in the ticket's case 7. So if
+  two full loops cross at a balancer, and one splitter has the turn at both merges, each loop turns by
+  itself, even where both items favor changing loops and there would be room for that.
 
 ## Rules that must always hold
 1. No item is ever duplicated or lost. Each one is on a belt, delivered, or back with the caller.
 2. Removing a belt returns exactly what was on it, and disturbs no other item.
-3. A merge with two waiting inputs takes from them alternately.
+3. A merge with two waiting inputs takes from them alternately. It only passes over a side whose
+   item leaves by a splitter's other way in that tick, and that side doesn't count as served.
 4. No item moves more than one slot in a tick, and every item that has room to move does.
 5. The order in which the belts were built makes no difference.
 6. A sorter never sends an item the wrong way.
-7. Each jam is blamed on the junction that's really holding it up.
+7. Each jam is blamed on the junction that's really holding it up, and each item is counted once.
+8. An even splitter whose ways both offer a place uses them alternately. An overflow splitter uses
+   its second way only when the first offers none.
+9. A splitter never holds an item that either way would take.
+10. A full loop has no right of way. It turns unless an outside item that stays has the turn at one
+    of its merges.
+11. A factory without splitters pays nothing for them, and stalled splitters sleep. No call's time
+    grows with the number of routes where lines part and rejoin.
 
 ## Other rules
 - A new merge tries north first, and then east, south and west.
 - A merge keeps its turn through any edit that leaves it with two inputs. With fewer, it starts anew.
 - Two pieces that point at each other pass nothing between them, and each is a dead end.
+- A splitter's way leads nowhere if its tile is empty, or has a piece that points back.
+- A splitter whose two ways are the same is still read back as the splitter that was laid.
 - Turning or replacing a piece takes a `remove` and a `lay`.
 - `put` and `pick` act at once, between ticks, and don't count as a turn at a merge.
 - Ticks are numbered from 1. Deliveries come in order of tick, row, column and kind, and removing a
