@@ -6,8 +6,8 @@ pub type Cell {
   // A u32 would pad the cell to eight bytes.
   lane_halves: [u16; 2] = [0, 0],
 
-  // From the lowest bits up: the way out for other kinds, that for the sorted kind, a bit each for
-  // a sorter and a sink, and the mark of slot 0. A sorter's kind is kept by its lane.
+  // From the lowest bits up: the second way out, the first, a bit each for a sorter and a sink, and
+  // the mark of slot 0. A sorter's kind is kept by its lane.
   rest: u16,
 }
   claim @rest & (sorter_bit | sink_bit) != 0 or @rest / 4 % 4 == @rest % 4
@@ -32,14 +32,12 @@ pub fn Cell.new(piece: Piece) -> Cell {
   }
 }
 
-inline fn ways(matching: Direction, others: Direction) -> u16 {
-  u16(Int(matching) * 4 + Int(others))
-}
+inline fn ways(first: Direction, second: Direction) -> u16 { u16(Int(first) * 4 + Int(second)) }
 
 pub fn Cell.piece(self, sorted_kind: Kind) -> Piece {
   if @is_sink() { return :sink }
-  if @is_belt() { return :belt(@others()) }
-  :sorter(Sorter { kind: sorted_kind, matching: @matching(), others: @others() })
+  if @is_belt() { return :belt(@second_way()) }
+  :sorter(Sorter { kind: sorted_kind, matching: @first_way(), others: @second_way() })
 }
 
 pub inline fn Cell.is_belt(self) -> Bool { (@rest & (sorter_bit | sink_bit)) == 0 }
@@ -52,14 +50,14 @@ pub inline fn Cell.is_empty(self) -> Bool { (@rest & empty.rest) == empty.rest }
 pub inline fn Cell.carries(self) -> Bool { (@rest & sink_bit) == 0 }
 
 // A belt has the same direction for both of these.
-pub inline fn Cell.matching(self) -> Direction { Direction.all[@rest / 4 % 4] }
+pub inline fn Cell.first_way(self) -> Direction { Direction.all[@rest / 4 % 4] }
 
-pub inline fn Cell.others(self) -> Direction { Direction.all[@rest % 4] }
+pub inline fn Cell.second_way(self) -> Direction { Direction.all[@rest % 4] }
 
 pub inline fn Cell.sends_to(self, side: Direction) -> Bool {
   claim @is_empty() or result == @piece(0).sends_to(side)
 
-  @carries() & ((side == @matching()) | (side == @others()))
+  @carries() & ((side == @first_way()) | (side == @second_way()))
 }
 
 pub inline fn Cell.lane(self) -> LaneId { u32(@lane_halves[0]) | (u32(@lane_halves[1]) << 16) }

@@ -70,8 +70,8 @@ pub inline fn Grid.edit_run(edit self, first: Tile, last: Tile, visit: fn(edit C
       if tile == last { return }
 
       // As a branch, this lets the processor run ahead along a straight line.
-      if belt.others() != way {
-        way = belt.others()
+      if belt.second_way() != way {
+        way = belt.second_way()
         (dx, dy) = (way.dx, way.dy)
       }
 

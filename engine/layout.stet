@@ -268,7 +268,7 @@ inline fn Layout.cut_out(edit self, tile: Tile, belt: Cell) -> LaneId {
 }
 
 inline fn next_in_lane(tile: Tile, cell: Cell) -> Tile {
-  tile.neighbor(cell.others()) else panic("a lane's belts are on the grid")
+  tile.neighbor(cell.second_way()) else panic("a lane's belts are on the grid")
 }
 
 // Gives a piece lanes of its own, and returns the one at its front.
@@ -281,7 +281,7 @@ fn Layout.add_lanes(edit self, tile: Tile, piece: Piece) -> LaneId {
   var ahead = first
   for start in @lane_limit..@slots_per_belt by @lane_limit {
     id = @traffic.add(min(@slots_per_belt - start, @lane_limit), ends)
-    @traffic.set_exits(id, Exits { matching: inlet(ahead, :north), others: inlet(ahead, :north) })
+    @traffic.set_exits(id, Exits { first: inlet(ahead, :north), second: inlet(ahead, :north) })
     ahead = id
   }
 
@@ -338,8 +338,8 @@ fn Layout.connect(edit self, from: Cell, side: Direction, to: Cell) {
 
   var exits = @traffic.exits(from.lane())
   exit = inlet(@entrance(to), side.opposite())
-  if side == from.matching() { exits.matching = exit }
-  if side == from.others() { exits.others = exit }
+  if side == from.first_way() { exits.first = exit }
+  if side == from.second_way() { exits.second = exit }
   @traffic.set_exits(from.lane(), exits)
 }
 
@@ -382,7 +382,7 @@ fn Layout.open_loop(edit self, carousel: LaneId) -> LaneId {
   claim @traffic.contents(result) == (old @traffic).slots(carousel)
 
   ends = @traffic.ends_of(carousel)
-  id = @traffic.open_loop(carousel, @cell(ends.front).others().opposite())
+  id = @traffic.open_loop(carousel, @cell(ends.front).second_way().opposite())
   @relabel(id, ends, @traffic.size(id))
   id
 }
@@ -397,7 +397,7 @@ fn Layout.mend_all(edit self, tiles: Around) {
 fn Layout.mend(edit self, tile: Tile) {
   var id = (@belt_at(tile) else return).lane()
   if @traffic.sole_feeder(id) is some(behind) and @can_join(id, behind) { id = @join(id, behind) }
-  ahead = lane_of(@traffic.exits(id).others)
+  ahead = lane_of(@traffic.exits(id).second)
   if not @traffic.is_sink(ahead) and @traffic.sole_feeder(ahead) == id and @can_join(ahead, id) {
     id = @join(ahead, id)
   }

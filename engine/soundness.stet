@@ -25,8 +25,8 @@ spec fn Page.lane(self, column: Int) -> Lane {
     front_kind: @front_kinds[column],
     exits: Exits {
       kind: @sorted_kinds[column],
-      matching: @exits[1][column],
-      others: @exits[0][column],
+      first: @exits[1][column],
+      second: @exits[0][column],
     },
     feeders: [@feeders[0][column], @feeders[1][column], @feeders[2][column], @feeders[3][column]],
   }
@@ -44,9 +44,9 @@ spec fn lanes_in(pages: [Page]) -> [Lane] {
 // An inlet of the first page leads nowhere.
 pub spec fn is_open(inlet: Int) -> Bool { inlet >= columns * 4 }
 
-// A sorter's own kind takes its `matching` exit, and every other kind takes the other.
+// A sorter's own kind takes its first exit, and every other kind takes the second.
 pub spec fn Exits.for_kind(self, kind: Kind) -> Inlet {
-  if kind == @kind { @matching } else { @others }
+  if kind == @kind { @first } else { @second }
 }
 
 // Returns where a lane's front item wants to go, by the kind that's really there.
@@ -57,7 +57,7 @@ spec fn Lane.wanted(self) -> Inlet {
 // Returns the feeder whose turn it is, if any has an item waiting.
 spec fn Lane.source(self) -> LaneId { @feeders[@flags.turn()] }
 
-spec fn Lane.is_detached(self) -> Bool { @exits.matching == closed and @exits.others == closed }
+spec fn Lane.is_detached(self) -> Bool { @exits.first == closed and @exits.second == closed }
 
 spec fn Lane.knows_front(self) -> Bool {
   @role is not :lane or @is_detached() or (front_of(@slots) else @front_kind) == @front_kind
@@ -92,8 +92,8 @@ spec fn are_linked(lanes: [Lane], width: Width) -> Bool {
     lanes[id].width == width
       and packed.fits(lanes[id].front_kind, width)
       and (id >= columns or lanes[id].role is :sink)
-      and is_linked(lanes, id, lanes[id].exits.matching)
-      and is_linked(lanes, id, lanes[id].exits.others)
+      and is_linked(lanes, id, lanes[id].exits.first)
+      and is_linked(lanes, id, lanes[id].exits.second)
   }
 }
 

@@ -97,9 +97,7 @@ inline fn Traffic.check_detached(self, id: LaneId) {
   claim id < lanes_in(@pages).size and lanes_in(@pages)[id].is_detached()
 
   exits = @exits(id)
-  if exits.matching != closed or exits.others != closed {
-    panic("the lane is known to lead nowhere")
-  }
+  if exits.first != closed or exits.second != closed { panic("the lane is known to lead nowhere") }
 }
 
 inline fn Traffic.take_front(edit self, id: LaneId, size: Size) -> Stretch {
@@ -219,7 +217,7 @@ internal fn Traffic.split(edit self, id: LaneId, size: Size, side: Direction) ->
   prove @contents(ahead).size == size
     and @contents(ahead) + @contents(behind) == (old self).contents(id)
   prove @keeps_items_of(old self)
-  @set_exits(behind, Exits { matching: inlet(ahead, side), others: inlet(ahead, side) })
+  @set_exits(behind, Exits { first: inlet(ahead, side), second: inlet(ahead, side) })
   @ends[ahead].front = ends.front
   @ends[behind].back = ends.back
   (ahead, behind)
@@ -286,7 +284,7 @@ internal fn Traffic.open_loop(edit self, carousel: LaneId, side: Direction) -> L
 
   @rotate(carousel, @ticks % @size(carousel))
   id = @recast(carousel, :lane)
-  @set_exits(id, Exits { matching: inlet(id, side), others: inlet(id, side) })
+  @set_exits(id, Exits { first: inlet(id, side), second: inlet(id, side) })
   id
 }
 
@@ -367,7 +365,7 @@ inline fn Traffic.redirect(edit self, id: LaneId, from: Inlet, to: Inlet) {
 
   if id == no_lane { return }
   var exits = @exits(id)
-  if exits.matching == from { exits.matching = to }
-  if exits.others == from { exits.others = to }
+  if exits.first == from { exits.first = to }
+  if exits.second == from { exits.second = to }
   @set_exits(id, exits)
 }

@@ -42,7 +42,7 @@ inline fn page_of(id: LaneId) -> Size { id / columns }
 inline fn column_of(id: LaneId) -> Column { id % columns }
 
 // Where a lane sends one kind, and where it sends the rest. They're the same but for a sorter.
-pub data Exits { kind: Kind = 0, matching: Inlet = closed, others: Inlet = closed }
+pub data Exits { kind: Kind = 0, first: Inlet = closed, second: Inlet = closed }
 
 // A lane's slots are marked with numbers that rise toward its front, start anywhere and wrap. So a
 // slot keeps its mark when the lane grows or shrinks at either end.
@@ -62,8 +62,7 @@ type Page {
   // The kind in each front slot that has an item.
   front_kinds: [Kind; columns] = [0; columns],
 
-  // Each lane's Exits. The first row of `exits` is for the other kinds, and the second for this
-  // one.
+  // Each lane's Exits. Row 1 of `exits` has the first exits, and row 0 the second.
   sorted_kinds: [Kind; columns] = [0; columns],
   exits: [[Inlet; columns]; 2] = [[closed; columns]; 2],
 
@@ -243,8 +242,8 @@ pub inline fn Traffic.exits(self, id: LaneId) -> Exits {
   column = column_of(id)
   Exits {
     kind: page.sorted_kinds[column],
-    matching: page.exits[1][column],
-    others: page.exits[0][column],
+    first: page.exits[1][column],
+    second: page.exits[0][column],
   }
 }
 
@@ -256,22 +255,22 @@ internal fn Traffic.set_exits(edit self, id: LaneId, exits: Exits) {
   former = @exits(id)
   if exits == former { return @offer(id) }
   @withdraw(id)
-  if not (@can_link(id, exits.matching) and @can_link(id, exits.others)) {
+  if not (@can_link(id, exits.first) and @can_link(id, exits.second)) {
     panic("an inlet has one feeder, and a carousel has no links")
   }
 
   spec withdrawn = @network()
-  @set_feeder(former.matching, no_lane)
-  @set_feeder(former.others, no_lane)
-  @set_feeder(exits.matching, id)
-  @set_feeder(exits.others, id)
+  @set_feeder(former.first, no_lane)
+  @set_feeder(former.second, no_lane)
+  @set_feeder(exits.first, id)
+  @set_feeder(exits.second, id)
 
   spec fed = @pages
   edit page = @page(id)
   column = column_of(id)
   page.sorted_kinds[column] = exits.kind
-  page.exits[1][column] = exits.matching
-  page.exits[0][column] = exits.others
+  page.exits[1][column] = exits.first
+  page.exits[0][column] = exits.second
   proof lane_is_replaced(fed, @pages, id)
   prove lanes_in(@pages) == lanes_in(fed).with_item_at(id, Lane { ..lanes_in(fed)[id], exits })
   proof linking_is_sound(withdrawn, lanes_in(@pages), id, exits)

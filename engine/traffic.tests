@@ -14,7 +14,7 @@ fn Traffic.sink(edit self) -> LaneId {
 
 fn Traffic.link(edit self, id: LaneId, direction: Direction, target: LaneId) {
   exit = inlet(target, direction.opposite())
-  @set_exits(id, Exits { matching: exit, others: exit })
+  @set_exits(id, Exits { first: exit, second: exit })
 }
 
 fn Traffic.seen(self, id: LaneId) -> List<Kind?> {

@@ -126,8 +126,8 @@ proof fn lane_is_sound(network: Network, id: Int, withdrawn: Int) {
     and lane.width == network.width
     and packed.fits(lane.front_kind, network.width)
   claim id >= columns or lane.role is :sink
-  claim is_linked(network.lanes, id, lane.exits.matching)
-    and is_linked(network.lanes, id, lane.exits.others)
+  claim is_linked(network.lanes, id, lane.exits.first)
+    and is_linked(network.lanes, id, lane.exits.second)
   claim is_linked(network.lanes, id, lane.wanted())
   claim id == withdrawn
     or (lane.knows_front()
@@ -271,9 +271,9 @@ spec fn is_relinked(before: [Lane], after: [Lane], id: Int, exits: Exits) -> Boo
       and every side in 0..4 {
         spec inlet = other * 4 + side
         after[other].feeders[side]
-          == if inlet == exits.matching or inlet == exits.others {
+          == if inlet == exits.first or inlet == exits.second {
             id
-          } else if inlet == before[id].exits.matching or inlet == before[id].exits.others {
+          } else if inlet == before[id].exits.first or inlet == before[id].exits.second {
             no_lane
           } else {
             before[other].feeders[side]
@@ -286,7 +286,7 @@ proof fn linking_is_sound(network: Network, lanes: [Lane], id: Int, exits: Exits
   require network.has(id),
     network.is_sound_but_for(id),
     is_relinked(network.lanes, lanes, id, exits)
-  require can_link(network.lanes, id, exits.matching), can_link(network.lanes, id, exits.others)
+  require can_link(network.lanes, id, exits.first), can_link(network.lanes, id, exits.second)
   claim Network { ..network, lanes }.is_sound_but_for(id)
     and loads_of(lanes) == loads_of(network.lanes)
 
