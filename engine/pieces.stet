@@ -29,6 +29,10 @@ pub fn Tile.neighbor(self, direction: Direction) -> Tile? {
 // A belt with two ways out. An item whose way is blocked waits, and holds up those behind it.
 pub data Sorter { kind: Kind, matching: Direction, others: Direction }
 
+// An even splitter favors its first way at first, and then the one that its last item didn't take.
+// An overflow splitter always favors its first.
+pub type SplitMode = even | overflow
+
 // A belt carries items in its direction. A sink takes all that reaches it, as deliveries.
 pub type Piece = belt(Direction) | sorter(Sorter) | sink
 

@@ -6,7 +6,7 @@
 // for each item that changes lanes, with no branch that depends on the item.
 part of traffic
 
-internal fn Traffic.tick(edit self) {
+fn Traffic.move_items(edit self, steered: [Departure]) {
   spec before = lanes_in(old @pages)
 
   proved require @is_sound()
@@ -47,6 +47,7 @@ internal fn Traffic.tick(edit self) {
   count = admit_all(edit @pages, edit @awake, edit @followers, count, start)
   admit_followers(edit @pages, edit @awake, edit @followers, count, start)
   turn_full_loops(edit @pages, edit @awake, edit @followers, start)
+  @check_leaving(steered)
 
   spec decided = @network()
   spec plans = plans_for(before, decided.lanes)
@@ -333,6 +334,10 @@ inline fn release(
 
   spec served = pages
   edit source = pages[page_of(feeder)]
+  if source.choices[column_of(feeder)].waits_at_both() {
+    panic("an item is steered before it leaves")
+  }
+
   state = source.gates[column_of(feeder)]
   source.gates[column_of(feeder)] = gate.marked_leaving(state)
   kind = source.front_kinds[column_of(feeder)]

@@ -6,16 +6,18 @@
 // woken.
 //
 // An item in a front slot is always on offer: the gate of the lane that it wants to enter has a bit
-// set for it. Anything that changes a lane's front or its exits has to withdraw the offer first,
-// and then make it again. soundness.stet states that, and the rest of what holds between calls.
-part soundness, ticking, splicing, sinks
+// set for it, and a splitter's item is on offer at both of its exits. Anything that changes a
+// lane's front or its exits has to withdraw the offer first, and then make it again. soundness.stet
+// states that, and the rest of what holds between calls.
+part soundness, steering, ticking, splicing, sinks
 part proofs/traffic, proofs/deciding, proofs/advancing, proofs/ticking
 
 import masks
+import ./choice { Choice, Way }
 import ./gate { Flags, Gate, Side }
 import ./merge
 import ./packed { Width }
-import ./pieces { Delivery, Direction, Kind, Tile }
+import ./pieces { Delivery, Direction, Kind, SplitMode, Tile }
 import ./rows { Column, Numbers, Slot, bit, columns }
 import ./slots { count_in, front_of, items_in, jam_of }
 import ./tracks { Capacity, Stretch, Tracks }
@@ -41,8 +43,15 @@ inline fn page_of(id: LaneId) -> Size { id / columns }
 
 inline fn column_of(id: LaneId) -> Column { id % columns }
 
-// Where a lane sends one kind, and where it sends the rest. They're the same but for a sorter.
-pub data Exits { kind: Kind = 0, first: Inlet = closed, second: Inlet = closed }
+// Where a lane sends its items. A belt's two exits are the same. Only a sorter uses `kind`, which
+// it sends to the first, and only a splitter uses `mode`.
+pub data Exits {
+  choice: Choice = :by_kind,
+  kind: Kind = 0,
+  mode: SplitMode = :even,
+  first: Inlet = closed,
+  second: Inlet = closed,
+}
 
 // A lane's slots are marked with numbers that rise toward its front, start anywhere and wrap. So a
 // slot keeps its mark when the lane grows or shrinks at either end.
@@ -63,7 +72,9 @@ type Page {
   front_kinds: [Kind; columns] = [0; columns],
 
   // Each lane's Exits. Row 1 of `exits` has the first exits, and row 0 the second.
+  choices: [Choice; columns] = [:by_kind; columns],
   sorted_kinds: [Kind; columns] = [0; columns],
+  modes: [SplitMode; columns] = [:even; columns],
   exits: [[Inlet; columns]; 2] = [[closed; columns]; 2],
 
   // The lane that leads onto each side of each lane.
@@ -82,7 +93,13 @@ fn Page.new(role: Role, capacity: Capacity, width: Width) -> Page {
 }
 
 inline fn Page.exit_for(self, column: Column, kind: Kind) -> Inlet {
-  @exits[Int(kind == @sorted_kinds[column])][column]
+  if @choices[column] is :by_kind { return @exits[Int(kind == @sorted_kinds[column])][column] }
+  @exits[Int(@choices[column] is :favors_first | :takes_first)][column]
+}
+
+inline fn Page.fallback_for(self, column: Column, kind: Kind) -> Inlet {
+  if not @choices[column].waits_at_both() { return @exit_for(column, kind) }
+  @exits[Int(@choices[column] is :favors_second)][column]
 }
 
 // A lane is kept in a page of the first of these capacities that's enough for it.
@@ -235,13 +252,20 @@ pub inline fn Traffic.wanted(self, id: LaneId) -> Inlet {
   @page(id).exit_for(column_of(id), @page(id).front_kinds[column_of(id)])
 }
 
+// Returns the other inlet at which a splitter's item waits. Any other item only has the one.
+pub inline fn Traffic.fallback(self, id: LaneId) -> Inlet {
+  @page(id).fallback_for(column_of(id), @page(id).front_kinds[column_of(id)])
+}
+
 pub inline fn Traffic.exits(self, id: LaneId) -> Exits {
   claim id < lanes_in(@pages).size and result == @exits_of(id)
 
   page = @page(id)
   column = column_of(id)
   Exits {
+    choice: page.choices[column],
     kind: page.sorted_kinds[column],
+    mode: page.modes[column],
     first: page.exits[1][column],
     second: page.exits[0][column],
   }
@@ -268,7 +292,9 @@ internal fn Traffic.set_exits(edit self, id: LaneId, exits: Exits) {
   spec fed = @pages
   edit page = @page(id)
   column = column_of(id)
+  page.choices[column] = exits.choice
   page.sorted_kinds[column] = exits.kind
+  page.modes[column] = exits.mode
   page.exits[1][column] = exits.first
   page.exits[0][column] = exits.second
   proof lane_is_replaced(fed, @pages, id)
@@ -447,10 +473,15 @@ inline fn Traffic.withdraw(edit self, id: LaneId) {
     return
   }
 
-  exit = @wanted(id)
+  (exit, fallback) = (@wanted(id), @fallback(id))
+  @stop_waiting_at(exit)
+  if fallback != exit { @stop_waiting_at(fallback) }
+  proof withdrawing_is_sound((old self).network(), id, exit)
+}
+
+inline fn Traffic.stop_waiting_at(edit self, exit: Inlet) {
   @set_gate(lane_of(exit), gate.without_waiting(@gate(lane_of(exit)), side_of(exit)))
   @stir(lane_of(exit))
-  proof withdrawing_is_sound((old self).network(), id, exit)
 }
 
 fn Traffic.offer(edit self, id: LaneId) {
@@ -470,7 +501,7 @@ fn Traffic.offer(edit self, id: LaneId) {
   }
 }
 
-// Offers a lane's front item to the lane that its kind sends it to.
+// Offers a lane's front item to the lane that its kind sends it to, or to both of a splitter's.
 inline fn offer_front(edit pages: [Page], edit awake: [Bool], index: Size, column: Column) {
   spec id = index * columns + column
   spec before = lanes_in(old pages)
@@ -486,15 +517,19 @@ inline fn offer_front(edit pages: [Page], edit awake: [Bool], index: Size, colum
   edit page = pages[index]
   kind = page.tracks.first_kind(column)
   page.front_kinds[column] = kind
-  exit = page.exit_for(column, kind)
+  (exit, fallback) = (page.exit_for(column, kind), page.fallback_for(column, kind))
   proof lane_is_replaced(old pages, pages, id)
   prove exit == before[id].wanted()
     and lanes_in(pages) == before.with_item_at(id, Lane { ..before[id], front_kind: kind })
 
-  spec noted = pages
+  wait_at(edit pages, edit awake, exit)
+  if fallback != exit { wait_at(edit pages, edit awake, fallback) }
+}
+
+inline fn wait_at(edit pages: [Page], edit awake: [Bool], exit: Inlet) {
   target = lane_of(exit)
   edit waited_for = pages[page_of(target)].gates[column_of(target)]
   waited_for = gate.with_waiting(waited_for, side_of(exit))
-  proof lane_is_replaced(noted, pages, target)
+  proof lane_is_replaced(old pages, pages, target)
   awake[page_of(target)] = true
 }

@@ -146,3 +146,30 @@ test "a large kind only widens the queues once its put is accepted" {
   expect traffic.put(lane, 1, 300)
   expect traffic.width == 16 and traffic.seen(lane) == [1, 300]
 }
+
+// A full splitter, whose ways lead to two empty lanes.
+fn forked(mode: SplitMode) -> (Traffic, LaneId, [LaneId; 2]) {
+  var traffic = Traffic(lanes_per_page: 1)
+  splitter = traffic.holding([1, 2, 3])
+  ways = [traffic.holding([none]), traffic.holding([none])]
+  (first, second) = (inlet(ways[0], :west), inlet(ways[1], :north))
+  traffic.set_exits(splitter, Exits { choice: choice.new_splitter, mode, first, second })
+  (traffic, splitter, ways)
+}
+
+test "a splitter's item goes the way that it's steered, and the next one waits at both" {
+  mode = each(SplitMode.all)
+  way = each(Way.all)
+  var (traffic, splitter, ways) = forked(mode)
+  traffic.tick([Departure { lane: splitter, way }])
+  expect ways.flat_map(id => traffic.seen(id)) == if way is :first { [1, none] } else { [none, 1] }
+  expect ways.all(id => gate.is_waited_for(traffic.gate(id)))
+  expect lane_of(traffic.wanted(splitter)) == ways[Int(mode is :even and way is :first)]
+}
+
+test "a splitter sleeps once both of its ways are blocked" {
+  var (traffic, splitter, _) = forked(each(SplitMode.all))
+  for way in Way.all { traffic.tick([Departure { lane: splitter, way }]) }
+  traffic.tick()
+  expect traffic.awake_count() == 0 and traffic.seen(splitter) == [3, none, none]
+}

@@ -1,0 +1,24 @@
+// How the item at the front of a lane picks one of the lane's two exits.
+import ./pieces { SplitMode }
+
+pub type Way = first | second
+
+// Belts and sorters go by kind. A splitter's item waits at both exits, and favors one. For the tick
+// in which it leaves, it's steered, and then waits only at the exit that it takes.
+pub type Choice = by_kind | favors_first | favors_second | takes_first | takes_second
+
+pub const new_splitter: Choice = :favors_first
+
+pub inline fn Choice.waits_at_both(self) -> Bool { self is :favors_first | :favors_second }
+
+pub inline fn taking(way: Way) -> Choice {
+  if way is :first { :takes_first } else { :takes_second }
+}
+
+// Returns what a splitter favors once the item that was steered has left.
+pub table after_leaving(choice: Choice, mode: SplitMode) -> Choice {
+  :takes_first  | :even     => :favors_second
+  :takes_first  | :overflow => :favors_first
+  :takes_second | _         => :favors_first
+  _             | _         => choice
+}
