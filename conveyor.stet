@@ -16,6 +16,8 @@ pub type Direction = pieces.Direction
 pub type Kind = pieces.Kind
 pub type Piece = pieces.Piece
 pub type Sorter = pieces.Sorter
+pub type Splitter = pieces.Splitter
+pub type SplitMode = pieces.SplitMode
 pub type Delivery = pieces.Delivery
 pub type Jam = jams.Jam
 pub type Blame = jams.Blame
@@ -85,7 +87,7 @@ pub fn Factory.remove(edit self, tile: Tile) -> List<Kind> fails Refusal {
 }
 
 spec fn Factory.is_slot_of(self, piece: Piece?, slot: Int) -> Bool {
-  piece is some(:belt(_) | :sorter(_)) and 0 <= slot < @slots_per_belt()
+  piece is some(:belt(_) | :sorter(_) | :splitter(_)) and 0 <= slot < @slots_per_belt()
 }
 
 pub inline fn Factory.item_at(self, tile: Tile, slot: Int) -> Kind? fails Refusal {

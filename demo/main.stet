@@ -41,6 +41,7 @@ fn symbol(factory: Factory, tile: Tile) -> Text {
   match piece {
     :belt(direction) => ["^", ">", "v", "<"][Int(direction)]
     :sorter(_) => "?"
+    :splitter(_) => "+"
     :sink => "#"
   }
 }

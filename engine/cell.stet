@@ -1,32 +1,32 @@
 // What the grid keeps for each tile, in six bytes.
-import ./pieces { Direction, Kind, Piece, Sorter }
-import ./traffic { LaneId, Mark }
+import ./pieces { Direction, Piece, Sorter, Splitter }
+import ./traffic { Exits, LaneId, Mark }
 
 pub type Cell {
   // A u32 would pad the cell to eight bytes.
   lane_halves: [u16; 2] = [0, 0],
 
-  // From the lowest bits up: the second way out, the first, a bit each for a sorter and a sink, and
-  // the mark of slot 0. A sorter's kind is kept by its lane.
+  // From the lowest bits up: the second way out, the first, a bit each for a fork and a sink, and
+  // the mark of slot 0. A fork is a sorter or a splitter, and its lane's Exits say the rest.
   rest: u16,
 }
-  claim @rest & (sorter_bit | sink_bit) != 0 or @rest / 4 % 4 == @rest % 4
+  claim @rest & (fork_bit | sink_bit) != 0 or @rest / 4 % 4 == @rest % 4
 
-const sorter_bit: u16 = 1 << 4
+const fork_bit: u16 = 1 << 4
 const sink_bit: u16 = 1 << 5
 const mark_shift = 6
 
 // An empty tile has both bits, so one test finds the tiles that carry items.
-pub const empty = Cell { rest: sorter_bit | sink_bit }
+pub const empty = Cell { rest: fork_bit | sink_bit }
 
 pub fn Cell.new(piece: Piece) -> Cell {
-  claim result.piece(if piece is :sorter(sorter) { sorter.kind } else { 0 }) == piece
-    and not result.is_empty()
+  claim result.piece(Exits.unlinked(piece)) == piece and not result.is_empty()
 
   Cell {
     rest: match piece {
       :belt(direction) => ways(direction, direction)
-      :sorter(sorter) => ways(sorter.matching, sorter.others) | sorter_bit
+      :sorter(sorter) => ways(sorter.matching, sorter.others) | fork_bit
+      :splitter(splitter) => ways(splitter.first, splitter.second) | fork_bit
       :sink => sink_bit
     },
   }
@@ -34,19 +34,24 @@ pub fn Cell.new(piece: Piece) -> Cell {
 
 inline fn ways(first: Direction, second: Direction) -> u16 { u16(Int(first) * 4 + Int(second)) }
 
-pub fn Cell.piece(self, sorted_kind: Kind) -> Piece {
+pub fn Cell.piece(self, exits: Exits) -> Piece {
   if @is_sink() { return :sink }
   if @is_belt() { return :belt(@second_way()) }
-  :sorter(Sorter { kind: sorted_kind, matching: @first_way(), others: @second_way() })
+  (first, second) = (@first_way(), @second_way())
+  if exits.choice is :by_kind {
+    :sorter(Sorter { kind: exits.kind, matching: first, others: second })
+  } else {
+    :splitter(Splitter { mode: exits.mode, first, second })
+  }
 }
 
-pub inline fn Cell.is_belt(self) -> Bool { (@rest & (sorter_bit | sink_bit)) == 0 }
+pub inline fn Cell.is_belt(self) -> Bool { (@rest & (fork_bit | sink_bit)) == 0 }
 
-pub inline fn Cell.is_sink(self) -> Bool { (@rest & (sorter_bit | sink_bit)) == sink_bit }
+pub inline fn Cell.is_sink(self) -> Bool { (@rest & (fork_bit | sink_bit)) == sink_bit }
 
 pub inline fn Cell.is_empty(self) -> Bool { (@rest & empty.rest) == empty.rest }
 
-// Returns whether it's a belt or a sorter.
+// Returns whether it's a belt, a sorter or a splitter.
 pub inline fn Cell.carries(self) -> Bool { (@rest & sink_bit) == 0 }
 
 // A belt has the same direction for both of these.
@@ -55,7 +60,7 @@ pub inline fn Cell.first_way(self) -> Direction { Direction.all[@rest / 4 % 4] }
 pub inline fn Cell.second_way(self) -> Direction { Direction.all[@rest % 4] }
 
 pub inline fn Cell.sends_to(self, side: Direction) -> Bool {
-  claim @is_empty() or result == @piece(0).sends_to(side)
+  claim @is_empty() or result == @piece(Exits {}).sends_to(side)
 
   @carries() & ((side == @first_way()) | (side == @second_way()))
 }
@@ -71,7 +76,7 @@ pub inline fn Cell.set_lane(edit self, id: LaneId) {
 pub inline fn Cell.mark(self) -> Mark { @rest >> mark_shift }
 
 pub inline fn Cell.set_mark(edit self, mark: Mark) {
-  claim @mark() == mark and @lane() == old @lane() and @piece(0) == old @piece(0)
+  claim @mark() == mark and @lane() == old @lane() and @piece(Exits {}) == old @piece(Exits {})
 
   @rest = (@rest % (1 << mark_shift)) | (mark << mark_shift)
 }

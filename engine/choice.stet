@@ -11,6 +11,11 @@ pub const new_splitter: Choice = :favors_first
 
 pub inline fn Choice.waits_at_both(self) -> Bool { self is :favors_first | :favors_second }
 
+// Returns the way that a splitter favors, or else its other.
+pub inline fn Choice.way(self, is_favored: Bool) -> Way {
+  if (self is :favors_first) == is_favored { :first } else { :second }
+}
+
 pub inline fn taking(way: Way) -> Choice {
   if way is :first { :takes_first } else { :takes_second }
 }

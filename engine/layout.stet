@@ -3,6 +3,7 @@
 // Belts that follow one another are joined into one lane, and a lane is cut wherever an item could
 // enter or leave it. Callers can't tell where the lanes end, except by the speed.
 import ./cell { Cell }
+import ./forecast { Forecast }
 import ./grid { Grid }
 import ./pieces { Delivery, Direction, Kind, Piece, Tile }
 import ./rows { Slot }
@@ -18,6 +19,7 @@ pub type Layout {
   lane_limit: LaneLimit,
   pub readonly traffic: Traffic,
   grid: Grid = Grid(),
+  forecast: Forecast = Forecast(),
 }
   claim @traffic.is_sound()
 
@@ -50,10 +52,10 @@ pub inline fn Layout.has_piece(self, tile: Tile) -> Bool { not @grid.at(tile).is
 pub fn Layout.piece_at(self, tile: Tile) -> Piece? {
   cell = @grid.at(tile)
   if cell.is_empty() { return none }
-  cell.piece(if cell.is_belt() { 0 } else { @traffic.exits(cell.lane()).kind })
+  cell.piece(if cell.is_belt() { Exits {} } else { @traffic.exits(cell.lane()) })
 }
 
-// A sorter counts as a belt here.
+// A sorter or a splitter counts as a belt here.
 pub inline fn Layout.belt_at(self, tile: Tile) -> Cell? {
   cell = @grid.at(tile)
   if cell.carries() { cell } else { none }
@@ -179,7 +181,8 @@ pub fn Layout.take_deliveries(edit self) -> List<Delivery> {
 pub fn Layout.tick(edit self) {
   claim @traffic.tick_count() == (old @traffic).tick_count() + 1
 
-  @traffic.tick()
+  @forecast.update(@traffic)
+  @traffic.tick(@forecast.departures)
   if not @traffic.should_sort_sinks() { return }
   for id in @traffic.sort_sinks() {
     tile = @traffic.ends_of(id).back
@@ -276,7 +279,7 @@ fn Layout.add_lanes(edit self, tile: Tile, piece: Piece) -> LaneId {
   ends = Ends { front: tile, back: tile }
   if piece is :sink { return @traffic.add(0, ends) }
   first = @traffic.add(min(@slots_per_belt, @lane_limit), ends)
-  if piece is :sorter(sorter) { @traffic.set_exits(first, Exits { kind: sorter.kind }) }
+  if piece is not :belt(_) { @traffic.set_exits(first, Exits.unlinked(piece)) }
 
   var ahead = first
   for start in @lane_limit..@slots_per_belt by @lane_limit {
@@ -328,7 +331,7 @@ fn Layout.connect(edit self, from: Cell, side: Direction, to: Cell) {
   claim every kind: Kind {
     if from.carries() {
       @traffic.exits_of(from.lane()).for_kind(kind)
-        == if from.piece(before.kind).way_out(kind) == side {
+        == if from.piece(before).way_out(kind) == side {
           inlet((old self).entrance(to), side.opposite())
         } else {
           before.for_kind(kind)

@@ -33,13 +33,17 @@ pub data Sorter { kind: Kind, matching: Direction, others: Direction }
 // An overflow splitter always favors its first.
 pub type SplitMode = even | overflow
 
-// A belt carries items in its direction. A sink takes all that reaches it, as deliveries.
-pub type Piece = belt(Direction) | sorter(Sorter) | sink
+// A belt with two ways out, for items of any kind. An item takes whichever offers it a place, or
+// the favored one if both do.
+pub data Splitter { mode: SplitMode, first: Direction, second: Direction }
 
-// Returns the way that an item goes when it leaves this piece. The engine doesn't ask this as it
-// runs, but `Layout.connect` is proved to link a piece's lane by it.
+// A belt carries items in its direction. A sink takes all that reaches it, as deliveries.
+pub type Piece = belt(Direction) | sorter(Sorter) | splitter(Splitter) | sink
+
+// Returns the way that an item goes when it leaves this piece, if its kind settles that. The engine
+// doesn't ask this as it runs, but `Layout.connect` is proved to link a piece's lane by it.
 pub fn Piece.way_out(self, kind: Kind) -> Direction? {
-  claim if result is some(side) { @sends_to(side) } else { self is :sink }
+  claim if result is some(side) { @sends_to(side) } else { self is :splitter(_) | :sink }
   claim if self is :sorter(sorter) and sorter.matching != sorter.others {
     (result == sorter.matching) == (kind == sorter.kind)
   }
@@ -47,7 +51,7 @@ pub fn Piece.way_out(self, kind: Kind) -> Direction? {
   match self {
     :belt(direction) => direction
     :sorter(sorter) => if kind == sorter.kind { sorter.matching } else { sorter.others }
-    :sink => none
+    :splitter(_) | :sink => none
   }
 }
 
@@ -56,6 +60,7 @@ pub fn Piece.sends_to(self, side: Direction) -> Bool {
   match self {
     :belt(direction) => side == direction
     :sorter(sorter) => side == sorter.matching or side == sorter.others
+    :splitter(splitter) => side == splitter.first or side == splitter.second
     :sink => false
   }
 }

@@ -22,6 +22,8 @@ internal fn Traffic.tick(edit self, departures: [Departure] = []) {
   }
 }
 
+pub inline fn Traffic.has_splitters(self) -> Bool { @splitter_count > 0 }
+
 pub inline fn Traffic.is_splitter(self, id: LaneId) -> Bool {
   @page(id).choices[column_of(id)].waits_at_both()
 }

@@ -17,7 +17,7 @@ import ./choice { Choice, Way }
 import ./gate { Flags, Gate, Side }
 import ./merge
 import ./packed { Width }
-import ./pieces { Delivery, Direction, Kind, SplitMode, Tile }
+import ./pieces { Delivery, Direction, Kind, Piece, SplitMode, Tile }
 import ./rows { Column, Numbers, Slot, bit, columns }
 import ./slots { count_in, front_of, items_in, jam_of }
 import ./tracks { Capacity, Stretch, Tracks }
@@ -51,6 +51,15 @@ pub data Exits {
   mode: SplitMode = :even,
   first: Inlet = closed,
   second: Inlet = closed,
+}
+
+// Returns the exits of a piece that has just been laid, and leads nowhere yet.
+pub fn Exits.unlinked(piece: Piece) -> Exits {
+  match piece {
+    :sorter(sorter) => Exits { kind: sorter.kind }
+    :splitter(splitter) => Exits { choice: choice.new_splitter, mode: splitter.mode }
+    :belt(_) | :sink => Exits {}
+  }
 }
 
 // A lane's slots are marked with numbers that rise toward its front, start anywhere and wrap. So a
@@ -125,6 +134,7 @@ pub type Traffic {
 
   outbox: Outbox = Outbox {},
   ticks: TickCount = 0,
+  splitter_count: Size = 0,
 
   // Scratch space for a tick, with room for every lane and one more.
   followers: List<LaneId> = List.filled(columns, no_lane),
@@ -205,6 +215,27 @@ pub inline fn Traffic.has_turn(self, inlet: Inlet) -> Bool {
   gate.turn(@gate(lane_of(inlet))) == side_of(inlet)
 }
 
+// Asks about each lane whose item is waiting for this one, in turn, and returns the first to pass.
+pub inline fn Traffic.first_waiting(
+  self,
+  id: LaneId,
+  passes: fn(LaneId, Inlet) -> Bool,
+) -> LaneId? {
+  page = @page(id)
+  var state = page.gates[column_of(id)]
+  while gate.is_waited_for(state) {
+    state = gate.admitted(state)
+    side = gate.served_index(state)
+    feeder = page.feeders[side][column_of(id)]
+    if passes(feeder, id * 4 + u32(side)) { return feeder }
+  }
+
+  none
+}
+
+// Returns whether a lane is full, and an item is waiting to enter it.
+pub inline fn Traffic.is_backed_up(self, id: LaneId) -> Bool { gate.is_backed_up(@gate(id)) }
+
 inline fn Traffic.feeders_of(self, id: LaneId) -> [LaneId; 4] {
   [@feeder(id, :north), @feeder(id, :east), @feeder(id, :south), @feeder(id, :west)]
 }
@@ -238,6 +269,26 @@ pub inline fn Traffic.each_with_front_item(self, visit: fn(LaneId)) {
     }
   }
 }
+
+// Visits each sink, and each lane with a gap, that an item is waiting to enter.
+pub inline fn Traffic.each_with_place(self, visit: fn(LaneId)) {
+  for index in 1..@pages.size {
+    if not @awake[index] { continue }
+    page = @pages[index]
+    var left = if page.role is :sink {
+      masks.bitmask_x64(k => gate.is_waited_for(page.gates[k]))
+    } else {
+      masks.bitmask_x64(k => gate.can_admit(page.gates[k]))
+    }
+
+    while left != 0 {
+      visit(lane_at(index, first_column(left)))
+      left = without_first(left)
+    }
+  }
+}
+
+pub fn Traffic.is_asleep(self) -> Bool { not @awake[1..].has(true) }
 
 // Returns where the item in the front slot wants to go. There has to be one.
 pub inline fn Traffic.wanted(self, id: LaneId) -> Inlet {
@@ -288,6 +339,8 @@ internal fn Traffic.set_exits(edit self, id: LaneId, exits: Exits) {
   @set_feeder(former.second, no_lane)
   @set_feeder(exits.first, id)
   @set_feeder(exits.second, id)
+
+  @splitter_count += Int(exits.choice is not :by_kind) - Int(former.choice is not :by_kind)
 
   spec fed = @pages
   edit page = @page(id)

@@ -30,6 +30,7 @@ fn Plain.points_at(self, from: Tile, to: Tile) -> Bool {
   match @pieces.get(from) else return false {
     :belt(direction) => beside(from, direction) == to
     :sorter(sorter) => beside(from, sorter.matching) == to or beside(from, sorter.others) == to
+    :splitter(splitter) => [splitter.first, splitter.second].any(way => beside(from, way) == to)
     :sink => false
   }
 }
@@ -52,6 +53,7 @@ pub fn Plain.wanted(self, spot: Spot) -> Spot? {
     :belt(direction) => beside(spot.tile, direction)
     :sorter(sorter) if sorter.kind == kind => beside(spot.tile, sorter.matching)
     :sorter(sorter) => beside(spot.tile, sorter.others)
+    :splitter(_) => panic("the plain version has no splitters yet")
     :sink => return none
   }
 

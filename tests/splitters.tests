@@ -1,0 +1,117 @@
+import conveyor { Direction, Factory, Kind, Piece, SplitMode, Splitter, Tile }
+import ./drawing { at, drawn, run }
+
+fn splitter(mode: SplitMode, first: Direction, second: Direction) -> Piece {
+  :splitter(Splitter { mode, first, second })
+}
+
+fn laid(plan: [(Int, Int, Piece)]) -> Factory {
+  var factory = Factory(slots_per_belt: 1)
+  for (x, y, piece) in plan { factory.lay(at(x, y), piece) }
+  factory
+}
+
+// Puts an item on (0, 0) and ticks, for each kind in turn.
+fn feed(edit factory: Factory, kinds: [Kind]) {
+  for kind in kinds {
+    factory.put(at(0, 0), 0, kind)
+    factory.tick()
+  }
+}
+
+// Returns the tick and the kind of each delivery that's waiting at a sink, and leaves them there.
+fn arrivals(take factory: Factory, sink: Tile) -> List<(Int, Kind)> {
+  factory.take_deliveries().filter(each => each.sink == sink).map(each => (each.tick, each.kind))
+}
+
+test "a splitter is laid, read back, filled, picked from and removed as a belt is" {
+  piece = splitter(each(SplitMode.all), each(Direction.all), each(Direction.all))
+  var factory = drawn([">> >"], 3)
+  factory.lay(at(2, 0), piece)
+  for slot in 0..3 { factory.put(at(2, 0), slot, u16(slot)) }
+  expect factory.piece_at(at(2, 0)) == piece
+  expect factory.put(at(2, 0), 3, 0) fails :no_such_slot
+  expect factory.pick(at(2, 0), 1) == 1
+  expect factory.remove(at(2, 0)) == [2, 0]
+}
+
+test "a splitter whose two ways are the same acts as a belt" {
+  var factory = drawn(["> >#"])
+  factory.lay(at(1, 0), splitter(each(SplitMode.all), :east, :east))
+  feed(edit factory, [1, 2, 3])
+  expect run(edit factory, 2) == [1, 2, 3]
+}
+
+test "an even splitter favors the way that its last item didn't take, even while that's gone" {
+  var factory = laid([(0, 0, splitter(:even, :east, :south)), (1, 0, :sink), (0, 1, :sink)])
+  feed(edit factory, [1, 2, 3])
+  _ = factory.remove(at(0, 1))
+  feed(edit factory, [4, 5])
+  factory.lay(at(0, 1), :sink)
+  feed(edit factory, [6, 7])
+  expect arrivals(factory, at(1, 0)) == [(1, 1), (3, 3), (4, 4), (5, 5), (7, 7)]
+  expect arrivals(factory, at(0, 1)) == [(2, 2), (6, 6)]
+}
+
+test "an even splitter keeps its favor through picks and edits, until it's removed" {
+  piece = splitter(:even, :east, :south)
+  var factory = laid([(0, 0, piece), (1, 0, :sink), (0, 1, :sink)])
+  feed(edit factory, [1])
+  factory.put(at(0, 0), 0, 9)
+  expect factory.pick(at(0, 0), 0) == 9
+  for x in 1..100 { factory.lay(at(-x, 0), :belt(:east)) }
+  _ = factory.remove(at(each(-1, -2, -98), 0))
+  expect factory.piece_at(at(0, 0)) == piece
+  feed(edit factory, [2, 3])
+
+  _ = factory.remove(at(0, 0))
+  factory.lay(at(0, 0), piece)
+  feed(edit factory, [4])
+  expect arrivals(factory, at(1, 0)) == [(1, 1), (3, 3), (4, 4)]
+}
+
+test "an overflow splitter only uses its second way while the first is blocked" {
+  var factory = drawn([" >>", "#"])
+  factory.lay(at(0, 0), splitter(:overflow, :east, :south))
+  feed(edit factory, [1, 2, 3, 4])
+  factory.lay(at(3, 0), :sink)
+  feed(edit factory, [5, 6, 7])
+  expect arrivals(factory, at(0, 1)) == [(3, 3), (4, 4)]
+  expect arrivals(factory, at(3, 0)) == [(5, 1), (6, 2), (7, 5)]
+}
+
+test "a merge offers a place that a splitter turns down to its next side, in the same tick" {
+  var factory = drawn([" #", "v", "#"])
+  factory.lay(at(0, 0), splitter(:even, :east, :south))
+  factory.lay(at(-1, 1), :belt(:east))
+  for kind in [u16(1), 2] {
+    factory.put(at(-1, 1), 0, kind + 10)
+    feed(edit factory, [kind])
+  }
+
+  expect factory.item_at(at(-1, 1), 0) == 12
+  feed(edit factory, [3])
+  factory.tick()
+  expect arrivals(factory, at(1, 0)) == [(1, 1), (3, 3)]
+  expect arrivals(factory, at(0, 2)) == [(2, 11), (3, 2), (4, 12)]
+}
+
+test "two splitters and two merges make a balancer" {
+  var factory = laid([
+    (0, 0, splitter(:even, :east, :south)),
+    (1, 1, splitter(:even, :west, :north)),
+    (1, 0, :belt(:east)),
+    (2, 0, :sink),
+    (0, 1, :belt(:west)),
+    (-1, 1, :sink),
+  ])
+
+  for kind in [u16(1), 2, 3] {
+    factory.put(at(1, 1), 0, kind + 10)
+    feed(edit factory, [kind])
+  }
+
+  factory.tick()
+  expect arrivals(factory, at(2, 0)) == [(2, 11), (3, 2), (4, 13)]
+  expect arrivals(factory, at(-1, 1)) == [(2, 1), (3, 12), (4, 3)]
+}
