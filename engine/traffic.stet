@@ -216,18 +216,13 @@ pub inline fn Traffic.has_turn(self, inlet: Inlet) -> Bool {
 }
 
 // Asks about each lane whose item is waiting for this one, in turn, and returns the first to pass.
-pub inline fn Traffic.first_waiting(
-  self,
-  id: LaneId,
-  passes: fn(LaneId, Inlet) -> Bool,
-) -> LaneId? {
+pub inline fn Traffic.first_waiting(self, id: LaneId, passes: fn(LaneId) -> Bool) -> LaneId? {
   page = @page(id)
   var state = page.gates[column_of(id)]
   while gate.is_waited_for(state) {
     state = gate.admitted(state)
-    side = gate.served_index(state)
-    feeder = page.feeders[side][column_of(id)]
-    if passes(feeder, id * 4 + u32(side)) { return feeder }
+    feeder = page.feeders[gate.served_index(state)][column_of(id)]
+    if passes(feeder) { return feeder }
   }
 
   none
@@ -262,11 +257,15 @@ inline fn Traffic.has_offer(self, id: LaneId) -> Bool {
 pub inline fn Traffic.each_with_front_item(self, visit: fn(LaneId)) {
   for index, page in @pages {
     if page.role is not :lane { continue }
-    var left = page.tracks.fronts()
-    while left != 0 {
-      visit(lane_at(index, first_column(left)))
-      left = without_first(left)
-    }
+    each_in_page(index, page.tracks.fronts(), visit)
+  }
+}
+
+inline fn each_in_page(index: Size, chosen: u64, visit: fn(LaneId)) {
+  var left = chosen
+  while left != 0 {
+    visit(lane_at(index, first_column(left)))
+    left = without_first(left)
   }
 }
 
@@ -275,16 +274,21 @@ pub inline fn Traffic.each_with_place(self, visit: fn(LaneId)) {
   for index in 1..@pages.size {
     if not @awake[index] { continue }
     page = @pages[index]
-    var left = if page.role is :sink {
+    chosen = if page.role is :sink {
       masks.bitmask_x64(k => gate.is_waited_for(page.gates[k]))
     } else {
       masks.bitmask_x64(k => gate.can_admit(page.gates[k]))
     }
 
-    while left != 0 {
-      visit(lane_at(index, first_column(left)))
-      left = without_first(left)
-    }
+    each_in_page(index, chosen, visit)
+  }
+}
+
+// Visits each lane from which a tick would look for a full loop.
+pub inline fn Traffic.each_search_start(self, visit: fn(LaneId)) {
+  for index in 1..@pages.size {
+    if not @awake[index] or @pages[index].role is not :lane { continue }
+    each_in_page(index, masks.bitmask_x64(k => gate.starts_search(@pages[index].gates[k])), visit)
   }
 }
 

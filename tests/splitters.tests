@@ -115,3 +115,60 @@ test "two splitters and two merges make a balancer" {
   expect arrivals(factory, at(2, 0)) == [(2, 11), (3, 2), (4, 13)]
   expect arrivals(factory, at(-1, 1)) == [(2, 1), (3, 12), (4, 3)]
 }
+
+const ring = [at(0, 0), at(1, 0), at(1, 1), at(0, 1)]
+
+// A clockwise loop of four tiles, which hold 1 to 4.
+fn full_loop(top_right: Piece) -> Factory {
+  var factory = drawn([">", "^<"])
+  factory.lay(at(1, 0), top_right)
+  for index, tile in ring { factory.put(tile, 0, u16(index + 1)) }
+  factory
+}
+
+fn on_loop(factory: Factory) -> List<Kind?> { ring.map(tile => factory.item_at(tile, 0)) }
+
+test "an overflow splitter lets an item off a full loop, but only to make room for another" {
+  var factory = full_loop(splitter(:overflow, :south, :east))
+  factory.lay(at(2, 0), :sink)
+  factory.lay(at(0, -1), :belt(:south))
+  expect run(edit factory, 1) == [] and on_loop(factory) == [4, 1, 2, 3]
+  expect run(edit factory, 3) == [] and on_loop(factory) == [1, 2, 3, 4]
+
+  factory.put(at(0, -1), 0, 5)
+  expect run(edit factory, 1) == [2] and on_loop(factory) == [5, 1, 3, 4]
+}
+
+test "a full loop turns through a splitter, whichever way that favors" {
+  (first, second) = each((Direction.south, Direction.east), (:east, :south))
+  var factory = full_loop(splitter(each(SplitMode.all), first, second))
+  expect run(edit factory, 3) == [] and on_loop(factory) == [2, 3, 4, 1]
+}
+
+test "an item that leaves by its other way locks no loop, even one that has fallen asleep" {
+  var factory = full_loop(:belt(:south))
+  factory.lay(at(0, -1), splitter(:overflow, :south, :east))
+  factory.put(at(0, -1), 0, 5)
+  expect run(edit factory, each(0, 3)) == [] and on_loop(factory) == [1, 2, 3, 4]
+
+  factory.lay(at(1, -1), :sink)
+  expect run(edit factory, 1) == [5] and on_loop(factory) == [4, 1, 2, 3]
+}
+
+test "nor does one that leaves because a loop of its own turns" {
+  var factory = full_loop(:belt(:south))
+  above = [
+    (0, -1, splitter(:overflow, :south, :north)),
+    (0, -2, :belt(:east)),
+    (1, -2, :belt(:south)),
+    (1, -1, :belt(:west)),
+  ]
+
+  for index, (x, y, piece) in above {
+    factory.lay(at(x, y), piece)
+    factory.put(at(x, y), 0, u16(index + 11))
+  }
+
+  factory.tick()
+  expect on_loop(factory) == [4, 1, 2, 3] and factory.item_at(at(0, -2), 0) == 11
+}
