@@ -7,7 +7,7 @@
 // difference, and no item accepts more than two.
 //
 // Then the full loops that are left standing turn.
-import ./traffic { Departure, LaneId, Traffic, lane_of }
+import ./traffic { Departure, Inlet, LaneId, Traffic, closed, lane_of }
 
 // An item that `waits` has had no offer. The search for loops has it `on_path`, until it finds that
 // the item leaves or `stays`.
@@ -43,6 +43,63 @@ pub fn Forecast.update(edit self, traffic: Traffic) {
   }
 }
 
+// Forecasts just the items that one lane's front item depends on. They're those that wait for the
+// same lanes, those at the front of the full lanes ahead, and so on.
+pub fn Forecast.around(traffic: Traffic, first: LaneId) -> Forecast {
+  var forecast = Forecast { fates: List.filled(traffic.id_limit(), :stays) }
+  var found = List<LaneId>(), places = List<LaneId>(), done = 0
+  forecast.include(first, edit found)
+  while done < found.size {
+    exits = [traffic.wanted(found[done]), traffic.fallback(found[done])]
+    for exit in exits[Int(exits[0] == exits[1])..] {
+      ahead = lane_of(exit)
+      if traffic.is_sink(ahead) {
+        if exit != closed { places.push(ahead) }
+        continue
+      }
+
+      traffic.each_waiting(ahead, rival => forecast.include(rival, edit found))
+      if traffic.is_full(ahead) {
+        forecast.include(ahead, edit found)
+      } else if traffic.has_turn(exit) {
+        places.push(ahead)  // Only one of the rivals has the turn, so the place is listed once.
+      }
+    }
+
+    done += 1
+  }
+
+  for id in places { forecast.offer_from(traffic, id) }
+  for id in found { forecast.turn_loops_behind(traffic, id) }
+  forecast
+}
+
+inline fn Forecast.include(edit self, id: LaneId, edit found: List<LaneId>) {
+  if replace(edit @fates[id], :waits) is :stays { found.push(id) }
+}
+
+// A blank forecast says that no splitter's item leaves.
+pub inline fn Forecast.is_blank(self) -> Bool { @fates.is_empty() }
+
+// Returns the exit that a front item takes. If it stays, that's the one that its blame follows.
+pub inline fn Forecast.exit_of(self, traffic: Traffic, id: LaneId) -> Inlet {
+  wanted = traffic.wanted(id)
+  if wanted == closed or (not @is_blank() and @fates[id] is :takes_fallback) {
+    traffic.fallback(id)
+  } else {
+    wanted
+  }
+}
+
+// Returns whether a front item has the turn at its exit, among those that don't leave another way.
+pub inline fn Forecast.has_turn(self, traffic: Traffic, id: LaneId, exit: Inlet) -> Bool {
+  if @is_blank() { return traffic.has_turn(exit) }
+  ahead = lane_of(exit)
+  id == traffic.first_waiting(ahead, rival => {
+    not @leaves(rival) or lane_of(@exit_of(traffic, rival)) == ahead
+  })
+}
+
 inline fn Forecast.leaves(self, id: LaneId) -> Bool {
   @fates[id] is :takes_wanted | :takes_fallback
 }
@@ -51,8 +108,12 @@ inline fn Forecast.leaves(self, id: LaneId) -> Bool {
 inline fn Forecast.offer_from(edit self, traffic: Traffic, first: LaneId) {
   var id = first
   loop {
-    // A sink has a place for every side.
-    _ = traffic.first_waiting(id, feeder => @offer(traffic, feeder, id) and not traffic.is_sink(id))
+    if traffic.is_sink(id) {
+      traffic.each_waiting(id, feeder => { _ = @offer(traffic, feeder, id) })
+    } else {
+      _ = traffic.first_waiting(id, feeder => @offer(traffic, feeder, id))
+    }
+
     id = @offering.pop() else return
   }
 }

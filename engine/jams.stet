@@ -1,9 +1,12 @@
 // Finds out why items can't move. It's worked out on request, so a tick pays nothing for it.
+//
+// A forecast gives each splitter one exit to follow, so a search never branches.
+import ./forecast { Forecast }
 import ./layout { Layout }
 import ./pieces { Tile }
 import ./traffic { LaneId, Traffic, closed, lane_of }
 
-// - dead_end: nothing takes the item where this belt or sorter sends it.
+// - dead_end: nothing takes the item where this belt, sorter or splitter sends it.
 // - merge: there's room, but it's another input's turn.
 // - gridlock: a loop is full, and it's the turn of a belt outside it to enter at this merge.
 pub type Cause = dead_end | merge | gridlock
@@ -21,10 +24,16 @@ const on_path: Finding = -2
 const moves: Finding = -3
 
 pub fn all(traffic: Traffic) -> List<Jam> {
+  var forecast = Forecast()
+  forecast.update(traffic)
+
   var findings = List.filled(traffic.id_limit(), untraced)
   var jams = List<Jam>(), path = List<LaneId>()
   traffic.each_with_front_item(id => {
-    if findings[id] == untraced { trace(traffic, id, edit findings, edit jams, edit path) }
+    if findings[id] == untraced {
+      trace(traffic, forecast, id, edit findings, edit jams, edit path)
+    }
+
     if findings[id] != moves { jams[findings[id]].items += traffic.jam_size(id) }
   })
 
@@ -48,6 +57,7 @@ pub fn all(traffic: Traffic) -> List<Jam> {
 // The holdup that's farthest ahead gets the blame, since clearing a nearer one would move nothing.
 inline fn trace(
   traffic: Traffic,
+  forecast: Forecast,
   first: LaneId,
   edit findings: [Finding],
   edit jams: List<Jam>,
@@ -57,16 +67,19 @@ inline fn trace(
   while findings[id] == untraced {
     findings[id] = on_path
     path.push(id)
-    id = full_lane_ahead(traffic, id) else break
+    id = full_lane_ahead(traffic, forecast, id) else break
     if findings[id] == on_path {
-      finding = record(edit jams, gridlock(traffic, id))
+      finding = record(edit jams, gridlock(traffic, forecast, id))
     } else if findings[id] != untraced {
       finding = findings[id]
     }
   }
 
   while path.pop() is some(lane) {
-    if finding == moves { finding = record(edit jams, own_holdup(traffic, lane)) }
+    if finding == moves {
+      finding = record(edit jams, own_holdup(traffic, forecast, lane))
+    }
+
     findings[lane] = finding
   }
 }
@@ -86,40 +99,53 @@ pub fn blame_at(layout: Layout, tile: Tile) -> Blame? {
   if traffic.jam_size(belt.lane()) <= layout.slots_ahead(belt) { return none }
 
   var blame: Blame? = none, id = belt.lane(), remembered = id, steps = 0
+  var forecast = Forecast()
   loop {
-    blame = own_holdup(traffic, id) else blame
-    id = full_lane_ahead(traffic, id) else return blame
-    if id == remembered { return gridlock(traffic, id) else blame }
+    if traffic.has_splitters() and forecast.is_blank() and meets_splitter(traffic, id) {
+      forecast = Forecast.around(traffic, id)
+    }
+
+    blame = own_holdup(traffic, forecast, id) else blame
+    id = full_lane_ahead(traffic, forecast, id) else return blame
+    if id == remembered { return gridlock(traffic, forecast, id) else blame }
     steps += 1
     if steps.is_power_of_two() { remembered = id }
   }
 }
 
-// Returns the lane that a front item wants to enter, if that only has room once its own leaves.
-inline fn full_lane_ahead(traffic: Traffic, id: LaneId) -> LaneId? {
+// Returns whether a front item is a splitter's, or waits for the same lane as one.
+fn meets_splitter(traffic: Traffic, id: LaneId) -> Bool {
+  if traffic.is_splitter(id) { return true }
   ahead = lane_of(traffic.wanted(id))
+  not traffic.is_sink(ahead)
+    and traffic.first_waiting(ahead, rival => traffic.is_splitter(rival)) is not none
+}
+
+// Returns the lane that a front item wants to enter, if that only has room once its own leaves.
+inline fn full_lane_ahead(traffic: Traffic, forecast: Forecast, id: LaneId) -> LaneId? {
+  ahead = lane_of(forecast.exit_of(traffic, id))
   if traffic.is_sink(ahead) or not traffic.is_full(ahead) { none } else { ahead }
 }
 
 // Returns what would stop a lane's front item even if the lane ahead had room.
-inline fn own_holdup(traffic: Traffic, id: LaneId) -> Blame? {
-  exit = traffic.wanted(id)
+inline fn own_holdup(traffic: Traffic, forecast: Forecast, id: LaneId) -> Blame? {
+  exit = forecast.exit_of(traffic, id)
   if exit == closed {
     return Blame { junction: traffic.ends_of(id).front, cause: :dead_end }
   }
 
   ahead = lane_of(exit)
-  if traffic.is_sink(ahead) or traffic.has_turn(exit) { return none }
+  if traffic.is_sink(ahead) or forecast.has_turn(traffic, id, exit) { return none }
   Blame { junction: traffic.ends_of(ahead).back, cause: :merge }
 }
 
 // A full loop turns unless it lacks the turn at a merge. If there are several, the first in reading
 // order is named, so that the answer doesn't depend on where the search began.
-fn gridlock(traffic: Traffic, first: LaneId) -> Blame? {
+fn gridlock(traffic: Traffic, forecast: Forecast, first: LaneId) -> Blame? {
   var merges = List<Tile>(), id = first
   loop {
-    if own_holdup(traffic, id) is some(blame) { merges.push(blame.junction) }
-    id = lane_of(traffic.wanted(id))
+    if own_holdup(traffic, forecast, id) is some(blame) { merges.push(blame.junction) }
+    id = lane_of(forecast.exit_of(traffic, id))
     if id == first { break }
   }
 

@@ -228,6 +228,13 @@ pub inline fn Traffic.first_waiting(self, id: LaneId, passes: fn(LaneId) -> Bool
   none
 }
 
+pub inline fn Traffic.each_waiting(self, id: LaneId, visit: fn(LaneId)) {
+  _ = @first_waiting(id, feeder => {
+    visit(feeder)
+    false
+  })
+}
+
 // Returns whether a lane is full, and an item is waiting to enter it.
 pub inline fn Traffic.is_backed_up(self, id: LaneId) -> Bool { gate.is_backed_up(@gate(id)) }
 

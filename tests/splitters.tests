@@ -1,4 +1,4 @@
-import conveyor { Direction, Factory, Kind, Piece, SplitMode, Splitter, Tile }
+import conveyor { Blame, Cause, Direction, Factory, Jam, Kind, Piece, SplitMode, Splitter, Tile }
 import ./drawing { at, drawn, run }
 
 fn splitter(mode: SplitMode, first: Direction, second: Direction) -> Piece {
@@ -22,6 +22,10 @@ fn feed(edit factory: Factory, kinds: [Kind]) {
 // Returns the tick and the kind of each delivery that's waiting at a sink, and leaves them there.
 fn arrivals(take factory: Factory, sink: Tile) -> List<(Int, Kind)> {
   factory.take_deliveries().filter(each => each.sink == sink).map(each => (each.tick, each.kind))
+}
+
+fn jam(cause: Cause, x: Int, y: Int, items: Size) -> Jam {
+  Jam { junction: at(x, y), cause, items }
 }
 
 test "a splitter is laid, read back, filled, picked from and removed as a belt is" {
@@ -74,6 +78,7 @@ test "an overflow splitter only uses its second way while the first is blocked" 
   var factory = drawn([" >>", "#"])
   factory.lay(at(0, 0), splitter(:overflow, :east, :south))
   feed(edit factory, [1, 2, 3, 4])
+  expect factory.jams() == [jam(:dead_end, 2, 0, 2)]
   factory.lay(at(3, 0), :sink)
   feed(edit factory, [5, 6, 7])
   expect arrivals(factory, at(0, 1)) == [(3, 3), (4, 4)]
@@ -136,6 +141,7 @@ test "an overflow splitter lets an item off a full loop, but only to make room f
   expect run(edit factory, 3) == [] and on_loop(factory) == [1, 2, 3, 4]
 
   factory.put(at(0, -1), 0, 5)
+  expect factory.jams() == [jam(:merge, 0, 0, 2)]
   expect run(edit factory, 1) == [2] and on_loop(factory) == [5, 1, 3, 4]
 }
 
@@ -150,8 +156,10 @@ test "an item that leaves by its other way locks no loop, even one that has fall
   factory.lay(at(0, -1), splitter(:overflow, :south, :east))
   factory.put(at(0, -1), 0, 5)
   expect run(edit factory, each(0, 3)) == [] and on_loop(factory) == [1, 2, 3, 4]
+  expect factory.jams() == [jam(:gridlock, 0, 0, 5)]
 
   factory.lay(at(1, -1), :sink)
+  expect factory.jams() == [] and factory.blame_at(at(1, 1)) is none
   expect run(edit factory, 1) == [5] and on_loop(factory) == [4, 1, 2, 3]
 }
 
@@ -171,4 +179,30 @@ test "nor does one that leaves because a loop of its own turns" {
 
   factory.tick()
   expect on_loop(factory) == [4, 1, 2, 3] and factory.item_at(at(0, -2), 0) == 11
+}
+
+test "a splitter's blame follows its favored way, or the other if that leads nowhere" {
+  var factory = drawn([" >", "v"])
+  factory.lay(at(0, 0), splitter(:even, :east, :south))
+  for index, tile in [at(0, 0), at(1, 0), at(0, 1)] { factory.put(tile, 0, u16(index + 1)) }
+  expect factory.jams() == [jam(:dead_end, 1, 0, 2), jam(:dead_end, 0, 1, 1)]
+  expect factory.remove(at(1, 0)) == [2] and factory.jams() == [jam(:dead_end, 0, 1, 2)]
+  expect factory.remove(at(0, 1)) == [3] and factory.jams() == [jam(:dead_end, 0, 0, 1)]
+  expect factory.remove(at(0, 0)) == [1]
+}
+
+test "a line that parts and rejoins 1,000 times is one jam, and then runs at full speed" {
+  var factory = Factory(slots_per_belt: 1)
+  for x in 0..2000 by 2 {
+    factory.lay(at(x, 0), splitter(:even, :east, :south))
+    factory.lay(at(x + 1, 0), :belt(:east))
+    factory.lay(at(x, 1), :belt(:east))
+    factory.lay(at(x + 1, 1), :belt(:north))
+    for tile in ring { factory.put(at(x + tile.x, tile.y), 0, 0) }
+  }
+
+  expect factory.jams() == [jam(:dead_end, 1999, 0, 4000)]
+  expect factory.blame_at(at(0, 0)) == Blame { junction: at(1999, 0), cause: :dead_end }
+  factory.lay(at(2000, 0), :sink)
+  for _ in 0..100 { expect run(edit factory, 1) == [0] }
 }
