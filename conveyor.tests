@@ -12,6 +12,8 @@ type Game {
   // One more of these comes into use every ten steps.
   kinds: List<Kind> = [0, 1, 2, 3, 4],
   kinds_in_use: Int = 5,
+
+  has_splitters: Bool = false,
 }
 
 // A short limit on lanes ends them in places where the real one would take a very large grid.
@@ -55,6 +57,37 @@ fn Game.lay_sorter(edit self, tile: Tile) {
   others = if @plain.pieces.get(tile) is some(:belt(way)) { way } else { @any_direction() }
   @remove(tile)
   @lay(tile, :sorter(Sorter { kind: @any_kind(), matching: @any_direction(), others }))
+}
+
+// Likewise, one of a splitter's ways is that of the belt that it replaces.
+fn Game.lay_splitter(edit self, tile: Tile) {
+  var ways = [@any_direction(), @any_direction()]
+  if @plain.pieces.get(tile) is some(:belt(way)) { ways[@rng.below(2)] = way }
+  @remove(tile)
+  @lay(tile, @any_splitter(ways))
+}
+
+fn Game.any_splitter(edit self, ways: [Direction]) -> Piece {
+  :splitter(Splitter { mode: SplitMode.all[@rng.below(2)], first: ways[0], second: ways[1] })
+}
+
+// Covers the grid with belts and splitters that all lead somewhere if they can, which makes many
+// loops that share merges.
+fn Game.lay_mesh(edit self, splitter_share: F64) {
+  var tiles = List.filled_by(@grid_size.pow(2), n => Tile { x: n % @grid_size, y: n / @grid_size })
+  @rng.shuffle(edit tiles)
+  for tile in tiles {
+    var ways = Direction.all.filter(way => {
+      tiles.has(beside(tile, way)) and not @plain.points_at(beside(tile, way), tile)
+    })
+
+    @rng.shuffle(edit ways)
+    if ways.size > 1 and @rng.chance(splitter_share) {
+      @lay(tile, @any_splitter(ways))
+    } else if ways.first() is some(way) {
+      @lay(tile, :belt(way))
+    }
+  }
 }
 
 // Turning right at every corner makes a loop.
@@ -122,6 +155,7 @@ fn Game.step(edit self) {
     8..=10 => @pick(spot)
     11..=14 => @remove(tile)
     15..=16 => @lay_sorter(tile)
+    17..=20 if @has_splitters => @lay_splitter(tile)
     else => @tick()
   }
 }
@@ -236,5 +270,29 @@ test "and one whose lanes and sinks are spread over many small pages" (seed: u64
   for _ in 0..3 {
     game.fill(0.9)
     game.play(15)
+  }
+}
+
+test "a factory with splitters does just what the plain version does" (seed: u64) {
+  set_time_limit(120s)
+  var game = Game(seed, 1 + Int(seed % 3), each(2, 1024), lanes_per_page: [1, 3, 64][seed / 3 % 3])
+  (game.has_splitters, game.grid_size) = (true, 4)
+  if game.rng.chance(0.5) { game.lay_mesh(0.4) }
+  game.play(60)
+}
+
+test "so does a crowded mesh of them, with a page for each lane" (seed: u64) {
+  set_time_limit(120s)
+  var game = Game(seed, 1, 1024, lanes_per_page: 1)
+  game.has_splitters = true
+  game.lay_mesh(each(0.3, 0.8))
+  for _ in 0..8 {
+    game.fill(1.0)
+    for _ in 0..2 { game.tick() }
+    for _ in 0..game.rng.below(3) { game.pick(Spot { tile: game.any_tile(), slot: 0 }) }
+    game.compare_jams()
+    game.tick()
+    game.compare()
+    game.step()
   }
 }

@@ -12,6 +12,9 @@ pub data Plain {
 
   // The neighbor that each merge last took an item from.
   last_served: Map<Tile, Tile> = Map(),
+
+  // The neighbor that each piece last sent an item to.
+  last_sent: Map<Tile, Tile> = Map(),
 }
 
 pub fn beside(tile: Tile, direction: Direction) -> Tile {
@@ -26,7 +29,7 @@ pub fn beside(tile: Tile, direction: Direction) -> Tile {
 // Clockwise from the north.
 fn neighbors(tile: Tile) -> List<Tile> { Direction.all.map(direction => beside(tile, direction)) }
 
-fn Plain.points_at(self, from: Tile, to: Tile) -> Bool {
+pub fn Plain.points_at(self, from: Tile, to: Tile) -> Bool {
   match @pieces.get(from) else return false {
     :belt(direction) => beside(from, direction) == to
     :sorter(sorter) => beside(from, sorter.matching) == to or beside(from, sorter.others) == to
@@ -45,47 +48,101 @@ fn Plain.is_merge(self, tile: Tile) -> Bool {
 
 fn Plain.is_sink(self, tile: Tile) -> Bool { @pieces.get(tile) == Piece.sink }
 
-// Returns the slot that the item in a slot wants next, if there's an item and it has a way on.
-pub fn Plain.wanted(self, spot: Spot) -> Spot? {
-  kind = try @items.get(spot)
-  if spot.slot < @slots_per_belt - 1 { return Spot { ..spot, slot: spot.slot + 1 } }
-  next = match try @pieces.get(spot.tile) {
-    :belt(direction) => beside(spot.tile, direction)
-    :sorter(sorter) if sorter.kind == kind => beside(spot.tile, sorter.matching)
-    :sorter(sorter) => beside(spot.tile, sorter.others)
-    :splitter(_) => panic("the plain version has no splitters yet")
-    :sink => return none
+// Returns the slots that the item in a slot waits for, if there's an item. The favored one is
+// first.
+fn Plain.ways(self, spot: Spot) -> List<Spot> {
+  kind = @items.get(spot) else return []
+  if spot.slot < @slots_per_belt - 1 { return [Spot { ..spot, slot: spot.slot + 1 }] }
+  directions: List<Direction> = match @pieces.get(spot.tile) else :sink {
+    :belt(direction) => [direction]
+    :sorter(sorter) if sorter.kind == kind => [sorter.matching]
+    :sorter(sorter) => [sorter.others]
+    :splitter(each)
+      if each.mode is :even and @last_sent.get(spot.tile) == beside(spot.tile, each.first) => [
+        each.second,
+        each.first,
+      ]
+    :splitter(each) => [each.first, each.second]
+    :sink => []
   }
 
-  if @feeds(spot.tile, next) { Spot { tile: next, slot: 0 } } else { none }
+  directions
+    .map(direction => Spot { tile: beside(spot.tile, direction), slot: 0 })
+    .filter(next => @feeds(spot.tile, next.tile))
 }
 
-fn Plain.has_turn(self, spot: Spot, next: Spot) -> Bool {
-  if next.slot > 0 or @is_sink(next.tile) { return true }
+// Returns the items that wait for a slot, in the order of their turns.
+fn Plain.queue_for(self, next: Spot) -> List<Spot> {
+  if next.slot > 0 {
+    return [Spot { ..next, slot: next.slot - 1 }].filter(spot => @items.has(spot))
+  }
+
   var order = neighbors(next.tile)
   if @last_served.get(next.tile) is some(last) and order.find(last) is some(position) {
     order = order[position + 1..] + order[..position + 1]
   }
 
-  order.first_where(tile => @wanted(Spot { tile, slot: @slots_per_belt - 1 }) == next) == spot.tile
+  order.map(tile => Spot { tile, slot: @slots_per_belt - 1 }).filter(spot => @ways(spot).has(next))
 }
 
-// Every item that has the turn moves, unless it would land on one that stays.
+fn Plain.first_to_stay(self, moves: Map<Spot, Spot>, next: Spot) -> Spot? {
+  @queue_for(next).first_where(spot => not moves.has(spot))
+}
+
+// Returns where each item that moves in the next tick goes.
 pub fn Plain.moves(self) -> Map<Spot, Spot> {
+  var moves = @accepted_offers()
+  loop {
+    turning = @turning_loops(moves)
+    if turning.is_empty() { return moves }
+    for next, spot in turning { moves[spot] = next }
+  }
+}
+
+// Each place goes to the first item in its queue that has nothing better, until nothing changes.
+fn Plain.accepted_offers(self) -> Map<Spot, Spot> {
   var moves = Map<Spot, Spot>()
-  for spot, _ in @items {
-    if @wanted(spot) is some(next) and @has_turn(spot, next) { moves[spot] = next }
+  var places =
+    Set.of(@items.keys().flat_map(spot => @ways(spot))).filter(next => not @items.has(next))
+  loop {
+    var index = 0, is_settled = true
+    while index < places.size {
+      place = places.key_at(index)
+      willing = @queue_for(place).filter(spot => {
+        (moves.get(spot) else place) == place or @ways(spot)[0] == place
+      })
+
+      for spot in willing.first_items(if @is_sink(place.tile) { 4 } else { 1 }) {
+        if not moves.has(spot) { places.add(spot) }
+        if moves.get(spot) != place { is_settled = false }
+        moves[spot] = place
+      }
+
+      index += 1
+    }
+
+    if is_settled { return moves }
+  }
+}
+
+// Gives each slot whose item is standing to the next standing item in turn, and then takes back
+// those whose own item has nowhere to go. It returns the item that enters each slot that's left.
+fn Plain.turning_loops(self, moves: Map<Spot, Spot>) -> Map<Spot, Spot> {
+  var entering = Map<Spot, Spot>()
+  for next, _ in @items {
+    if not moves.has(next) and @first_to_stay(moves, next) is some(spot) { entering[next] = spot }
   }
 
   loop {
-    stopped = moves.filter((_, next) => @items.has(next) and not moves.has(next))
-    if stopped.is_empty() { return moves }
-    for spot, _ in stopped { _ = moves.swap_remove(spot) }
+    going = Set.of(entering.values())
+    if entering.all((next, _) => going.has(next)) { return entering }
+    entering.retain((next, _) => going.has(next))
   }
 }
 
 pub fn Plain.remove(edit self, tile: Tile) -> List<Kind> {
   _ = @pieces.swap_remove(tile)
+  _ = @last_sent.swap_remove(tile)
   for merge in @last_served.keys() {
     if not @pieces.has(merge) or not @is_merge(merge) { _ = @last_served.swap_remove(merge) }
   }
@@ -104,6 +161,7 @@ pub fn Plain.tick(edit self) -> List<Delivery> {
   var items = Map<Spot, Kind>(), deliveries = List<Delivery>()
   for spot, kind in @items {
     next = moves.get(spot) else spot
+    if next.tile != spot.tile { @last_sent[spot.tile] = next.tile }
     if @is_sink(next.tile) {
       deliveries.push(Delivery { tick: @ticks, sink: next.tile, kind })
       continue
@@ -122,7 +180,7 @@ pub fn Plain.blame(self, moves: Map<Spot, Spot>, start: Spot) -> Blame {
   var seen = List<Spot>(), spot = start
   while not seen.has(spot) {
     seen.push(spot)
-    next = @wanted(spot) else return Blame { junction: spot.tile, cause: :dead_end }
+    next = @ways(spot).first() else return Blame { junction: spot.tile, cause: :dead_end }
     if not @items.has(next) or moves.has(next) {
       return Blame { junction: next.tile, cause: :merge }
     }
@@ -132,7 +190,9 @@ pub fn Plain.blame(self, moves: Map<Spot, Spot>, start: Spot) -> Blame {
 
   var merges = List<Tile>()
   for member in seen[(seen.find(spot) else panic("it was seen"))..] {
-    if @wanted(member) is some(next) and not @has_turn(member, next) { merges.push(next.tile) }
+    if @ways(member).first() is some(next) and @first_to_stay(moves, next) != member {
+      merges.push(next.tile)
+    }
   }
 
   junction = merges.min_by(tile => (tile.y, tile.x)) else panic("a loop only stops at a merge")
