@@ -1,6 +1,6 @@
 // What must never happen, checked without the plain version, which could share a misreading. Each
 // item has a kind of its own, so that it can be followed.
-import conveyor { Direction, Factory, Kind, Piece, Sorter, Tile }
+import conveyor { Direction, Factory, Kind, Piece, Sorter, SplitMode, Splitter, Tile }
 import random { Rng }
 import ./drawing { at, drawn, run }
 
@@ -8,7 +8,7 @@ const size = 6
 const slots = 2
 
 // Most belts go east or south, so that there are long lines as well as merges and loops.
-fn any_piece(edit rng: Rng) -> Piece {
+fn any_piece(edit rng: Rng, has_splitters: Bool) -> Piece {
   way = Direction.all[if rng.chance(0.6) { rng.between(1, 2) } else { rng.below(4) }]
   match rng.below(12) {
     0 => :sink
@@ -17,18 +17,26 @@ fn any_piece(edit rng: Rng) -> Piece {
       matching: Direction.all[rng.below(4)],
       others: way,
     })
+    2..=6 if has_splitters => :splitter(Splitter {
+      mode: SplitMode.all[rng.below(2)],
+      first: way,
+      second: way.turned(rng.between(1, 3)),
+    })
     else => :belt(way)
   }
 }
 
-fn any_plan(edit rng: Rng) -> List<(Tile, Piece)> {
-  List.filled_by(size * size, index => (at(index % size, index / size), any_piece(edit rng)))
+fn any_plan(edit rng: Rng, has_splitters: Bool) -> List<(Tile, Piece)> {
+  List.filled_by(
+    size * size,
+    index => (at(index % size, index / size), any_piece(edit rng, has_splitters)),
+  )
 }
 
 fn every_slot(factory: Factory) -> List<(Tile, Int)> {
   List
     .filled_by(size * size, index => at(index % size, index / size))
-    .filter(tile => factory.piece_at(tile) is some(:belt(_) | :sorter(_)))
+    .filter(tile => factory.piece_at(tile) is some(:belt(_) | :sorter(_) | :splitter(_)))
     .flat_map(tile => List.filled_by(slots, slot => (tile, slot)))
 }
 
@@ -58,12 +66,13 @@ fn are_adjacent(a: Tile, b: Tile) -> Bool { (a.x - b.x).abs() + (a.y - b.y).abs(
 
 test "no item is lost, duplicated or moved more than a slot, while belts come and go" (seed: u64) {
   set_time_limit(120s)
-  var rng = random.new(seed), factory = built(any_plan(edit rng))
+  has_splitters = each(false, true)
+  var rng = random.new(seed), factory = built(any_plan(edit rng, has_splitters))
   for _ in 0..15 {
     var before = whereabouts(factory)
     edited = at(rng.below(size), rng.below(size))
     for kind in factory.remove(edited) { expect before.swap_remove(kind)?.0 == edited }
-    factory.lay(edited, any_piece(edit rng))
+    factory.lay(edited, any_piece(edit rng, has_splitters))
     expect whereabouts(factory) == before
 
     stuck = factory.jams().sum(jam => jam.items)
@@ -89,7 +98,7 @@ test "no item is lost, duplicated or moved more than a slot, while belts come an
 
 test "the order of building makes no difference" (seed: u64) {
   set_time_limit(120s)
-  var rng = random.new(seed), plan = any_plan(edit rng), first = built(plan)
+  var rng = random.new(seed), plan = any_plan(edit rng, each(false, true)), first = built(plan)
   rng.shuffle(edit plan)
   var second = built(plan)
   for _ in 0..15 {
@@ -116,4 +125,54 @@ test "relaying the belts near a merge doesn't give either input an extra turn" {
   }
 
   expect entered == [3, 1, 3, 1, 3, 1]
+}
+
+// Returns whether a way leads to a sink, or to an empty slot that items can enter from this side.
+fn is_clear(factory: Factory, tile: Tile, way: Direction) -> Bool {
+  next = at(tile.x + way.dx, tile.y + way.dy)
+  piece = factory.piece_at(next) else return false
+  piece is :sink or (not piece.sends_to(way.opposite()) and factory.item_at(next, 0) is none)
+}
+
+test "a splitter never holds an item, or passes up its favored way, while that stays clear" (
+  seed: u64,
+) {
+  set_time_limit(120s)
+  var rng = random.new(seed), plan = any_plan(edit rng, true), factory = built(plan)
+  var favors = Map<Tile, Direction>()
+  for _ in 0..15 {
+    before = copy factory
+    factory.tick()
+    var places = whereabouts(factory)
+    for delivery in factory.take_deliveries() { places[delivery.kind] = (delivery.sink, 0) }
+
+    for (tile, piece) in plan {
+      :splitter(splitter) = piece else continue
+      kind = before.item_at(tile, slots - 1) else continue
+      ways = [splitter.first, splitter.second]
+      taken = ways.find_where(way => tile.neighbor(way) == places.get(kind)?.0) else {
+        expect not ways.any(way => is_clear(factory, tile, way))
+        continue
+      }
+
+      favored = favors.get(tile) else splitter.first
+      expect ways[taken] == favored or not is_clear(factory, tile, favored)
+      if splitter.mode is :even { favors[tile] = ways[1 - taken] }
+    }
+  }
+}
+
+test "a merge starves neither a splitter that favors it, nor the belt beside that" {
+  var factory = drawn([" v<", "##"]), entered = List<Kind>()
+  factory.lay(at(0, 0), :splitter(Splitter { mode: :overflow, first: :east, second: :south }))
+  for _ in 0..6 {
+    for x in [0, 2] {
+      if factory.item_at(at(x, 0), 0) is none { factory.put(at(x, 0), 0, u16(x)) }
+    }
+
+    factory.tick()
+    entered.push(factory.item_at(at(1, 0), 0) else panic("both inputs were waiting"))
+  }
+
+  expect entered == [2, 0, 2, 0, 2, 0]
 }
