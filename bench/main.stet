@@ -1,5 +1,5 @@
 // Times a million items in several layouts, and checks that every one of them is accounted for.
-import conveyor { Factory, Piece, Sorter, Tile }
+import conveyor { Factory, Piece, Sorter, Splitter, Tile }
 
 const item_count = 1_000_000
 const ticks = 1000
@@ -43,6 +43,35 @@ fn shortcuts() -> Plan {
     if step.0.x == 12 and step.0.y % 2 == 0 {
       step.1 = :sorter(Sorter { kind: 0, matching: :south, others: :east })
     }
+  }
+
+  plan
+}
+
+const fork: Piece = :splitter(Splitter { mode: :even, first: :east, second: :south })
+
+// The same loops, with splitters in place of the first few sorters.
+fn split_shortcuts(splitter_count: Int) -> Plan {
+  var plan = shortcuts()
+  for edit step in plan {
+    if step.1 is :sorter(_) and step.0.y < splitter_count * 2 { step.1 = fork }
+  }
+
+  plan
+}
+
+// Each line parts at a splitter and rejoins, 250 times.
+fn braids(has_sinks: Bool) -> Plan {
+  var plan = Plan()
+  for y in 0..500 by 2 {
+    for x in 0..500 by 2 {
+      plan.push((Tile { x, y }, fork))
+      plan.push((Tile { x, y: y + 1 }, :belt(:east)))
+      plan.push((Tile { x: x + 1, y: y + 1 }, :belt(:north)))
+      plan.push((Tile { x: x + 1, y }, :belt(:east)))
+    }
+
+    if has_sinks { plan.push((Tile { x: 500, y }, :sink)) }
   }
 
   plan
@@ -93,4 +122,8 @@ fn main() {
   measure("500 stalled lines", lines(false), 1)
   measure("10,000 sorters and merges", shortcuts(), 2)
   measure("62,500 tiny loops", loops(62_500, 2), 1)
+  measure("9,999 sorters, 1 splitter", split_shortcuts(1), 2)
+  measure("10,000 splitters on loops", split_shortcuts(10_000), 2)
+  measure("62,500 splitters to sinks", braids(true), 1)
+  measure("62,500 stalled splitters", braids(false), 1)
 }

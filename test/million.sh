@@ -8,6 +8,7 @@ tmp/million > tmp/million.txt
 cat tmp/million.txt
 grep -q '^500 stalled lines .*(1000000 stuck)' tmp/million.txt
 grep -q '^one full loop .*(0 stuck)' tmp/million.txt
+grep -q '^62,500 stalled splitters .*(1000000 stuck)' tmp/million.txt
 
 # The totals of a minute on a big base are those of the first, untuned engine.
 stet build bench/base.stet -o tmp/base
