@@ -21,7 +21,7 @@
 9. A splitter never holds an item that either way would take.
 10. A full loop has no right of way. It turns unless an outside item that stays has the turn at one
     of its merges.
-11. A factory without splitters pays nothing for them, and stalled splitters sleep. No call's time
+11. A factory without splitters keeps its speed, and stalled splitters sleep. No call's time
     grows with the number of routes where lines part and rejoin.
 
 ## Other rules

@@ -5,7 +5,10 @@ pub type Way = first | second
 
 // Belts and sorters go by kind. A splitter's item waits at both exits, and favors one. For the tick
 // in which it leaves, it's steered, and then waits only at the exit that it takes.
-pub type Choice = by_kind | favors_first | favors_second | takes_first | takes_second
+//
+// With the cases in this order, `waits_at_both` is one comparison. A tick asks it of every item
+// that changes lanes.
+pub type Choice = favors_first | favors_second | takes_first | takes_second | by_kind
 
 pub const new_splitter: Choice = :favors_first
 

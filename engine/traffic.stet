@@ -581,13 +581,16 @@ inline fn offer_front(edit pages: [Page], edit awake: [Bool], index: Size, colum
   edit page = pages[index]
   kind = page.tracks.first_kind(column)
   page.front_kinds[column] = kind
-  (exit, fallback) = (page.exit_for(column, kind), page.fallback_for(column, kind))
+  exit = page.exit_for(column, kind)
+  is_splitter = page.choices[column] is not :by_kind
   proof lane_is_replaced(old pages, pages, id)
   prove exit == before[id].wanted()
     and lanes_in(pages) == before.with_item_at(id, Lane { ..before[id], front_kind: kind })
 
   wait_at(edit pages, edit awake, exit)
-  if fallback != exit { wait_at(edit pages, edit awake, fallback) }
+  if is_splitter {
+    wait_at(edit pages, edit awake, pages[index].fallback_for(column, kind))
+  }
 }
 
 inline fn wait_at(edit pages: [Page], edit awake: [Bool], exit: Inlet) {
