@@ -329,13 +329,23 @@ fn Layout.connect(edit self, from: Cell, side: Direction, to: Cell) {
   // The lane now sends to that piece just the kinds whose way out is that side, and the rest as it
   // did.
   claim every kind: Kind {
-    if from.carries() {
+    if from.carries() and from.piece(before) is not :splitter(_) {
       @traffic.exits_of(from.lane()).for_kind(kind)
         == if from.piece(before).way_out(kind) == side {
           inlet((old self).entrance(to), side.opposite())
         } else {
           before.for_kind(kind)
         }
+    }
+  }
+
+  // A splitter's way on that side now leads there. Its other way, mode and favor are as they were.
+  claim if from.carries() and from.piece(before) is :splitter(splitter) {
+    spec linked = inlet((old self).entrance(to), side.opposite())
+    @traffic.exits_of(from.lane()) == Exits {
+      ..before,
+      first: if splitter.first == side { linked } else { before.first },
+      second: if splitter.second == side { linked } else { before.second },
     }
   }
 

@@ -24,7 +24,9 @@ spec fn Page.lane(self, column: Int) -> Lane {
     announced: @tracks.announced(column),
     front_kind: @front_kinds[column],
     exits: Exits {
+      choice: @choices[column],
       kind: @sorted_kinds[column],
+      mode: @modes[column],
       first: @exits[1][column],
       second: @exits[0][column],
     },
@@ -44,15 +46,37 @@ spec fn lanes_in(pages: [Page]) -> [Lane] {
 // An inlet of the first page leads nowhere.
 pub spec fn is_open(inlet: Int) -> Bool { inlet >= columns * 4 }
 
-// A sorter's own kind takes its first exit, and every other kind takes the second.
+// A sorter's own kind takes its first exit, and every other kind takes the second. A splitter's
+// item wants the exit that it favors, or is steered to.
 pub spec fn Exits.for_kind(self, kind: Kind) -> Inlet {
-  if kind == @kind { @first } else { @second }
+  match @choice {
+    :by_kind => if kind == @kind { @first } else { @second }
+    :favors_first | :takes_first => @first
+    :favors_second | :takes_second => @second
+  }
+}
+
+// Returns the other exit at which a splitter's item waits. Any other item only has the one.
+pub spec fn Exits.fallback_for(self, kind: Kind) -> Inlet {
+  match @choice {
+    :favors_first => @second
+    :favors_second => @first
+    else => @for_kind(kind)
+  }
 }
 
 // Returns where a lane's front item wants to go, by the kind that's really there.
 spec fn Lane.wanted(self) -> Inlet {
   if @role is :lane and front_of(@slots) is some(kind) { @exits.for_kind(kind) } else { closed }
 }
+
+spec fn Lane.fallback(self) -> Inlet {
+  if @role is :lane and front_of(@slots) is some(kind) { @exits.fallback_for(kind) } else { closed }
+}
+
+spec fn Lane.waits_at(self, inlet: Int) -> Bool { @wanted() == inlet or @fallback() == inlet }
+
+spec fn Lane.waits_at_both(self) -> Bool { @exits.choice is :favors_first | :favors_second }
 
 // Returns the feeder whose turn it is, if any has an item waiting.
 spec fn Lane.source(self) -> LaneId { @feeders[@flags.turn()] }
@@ -109,15 +133,14 @@ spec fn are_offered(lanes: [Lane], withdrawn: Int) -> Bool {
   (every id in 0..lanes.size {
     id == withdrawn
       or (lanes[id].knows_front()
-        and (not is_open(lanes[id].wanted()) or is_waiting_at(lanes, lanes[id].wanted())))
+        and (not is_open(lanes[id].wanted()) or is_waiting_at(lanes, lanes[id].wanted()))
+        and (not is_open(lanes[id].fallback()) or is_waiting_at(lanes, lanes[id].fallback())))
   })
     and every id in columns..lanes.size {
       every side in 0..4 {
         spec feeder = lanes[id].feeders[side]
         not lanes[id].flags.waiting[side]
-          or (feeder != withdrawn
-            and feeder < lanes.size
-            and lanes[feeder].wanted() == id * 4 + side)
+          or (feeder != withdrawn and feeder < lanes.size and lanes[feeder].waits_at(id * 4 + side))
       }
     }
 }
@@ -170,6 +193,24 @@ spec fn loads_of(lanes: [Lane]) -> [Load] {
 
   lanes.map(lane => Load { role: lane.role, slots: lane.slots })
 }
+
+// How a lane is linked, what its splitter favors, and which side its merge served last.
+spec data Junction { exits: Exits, feeders: [LaneId; 4], served: Int }
+
+spec fn Lane.junction(self) -> Junction {
+  Junction { exits: @exits, feeders: @feeders, served: @flags.served }
+}
+
+spec fn junctions_of(lanes: [Lane]) -> [Junction] {
+  opaque
+
+  claim result.size == lanes.size
+  claim every id in 0..lanes.size { result[id] == lanes[id].junction() }
+
+  lanes.map(lane => lane.junction())
+}
+
+spec fn Traffic.junctions(self) -> [Junction] { junctions_of(lanes_in(@pages)) }
 
 pub spec fn Traffic.loads(self) -> [Load] { loads_of(lanes_in(@pages)) }
 

@@ -6,12 +6,14 @@
 // for each item that changes lanes, with no branch that depends on the item.
 part of traffic
 
-fn Traffic.move_items(edit self, steered: [Departure]) {
+// For the proofs, it returns whether each lane's front item left it.
+fn Traffic.move_items(edit self, steered: [Departure]) -> ProofOnly<List<Bool>> {
   spec before = lanes_in(old @pages)
 
   proved require @is_sound()
   claim @is_sound() and @ticks == old @ticks + 1
-  claim any leavers: Leavers { is_one_tick(before, lanes_in(@pages), leavers.by_id) }
+  claim is_one_tick(before, lanes_in(@pages), result)
+  claim have_departed(before, lanes_in(@pages), result, steered)
 
   // Every slot of a carousel moves on by one.
   claim every id: LaneId {
@@ -54,18 +56,18 @@ fn Traffic.move_items(edit self, steered: [Departure]) {
   proof advancing_starts(start, decided.lanes, decided.awake)
   advance_all(edit @pages, edit @awake, proof_only(plans), proof_only(@width))
   proof passes_make_a_tick(start, decided.lanes, decided.awake, lanes_in(@pages))
-  proof some_leavers_fit(before, lanes_in(@pages), leavers_in(plans))
+  proof steered_items_leave(start, decided.lanes, decided.awake, lanes_in(@pages), steered)
   prove every kind: Kind {
     census(@loads(), kind) == census(loads_of(before), kind) - in_flight(delivered, kind)
   } by {
     tick_keeps_items(start, decided.lanes, decided.awake, lanes_in(@pages), kind)
   }
+
+  proof_only(leavers_in(plans))
 }
 
-// Says of each lane whether its front item leaves it.
-spec data Leavers { by_id: List<Bool> }
-
-// These are the rules of a tick. They're about every lane, whether its page is asleep or awake.
+// These are the rules by which items move, once the splitters are steered. They're about every
+// lane, whether its page is asleep or awake.
 spec fn is_one_tick(before: [Lane], after: [Lane], leaves: [Bool]) -> Bool {
   opaque
 
@@ -74,18 +76,24 @@ spec fn is_one_tick(before: [Lane], after: [Lane], leaves: [Bool]) -> Bool {
   }
 }
 
-// An item only leaves by the exit for its kind. A sink always takes it, and a lane only in its
-// turn.
+// An item only leaves by the exit for its kind, or the one that it's steered to. A splitter's item
+// that isn't steered stays, and neither of its exits would have taken it.
 spec fn goes_where_it_wants(before: [Lane], leaves: [Bool], id: Int) -> Bool {
   require 0 <= id < before.size, leaves.size == before.size
 
-  exit = before[id].wanted()
-  if not is_open(exit) { return not leaves[id] }
+  obeys_exit(before, leaves[id], id, before[id].wanted())
+    and obeys_exit(before, leaves[id], id, before[id].fallback())
+    and not (leaves[id] and before[id].waits_at_both())
+}
+
+// A sink always takes an item that's waiting, and a lane only in its turn.
+spec fn obeys_exit(before: [Lane], leaves: Bool, id: Int, exit: Inlet) -> Bool {
+  if not is_open(exit) { return not leaves }
   exit / 4 < before.size
     and if before[exit / 4].role is :sink {
-      leaves[id]
+      leaves
     } else {
-      not leaves[id] or before[exit / 4].is_served_by(id)
+      not leaves or before[exit / 4].is_served_by(id)
     }
 }
 
@@ -99,17 +107,19 @@ spec fn moves_one_slot(before: [Lane], after: Lane, leaves: [Bool], id: Int) -> 
   require 0 <= id < before.size, leaves.size == before.size
 
   was = before[id]
-  if was.role is not :lane { return after.has_links_of(was) and after.slots == was.slots }
+  if after.role != was.role or after.feeders != was.feeders { return false }
+  if was.role is not :lane { return after.slots == was.slots }
   is_wanted = was.flags.is_waited_for()
-  if is_wanted and not (was.source() < before.size and before[was.source()].wanted() / 4 == id) {
+  if is_wanted
+      and not (was.source() < before.size
+        and before[was.source()].waits_at(id * 4 + was.flags.turn())) {
     return false
   }
 
   has_room = was.slots.size > 0 and (not was.is_full() or leaves[id])
   enters = is_wanted and leaves[was.source()]
   entering = if enters { front_of(before[was.source()].slots) } else { none }
-  after.has_links_of(was)
-    and after.slots == slots.advanced(was.slots, leaves[id], entering)
+  after.slots == slots.advanced(was.slots, leaves[id], entering)
     and enters == (is_wanted and has_room)
     and after.flags.served == if enters { was.flags.turn() } else { was.flags.served }
 }
@@ -319,6 +329,7 @@ inline fn release(
   proved require id < before.size and before[id].flags.is_waited_for()
   claim before[id].source() < before.size and lanes_in(pages) == released(before, id)
   claim result == before[before[id].source()].front_kind
+    and not before[before[id].source()].waits_at_both()
   claim before[id].source() / columns < awake.size
     and awake == (old awake).with_item_at(before[id].source() / columns, true)
   claim old count <= count <= followers.size

@@ -10,7 +10,7 @@
 // lane's front or its exits has to withdraw the offer first, and then make it again. soundness.stet
 // states that, and the rest of what holds between calls.
 part soundness, steering, ticking, splicing, sinks
-part proofs/traffic, proofs/deciding, proofs/advancing, proofs/ticking
+part proofs/traffic, proofs/deciding, proofs/advancing, proofs/ticking, proofs/steering
 
 import masks
 import ./choice { Choice, Way }
@@ -316,6 +316,10 @@ pub inline fn Traffic.wanted(self, id: LaneId) -> Inlet {
 
 // Returns the other inlet at which a splitter's item waits. Any other item only has the one.
 pub inline fn Traffic.fallback(self, id: LaneId) -> Inlet {
+  spec lane = lanes_in(@pages)[id]
+
+  claim id < lanes_in(@pages).size and result == lane.exits.fallback_for(lane.front_kind)
+
   @page(id).fallback_for(column_of(id), @page(id).front_kinds[column_of(id)])
 }
 
@@ -531,19 +535,24 @@ inline fn Traffic.withdraw(edit self, id: LaneId) {
   proved require @is_sound()
   claim @network().is_sound_but_for(id) and @loads() == (old self).loads()
   claim id < lanes_in(@pages).size and lanes_in(@pages)[id].exits == lanes_in(old @pages)[id].exits
+  claim @junctions() == (old self).junctions()
 
   if not @has_offer(id) {
     proof nothing_is_offered(@network(), id)
     return
   }
 
+  proof lane_is_sound(@network(), id, no_id)
   (exit, fallback) = (@wanted(id), @fallback(id))
   @stop_waiting_at(exit)
   if fallback != exit { @stop_waiting_at(fallback) }
-  proof withdrawing_is_sound((old self).network(), id, exit)
+  proof withdrawing_is_sound((old self).network(), id, exit, fallback)
 }
 
 inline fn Traffic.stop_waiting_at(edit self, exit: Inlet) {
+  claim exit / 4 < lanes_in(old @pages).size
+  claim if (old self).network().has(exit / 4) { @network() == (old self).network().cleared(exit) }
+
   @set_gate(lane_of(exit), gate.without_waiting(@gate(lane_of(exit)), side_of(exit)))
   @stir(lane_of(exit))
 }
@@ -553,6 +562,7 @@ fn Traffic.offer(edit self, id: LaneId) {
 
   proved require @is_sound() or @network().is_sound_but_for(id)
   claim @has_items_of(old self) and @exits_of(id) == (old self).exits_of(id)
+  claim @junctions() == (old self).junctions()
 
   @stir(id)
   proof stirring_is_sound((old self).network(), id, withdrawn)
@@ -573,9 +583,8 @@ inline fn offer_front(edit pages: [Page], edit awake: [Bool], index: Size, colum
   proved require id < before.size
     and before[id].role is :lane
     and front_of(before[id].slots) is not none
-  claim before[id].wanted() / 4 < before.size and lanes_in(pages) == offered(before, id)
-  claim before[id].wanted() / 4 / columns < awake.size
-  claim awake == (old awake).with_item_at(before[id].wanted() / 4 / columns, true)
+  claim before[id].leads_below(before.size) and lanes_in(pages) == offered(before, id)
+  claim before[id].leads_below(awake.size * columns) and awake == woken_by(before[id], old awake)
   claim packed.fits(front_of(before[id].slots) else 0, before[id].width)
 
   edit page = pages[index]
@@ -594,6 +603,11 @@ inline fn offer_front(edit pages: [Page], edit awake: [Bool], index: Size, colum
 }
 
 inline fn wait_at(edit pages: [Page], edit awake: [Bool], exit: Inlet) {
+  claim exit / 4 < lanes_in(old pages).size
+    and lanes_in(pages) == with_waiting(lanes_in(old pages), exit, true)
+  claim exit / 4 / columns < awake.size
+    and awake == (old awake).with_item_at(exit / 4 / columns, true)
+
   target = lane_of(exit)
   edit waited_for = pages[page_of(target)].gates[column_of(target)]
   waited_for = gate.with_waiting(waited_for, side_of(exit))

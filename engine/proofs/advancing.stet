@@ -115,6 +115,7 @@ spec fn is_advancing(
 
 spec fn Lane.has_offers_of(self, other: Lane) -> Bool {
   @wanted() == other.wanted()
+    and @fallback() == other.fallback()
     and (@knows_front() or not other.knows_front())
     and @feeders == other.feeders
     and @flags.waiting == other.flags.waiting
@@ -154,19 +155,21 @@ proof fn advancing_starts(start: Network, decided: [Lane], awake: [Bool]) {
   prove every id in 0..seen.size {
     seen[id].knows_front()
       and seen[id].wanted() == if plans[id].leaves { closed } else { start.lanes[id].wanted() }
+      and seen[id].fallback() == if plans[id].leaves { closed } else { start.lanes[id].fallback() }
   } by {
     lane_is_sound(start, id, no_id)
   }
 
   prove every id in 0..seen.size {
-    not is_open(seen[id].wanted()) or is_waiting_at(seen, seen[id].wanted())
+    (not is_open(seen[id].wanted()) or is_waiting_at(seen, seen[id].wanted()))
+      and (not is_open(seen[id].fallback()) or is_waiting_at(seen, seen[id].fallback()))
   }
 
   prove every id in columns..seen.size {
     every side in 0..4 {
       spec feeder = seen[id].feeders[side]
       not seen[id].flags.waiting[side]
-        or (feeder < seen.size and seen[feeder].wanted() == id * 4 + side)
+        or (feeder < seen.size and seen[feeder].waits_at(id * 4 + side))
     }
   }
 }
@@ -274,15 +277,16 @@ proof fn arrival_is_offered(
   rest: u64,
 ) {
   spec exit = before[id].wanted()
+  spec fallback = before[id].fallback()
   spec after = offered(before, id)
-  spec woken = awake.with_item_at(exit / 4 / columns, true)
+  spec woken = woken_by(before[id], awake)
   spec unseen = as_offered(plans, before, end, left)
   spec seen = as_offered(plans, after, end, rest)
 
   require is_advancing(plans, before, awake, width, end, left),
     end % columns == 0,
     0 <= end - columns <= id < end <= before.size
-  require plans[id].has_arrival(), bit(left, id % columns), exit / 4 < before.size
+  require plans[id].has_arrival(), bit(left, id % columns), before[id].leads_below(before.size)
   require every column in 0..columns {
     bit(rest, column) == (bit(left, column) and column != id % columns)
   }
@@ -292,7 +296,9 @@ proof fn arrival_is_offered(
   claim is_advancing(plans, after, woken, width, end, rest)
 
   arrival_is_at_front(plans, before, awake, end, id)
-  prove is_linked(before, id, exit) and before[id].width == width by {
+  prove is_linked(before, id, exit)
+      and is_linked(before, id, fallback)
+      and before[id].width == width by {
     unfold are_linked(before, width)
   }
 
@@ -307,9 +313,11 @@ proof fn arrival_is_offered(
   }
 
   prove unseen[id].wanted() == closed and seen[id].wanted() == exit and seen[id].knows_front()
+  prove unseen[id].fallback() == closed and seen[id].fallback() == fallback
   prove every other in 0..before.size {
     other == id
       or (seen[other].wanted() == unseen[other].wanted()
+        and seen[other].fallback() == unseen[other].fallback()
         and seen[other].knows_front() == unseen[other].knows_front())
   }
 
@@ -318,7 +326,7 @@ proof fn arrival_is_offered(
       and unseen[other].feeders == before[other].feeders
       and every side in 0..4 {
         seen[other].flags.waiting[side]
-          == (unseen[other].flags.waiting[side] or other * 4 + side == exit)
+          == (unseen[other].flags.waiting[side] or before[id].waits_at(other * 4 + side))
       }
   }
 

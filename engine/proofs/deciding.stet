@@ -19,6 +19,8 @@ spec fn is_decided_so_far(start: Network, lanes: [Lane], awake: [Bool], id: Int)
 
   is_kept
     and flags.leaves == (is_open(was.wanted()) and not is_waiting_at(lanes, was.wanted()))
+    and flags.leaves == (is_open(was.fallback()) and not is_waiting_at(lanes, was.fallback()))
+    and not (flags.leaves and was.waits_at_both())
     and (awake[id / columns]
       or not (start.awake[id / columns] or flags.enters or flags.leaves or flags.is_searched))
     and if flags.enters {
@@ -155,7 +157,7 @@ proof fn offer_is_real(start: Network, id: Int, side: Int) {
   claim columns <= feeder < start.lanes.size
     and start.lanes[feeder].role is :lane
     and start.lanes[id].role is not :carousel
-  claim start.lanes[feeder].wanted() == id * 4 + side
+  claim start.lanes[feeder].waits_at(id * 4 + side)
   claim front_of(start.lanes[feeder].slots) == start.lanes[feeder].front_kind
   claim packed.fits(start.lanes[feeder].front_kind, start.lanes[id].width)
 }
@@ -194,7 +196,7 @@ proof fn offer_is_taken(
   require are_decided_so_far(start, before, awake),
     columns <= id < before.size,
     awake.size * columns == before.size
-  require before[id].flags.is_waited_for(), feeder < before.size
+  require before[id].flags.is_waited_for(), feeder < before.size, not before[feeder].waits_at_both()
   require if before[id].role is :lane {
     awake[id / columns]
       and before[id].can_be_served()

@@ -23,7 +23,7 @@ proof fn entry_is_matched(start: Network, decided: [Lane], awake: [Bool], id: In
   claim if was.flags.is_waited_for() {
     was.source() < decided.size
       and start.lanes[was.source()].role is :lane
-      and start.lanes[was.source()].wanted() / 4 == id
+      and start.lanes[was.source()].waits_at(id * 4 + was.flags.turn())
       and lane.flags.enters == decided[was.source()].flags.leaves
       and (not lane.flags.enters or front_of(start.lanes[was.source()].slots) == lane.announced)
       and (lane.flags.enters or was.slots.size == 0 or (was.is_full() and not lane.flags.leaves))
@@ -39,22 +39,14 @@ proof fn entry_is_matched(start: Network, decided: [Lane], awake: [Bool], id: In
 }
 
 proof fn exit_is_matched(start: Network, decided: [Lane], awake: [Bool], id: Int) {
-  spec exit = start.lanes[id].wanted()
+  spec was = start.lanes[id]
   spec leaves = start.lanes[id].role is :lane and decided[id].flags.leaves
 
   require is_deciding(start, decided, awake, [], no_id), are_served(decided), 0 <= id < decided.size
 
-  claim if is_open(exit) {
-    exit / 4 < decided.size
-      and if start.lanes[exit / 4].role is :sink {
-        leaves
-      } else {
-        not leaves or start.lanes[exit / 4].is_served_by(id)
-      }
-  } else {
-    not leaves
-  }
-
+  claim obeys_exit(start.lanes, leaves, id, was.wanted())
+  claim obeys_exit(start.lanes, leaves, id, was.fallback())
+  claim not (leaves and was.waits_at_both())
   claim if leaves {
     front_of(start.lanes[id].slots) == decided[id].front_kind
       and decided[id].exits == start.lanes[id].exits
@@ -127,11 +119,6 @@ proof fn sinks_get_their_own(
     lanes[id].delivers(ends, tick, delivery)
       == Int(is_bound_for(start.lanes, start.lanes[id], ends, tick, delivery))
   }
-}
-
-proof fn some_leavers_fit(before: [Lane], after: [Lane], leaves: [Bool]) {
-  require is_one_tick(before, after, leaves)
-  claim any leavers: Leavers { is_one_tick(before, after, leavers.by_id) }
 }
 
 proof fn carousel_turns(before: Traffic, after: Traffic, id: LaneId) {

@@ -24,13 +24,59 @@ spec fn Network.stirred(self, id: Int) -> Network {
   Network { ..self, lanes, awake: @awake.with_item_at(id / columns, true) }
 }
 
-// Notes the kind of a lane's front item, and marks it as waiting at the inlet that it wants.
-spec fn offered(lanes: [Lane], id: Int) -> [Lane] {
-  require 0 <= id < lanes.size, lanes[id].wanted() / 4 < lanes.size
+spec fn with_waiting(lanes: [Lane], inlet: Inlet, is_waiting: Bool) -> [Lane] {
+  require inlet / 4 < lanes.size
 
-  exit = lanes[id].wanted()
+  with_flags(lanes, inlet / 4, lanes[inlet / 4].flags.with_waiting(inlet % 4, is_waiting))
+}
+
+spec fn Network.cleared(self, inlet: Inlet) -> Network {
+  require @has(inlet / 4)
+
+  Network { ..self, lanes: with_waiting(@lanes, inlet, false) }.stirred(inlet / 4)
+}
+
+// The lanes that the front item waits for have ids that are less than `end`.
+spec fn Lane.leads_below(self, end: Int) -> Bool { @wanted() / 4 < end and @fallback() / 4 < end }
+
+// Notes the kind of a lane's front item, and marks it as waiting at its inlets.
+spec fn offered(lanes: [Lane], id: Int) -> [Lane] {
+  opaque
+
+  require 0 <= id < lanes.size, lanes[id].leads_below(lanes.size)
+  claim result.size == lanes.size
+  claim every other in 0..lanes.size {
+    result[other] == Lane {
+      ..lanes[other],
+      flags: Flags { ..lanes[other].flags, waiting: result[other].flags.waiting },
+      front_kind: if other == id {
+        front_of(lanes[id].slots) else 0
+      } else {
+        lanes[other].front_kind
+      },
+    }
+      and every side in 0..4 {
+        result[other].flags.waiting[side]
+          == (lanes[other].flags.waiting[side] or lanes[id].waits_at(other * 4 + side))
+      }
+  }
+
   noted = lanes.with_item_at(id, Lane { ..lanes[id], front_kind: front_of(lanes[id].slots) else 0 })
-  with_flags(noted, exit / 4, noted[exit / 4].flags.with_waiting(exit % 4, true))
+  waiting = with_waiting(noted, lanes[id].wanted(), true)
+  if lanes[id].exits.choice is :by_kind {
+    waiting
+  } else {
+    with_waiting(waiting, lanes[id].fallback(), true)
+  }
+}
+
+// Wakes the pages that a lane's front item is offered to.
+spec fn woken_by(lane: Lane, awake: [Bool]) -> [Bool] {
+  require lane.leads_below(awake.size * columns)
+
+  awake
+    .with_item_at(lane.wanted() / 4 / columns, true)
+    .with_item_at(lane.fallback() / 4 / columns, true)
 }
 
 spec fn with_feeder(lanes: [Lane], inlet: Inlet, feeder: LaneId) -> [Lane] {
@@ -129,59 +175,105 @@ proof fn lane_is_sound(network: Network, id: Int, withdrawn: Int) {
   claim is_linked(network.lanes, id, lane.exits.first)
     and is_linked(network.lanes, id, lane.exits.second)
   claim is_linked(network.lanes, id, lane.wanted())
+    and is_linked(network.lanes, id, lane.fallback())
   claim id == withdrawn
     or (lane.knows_front()
-      and (not is_open(lane.wanted()) or is_waiting_at(network.lanes, lane.wanted())))
+      and (not is_open(lane.wanted()) or is_waiting_at(network.lanes, lane.wanted()))
+      and (not is_open(lane.fallback()) or is_waiting_at(network.lanes, lane.fallback())))
   claim lane.is_settled() and (id < columns or network.awake[id / columns] or lane.is_at_rest())
 }
 
 // If a lane has nothing to offer, it makes no difference whether its offer is withdrawn.
 proof fn nothing_is_offered(network: Network, id: Int) {
-  require 0 <= id < network.lanes.size, not is_open(network.lanes[id].wanted())
+  require 0 <= id < network.lanes.size,
+    not is_open(network.lanes[id].wanted()),
+    not is_open(network.lanes[id].fallback())
   claim if network.is_sound_but_for(no_id) { network.is_sound_but_for(id) }
   claim if network.is_sound_but_for(id) and network.lanes[id].knows_front() {
     network.is_sound_but_for(no_id)
   }
 }
 
-proof fn withdrawing_is_sound(network: Network, id: Int, exit: Inlet) {
-  spec cleared = Network {
-    ..network,
-    lanes: with_flags(
-      network.lanes,
-      exit / 4,
-      network.lanes[exit / 4].flags.with_waiting(exit % 4, false),
-    ),
+proof fn withdrawing_is_sound(network: Network, id: Int, exit: Inlet, fallback: Inlet) {
+  spec after = if fallback == exit {
+    network.cleared(exit)
+  } else {
+    network.cleared(exit).cleared(fallback)
   }
-
-  spec after = cleared.stirred(exit / 4)
 
   require network.has(id),
     network.has(exit / 4),
-    network.is_sound_but_for(no_id),
-    exit == network.lanes[id].wanted()
+    network.has(fallback / 4),
+    network.is_sound_but_for(no_id)
+  require exit == network.lanes[id].wanted(), fallback == network.lanes[id].fallback()
 
   claim after.is_sound_but_for(id) and loads_of(after.lanes) == loads_of(network.lanes)
+  claim junctions_of(after.lanes) == junctions_of(network.lanes)
 
   lane_is_sound(network, id, no_id)
-  links_are_kept(network.lanes, after.lanes, network.width, network.width)
-  prove every other in 0..network.lanes.size {
-    other == id or not is_open(exit) or network.lanes[other].wanted() != exit
+  inlet_is_cleared(network, exit)
+  inlet_is_cleared(network.cleared(exit), fallback)
+  offers_are_withdrawn(network, after.lanes, id)
+}
+
+spec fn differ_only_in_gates(after: [Lane], before: [Lane]) -> Bool {
+  after.size == before.size and every id in 0..before.size {
+    after[id] == Lane { ..before[id], flags: after[id].flags }
+      and after[id].flags.served == before[id].flags.served
+  }
+}
+
+proof fn inlet_is_cleared(network: Network, inlet: Inlet) {
+  spec after = network.cleared(inlet)
+
+  require network.has(inlet / 4), are_settled(network.lanes, network.awake)
+
+  claim are_settled(after.lanes, after.awake) and differ_only_in_gates(after.lanes, network.lanes)
+  claim every id in 0..after.lanes.size {
+    every side in 0..4 {
+      after.lanes[id].flags.waiting[side]
+        == (network.lanes[id].flags.waiting[side] and id * 4 + side != inlet)
+    }
+  }
+}
+
+proof fn offers_are_withdrawn(network: Network, lanes: [Lane], id: Int) {
+  spec before = network.lanes
+
+  require network.has(id), network.is_sound_but_for(no_id), differ_only_in_gates(lanes, before)
+  require every other in 0..lanes.size {
+    every side in 0..4 {
+      lanes[other].flags.waiting[side]
+        == (before[other].flags.waiting[side] and not before[id].waits_at(other * 4 + side))
+    }
   }
 
-  prove are_offered(after.lanes, id) by { unfold are_offered(network.lanes, no_id) }
+  claim are_linked(lanes, network.width) and are_offered(lanes, id)
+  claim loads_of(lanes) == loads_of(before) and junctions_of(lanes) == junctions_of(before)
+
+  lane_is_sound(network, id, no_id)
+  links_are_kept(before, lanes, network.width, network.width)
+  prove every other in 0..before.size {
+    other == id
+      or ((not is_open(before[other].wanted()) or is_waiting_at(lanes, before[other].wanted()))
+        and (not is_open(before[other].fallback())
+          or is_waiting_at(lanes, before[other].fallback())))
+  } by {
+    lane_is_sound(network, other, no_id)
+  }
+
+  prove are_offered(lanes, id) by { unfold are_offered(before, no_id) }
 }
 
 proof fn offering_is_sound(network: Network, id: Int, withdrawn: Int) {
-  spec exit = network.lanes[id].wanted()
   spec after = Network {
     ..network,
     lanes: offered(network.lanes, id),
-    awake: network.awake.with_item_at(exit / 4 / columns, true),
+    awake: woken_by(network.lanes[id], network.awake),
   }
 
   require network.has(id),
-    network.has(exit / 4),
+    network.lanes[id].leads_below(network.lanes.size),
     network.is_sound_but_for(withdrawn),
     withdrawn == id or withdrawn == no_id
   require packed.fits(front_of(network.lanes[id].slots) else 0, network.width)
@@ -206,7 +298,9 @@ proof fn editing_is_sound(
 
   require network.has(id), network.is_sound_but_for(withdrawn)
   require withdrawn == id
-    or (lanes[id].wanted() == network.lanes[id].wanted() and lanes[id].knows_front())
+    or (lanes[id].wanted() == network.lanes[id].wanted()
+      and lanes[id].fallback() == network.lanes[id].fallback()
+      and lanes[id].knows_front())
 
   claim after.is_sound_but_for(withdrawn)
   claim loads_of(after.lanes)
