@@ -28,7 +28,6 @@ internal fn Traffic.tick(edit self, departures: [Departure] = []) {
   spec moved = self
   @unsteer(departures)
   proof steps_make_a_tick(old self, steered, moved, self, departures, leaves)
-  proof some_moves_fit(old self, self, lanes_in(steered.pages), leaves)
 }
 
 // The lanes once the splitters are steered, and whether each lane's front item leaves it.
@@ -80,7 +79,6 @@ fn Traffic.steer(edit self, departures: [Departure]) {
   claim @has_items_of(old self) and have_chosen((old self).junctions(), @junctions(), departures)
 
   for done, each in departures {
-    invariant @has_items_of(old self)
     invariant have_chosen((old self).junctions(), @junctions(), departures[..done])
 
     if not @is_splitter(each.lane) { panic("only a splitter is steered, and only once") }
@@ -94,7 +92,6 @@ fn Traffic.unsteer(edit self, departures: [Departure]) {
   claim @has_items_of(old self) and have_left((old self).junctions(), @junctions(), departures)
 
   for done, each in departures {
-    invariant @has_items_of(old self)
     invariant have_left((old self).junctions(), @junctions(), departures[..done])
 
     exits = @exits(each.lane)
@@ -119,7 +116,6 @@ inline fn Traffic.set_choice(edit self, id: LaneId, chosen: Choice) {
   @withdraw(id)
   spec withdrawn = self
   @page(id).choices[column_of(id)] = chosen
-  proof lane_is_replaced(withdrawn.pages, @pages, id)
   proof choosing_is_sound(withdrawn.network(), lanes_in(@pages), id, chosen)
   @offer(id)
 }
@@ -127,9 +123,7 @@ inline fn Traffic.set_choice(edit self, id: LaneId, chosen: Choice) {
 inline fn Traffic.check_leaving(self, steered: [Departure]) {
   claim are_leaving(lanes_in(@pages), steered)
 
-  for done, each in steered {
-    invariant are_leaving(lanes_in(@pages), steered[..done])
-
+  for each in steered {
     if @page(each.lane).role is not :lane or not gate.is_left(@gate(each.lane)) {
       panic("an item is only steered to a place")
     }

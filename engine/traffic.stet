@@ -542,7 +542,6 @@ inline fn Traffic.withdraw(edit self, id: LaneId) {
     return
   }
 
-  proof lane_is_sound(@network(), id, no_id)
   (exit, fallback) = (@wanted(id), @fallback(id))
   @stop_waiting_at(exit)
   if fallback != exit { @stop_waiting_at(fallback) }
@@ -611,6 +610,5 @@ inline fn wait_at(edit pages: [Page], edit awake: [Bool], exit: Inlet) {
   target = lane_of(exit)
   edit waited_for = pages[page_of(target)].gates[column_of(target)]
   waited_for = gate.with_waiting(waited_for, side_of(exit))
-  proof lane_is_replaced(old pages, pages, target)
   awake[page_of(target)] = true
 }

@@ -156,8 +156,6 @@ proof fn advancing_starts(start: Network, decided: [Lane], awake: [Bool]) {
     seen[id].knows_front()
       and seen[id].wanted() == if plans[id].leaves { closed } else { start.lanes[id].wanted() }
       and seen[id].fallback() == if plans[id].leaves { closed } else { start.lanes[id].fallback() }
-  } by {
-    lane_is_sound(start, id, no_id)
   }
 
   prove every id in 0..seen.size {
@@ -222,7 +220,6 @@ proof fn page_advances(
   }
 
   links_are_kept(before, after, width, width)
-  prove are_advanced(plans, after, woken, first + columns)
 
   offers_are_kept(
     as_offered(plans, before, first, 0),
@@ -249,7 +246,6 @@ proof fn page_is_skipped(
 
   claim is_advancing(plans, lanes, woken, width, first + columns, 0)
 
-  unfold are_advanced(plans, lanes, awake, first)
   prove every id in first..first + columns {
     lanes[id].has_done(plans[id]) and not plans[id].has_arrival()
   }

@@ -257,8 +257,6 @@ proof fn follower_is_listed(before: [Lane], lanes: [Lane], pending: [LaneId], ne
   }
 
   claim are_listed(lanes, pending + follower_of(before, id), no_id)
-
-  unfold are_listed(before, pending, next)
 }
 
 proof fn flow_changes(before: [Lane], id: Int, held: [Kind?], announced: Kind, kind: Kind) {
@@ -319,8 +317,6 @@ proof fn search_is_noted(start: Network, before: [Lane], awake: [Bool], id: Int)
   prove every other in 0..lanes.size { is_decided_so_far(start, lanes, woken, other) } by {
     prove is_decided_so_far(start, before, awake, other)
   }
-
-  unfold are_listed(before, [], no_id)
 }
 
 // Whether a sink's page is awake makes no difference to the lanes.

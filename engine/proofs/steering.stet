@@ -30,12 +30,6 @@ spec fn departs(departures: [Departure], id: Int) -> Bool {
   any each in departures { each.lane == id }
 }
 
-proof fn one_more_departs(departures: [Departure], done: Int, id: Int) {
-  require 0 <= done < departures.size
-  claim departs(departures[..done + 1], id)
-    == (departs(departures[..done], id) or departures[done].lane == id)
-}
-
 spec fn have_chosen(before: [Junction], after: [Junction], departures: [Departure]) -> Bool {
   opaque
 
@@ -61,12 +55,6 @@ proof fn one_more_chooses(before: [Junction], now: [Junction], departures: [Depa
     with_choice(now, next.lane, choice.taking(next.way)),
     departures[..done + 1],
   )
-
-  prove every id in 0..now.size {
-    departs(departures[..done + 1], id) == (departs(departures[..done], id) or next.lane == id)
-  } by {
-    one_more_departs(departures, done, id)
-  }
 }
 
 spec fn Junction.after_leaving(self) -> Choice { choice.after_leaving(@exits.choice, @exits.mode) }
@@ -96,12 +84,6 @@ proof fn one_more_leaves(before: [Junction], now: [Junction], departures: [Depar
     with_choice(now, next.lane, now[next.lane].after_leaving()),
     departures[..done + 1],
   )
-
-  prove every id in 0..now.size {
-    departs(departures[..done + 1], id) == (departs(departures[..done], id) or next.lane == id)
-  } by {
-    one_more_departs(departures, done, id)
-  }
 }
 
 spec fn are_leaving(lanes: [Lane], departures: [Departure]) -> Bool {
@@ -138,11 +120,6 @@ proof fn steered_items_leave(
     are_leaving(decided, departures)
 
   claim have_departed(start.lanes, after, leavers_in(plans), departures)
-
-  unfold are_decided_so_far(start, decided, awake)
-  prove every id in 0..after.size { leavers_in(plans)[id] or not departs(departures, id) } by {
-    unfold departs(departures, id)
-  }
 }
 
 proof fn steps_make_a_tick(
@@ -192,17 +169,6 @@ proof fn favors_are_kept(
   require is_one_tick(steered, moved, leaves), have_departed(steered, moved, leaves, departures)
   require have_left(junctions_of(moved), junctions_of(after), departures)
   claim are_steered(before, steered, after, leaves)
-
-  unfold have_chosen(junctions_of(before), junctions_of(steered), departures)
-  unfold have_departed(steered, moved, leaves, departures)
-  unfold have_left(junctions_of(moved), junctions_of(after), departures)
-  prove every id in 0..before.size { not (leaves[id] and steered[id].waits_at_both()) } by {
-    unfold is_one_tick(steered, moved, leaves)
-  }
-
-  prove every id in 0..before.size {
-    keeps_favor(before[id].exits, steered[id].exits, after[id].exits, leaves[id])
-  }
 }
 
 proof fn moves_are_kept(
@@ -221,16 +187,5 @@ proof fn moves_are_kept(
       and after[id].slots == moved[id].slots
       and after[id].feeders == moved[id].feeders
       and after[id].flags.served == moved[id].flags.served
-  } by {
-    unfold have_left(junctions_of(moved), junctions_of(after), departures)
-    prove loads_of(after)[id] == loads_of(moved)[id]
   }
-}
-
-proof fn some_moves_fit(before: Traffic, after: Traffic, steered: [Lane], leaves: [Bool]) {
-  require is_whole_tick(before, after, steered, leaves)
-  claim any moves: Moves { is_whole_tick(before, after, moves.steered, moves.leaves) }
-
-  spec moves = Moves { steered, leaves }
-  prove is_whole_tick(before, after, moves.steered, moves.leaves)
 }

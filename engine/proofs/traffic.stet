@@ -211,7 +211,6 @@ proof fn withdrawing_is_sound(network: Network, id: Int, exit: Inlet, fallback: 
   claim junctions_of(after.lanes) == junctions_of(network.lanes)
 
   lane_is_sound(network, id, no_id)
-  inlet_is_cleared(network, exit)
   inlet_is_cleared(network.cleared(exit), fallback)
   offers_are_withdrawn(network, after.lanes, id)
 }
@@ -251,7 +250,6 @@ proof fn offers_are_withdrawn(network: Network, lanes: [Lane], id: Int) {
   claim are_linked(lanes, network.width) and are_offered(lanes, id)
   claim loads_of(lanes) == loads_of(before) and junctions_of(lanes) == junctions_of(before)
 
-  lane_is_sound(network, id, no_id)
   links_are_kept(before, lanes, network.width, network.width)
   prove every other in 0..before.size {
     other == id
@@ -282,7 +280,7 @@ proof fn offering_is_sound(network: Network, id: Int, withdrawn: Int) {
 
   lane_is_sound(network, id, withdrawn)
   links_are_kept(network.lanes, after.lanes, network.width, network.width)
-  prove are_offered(after.lanes, no_id) by { unfold are_offered(network.lanes, withdrawn) }
+  prove are_offered(after.lanes, no_id)
 }
 
 // A lane's items can change in any way that leaves its offer as it was, if it's then stirred.
@@ -337,7 +335,6 @@ proof fn widening_is_sound(before: Network, after: Network) {
 
   links_are_kept(before.lanes, after.lanes, before.width, after.width)
   unfold are_offered(before.lanes, no_id)
-  unfold are_offered(after.lanes, no_id)
   unfold are_settled(after.lanes, after.awake)
 }
 
@@ -395,8 +392,6 @@ proof fn linking_is_sound(network: Network, lanes: [Lane], id: Int, exits: Exits
       }
     }
   }
-
-  unfold are_settled(network.lanes, network.awake)
 }
 
 spec fn Lane.is_blank(self, width: Width) -> Bool {
