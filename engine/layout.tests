@@ -61,3 +61,23 @@ test "lanes join again when a merge is removed, and their ids are reused" {
 
   expect layout.traffic.id_limit() == id_limit
 }
+
+test "a stalled splitter sleeps, and its item leaves in the tick that either way clears" {
+  var layout = Layout(1, lane_limit: 1, lanes_per_page: 1)
+  splitter = pieces.Splitter { mode: each(pieces.SplitMode.all), first: :east, second: :south }
+  layout.lay(at(0, 0), :splitter(splitter))
+  for step in 1..=3 {
+    layout.lay(at(step, 0), :belt(:east))
+    layout.lay(at(0, step), :belt(:south))
+  }
+
+  for _ in 0..12 {
+    _ = layout.put(layout.cell(at(0, 0)), 0, 1)
+    layout.tick()
+  }
+
+  expect layout.traffic.is_asleep() and layout.get(layout.cell(at(0, 0)), 0) == 1
+  layout.lay(each(at(4, 0), at(0, 4)), :sink)
+  layout.tick()
+  expect layout.remove(at(0, 0)) == [] and not layout.traffic.has_splitters()
+}

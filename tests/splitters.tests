@@ -206,3 +206,17 @@ test "a line that parts and rejoins 1,000 times is one jam, and then runs at ful
   factory.lay(at(2000, 0), :sink)
   for _ in 0..100 { expect run(edit factory, 1) == [0] }
 }
+
+test "a loop that's fed in every tick locks, unless it has an overflow splitter" {
+  has_splitter = each(false, true)
+  var factory = drawn([">> #", " ^<"])
+  factory.lay(
+    at(2, 0),
+    if has_splitter { splitter(:overflow, :south, :east) } else { :belt(:south) },
+  )
+  for tick in 1..=40 {
+    if factory.item_at(at(0, 0), 0) is none { factory.put(at(0, 0), 0, 0) }
+    factory.tick()
+    expect factory.jams().any(each => each.cause is :gridlock) == (not has_splitter and tick > 4)
+  }
+}
