@@ -138,7 +138,7 @@ inline fn Factory.belt_with(self, tile: Tile, slot: Int) -> Cell fails Refusal {
 }
 
 pub fn Factory.tick(edit self) {
-  // The lanes have exactly one tick, whose rules are claimed in engine/ticking.stet.
+  // The lanes have exactly one tick, whose rules are claimed in engine/steering.stet.
   claim @layout.traffic.tick_count() == (old @layout).traffic.tick_count() + 1
   claim every kind: Kind { @count_of(kind) == (old self).count_of(kind) }
 

@@ -1,6 +1,6 @@
-// A tick has two passes. The first decides which front items leave their lanes, and moves no bits.
-// The second advances each lane once. So no item can move twice, and the order of the lanes doesn't
-// matter.
+// Once the splitters are steered, a tick has two passes. The first decides which front items leave
+// their lanes, and moves no bits. The second advances each lane once. So no item can move twice,
+// and the order of the lanes doesn't matter.
 //
 // Whatever concerns only a lane itself is done for a whole page at once. What's left is done once
 // for each item that changes lanes, with no branch that depends on the item.
