@@ -1,11 +1,10 @@
 # Notes
 
 ## Open questions
-- **Should a splitter's favor count on a full loop?** The ticket says that a full loop which the
-  offers leave standing turns, so its splitters send their items round it, whichever way they favor.
-  A loop that turns like that offers no place to an item outside it, as in the ticket's case 7. So if
-  two full loops cross at a balancer, and one splitter has the turn at both merges, each loop turns by
-  itself, even where both items favor changing loops and there would be room for that.
+- **Should a replacement restart a merge's turns?** The ticket says that it's as if the piece were
+  removed and laid, which would restart a merge on that tile, and a merge of two that it leads onto.
+  A sorter whose kind changed in every tick would then starve one input, against rule 3. So a merge
+  that has two inputs or more, both before and after a replacement, keeps its turn.
 
 ## Rules that must always hold
 1. No item is ever duplicated or lost. Each one is on a belt, delivered, or back with the caller.
@@ -20,17 +19,20 @@
    its second way only when the first offers none.
 9. A splitter never holds an item that either way would take.
 10. A full loop has no right of way. It turns unless an outside item that stays has the turn at one
-    of its merges.
+    of its merges. One that the offers leave standing just turns, whichever way its splitters favor.
 11. A factory without splitters keeps its speed, and stalled splitters sleep. No call's time
     grows with the number of routes where lines part and rejoin.
+12. A replacement moves no item. Each one keeps its tile, its slot and its kind, or is returned.
+13. A refused replacement changes nothing.
 
 ## Other rules
 - A new merge tries north first, and then east, south and west.
 - A merge keeps its turn through any edit that leaves it with two inputs. With fewer, it starts anew.
+  A replacement is one edit. A sink has no turn, so a merge that replaces one is new.
 - Two pieces that point at each other pass nothing between them, and each is a dead end.
 - A splitter's way leads nowhere if its tile is empty, or has a piece that points back.
 - A splitter whose two ways are the same is still read back as the splitter that was laid.
-- Turning or replacing a piece takes a `remove` and a `lay`.
+- A replacement takes no longer than reading the slots, removing, laying and putting the items back.
 - `put` and `pick` act at once, between ticks, and don't count as a turn at a merge.
 - Ticks are numbered from 1. Deliveries come in order of tick, row, column and kind, and removing a
   sink doesn't take its deliveries with it.
