@@ -86,6 +86,15 @@ pub fn Factory.remove(edit self, tile: Tile) -> List<Kind> fails Refusal {
   @layout.remove(tile)
 }
 
+// Swaps a tile's piece for another, and leaves each item in its slot. A sink has no slots, so
+// changing to one returns the items, front first. A merge that's still one afterward keeps its
+// turn.
+pub fn Factory.replace(edit self, tile: Tile, piece: Piece) -> List<Kind> fails Refusal {
+  former = @piece_at(tile) else fail :tile_empty
+  if piece == former { return [] }
+  @layout.replace(tile, piece)
+}
+
 spec fn Factory.is_slot_of(self, piece: Piece?, slot: Int) -> Bool {
   piece is some(:belt(_) | :sorter(_) | :splitter(_)) and 0 <= slot < @slots_per_belt()
 }

@@ -24,7 +24,7 @@ pub type Layout {
   claim @traffic.is_sound()
 
   // However the lanes are cut, joined and linked, no item is lost or duplicated.
-  claim every method except [cell, put, pick, take_deliveries, remove, remove_chain] {
+  claim every method except [cell, put, pick, take_deliveries, remove, remove_chain, replace] {
     every kind: Kind { @count_of(kind) == (old self).count_of(kind) }
   }
 
@@ -312,7 +312,73 @@ fn Layout.remove_chain(edit self, first: LaneId) -> List<Kind> {
   items
 }
 
-// Gets a piece ready for one more to lead onto it.
+// Replaces the piece on a tile, and returns the items that have no slot left, front first.
+pub fn Layout.replace(edit self, tile: Tile, piece: Piece) -> List<Kind> {
+  if piece is not :sink and @cell(tile).carries() {
+    @replace_belt(tile, piece)
+    return []
+  }
+
+  // A sink has no slots, turn or ways out, so there's nothing to keep.
+  items = @remove(tile)
+  @lay(tile, piece)
+  items
+}
+
+// The new belt takes over the old one's slots, so only the links change.
+fn Layout.replace_belt(edit self, tile: Tile, piece: Piece) {
+  (former, cell) = (@cell(tile), Cell(piece))
+  var old_and_new_targets = no_tiles, changes_inputs = false
+  for side in Direction.all {
+    old_and_new_targets[Int(side)] =
+      @target_of(tile, former, side) else @target_of(tile, cell, side)
+    if @changes_input(tile, former, cell, side) { changes_inputs = true }
+  }
+
+  // The old links are still there to be counted, so each merge keeps its turn.
+  for each in old_and_new_targets {
+    if each is some(next) { @open_for_input(next) }
+  }
+
+  if changes_inputs { @open_for_input(tile) }
+  @relink(tile, piece)
+  @mend(tile)
+  @mend_all(old_and_new_targets)
+}
+
+// Returns whether just one of two pieces would take items from a tile's neighbor on one side.
+inline fn Layout.changes_input(
+  self,
+  tile: Tile,
+  former: Cell,
+  cell: Cell,
+  side: Direction,
+) -> Bool {
+  former.sends_to(side) != cell.sends_to(side)
+    and @source_of(tile, former, side) != @source_of(tile, cell, side)
+}
+
+// Gives a belt another piece's ways and links. A lane has to end at each link that changes.
+fn Layout.relink(edit self, tile: Tile, piece: Piece) {
+  former = @cell(tile)
+  var cell = Cell(piece)
+  cell.set_lane(former.lane())
+  cell.set_mark(former.mark())
+  @cell(tile) = cell
+
+  @traffic.set_exits(cell.lane(), Exits.unlinked(piece))
+  for side in Direction.all {
+    if @target_of(tile, cell, side) is some(next) { @connect(cell, side, @cell(next)) }
+    if not @changes_input(tile, former, cell, side) { continue }
+    if @source_of(tile, cell, side) is some(previous) {
+      @connect(@cell(previous), side.opposite(), cell)
+    } else {
+      @traffic.close_inlet(@entrance(cell), side)
+    }
+  }
+}
+
+// Gets a piece ready for a change in what leads onto it.
 fn Layout.open_for_input(edit self, tile: Tile) {
   if @cell(tile).is_sink() { return }
   _ = @cut_behind(tile, @cell(tile))

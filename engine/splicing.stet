@@ -358,6 +358,14 @@ fn Traffic.move_feeders(edit self, from: LaneId, to: LaneId) {
   }
 }
 
+// Unlinks the lane that leads onto one side of another.
+internal fn Traffic.close_inlet(edit self, id: LaneId, side: Direction) {
+  proved require @is_sound()
+  claim @has_items_of(old self)
+
+  @redirect(@feeder(id, side), inlet(id, side), closed)
+}
+
 // Changes those of a lane's exits that lead to one inlet. There needn't be a lane.
 inline fn Traffic.redirect(edit self, id: LaneId, from: Inlet, to: Inlet) {
   proved require @is_sound()

@@ -1,31 +1,10 @@
-import conveyor { Blame, Cause, Direction, Factory, Jam, Kind, Piece, SplitMode, Splitter, Tile }
-import ./drawing { at, drawn, run }
-
-fn splitter(mode: SplitMode, first: Direction, second: Direction) -> Piece {
-  :splitter(Splitter { mode, first, second })
-}
+import conveyor { Blame, Direction, Factory, Kind, Piece, SplitMode, Tile }
+import ./drawing { arrivals, at, drawn, feed, jam, run, splitter }
 
 fn laid(plan: [(Int, Int, Piece)]) -> Factory {
   var factory = Factory(slots_per_belt: 1)
   for (x, y, piece) in plan { factory.lay(at(x, y), piece) }
   factory
-}
-
-// Puts an item on (0, 0) and ticks, for each kind in turn.
-fn feed(edit factory: Factory, kinds: [Kind]) {
-  for kind in kinds {
-    factory.put(at(0, 0), 0, kind)
-    factory.tick()
-  }
-}
-
-// Returns the tick and the kind of each delivery that's waiting at a sink, and leaves them there.
-fn arrivals(take factory: Factory, sink: Tile) -> List<(Int, Kind)> {
-  factory.take_deliveries().filter(each => each.sink == sink).map(each => (each.tick, each.kind))
-}
-
-fn jam(cause: Cause, x: Int, y: Int, items: Size) -> Jam {
-  Jam { junction: at(x, y), cause, items }
 }
 
 test "a splitter is laid, read back, filled, picked from and removed as a belt is" {
