@@ -14,6 +14,7 @@ type Game {
   kinds_in_use: Int = 5,
 
   has_splitters: Bool = false,
+  has_replacements: Bool = false,
 }
 
 // A short limit on lanes ends them in places where the real one would take a very large grid.
@@ -49,6 +50,31 @@ fn Game.remove(edit self, tile: Tile) {
     expect @factory.remove(tile) == @plain.remove(tile)
   } else {
     expect @factory.remove(tile) fails :tile_empty
+  }
+}
+
+fn Game.replace(edit self, tile: Tile, piece: Piece) {
+  if @plain.pieces.has(tile) {
+    expect @factory.replace(tile, piece) == @plain.replace(tile, piece)
+  } else {
+    expect @factory.replace(tile, piece) fails :tile_empty
+  }
+}
+
+// Half of these keep one of the old piece's ways, so that loops and merges last.
+fn Game.any_replacement(edit self, tile: Tile) -> Piece {
+  var ways = [@any_direction(), @any_direction()]
+  old_ways = Direction.all.filter(way => @plain.points_at(tile, beside(tile, way)))
+  if @rng.chance(0.5) and @rng.choice(old_ways) is some(way) { ways[0] = way }
+  match @rng.below(12) {
+    0 => :sink
+    1 => @plain.pieces.get(tile) else :sink
+    2..=3 => :sorter(Sorter { kind: @any_kind(), matching: ways[1], others: ways[0] })
+    4..=6 if @has_splitters => {
+      @rng.shuffle(edit ways)
+      @any_splitter(ways)
+    }
+    else => :belt(ways[0])
   }
 }
 
@@ -156,6 +182,7 @@ fn Game.step(edit self) {
     11..=14 => @remove(tile)
     15..=16 => @lay_sorter(tile)
     17..=20 if @has_splitters => @lay_splitter(tile)
+    21..=30 if @has_replacements => @replace(tile, @any_replacement(tile))
     else => @tick()
   }
 }
@@ -295,4 +322,42 @@ test "so does a crowded mesh of them, with a page for each lane" (seed: u64) {
     game.compare()
     game.step()
   }
+}
+
+test "a factory whose pieces are replaced does just what the plain version does" (seed: u64) {
+  set_time_limit(120s)
+  var game = Game(seed, 1 + Int(seed % 3), each(2, 1024), lanes_per_page: [1, 3, 64][seed / 3 % 3])
+  (game.has_replacements, game.grid_size) = (true, 4)
+  game.has_splitters = game.rng.chance(0.5)
+  if game.rng.chance(0.5) {
+    game.lay_mesh(if game.has_splitters { 0.4 } else { 0.0 })
+  }
+
+  game.fill(0.7)
+  game.play(60)
+}
+
+test "so does one that's full, and comes to rest before each replacement" (seed: u64) {
+  set_time_limit(120s)
+  var game = Game(seed, 1, 1024, lanes_per_page: 1)
+  (game.has_splitters, game.grid_size) = (each(false, true), 4)
+  game.lay_mesh(if game.has_splitters { 0.3 } else { 0.0 })
+  for _ in 0..12 {
+    game.fill(1.0)
+    for _ in 0..3 { game.tick() }
+    tile = game.any_tile()
+    game.replace(tile, game.any_replacement(tile))
+    game.compare_jams()
+    game.tick()
+    game.compare()
+  }
+}
+
+test "and one whose replacements cut and join lanes of many words" {
+  set_time_limit(120s)
+  var game = Game(u64(each(0..4)), each(21, 65), 1024)
+  (game.has_replacements, game.has_splitters) = (true, true)
+  game.lay_mesh(0.0)
+  game.fill(0.3)
+  game.play(60)
 }

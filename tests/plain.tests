@@ -155,6 +155,22 @@ pub fn Plain.remove(edit self, tile: Tile) -> List<Kind> {
   items
 }
 
+// Does the job by hand, and then gives its turn back to each merge that's still one.
+pub fn Plain.replace(edit self, tile: Tile, piece: Piece) -> List<Kind> {
+  if @pieces.get(tile) == piece { return [] }
+  before = copy self
+  removed = @remove(tile)
+  @pieces[tile] = piece
+  if piece is :sink { return removed }
+
+  @items = before.items
+  for merge, served in before.last_served {
+    if @is_merge(merge) { @last_served[merge] = served }
+  }
+
+  []
+}
+
 pub fn Plain.tick(edit self) -> List<Delivery> {
   @ticks += 1
   moves = @moves()
