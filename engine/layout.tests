@@ -81,3 +81,16 @@ test "a stalled splitter sleeps, and its item leaves in the tick that either way
   layout.tick()
   expect layout.remove(at(0, 0)) == [] and not layout.traffic.has_splitters()
 }
+
+test "lanes join again when a belt is turned back, or takes a sorter's place" {
+  var layout = Layout(4)
+  for x in 0..5 {
+    layout.lay(at(x, 0), :belt(if x == 4 { :south } else { :east }))
+    layout.lay(at(x, 1), :belt(if x == 0 { :north } else { :west }))
+  }
+
+  way = each(Direction.north, :south, :west)
+  other = each(Piece.belt(way), :sorter(pieces.Sorter { kind: 1, matching: way, others: :east }))
+  expect layout.replace(at(2, 0), other) == [] and layout.replace(at(2, 0), :belt(:east)) == []
+  expect layout.lane_sizes() == [10] and layout.traffic.is_carousel(layout.cell(at(0, 0)).lane())
+}

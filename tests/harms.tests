@@ -176,3 +176,38 @@ test "a merge starves neither a splitter that favors it, nor the belt beside tha
 
   expect entered == [2, 0, 2, 0, 2, 0]
 }
+
+test "a replacement moves no item, and only a sink returns any" (seed: u64) {
+  set_time_limit(120s)
+  var rng = random.new(seed), factory = built(any_plan(edit rng, each(false, true)))
+  for _ in 0..15 {
+    var before = whereabouts(factory)
+    (tile, piece) = (at(rng.below(size), rng.below(size)), any_piece(edit rng, true))
+    for kind in factory.replace(tile, piece) {
+      expect piece is :sink and before.swap_remove(kind)?.0 == tile
+    }
+
+    expect whereabouts(factory) == before and factory.piece_at(tile) == piece
+    factory.tick()
+  }
+}
+
+test "a factory that's made by replacing runs like one that was laid, even if it's dragged over" (
+  seed: u64,
+) {
+  set_time_limit(120s)
+  var rng = random.new(seed), plan = any_plan(edit rng, each(false, true))
+  var laid = built(plan), replaced = built(plan)
+  for (tile, piece) in any_plan(edit rng, true) {
+    if piece is not :sink { expect replaced.replace(tile, piece) == [] }
+  }
+
+  rng.shuffle(edit plan)
+  for _ in 0..15 {
+    for (tile, piece) in plan { expect replaced.replace(tile, piece) == [] }
+    laid.tick()
+    replaced.tick()
+    expect laid.take_deliveries() == replaced.take_deliveries()
+    expect laid.jams() == replaced.jams() and whereabouts(laid) == whereabouts(replaced)
+  }
+}
