@@ -15,3 +15,7 @@ stet build bench/base.stet -o tmp/base
 tmp/base > tmp/base.txt
 cat tmp/base.txt
 grep -qx '732366 items are left, and the digest is -6616774545611517425' tmp/base.txt
+
+# This one replaces belts under a million items, and then gets them all back by changing to sinks.
+stet build bench/replace.stet -o tmp/replace
+tmp/replace
