@@ -328,11 +328,14 @@ pub fn Layout.replace(edit self, tile: Tile, piece: Piece) -> List<Kind> {
 // The new belt takes over the old one's slots, so only the links change.
 fn Layout.replace_belt(edit self, tile: Tile, piece: Piece) {
   (former, cell) = (@cell(tile), Cell(piece))
-  var old_and_new_targets = no_tiles, changes_inputs = false
+  var targets = no_tiles, old_and_new_targets = no_tiles, changed_sources = no_tiles
   for side in Direction.all {
-    old_and_new_targets[Int(side)] =
-      @target_of(tile, former, side) else @target_of(tile, cell, side)
-    if @changes_input(tile, former, cell, side) { changes_inputs = true }
+    target = @target_of(tile, cell, side)
+    targets[Int(side)] = target
+    old_and_new_targets[Int(side)] = target else @target_of(tile, former, side)
+    if former.sends_to(side) != cell.sends_to(side) {
+      changed_sources[Int(side)] = @source_of(tile, cell, side) else @source_of(tile, former, side)
+    }
   }
 
   // The old links are still there to be counted, so each merge keeps its turn.
@@ -340,40 +343,34 @@ fn Layout.replace_belt(edit self, tile: Tile, piece: Piece) {
     if each is some(next) { @open_for_input(next) }
   }
 
-  if changes_inputs { @open_for_input(tile) }
-  @relink(tile, piece)
+  if changed_sources != no_tiles { @open_for_input(tile) }
+  @relink(tile, piece, targets, changed_sources)
   @mend(tile)
   @mend_all(old_and_new_targets)
 }
 
-// Returns whether just one of two pieces would take items from a tile's neighbor on one side.
-inline fn Layout.changes_input(
-  self,
-  tile: Tile,
-  former: Cell,
-  cell: Cell,
-  side: Direction,
-) -> Bool {
-  former.sends_to(side) != cell.sends_to(side)
-    and @source_of(tile, former, side) != @source_of(tile, cell, side)
-}
-
 // Gives a belt another piece's ways and links. A lane has to end at each link that changes.
-fn Layout.relink(edit self, tile: Tile, piece: Piece) {
-  former = @cell(tile)
+inline fn Layout.relink(
+  edit self,
+  tile: Tile,
+  piece: Piece,
+  targets: Around,
+  changed_sources: Around,
+) {
   var cell = Cell(piece)
-  cell.set_lane(former.lane())
-  cell.set_mark(former.mark())
-  @cell(tile) = cell
+  edit placed = @cell(tile)
+  cell.set_lane(placed.lane())
+  cell.set_mark(placed.mark())
+  placed = cell
 
   @traffic.set_exits(cell.lane(), Exits.unlinked(piece))
   for side in Direction.all {
-    if @target_of(tile, cell, side) is some(next) { @connect(cell, side, @cell(next)) }
-    if not @changes_input(tile, former, cell, side) { continue }
-    if @source_of(tile, cell, side) is some(previous) {
-      @connect(@cell(previous), side.opposite(), cell)
-    } else {
+    if targets[Int(side)] is some(next) { @connect(cell, side, @cell(next)) }
+    previous = changed_sources[Int(side)] else continue
+    if cell.sends_to(side) {
       @traffic.close_inlet(@entrance(cell), side)
+    } else {
+      @connect(@cell(previous), side.opposite(), cell)
     }
   }
 }
