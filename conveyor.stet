@@ -90,6 +90,29 @@ pub fn Factory.remove(edit self, tile: Tile) -> List<Kind> fails Refusal {
 // changing to one returns the items, front first. A merge that's still one afterward keeps its
 // turn.
 pub fn Factory.replace(edit self, tile: Tile, piece: Piece) -> List<Kind> fails Refusal {
+  claim if (old self).piece_at(tile) returns found { fails == (found is none) }
+
+  // An identical piece changes nothing, not even a splitter's favor.
+  claim if (old self).piece_at(tile) returns found {
+    found != piece or (identical(self, old self) and succeeds and result == [])
+  }
+
+  // A belt's items only come back if it becomes a sink, and then just as they do from `remove`.
+  claim if succeeds and piece is not :sink and (old @layout).belt_at(tile) is not none {
+    result == []
+  }
+
+  claim if succeeds
+      and piece is :sink
+      and (old @layout).belt_at(tile) is some(belt)
+      and not @layout.has_chains() {
+    (old @layout).has_lane_for(belt) and result == slots.items_in((old @layout).slots_on(belt))
+  }
+
+  claim every kind: Kind {
+    @count_of(kind) == (old self).count_of(kind) - if succeeds { result.count_of(kind) } else { 0 }
+  }
+
   former = @piece_at(tile) else fail :tile_empty
   if piece == former { return [] }
   @layout.replace(tile, piece)

@@ -314,6 +314,15 @@ fn Layout.remove_chain(edit self, first: LaneId) -> List<Kind> {
 
 // Replaces the piece on a tile, and returns the items that have no slot left, front first.
 pub fn Layout.replace(edit self, tile: Tile, piece: Piece) -> List<Kind> {
+  claim if piece is not :sink and (old self).belt_at(tile) is not none { result == [] }
+  claim if piece is :sink and not @has_chains() and (old self).belt_at(tile) is some(belt) {
+    (old self).has_lane_for(belt) and result == items_in((old self).slots_on(belt))
+  }
+
+  claim every kind: Kind {
+    @count_of(kind) + result.count_of(kind) == (old self).count_of(kind)
+  }
+
   if piece is not :sink and @cell(tile).carries() {
     @replace_belt(tile, piece)
     return []
@@ -357,6 +366,8 @@ inline fn Layout.relink(
   targets: Around,
   changed_sources: Around,
 ) {
+  claim @traffic.has_items_of(old @traffic)
+
   var cell = Cell(piece)
   edit placed = @cell(tile)
   cell.set_lane(placed.lane())
@@ -388,6 +399,8 @@ fn Layout.open_for_input(edit self, tile: Tile) {
 // Links the front of one piece's lane to the piece on one side of it.
 fn Layout.connect(edit self, from: Cell, side: Direction, to: Cell) {
   spec before = (old @traffic).exits_of(from.lane())
+
+  claim @traffic.has_items_of(old @traffic)
 
   // The lane now sends to that piece just the kinds whose way out is that side, and the rest as it
   // did.
