@@ -111,6 +111,9 @@ test "a merge still alternates if it, or an input, is a sorter whose kind change
 
 test "a merge starts anew after a replacement has left it one input, or made it a sink" {
   var factory = drawn([">v<", " #"])
+
+  // A sorter's lane isn't joined to the one ahead, which would hide a turn that was left over.
+  _ = factory.replace(at(2, 0), each(Piece.belt(:west), sorter(9, :north, :west)))
   (x, other) = each((0, Piece.belt(:north)), (0, :sink), (1, :belt(:west)), (1, :sink))
   piece = factory.piece_at(at(x, 0)) else panic("it was drawn")
   expect next_served(edit factory) == 2
