@@ -1,4 +1,5 @@
-import random
+import random { Rng }
+import ./pieces { Sorter, Splitter }
 
 fn at(x: Int, y: Int) -> Tile { Tile { x, y } }
 
@@ -64,7 +65,7 @@ test "lanes join again when a merge is removed, and their ids are reused" {
 
 test "a stalled splitter sleeps, and its item leaves in the tick that either way clears" {
   var layout = Layout(1, lane_limit: 1, lanes_per_page: 1)
-  splitter = pieces.Splitter { mode: each(pieces.SplitMode.all), first: :east, second: :south }
+  splitter = Splitter { mode: each(pieces.SplitMode.all), first: :east, second: :south }
   layout.lay(at(0, 0), :splitter(splitter))
   for step in 1..=3 {
     layout.lay(at(step, 0), :belt(:east))
@@ -90,7 +91,110 @@ test "lanes join again when a belt is turned back, or takes a sorter's place" {
   }
 
   way = each(Direction.north, :south, :west)
-  other = each(Piece.belt(way), :sorter(pieces.Sorter { kind: 1, matching: way, others: :east }))
+  other = each(Piece.belt(way), :sorter(Sorter { kind: 1, matching: way, others: :east }))
   expect layout.replace(at(2, 0), other) == [] and layout.replace(at(2, 0), :belt(:east)) == []
   expect layout.lane_sizes() == [10] and layout.traffic.is_carousel(layout.cell(at(0, 0)).lane())
+}
+
+const line_length = 40
+
+// Returns a line that runs east from (0, 0), with a belt at each odd x. If it's a ring, it comes
+// back by the south, and a belt from outside locks it.
+fn any_line(edit rng: Rng, has_splitters: Bool, is_ring: Bool) -> List<(Tile, Piece)> {
+  var plan = List<(Tile, Piece)>()
+  for x in 0..line_length by 2 {
+    fork: Piece = match rng.below(3) {
+      0 => :belt(:east)
+      1 if has_splitters => :splitter(Splitter { mode: :even, first: :east, second: :south })
+      else => :sorter(Sorter { kind: 5, matching: :south, others: :east })
+    }
+
+    plan.extend([(at(x, 0), fork), (at(x + 1, 0), :belt(:east))])
+    if fork is :splitter(_) {
+      plan.extend([(at(x, 1), :belt(:east)), (at(x + 1, 1), :belt(:north))])
+    }
+  }
+
+  if not is_ring { return plan }
+  for y in 0..2 {
+    plan.extend([(at(line_length, y), :belt(:south)), (at(-1, y + 1), :belt(:north))])
+  }
+
+  for x in 0..=line_length { plan.push((at(x, 2), :belt(:west))) }
+  plan.extend([(at(-1, 0), :belt(:east)), (at(-1, -1), :belt(:south))])
+  plan
+}
+
+// Does something at one of that line's belts, or north of it, that gives the line no room.
+fn Layout.disturb(edit self, edit rng: Rng, x: Int, has_splitters: Bool) {
+  (tile, side) = (at(x, 0), at(x, -1))
+  match rng.below(6) {
+    0 => _ = @pick(@cell(tile), 0)
+    1 => _ = @replace(tile, :sorter(Sorter {
+      kind: u16(rng.between(8, 9)),
+      matching: :south,
+      others: :east,
+    }))
+    2 => {
+      _ = @remove(tile)
+      @lay(tile, :belt(:east))
+    }
+    3 => _ = @pick(@cell(side), 0)
+    4 if has_splitters => {
+      _ = @replace(side, :splitter(Splitter { mode: :overflow, first: :south, second: :north }))
+      _ = @put(@cell(side), 0, 1)
+    }
+    else => {
+      _ = @replace(side, :belt(:south))
+      _ = @put(@cell(side), 0, 1)
+    }
+  }
+
+  _ = @put(@cell(tile), 0, 1)
+}
+
+// Tests have no clock. So the far lanes are given feeders that don't exist, and any code that
+// follows the line through one of them panics.
+test "a tick doesn't follow a stalled line, whatever is busy beside it" (seed: u64) {
+  set_time_limit(120s)
+  has_splitters = each(false, true)
+  var rng = random.new(seed), layout = Layout(1, lane_limit: 1, lanes_per_page: [1, 64][seed % 2])
+  plan = any_line(edit rng, has_splitters, is_ring: each(false, true))
+  busy = [rng.below(line_length / 2) * 2 + 1, rng.below(line_length / 2) * 2 + 1, line_length - 1]
+  for (tile, piece) in plan {
+    layout.lay(tile, piece)
+    expect layout.put(layout.cell(tile), 0, 1)
+  }
+
+  for x in Set.of(busy) {
+    layout.lay(at(x, -1), :belt(:south))
+    layout.lay(at(x, -2), :sink)
+  }
+
+  // It takes a look at each lane to find that the line has stalled.
+  for (tile, _) in plan {
+    layout.tick()
+    expect layout.pick(layout.cell(tile), 0) == 1 and layout.put(layout.cell(tile), 0, 1)
+  }
+
+  for _ in 0..3 {
+    for x in busy { layout.disturb(edit rng, x, has_splitters) }
+    layout.tick()
+  }
+
+  for (tile, _) in plan {
+    if busy.any(x => (tile.x - x).abs() <= 4) { continue }
+    for side in Direction.all {
+      layout.traffic.feeder(layout.cell(tile).lane(), side) = 1 << 29
+    }
+  }
+
+  for _ in 0..40 {
+    for x in busy {
+      if rng.chance(0.6) { layout.disturb(edit rng, x, has_splitters) }
+    }
+
+    layout.tick()
+    expect plan.all(((tile, _)) => layout.get(layout.cell(tile), 0) == 1)
+  }
 }
