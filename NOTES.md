@@ -24,6 +24,8 @@
     grows with the number of routes where lines part and rejoin.
 12. A replacement moves no item. Each one keeps its tile, its slot and its kind, or is returned.
 13. A refused replacement changes nothing.
+14. A fully stalled line sleeps, whatever is busy beside it, and moves in the first tick in which it
+    has room.
 
 ## Other rules
 - A new merge tries north first, and then east, south and west.

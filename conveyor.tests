@@ -1,5 +1,6 @@
 // Plays at random on a small, crowded grid, and compares each step with the plain version.
 import random { Rng }
+import ./engine/shortcuts
 import ./tests/plain { Plain, Spot, beside }
 
 type Game {
@@ -17,10 +18,12 @@ type Game {
   has_replacements: Bool = false,
 }
 
-// A short limit on lanes ends them in places where the real one would take a very large grid.
+// A short limit on lanes ends them in places where the real one would take a very large grid. For
+// the same reason, most games make shortcuts for lines of any length.
 fn Game.new(seed: u64, slots_per_belt: Int, lane_limit: Int, lanes_per_page: Int = 64) -> Game {
+  plain_steps = [0, 0, 0, 1, shortcuts.usual_plain_steps][seed % 5]
   Game {
-    factory: Factory { layout: Layout(slots_per_belt, lane_limit, lanes_per_page) },
+    factory: Factory { layout: Layout(slots_per_belt, lane_limit, lanes_per_page, plain_steps) },
     plain: Plain { slots_per_belt },
     rng: random.new(seed),
   }
@@ -360,4 +363,30 @@ test "and one whose replacements cut and join lanes of many words" {
   game.lay_mesh(0.0)
   game.fill(0.3)
   game.play(60)
+}
+
+// A loop has to be found through the shortcuts that were made while it was locked, or still a line.
+test "and one that's mostly stalled, with something busy here and there" (seed: u64) {
+  set_time_limit(120s)
+  var game = Game(seed, 1 + Int(seed % 2), 2, lanes_per_page: [1, 3, 64][seed / 2 % 3])
+  (game.has_splitters, game.grid_size) = (each(false, true), 4)
+  game.lay(game.any_tile(), :sink)
+  game.lay_mesh(if game.has_splitters { 0.3 } else { 0.0 })
+  game.fill(1.0)
+  for _ in 0..40 {
+    spot = Spot { tile: game.any_tile(), slot: game.rng.below(game.plain.slots_per_belt) }
+    match game.rng.below(8) {
+      0 => game.replace(spot.tile, game.any_replacement(spot.tile))
+      1 => game.fill(1.0)
+      2..=3 => game.pick(spot)
+      4 => game.put(spot)
+      else => {
+        game.pick(spot)
+        game.put(spot)
+      }
+    }
+
+    game.tick()
+    game.compare()
+  }
 }

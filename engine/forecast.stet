@@ -7,6 +7,7 @@
 // difference, and no item accepts more than two.
 //
 // Then the full loops that are left standing turn.
+import ./shortcuts { Shortcuts }
 import ./traffic { Departure, Inlet, LaneId, Traffic, closed, lane_of }
 
 // An item that `waits` has had no offer. The search for loops has it `on_path`, until it finds that
@@ -21,13 +22,16 @@ pub type Forecast {
   // The lanes that have a place to offer.
   offering: List<LaneId> = [],
 
-  // In a search for loops, each of these lanes has the turn at the one before it.
+  // In a search for loops, each of these lanes is the next that was reached behind the one before.
   path: List<LaneId> = [],
+
+  // The tick makes these in its own search for loops. A new forecast does without.
+  pub shortcuts: Shortcuts = Shortcuts(),
 
   pub readonly departures: List<Departure> = [],
 }
 
-pub fn Forecast.new() -> Forecast { Forecast {} }
+pub fn Forecast.new(take shortcuts: Shortcuts = Shortcuts()) -> Forecast { Forecast { shortcuts } }
 
 // It starts from the pages that are awake, and only visits a stalled lane if there's room ahead.
 pub fn Forecast.update(edit self, traffic: Traffic) {
@@ -35,6 +39,7 @@ pub fn Forecast.update(edit self, traffic: Traffic) {
   @fates.clear()
   if not traffic.has_splitters() or traffic.is_asleep() { return }
   @fates.grow_to(traffic.id_limit(), :waits)
+  if not @shortcuts.is_unused() { traffic.each_outdated(id => @shortcuts.cut(id)) }
   traffic.each_with_place(id => @offer_from(traffic, id))
   traffic.each_search_start(id => @turn_loops_behind(traffic, id))
   @turn_unlocked_loops(traffic)
@@ -138,6 +143,12 @@ inline fn Forecast.leave(edit self, traffic: Traffic, id: LaneId, target: LaneId
   if not traffic.is_splitter(id) { return }
   if lane_of(traffic.wanted(id)) != target { @fates[id] = :takes_fallback }
 
+  // Whichever way it doesn't take will pass over it, and may have a shortcut that doesn't.
+  if not @shortcuts.is_unused() {
+    @shortcuts.cut(lane_of(traffic.wanted(id)))
+    @shortcuts.cut(lane_of(traffic.fallback(id)))
+  }
+
   // The way is filled in at the end, since it may yet change.
   @departures.push(Departure { lane: id, way: :first })
 }
@@ -159,9 +170,9 @@ fn Forecast.turn_unlocked_loops(edit self, traffic: Traffic) {
 fn Forecast.turn_loops_behind(edit self, traffic: Traffic, first: LaneId) {
   if not @add_to_path(traffic, first) { return }
   while @path.last() is some(id) {
-    source = traffic.first_waiting(id, feeder => not @leaves(feeder)) else break
+    source = @shortcuts.root_of(@first_to_stay(traffic, id) else break)
     if @fates[source] is :on_path {
-      @turn_loop(traffic, source, id)
+      @turn_loop(traffic, source)
     } else if not @add_to_path(traffic, source) {
       break
     }
@@ -178,10 +189,19 @@ inline fn Forecast.add_to_path(edit self, traffic: Traffic, id: LaneId) -> Bool 
   true
 }
 
-// Turns the loop that's at the end of the path, and takes it off.
-fn Forecast.turn_loop(edit self, traffic: Traffic, first: LaneId, last: LaneId) {
-  start = @path.find_last_where(id => id == first) else panic("the loop is on the path")
-  @leave(traffic, first, last)
-  for index in start + 1..@path.size { @leave(traffic, @path[index], @path[index - 1]) }
-  @path.truncate(start)
+inline fn Forecast.first_to_stay(self, traffic: Traffic, id: LaneId) -> LaneId? {
+  traffic.first_waiting(id, feeder => not @leaves(feeder))
+}
+
+// Turns the loop that's at the end of the path, with the lanes that were jumped over, and takes it
+// off.
+fn Forecast.turn_loop(edit self, traffic: Traffic, first: LaneId) {
+  var id = first
+  while not @leaves(first) {
+    source = @first_to_stay(traffic, id) else panic("the lanes lead round")
+    @leave(traffic, source, id)
+    id = source
+  }
+
+  @path.truncate(@path.find_last_where(lane => lane == first) else panic("the loop is on the path"))
 }

@@ -21,6 +21,10 @@ const searched: Gate = 1 << 9
 // can only turn if that's so of one of its lanes.
 const stirred: Gate = 1 << 10
 
+// While a lane has a shortcut, these are the sides that were waiting when it was made.
+const noted_shift = 12
+const noted_sides: Gate = waiting_sides << noted_shift
+
 // A side is the position of a Direction.
 pub type Side = Int where 0 <= it < 4
 
@@ -128,6 +132,27 @@ pub inline fn marked_searched(gate: Gate) -> Gate {
 
   gate | searched
 }
+
+pub inline fn with_note(gate: Gate) -> Gate {
+  claim flags_of(result) == flags_of(gate)
+
+  gate | ((gate & waiting_sides) << noted_shift)
+}
+
+pub inline fn without_note(gate: Gate) -> Gate {
+  claim flags_of(result) == flags_of(gate)
+
+  gate & ~noted_sides
+}
+
+// The lane has a shortcut, and since that was made it may have gained room or changed whose turn it
+// is. An item that arrives to wait doesn't stir it, and only shows by the note.
+pub inline fn is_outdated(gate: Gate) -> Bool {
+  noted = gate >> noted_shift
+  (noted != 0) & (noted != (gate & (waiting_sides | stirred)))
+}
+
+pub inline fn is_stirred(gate: Gate) -> Bool { (gate & stirred) != 0 }
 
 pub inline fn is_entered(gate: Gate) -> Bool {
   claim result == flags_of(gate).enters
@@ -257,6 +282,6 @@ fn list_changes() -> [Gate; 64] {
 pub inline fn settled(gate: Gate, is_full: Bool, is_stirred: Bool) -> Gate {
   claim flags_of(result) == flags_of(gate).settled(is_full)
 
-  kept = gate & (served_side | waiting_sides)
+  kept = gate & (noted_sides | served_side | waiting_sides)
   kept | (if is_full { full } else { 0 }) | (if is_stirred { stirred } else { 0 })
 }

@@ -7,6 +7,7 @@ import ./forecast { Forecast }
 import ./grid { Grid }
 import ./pieces { Delivery, Direction, Kind, Piece, Tile }
 import ./rows { Slot }
+import ./shortcuts { Shortcuts }
 import ./slots { items_in }
 import ./tracks
 import ./traffic { Ends, Exits, LaneId, LanesPerPage, Traffic, count_delivered, inlet, lane_of }
@@ -19,7 +20,7 @@ pub type Layout {
   lane_limit: LaneLimit,
   pub readonly traffic: Traffic,
   grid: Grid = Grid(),
-  forecast: Forecast = Forecast(),
+  forecast: Forecast,
 }
   claim @traffic.is_sound()
 
@@ -41,10 +42,16 @@ pub fn Layout.new(
   slots_per_belt: Size,
   lane_limit: LaneLimit = tracks.most_slots,
   lanes_per_page: LanesPerPage = rows.columns,
+  plain_steps: Size = shortcuts.usual_plain_steps,
 ) -> Layout {
   claim every kind: Kind { result.count_of(kind) == 0 }
 
-  Layout { slots_per_belt, lane_limit, traffic: Traffic(lanes_per_page) }
+  Layout {
+    slots_per_belt,
+    lane_limit,
+    traffic: Traffic(lanes_per_page),
+    forecast: Forecast(Shortcuts(plain_steps)),
+  }
 }
 
 pub inline fn Layout.has_piece(self, tile: Tile) -> Bool { not @grid.at(tile).is_empty() }
@@ -182,7 +189,7 @@ pub fn Layout.tick(edit self) {
   claim @traffic.tick_count() == (old @traffic).tick_count() + 1
 
   @forecast.update(@traffic)
-  @traffic.tick(@forecast.departures)
+  @traffic.tick(edit @forecast.shortcuts, @forecast.departures)
   if not @traffic.should_sort_sinks() { return }
   for id in @traffic.sort_sinks() {
     tile = @traffic.ends_of(id).back

@@ -96,7 +96,7 @@ test "lanes join again when a belt is turned back, or takes a sorter's place" {
   expect layout.lane_sizes() == [10] and layout.traffic.is_carousel(layout.cell(at(0, 0)).lane())
 }
 
-const line_length = 40
+const line_length = 80
 
 // Returns a line that runs east from (0, 0), with a belt at each odd x. If it's a ring, it comes
 // back by the south, and a belt from outside locks it.
@@ -171,19 +171,15 @@ test "a tick doesn't follow a stalled line, whatever is busy beside it" (seed: u
     layout.lay(at(x, -2), :sink)
   }
 
-  // It takes a look at each lane to find that the line has stalled.
-  for (tile, _) in plan {
-    layout.tick()
-    expect layout.pick(layout.cell(tile), 0) == 1 and layout.put(layout.cell(tile), 0, 1)
+  // The line may be followed once after it has stalled.
+  layout.tick()
+  for x in busy {
+    expect layout.pick(layout.cell(at(x, 0)), 0) == 1 and layout.put(layout.cell(at(x, 0)), 0, 1)
   }
 
-  for _ in 0..3 {
-    for x in busy { layout.disturb(edit rng, x, has_splitters) }
-    layout.tick()
-  }
-
+  layout.tick()
   for (tile, _) in plan {
-    if busy.any(x => (tile.x - x).abs() <= 4) { continue }
+    if busy.any(x => (tile.x - x).abs() <= 4 + shortcuts.usual_plain_steps) { continue }
     for side in Direction.all {
       layout.traffic.feeder(layout.cell(tile).lane(), side) = 1 << 29
     }
@@ -197,4 +193,31 @@ test "a tick doesn't follow a stalled line, whatever is busy beside it" (seed: u
     layout.tick()
     expect plan.all(((tile, _)) => layout.get(layout.cell(tile), 0) == 1)
   }
+}
+
+test "an item that rolls up to a stalled line locks the loop that the line then becomes" {
+  var layout = Layout(1, lane_limit: 2, lanes_per_page: 1, plain_steps: 0)
+  var plan: List<(Tile, Direction)> = [(at(3, -1), :south), (at(3, -2), :south)]
+  for x in 0..8 {
+    plan.push((at(x, 0), if x == 7 { :south } else { :east }))
+    if x > 0 { plan.push((at(x, 1), :west)) }
+  }
+
+  // Pages advance in the order that they were added, so either can be first.
+  if each(false, true) { plan.reverse() }
+  for (tile, way) in plan { layout.lay(tile, :belt(way)) }
+  line = plan.map(step => step.0).filter(tile => tile.y >= 0)
+  for index, tile in line { expect layout.put(layout.cell(tile), 0, u16(index)) }
+  layout.tick()
+
+  front = layout.cell(at(1, 1))
+  expect layout.pick(front, 0) is some(kind) and layout.put(front, 0, kind)
+  expect layout.put(layout.cell(at(3, -2)), 0, 99)
+  for _ in 0..3 { layout.tick() }
+
+  layout.lay(at(0, 1), :belt(:north))
+  expect layout.put(layout.cell(at(0, 1)), 0, 98)
+  layout.tick()
+  for index, tile in line { expect layout.get(layout.cell(tile), 0) == u16(index) }
+  expect layout.traffic.is_asleep()
 }

@@ -23,9 +23,14 @@ const ahead = 1
 
 // The nodes are indexed by lane, and only go as far as has been needed. That of `no_lane` takes the
 // writes that are meant for a missing child.
-pub type Shortcuts { nodes: List<Node> = [] }
+pub type Shortcuts { plain_steps: Size, nodes: List<Node> = [] }
 
-pub fn Shortcuts.new() -> Shortcuts { Shortcuts {} }
+// A line of up to this many lanes is quicker to follow than to keep links for. Tests use fewer.
+pub const usual_plain_steps = 8
+
+pub fn Shortcuts.new(plain_steps: Size = usual_plain_steps) -> Shortcuts {
+  Shortcuts { plain_steps }
+}
 
 // Returns whether there has never been a link.
 pub inline fn Shortcuts.is_unused(self) -> Bool { @nodes.is_empty() }
@@ -37,6 +42,11 @@ inline fn Shortcuts.is_linked(self, id: LaneId) -> Bool {
 // Returns the first lane with no link that's reached from a lane, which may be that lane itself.
 pub inline fn Shortcuts.root_of(edit self, id: LaneId) -> LaneId {
   if @is_linked(id) { @find_root(id) } else { id }
+}
+
+// Returns whether a search should link a lane to its source, after passing some lanes at rest.
+pub inline fn Shortcuts.is_worth_linking(self, source: LaneId, steps: Int) -> Bool {
+  steps > @plain_steps or @is_linked(source)
 }
 
 // Links a lane to the one whose turn it is there, unless that's been done, and returns their root.
@@ -53,7 +63,10 @@ pub fn Shortcuts.link(edit self, id: LaneId, source: LaneId) -> LaneId {
 
 // Drops a lane's link, if it has one.
 pub inline fn Shortcuts.cut(edit self, id: LaneId) {
-  if not @is_linked(id) { return }
+  if @is_linked(id) { @unlink(id) }
+}
+
+fn Shortcuts.unlink(edit self, id: LaneId) {
   @splay(id)
   node = @nodes[id]
   @nodes[node.children[behind]].parent = node.parent
@@ -84,7 +97,7 @@ inline fn Shortcuts.side_of(self, id: LaneId) -> Int? {
 }
 
 // Raises a lane to the top of its splay tree.
-fn Shortcuts.splay(edit self, id: LaneId) {
+inline fn Shortcuts.splay(edit self, id: LaneId) {
   while @side_of(id) is some(side) {
     parent = @nodes[id].parent
     if @side_of(parent) is some(above) {

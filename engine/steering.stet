@@ -7,7 +7,7 @@ part of traffic
 pub data Departure { lane: LaneId, way: Way }
 
 // It panics unless the departures are just the splitters that are given a place.
-internal fn Traffic.tick(edit self, departures: [Departure] = []) {
+internal fn Traffic.tick(edit self, edit shortcuts: Shortcuts, departures: [Departure] = []) {
   proved require @is_sound()
   claim @is_sound() and @ticks == old @ticks + 1
   claim any moves: Moves { is_whole_tick(old self, self, moves.steered, moves.leaves) }
@@ -24,7 +24,7 @@ internal fn Traffic.tick(edit self, departures: [Departure] = []) {
 
   @steer(departures)
   spec steered = self
-  leaves = @move_items(departures)
+  leaves = @move_items(edit shortcuts, departures)
   spec moved = self
   @unsteer(departures)
   proof steps_make_a_tick(old self, steered, moved, self, departures, leaves)

@@ -7,7 +7,11 @@
 part of traffic
 
 // For the proofs, it returns whether each lane's front item left it.
-fn Traffic.move_items(edit self, steered: [Departure]) -> ProofOnly<List<Bool>> {
+fn Traffic.move_items(
+  edit self,
+  edit shortcuts: Shortcuts,
+  steered: [Departure],
+) -> ProofOnly<List<Bool>> {
   spec before = lanes_in(old @pages)
 
   proved require @is_sound()
@@ -34,6 +38,7 @@ fn Traffic.move_items(edit self, steered: [Departure]) -> ProofOnly<List<Bool>> 
   claim every kind: Kind { @count_of(kind) == (old self).count_of(kind) }
 
   @ticks += 1
+  if not shortcuts.is_unused() { cut_outdated(edit @pages, @awake, edit shortcuts) }
   start: Start = proof_only(@network())
 
   // This puts the sinks' pages to sleep, so the next three steps only see lanes.
@@ -48,7 +53,7 @@ fn Traffic.move_items(edit self, steered: [Departure]) -> ProofOnly<List<Bool>> 
 
   count = admit_all(edit @pages, edit @awake, edit @followers, count, start)
   admit_followers(edit @pages, edit @awake, edit @followers, count, start)
-  turn_full_loops(edit @pages, edit @awake, edit @followers, start)
+  turn_full_loops(edit @pages, edit @awake, edit @followers, edit shortcuts, start)
   @check_leaving(steered)
 
   spec decided = @network()
@@ -362,11 +367,33 @@ inline fn release(
   kind
 }
 
+// This comes after steering, which can change whose turn it is.
+simd fn cut_outdated(edit pages: [Page], awake: [Bool], edit shortcuts: Shortcuts) {
+  claim lanes_in(pages) == lanes_in(old pages)
+
+  for index in 1..pages.size {
+    invariant lanes_in(pages) == lanes_in(old pages)
+
+    if not awake[index] { continue }
+    var left = pages[index].outdated()
+    while left != 0 {
+      invariant lanes_in(pages) == lanes_in(old pages)
+      decreases left
+
+      column = first_column(left)
+      shortcuts.cut(lane_at(index, column))
+      pages[index].gates[column] = gate.without_note(pages[index].gates[column])
+      left = without_first(left)
+    }
+  }
+}
+
 // A full loop has no gap to start from, but each of its items can take the place of the next.
 simd fn turn_full_loops(
   edit pages: [Page],
   edit awake: [Bool],
   edit followers: [LaneId],
+  edit shortcuts: Shortcuts,
   start: Start,
 ) {
   proved require is_deciding(start, lanes_in(pages), awake, [], no_id)
@@ -383,7 +410,7 @@ simd fn turn_full_loops(
       decreases left
 
       id = lane_at(index, first_column(left))
-      if is_in_full_loop(edit pages, edit awake, id, start) {
+      if is_in_full_loop(edit pages, edit awake, edit shortcuts, id, start) {
         followers[0] = id
         proof other_is_next(lanes_in(pages), [], id)
         admit_followers(edit pages, edit awake, edit followers, 1, start)
@@ -396,9 +423,12 @@ simd fn turn_full_loops(
 
 // Follows the lanes whose turn it is back from a full lane, to see whether they lead round to it. A
 // lane has the turn at one other lane at most, so a search that meets an earlier one can stop.
+//
+// A long search leaves a shortcut at each lane that hasn't been stirred, and takes those it finds.
 inline fn is_in_full_loop(
   edit pages: [Page],
   edit awake: [Bool],
+  edit shortcuts: Shortcuts,
   first: LaneId,
   start: Start,
 ) -> Bool {
@@ -411,7 +441,7 @@ inline fn is_in_full_loop(
     awake[first / columns] and lanes_in(pages)[first].can_start_loop()
   }
 
-  var id = first
+  var id = first, steps = 0
   loop {
     spec lanes = lanes_in(pages)
 
@@ -424,14 +454,22 @@ inline fn is_in_full_loop(
     state = page.gates[column_of(id)]
     if not gate.is_stuck(state) { return false }
     page.gates[column_of(id)] = gate.marked_searched(state)
-    next = page.feeders[gate.turn(state)][column_of(id)]
+    var next = page.feeders[gate.turn(state)][column_of(id)]
+    if not gate.is_stirred(state) {
+      steps += 1
+      if shortcuts.is_worth_linking(next, steps) {
+        page.gates[column_of(id)] = gate.with_note(gate.marked_searched(state))
+        next = shortcuts.link(id, next)
+      }
+    }
+
     awake[page_of(id)] = true
     proof lane_is_replaced(before, pages, id)
     prove lanes_in(pages)
       == with_flags(lanes_in(before), id, Flags { ..lanes_in(before)[id].flags, is_searched: true })
     proof lane_is_decided(start, lanes_in(before), was_awake, id)
     proof search_is_noted(start, lanes_in(before), was_awake, id)
-    prove next == lanes_in(before)[id].source() and lanes_in(pages)[id].can_start_loop()
+    prove lanes_in(pages)[id].can_start_loop()
     id = next
     if id == first { return true }
   }
@@ -514,7 +552,8 @@ simd fn advance_all(
   proof advancing_ends(plans, lanes_in(pages), awake, width)
 }
 
-// A page also counts as moving if an item is about to enter it.
+// A page also counts as moving if an item is about to enter it, or the next tick has a shortcut to
+// cut there.
 inline fn Page.advance(edit self) -> rows.Advanced {
   claim every k in 0..columns {
     @lane(k).is_advanced_from((old self).lane(k), bit(result.arrived, k), result.any_moved)
@@ -536,7 +575,10 @@ inline fn Page.advance(edit self) -> rows.Advanced {
     @gates[k] = gate.settled(@gates[k], @tracks.is_full(k), enters[k] == 1)
   }
 
-  busy = masks.bitmask_x64(k => ((leaves[k] | enters[k]) != 0) | gate.can_admit(@gates[k]))
+  busy = masks.bitmask_x64(k => {
+    ((leaves[k] | enters[k]) != 0) | gate.can_admit(@gates[k]) | gate.is_outdated(@gates[k])
+  })
+
   prove every k in 0..columns {
     busy != 0 or (leaves[k] == 0 and enters[k] == 0 and not gate.flags_of(@gates[k]).can_admit())
   }

@@ -19,6 +19,7 @@ import ./merge
 import ./packed { Width }
 import ./pieces { Delivery, Direction, Kind, Piece, SplitMode, Tile }
 import ./rows { Column, Numbers, Slot, bit, columns }
+import ./shortcuts { Shortcuts }
 import ./slots { count_in, front_of, items_in, jam_of }
 import ./tracks { Capacity, Stretch, Tracks }
 
@@ -298,6 +299,15 @@ pub inline fn Traffic.each_search_start(self, visit: fn(LaneId)) {
     each_in_page(index, masks.bitmask_x64(k => gate.starts_search(@pages[index].gates[k])), visit)
   }
 }
+
+// Visits each lane whose shortcut can no longer be trusted. Its page is always awake.
+pub inline fn Traffic.each_outdated(self, visit: fn(LaneId)) {
+  for index in 1..@pages.size {
+    if @awake[index] { each_in_page(index, @pages[index].outdated(), visit) }
+  }
+}
+
+inline fn Page.outdated(self) -> u64 { masks.bitmask_x64(k => gate.is_outdated(@gates[k])) }
 
 pub fn Traffic.is_asleep(self) -> Bool { not @awake[1..].has(true) }
 
