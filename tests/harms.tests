@@ -211,3 +211,92 @@ test "a factory that's made by replacing runs like one that was laid, even if it
     expect laid.jams() == replaced.jams() and whereabouts(laid) == whereabouts(replaced)
   }
 }
+
+// Leaves a tile with a piece or with none, by replacing what's there or by removing it first.
+fn set_piece(edit factory: Factory, tile: Tile, piece: Piece?, is_by_hand: Bool) {
+  if factory.piece_at(tile) is not none {
+    if not is_by_hand and piece is some(next) {
+      _ = factory.replace(tile, next)
+      return
+    }
+
+    _ = factory.remove(tile)
+  }
+
+  if piece is some(next) { factory.lay(tile, next) }
+}
+
+fn any_piece_or_none(edit rng: Rng) -> Piece? {
+  if rng.chance(0.2) { none } else { any_piece(edit rng, true) }
+}
+
+test "a merge takes from two waiting inputs alternately, whatever is edited between ticks" (
+  seed: u64,
+) {
+  set_time_limit(120s)
+  var rng = random.new(seed), factory = built(any_plan(edit rng, true)), last: Kind? = none
+  var sides = copy Direction.all
+  rng.shuffle(edit sides)
+  merge = at(2, 2)
+  around = sides.map(side => at(merge.x + side.dx, merge.y + side.dy))
+  for _ in 0..12 {
+    // Anything can be done, but for removing the merge's own piece or making it a sink.
+    for _ in 0..rng.below(8) {
+      tile = at(rng.between(1, 3), rng.between(0, 4))
+      piece = any_piece_or_none(edit rng)
+      if tile != merge or piece is not (none | some(:sink)) {
+        set_piece(edit factory, tile, piece, is_by_hand: tile != merge and rng.chance(0.5))
+      }
+    }
+
+    // Then two inputs are put back, with an item waiting on each and room for one.
+    _ = factory.replace(merge, :belt(sides[2]))
+    set_piece(edit factory, around[3], :belt(sides[3]), is_by_hand: rng.chance(0.5))
+    for input in 0..2 {
+      way = sides[input].opposite()
+      piece: Piece = if rng.chance(0.5) {
+        :belt(way)
+      } else {
+        :sorter(Sorter { kind: 9, matching: way, others: way })
+      }
+
+      set_piece(edit factory, around[input], piece, is_by_hand: rng.chance(0.5))
+      _ = factory.pick(around[input], slots - 1)
+      factory.put(around[input], slots - 1, u16(input))
+    }
+
+    _ = factory.pick(merge, 0)
+    factory.tick()
+    served = factory.item_at(merge, 0)
+    expect served is not none and served != replace(edit last, served)
+  }
+}
+
+test "the order of edits to different tiles, between two ticks, makes no difference" (seed: u64) {
+  set_time_limit(120s)
+  var rng = random.new(seed), first = built(any_plan(edit rng, each(false, true)))
+  var second = copy first, tiles = List.filled_by(size * size, n => at(n % size, n / size))
+  for _ in 0..10 {
+    rng.shuffle(edit tiles)
+    var edits = List<(Tile, Piece?, Bool)>()
+    for tile in tiles[..10] {
+      edits.push((tile, any_piece_or_none(edit rng), rng.chance(0.3)))
+    }
+
+    for (tile, piece, is_by_hand) in edits { set_piece(edit first, tile, piece, is_by_hand) }
+    rng.shuffle(edit edits)
+    for (tile, piece, is_by_hand) in edits { set_piece(edit second, tile, piece, is_by_hand) }
+
+    // Every piece gets a new front item, so that each merge has to choose.
+    for index, (tile, slot) in every_slot(first) {
+      expect first.pick(tile, slot) == second.pick(tile, slot)
+      if slot == 0 { continue }
+      first.put(tile, slot, u16(index))
+      second.put(tile, slot, u16(index))
+    }
+
+    first.tick()
+    second.tick()
+    expect whereabouts(first) == whereabouts(second)
+  }
+}

@@ -10,7 +10,7 @@ pub data Plain {
   items: Map<Spot, Kind> = Map(),
   ticks: Int = 0,
 
-  // The neighbor that each merge last took an item from.
+  // The neighbor that each tile last took an item from, while it was a merge.
   last_served: Map<Tile, Tile> = Map(),
 
   // The neighbor that each piece last sent an item to.
@@ -143,9 +143,7 @@ fn Plain.turning_loops(self, moves: Map<Spot, Spot>) -> Map<Spot, Spot> {
 pub fn Plain.remove(edit self, tile: Tile) -> List<Kind> {
   _ = @pieces.swap_remove(tile)
   _ = @last_sent.swap_remove(tile)
-  for merge in @last_served.keys() {
-    if not @pieces.has(merge) or not @is_merge(merge) { _ = @last_served.swap_remove(merge) }
-  }
+  _ = @last_served.swap_remove(tile)
 
   var items = List<Kind>()
   for slot in reverse 0..@slots_per_belt {
@@ -155,7 +153,7 @@ pub fn Plain.remove(edit self, tile: Tile) -> List<Kind> {
   items
 }
 
-// Does the job by hand, and then gives its turn back to each merge that's still one.
+// Does the job by hand, and then gives the tile its turn back, unless it's now a sink.
 pub fn Plain.replace(edit self, tile: Tile, piece: Piece) -> List<Kind> {
   if @pieces.get(tile) == piece { return [] }
   before = copy self
@@ -164,10 +162,7 @@ pub fn Plain.replace(edit self, tile: Tile, piece: Piece) -> List<Kind> {
   if piece is :sink { return removed }
 
   @items = before.items
-  for merge, served in before.last_served {
-    if @is_merge(merge) { @last_served[merge] = served }
-  }
-
+  @last_served = before.last_served
   []
 }
 
