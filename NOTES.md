@@ -1,18 +1,17 @@
 # Notes
 
 ## Open questions
-- **Should a replacement restart a merge's turns?** The ticket says that it's as if the piece were
-  removed and laid, which would restart a merge on that tile, and a merge of two that it leads onto.
-  A sorter whose kind changed in every tick would then starve one input, against rule 3. So a merge
-  that has two inputs or more, both before and after a replacement, keeps its turn.
+None.
 
 ## Rules that must always hold
 1. No item is ever duplicated or lost. Each one is on a belt, delivered, or back with the caller.
 2. Removing a belt returns exactly what was on it, and disturbs no other item.
-3. A merge with two waiting inputs takes from them alternately. It only passes over a side whose
-   item leaves by a splitter's other way in that tick, and that side doesn't count as served.
+3. While a merge's own piece stands, two inputs that both keep waiting are taken alternately,
+   whatever is edited between ticks. It only passes over a side whose item leaves by a splitter's
+   other way in that tick, and that side doesn't count as served.
 4. No item moves more than one slot in a tick, and every item that has room to move does.
-5. The order in which the belts were built makes no difference.
+5. The order in which the belts were built makes no difference. Nor does the order of edits to
+   different tiles, between two ticks.
 6. A sorter never sends an item the wrong way.
 7. Each jam is blamed on the junction that's really holding it up, and each item is counted once.
 8. An even splitter whose ways both offer a place uses them alternately. An overflow splitter uses
@@ -29,8 +28,6 @@
 
 ## Other rules
 - A new merge tries north first, and then east, south and west.
-- A merge keeps its turn through any edit that leaves it with two inputs. With fewer, it starts anew.
-  A replacement is one edit. A sink has no turn, so a merge that replaces one is new.
 - Two pieces that point at each other pass nothing between them, and each is a dead end.
 - A splitter's way leads nowhere if its tile is empty, or has a piece that points back.
 - A splitter whose two ways are the same is still read back as the splitter that was laid.

@@ -87,8 +87,8 @@ pub fn Factory.remove(edit self, tile: Tile) -> List<Kind> fails Refusal {
 }
 
 // Swaps a tile's piece for another, and leaves each item in its slot. A sink has no slots, so
-// changing to one returns the items, front first. A merge that's still one afterward keeps its
-// turn.
+// changing to one returns the items, front first. The tile keeps its turn as a merge, unless it
+// becomes a sink.
 pub fn Factory.replace(edit self, tile: Tile, piece: Piece) -> List<Kind> fails Refusal {
   claim if (old self).piece_at(tile) returns found { fails == (found is none) }
 

@@ -1,10 +1,12 @@
 // What the grid keeps for each tile, in six bytes.
+import ./merge
 import ./pieces { Direction, Piece, Sorter, Splitter }
-import ./traffic { Exits, LaneId, Mark }
+import ./traffic { Exits, Inlet, LaneId, Mark, inlet, lane_of }
 
 pub type Cell {
-  // A u32 would pad the cell to eight bytes.
-  lane_halves: [u16; 2] = [0, 0],
+  // The lane and the side that was served last, as an Inlet. A u32 would pad the cell to eight
+  // bytes.
+  inlet_halves: [u16; 2] = [u16(Int(merge.served_at_first)), 0],
 
   // From the lowest bits up: the second way out, the first, a bit each for a fork and a sink, and
   // the mark of slot 0. A fork is a sorter or a splitter, and its lane's Exits say the rest.
@@ -65,12 +67,38 @@ pub inline fn Cell.sends_to(self, side: Direction) -> Bool {
   @carries() & ((side == @first_way()) | (side == @second_way()))
 }
 
-pub inline fn Cell.lane(self) -> LaneId { u32(@lane_halves[0]) | (u32(@lane_halves[1]) << 16) }
+pub inline fn Cell.lane(self) -> LaneId {
+  lane_of(u32(@inlet_halves[0]) | (u32(@inlet_halves[1]) << 16))
+}
 
 pub inline fn Cell.set_lane(edit self, id: LaneId) {
-  claim @lane() == id and @rest == old @rest
+  claim @lane() == id and @last_served() == old @last_served() and @rest == old @rest
 
-  @lane_halves = [u16.wrap(id), u16(id >> 16)]
+  @set_inlet(inlet(id, @last_served()))
+}
+
+// While the tile is a merge, its lane keeps the turn, and this may be out of date.
+pub inline fn Cell.last_served(self) -> Direction { Direction.all[@inlet_halves[0] % 4] }
+
+pub inline fn Cell.set_last_served(edit self, side: Direction) {
+  claim @last_served() == side and @lane() == old @lane() and @rest == old @rest
+
+  @set_inlet(inlet(@lane(), side))
+}
+
+inline fn Cell.set_inlet(edit self, packed: Inlet) {
+  @inlet_halves = [u16.wrap(packed), u16(packed >> 16)]
+}
+
+// Gives a belt another piece's ways. It keeps its slots and its turn.
+pub inline fn Cell.become(edit self, piece: Piece) {
+  claim @piece(Exits.unlinked(piece)) == piece and not @is_empty()
+  claim @lane() == old @lane() and @mark() == old @mark() and @last_served() == old @last_served()
+
+  var cell = Cell(piece)
+  cell.inlet_halves = @inlet_halves
+  cell.set_mark(@mark())
+  self = cell
 }
 
 pub inline fn Cell.mark(self) -> Mark { @rest >> mark_shift }

@@ -263,6 +263,10 @@ pub fn Layout.remove(edit self, tile: Tile) -> List<Kind> {
   }
 
   @grid.remove(tile)
+  for each in targets {
+    if each is some(next) { @keep_turn(next) }
+  }
+
   @mend_all(targets)
   items
 }
@@ -375,12 +379,9 @@ inline fn Layout.relink(
 ) {
   claim @traffic.has_items_of(old @traffic)
 
-  var cell = Cell(piece)
   edit placed = @cell(tile)
-  cell.set_lane(placed.lane())
-  cell.set_mark(placed.mark())
-  placed = cell
-
+  placed.become(piece)
+  cell = placed
   @traffic.set_exits(cell.lane(), Exits.unlinked(piece))
   for side in Direction.all {
     if targets[Int(side)] is some(next) { @connect(cell, side, @cell(next)) }
@@ -398,9 +399,21 @@ fn Layout.open_for_input(edit self, tile: Tile) {
   if @cell(tile).is_sink() { return }
   _ = @cut_behind(tile, @cell(tile))
 
-  // Only a merge has a history. Anywhere else it would depend on where the lanes happen to end.
-  id = @entrance(@cell(tile))
-  if @traffic.feeder_count(id) < 2 { @traffic.restart_turns(id) }
+  // A lane only keeps a tile's turn while that's a merge, since it may otherwise be joined to the
+  // one behind, and a lone input's items don't count. The cell keeps it the rest of the time.
+  cell = @cell(tile)
+  id = @entrance(cell)
+  if @traffic.feeder_count(id) < 2 {
+    @traffic.set_last_served(id, cell.last_served())
+  } else {
+    @cell(tile).set_last_served(@traffic.last_served(id))
+  }
+}
+
+// Has a piece's cell take over its turn, if it was a merge until one of its inputs was removed.
+inline fn Layout.keep_turn(edit self, tile: Tile) {
+  id = @entrance(@belt_at(tile) else return)
+  if @traffic.feeder_count(id) > 0 { @cell(tile).set_last_served(@traffic.last_served(id)) }
 }
 
 // Links the front of one piece's lane to the piece on one side of it.

@@ -40,7 +40,7 @@ fn Traffic.add_holding(edit self, role: Role, stretch: Stretch, room: Size) -> L
     panic("a vacant lane is empty, and is listed by its role")
   }
 
-  @restart_turns(id)
+  @set_last_served(id, merge.served_at_first)
   @add_back(id, stretch)
   id
 }
@@ -348,7 +348,7 @@ fn Traffic.move_feeders(edit self, from: LaneId, to: LaneId) {
   proved require @is_sound()
   claim @has_items_of(old self)
 
-  @set_last_served(to, gate.last_served(@gate(from)))
+  @set_last_served(to, @last_served(from))
   for side in Direction.all {
     @redirect(
       @feeder(from, side),

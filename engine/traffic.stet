@@ -399,15 +399,9 @@ inline fn Traffic.set_feeder(edit self, inlet: Inlet, feeder: LaneId) {
   proof lane_is_replaced(old @pages, @pages, inlet / 4)
 }
 
-// Makes a lane forget which side it served last.
-internal fn Traffic.restart_turns(edit self, id: LaneId) {
-  proved require @is_sound()
-  claim @has_items_of(old self)
+pub inline fn Traffic.last_served(self, id: LaneId) -> Direction { gate.last_served(@gate(id)) }
 
-  @set_last_served(id, merge.served_at_first)
-}
-
-inline fn Traffic.set_last_served(edit self, id: LaneId, side: Direction) {
+internal inline fn Traffic.set_last_served(edit self, id: LaneId, side: Direction) {
   proved require @is_sound()
   claim @has_items_of(old self)
 

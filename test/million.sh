@@ -10,11 +10,11 @@ grep -q '^500 stalled lines .*(1000000 stuck)' tmp/million.txt
 grep -q '^one full loop .*(0 stuck)' tmp/million.txt
 grep -q '^62,500 stalled splitters .*(1000000 stuck)' tmp/million.txt
 
-# The totals of a minute on a big base are those of the first, untuned engine.
+# The totals of a minute on a big base only change when a rule does.
 stet build bench/base.stet -o tmp/base
 tmp/base > tmp/base.txt
 cat tmp/base.txt
-grep -qx '732366 items are left, and the digest is -6616774545611517425' tmp/base.txt
+grep -qx '732365 items are left, and the digest is -2223327582658276224' tmp/base.txt
 
 # This one replaces belts under a million items, and then gets them all back by changing to sinks.
 stet build bench/replace.stet -o tmp/replace

@@ -109,15 +109,15 @@ test "a merge still alternates if it, or an input, is a sorter whose kind change
   expect served == [2, 0, 2, 0, 2, 0]
 }
 
-test "a merge starts anew after a replacement has left it one input, or made it a sink" {
+test "a merge keeps its turn while a replacement leaves it one input, but not as a sink" {
   var factory = drawn([">v<", " #"])
 
-  // A sorter's lane isn't joined to the one ahead, which would hide a turn that was left over.
+  // A belt's lane is joined to the one ahead while it's the only input, and a sorter's isn't.
   _ = factory.replace(at(2, 0), each(Piece.belt(:west), sorter(9, :north, :west)))
   (x, other) = each((0, Piece.belt(:north)), (0, :sink), (1, :belt(:west)), (1, :sink))
   piece = factory.piece_at(at(x, 0)) else panic("it was drawn")
   expect next_served(edit factory) == 2
   _ = factory.replace(at(x, 0), other)
   _ = factory.replace(at(x, 0), piece)
-  expect next_served(edit factory) == 2
+  expect next_served(edit factory) == if x == 1 and other is :sink { 2 } else { 0 }
 }
