@@ -1,21 +1,39 @@
-// Times a sink that comes and goes, in a factory that once had many. It fails if that's slow.
-import conveyor { Factory, Tile }
+// Times a sink that comes and goes, in factories that once had many other pieces. It fails if that
+// takes much longer than in a fresh one.
+import conveyor { Factory, Piece, Sorter, Splitter, Tile }
 
-const removed_sinks = 100_000
+const removed_count = 100_000
 const rounds = 10_000
+const tries = 5
 const limit = 100ms
+const most_slowdown = 3
 
-data TooSlow { rounds_done: Int }
+data TooSlow { run: Text, micros: Int, fresh_micros: Int }
 data Miscounted { delivered: Int }
+
+const belt: Piece = :belt(:east)
+const sorter: Piece = :sorter(Sorter { kind: 5, matching: :south, others: :east })
+const splitter: Piece = :splitter(Splitter { mode: :even, first: :east, second: :south })
+
+const pieces: List<(Text, Piece)> = [
+  ("belt", belt),
+  ("sorter", sorter),
+  ("splitter", splitter),
+  ("sink", :sink),
+]
 
 fn at(x: Int, y: Int) -> Tile { Tile { x, y } }
 
-fn main() {
-  var factory = Factory(slots_per_belt: 1), delivered = 0
-  for x in 0..removed_sinks { factory.lay(at(x, 5), :sink) }
-  for x in 0..removed_sinks { _ = factory.remove(at(x, 5)) }
-  factory.lay(at(0, 0), :belt(:east))
+// The pieces are laid apart, so that no two share a lane.
+fn after_removing(piece: Piece) -> Factory {
+  var factory = Factory(slots_per_belt: 1)
+  for x in 0..removed_count { factory.lay(at(2 * x, 5), piece) }
+  for x in 0..removed_count { _ = factory.remove(at(2 * x, 5)) }
+  factory
+}
 
+// It gives up once it's over the limit.
+fn play(edit factory: Factory) -> Duration {
   start = Clock.monotonic()
   for round in 1..=rounds {
     factory.lay(at(1, 0), :sink)
@@ -24,11 +42,38 @@ fn main() {
       factory.tick()
     }
 
-    delivered += factory.take_deliveries().size
+    delivered = factory.take_deliveries().size
+    if delivered != 5 { fail Miscounted { delivered } }
     _ = factory.remove(at(1, 0))
-    if Clock.monotonic() - start > limit { fail TooSlow { rounds_done: round } }
+    if round % 100 == 0 and Clock.monotonic() - start > limit { break }
   }
 
-  Console.print("{(Clock.monotonic() - start).micros()} us")
-  if delivered != 5 * rounds { fail Miscounted { delivered } }
+  Clock.monotonic() - start
+}
+
+// The two take turns, and each gets its best time, so that a busy machine favors neither.
+fn compare(run: Str, take used: Factory, feeder: Piece) {
+  var fresh = Factory(slots_per_belt: 1), time = 1h, fresh_time = 1h
+  used.lay(at(0, 0), feeder)
+  fresh.lay(at(0, 0), feeder)
+  for _ in 0..tries {
+    time = min(time, play(edit used))
+    fresh_time = min(fresh_time, play(edit fresh))
+  }
+
+  Console.print("{run.pad_end(38)} {time.micros()} us, and {fresh_time.micros()} us fresh")
+  if time > min(limit, fresh_time * most_slowdown) {
+    fail TooSlow { run, micros: time.micros(), fresh_micros: fresh_time.micros() }
+  }
+}
+
+fn main() {
+  for (removed_name, removed) in pieces {
+    used = after_removing(removed)
+    for (name, feeder) in pieces {
+      if feeder is not :sink {
+        compare("{removed_name}s removed, fed by a {name}", copy used, feeder)
+      }
+    }
+  }
 }
