@@ -7,6 +7,7 @@
 // difference, and no item accepts more than two.
 //
 // Then the full loops that are left standing turn.
+import ./rows { columns }
 import ./shortcuts { Shortcuts }
 import ./traffic { Departure, Inlet, LaneId, Traffic, closed, lane_of }
 
@@ -22,7 +23,8 @@ pub type Forecast {
   // The lanes that have a place to offer.
   offering: List<LaneId> = [],
 
-  // In a search for loops, each of these lanes is the next that was reached behind the one before.
+  // The lanes that searches for loops have found to stay, and then those of the current search, in
+  // the order that it reached them.
   path: List<LaneId> = [],
 
   // The tick makes these in its own search for loops. A new forecast does without.
@@ -36,13 +38,18 @@ pub fn Forecast.new(take shortcuts: Shortcuts = Shortcuts()) -> Forecast { Forec
 // It starts from the pages that are awake, and only visits a stalled lane if there's room ahead.
 pub fn Forecast.update(edit self, traffic: Traffic) {
   @departures.clear()
-  @fates.clear()
-  if not traffic.has_splitters() or traffic.is_asleep() { return }
+  if not traffic.has_splitters() { return @fates.clear() }
+  if traffic.is_asleep() { return }
+
+  // A lane whose item has left is still awake in the next tick, so no other has a fate to forget.
   @fates.grow_to(traffic.id_limit(), :waits)
+  traffic.each_awake_page(index => @fates[index * columns..index * columns + columns].fill(:waits))
   if not @shortcuts.is_unused() { traffic.each_outdated(id => @shortcuts.cut(id)) }
   traffic.each_with_place(id => @offer_from(traffic, id))
   traffic.each_search_start(id => @turn_loops_behind(traffic, id))
   @turn_unlocked_loops(traffic)
+  for id in @path { @fates[id] = :waits }
+  @path.clear()
   for edit each in @departures {
     each.way = traffic.exits(each.lane).choice.way(@fates[each.lane] is :takes_wanted)
   }
@@ -167,9 +174,10 @@ fn Forecast.turn_unlocked_loops(edit self, traffic: Traffic) {
 // Follows the lanes whose turn it is back from a full lane, passing over the items that leave. If
 // they lead round, that loop turns. A splitter on it may have had the turn at the lane before it on
 // the path, so the search goes on from there. No lane is on a path twice in a forecast.
-fn Forecast.turn_loops_behind(edit self, traffic: Traffic, first: LaneId) {
+inline fn Forecast.turn_loops_behind(edit self, traffic: Traffic, first: LaneId) {
+  start = @path.size
   if not @add_to_path(traffic, first) { return }
-  while @path.last() is some(id) {
+  while @path.size > start and @path.last() is some(id) {
     source = @shortcuts.root_of(@first_to_stay(traffic, id) else break)
     if @fates[source] is :on_path {
       @turn_loop(traffic, source)
@@ -178,7 +186,7 @@ fn Forecast.turn_loops_behind(edit self, traffic: Traffic, first: LaneId) {
     }
   }
 
-  while @path.pop() is some(id) { @fates[id] = :stays }
+  for id in @path[start..] { @fates[id] = :stays }
 }
 
 // Returns false if the lane can't be on a loop that has yet to be found.

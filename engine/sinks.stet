@@ -12,15 +12,26 @@ type Outbox {
   // The next tick is likely to deliver about as many as the last.
   last_count: Size = 0,
 
-  sink_count: Size = 0,
+  // The sinks that are in use, and the position of each among them, by id. A Set would make laying
+  // and removing one a quarter slower.
+  sinks: List<LaneId> = [],
+  positions: List<u32> = [],
 
   // How many deliveries there have been since the sinks fell out of order, if they have.
   unsorted_count: Int? = none,
 }
 
-fn Outbox.note_new_sink(edit self) {
-  @sink_count += 1
+fn Outbox.note_new_sink(edit self, id: LaneId) {
+  @positions.grow_to(Int(id) + 1, 0)
+  @positions[id] = u32(@sinks.size)
+  @sinks.push(id)
   @unsorted_count = @unsorted_count else 0
+}
+
+fn Outbox.note_removed_sink(edit self, id: LaneId) {
+  position = @positions[id]
+  _ = @sinks.swap_remove(position)
+  if @sinks.get(position) is some(moved) { @positions[moved] = position }
 }
 
 // Returns what has reached a sink since the last call, in order of tick, row, column and kind.
@@ -88,20 +99,21 @@ simd fn deliver_all(
   claim are_delivered(lanes_in(pages), ends, tick, old deliveries, deliveries)
 
   proof nothing_is_delivered(start, ends, tick, deliveries)
-  var count: Size = 0
-  for index in 1..pages.size {
-    invariant every later in index..awake.size { awake[later] or not start.awake[later] }
+  var count: Size = 0, next: Size = 1
+  while next < pages.size {
+    invariant 1 <= next <= pages.size and are_drained(lanes_in(pages), next * columns)
+    invariant every later in next..awake.size { awake[later] or not start.awake[later] }
 
-    if not awake[index] or pages[index].role is not :sink {
-      prove every id in index * columns..index * columns + columns {
-        lanes_in(pages)[id].role is not :sink or not lanes_in(pages)[id].flags.is_waited_for()
-      } by {
-        lane_is_decided(start, lanes_in(pages), awake, id)
-      }
-
-      continue
+    index = next_awake(awake, next)
+    prove every id in next * columns..index * columns {
+      lanes_in(pages)[id].role is not :sink or not lanes_in(pages)[id].flags.is_waited_for()
+    } by {
+      lane_is_decided(start, lanes_in(pages), awake, id)
     }
 
+    if index == pages.size { break }
+    next = index + 1
+    if pages[index].role is not :sink { continue }
     proof sinks_may_sleep(start, lanes_in(pages), awake, index)
     awake[index] = false
     var left = masks.bitmask_x64(k => gate.is_waited_for(pages[index].gates[k]))
@@ -191,7 +203,7 @@ inline fn drain(
 }
 
 pub inline fn Traffic.should_sort_sinks(self) -> Bool {
-  @outbox.unsorted_count is some(count) and count > @outbox.sink_count * deliveries_worth_a_sort
+  @outbox.unsorted_count is some(count) and count > @outbox.sinks.size * deliveries_worth_a_sort
 }
 
 // Shares the sinks' ids out again, in order of row and column, and returns them.
@@ -199,7 +211,7 @@ internal fn Traffic.sort_sinks(edit self) -> List<LaneId> {
   proved require @is_sound()
   claim @has_items_of(old self)
 
-  ids = @sink_ids()
+  ids = @outbox.sinks.sorted()
   sinks = ids
     .sorted_by(id => (@ends[id].back.y, @ends[id].back.x))
     .map(id => Sink { ends: @ends[id], feeders: @feeders_of(id) })
@@ -209,18 +221,6 @@ internal fn Traffic.sort_sinks(edit self) -> List<LaneId> {
   for index, id in ids { @place_sink(id, sinks[index]) }
 
   @outbox.unsorted_count = none
-  ids
-}
-
-fn Traffic.sink_ids(self) -> List<LaneId> {
-  var ids = List<LaneId>()
-  for index in 1..@pages.size {
-    if @pages[index].role is not :sink { continue }
-    for column in 0..@lanes_per_page { ids.push(lane_at(index, column)) }
-  }
-
-  vacant = Set.of(@vacancies(:sink, 0))
-  ids.retain(id => not vacant.has(id))
   ids
 }
 

@@ -19,7 +19,7 @@ internal fn Traffic.add(edit self, size: Size, ends: Ends) -> LaneId {
   id = @add_holding(if size == 0 { :sink } else { :lane }, Stretch.empty(size, @width), size)
   proof slots.empty_has_none(size)
   @ends[id] = ends
-  if size == 0 { @outbox.note_new_sink() }
+  if size == 0 { @outbox.note_new_sink(id) }
   id
 }
 
@@ -72,7 +72,7 @@ internal fn Traffic.remove(edit self, id: LaneId) -> List<Kind> {
   @move_feeders(id, no_lane)
   var items = List<Kind>()
   if @is_sink(id) {
-    @outbox.sink_count -= 1
+    @outbox.note_removed_sink(id)
   } else {
     @set_exits(id, Exits {})
     items = @take_all(id).items()

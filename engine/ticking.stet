@@ -193,26 +193,23 @@ simd fn admit_all(
     and is_deciding(start, lanes_in(pages), awake, followers[..result], no_id)
   claim are_served(lanes_in(pages)) and has_same_flow(lanes_in(pages), lanes_in(old pages))
 
-  var count = first_count
-  for index in 1..pages.size {
+  var count = first_count, next: Size = 1
+  while next < pages.size {
     spec lanes = lanes_in(pages)
 
     invariant count <= followers.size
       and is_deciding(start, lanes, awake, followers[..count], no_id)
     invariant are_drained(lanes, lanes.size) and has_same_flow(lanes, lanes_in(old pages))
-    invariant are_unserved(lanes, index * columns)
-    invariant every id in columns..min(index * columns, lanes.size) { not lanes[id].is_ready() }
+    invariant 1 <= next <= pages.size and are_unserved(lanes, next * columns)
+    invariant every id in columns..next * columns { not lanes[id].is_ready() }
 
-    if not awake[index] {
-      prove every id in index * columns..index * columns + columns {
-        not lanes_in(pages)[id].is_ready()
-      } by {
-        lane_is_decided(start, lanes_in(pages), awake, id)
-      }
-
-      continue
+    index = next_awake(awake, next)
+    prove every id in next * columns..index * columns { not lanes_in(pages)[id].is_ready() } by {
+      lane_is_decided(start, lanes_in(pages), awake, id)
     }
 
+    if index == pages.size { break }
+    next = index + 1
     var left = masks.bitmask_x64(k => gate.can_admit(pages[index].gates[k]))
     prove every k in 0..columns {
       bit(left, k) == lanes_in(pages)[index * columns + k].is_ready()
@@ -371,10 +368,10 @@ inline fn release(
 simd fn cut_outdated(edit pages: [Page], awake: [Bool], edit shortcuts: Shortcuts) {
   claim lanes_in(pages) == lanes_in(old pages)
 
-  for index in 1..pages.size {
+  var index = next_awake(awake, 1)
+  while index < pages.size {
     invariant lanes_in(pages) == lanes_in(old pages)
 
-    if not awake[index] { continue }
     var left = pages[index].outdated()
     while left != 0 {
       invariant lanes_in(pages) == lanes_in(old pages)
@@ -385,6 +382,8 @@ simd fn cut_outdated(edit pages: [Page], awake: [Bool], edit shortcuts: Shortcut
       pages[index].gates[column] = gate.without_note(pages[index].gates[column])
       left = without_first(left)
     }
+
+    index = next_awake(awake, index + 1)
   }
 }
 
@@ -401,10 +400,10 @@ simd fn turn_full_loops(
   claim is_deciding(start, lanes_in(pages), awake, [], no_id)
   claim are_served(lanes_in(pages)) and has_same_flow(lanes_in(pages), lanes_in(old pages))
 
-  for index in 1..pages.size {
-    invariant is_deciding(start, lanes_in(pages), awake, [], no_id)
+  var index = next_awake(awake, 1)
+  while index < pages.size {
+    invariant index >= 1 and is_deciding(start, lanes_in(pages), awake, [], no_id)
 
-    if not awake[index] { continue }
     var left = masks.bitmask_x64(k => gate.starts_search(pages[index].gates[k]))
     while left != 0 {
       decreases left
@@ -418,6 +417,8 @@ simd fn turn_full_loops(
 
       left = without_first(left)
     }
+
+    index = next_awake(awake, index + 1)
   }
 }
 
@@ -486,17 +487,19 @@ simd fn advance_all(
   claim Network { lanes: lanes_in(pages), awake, width }.is_sound_but_for(no_id)
     and are_done(plans, lanes_in(pages))
 
-  for index in 1..pages.size {
-    invariant is_advancing(plans, lanes_in(pages), awake, width, index * columns, 0)
+  var next: Size = 1
+  while next < pages.size {
+    invariant 1 <= next <= pages.size
+      and is_advancing(plans, lanes_in(pages), awake, width, next * columns, 0)
+
+    index = next_awake(awake, next)
+    proof sleepers_are_skipped(plans, lanes_in(pages), awake, width, next, index)
+    if index == pages.size { break }
+    next = index + 1
 
     spec before = pages
     spec was_awake = awake
     spec role = pages[index].role
-
-    if not awake[index] {
-      proof page_is_skipped(plans, lanes_in(pages), awake, width, index, role, false)
-      continue
-    }
 
     if pages[index].role is not :lane {
       proof page_is_skipped(plans, lanes_in(pages), awake, width, index, role, role is :sink)

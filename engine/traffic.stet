@@ -277,10 +277,46 @@ inline fn each_in_page(index: Size, chosen: u64, visit: fn(LaneId)) {
   }
 }
 
+// Returns the first page from `first` on that's awake, or else the number of pages.
+inline fn next_awake(awake: [Bool], first: Size) -> Size {
+  require first <= awake.size
+  claim first <= result <= awake.size and (result == awake.size or awake[result])
+  claim every index in first..result { not awake[index] }
+
+  if first == awake.size or awake[first] { first } else { skip_sleepers(awake, first) }
+}
+
+// Pages are never given up, and most may be empty or stalled, so this passes them 64 at a time.
+simd fn skip_sleepers(awake: [Bool], first: Size) -> Size {
+  require first <= awake.size
+  claim first <= result <= awake.size and (result == awake.size or awake[result])
+  claim every index in first..result { not awake[index] }
+
+  var index = first
+  while index + 64 <= awake.size {
+    invariant first <= index <= awake.size and every earlier in first..index { not awake[earlier] }
+
+    run = awake[index..index + 64]
+    found = masks.bitmask_x64(k => run[k])
+    if found != 0 { return index + first_column(found) }
+    index += 64
+  }
+
+  while index < awake.size and not awake[index] { index += 1 }
+  index
+}
+
+pub inline fn Traffic.each_awake_page(self, visit: fn(Size)) {
+  var index = next_awake(@awake, 1)
+  while index < @awake.size {
+    visit(index)
+    index = next_awake(@awake, index + 1)
+  }
+}
+
 // Visits each sink, and each lane with a gap, that an item is waiting to enter.
 pub inline fn Traffic.each_with_place(self, visit: fn(LaneId)) {
-  for index in 1..@pages.size {
-    if not @awake[index] { continue }
+  @each_awake_page(index => {
     page = @pages[index]
     chosen = if page.role is :sink {
       masks.bitmask_x64(k => gate.is_waited_for(page.gates[k]))
@@ -289,27 +325,25 @@ pub inline fn Traffic.each_with_place(self, visit: fn(LaneId)) {
     }
 
     each_in_page(index, chosen, visit)
-  }
+  })
 }
 
 // Visits each lane from which a tick would look for a full loop.
 pub inline fn Traffic.each_search_start(self, visit: fn(LaneId)) {
-  for index in 1..@pages.size {
-    if not @awake[index] or @pages[index].role is not :lane { continue }
+  @each_awake_page(index => {
+    if @pages[index].role is not :lane { return }
     each_in_page(index, masks.bitmask_x64(k => gate.starts_search(@pages[index].gates[k])), visit)
-  }
+  })
 }
 
 // Visits each lane whose shortcut can no longer be trusted. Its page is always awake.
 pub inline fn Traffic.each_outdated(self, visit: fn(LaneId)) {
-  for index in 1..@pages.size {
-    if @awake[index] { each_in_page(index, @pages[index].outdated(), visit) }
-  }
+  @each_awake_page(index => each_in_page(index, @pages[index].outdated(), visit))
 }
 
 inline fn Page.outdated(self) -> u64 { masks.bitmask_x64(k => gate.is_outdated(@gates[k])) }
 
-pub fn Traffic.is_asleep(self) -> Bool { not @awake[1..].has(true) }
+pub fn Traffic.is_asleep(self) -> Bool { next_awake(@awake, 1) == @awake.size }
 
 // Returns where the item in the front slot wants to go. There has to be one.
 pub inline fn Traffic.wanted(self, id: LaneId) -> Inlet {

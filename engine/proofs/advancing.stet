@@ -227,7 +227,27 @@ proof fn page_advances(
   )
 }
 
-// Advancing a page that's asleep would change nothing.
+// Advancing the pages that are asleep would change nothing.
+proof fn sleepers_are_skipped(
+  plans: [Plan],
+  lanes: [Lane],
+  awake: [Bool],
+  width: Width,
+  first: Int,
+  end: Int,
+) {
+  require is_advancing(plans, lanes, awake, width, first * columns, 0),
+    1 <= first <= end <= awake.size
+  require every index in first..end { not awake[index] }
+
+  claim is_advancing(plans, lanes, awake, width, end * columns, 0)
+
+  prove every id in first * columns..end * columns {
+    lanes[id].has_done(plans[id]) and not plans[id].has_arrival()
+  }
+}
+
+// Nor do sinks and carousels advance.
 proof fn page_is_skipped(
   plans: [Plan],
   lanes: [Lane],
@@ -242,7 +262,7 @@ proof fn page_is_skipped(
 
   require is_advancing(plans, lanes, awake, width, first, 0), 1 <= index < awake.size
   require every id in first..first + columns { lanes[id].role == role }
-  require not awake[index] or role is :carousel or (role is :sink and is_awake)
+  require role is :carousel or (role is :sink and is_awake)
 
   claim is_advancing(plans, lanes, woken, width, first + columns, 0)
 
