@@ -461,6 +461,7 @@ inline fn is_in_full_loop(
       if shortcuts.is_worth_linking(next, steps) {
         page.gates[column_of(id)] = gate.with_note(gate.marked_searched(state))
         next = shortcuts.link(id, next)
+        if page_of(next) == 0 { panic("a shortcut leads to a lane that's in use") }
       }
     }
 
