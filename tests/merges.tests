@@ -1,6 +1,6 @@
 // A belt at (0, 0) goes east to a sink. Its north input carries kind 1, its south input kind 2, if
 // it has one, and its west input kind 3.
-import conveyor { Factory, Kind, Piece, Tile }
+import conveyor { Factory, Kind, Piece, Sorter, Tile }
 import ./drawing { arrivals, at, run }
 
 const merge = at(0, 0)
@@ -116,4 +116,15 @@ test "a merge starts anew once its own piece has been removed, or been a sink" {
   }
 
   expect played_out(factory) == [(2, 1), (4, 1), (5, 3)]
+}
+
+test "an input whose item never waits when its turn comes gets nothing, as README.md warns" {
+  var factory = new_merge()
+  factory.lay(south, :belt(:north))
+  counts = shares(factory, (edit edited, tick) => {
+    sorter = Sorter { kind: if tick % 2 == 1 { 3 } else { 9 }, matching: :north, others: :east }
+    _ = edited.replace(west, :sorter(sorter))
+  })
+
+  expect counts == [500, 499, 0]
 }
