@@ -199,3 +199,20 @@ test "a loop that's fed in every tick locks, unless it has an overflow splitter"
     expect factory.jams().any(each => each.cause is :gridlock) == (not has_splitter and tick > 4)
   }
 }
+
+test "a factory that's rebuilt from its pieces and items starts anew, as README.md warns" {
+  tiles = [at(0, 0), at(1, 0), at(0, 1)]
+  var played = laid([(0, 0, splitter(:even, :east, :south)), (1, 0, :sink), (0, 1, :sink)])
+  feed(edit played, [1])
+  played.put(at(0, 0), 0, 2)
+
+  var rebuilt = Factory(slots_per_belt: 1)
+  for tile in tiles {
+    rebuilt.lay(tile, played.piece_at(tile) else panic("it was laid"))
+  }
+
+  rebuilt.put(at(0, 0), 0, played.item_at(at(0, 0), 0) else panic("it was put"))
+  played.tick()
+  rebuilt.tick()
+  expect arrivals(played, at(0, 1)) == [(2, 2)] and arrivals(rebuilt, at(1, 0)) == [(1, 2)]
+}
