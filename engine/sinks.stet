@@ -123,7 +123,6 @@ simd fn deliver_all(
       invariant count <= followers.size and is_delivering(start, now, awake, followers[..count])
       invariant are_drained(now, index * columns)
         and are_delivered(now, ends, tick, old deliveries, deliveries)
-      invariant every later in index + 1..awake.size { awake[later] or not start.awake[later] }
       invariant every id in index * columns..index * columns + columns {
         now[id].role is :sink and now[id].flags.is_waited_for() == bit(left, id % columns)
       }

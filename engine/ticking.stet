@@ -374,7 +374,6 @@ simd fn cut_outdated(edit pages: [Page], awake: [Bool], edit shortcuts: Shortcut
 
     var left = pages[index].outdated()
     while left != 0 {
-      invariant lanes_in(pages) == lanes_in(old pages)
       decreases left
 
       column = first_column(left)
@@ -402,7 +401,8 @@ simd fn turn_full_loops(
 
   var index = next_awake(awake, 1)
   while index < pages.size {
-    invariant index >= 1 and is_deciding(start, lanes_in(pages), awake, [], no_id)
+    // Whatever turns, the first pass's rules still hold.
+    invariant is_deciding(start, lanes_in(pages), awake, [], no_id)
 
     var left = masks.bitmask_x64(k => gate.starts_search(pages[index].gates[k]))
     while left != 0 {

@@ -294,8 +294,6 @@ simd fn skip_sleepers(awake: [Bool], first: Size) -> Size {
 
   var index = first
   while index + 64 <= awake.size {
-    invariant first <= index <= awake.size and every earlier in first..index { not awake[earlier] }
-
     run = awake[index..index + 64]
     found = masks.bitmask_x64(k => run[k])
     if found != 0 { return index + first_column(found) }

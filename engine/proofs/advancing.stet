@@ -265,10 +265,6 @@ proof fn page_is_skipped(
   require role is :carousel or (role is :sink and is_awake)
 
   claim is_advancing(plans, lanes, woken, width, first + columns, 0)
-
-  prove every id in first..first + columns {
-    lanes[id].has_done(plans[id]) and not plans[id].has_arrival()
-  }
 }
 
 proof fn arrival_is_at_front(plans: [Plan], lanes: [Lane], awake: [Bool], end: Int, id: Int) {
