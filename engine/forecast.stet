@@ -177,10 +177,13 @@ fn Forecast.turn_unlocked_loops(edit self, traffic: Traffic) {
 inline fn Forecast.turn_loops_behind(edit self, traffic: Traffic, first: LaneId) {
   start = @path.size
   if not @add_to_path(traffic, first) { return }
+  var has_jumped = false
   while @path.size > start and @path.last() is some(id) {
-    source = @shortcuts.root_of(@first_to_stay(traffic, id) else break)
+    next = @first_to_stay(traffic, id) else break
+    source = @shortcuts.root_of(next)
+    if source != next { has_jumped = true }
     if @fates[source] is :on_path {
-      @turn_loop(traffic, source)
+      @turn_loop(traffic, source, has_jumped)
     } else if not @add_to_path(traffic, source) {
       break
     }
@@ -201,15 +204,21 @@ inline fn Forecast.first_to_stay(self, traffic: Traffic, id: LaneId) -> LaneId? 
   traffic.first_waiting(id, feeder => not @leaves(feeder))
 }
 
-// Turns the loop that's at the end of the path, with the lanes that were jumped over, and takes it
-// off.
-fn Forecast.turn_loop(edit self, traffic: Traffic, first: LaneId) {
-  var id = first
-  while not @leaves(first) {
-    source = @first_to_stay(traffic, id) else panic("the lanes lead round")
-    @leave(traffic, source, id)
-    id = source
-  }
+// Turns the loop that's at the end of the path, and takes it off.
+fn Forecast.turn_loop(edit self, traffic: Traffic, first: LaneId, has_jumped: Bool) {
+  start = @path.find_last_where(id => id == first) else panic("the loop is on the path")
+  if has_jumped { @retrace(traffic, start) }
+  @leave(traffic, first, @path[@path.size - 1])
+  for index in start + 1..@path.size { @leave(traffic, @path[index], @path[index - 1]) }
+  @path.truncate(start)
+}
 
-  @path.truncate(@path.find_last_where(lane => lane == first) else panic("the loop is on the path"))
+// Follows that loop again with no shortcuts, so that the path has each of its lanes.
+fn Forecast.retrace(edit self, traffic: Traffic, start: Size) {
+  @path.truncate(start + 1)
+  loop {
+    source = @first_to_stay(traffic, @path[@path.size - 1]) else panic("the lanes lead round")
+    if source == @path[start] { return }
+    @path.push(source)
+  }
 }
