@@ -24,11 +24,12 @@ const pieces: List<(Text, Piece)> = [
 
 fn at(x: Int, y: Int) -> Tile { Tile { x, y } }
 
-// The pieces are laid apart, so that no two share a lane.
+// Belts are laid apart, so that no two share a lane.
 fn after_removing(piece: Piece) -> Factory {
   var factory = Factory(slots_per_belt: 1)
-  for x in 0..removed_count { factory.lay(at(2 * x, 5), piece) }
-  for x in 0..removed_count { _ = factory.remove(at(2 * x, 5)) }
+  spacing = if piece is :belt(_) { 2 } else { 1 }
+  for index in 0..removed_count { factory.lay(at(index * spacing, 5), piece) }
+  for index in 0..removed_count { _ = factory.remove(at(index * spacing, 5)) }
   factory
 }
 
