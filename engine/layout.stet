@@ -536,12 +536,11 @@ fn Layout.join(edit self, ahead: LaneId, behind: LaneId) -> LaneId {
 // Tells a run of belts which lane they're now in, and where. The run's back is `end` slots from the
 // lane's front.
 fn Layout.relabel(edit self, id: LaneId, run: Ends, end: Size) {
-  var slot = end - 1
-  traffic = @traffic
+  var mark = Int(@traffic.mark_of(id, end - 1))
   slots_per_belt = @slots_per_belt
   @grid.edit_run(run.back, run.front, (edit cell) => {
     cell.set_lane(id)
-    cell.set_mark(traffic.mark_of(id, slot))
-    slot -= slots_per_belt
+    cell.set_mark(u16(mark))
+    mark = (mark +% slots_per_belt) & (tracks.most_slots - 1)  // Marks wrap.
   })
 }
