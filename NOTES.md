@@ -25,7 +25,6 @@ None.
 13. A refused replacement changes nothing.
 14. A fully stalled line sleeps, whatever is busy beside it, and moves in the first tick in which it
     has room.
-15. Pieces that have been removed don't slow a tick or an edit down by much.
 
 ## Other rules
 - A new merge tries north first, and then east, south and west.
