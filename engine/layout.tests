@@ -1,7 +1,5 @@
 import random { Rng }
-import ./pieces { Sorter, Splitter }
-
-fn at(x: Int, y: Int) -> Tile { Tile { x, y } }
+import ../tests/helpers { at, sorter, splitter }
 
 // Returns the number of belts in each lane, shortest first.
 fn Layout.lane_sizes(self) -> List<Int> {
@@ -65,8 +63,7 @@ test "lanes join again when a merge is removed, and their ids are reused" {
 
 test "a stalled splitter sleeps, and its item leaves in the tick that either way clears" {
   var layout = Layout(1, lane_limit: 1, lanes_per_page: 1)
-  splitter = Splitter { mode: each(pieces.SplitMode.all), first: :east, second: :south }
-  layout.lay(at(0, 0), :splitter(splitter))
+  layout.lay(at(0, 0), splitter(each(pieces.SplitMode.all), :east, :south))
   for step in 1..=3 {
     layout.lay(at(step, 0), :belt(:east))
     layout.lay(at(0, step), :belt(:south))
@@ -91,7 +88,7 @@ test "lanes join again when a belt is turned back, or takes a sorter's place" {
   }
 
   way = each(Direction.north, :south, :west)
-  other = each(Piece.belt(way), :sorter(Sorter { kind: 1, matching: way, others: :east }))
+  other = each(Piece.belt(way), sorter(1, way, :east))
   expect layout.replace(at(2, 0), other) == [] and layout.replace(at(2, 0), :belt(:east)) == []
   expect layout.lane_sizes() == [10] and layout.traffic.is_carousel(layout.cell(at(0, 0)).lane())
 }
@@ -105,8 +102,8 @@ fn any_line(edit rng: Rng, has_splitters: Bool, is_ring: Bool) -> List<(Tile, Pi
   for x in 0..line_length by 2 {
     fork: Piece = match rng.below(3) {
       0 => :belt(:east)
-      1 if has_splitters => :splitter(Splitter { mode: :even, first: :east, second: :south })
-      else => :sorter(Sorter { kind: 5, matching: :south, others: :east })
+      1 if has_splitters => splitter(:even, :east, :south)
+      else => sorter(5, :south, :east)
     }
 
     plan.extend([(at(x, 0), fork), (at(x + 1, 0), :belt(:east))])
@@ -130,18 +127,14 @@ fn Layout.disturb(edit self, edit rng: Rng, x: Int, has_splitters: Bool) {
   (tile, side) = (at(x, 0), at(x, -1))
   match rng.below(6) {
     0 => _ = @pick(@cell(tile), 0)
-    1 => _ = @replace(tile, :sorter(Sorter {
-      kind: u16(rng.between(8, 9)),
-      matching: :south,
-      others: :east,
-    }))
+    1 => _ = @replace(tile, sorter(u16(rng.between(8, 9)), :south, :east))
     2 => {
       _ = @remove(tile)
       @lay(tile, :belt(:east))
     }
     3 => _ = @pick(@cell(side), 0)
     4 if has_splitters => {
-      _ = @replace(side, :splitter(Splitter { mode: :overflow, first: :south, second: :north }))
+      _ = @replace(side, splitter(:overflow, :south, :north))
       _ = @put(@cell(side), 0, 1)
     }
     else => {

@@ -1,5 +1,6 @@
 import conveyor { Delivery, Direction, Factory }
-import ./drawing { at, drawn, run }
+import ./drawing { drawn }
+import ./helpers { at, run }
 
 test "an item takes one tick for each slot, in whatever order the belts were laid" {
   var factory = Factory()

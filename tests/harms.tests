@@ -1,8 +1,9 @@
 // What must never happen, checked without the plain version, which could share a misreading. Each
 // item has a kind of its own, so that it can be followed.
-import conveyor { Direction, Factory, Kind, Piece, Sorter, SplitMode, Splitter, Tile }
+import conveyor { Direction, Factory, Kind, Piece, SplitMode, Tile }
 import random { Rng }
-import ./drawing { at, drawn, run }
+import ./drawing { drawn }
+import ./helpers { at, run, sorter, splitter }
 
 const size = 6
 const slots = 2
@@ -12,16 +13,10 @@ fn any_piece(edit rng: Rng, has_splitters: Bool) -> Piece {
   way = Direction.all[if rng.chance(0.6) { rng.between(1, 2) } else { rng.below(4) }]
   match rng.below(12) {
     0 => :sink
-    1 => :sorter(Sorter {
-      kind: u16(rng.below(70)),
-      matching: Direction.all[rng.below(4)],
-      others: way,
-    })
-    2..=6 if has_splitters => :splitter(Splitter {
-      mode: SplitMode.all[rng.below(2)],
-      first: way,
-      second: way.turned(rng.between(1, 3)),
-    })
+    1 => sorter(u16(rng.below(70)), Direction.all[rng.below(4)], way)
+    2..=6 if has_splitters => {
+      splitter(SplitMode.all[rng.below(2)], way, way.turned(rng.between(1, 3)))
+    }
     else => :belt(way)
   }
 }
@@ -147,24 +142,24 @@ test "a splitter never holds an item, or passes up its favored way, while that s
     for delivery in factory.take_deliveries() { places[delivery.kind] = (delivery.sink, 0) }
 
     for (tile, piece) in plan {
-      :splitter(splitter) = piece else continue
+      :splitter(fork) = piece else continue
       kind = before.item_at(tile, slots - 1) else continue
-      ways = [splitter.first, splitter.second]
+      ways = [fork.first, fork.second]
       taken = ways.find_where(way => tile.neighbor(way) == places.get(kind)?.0) else {
         expect not ways.any(way => is_clear(factory, tile, way))
         continue
       }
 
-      favored = favors.get(tile) else splitter.first
+      favored = favors.get(tile) else fork.first
       expect ways[taken] == favored or not is_clear(factory, tile, favored)
-      if splitter.mode is :even { favors[tile] = ways[1 - taken] }
+      if fork.mode is :even { favors[tile] = ways[1 - taken] }
     }
   }
 }
 
 test "a merge starves neither a splitter that favors it, nor the belt beside that" {
   var factory = drawn([" v<", "##"]), entered = List<Kind>()
-  factory.lay(at(0, 0), :splitter(Splitter { mode: :overflow, first: :east, second: :south }))
+  factory.lay(at(0, 0), splitter(:overflow, :east, :south))
   for _ in 0..6 {
     for x in [0, 2] {
       if factory.item_at(at(x, 0), 0) is none { factory.put(at(x, 0), 0, u16(x)) }
@@ -254,12 +249,7 @@ test "a merge takes from two waiting inputs alternately, whatever is edited betw
     set_piece(edit factory, around[3], :belt(sides[3]), is_by_hand: rng.chance(0.5))
     for input in 0..2 {
       way = sides[input].opposite()
-      piece: Piece = if rng.chance(0.5) {
-        :belt(way)
-      } else {
-        :sorter(Sorter { kind: 9, matching: way, others: way })
-      }
-
+      piece: Piece = if rng.chance(0.5) { :belt(way) } else { sorter(9, way, way) }
       set_piece(edit factory, around[input], piece, is_by_hand: rng.chance(0.5))
       _ = factory.pick(around[input], slots - 1)
       factory.put(around[input], slots - 1, u16(input))

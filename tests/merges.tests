@@ -1,7 +1,7 @@
 // A belt at (0, 0) goes east to a sink. Its north input carries kind 1, its south input kind 2, if
 // it has one, and its west input kind 3.
-import conveyor { Factory, Kind, Piece, Sorter, Tile }
-import ./drawing { arrivals, at, run }
+import conveyor { Factory, Kind, Piece, Tile }
+import ./helpers { arrivals, at, run, sorter, top_up }
 
 const merge = at(0, 0)
 const sink = at(1, 0)
@@ -20,9 +20,7 @@ fn new_merge() -> Factory {
 
 fn fill_inputs(edit factory: Factory) {
   for index, tile in [north, south, west] {
-    if factory.piece_at(tile) is not none and factory.item_at(tile, 0) is none {
-      factory.put(tile, 0, u16(index + 1))
-    }
+    if factory.piece_at(tile) is not none { top_up(edit factory, tile, u16(index + 1)) }
   }
 }
 
@@ -122,8 +120,7 @@ test "an input whose item never waits when its turn comes gets nothing, as READM
   var factory = new_merge()
   factory.lay(south, :belt(:north))
   counts = shares(factory, (edit edited, tick) => {
-    sorter = Sorter { kind: if tick % 2 == 1 { 3 } else { 9 }, matching: :north, others: :east }
-    _ = edited.replace(west, :sorter(sorter))
+    _ = edited.replace(west, sorter(if tick % 2 == 1 { 3 } else { 9 }, :north, :east))
   })
 
   expect counts == [500, 499, 0]

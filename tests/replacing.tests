@@ -1,9 +1,6 @@
-import conveyor { Blame, Delivery, Direction, Factory, Kind, Piece, Sorter, Tile }
-import ./drawing { arrivals, at, drawn, feed, jam, run, splitter }
-
-fn sorter(kind: Kind, matching: Direction, others: Direction) -> Piece {
-  :sorter(Sorter { kind, matching, others })
-}
+import conveyor { Blame, Delivery, Direction, Factory, Kind, Piece, Tile }
+import ./drawing { drawn }
+import ./helpers { arrivals, at, feed, jam, run, sorter, splitter }
 
 test "a belt that's turned keeps its items in their slots, and sends them the new way" {
   var factory = drawn([">>#", " #"], 4)

@@ -1,10 +1,11 @@
-import conveyor { Factory, Sorter }
-import ./drawing { at, drawn, run }
+import conveyor { Factory }
+import ./drawing { drawn }
+import ./helpers { at, run, sorter }
 
 // Items of kind 1 turn south at (4, 0), and the others go on to a sink.
 fn sorting_line(kinds: [u16]) -> Factory {
   var factory = drawn([">>>> #"])
-  factory.lay(at(4, 0), :sorter(Sorter { kind: 1, matching: :south, others: :east }))
+  factory.lay(at(4, 0), sorter(1, :south, :east))
   for index, kind in kinds { factory.put(at(3 - index, 0), 0, kind) }
   factory
 }
@@ -26,7 +27,7 @@ test "an item whose way is blocked waits, and doesn't take the other" {
 
 test "a sorter takes one kind off a full loop, and the rest keep circling" {
   var factory = drawn(["> #", "^<"])
-  factory.lay(at(1, 0), :sorter(Sorter { kind: 1, matching: :east, others: :south }))
+  factory.lay(at(1, 0), sorter(1, :east, :south))
   for (x, y, kind) in [(1, 0, 2), (0, 0, 3), (0, 1, 1), (1, 1, 1)] {
     factory.put(at(x, y), 0, u16(kind))
   }

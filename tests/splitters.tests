@@ -1,11 +1,6 @@
 import conveyor { Blame, Direction, Factory, Kind, Piece, SplitMode, Tile }
-import ./drawing { arrivals, at, drawn, feed, jam, run, splitter }
-
-fn laid(plan: [(Int, Int, Piece)]) -> Factory {
-  var factory = Factory(slots_per_belt: 1)
-  for (x, y, piece) in plan { factory.lay(at(x, y), piece) }
-  factory
-}
+import ./drawing { drawn }
+import ./helpers { arrivals, at, feed, jam, laid, run, splitter, top_up }
 
 test "a splitter is laid, read back, filled, picked from and removed as a belt is" {
   piece = splitter(each(SplitMode.all), each(Direction.all), each(Direction.all))
@@ -194,7 +189,7 @@ test "a loop that's fed in every tick locks, unless it has an overflow splitter"
     if has_splitter { splitter(:overflow, :south, :east) } else { :belt(:south) },
   )
   for tick in 1..=40 {
-    if factory.item_at(at(0, 0), 0) is none { factory.put(at(0, 0), 0, 0) }
+    top_up(edit factory, at(0, 0), 0)
     factory.tick()
     expect factory.jams().any(each => each.cause is :gridlock) == (not has_splitter and tick > 4)
   }
