@@ -24,17 +24,6 @@ test "belts that face each other pass nothing" {
   expect factory.pick(at(1, 0), 0) is none and factory.pick(at(0, 0), 0) == 7
 }
 
-test "a merge alternates even when room only comes now and then" {
-  var factory = drawn([">>>v<<<", "   v   "])
-  for x in [0, 1, 2, 4, 5, 6] { factory.put(at(x, 0), 0, u16(x)) }
-  pause = each(1, 2, 3, 4)
-  expect run(edit factory, 2) == []
-  for expected in [4, 2, 5, 1, 6, 0] {
-    expect factory.pick(at(3, 1), 0) == u16(expected)
-    expect run(edit factory, pause) == []
-  }
-}
-
 test "removing a belt returns its items, and the line runs again once it's back" {
   var factory = drawn([">>>#"], 2)
   for position in 0..6 {

@@ -1,50 +1,9 @@
-// What must never happen, checked without the plain version, which could share a misreading. Each
-// item has a kind of its own, so that it can be followed.
-import conveyor { Direction, Factory, Kind, Piece, SplitMode, Tile }
-import random { Rng }
-import ./drawing { drawn }
-import ./helpers { at, run, sorter, splitter }
-
-const size = 6
-const slots = 2
-
-// Most belts go east or south, so that there are long lines as well as merges and loops.
-fn any_piece(edit rng: Rng, has_splitters: Bool) -> Piece {
-  way = Direction.all[if rng.chance(0.6) { rng.between(1, 2) } else { rng.below(4) }]
-  match rng.below(12) {
-    0 => :sink
-    1 => sorter(u16(rng.below(70)), Direction.all[rng.below(4)], way)
-    2..=6 if has_splitters => {
-      splitter(SplitMode.all[rng.below(2)], way, way.turned(rng.between(1, 3)))
-    }
-    else => :belt(way)
-  }
-}
-
-fn any_plan(edit rng: Rng, has_splitters: Bool) -> List<(Tile, Piece)> {
-  List.filled_by(
-    size * size,
-    index => (at(index % size, index / size), any_piece(edit rng, has_splitters)),
-  )
-}
-
-fn every_slot(factory: Factory) -> List<(Tile, Int)> {
-  List
-    .filled_by(size * size, index => at(index % size, index / size))
-    .filter(tile => factory.piece_at(tile) is some(:belt(_) | :sorter(_) | :splitter(_)))
-    .flat_map(tile => List.filled_by(slots, slot => (tile, slot)))
-}
-
-// Lays a plan, and fills three slots in every four.
-fn built(plan: [(Tile, Piece)]) -> Factory {
-  var factory = Factory(slots)
-  for (tile, piece) in plan { factory.lay(tile, piece) }
-  for index, (tile, slot) in every_slot(factory) {
-    if index % 4 > 0 { factory.put(tile, slot, u16(index)) }
-  }
-
-  factory
-}
+// What must never happen, checked without the plain version, which could share a misreading.
+// merges.tests does the same for a merge's turns.
+import conveyor { Direction, Factory, Kind, Piece, Tile }
+import random
+import ./helpers { at }
+import ./plans { any_piece, any_piece_or_none, any_plan, built, every_slot, set_piece, size, slots }
 
 fn whereabouts(factory: Factory) -> Map<Kind, (Tile, Int)> {
   var found = Map<Kind, (Tile, Int)>()
@@ -104,24 +63,6 @@ test "the order of building makes no difference" (seed: u64) {
   }
 }
 
-test "relaying the belts near a merge doesn't give either input an extra turn" {
-  var factory = drawn([">>v<<", "  v", "  v", "  #"]), entered = List<Kind>()
-  edited = each(at(0, 0), at(4, 0), at(2, 1), at(2, 2))
-  piece = factory.piece_at(edited) else panic("it was drawn")
-  for _ in 0..6 {
-    for x in [1, 3] {
-      if factory.item_at(at(x, 0), 0) is none { factory.put(at(x, 0), 0, u16(x)) }
-    }
-
-    _ = factory.remove(edited)
-    factory.lay(edited, piece)
-    _ = run(edit factory, 1)
-    entered.push(factory.item_at(at(2, 0), 0) else panic("both inputs were waiting"))
-  }
-
-  expect entered == [3, 1, 3, 1, 3, 1]
-}
-
 // Returns whether a way leads to a sink, or to an empty slot that items can enter from this side.
 fn is_clear(factory: Factory, tile: Tile, way: Direction) -> Bool {
   next = at(tile.x + way.dx, tile.y + way.dy)
@@ -157,21 +98,6 @@ test "a splitter never holds an item, or passes up its favored way, while that s
   }
 }
 
-test "a merge starves neither a splitter that favors it, nor the belt beside that" {
-  var factory = drawn([" v<", "##"]), entered = List<Kind>()
-  factory.lay(at(0, 0), splitter(:overflow, :east, :south))
-  for _ in 0..6 {
-    for x in [0, 2] {
-      if factory.item_at(at(x, 0), 0) is none { factory.put(at(x, 0), 0, u16(x)) }
-    }
-
-    factory.tick()
-    entered.push(factory.item_at(at(1, 0), 0) else panic("both inputs were waiting"))
-  }
-
-  expect entered == [2, 0, 2, 0, 2, 0]
-}
-
 test "a replacement moves no item, and only a sink returns any" (seed: u64) {
   set_time_limit(120s)
   var rng = random.new(seed), factory = built(any_plan(edit rng, each(false, true)))
@@ -204,61 +130,6 @@ test "a factory that's made by replacing runs like one that was laid, even if it
     replaced.tick()
     expect laid.take_deliveries() == replaced.take_deliveries()
     expect laid.jams() == replaced.jams() and whereabouts(laid) == whereabouts(replaced)
-  }
-}
-
-// Leaves a tile with a piece or with none, by replacing what's there or by removing it first.
-fn set_piece(edit factory: Factory, tile: Tile, piece: Piece?, is_by_hand: Bool) {
-  if factory.piece_at(tile) is not none {
-    if not is_by_hand and piece is some(next) {
-      _ = factory.replace(tile, next)
-      return
-    }
-
-    _ = factory.remove(tile)
-  }
-
-  if piece is some(next) { factory.lay(tile, next) }
-}
-
-fn any_piece_or_none(edit rng: Rng) -> Piece? {
-  if rng.chance(0.2) { none } else { any_piece(edit rng, true) }
-}
-
-test "a merge takes from two waiting inputs alternately, whatever is edited between ticks" (
-  seed: u64,
-) {
-  set_time_limit(120s)
-  var rng = random.new(seed), factory = built(any_plan(edit rng, true)), last: Kind? = none
-  var sides = copy Direction.all
-  rng.shuffle(edit sides)
-  merge = at(2, 2)
-  around = sides.map(side => at(merge.x + side.dx, merge.y + side.dy))
-  for _ in 0..12 {
-    // Anything can be done, but for removing the merge's own piece or making it a sink.
-    for _ in 0..rng.below(8) {
-      tile = at(rng.between(1, 3), rng.between(0, 4))
-      piece = any_piece_or_none(edit rng)
-      if tile != merge or piece is not (none | some(:sink)) {
-        set_piece(edit factory, tile, piece, is_by_hand: tile != merge and rng.chance(0.5))
-      }
-    }
-
-    // Then two inputs are put back, with an item waiting on each and room for one.
-    _ = factory.replace(merge, :belt(sides[2]))
-    set_piece(edit factory, around[3], :belt(sides[3]), is_by_hand: rng.chance(0.5))
-    for input in 0..2 {
-      way = sides[input].opposite()
-      piece: Piece = if rng.chance(0.5) { :belt(way) } else { sorter(9, way, way) }
-      set_piece(edit factory, around[input], piece, is_by_hand: rng.chance(0.5))
-      _ = factory.pick(around[input], slots - 1)
-      factory.put(around[input], slots - 1, u16(input))
-    }
-
-    _ = factory.pick(merge, 0)
-    factory.tick()
-    served = factory.item_at(merge, 0)
-    expect served is not none and served != replace(edit last, served)
   }
 }
 

@@ -1,8 +1,12 @@
+// Whose turn it is at a merge, and how that lasts through edits.
+import conveyor { Direction, Factory, Kind, Piece, Tile }
+import random
+import ./drawing { drawn }
+import ./helpers { arrivals, at, feed, run, sorter, splitter, top_up }
+import ./plans { any_piece_or_none, any_plan, built, set_piece, slots }
+
 // A belt at (0, 0) goes east to a sink. Its north input carries kind 1, its south input kind 2, if
 // it has one, and its west input kind 3.
-import conveyor { Factory, Kind, Piece, Tile }
-import ./helpers { arrivals, at, run, sorter, top_up }
-
 const merge = at(0, 0)
 const sink = at(1, 0)
 const north = at(0, -1)
@@ -124,4 +128,117 @@ test "an input whose item never waits when its turn comes gets nothing, as READM
   })
 
   expect counts == [500, 499, 0]
+}
+
+test "a merge alternates even when room only comes now and then" {
+  var factory = drawn([">>>v<<<", "   v   "])
+  for x in [0, 1, 2, 4, 5, 6] { factory.put(at(x, 0), 0, u16(x)) }
+  pause = each(1, 2, 3, 4)
+  expect run(edit factory, 2) == []
+  for expected in [4, 2, 5, 1, 6, 0] {
+    expect factory.pick(at(3, 1), 0) == u16(expected)
+    expect run(edit factory, pause) == []
+  }
+}
+
+test "a merge offers a place that a splitter turns down to its next side, in the same tick" {
+  var factory = drawn([" #", "v", "#"])
+  factory.lay(at(0, 0), splitter(:even, :east, :south))
+  factory.lay(at(-1, 1), :belt(:east))
+  for kind in [u16(1), 2] {
+    factory.put(at(-1, 1), 0, kind + 10)
+    feed(edit factory, [kind])
+  }
+
+  expect factory.item_at(at(-1, 1), 0) == 12
+  feed(edit factory, [3])
+  factory.tick()
+  expect arrivals(factory, at(1, 0)) == [(1, 1), (3, 3)]
+  expect arrivals(factory, at(0, 2)) == [(2, 11), (3, 2), (4, 12)]
+}
+
+// Ticks with an item waiting on both sides of the merge at (x, 0), and returns the x that it took
+// from.
+fn next_served(edit factory: Factory, x: Int) -> Kind {
+  for input in [x - 1, x + 1] { top_up(edit factory, at(input, 0), u16(input)) }
+  factory.tick()
+  factory.item_at(at(x, 0), 0) else panic("both inputs were waiting")
+}
+
+test "a merge starves neither a splitter that favors it, nor the belt beside that" {
+  var factory = drawn([" v<", "##"])
+  factory.lay(at(0, 0), splitter(:overflow, :east, :south))
+  for expected in [2, 0, 2, 0, 2, 0] { expect next_served(edit factory, 1) == expected }
+}
+
+test "relaying the belts near a merge doesn't give either input an extra turn" {
+  var factory = drawn([">>v<<", "  v", "  v", "  #"])
+  edited = each(at(0, 0), at(4, 0), at(2, 1), at(2, 2))
+  for expected in [3, 1, 3, 1, 3, 1] {
+    // The items are already waiting when the belt is laid again.
+    for x in [1, 3] { top_up(edit factory, at(x, 0), u16(x)) }
+    lay_again(edit factory, edited)
+    expect next_served(edit factory, 2) == expected
+  }
+}
+
+test "a merge still alternates if it, or an input, is a sorter whose kind changes in every tick" {
+  var factory = drawn([">v<", " #"]), served = List<Kind>()
+  (x, way) = each((0, Direction.east), (1, :south), (2, :west))
+  for kind in 10..16 {
+    expect factory.replace(at(x, 0), sorter(u16(kind), :north, way)) == []
+    served.push(next_served(edit factory, 1))
+  }
+
+  expect served == [2, 0, 2, 0, 2, 0]
+}
+
+test "a merge keeps its turn while a replacement leaves it one input, but not as a sink" {
+  var factory = drawn([">v<", " #"])
+
+  // A belt's lane is joined to the one ahead while it's the only input, and a sorter's isn't.
+  _ = factory.replace(at(2, 0), each(Piece.belt(:west), sorter(9, :north, :west)))
+  (x, other) = each((0, Piece.belt(:north)), (0, :sink), (1, :belt(:west)), (1, :sink))
+  piece = factory.piece_at(at(x, 0)) else panic("it was drawn")
+  expect next_served(edit factory, 1) == 2
+  _ = factory.replace(at(x, 0), other)
+  _ = factory.replace(at(x, 0), piece)
+  expect next_served(edit factory, 1) == if x == 1 and other is :sink { 2 } else { 0 }
+}
+
+test "a merge takes from two waiting inputs alternately, whatever is edited between ticks" (
+  seed: u64,
+) {
+  set_time_limit(120s)
+  var rng = random.new(seed), factory = built(any_plan(edit rng, true)), last: Kind? = none
+  var sides = copy Direction.all
+  rng.shuffle(edit sides)
+  center = at(2, 2)
+  around = sides.map(side => at(center.x + side.dx, center.y + side.dy))
+  for _ in 0..12 {
+    // Anything can be done, but for removing the merge's own piece or making it a sink.
+    for _ in 0..rng.below(8) {
+      tile = at(rng.between(1, 3), rng.between(0, 4))
+      piece = any_piece_or_none(edit rng)
+      if tile != center or piece is not (none | some(:sink)) {
+        set_piece(edit factory, tile, piece, is_by_hand: tile != center and rng.chance(0.5))
+      }
+    }
+
+    // Then two inputs are put back, with an item waiting on each and room for one.
+    _ = factory.replace(center, :belt(sides[2]))
+    set_piece(edit factory, around[3], :belt(sides[3]), is_by_hand: rng.chance(0.5))
+    for input in 0..2 {
+      way = sides[input].opposite()
+      piece: Piece = if rng.chance(0.5) { :belt(way) } else { sorter(9, way, way) }
+      set_piece(edit factory, around[input], piece, is_by_hand: rng.chance(0.5))
+      _ = factory.pick(around[input], slots - 1)
+      factory.put(around[input], slots - 1, u16(input))
+    }
+
+    _ = factory.pick(center, 0)
+    factory.tick()
+    served = factory.item_at(center, 0)
+    expect served is not none and served != replace(edit last, served)
+  }
 }

@@ -1,4 +1,4 @@
-import conveyor { Blame, Delivery, Direction, Factory, Kind, Piece, Tile }
+import conveyor { Blame, Delivery, Kind, Tile }
 import ./drawing { drawn }
 import ./helpers { arrivals, at, feed, jam, run, sorter, splitter }
 
@@ -82,39 +82,4 @@ test "a belt of 2,000 slots becomes a splitter, with its items where they were" 
   expect factory.replace(at(0, 0), piece) == [] and factory.piece_at(at(0, 0)) == piece
   for _ in 0..2000 { factory.tick() }
   expect arrivals(factory, at(0, 1)) == [(1, 1), (1000, 2), (2000, 3)]
-}
-
-// Ticks with an item waiting on both sides of the merge at (1, 0), and returns the x that it took
-// from.
-fn next_served(edit factory: Factory) -> Kind {
-  for x in [0, 2] {
-    if factory.item_at(at(x, 0), 0) is none { factory.put(at(x, 0), 0, u16(x)) }
-  }
-
-  factory.tick()
-  factory.item_at(at(1, 0), 0) else panic("both inputs were waiting")
-}
-
-test "a merge still alternates if it, or an input, is a sorter whose kind changes in every tick" {
-  var factory = drawn([">v<", " #"]), served = List<Kind>()
-  (x, way) = each((0, Direction.east), (1, :south), (2, :west))
-  for kind in 10..16 {
-    expect factory.replace(at(x, 0), sorter(u16(kind), :north, way)) == []
-    served.push(next_served(edit factory))
-  }
-
-  expect served == [2, 0, 2, 0, 2, 0]
-}
-
-test "a merge keeps its turn while a replacement leaves it one input, but not as a sink" {
-  var factory = drawn([">v<", " #"])
-
-  // A belt's lane is joined to the one ahead while it's the only input, and a sorter's isn't.
-  _ = factory.replace(at(2, 0), each(Piece.belt(:west), sorter(9, :north, :west)))
-  (x, other) = each((0, Piece.belt(:north)), (0, :sink), (1, :belt(:west)), (1, :sink))
-  piece = factory.piece_at(at(x, 0)) else panic("it was drawn")
-  expect next_served(edit factory) == 2
-  _ = factory.replace(at(x, 0), other)
-  _ = factory.replace(at(x, 0), piece)
-  expect next_served(edit factory) == if x == 1 and other is :sink { 2 } else { 0 }
 }

@@ -59,22 +59,6 @@ test "an overflow splitter only uses its second way while the first is blocked" 
   expect arrivals(factory, at(3, 0)) == [(5, 1), (6, 2), (7, 5)]
 }
 
-test "a merge offers a place that a splitter turns down to its next side, in the same tick" {
-  var factory = drawn([" #", "v", "#"])
-  factory.lay(at(0, 0), splitter(:even, :east, :south))
-  factory.lay(at(-1, 1), :belt(:east))
-  for kind in [u16(1), 2] {
-    factory.put(at(-1, 1), 0, kind + 10)
-    feed(edit factory, [kind])
-  }
-
-  expect factory.item_at(at(-1, 1), 0) == 12
-  feed(edit factory, [3])
-  factory.tick()
-  expect arrivals(factory, at(1, 0)) == [(1, 1), (3, 3)]
-  expect arrivals(factory, at(0, 2)) == [(2, 11), (3, 2), (4, 12)]
-}
-
 test "two splitters and two merges make a balancer" {
   var factory = laid([
     (0, 0, splitter(:even, :east, :south)),
