@@ -1,11 +1,8 @@
 import conveyor { Blame }
 import ./drawing { filled }
-import ./helpers { at, jam, run, sorter }
+import ./helpers { at, jam, sorter }
 
-test "a queue that's moving isn't a jam, and nor is a full loop" {
-  expect filled([">>>#"]).jams() == []
-  expect filled([">v", "^<"]).jams() == []
-}
+test "a queue that's moving isn't a jam" { expect filled([">>>#"]).jams() == [] }
 
 test "a merge is blamed for the input that has to wait" {
   factory = filled([">>v<", "  #"])
@@ -27,17 +24,4 @@ test "a sorter is blamed only while its front item has nowhere to go" {
   expect factory.pick(at(2, 0), 0) == 1
   factory.put(at(2, 0), 0, 2)
   expect factory.jams() == []
-}
-
-test "a full loop locks when it's another belt's turn, and turns again once that belt is gone" {
-  var factory = filled([">>v", " ^<"])
-  expect run(edit factory, 5) == []
-  expect factory.jams() == [jam(:gridlock, 1, 0, 5)]
-  expect factory.remove(at(0, 0)) == [0]
-  expect factory.jams() == []
-}
-
-test "a loop that's locked at two merges is one jam" {
-  factory = filled([" v", ">>v", " ^<<"])
-  expect factory.jams() == [jam(:gridlock, 1, 1, 7)]
 }

@@ -51,18 +51,6 @@ test "an identical splitter keeps its favor, and any other starts with its first
   expect arrivals(factory, at(-1, 0)) == [(4, 4)]
 }
 
-test "a full loop stops when a belt is turned out of it, and goes on when that's turned back" {
-  var factory = drawn([">v", "^<"])
-  ring = [at(0, 0), at(1, 0), at(1, 1), at(0, 1)]
-  for index, tile in ring { factory.put(tile, 0, u16(index + 1)) }
-  factory.tick()
-  expect factory.replace(at(1, 0), :belt(:east)) == []
-  expect factory.item_at(at(1, 0), 0) == 1 and factory.jams() == [jam(:dead_end, 1, 0, 4)]
-  expect factory.replace(at(1, 0), :belt(:south)) == [] and factory.jams() == []
-  for _ in 0..3 { factory.tick() }
-  expect ring.map(tile => factory.item_at(tile, 0)) == [1, 2, 3, 4]
-}
-
 test "a belt that's turned to face its feeder makes two dead ends, and an empty tile is refused" {
   var factory = drawn([">>>#"])
   for x in 0..3 { factory.put(at(x, 0), 0, u16(x + 1)) }

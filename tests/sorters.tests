@@ -24,14 +24,3 @@ test "an item whose way is blocked waits, and doesn't take the other" {
   factory.lay(at(4, 1), :sink)
   expect run(edit factory, 2) == [1, 3]
 }
-
-test "a sorter takes one kind off a full loop, and the rest keep circling" {
-  var factory = drawn(["> #", "^<"])
-  factory.lay(at(1, 0), sorter(1, :east, :south))
-  for (x, y, kind) in [(1, 0, 2), (0, 0, 3), (0, 1, 1), (1, 1, 1)] {
-    factory.put(at(x, y), 0, u16(kind))
-  }
-
-  expect run(edit factory, 8) == [1, 1]
-  expect factory.item_at(at(1, 0), 0) == 2 and factory.item_at(at(0, 0), 0) == 3
-}

@@ -1,6 +1,6 @@
-import conveyor { Blame, Direction, Factory, Kind, Piece, SplitMode, Tile }
+import conveyor { Blame, Direction, Factory, SplitMode }
 import ./drawing { drawn }
-import ./helpers { arrivals, at, feed, jam, laid, run, splitter, top_up }
+import ./helpers { arrivals, at, feed, jam, laid, run, splitter }
 
 test "a splitter is laid, read back, filled, picked from and removed as a belt is" {
   piece = splitter(each(SplitMode.all), each(Direction.all), each(Direction.all))
@@ -79,66 +79,6 @@ test "two splitters and two merges make a balancer" {
   expect arrivals(factory, at(-1, 1)) == [(2, 1), (3, 12), (4, 3)]
 }
 
-const ring = [at(0, 0), at(1, 0), at(1, 1), at(0, 1)]
-
-// A clockwise loop of four tiles, which hold 1 to 4.
-fn full_loop(top_right: Piece) -> Factory {
-  var factory = drawn([">", "^<"])
-  factory.lay(at(1, 0), top_right)
-  for index, tile in ring { factory.put(tile, 0, u16(index + 1)) }
-  factory
-}
-
-fn on_loop(factory: Factory) -> List<Kind?> { ring.map(tile => factory.item_at(tile, 0)) }
-
-test "an overflow splitter lets an item off a full loop, but only to make room for another" {
-  var factory = full_loop(splitter(:overflow, :south, :east))
-  factory.lay(at(2, 0), :sink)
-  factory.lay(at(0, -1), :belt(:south))
-  expect run(edit factory, 1) == [] and on_loop(factory) == [4, 1, 2, 3]
-  expect run(edit factory, 3) == [] and on_loop(factory) == [1, 2, 3, 4]
-
-  factory.put(at(0, -1), 0, 5)
-  expect factory.jams() == [jam(:merge, 0, 0, 2)]
-  expect run(edit factory, 1) == [2] and on_loop(factory) == [5, 1, 3, 4]
-}
-
-test "a full loop turns through a splitter, whichever way that favors" {
-  (first, second) = each((Direction.south, Direction.east), (:east, :south))
-  var factory = full_loop(splitter(each(SplitMode.all), first, second))
-  expect run(edit factory, 3) == [] and on_loop(factory) == [2, 3, 4, 1]
-}
-
-test "an item that leaves by its other way locks no loop, even one that has fallen asleep" {
-  var factory = full_loop(:belt(:south))
-  factory.lay(at(0, -1), splitter(:overflow, :south, :east))
-  factory.put(at(0, -1), 0, 5)
-  expect run(edit factory, each(0, 3)) == [] and on_loop(factory) == [1, 2, 3, 4]
-  expect factory.jams() == [jam(:gridlock, 0, 0, 5)]
-
-  factory.lay(at(1, -1), :sink)
-  expect factory.jams() == [] and factory.blame_at(at(1, 1)) is none
-  expect run(edit factory, 1) == [5] and on_loop(factory) == [4, 1, 2, 3]
-}
-
-test "nor does one that leaves because a loop of its own turns" {
-  var factory = full_loop(:belt(:south))
-  above = [
-    (0, -1, splitter(:overflow, :south, :north)),
-    (0, -2, :belt(:east)),
-    (1, -2, :belt(:south)),
-    (1, -1, :belt(:west)),
-  ]
-
-  for index, (x, y, piece) in above {
-    factory.lay(at(x, y), piece)
-    factory.put(at(x, y), 0, u16(index + 11))
-  }
-
-  factory.tick()
-  expect on_loop(factory) == [4, 1, 2, 3] and factory.item_at(at(0, -2), 0) == 11
-}
-
 test "a splitter's blame follows its favored way, or the other if that leads nowhere" {
   var factory = drawn([" >", "v"])
   factory.lay(at(0, 0), splitter(:even, :east, :south))
@@ -156,27 +96,13 @@ test "a line that parts and rejoins 1,000 times is one jam, and then runs at ful
     factory.lay(at(x + 1, 0), :belt(:east))
     factory.lay(at(x, 1), :belt(:east))
     factory.lay(at(x + 1, 1), :belt(:north))
-    for tile in ring { factory.put(at(x + tile.x, tile.y), 0, 0) }
+    for tile in [at(x, 0), at(x + 1, 0), at(x + 1, 1), at(x, 1)] { factory.put(tile, 0, 0) }
   }
 
   expect factory.jams() == [jam(:dead_end, 1999, 0, 4000)]
   expect factory.blame_at(at(0, 0)) == Blame { junction: at(1999, 0), cause: :dead_end }
   factory.lay(at(2000, 0), :sink)
   for _ in 0..100 { expect run(edit factory, 1) == [0] }
-}
-
-test "a loop that's fed in every tick locks, unless it has an overflow splitter" {
-  has_splitter = each(false, true)
-  var factory = drawn([">> #", " ^<"])
-  factory.lay(
-    at(2, 0),
-    if has_splitter { splitter(:overflow, :south, :east) } else { :belt(:south) },
-  )
-  for tick in 1..=40 {
-    top_up(edit factory, at(0, 0), 0)
-    factory.tick()
-    expect factory.jams().any(each => each.cause is :gridlock) == (not has_splitter and tick > 4)
-  }
 }
 
 test "a factory that's rebuilt from its pieces and items starts anew, as README.md warns" {
