@@ -1,41 +1,50 @@
 // Plays at random on a small, crowded grid, and compares each step with the plain version.
 import random { Rng }
 import ./engine/shortcuts
+import ./tests/helpers { sorter, splitter }
 import ./tests/plain { Plain, Spot, beside }
 
-type Game {
-  factory: Factory,
-  plain: Plain,
-  rng: Rng,
+// What a test chooses about its game.
+data Setup {
+  slots_per_belt: Int = 1,
+
+  // A short limit ends lanes in places where the real one would take a very large grid.
+  lane_limit: Int = 1024,
+  lanes_per_page: Int = 64,
+
   grid_size: Int = 5,
   longest_run: Int = 2,
 
-  // One more of these comes into use every ten steps.
+  // A game starts with the first few of these, and one more comes into use every ten steps.
   kinds: List<Kind> = [0, 1, 2, 3, 4],
-  kinds_in_use: Int = 5,
+  kinds_at_first: Int = 5,
 
   has_splitters: Bool = false,
   has_replacements: Bool = false,
 }
 
-// A short limit on lanes ends them in places where the real one would take a very large grid. For
-// the same reason, most games make shortcuts for lines of any length.
-fn Game.new(seed: u64, slots_per_belt: Int, lane_limit: Int, lanes_per_page: Int = 64) -> Game {
+type Game { setup: Setup, factory: Factory, plain: Plain, rng: Rng, kinds_in_use: Int }
+
+fn Game.new(seed: u64, take setup: Setup) -> Game {
+  // The lines on a small grid are short, so most games make shortcuts for lines of any length.
   plain_steps = [0, 0, 0, 1, shortcuts.usual_plain_steps][seed % 5]
+  layout = Layout(setup.slots_per_belt, setup.lane_limit, setup.lanes_per_page, plain_steps)
   Game {
-    factory: Factory { layout: Layout(slots_per_belt, lane_limit, lanes_per_page, plain_steps) },
-    plain: Plain { slots_per_belt },
+    factory: Factory { layout },
+    plain: Plain { slots_per_belt: setup.slots_per_belt },
     rng: random.new(seed),
+    kinds_in_use: setup.kinds_at_first,
+    setup,
   }
 }
 
 fn Game.any_tile(edit self) -> Tile {
-  Tile { x: @rng.below(@grid_size), y: @rng.below(@grid_size) }
+  Tile { x: @rng.below(@setup.grid_size), y: @rng.below(@setup.grid_size) }
 }
 
 fn Game.any_direction(edit self) -> Direction { Direction.all[@rng.below(4)] }
 
-fn Game.any_kind(edit self) -> Kind { @kinds[@rng.below(@kinds_in_use)] }
+fn Game.any_kind(edit self) -> Kind { @setup.kinds[@rng.below(@kinds_in_use)] }
 
 fn Game.has_belt(self, tile: Tile) -> Bool { (@plain.pieces.get(tile) else :sink) is not :sink }
 
@@ -72,8 +81,8 @@ fn Game.any_replacement(edit self, tile: Tile) -> Piece {
   match @rng.below(12) {
     0 => :sink
     1 => @plain.pieces.get(tile) else :sink
-    2..=3 => :sorter(Sorter { kind: @any_kind(), matching: ways[1], others: ways[0] })
-    4..=6 if @has_splitters => {
+    2..=3 => sorter(@any_kind(), ways[1], ways[0])
+    4..=6 if @setup.has_splitters => {
       @rng.shuffle(edit ways)
       @any_splitter(ways)
     }
@@ -85,7 +94,7 @@ fn Game.any_replacement(edit self, tile: Tile) -> Piece {
 fn Game.lay_sorter(edit self, tile: Tile) {
   others = if @plain.pieces.get(tile) is some(:belt(way)) { way } else { @any_direction() }
   @remove(tile)
-  @lay(tile, :sorter(Sorter { kind: @any_kind(), matching: @any_direction(), others }))
+  @lay(tile, sorter(@any_kind(), @any_direction(), others))
 }
 
 // Likewise, one of a splitter's ways is that of the belt that it replaces.
@@ -97,13 +106,18 @@ fn Game.lay_splitter(edit self, tile: Tile) {
 }
 
 fn Game.any_splitter(edit self, ways: [Direction]) -> Piece {
-  :splitter(Splitter { mode: SplitMode.all[@rng.below(2)], first: ways[0], second: ways[1] })
+  splitter(SplitMode.all[@rng.below(2)], ways[0], ways[1])
 }
 
-// Covers the grid with belts and splitters that all lead somewhere if they can, which makes many
-// loops that share merges.
-fn Game.lay_mesh(edit self, splitter_share: F64) {
-  var tiles = List.filled_by(@grid_size.pow(2), n => Tile { x: n % @grid_size, y: n / @grid_size })
+// Covers the grid with belts that all lead somewhere if they can, which makes many loops that share
+// merges. In a game with splitters, about `share` of them are splitters.
+fn Game.lay_mesh(edit self, share: F64) {
+  splitter_share = if @setup.has_splitters { share } else { 0.0 }
+  var tiles = List.filled_by(@setup.grid_size.pow(2), n => Tile {
+    x: n % @setup.grid_size,
+    y: n / @setup.grid_size,
+  })
+
   @rng.shuffle(edit tiles)
   for tile in tiles {
     var ways = Direction.all.filter(way => {
@@ -122,7 +136,7 @@ fn Game.lay_mesh(edit self, splitter_share: F64) {
 // Turning right at every corner makes a loop.
 fn Game.lay_path(edit self, is_loop: Bool) {
   var tile = @any_tile(), direction = @any_direction()
-  length = @rng.between(1, @longest_run)
+  length = @rng.between(1, @setup.longest_run)
   for _ in 0..4 {
     for _ in 0..length {
       @lay(tile, :belt(direction))
@@ -184,8 +198,8 @@ fn Game.step(edit self) {
     8..=10 => @pick(spot)
     11..=14 => @remove(tile)
     15..=16 => @lay_sorter(tile)
-    17..=20 if @has_splitters => @lay_splitter(tile)
-    21..=30 if @has_replacements => @replace(tile, @any_replacement(tile))
+    17..=20 if @setup.has_splitters => @lay_splitter(tile)
+    21..=30 if @setup.has_replacements => @replace(tile, @any_replacement(tile))
     else => @tick()
   }
 }
@@ -219,7 +233,7 @@ fn Game.play(edit self, steps: Size) {
   @lay_path(false)
   for step in 0..steps {
     @step()
-    if step % 10 == 9 { @kinds_in_use = min(@kinds_in_use + 1, @kinds.size) }
+    if step % 10 == 9 { @kinds_in_use = min(@kinds_in_use + 1, @setup.kinds.size) }
     @compare()
 
     // The plain version follows every item to the end of its jam, which is slow on long belts.
@@ -236,43 +250,45 @@ fn Game.play_slowly(edit self, steps: Size) {
   }
 }
 
-test "a factory does just what the plain version does" (seed: u64) {
+test "a small factory matches the plain version" (seed: u64) {
   set_time_limit(120s)
   slots = 1 + Int(seed % 3)
-  var game = Game(seed, slots, slots * each(1, 3, 100))
+  var game = Game(seed, Setup { slots_per_belt: slots, lane_limit: slots * each(1, 3, 100) })
   game.play(80)
 }
 
-test "so does one whose lanes span several words" {
+test "a factory whose lanes span several words matches the plain version" {
   set_time_limit(120s)
-  var game = Game(u64(each(0..4)), each(21, 32, 65), 1024)
+  var game = Game(u64(each(0..4)), Setup { slots_per_belt: each(21, 32, 65) })
   game.play(100)
 }
 
-test "and one whose belts are each longer than a lane" (seed: u64) {
+test "a factory whose belts are each longer than a lane matches the plain version" (seed: u64) {
   set_time_limit(120s)
-  var game = Game(seed, 3 + Int(seed % 2), each(1, 2))
+  var game = Game(seed, Setup { slots_per_belt: 3 + Int(seed % 2), lane_limit: each(1, 2) })
   game.play(60)
 }
 
-test "and one whose kinds grow wider while it runs" (seed: u64) {
+test "a factory whose kinds grow wider while it runs matches the plain version" (seed: u64) {
   set_time_limit(120s)
-  var game = Game(seed, 2, 1024)
-  (game.kinds, game.kinds_in_use) = ([0, 3, 4, 15, 16, 255, 256, 65_535], 2)
+  var game = Game(seed, Setup {
+    slots_per_belt: 2,
+    kinds: [0, 3, 4, 15, 16, 255, 256, 65_535],
+    kinds_at_first: 2,
+  })
+
   game.play(80)
 }
 
-test "and one whose lanes grow to the real limit, and move from page to page" {
+test "a factory whose lanes grow to the real limit, and change pages, matches the plain version" {
   set_time_limit(120s)
-  var game = Game(u64(each(0..4)), 30, 1024)
-  (game.grid_size, game.longest_run) = (3, 12)
+  var game = Game(u64(each(0..4)), Setup { slots_per_belt: 30, grid_size: 3, longest_run: 12 })
   game.play(60)
 }
 
-test "and one with several pages of lanes and sinks, across several chunks" {
+test "a factory with several pages of lanes and sinks, in several chunks, matches the plain version" {
   set_time_limit(120s)
-  var game = Game(u64(each(0..3)), 1, 1024)
-  game.grid_size = 20
+  var game = Game(u64(each(0..3)), Setup { grid_size: 20 })
   for _ in 0..100 { game.lay(game.any_tile(), :sink) }
   for _ in 0..60 { game.lay_path(game.rng.chance(0.3)) }
   for _ in 0..4 {
@@ -281,20 +297,25 @@ test "and one with several pages of lanes and sinks, across several chunks" {
   }
 }
 
-test "and one with a page for each lane, where no lane can hide another's missed wake" (seed: u64) {
+// No lane can hide another's missed wake here.
+test "a factory with a page for each lane matches the plain version" (seed: u64) {
   set_time_limit(120s)
   slots = 1 + Int(seed % 2)
-  var game = Game(seed, slots, slots * each(1, 100), lanes_per_page: 1)
-  game.grid_size = 4
+  var game = Game(seed, Setup {
+    slots_per_belt: slots,
+    lane_limit: slots * each(1, 100),
+    lanes_per_page: 1,
+    grid_size: 4,
+  })
+
   game.play(40)
   game.fill(1.0)
   game.play_slowly(20)
 }
 
-test "and one whose lanes and sinks are spread over many small pages" (seed: u64) {
+test "a factory that's spread over many small pages matches the plain version" (seed: u64) {
   set_time_limit(120s)
-  var game = Game(seed, 1, 1024, lanes_per_page: 3)
-  game.grid_size = 7
+  var game = Game(seed, Setup { lanes_per_page: 3, grid_size: 7 })
   for _ in 0..8 { game.lay(game.any_tile(), :sink) }
   for _ in 0..8 { game.lay_path(game.rng.chance(0.3)) }
   for _ in 0..3 {
@@ -303,18 +324,25 @@ test "and one whose lanes and sinks are spread over many small pages" (seed: u64
   }
 }
 
-test "a factory with splitters does just what the plain version does" (seed: u64) {
+test "a factory with splitters matches the plain version" (seed: u64) {
   set_time_limit(120s)
-  var game = Game(seed, 1 + Int(seed % 3), each(2, 1024), lanes_per_page: [1, 3, 64][seed / 3 % 3])
-  (game.has_splitters, game.grid_size) = (true, 4)
+  var game = Game(seed, Setup {
+    slots_per_belt: 1 + Int(seed % 3),
+    lane_limit: each(2, 1024),
+    lanes_per_page: [1, 3, 64][seed / 3 % 3],
+    grid_size: 4,
+    has_splitters: true,
+  })
+
   if game.rng.chance(0.5) { game.lay_mesh(0.4) }
   game.play(60)
 }
 
-test "so does a crowded mesh of them, with a page for each lane" (seed: u64) {
+test "a crowded mesh of splitters, with a page for each lane, matches the plain version" (
+  seed: u64,
+) {
   set_time_limit(120s)
-  var game = Game(seed, 1, 1024, lanes_per_page: 1)
-  game.has_splitters = true
+  var game = Game(seed, Setup { lanes_per_page: 1, has_splitters: true })
   game.lay_mesh(each(0.3, 0.8))
   for _ in 0..8 {
     game.fill(1.0)
@@ -327,24 +355,26 @@ test "so does a crowded mesh of them, with a page for each lane" (seed: u64) {
   }
 }
 
-test "a factory whose pieces are replaced does just what the plain version does" (seed: u64) {
+test "a factory whose pieces are replaced matches the plain version" (seed: u64) {
   set_time_limit(120s)
-  var game = Game(seed, 1 + Int(seed % 3), each(2, 1024), lanes_per_page: [1, 3, 64][seed / 3 % 3])
-  (game.has_replacements, game.grid_size) = (true, 4)
-  game.has_splitters = game.rng.chance(0.5)
-  if game.rng.chance(0.5) {
-    game.lay_mesh(if game.has_splitters { 0.4 } else { 0.0 })
-  }
+  var game = Game(seed, Setup {
+    slots_per_belt: 1 + Int(seed % 3),
+    lane_limit: each(2, 1024),
+    lanes_per_page: [1, 3, 64][seed / 3 % 3],
+    grid_size: 4,
+    has_splitters: each(false, true),
+    has_replacements: true,
+  })
 
+  if game.rng.chance(0.5) { game.lay_mesh(0.4) }
   game.fill(0.7)
   game.play(60)
 }
 
-test "so does one that's full, and comes to rest before each replacement" (seed: u64) {
+test "a full factory that rests before each replacement matches the plain version" (seed: u64) {
   set_time_limit(120s)
-  var game = Game(seed, 1, 1024, lanes_per_page: 1)
-  (game.has_splitters, game.grid_size) = (each(false, true), 4)
-  game.lay_mesh(if game.has_splitters { 0.3 } else { 0.0 })
+  var game = Game(seed, Setup { lanes_per_page: 1, grid_size: 4, has_splitters: each(false, true) })
+  game.lay_mesh(0.3)
   for _ in 0..12 {
     game.fill(1.0)
     for _ in 0..3 { game.tick() }
@@ -356,22 +386,34 @@ test "so does one that's full, and comes to rest before each replacement" (seed:
   }
 }
 
-test "and one whose replacements cut and join lanes of many words" {
+test "a factory whose replacements cut and join lanes of many words matches the plain version" {
   set_time_limit(120s)
-  var game = Game(u64(each(0..4)), each(21, 65), 1024)
-  (game.has_replacements, game.has_splitters) = (true, true)
+  var game = Game(u64(each(0..4)), Setup {
+    slots_per_belt: each(21, 65),
+    has_splitters: true,
+    has_replacements: true,
+  })
+
   game.lay_mesh(0.0)
   game.fill(0.3)
   game.play(60)
 }
 
 // A loop has to be found through the shortcuts that were made while it was locked, or still a line.
-test "and one that's mostly stalled, with something busy here and there" (seed: u64) {
+test "a stalled factory, with something busy here and there, matches the plain version" (
+  seed: u64,
+) {
   set_time_limit(120s)
-  var game = Game(seed, 1 + Int(seed % 2), 2, lanes_per_page: [1, 3, 64][seed / 2 % 3])
-  (game.has_splitters, game.grid_size) = (each(false, true), 4)
+  var game = Game(seed, Setup {
+    slots_per_belt: 1 + Int(seed % 2),
+    lane_limit: 2,
+    lanes_per_page: [1, 3, 64][seed / 2 % 3],
+    grid_size: 4,
+    has_splitters: each(false, true),
+  })
+
   game.lay(game.any_tile(), :sink)
-  game.lay_mesh(if game.has_splitters { 0.3 } else { 0.0 })
+  game.lay_mesh(0.3)
   game.fill(1.0)
   for _ in 0..40 {
     spot = Spot { tile: game.any_tile(), slot: game.rng.below(game.plain.slots_per_belt) }
