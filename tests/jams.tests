@@ -1,4 +1,4 @@
-import conveyor { Blame }
+import conveyor { Blame, Factory }
 import ./drawing { filled }
 import ./helpers { at, jam, sorter }
 
@@ -24,4 +24,22 @@ test "a sorter is blamed only while its front item has nowhere to go" {
   expect factory.pick(at(2, 0), 0) == 1
   factory.put(at(2, 0), 0, 2)
   expect factory.jams() == []
+}
+
+test "one tile can be listed twice, as a dead end and as a merge" {
+  var factory = Factory(slots_per_belt: 2)
+  (merge, north, west) = (at(0, 0), at(0, -1), at(-1, 0))
+  for tile in [merge, north, west] {
+    factory.lay(tile, :belt(if tile == north { :south } else { :east }))
+    factory.put(tile, 1, 0)
+  }
+
+  factory.put(west, 0, 0)
+  expect factory.jams() == [jam(:dead_end, 0, 0, 1), jam(:merge, 0, 0, 2)]
+  expect factory.blame_at(west) == Blame { junction: merge, cause: :merge }
+  expect factory.blame_at(north) is none
+
+  factory.tick()
+  expect factory.jams() == [jam(:dead_end, 0, 0, 4)]
+  expect factory.blame_at(west) == Blame { junction: merge, cause: :dead_end }
 }

@@ -130,6 +130,42 @@ test "an input whose item never waits when its turn comes gets nothing, as READM
   expect counts == [500, 499, 0]
 }
 
+test "a pick and a put take no turn" {
+  var factory = new_merge()
+  fill_inputs(edit factory)
+  factory.tick()
+  expect factory.pick(merge, 0) == 1
+  factory.put(merge, 0, 9)
+  factory.put(north, 0, 2)
+  for _ in 0..3 { factory.tick() }
+  expect arrivals(factory, sink) == [(2, 9), (3, 3), (4, 2)]
+}
+
+// Returns how many items each input delivers, when a line has one at every tile. The input that's
+// nearest the sink comes first.
+fn shares_in_a_row(inputs: Size, ticks: Size) -> List<Int> {
+  var factory = Factory(slots_per_belt: 1)
+  for x in 0..inputs {
+    factory.lay(at(x, 0), :belt(:east))
+    factory.lay(at(x, -1), :belt(:south))
+  }
+
+  factory.lay(at(inputs, 0), :sink)
+  for _ in 0..ticks {
+    for x in 0..inputs { top_up(edit factory, at(x, -1), u16(x)) }
+    factory.tick()
+  }
+
+  kinds = run(edit factory, 0)
+  List.filled_by(inputs, x => kinds.count(kind => kind == x)).reversed()
+}
+
+test "merges in a row halve each input's share, as README.md warns" {
+  expect shares_in_a_row(4, 800) == [400, 200, 100, 99]
+  expect shares_in_a_row(20, 3600)
+    == [1800, 900, 450, 225, 112, 56, 28, 14, 7, 4, 2, 1, 0, 0, 0, 0, 0, 0, 0, 0]
+}
+
 test "a merge alternates even when room only comes now and then" {
   var factory = drawn([">>>v<<<", "   v   "])
   for x in [0, 1, 2, 4, 5, 6] { factory.put(at(x, 0), 0, u16(x)) }

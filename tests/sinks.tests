@@ -1,6 +1,18 @@
-import conveyor { Delivery, Factory }
+import conveyor { Delivery, Direction, Factory }
 import ./drawing { drawn }
-import ./helpers { at, run }
+import ./helpers { arrivals, at, laid, run }
+
+test "a sink takes from all four sides at once" {
+  var factory = laid([(0, 0, :sink)])
+  for (side, kind) in [(Direction.north, 65_535), (:east, 7), (:south, 0), (:west, 7)] {
+    factory.lay(at(side.dx, side.dy), :belt(side.opposite()))
+    factory.put(at(side.dx, side.dy), 0, u16(kind))
+  }
+
+  expect factory.jams() == []
+  factory.tick()
+  expect arrivals(factory, at(0, 0)) == [(1, 0), (1, 7), (1, 7), (1, 65_535)]
+}
 
 test "removing a sink keeps what it was delivered" {
   var factory = drawn([">#"])

@@ -1,6 +1,6 @@
 import conveyor { Factory }
 import ./drawing { drawn }
-import ./helpers { at, run, sorter }
+import ./helpers { arrivals, at, jam, run, sorter }
 
 // Items of kind 1 turn south at (4, 0), and the others go on to a sink.
 fn sorting_line(kinds: [u16]) -> Factory {
@@ -23,4 +23,15 @@ test "an item whose way is blocked waits, and doesn't take the other" {
   expect run(edit factory, 20) == [2]
   factory.lay(at(4, 1), :sink)
   expect run(edit factory, 2) == [1, 3]
+}
+
+test "a sorter takes nothing from a side that it sends to" {
+  var factory = drawn([" #", "^"])
+  factory.lay(at(0, 0), sorter(1, :south, :east))
+  factory.put(at(0, 1), 0, 2)
+  expect run(edit factory, 2) == [] and factory.jams() == [jam(:dead_end, 0, 1, 1)]
+
+  expect factory.replace(at(0, 0), sorter(1, :east, :east)) == [] and factory.jams() == []
+  for _ in 0..2 { factory.tick() }
+  expect arrivals(factory, at(1, 0)) == [(4, 2)]
 }

@@ -89,6 +89,18 @@ test "a splitter's blame follows its favored way, or the other if that leads now
   expect factory.remove(at(0, 0)) == [1]
 }
 
+test "a splitter's way leads nowhere if its piece points back" {
+  var factory = drawn([" <", "#"])
+  factory.lay(at(0, 0), splitter(:overflow, :east, :south))
+  factory.put(at(0, 0), 0, 1)
+  factory.put(at(1, 0), 0, 2)
+  expect run(edit factory, 1) == [1] and factory.jams() == [jam(:dead_end, 1, 0, 1)]
+
+  _ = factory.remove(at(0, 1))
+  factory.put(at(0, 0), 0, 3)
+  expect factory.jams() == [jam(:dead_end, 0, 0, 1), jam(:dead_end, 1, 0, 1)]
+}
+
 test "a line that parts and rejoins 1,000 times is one jam, and then runs at full speed" {
   var factory = Factory(slots_per_belt: 1)
   for x in 0..2000 by 2 {
