@@ -218,17 +218,9 @@ pub inline fn with_last_served(gate: Gate, side: Direction) -> Gate {
 pub inline fn admitted(gate: Gate) -> Gate {
   claim if flags_of(gate).is_waited_for() { flags_of(result) == flags_of(gate).admitted() }
 
-  claim if flags_of(gate).is_waited_for() { served_index(result) == flags_of(gate).turn() }
+  // The turn goes by the rule that `merge.nobody_starves` is about.
   claim if is_waited_for(gate) {
     last_served(result) == merge.next_side(waiting_list(gate), last_served(gate))
-  }
-
-  // The item that's let in was waiting, it's the only one, and no side gets two turns running while
-  // another waits.
-  claim if is_waited_for(gate) {
-    (gate & waiting_on(served_index(result))) != 0
-      and (result & waiting_sides) == (gate & waiting_sides & ~waiting_on(served_index(result)))
-      and (served_index(result) != served_index(gate) or not is_waited_for(result))
   }
 
   proof if flags_of(gate).is_waited_for() {

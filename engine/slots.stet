@@ -95,12 +95,6 @@ pub proof fn taken_slots_have_kinds(taken: [Bool], kinds: [Kind]) {
   claim every slot in 0..taken.size { (dealt(taken, kinds)[slot] is not none) == taken[slot] }
 }
 
-pub proof fn count_splits(taken: [Bool], slot: Int) {
-  require 0 <= slot < taken.size
-  claim taken.count_of(true)
-    == taken[..slot].count_of(true) + Int(taken[slot]) + taken[slot + 1..].count_of(true)
-}
-
 pub proof fn runs_join(ahead: [Bool], first: [Kind], behind: [Bool], rest: [Kind]) {
   require ahead.count_of(true) == first.size
   claim dealt(ahead + behind, first + rest) == dealt(ahead, first) + dealt(behind, rest)
@@ -193,23 +187,6 @@ pub proof fn items_are_counted(slots: [Kind?]) {
   claim every kind: Kind { items_in(slots).count_of(kind) == count_in(slots, kind) }
 
   if slots.size > 0 { items_are_counted(slots[..slots.size - 1]) }
-}
-
-pub proof fn rotation_is_undone(slots: [Kind?], count: Int) {
-  require 0 <= count <= slots.size
-  claim rotated(rotated(slots, slots.size - count), count) == slots
-}
-
-// A full lane that lets an item in has lost its front item, so that item's kind makes no
-// difference.
-pub proof fn full_front_is_dropped(a: [Kind?], b: [Kind?], entering: Kind?) {
-  require is_same_but_for_full_front(a, b), a != b
-  claim jam_of(a) == a.size and jam_of(b) == b.size and b[0] is not none and a[0] is not none
-  claim advanced(a, true, entering) == advanced(b, true, entering)
-}
-
-pub proof fn closed_up_stays(slots: [Kind?]) {
-  claim if is_closed_up(slots) { advanced(slots, false, none) == slots }
 }
 
 pub proof fn advancing_keeps_items(slots: [Kind?], leaves: Bool, entering: Kind?, kind: Kind) {

@@ -7,7 +7,7 @@ part of traffic
 pub data Departure { lane: LaneId, way: Way }
 
 // It panics unless the departures are just the splitters that are given a place.
-internal fn Traffic.tick(edit self, edit shortcuts: Shortcuts, departures: [Departure] = []) {
+internal fn Traffic.tick(edit self, edit shortcuts: Shortcuts, departures: [Departure]) {
   proved require @is_sound()
   claim @is_sound() and @ticks == old @ticks + 1
   claim any moves: Moves { is_whole_tick(old self, self, moves.steered, moves.leaves) }
