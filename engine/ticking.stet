@@ -154,27 +154,6 @@ spec fn is_bound_for(
 // The lanes as they were when the tick began, which only the proofs read.
 type Start = ProofOnly<Network>
 
-// These two walk a set of columns. A tick is a tenth slower if the first is dropped before it's
-// used.
-inline fn first_column(left: u64) -> Column {
-  proved require left != 0
-  claim bit(left, result) and every column in 0..result { not bit(left, column) }
-
-  left.trailing_zeros() % columns
-}
-
-inline fn without_first(left: u64) -> u64 {
-  require left != 0
-  claim result < left
-  claim every column in 0..columns {
-    bit(result, column) == (bit(left, column) and column != first_column(left))
-  }
-
-  left & (left - 1)
-}
-
-inline fn lane_at(page: Size, column: Column) -> LaneId { u32(page * columns + column) }
-
 // Lets an item into each lane that has room. It adds to the followers, which are the full lanes
 // that have had room made in them, and returns their new number.
 simd fn admit_all(

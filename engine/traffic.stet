@@ -1,15 +1,11 @@
 // The lanes, their items and the links between them. A lane is a run of slots, which items only
 // enter at the back and only leave from the front. A sink is a lane with no slots.
 //
-// Lanes of about the same length share a page, which keeps each of their fields side by side for
-// vector instructions. A page in which nothing changed falls asleep, and is skipped until it's
-// woken.
-//
 // An item in a front slot is always on offer: the gate of the lane that it wants to enter has a bit
 // set for it, and a splitter's item is on offer at both of its exits. Anything that changes a
 // lane's front or its exits has to withdraw the offer first, and then make it again. soundness.stet
 // states that, and the rest of what holds between calls.
-part soundness, steering, ticking, splicing, sinks
+part pages, scans, soundness, steering, ticking, splicing, sinks
 part proofs/traffic, proofs/deciding, proofs/advancing, proofs/ticking, proofs/steering
 
 import masks
@@ -40,10 +36,6 @@ pub inline fn lane_of(inlet: Inlet) -> LaneId { inlet / 4 }
 
 inline fn side_of(inlet: Inlet) -> Side { inlet % 4 }
 
-inline fn page_of(id: LaneId) -> Size { id / columns }
-
-inline fn column_of(id: LaneId) -> Column { id % columns }
-
 // Where a lane sends its items. A belt's two exits are the same. Only a sorter uses `kind`, which
 // it sends to the first, and only a splitter uses `mode`.
 pub data Exits {
@@ -73,51 +65,6 @@ pub data Ends { front: Tile, back: Tile }
 // of its slots move in every tick, so it's stored as it would have been before the first one, and a
 // tick never touches it.
 pub type Role = lane | carousel | sink
-
-type Page {
-  role: Role,
-  gates: [Gate; columns] = [0; columns],
-
-  // The kind in each front slot that has an item.
-  front_kinds: [Kind; columns] = [0; columns],
-
-  // Each lane's Exits. Row 1 of `exits` has the first exits, and row 0 the second.
-  choices: [Choice; columns] = [:by_kind; columns],
-  sorted_kinds: [Kind; columns] = [0; columns],
-  modes: [SplitMode; columns] = [:even; columns],
-  exits: [[Inlet; columns]; 2] = [[closed; columns]; 2],
-
-  // The lane that leads onto each side of each lane.
-  feeders: [[LaneId; columns]; 4] = [[no_lane; columns]; 4],
-
-  tracks: Tracks,
-
-  // The mark of each lane's front slot.
-  front_marks: [u16; columns] = [0; columns],
-}
-
-fn Page.new(role: Role, capacity: Capacity, width: Width) -> Page {
-  claim result.role == role and every column in 0..columns { result.lane(column).is_blank(width) }
-
-  Page { role, tracks: Tracks(capacity, width) }
-}
-
-inline fn Page.exit_for(self, column: Column, kind: Kind) -> Inlet {
-  if @choices[column] is :by_kind { return @exits[Int(kind == @sorted_kinds[column])][column] }
-  @exits[Int(@choices[column] is :favors_first | :takes_first)][column]
-}
-
-inline fn Page.fallback_for(self, column: Column, kind: Kind) -> Inlet {
-  if not @choices[column].waits_at_both() { return @exit_for(column, kind) }
-  @exits[Int(@choices[column] is :favors_second)][column]
-}
-
-// A lane is kept in a page of the first of these capacities that's enough for it.
-const capacities: [Capacity; 10] = [0, 16, 64, 128, 192, 256, 384, 512, 768, tracks.most_slots]
-
-// Tests use fewer than all of a page's columns. A page is awake if any of its lanes is, so only a
-// lane that's alone in one shows when it should have been woken.
-pub type LanesPerPage = Int where 1 <= it <= columns
 
 type TickCount = Int where it >= 0
 
@@ -155,10 +102,6 @@ pub fn Traffic.new(lanes_per_page: LanesPerPage = columns) -> Traffic {
 
   traffic
 }
-
-inline fn Traffic.page(self, id: LaneId) -> edit Page { @pages[page_of(id)] }
-
-inline fn Traffic.gate(self, id: LaneId) -> edit Gate { @page(id).gates[column_of(id)] }
 
 // Every id in use is less than this.
 pub fn Traffic.id_limit(self) -> Size { @ends.size }
@@ -261,88 +204,6 @@ inline fn Traffic.has_offer(self, id: LaneId) -> Bool {
   @page(id).role is :lane and @page(id).tracks.has(column_of(id), 0)
 }
 
-// Visits each lane that has an item in its front slot, but for the carousels.
-pub inline fn Traffic.each_with_front_item(self, visit: fn(LaneId)) {
-  for index, page in @pages {
-    if page.role is not :lane { continue }
-    each_in_page(index, page.tracks.fronts(), visit)
-  }
-}
-
-inline fn each_in_page(index: Size, chosen: u64, visit: fn(LaneId)) {
-  var left = chosen
-  while left != 0 {
-    visit(lane_at(index, first_column(left)))
-    left = without_first(left)
-  }
-}
-
-// Returns the first page from `first` on that's awake, or else the number of pages.
-inline fn next_awake(awake: [Bool], first: Size) -> Size {
-  require first <= awake.size
-  claim first <= result <= awake.size and (result == awake.size or awake[result])
-  claim every index in first..result { not awake[index] }
-
-  if first == awake.size or awake[first] { first } else { skip_sleepers(awake, first) }
-}
-
-// Pages are never given up, and most may be empty or stalled, so this passes them 64 at a time.
-simd fn skip_sleepers(awake: [Bool], first: Size) -> Size {
-  require first <= awake.size
-  claim first <= result <= awake.size and (result == awake.size or awake[result])
-  claim every index in first..result { not awake[index] }
-
-  var index = first
-  while index + 64 <= awake.size {
-    run = awake[index..index + 64]
-    found = masks.bitmask_x64(k => run[k])
-    if found != 0 { return index + first_column(found) }
-    index += 64
-  }
-
-  while index < awake.size and not awake[index] { index += 1 }
-  index
-}
-
-pub inline fn Traffic.each_awake_page(self, visit: fn(Size)) {
-  var index = next_awake(@awake, 1)
-  while index < @awake.size {
-    visit(index)
-    index = next_awake(@awake, index + 1)
-  }
-}
-
-// Visits each sink, and each lane with a gap, that an item is waiting to enter.
-pub inline fn Traffic.each_with_place(self, visit: fn(LaneId)) {
-  @each_awake_page(index => {
-    page = @pages[index]
-    chosen = if page.role is :sink {
-      masks.bitmask_x64(k => gate.is_waited_for(page.gates[k]))
-    } else {
-      masks.bitmask_x64(k => gate.can_admit(page.gates[k]))
-    }
-
-    each_in_page(index, chosen, visit)
-  })
-}
-
-// Visits each lane from which a tick would look for a full loop.
-pub inline fn Traffic.each_search_start(self, visit: fn(LaneId)) {
-  @each_awake_page(index => {
-    if @pages[index].role is not :lane { return }
-    each_in_page(index, masks.bitmask_x64(k => gate.starts_search(@pages[index].gates[k])), visit)
-  })
-}
-
-// Visits each lane whose shortcut can no longer be trusted. Its page is always awake.
-pub inline fn Traffic.each_outdated(self, visit: fn(LaneId)) {
-  @each_awake_page(index => each_in_page(index, @pages[index].outdated(), visit))
-}
-
-inline fn Page.outdated(self) -> u64 { masks.bitmask_x64(k => gate.is_outdated(@gates[k])) }
-
-pub fn Traffic.is_asleep(self) -> Bool { next_awake(@awake, 1) == @awake.size }
-
 // Returns where the item in the front slot wants to go. There has to be one.
 pub inline fn Traffic.wanted(self, id: LaneId) -> Inlet {
   spec lane = lanes_in(@pages)[id]
@@ -439,13 +300,6 @@ internal inline fn Traffic.set_last_served(edit self, id: LaneId, side: Directio
 
   @set_gate(id, gate.with_last_served(@gate(id), side))
   proof turns_are_free((old self).network(), id, Int(side))
-}
-
-inline fn Traffic.set_gate(edit self, id: LaneId, state: Gate) {
-  claim id < lanes_in(old @pages).size
-  claim lanes_in(@pages) == with_flags(lanes_in(old @pages), id, gate.flags_of(state))
-
-  @gate(id) = state
 }
 
 // Returns where one of a lane's slots is stored.
@@ -556,15 +410,6 @@ fn Traffic.widen(edit self, width: Width) {
   }
 
   proof widening_is_sound((old self).network(), @network())
-}
-
-// This has to be called after any change to a lane's items or gate, other than by a tick.
-inline fn Traffic.stir(edit self, id: LaneId) {
-  claim id < lanes_in(old @pages).size
-  claim if (old self).network().has(id) { @network() == (old self).network().stirred(id) }
-
-  @set_gate(id, gate.settled(@gate(id), @is_full(id), true))
-  @awake[page_of(id)] = true
 }
 
 inline fn Traffic.withdraw(edit self, id: LaneId) {
