@@ -332,48 +332,3 @@ inline fn Traffic.set_front_mark(edit self, id: LaneId, mark: Mark) {
 
   @page(id).front_marks[column_of(id)] = mark
 }
-
-// Closes a lane's exits, and returns them.
-inline fn Traffic.detach(edit self, id: LaneId) -> Exits {
-  proved require @is_sound()
-  claim @has_items_of(old self)
-
-  exits = @exits(id)
-  @set_exits(id, Exits {})
-  exits
-}
-
-// Points the lanes that lead onto one lane at another, which also takes over whose turn it is.
-fn Traffic.move_feeders(edit self, from: LaneId, to: LaneId) {
-  proved require @is_sound()
-  claim @has_items_of(old self)
-
-  @set_last_served(to, @last_served(from))
-  for side in Direction.all {
-    @redirect(
-      @feeder(from, side),
-      inlet(from, side),
-      if to == no_lane { closed } else { inlet(to, side) },
-    )
-  }
-}
-
-// Unlinks the lane that leads onto one side of another.
-internal fn Traffic.close_inlet(edit self, id: LaneId, side: Direction) {
-  proved require @is_sound()
-  claim @has_items_of(old self)
-
-  @redirect(@feeder(id, side), inlet(id, side), closed)
-}
-
-// Changes those of a lane's exits that lead to one inlet. There needn't be a lane.
-inline fn Traffic.redirect(edit self, id: LaneId, from: Inlet, to: Inlet) {
-  proved require @is_sound()
-  claim @has_items_of(old self)
-
-  if id == no_lane { return }
-  var exits = @exits(id)
-  if exits.first == from { exits.first = to }
-  if exits.second == from { exits.second = to }
-  @set_exits(id, exits)
-}

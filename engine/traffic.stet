@@ -5,7 +5,7 @@
 // set for it, and a splitter's item is on offer at both of its exits. Anything that changes a
 // lane's front or its exits has to withdraw the offer first, and then make it again. soundness.stet
 // states that, and the rest of what holds between calls.
-part pages, scans, soundness, steering, ticking, splicing, sinks
+part pages, scans, linking, items, soundness, steering, ticking, splicing, sinks
 part proofs/traffic, proofs/deciding, proofs/advancing, proofs/ticking, proofs/steering
 
 import masks
@@ -35,25 +35,6 @@ pub inline fn inlet(id: LaneId, side: Direction) -> Inlet { id * 4 + u32(Int(sid
 pub inline fn lane_of(inlet: Inlet) -> LaneId { inlet / 4 }
 
 inline fn side_of(inlet: Inlet) -> Side { inlet % 4 }
-
-// Where a lane sends its items. A belt's two exits are the same. Only a sorter uses `kind`, which
-// it sends to the first, and only a splitter uses `mode`.
-pub data Exits {
-  choice: Choice = :by_kind,
-  kind: Kind = 0,
-  mode: SplitMode = :even,
-  first: Inlet = closed,
-  second: Inlet = closed,
-}
-
-// Returns the exits of a piece that has just been laid, and leads nowhere yet.
-pub fn Exits.unlinked(piece: Piece) -> Exits {
-  match piece {
-    :sorter(sorter) => Exits { kind: sorter.kind }
-    :splitter(splitter) => Exits { choice: choice.new_splitter, mode: splitter.mode }
-    :belt(_) | :sink => Exits {}
-  }
-}
 
 // A lane's slots are marked with numbers that rise toward its front, start anywhere and wrap. So a
 // slot keeps its mark when the lane grows or shrinks at either end.
@@ -146,14 +127,6 @@ pub inline fn Traffic.jam_size(self, id: LaneId) -> Size {
   @page(id).tracks.jam_size(column_of(id))
 }
 
-pub inline fn Traffic.feeder(self, id: LaneId, side: Direction) -> edit LaneId {
-  @page(id).feeders[Int(side)][column_of(id)]
-}
-
-inline fn Traffic.feeder_at(self, inlet: Inlet) -> edit LaneId {
-  @page(lane_of(inlet)).feeders[side_of(inlet)][column_of(lane_of(inlet))]
-}
-
 // An item has to be waiting at the inlet.
 pub inline fn Traffic.has_turn(self, inlet: Inlet) -> Bool {
   gate.turn(@gate(lane_of(inlet))) == side_of(inlet)
@@ -181,20 +154,6 @@ pub inline fn Traffic.each_waiting(self, id: LaneId, visit: fn(LaneId)) {
 
 // Returns whether a lane is full, and an item is waiting to enter it.
 pub inline fn Traffic.is_backed_up(self, id: LaneId) -> Bool { gate.is_backed_up(@gate(id)) }
-
-inline fn Traffic.feeders_of(self, id: LaneId) -> [LaneId; 4] {
-  [@feeder(id, :north), @feeder(id, :east), @feeder(id, :south), @feeder(id, :west)]
-}
-
-pub inline fn Traffic.feeder_count(self, id: LaneId) -> Size {
-  @feeders_of(id).count(feeder => feeder != no_lane)
-}
-
-// Returns the lane that leads onto this one, if there's just one.
-pub fn Traffic.sole_feeder(self, id: LaneId) -> LaneId? {
-  if @feeder_count(id) != 1 { return none }
-  @feeders_of(id).max()
-}
 
 inline fn Traffic.has_offer(self, id: LaneId) -> Bool {
   claim id < lanes_in(@pages).size
@@ -226,72 +185,6 @@ pub inline fn Traffic.fallback(self, id: LaneId) -> Inlet {
   @page(id).fallback_for(column_of(id), @page(id).front_kinds[column_of(id)])
 }
 
-pub inline fn Traffic.exits(self, id: LaneId) -> Exits {
-  claim id < lanes_in(@pages).size and result == @exits_of(id)
-
-  page = @page(id)
-  column = column_of(id)
-  Exits {
-    choice: page.choices[column],
-    kind: page.sorted_kinds[column],
-    mode: page.modes[column],
-    first: page.exits[1][column],
-    second: page.exits[0][column],
-  }
-}
-
-// Points a lane's front at other lanes, and those lanes back at it.
-internal fn Traffic.set_exits(edit self, id: LaneId, exits: Exits) {
-  proved require @is_sound()
-  claim @has_items_of(old self) and @exits_of(id) == exits
-
-  former = @exits(id)
-  if exits == former { return @offer(id) }
-  @withdraw(id)
-  if not (@can_link(id, exits.first) and @can_link(id, exits.second)) {
-    panic("an inlet has one feeder, and a carousel has no links")
-  }
-
-  spec withdrawn = @network()
-  @set_feeder(former.first, no_lane)
-  @set_feeder(former.second, no_lane)
-  @set_feeder(exits.first, id)
-  @set_feeder(exits.second, id)
-
-  @splitter_count += Int(exits.choice is not :by_kind) - Int(former.choice is not :by_kind)
-
-  spec fed = @pages
-  edit page = @page(id)
-  column = column_of(id)
-  page.choices[column] = exits.choice
-  page.sorted_kinds[column] = exits.kind
-  page.modes[column] = exits.mode
-  page.exits[1][column] = exits.first
-  page.exits[0][column] = exits.second
-  proof lane_is_replaced(fed, @pages, id)
-  prove lanes_in(@pages) == lanes_in(fed).with_item_at(id, Lane { ..lanes_in(fed)[id], exits })
-  proof linking_is_sound(withdrawn, lanes_in(@pages), id, exits)
-  @offer(id)
-}
-
-inline fn Traffic.can_link(self, id: LaneId, exit: Inlet) -> Bool {
-  claim if result and id < lanes_in(@pages).size { can_link(lanes_in(@pages), id, exit) }
-
-  feeder = @feeder_at(exit)
-  page_of(lane_of(exit)) == 0
-    or (@page(id).role is :lane
-      and not @is_carousel(lane_of(exit))
-      and (feeder == no_lane or feeder == id))
-}
-
-inline fn Traffic.set_feeder(edit self, inlet: Inlet, feeder: LaneId) {
-  claim inlet / 4 < lanes_in(old @pages).size
-  claim lanes_in(@pages) == with_feeder(lanes_in(old @pages), inlet, feeder)
-
-  @feeder_at(inlet) = feeder
-  proof lane_is_replaced(old @pages, @pages, inlet / 4)
-}
-
 pub inline fn Traffic.last_served(self, id: LaneId) -> Direction { gate.last_served(@gate(id)) }
 
 internal inline fn Traffic.set_last_served(edit self, id: LaneId, side: Direction) {
@@ -300,116 +193,6 @@ internal inline fn Traffic.set_last_served(edit self, id: LaneId, side: Directio
 
   @set_gate(id, gate.with_last_served(@gate(id), side))
   proof turns_are_free((old self).network(), id, Int(side))
-}
-
-// Returns where one of a lane's slots is stored.
-inline fn Traffic.stored(self, id: LaneId, slot: Slot) -> Slot {
-  if @is_carousel(id) { (slot + @ticks) % @size(id) } else { slot }
-}
-
-pub inline fn Traffic.get(self, id: LaneId, slot: Slot) -> Kind? {
-  claim if slot < @slots(id).size { result == @slots(id)[slot] }
-
-  @page(id).tracks.get(column_of(id), @stored(id, slot))
-}
-
-// Returns false, and changes nothing, if the slot is taken.
-internal inline fn Traffic.put(edit self, id: LaneId, slot: Slot, kind: Kind) -> Bool {
-  spec before = (old self).slots(id)
-
-  proved require @is_sound()
-  claim if result { @differs_only_in(old self, id) } else { identical(self, old self) }
-  claim if slot < before.size {
-    result == (before[slot] is none)
-      and (not result or @slots(id) == before.with_item_at(slot, kind))
-  }
-
-  claim every other: Kind {
-    @count_of(other) == (old self).count_of(other) + Int(result and other == kind)
-  }
-
-  stored = @stored(id, slot)
-  proof slot_is_stored(self, id, slot)
-  if @page(id).tracks.has(column_of(id), stored) { return false }
-  if (Int(kind) >> Int(@width)) != 0 { @widen(packed.width_for(kind)) }
-  prove packed.fits(kind, @width)
-  spec wide = self
-  proof lane_is_sound(@network(), id, no_id)
-  @page(id).tracks.put(column_of(id), stored, kind)
-  proof items_are_edited(wide.pages, @pages, id)
-  spec lane = lanes_in(@pages)[id]
-  prove lane.slots == wide.contents(id).with_item_at(stored, kind)
-  @stir(id)
-  proof if slot == 0 { nothing_is_offered(wide.network(), id) }
-  proof editing_is_sound(
-    wide.network(),
-    id,
-    lane.slots,
-    lane.announced,
-    if slot == 0 { id } else { no_id },
-  )
-  if slot == 0 { @offer(id) }
-  proof slot_is_written(wide, self, id, slot, stored, kind)
-  true
-}
-
-internal fn Traffic.pick(edit self, id: LaneId, slot: Slot) -> Kind? {
-  spec before = (old self).slots(id)
-
-  proved require @is_sound()
-  claim if result is none { @has_items_of(old self) } else { @differs_only_in(old self, id) }
-  claim if slot < before.size {
-    result == before[slot] and (result is none or @slots(id) == before.with_item_at(slot, none))
-  }
-
-  claim every kind: Kind {
-    @count_of(kind) == (old self).count_of(kind) - Int(result == kind)
-  }
-
-  stored = @stored(id, slot)
-  proof slot_is_stored(self, id, slot)
-  if not @page(id).tracks.has(column_of(id), stored) { return none }
-  proof lane_is_sound(@network(), id, no_id)
-  if slot == 0 { @withdraw(id) }
-  spec ready = self
-  prove ready.contents(id) == (old self).contents(id)
-  kind = @page(id).tracks.pick(column_of(id), stored)
-  proof items_are_edited(ready.pages, @pages, id)
-  spec lane = lanes_in(@pages)[id]
-  prove lane.slots == ready.contents(id).with_item_at(stored, none)
-  @stir(id)
-  proof editing_is_sound(
-    ready.network(),
-    id,
-    lane.slots,
-    lane.announced,
-    if slot == 0 { id } else { no_id },
-  )
-  proof if slot == 0 { nothing_is_offered(@network(), id) }
-  proof slot_is_written(old self, self, id, slot, stored, none)
-  kind
-}
-
-fn Traffic.widen(edit self, width: Width) {
-  proved require @is_sound()
-  claim @has_items_of(old self) and @width == width
-
-  proof lane_is_sound(@network(), no_lane, no_id)
-  @width = width
-  for index, edit page in @pages {
-    invariant index == 0 or width >= old @width
-    invariant every other in 0..@pages.size {
-      if other < index {
-        @pages[other].is_widened((old @pages)[other], width)
-      } else {
-        identical(@pages[other], (old @pages)[other])
-      }
-    }
-
-    page.tracks.widen(width)
-  }
-
-  proof widening_is_sound((old self).network(), @network())
 }
 
 inline fn Traffic.withdraw(edit self, id: LaneId) {
