@@ -19,6 +19,11 @@ pub inline fn Choice.way(self, is_favored: Bool) -> Way {
   if (self is :favors_first) == is_favored { :first } else { :second }
 }
 
+// Returns the way that a splitter favors, or is steered to.
+pub inline fn Choice.wanted_way(self) -> Way {
+  if self is :favors_first | :takes_first { :first } else { :second }
+}
+
 pub inline fn taking(way: Way) -> Choice {
   if way is :first { :takes_first } else { :takes_second }
 }

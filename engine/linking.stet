@@ -30,8 +30,8 @@ pub inline fn Traffic.exits(self, id: LaneId) -> Exits {
     choice: page.choices[column],
     kind: page.sorted_kinds[column],
     mode: page.modes[column],
-    first: page.exits[1][column],
-    second: page.exits[0][column],
+    first: page.exit(column, :first),
+    second: page.exit(column, :second),
   }
 }
 
@@ -83,8 +83,8 @@ internal fn Traffic.set_exits(edit self, id: LaneId, exits: Exits) {
   page.choices[column] = exits.choice
   page.sorted_kinds[column] = exits.kind
   page.modes[column] = exits.mode
-  page.exits[1][column] = exits.first
-  page.exits[0][column] = exits.second
+  page.exit(column, :first) = exits.first
+  page.exit(column, :second) = exits.second
   proof lane_is_replaced(fed, @pages, id)
   prove lanes_in(@pages) == lanes_in(fed).with_item_at(id, Lane { ..lanes_in(fed)[id], exits })
   proof linking_is_sound(withdrawn, lanes_in(@pages), id, exits)

@@ -17,7 +17,7 @@ type Page {
   // The kind in each front slot that has an item.
   front_kinds: [Kind; columns] = [0; columns],
 
-  // Each lane's Exits. Row 1 of `exits` has the first exits, and row 0 the second.
+  // Each lane's Exits. `exits` has a row for each Way, so that a tick picks one without a branch.
   choices: [Choice; columns] = [:by_kind; columns],
   sorted_kinds: [Kind; columns] = [0; columns],
   modes: [SplitMode; columns] = [:even; columns],
@@ -38,14 +38,18 @@ fn Page.new(role: Role, capacity: Capacity, width: Width) -> Page {
   Page { role, tracks: Tracks(capacity, width) }
 }
 
+inline fn Page.exit(self, column: Column, way: Way) -> edit Inlet { @exits[Int(way)][column] }
+
+// Returns the exit that a front item wants.
 inline fn Page.exit_for(self, column: Column, kind: Kind) -> Inlet {
-  if @choices[column] is :by_kind { return @exits[Int(kind == @sorted_kinds[column])][column] }
-  @exits[Int(@choices[column] is :favors_first | :takes_first)][column]
+  if @choices[column] is not :by_kind { return @exit(column, @choices[column].wanted_way()) }
+  @exit(column, if kind == @sorted_kinds[column] { :first } else { :second })
 }
 
+// Returns the other exit at which a splitter's item waits. Any other item only has the one.
 inline fn Page.fallback_for(self, column: Column, kind: Kind) -> Inlet {
   if not @choices[column].waits_at_both() { return @exit_for(column, kind) }
-  @exits[Int(@choices[column] is :favors_second)][column]
+  @exit(column, @choices[column].way(is_favored: false))
 }
 
 // A lane is kept in a page of the first of these capacities that's enough for it.

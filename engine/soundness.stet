@@ -27,8 +27,8 @@ spec fn Page.lane(self, column: Int) -> Lane {
       choice: @choices[column],
       kind: @sorted_kinds[column],
       mode: @modes[column],
-      first: @exits[1][column],
-      second: @exits[0][column],
+      first: @exits[Int(Way.first)][column],
+      second: @exits[Int(Way.second)][column],
     },
     feeders: [@feeders[0][column], @feeders[1][column], @feeders[2][column], @feeders[3][column]],
   }

@@ -576,8 +576,7 @@ inline fn Page.advance(edit self) -> rows.Advanced {
 // Asks for what the offers will read, so that it arrives while the bits advance.
 inline fn Page.prefetch_for_offers(self) {
   for column in 0..columns by 16 {
-    @exits[0].prefetch(column)
-    @exits[1].prefetch(column)
+    for way in Way.all { @exits[Int(way)].prefetch(column) }
   }
 
   for column in 0..columns by 32 {
