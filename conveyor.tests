@@ -1,6 +1,6 @@
 // Plays at random on a small, crowded grid, and compares each step with the plain version.
 import random { Rng }
-import ./engine/shortcuts
+import ./engine/traffic { usual_plain_steps }
 import ./tests/helpers { sorter, splitter }
 import ./tests/plain { Plain, Spot, beside }
 
@@ -27,7 +27,7 @@ type Game { setup: Setup, factory: Factory, plain: Plain, rng: Rng, kinds_in_use
 
 fn Game.new(seed: u64, take setup: Setup) -> Game {
   // The lines on a small grid are short, so most games make shortcuts for lines of any length.
-  plain_steps = [0, 0, 0, 1, shortcuts.usual_plain_steps][seed % 5]
+  plain_steps = [0, 0, 0, 1, usual_plain_steps][seed % 5]
   layout = Layout(setup.slots_per_belt, setup.lane_limit, setup.lanes_per_page, plain_steps)
   Game {
     factory: Factory { layout },
@@ -286,7 +286,7 @@ test "a factory whose lanes grow to the real limit, and change pages, matches th
   game.play(60)
 }
 
-test "a factory with several pages of lanes and sinks, in several chunks, matches the plain version" {
+test "a factory with several chunks, and pages of lanes and sinks, matches the plain version" {
   set_time_limit(120s)
   var game = Game(u64(each(0..3)), Setup { grid_size: 20 })
   for _ in 0..100 { game.lay(game.any_tile(), :sink) }

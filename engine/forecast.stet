@@ -6,10 +6,10 @@
 // it leaves, so room that it has made is never taken back. So the order of the offers makes no
 // difference, and no item accepts more than two.
 //
-// Then the full loops that are left standing turn.
+// Then the full loops that are left standing turn. shortcuts.stet says why the tick's own search
+// for them isn't enough.
 import ./rows { columns }
-import ./shortcuts { Shortcuts }
-import ./traffic { Departure, Inlet, LaneId, Traffic, closed, lane_of }
+import ./traffic { Departure, Inlet, LaneId, Shortcuts, Traffic, closed, lane_of }
 
 // An item that `waits` has had no offer. The search for loops has it `on_path`, until it finds that
 // the item leaves or `stays`.
@@ -27,16 +27,21 @@ pub type Forecast {
   // the order that it reached them.
   path: List<LaneId> = [],
 
-  // The tick makes these in its own search for loops. A new forecast does without.
-  pub shortcuts: Shortcuts = Shortcuts(),
-
   pub readonly departures: List<Departure> = [],
 }
 
-pub fn Forecast.new(take shortcuts: Shortcuts = Shortcuts()) -> Forecast { Forecast { shortcuts } }
+pub fn Forecast.new() -> Forecast { Forecast {} }
+
+// Forecasts every lane, for a caller that can only read, and so can't use the layout's shortcuts.
+pub fn Forecast.of(traffic: Traffic) -> Forecast {
+  var forecast = Forecast(), no_shortcuts = Shortcuts()
+  forecast.update(traffic, edit no_shortcuts)
+  forecast
+}
 
 // It starts from the pages that are awake, and only visits a stalled lane if there's room ahead.
-pub fn Forecast.update(edit self, traffic: Traffic) {
+// The shortcuts have to be up to date.
+pub simd fn Forecast.update(edit self, traffic: Traffic, edit shortcuts: Shortcuts) {
   @departures.clear()
   if not traffic.has_splitters() { return @fates.clear() }
   if traffic.is_asleep() { return }
@@ -44,15 +49,12 @@ pub fn Forecast.update(edit self, traffic: Traffic) {
   // A lane whose item has left is still awake in the next tick, so no other has a fate to forget.
   @fates.grow_to(traffic.id_limit(), :waits)
   traffic.each_awake_page(index => @fates[index * columns..index * columns + columns].fill(:waits))
-  if not @shortcuts.is_unused() { traffic.each_outdated(id => @shortcuts.cut(id)) }
   traffic.each_with_place(id => @offer_from(traffic, id))
-  traffic.each_search_start(id => @turn_loops_behind(traffic, id))
-  @turn_unlocked_loops(traffic)
+  @settle_departures(traffic, edit shortcuts, 0)
+  traffic.each_search_start(id => @turn_loops_behind(traffic, edit shortcuts, id))
+  @turn_unlocked_loops(traffic, edit shortcuts)
   for id in @path { @fates[id] = :waits }
   @path.clear()
-  for edit each in @departures {
-    each.way = traffic.exits(each.lane).choice.way(@fates[each.lane] is :takes_wanted)
-  }
 }
 
 // Forecasts just the items that one lane's front item depends on. They're those that wait for the
@@ -82,7 +84,8 @@ pub fn Forecast.around(traffic: Traffic, first: LaneId) -> Forecast {
   }
 
   for id in places { forecast.offer_from(traffic, id) }
-  for id in found { forecast.turn_loops_behind(traffic, id) }
+  var no_shortcuts = Shortcuts()
+  for id in found { forecast.turn_loops_behind(traffic, edit no_shortcuts, id) }
   forecast
 }
 
@@ -150,23 +153,33 @@ inline fn Forecast.leave(edit self, traffic: Traffic, id: LaneId, target: LaneId
   if not traffic.is_splitter(id) { return }
   if lane_of(traffic.wanted(id)) != target { @fates[id] = :takes_fallback }
 
-  // Whichever way it doesn't take will pass over it, and may have a shortcut that doesn't.
-  if not @shortcuts.is_unused() {
-    @shortcuts.cut(lane_of(traffic.wanted(id)))
-    @shortcuts.cut(lane_of(traffic.fallback(id)))
-  }
-
-  // The way is filled in at the end, since it may yet change.
+  // The way is filled in later, since it may yet change.
   @departures.push(Departure { lane: id, way: :first })
 }
 
+// Fills in the ways of the departures from `first` on, once no offer can change them.
+inline fn Forecast.settle_departures(
+  edit self,
+  traffic: Traffic,
+  edit shortcuts: Shortcuts,
+  first: Size,
+) {
+  for edit each in @departures[first..] {
+    each.way = traffic.exits(each.lane).choice.way(@fates[each.lane] is :takes_wanted)
+    shortcuts.cut_ways_of(traffic, each.lane)
+  }
+}
+
 // A loop that's asleep may have been locked by an item that now leaves by its other way.
-fn Forecast.turn_unlocked_loops(edit self, traffic: Traffic) {
+fn Forecast.turn_unlocked_loops(edit self, traffic: Traffic, edit shortcuts: Shortcuts) {
   var done = 0
   while done < @departures.size {
     id = @departures[done].lane
     unused = if @fates[id] is :takes_wanted { traffic.fallback(id) } else { traffic.wanted(id) }
-    if not traffic.is_sink(lane_of(unused)) { @turn_loops_behind(traffic, lane_of(unused)) }
+    if not traffic.is_sink(lane_of(unused)) {
+      @turn_loops_behind(traffic, edit shortcuts, lane_of(unused))
+    }
+
     done += 1
   }
 }
@@ -174,16 +187,23 @@ fn Forecast.turn_unlocked_loops(edit self, traffic: Traffic) {
 // Follows the lanes whose turn it is back from a full lane, passing over the items that leave. If
 // they lead round, that loop turns. A splitter on it may have had the turn at the lane before it on
 // the path, so the search goes on from there. No lane is on a path twice in a forecast.
-inline fn Forecast.turn_loops_behind(edit self, traffic: Traffic, first: LaneId) {
+inline fn Forecast.turn_loops_behind(
+  edit self,
+  traffic: Traffic,
+  edit shortcuts: Shortcuts,
+  first: LaneId,
+) {
   start = @path.size
   if not @add_to_path(traffic, first) { return }
   var has_jumped = false
   while @path.size > start and @path.last() is some(id) {
     next = @first_to_stay(traffic, id) else break
-    source = @shortcuts.root_of(next)
+    source = shortcuts.jump_from(next)
     if source != next { has_jumped = true }
     if @fates[source] is :on_path {
+      earlier = @departures.size
       @turn_loop(traffic, source, has_jumped)
+      @settle_departures(traffic, edit shortcuts, earlier)
     } else if not @add_to_path(traffic, source) {
       break
     }

@@ -133,23 +133,29 @@ pub inline fn marked_searched(gate: Gate) -> Gate {
   gate | searched
 }
 
-pub inline fn with_note(gate: Gate) -> Gate {
+pub inline fn with_waiting_sides_noted(gate: Gate) -> Gate {
   claim flags_of(result) == flags_of(gate)
 
   gate | ((gate & waiting_sides) << noted_shift)
 }
 
-pub inline fn without_note(gate: Gate) -> Gate {
+pub inline fn without_noted_sides(gate: Gate) -> Gate {
   claim flags_of(result) == flags_of(gate)
 
   gate & ~noted_sides
 }
 
-// The lane has a shortcut, and since that was made it may have gained room or changed whose turn it
-// is. An item that arrives to wait doesn't stir it, and only shows by the note.
-pub inline fn is_outdated(gate: Gate) -> Bool {
-  noted = gate >> noted_shift
-  (noted != 0) & (noted != (gate & (waiting_sides | stirred)))
+inline fn has_shortcut(gate: Gate) -> Bool { (gate & noted_sides) != 0 }
+
+// The lane has a shortcut, and the sides that are waiting aren't those that were when it was made.
+pub inline fn differs_from_noted_sides(gate: Gate) -> Bool {
+  has_shortcut(gate) & ((gate >> noted_shift) != (gate & waiting_sides))
+}
+
+// Since the lane's shortcut was made, it may have gained room or changed whose turn it is. It takes
+// both tests, because an item that arrives to wait doesn't stir the lane.
+pub inline fn has_outdated_shortcut(gate: Gate) -> Bool {
+  (has_shortcut(gate) & is_stirred(gate)) | differs_from_noted_sides(gate)
 }
 
 pub inline fn is_stirred(gate: Gate) -> Bool { (gate & stirred) != 0 }

@@ -24,9 +24,7 @@ const on_path: Finding = -2
 const moves: Finding = -3
 
 pub fn all(traffic: Traffic) -> List<Jam> {
-  var forecast = Forecast()
-  forecast.update(traffic)
-
+  forecast = Forecast.of(traffic)
   var findings = List.filled(traffic.id_limit(), untraced)
   var jams = List<Jam>(), path = List<LaneId>()
   traffic.each_with_front_item(id => {

@@ -7,10 +7,11 @@ import ./forecast { Forecast }
 import ./grid { Grid }
 import ./pieces { Delivery, Direction, Kind, Piece, Tile }
 import ./rows { Slot }
-import ./shortcuts { Shortcuts }
 import ./slots { items_in }
 import ./tracks
-import ./traffic { Ends, Exits, LaneId, LanesPerPage, Traffic, count_delivered, inlet, lane_of }
+import ./traffic {
+  Ends, Exits, LaneId, LanesPerPage, Shortcuts, Traffic, count_delivered, inlet, lane_of,
+}
 
 // No lane has more slots than `lane_limit`. That bounds the cost of an edit, and lets the stalled
 // part of a long line sleep while the rest of it moves. A belt that has more by itself is a chain
@@ -20,7 +21,8 @@ pub type Layout {
   lane_limit: LaneLimit,
   pub readonly traffic: Traffic,
   grid: Grid = Grid(),
-  forecast: Forecast,
+  forecast: Forecast = Forecast(),
+  shortcuts: Shortcuts,
 }
   claim @traffic.is_sound()
 
@@ -42,7 +44,7 @@ pub fn Layout.new(
   slots_per_belt: Size,
   lane_limit: LaneLimit = tracks.most_slots,
   lanes_per_page: LanesPerPage = rows.columns,
-  plain_steps: Size = shortcuts.usual_plain_steps,
+  plain_steps: Size = traffic.usual_plain_steps,
 ) -> Layout {
   claim every kind: Kind { result.count_of(kind) == 0 }
 
@@ -50,7 +52,7 @@ pub fn Layout.new(
     slots_per_belt,
     lane_limit,
     traffic: Traffic(lanes_per_page),
-    forecast: Forecast(Shortcuts(plain_steps)),
+    shortcuts: Shortcuts(plain_steps),
   }
 }
 
@@ -188,8 +190,9 @@ pub fn Layout.take_deliveries(edit self) -> List<Delivery> {
 pub fn Layout.tick(edit self) {
   claim @traffic.tick_count() == (old @traffic).tick_count() + 1
 
-  @forecast.update(@traffic)
-  @traffic.tick(edit @forecast.shortcuts, @forecast.departures)
+  @traffic.cut_outdated(edit @shortcuts)
+  @forecast.update(@traffic, edit @shortcuts)
+  @traffic.tick(edit @shortcuts, @forecast.departures)
   if not @traffic.should_sort_sinks() { return }
   for id in @traffic.sort_sinks() {
     tile = @traffic.ends_of(id).back

@@ -172,7 +172,7 @@ test "a tick doesn't follow a stalled line, whatever is busy beside it" (seed: u
 
   layout.tick()
   for (tile, _) in plan {
-    if busy.any(x => (tile.x - x).abs() <= 4 + shortcuts.usual_plain_steps) { continue }
+    if busy.any(x => (tile.x - x).abs() <= 4 + traffic.usual_plain_steps) { continue }
     for side in Direction.all {
       layout.traffic.feeder(layout.cell(tile).lane(), side) = 1 << 29
     }

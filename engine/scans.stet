@@ -22,12 +22,16 @@ inline fn without_first(left: u64) -> u64 {
   left & (left - 1)
 }
 
-inline fn each_in_page(index: Size, chosen: u64, visit: fn(LaneId)) {
+inline fn each_column(chosen: u64, visit: fn(Column)) {
   var left = chosen
   while left != 0 {
-    visit(lane_at(index, first_column(left)))
+    visit(first_column(left))
     left = without_first(left)
   }
+}
+
+inline fn each_in_page(index: Size, chosen: u64, visit: fn(LaneId)) {
+  each_column(chosen, column => visit(lane_at(index, column)))
 }
 
 // Returns the first page from `first` on that's awake, or else the number of pages.
@@ -57,13 +61,15 @@ simd fn skip_sleepers(awake: [Bool], first: Size) -> Size {
   index
 }
 
-pub inline fn Traffic.each_awake_page(self, visit: fn(Size)) {
-  var index = next_awake(@awake, 1)
-  while index < @awake.size {
+inline fn each_awake(awake: [Bool], visit: fn(Size)) {
+  var index = next_awake(awake, 1)
+  while index < awake.size {
     visit(index)
-    index = next_awake(@awake, index + 1)
+    index = next_awake(awake, index + 1)
   }
 }
+
+pub inline fn Traffic.each_awake_page(self, visit: fn(Size)) { each_awake(@awake, visit) }
 
 pub fn Traffic.is_asleep(self) -> Bool { next_awake(@awake, 1) == @awake.size }
 
@@ -88,13 +94,6 @@ pub inline fn Traffic.each_search_start(self, visit: fn(LaneId)) {
     each_in_page(index, masks.bitmask_x64(k => gate.starts_search(@pages[index].gates[k])), visit)
   })
 }
-
-// Visits each lane whose shortcut can no longer be trusted. Its page is always awake.
-pub inline fn Traffic.each_outdated(self, visit: fn(LaneId)) {
-  @each_awake_page(index => each_in_page(index, @pages[index].outdated(), visit))
-}
-
-inline fn Page.outdated(self) -> u64 { masks.bitmask_x64(k => gate.is_outdated(@gates[k])) }
 
 // Visits each lane that has an item in its front slot, but for the carousels.
 pub inline fn Traffic.each_with_front_item(self, visit: fn(LaneId)) {

@@ -6,7 +6,8 @@ part of traffic
 // A splitter whose front item leaves in this tick.
 pub data Departure { lane: LaneId, way: Way }
 
-// It panics unless the departures are just the splitters that are given a place.
+// It panics unless the departures are just the splitters that are given a place. The shortcuts have
+// to be up to date.
 internal fn Traffic.tick(edit self, edit shortcuts: Shortcuts, departures: [Departure]) {
   proved require @is_sound()
   claim @is_sound() and @ticks == old @ticks + 1
@@ -23,6 +24,7 @@ internal fn Traffic.tick(edit self, edit shortcuts: Shortcuts, departures: [Depa
   claim every kind: Kind { @count_of(kind) == (old self).count_of(kind) }
 
   @steer(departures)
+  if not departures.is_empty() { @cut_outdated(edit shortcuts) }
   spec steered = self
   leaves = @move_items(edit shortcuts, departures)
   spec moved = self

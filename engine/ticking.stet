@@ -38,7 +38,6 @@ fn Traffic.move_items(
   claim every kind: Kind { @count_of(kind) == (old self).count_of(kind) }
 
   @ticks += 1
-  if not shortcuts.is_unused() { cut_outdated(edit @pages, @awake, edit shortcuts) }
   start: Start = proof_only(@network())
 
   // This puts the sinks' pages to sleep, so the next three steps only see lanes.
@@ -343,28 +342,6 @@ inline fn release(
   kind
 }
 
-// This comes after steering, which can change whose turn it is.
-simd fn cut_outdated(edit pages: [Page], awake: [Bool], edit shortcuts: Shortcuts) {
-  claim lanes_in(pages) == lanes_in(old pages)
-
-  var index = next_awake(awake, 1)
-  while index < pages.size {
-    invariant lanes_in(pages) == lanes_in(old pages)
-
-    var left = pages[index].outdated()
-    while left != 0 {
-      decreases left
-
-      column = first_column(left)
-      shortcuts.cut(lane_at(index, column))
-      pages[index].gates[column] = gate.without_note(pages[index].gates[column])
-      left = without_first(left)
-    }
-
-    index = next_awake(awake, index + 1)
-  }
-}
-
 // A full loop has no gap to start from, but each of its items can take the place of the next.
 simd fn turn_full_loops(
   edit pages: [Page],
@@ -403,8 +380,6 @@ simd fn turn_full_loops(
 
 // Follows the lanes whose turn it is back from a full lane, to see whether they lead round to it. A
 // lane has the turn at one other lane at most, so a search that meets an earlier one can stop.
-//
-// A long search leaves a shortcut at each lane that hasn't been stirred, and takes those it finds.
 inline fn is_in_full_loop(
   edit pages: [Page],
   edit awake: [Bool],
@@ -434,16 +409,8 @@ inline fn is_in_full_loop(
     state = page.gates[column_of(id)]
     if not gate.is_stuck(state) { return false }
     page.gates[column_of(id)] = gate.marked_searched(state)
-    var next = page.feeders[gate.turn(state)][column_of(id)]
-    if not gate.is_stirred(state) {
-      steps += 1
-      if shortcuts.is_worth_linking(next, steps) {
-        page.gates[column_of(id)] = gate.with_note(gate.marked_searched(state))
-        next = shortcuts.link(id, next)
-        if page_of(next) == 0 { panic("a shortcut leads to a lane that's in use") }
-      }
-    }
-
+    source = page.feeders[gate.turn(state)][column_of(id)]
+    next = shortcuts.step_back(id, edit page.gates[column_of(id)], source, edit steps)
     awake[page_of(id)] = true
     proof lane_is_replaced(before, pages, id)
     prove lanes_in(pages)
@@ -536,7 +503,7 @@ simd fn advance_all(
 }
 
 // A page also counts as moving if an item is about to enter it, or the next tick has a shortcut to
-// cut there.
+// cut there. A lane that an item has entered is moving already, so only the noted sides matter.
 inline fn Page.advance(edit self) -> rows.Advanced {
   claim every k in 0..columns {
     @lane(k).is_advanced_from((old self).lane(k), bit(result.arrived, k), result.any_moved)
@@ -559,7 +526,9 @@ inline fn Page.advance(edit self) -> rows.Advanced {
   }
 
   busy = masks.bitmask_x64(k => {
-    ((leaves[k] | enters[k]) != 0) | gate.can_admit(@gates[k]) | gate.is_outdated(@gates[k])
+    ((leaves[k] | enters[k]) != 0)
+      | gate.can_admit(@gates[k])
+      | gate.differs_from_noted_sides(@gates[k])
   })
 
   prove every k in 0..columns {

@@ -9,18 +9,19 @@
 // - items: reading, putting and picking one item.
 // - splicing: adding, removing, cutting and joining lanes.
 // - steering, ticking and sinks: a tick, which starts in steering.stet.
+// - shortcuts: how a search for a full loop jumps over a stalled line.
 // - soundness: what holds between calls, for the proofs.
-part pages, scans, linking, offers, items, splicing, steering, ticking, sinks, soundness
+part pages, scans, linking, offers, items, splicing, steering, ticking, sinks, shortcuts, soundness
 part proofs/traffic, proofs/deciding, proofs/advancing, proofs/ticking, proofs/steering
 
 import masks
 import ./choice { Choice, Way }
+import ./forest { Forest }
 import ./gate { Flags, Gate, Side }
 import ./merge
 import ./packed { Width }
 import ./pieces { Delivery, Direction, Kind, Piece, SplitMode, Tile }
 import ./rows { Column, Numbers, Slot, bit, columns }
-import ./shortcuts { Shortcuts }
 import ./slots { count_in, front_of, items_in, jam_of }
 import ./tracks { Capacity, Stretch, Tracks }
 
