@@ -22,6 +22,7 @@ inline fn without_first(left: u64) -> u64 {
   left & (left - 1)
 }
 
+// A pass of a tick writes this loop out if its proof is about the columns that are `left`.
 inline fn each_column(chosen: u64, visit: fn(Column)) {
   var left = chosen
   while left != 0 {
@@ -61,11 +62,18 @@ simd fn skip_sleepers(awake: [Bool], first: Size) -> Size {
   index
 }
 
+// Visits each page that's awake, but for the first, which is never used.
+//
+// The passes of a tick write this loop out: `deliver_all`, `admit_all`, `turn_full_loops` and
+// `advance_all`. They wake pages as they go, which a closure can't do while this reads `awake`, and
+// most of their proofs need the run of pages that was skipped, from `next` to `index`.
 inline fn each_awake(awake: [Bool], visit: fn(Size)) {
-  var index = next_awake(awake, 1)
-  while index < awake.size {
+  var next: Size = 1
+  while next < awake.size {
+    index = next_awake(awake, next)
+    if index == awake.size { break }
+    next = index + 1
     visit(index)
-    index = next_awake(awake, index + 1)
   }
 }
 

@@ -3,7 +3,8 @@
 // and the order of the lanes doesn't matter.
 //
 // Whatever concerns only a lane itself is done for a whole page at once. What's left is done once
-// for each item that changes lanes, with no branch that depends on the item.
+// for each item that changes lanes, with no branch that depends on the item. Each pass has its own
+// loop over the awake pages, and `each_awake` in scans.stet says why.
 part of traffic
 
 // For the proofs, it returns whether each lane's front item left it.
@@ -355,26 +356,21 @@ simd fn turn_full_loops(
   claim is_deciding(start, lanes_in(pages), awake, [], no_id)
   claim are_served(lanes_in(pages)) and has_same_flow(lanes_in(pages), lanes_in(old pages))
 
-  var index = next_awake(awake, 1)
-  while index < pages.size {
+  var next: Size = 1
+  while next < pages.size {
     // Whatever turns, the first pass's rules still hold.
     invariant is_deciding(start, lanes_in(pages), awake, [], no_id)
 
-    var left = masks.bitmask_x64(k => gate.starts_search(pages[index].gates[k]))
-    while left != 0 {
-      decreases left
-
-      id = lane_at(index, first_column(left))
+    index = next_awake(awake, next)
+    if index == pages.size { break }
+    next = index + 1
+    each_in_page(index, masks.bitmask_x64(k => gate.starts_search(pages[index].gates[k])), id => {
       if is_in_full_loop(edit pages, edit awake, edit shortcuts, id, start) {
         followers[0] = id
         proof other_is_next(lanes_in(pages), [], id)
         admit_followers(edit pages, edit awake, edit followers, 1, start)
       }
-
-      left = without_first(left)
-    }
-
-    index = next_awake(awake, index + 1)
+    })
   }
 }
 
