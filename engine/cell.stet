@@ -1,12 +1,12 @@
 // What the grid keeps for each tile, in six bytes.
 import ./merge
 import ./pieces { Direction, Piece, Sorter, Splitter }
-import ./traffic { Exits, Inlet, LaneId, Mark, inlet, lane_of }
+import ./traffic { Exits, LaneId, Mark }
 
 pub type Cell {
-  // The lane and the side that was served last, as an Inlet. A u32 would pad the cell to eight
-  // bytes.
-  inlet_halves: [u16; 2] = [u16(Int(merge.served_at_first)), 0],
+  // The two halves of a u32, which would pad the cell to eight bytes. Its lowest two bits are the
+  // side that the tile served last, and the rest are its lane.
+  lane_and_turn: [u16; 2] = [u16(Int(merge.served_at_first)), 0],
 
   // From the lowest bits up: the second way out, the first, a bit each for a fork and a sink, and
   // the mark of slot 0. A fork is a sorter or a splitter, and its lane's Exits say the rest.
@@ -68,26 +68,27 @@ pub inline fn Cell.sends_to(self, side: Direction) -> Bool {
 }
 
 pub inline fn Cell.lane(self) -> LaneId {
-  lane_of(u32(@inlet_halves[0]) | (u32(@inlet_halves[1]) << 16))
+  (u32(@lane_and_turn[0]) | (u32(@lane_and_turn[1]) << 16)) / 4
 }
 
 pub inline fn Cell.set_lane(edit self, id: LaneId) {
   claim @lane() == id and @last_served() == old @last_served() and @rest == old @rest
 
-  @set_inlet(inlet(id, @last_served()))
+  @set_lane_and_turn(id, @last_served())
 }
 
-// While the tile is a merge, its lane keeps the turn, and this may be out of date.
-pub inline fn Cell.last_served(self) -> Direction { Direction.all[@inlet_halves[0] % 4] }
+// This may be out of date while the tile is a merge. See `Layout.sync_turn`.
+pub inline fn Cell.last_served(self) -> Direction { Direction.all[@lane_and_turn[0] % 4] }
 
 pub inline fn Cell.set_last_served(edit self, side: Direction) {
   claim @last_served() == side and @lane() == old @lane() and @rest == old @rest
 
-  @set_inlet(inlet(@lane(), side))
+  @set_lane_and_turn(@lane(), side)
 }
 
-inline fn Cell.set_inlet(edit self, packed: Inlet) {
-  @inlet_halves = [u16.wrap(packed), u16(packed >> 16)]
+inline fn Cell.set_lane_and_turn(edit self, id: LaneId, last_served: Direction) {
+  packed = id * 4 + u32(Int(last_served))
+  @lane_and_turn = [u16.wrap(packed), u16(packed >> 16)]
 }
 
 // Gives a belt another piece's ways. It keeps its slots and its turn.
@@ -96,7 +97,7 @@ pub inline fn Cell.become(edit self, piece: Piece) {
   claim @lane() == old @lane() and @mark() == old @mark() and @last_served() == old @last_served()
 
   var cell = Cell(piece)
-  cell.inlet_halves = @inlet_halves
+  cell.lane_and_turn = @lane_and_turn
   cell.set_mark(@mark())
   self = cell
 }

@@ -255,21 +255,14 @@ pub fn Layout.remove(edit self, tile: Tile) -> List<Kind> {
   var targets = no_tiles
   for side in Direction.all { targets[Int(side)] = @target_of(tile, cell, side) }
 
-  var items = List<Kind>()
-  if cell.is_sink() {
-    items = @traffic.remove(cell.lane())
-  } else if @has_chains() {
-    items = @remove_chain(cell.lane())
-  } else {
-    id = @cut_out(tile, cell)
-    items = @traffic.remove(id)
-  }
-
-  @grid.remove(tile)
+  // Once the piece shares no lane, each of its targets is at the back of one.
+  id = if cell.is_sink() or @has_chains() { cell.lane() } else { @cut_out(tile, cell) }
   for each in targets {
-    if each is some(next) { @keep_turn(next) }
+    if each is some(next) { @sync_turn(next) }
   }
 
+  items = if cell.carries() and @has_chains() { @remove_chain(id) } else { @traffic.remove(id) }
+  @grid.remove(tile)
   @mend_all(targets)
   items
 }
@@ -361,7 +354,6 @@ fn Layout.replace_belt(edit self, tile: Tile, piece: Piece) {
     }
   }
 
-  // The old links are still there to be counted, so each merge keeps its turn.
   for each in old_and_new_targets {
     if each is some(next) { @open_for_input(next) }
   }
@@ -399,24 +391,27 @@ inline fn Layout.relink(
 
 // Gets a piece ready for a change in what leads onto it.
 fn Layout.open_for_input(edit self, tile: Tile) {
-  if @cell(tile).is_sink() { return }
-  _ = @cut_behind(tile, @cell(tile))
-
-  // A lane only keeps a tile's turn while that's a merge, since it may otherwise be joined to the
-  // one behind, and a lone input's items don't count. The cell keeps it the rest of the time.
-  cell = @cell(tile)
-  id = @entrance(cell)
-  if @traffic.feeder_count(id) < 2 {
-    @traffic.set_last_served(id, cell.last_served())
-  } else {
-    @cell(tile).set_last_served(@traffic.last_served(id))
-  }
+  _ = @cut_behind(tile, @belt_at(tile) else return)
+  @sync_turn(tile)
 }
 
-// Has a piece's cell take over its turn, if it was a merge until one of its inputs was removed.
-inline fn Layout.keep_turn(edit self, tile: Tile) {
-  id = @entrance(@belt_at(tile) else return)
-  if @traffic.feeder_count(id) > 0 { @cell(tile).set_last_served(@traffic.last_served(id)) }
+// A tile's turn has two copies, and only one of them is kept up to date:
+// - While the tile is a merge, that's its lane's, since a tick reads no cells.
+// - Otherwise it's its cell's. Its lane's would move with a lone input's items, which don't count,
+//   and would be lost if the lane were joined to the one behind.
+//
+// This makes them agree. It's called before each change to a tile's inputs, so the turn is right
+// whether or not the tile is then a merge. The tile has to be at the back of its lane.
+inline fn Layout.sync_turn(edit self, tile: Tile) {
+  claim @traffic.has_items_of(old @traffic)
+
+  cell = @belt_at(tile) else return
+  id = @entrance(cell)
+  if @traffic.feeder_count(id) >= 2 {
+    @cell(tile).set_last_served(@traffic.last_served(id))
+  } else {
+    @traffic.set_last_served(id, cell.last_served())
+  }
 }
 
 // Links the front of one piece's lane to the piece on one side of it.
