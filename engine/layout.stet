@@ -40,6 +40,12 @@ type Around = [Tile?; 4]
 
 const no_tiles: Around = [none; 4]
 
+inline fn each_tile(tiles: Around, visit: fn(Tile)) {
+  for each in tiles {
+    if each is some(tile) { visit(tile) }
+  }
+}
+
 pub fn Layout.new(
   slots_per_belt: Size,
   lane_limit: LaneLimit = tracks.most_slots,
@@ -144,17 +150,32 @@ inline fn Layout.cell(self, tile: Tile) -> edit Cell {
   cell
 }
 
-// Returns the tile on one side of a piece, if the piece sends items there and they're taken.
-inline fn Layout.target_of(self, tile: Tile, cell: Cell, side: Direction) -> Tile? {
-  if not cell.sends_to(side) { return none }
+// Returns a tile's sources and its targets, on the sides that an edit cares about. Finding them in
+// two passes makes laying a belt slower.
+inline fn Layout.neighbors(
+  self,
+  tile: Tile,
+  is_input: fn(Direction) -> Bool,
+  is_output: fn(Direction) -> Bool,
+) -> (Around, Around) {
+  var sources = no_tiles, targets = no_tiles
+  for side in Direction.all {
+    sources[Int(side)] = if is_input(side) { @source_on(tile, side) } else { none }
+    targets[Int(side)] = if is_output(side) { @target_on(tile, side) } else { none }
+  }
+
+  (sources, targets)
+}
+
+// Returns the neighbor on one side of a tile, if its piece would take items from the tile.
+inline fn Layout.target_on(self, tile: Tile, side: Direction) -> Tile? {
   next = try tile.neighbor(side)
   target = @grid.at(next)
   if target.is_empty() or target.sends_to(side.opposite()) { none } else { next }
 }
 
-// Returns the tile on one side of a piece, if the piece takes items from it.
-inline fn Layout.source_of(self, tile: Tile, cell: Cell, side: Direction) -> Tile? {
-  if cell.sends_to(side) { return none }
+// Returns the neighbor on one side of a tile, if its piece points at the tile.
+inline fn Layout.source_on(self, tile: Tile, side: Direction) -> Tile? {
   previous = try tile.neighbor(side)
   if @grid.at(previous).sends_to(side.opposite()) { previous } else { none }
 }
@@ -202,15 +223,13 @@ pub fn Layout.tick(edit self) {
 
 // The tile has to be empty.
 pub fn Layout.lay(edit self, tile: Tile, piece: Piece) {
-  var cell = Cell(piece), sources = no_tiles, targets = no_tiles
-  for side in Direction.all {
-    sources[Int(side)] = @source_of(tile, cell, side)
-    targets[Int(side)] = @target_of(tile, cell, side)
-  }
-
-  for each in targets {
-    if each is some(next) { @open_for_input(next) }
-  }
+  var cell = Cell(piece)
+  (sources, targets) = @neighbors(
+    tile,
+    is_input: side => not cell.sends_to(side),
+    is_output: side => cell.sends_to(side),
+  )
+  each_tile(targets, next => @open_for_input(next))
 
   extended = if piece is :belt(_) { @extend_line(sources, tile) } else { none }
   cell.set_lane(extended else @add_lanes(tile, piece))
@@ -252,14 +271,11 @@ pub fn Layout.remove(edit self, tile: Tile) -> List<Kind> {
   }
 
   cell = @cell(tile)
-  var targets = no_tiles
-  for side in Direction.all { targets[Int(side)] = @target_of(tile, cell, side) }
+  (_, targets) = @neighbors(tile, is_input: _ => false, is_output: side => cell.sends_to(side))
 
   // Once the piece shares no lane, each of its targets is at the back of one.
   id = if cell.is_sink() or @has_chains() { cell.lane() } else { @cut_out(tile, cell) }
-  for each in targets {
-    if each is some(next) { @sync_turn(next) }
-  }
+  each_tile(targets, next => @sync_turn(next))
 
   items = if cell.carries() and @has_chains() { @remove_chain(id) } else { @traffic.remove(id) }
   @grid.remove(tile)
@@ -344,22 +360,15 @@ pub fn Layout.replace(edit self, tile: Tile, piece: Piece) -> List<Kind> {
 // The new belt takes over the old one's slots, so only the links change.
 fn Layout.replace_belt(edit self, tile: Tile, piece: Piece) {
   (former, cell) = (@cell(tile), Cell(piece))
-  var targets = no_tiles, old_and_new_targets = no_tiles, changed_sources = no_tiles
-  for side in Direction.all {
-    target = @target_of(tile, cell, side)
-    targets[Int(side)] = target
-    old_and_new_targets[Int(side)] = target else @target_of(tile, former, side)
-    if former.sends_to(side) != cell.sends_to(side) {
-      changed_sources[Int(side)] = @source_of(tile, cell, side) else @source_of(tile, former, side)
-    }
-  }
+  (changed_sources, old_and_new_targets) = @neighbors(
+    tile,
+    is_input: side => former.sends_to(side) != cell.sends_to(side),
+    is_output: side => former.sends_to(side) or cell.sends_to(side),
+  )
 
-  for each in old_and_new_targets {
-    if each is some(next) { @open_for_input(next) }
-  }
-
+  each_tile(old_and_new_targets, next => @open_for_input(next))
   if changed_sources != no_tiles { @open_for_input(tile) }
-  @relink(tile, piece, targets, changed_sources)
+  @relink(tile, piece, old_and_new_targets, changed_sources)
   @mend(tile)
   @mend_all(old_and_new_targets)
 }
@@ -369,7 +378,7 @@ inline fn Layout.relink(
   edit self,
   tile: Tile,
   piece: Piece,
-  targets: Around,
+  old_and_new_targets: Around,
   changed_sources: Around,
 ) {
   claim @traffic.has_items_of(old @traffic)
@@ -379,7 +388,10 @@ inline fn Layout.relink(
   cell = placed
   @traffic.set_exits(cell.lane(), Exits.unlinked(piece))
   for side in Direction.all {
-    if targets[Int(side)] is some(next) { @connect(cell, side, @cell(next)) }
+    if cell.sends_to(side) and old_and_new_targets[Int(side)] is some(next) {
+      @connect(cell, side, @cell(next))
+    }
+
     previous = changed_sources[Int(side)] else continue
     if cell.sends_to(side) {
       @traffic.close_inlet(@entrance(cell), side)
@@ -471,8 +483,9 @@ fn Layout.cut(edit self, id: LaneId, size: Size, back: Tile) -> (LaneId, LaneId)
   claim @traffic.contents(result.0) + @traffic.contents(result.1) == (old @traffic).contents(id)
 
   cell = @cell(back)
-  side = Direction.all.first_where(side => @source_of(back, cell, side) is not none)
-    else panic("there's a belt behind")
+  side = Direction.all.first_where(
+    side => not cell.sends_to(side) and @source_on(back, side) is not none
+  ) else panic("there's a belt behind")
 
   (ahead, behind) = @traffic.split(id, size, side)
   @traffic.ends_of(ahead).back = back
@@ -494,11 +507,7 @@ fn Layout.open_loop(edit self, carousel: LaneId) -> LaneId {
   id
 }
 
-fn Layout.mend_all(edit self, tiles: Around) {
-  for each in tiles {
-    if each is some(tile) { @mend(tile) }
-  }
-}
+fn Layout.mend_all(edit self, tiles: Around) { each_tile(tiles, tile => @mend(tile)) }
 
 // Joins a tile's lane to the lanes at either end of it, where that's possible.
 fn Layout.mend(edit self, tile: Tile) {
