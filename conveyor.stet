@@ -1,7 +1,8 @@
 // Conveyor belts for a factory game, fast enough for a million items.
 //
 // Lay belts on a grid, put items on them, and call `tick`. In each tick, every item that has room
-// moves one slot. A call that fails changes nothing.
+// moves one slot. A call that fails changes nothing. Sorters and splitters carry items just as
+// belts do, so what's said here of a belt's slots holds for theirs too.
 
 pub module
 
@@ -74,8 +75,11 @@ pub fn Factory.remove(edit self, tile: Tile) -> List<Kind> fails Refusal {
 
   // It returns just the items that `item_at` showed on the belt. That's only tested for a belt of
   // over 1,024 slots, which is a chain of lanes.
-  claim if succeeds and (old @layout).belt_at(tile) is some(belt) and not @layout.has_chains() {
-    (old @layout).has_lane_for(belt) and result == slots.items_in((old @layout).slots_on(belt))
+  claim if succeeds
+      and (old @layout).carrier_at(tile) is some(carrier)
+      and not @layout.has_chains() {
+    (old @layout).has_lane_for(carrier)
+      and result == slots.items_in((old @layout).slots_on(carrier))
   }
 
   claim every kind: Kind {
@@ -98,15 +102,16 @@ pub fn Factory.replace(edit self, tile: Tile, piece: Piece) -> List<Kind> fails 
   }
 
   // A belt's items only come back if it becomes a sink, and then just as they do from `remove`.
-  claim if succeeds and piece is not :sink and (old @layout).belt_at(tile) is not none {
+  claim if succeeds and piece is not :sink and (old @layout).carrier_at(tile) is not none {
     result == []
   }
 
   claim if succeeds
       and piece is :sink
-      and (old @layout).belt_at(tile) is some(belt)
+      and (old @layout).carrier_at(tile) is some(carrier)
       and not @layout.has_chains() {
-    (old @layout).has_lane_for(belt) and result == slots.items_in((old @layout).slots_on(belt))
+    (old @layout).has_lane_for(carrier)
+      and result == slots.items_in((old @layout).slots_on(carrier))
   }
 
   claim every kind: Kind {
@@ -125,13 +130,13 @@ spec fn Factory.is_slot_of(self, piece: Piece?, slot: Int) -> Bool {
 pub inline fn Factory.item_at(self, tile: Tile, slot: Int) -> Kind? fails Refusal {
   claim if @piece_at(tile) returns found { succeeds == @is_slot_of(found, slot) }
   claim if succeeds
-      and @layout.belt_at(tile) is some(belt)
+      and @layout.carrier_at(tile) is some(carrier)
       and not @layout.has_chains()
-      and @layout.has_lane_for(belt) {
-    result == @layout.slots_on(belt)[@slots_per_belt() - 1 - slot]
+      and @layout.has_lane_for(carrier) {
+    result == @layout.slots_on(carrier)[@slots_per_belt() - 1 - slot]
   }
 
-  @layout.get(@belt_with(tile, slot), slot)
+  @layout.get(@carrier_with(tile, slot), slot)
 }
 
 // Puts a new item on a belt. It fails with :slot_taken if there's one there already.
@@ -144,8 +149,8 @@ pub inline fn Factory.put(edit self, tile: Tile, slot: Int, kind: Kind) fails Re
     @count_of(other) == (old self).count_of(other) + Int(succeeds and other == kind)
   }
 
-  belt = @belt_with(tile, slot)
-  if not @layout.put(belt, slot, kind) { fail :slot_taken }
+  carrier = @carrier_with(tile, slot)
+  if not @layout.put(carrier, slot, kind) { fail :slot_taken }
 }
 
 // Takes an item off a belt, or returns none if the slot is empty.
@@ -158,15 +163,15 @@ pub fn Factory.pick(edit self, tile: Tile, slot: Int) -> Kind? fails Refusal {
     @count_of(kind) == (old self).count_of(kind) - Int(succeeds and result == kind)
   }
 
-  belt = @belt_with(tile, slot)
-  @layout.pick(belt, slot)
+  carrier = @carrier_with(tile, slot)
+  @layout.pick(carrier, slot)
 }
 
-// Returns the belt on a tile, if it has the slot.
-inline fn Factory.belt_with(self, tile: Tile, slot: Int) -> Cell fails Refusal {
-  belt = @layout.belt_at(tile) else fail :no_belt
+// Returns the belt, sorter or splitter on a tile, if it has the slot.
+inline fn Factory.carrier_with(self, tile: Tile, slot: Int) -> Cell fails Refusal {
+  carrier = @layout.carrier_at(tile) else fail :no_belt
   if not 0 <= slot < @slots_per_belt() { fail :no_such_slot }
-  belt
+  carrier
 }
 
 pub fn Factory.tick(edit self) {

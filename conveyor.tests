@@ -46,7 +46,7 @@ fn Game.any_direction(edit self) -> Direction { Direction.all[@rng.below(4)] }
 
 fn Game.any_kind(edit self) -> Kind { @setup.kinds[@rng.below(@kinds_in_use)] }
 
-fn Game.has_belt(self, tile: Tile) -> Bool { (@plain.pieces.get(tile) else :sink) is not :sink }
+fn Game.has_carrier(self, tile: Tile) -> Bool { (@plain.pieces.get(tile) else :sink) is not :sink }
 
 fn Game.lay(edit self, tile: Tile, piece: Piece) {
   if @plain.pieces.has(tile) {
@@ -149,7 +149,7 @@ fn Game.lay_path(edit self, is_loop: Bool) {
 
 fn Game.put(edit self, spot: Spot) {
   kind = @any_kind()
-  if not @has_belt(spot.tile) {
+  if not @has_carrier(spot.tile) {
     expect @factory.put(spot.tile, spot.slot, kind) fails :no_belt
   } else if @plain.items.has(spot) {
     expect @factory.put(spot.tile, spot.slot, kind) fails :slot_taken
@@ -160,7 +160,7 @@ fn Game.put(edit self, spot: Spot) {
 }
 
 fn Game.pick(edit self, spot: Spot) {
-  if @has_belt(spot.tile) {
+  if @has_carrier(spot.tile) {
     expect @factory.pick(spot.tile, spot.slot) == @plain.items.swap_remove(spot)
   } else {
     expect @factory.pick(spot.tile, spot.slot) fails :no_belt
@@ -169,7 +169,7 @@ fn Game.pick(edit self, spot: Spot) {
 
 fn Game.spots(self) -> List<Spot> {
   @plain.pieces.keys()
-    .filter(tile => @has_belt(tile))
+    .filter(tile => @has_carrier(tile))
     .flat_map(tile => List.filled_by(@plain.slots_per_belt, slot => Spot { tile, slot }))
 }
 

@@ -53,8 +53,8 @@ pub inline fn Cell.is_sink(self) -> Bool { (@rest & (fork_bit | sink_bit)) == si
 
 pub inline fn Cell.is_empty(self) -> Bool { (@rest & empty.rest) == empty.rest }
 
-// Returns whether it's a belt, a sorter or a splitter.
-pub inline fn Cell.carries(self) -> Bool { (@rest & sink_bit) == 0 }
+// A carrier is a belt, a sorter or a splitter.
+pub inline fn Cell.is_carrier(self) -> Bool { (@rest & sink_bit) == 0 }
 
 // A belt has the same direction for both of these.
 pub inline fn Cell.first_way(self) -> Direction { Direction.all[@rest / 4 % 4] }
@@ -64,7 +64,7 @@ pub inline fn Cell.second_way(self) -> Direction { Direction.all[@rest % 4] }
 pub inline fn Cell.sends_to(self, side: Direction) -> Bool {
   claim @is_empty() or result == @piece(Exits {}).sends_to(side)
 
-  @carries() & ((side == @first_way()) | (side == @second_way()))
+  @is_carrier() & ((side == @first_way()) | (side == @second_way()))
 }
 
 pub inline fn Cell.lane(self) -> LaneId {
@@ -91,7 +91,7 @@ inline fn Cell.set_lane_and_turn(edit self, id: LaneId, last_served: Direction) 
   @lane_and_turn = [u16.wrap(packed), u16(packed >> 16)]
 }
 
-// Gives a belt another piece's ways. It keeps its slots and its turn.
+// Gives a carrier another piece's ways. It keeps its slots and its turn.
 pub inline fn Cell.become(edit self, piece: Piece) {
   claim @piece(Exits.unlinked(piece)) == piece and not @is_empty()
   claim @lane() == old @lane() and @mark() == old @mark() and @last_served() == old @last_served()

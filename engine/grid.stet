@@ -58,20 +58,20 @@ pub fn Grid.remove(edit self, tile: Tile) {
   if chunk.piece_count == 0 { @remove_chunk(id) }
 }
 
-// Visits a run of belts, each of which leads onto the next.
+// Visits a run of carriers, each of which leads onto the next.
 pub inline fn Grid.edit_run(edit self, first: Tile, last: Tile, visit: fn(edit Cell)) {
   var tile = first, way = Direction.east, dx = 1, dy = 0
   loop {
     id = @find(tile)
     loop {
-      edit belt = @cells[id][offset_of(tile)]
-      if belt.is_empty() { panic("a run has a belt on each tile") }
-      visit(edit belt)
+      edit carrier = @cells[id][offset_of(tile)]
+      if carrier.is_empty() { panic("a run has a carrier on each tile") }
+      visit(edit carrier)
       if tile == last { return }
 
       // As a branch, this lets the processor run ahead along a straight line.
-      if belt.second_way() != way {
-        way = belt.second_way()
+      if carrier.second_way() != way {
+        way = carrier.second_way()
         (dx, dy) = (way.dx, way.dy)
       }
 

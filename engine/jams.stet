@@ -8,7 +8,7 @@ import ./traffic { LaneId, Traffic, closed, lane_of }
 
 // - dead_end: nothing takes the item where this belt, sorter or splitter sends it.
 // - merge: there's room, but it's another input's turn.
-// - gridlock: a loop is full, and it's the turn of a belt outside it to enter at this merge.
+// - gridlock: a loop is full, and it's the turn of a piece outside it to enter at this merge.
 pub type Cause = dead_end | merge | gridlock
 
 pub data Blame { junction: Tile, cause: Cause }
@@ -91,12 +91,12 @@ inline fn record(edit jams: List<Jam>, holdup: Blame?) -> Finding {
 // Does the same for one tile, and keeps no findings. To notice a loop, it remembers where it was
 // after each power of two of steps.
 pub fn blame_at(layout: Layout, tile: Tile) -> Blame? {
-  belt = try layout.belt_at(tile)
+  carrier = try layout.carrier_at(tile)
   traffic = layout.traffic
-  if traffic.is_carousel(belt.lane()) { return none }
-  if traffic.jam_size(belt.lane()) <= layout.slots_ahead(belt) { return none }
+  if traffic.is_carousel(carrier.lane()) { return none }
+  if traffic.jam_size(carrier.lane()) <= layout.slots_ahead(carrier) { return none }
 
-  var blame: Blame? = none, id = belt.lane(), remembered = id, steps = 0
+  var blame: Blame? = none, id = carrier.lane(), remembered = id, steps = 0
   var forecast = Forecast()
   loop {
     if traffic.has_splitters() and forecast.is_blank() and meets_splitter(traffic, id) {

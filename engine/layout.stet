@@ -1,7 +1,8 @@
 // Keeps the grid of pieces, and the lanes that stand for it, in step.
 //
-// Belts that follow one another are joined into one lane, and a lane is cut wherever an item could
-// enter or leave it. Callers can't tell where the lanes end, except by the speed.
+// A carrier is a piece that has slots: a belt, a sorter or a splitter. Carriers that follow one
+// another are joined into one lane, and a lane is cut wherever an item could enter or leave it.
+// Callers can't tell where the lanes end, except by the speed.
 import ./cell { Cell }
 import ./forecast { Forecast }
 import ./grid { Grid }
@@ -14,8 +15,8 @@ import ./traffic {
 }
 
 // No lane has more slots than `lane_limit`. That bounds the cost of an edit, and lets the stalled
-// part of a long line sleep while the rest of it moves. A belt that has more by itself is a chain
-// of lanes, which are all at the limit but the last, and its cell names the first.
+// part of a long line sleep while the rest of it moves. A carrier that has more by itself is a
+// chain of lanes, which are all at the limit but the last, and its cell names the first.
 pub type Layout {
   pub readonly slots_per_belt: Size,
   lane_limit: LaneLimit,
@@ -70,61 +71,62 @@ pub fn Layout.piece_at(self, tile: Tile) -> Piece? {
   cell.piece(if cell.is_belt() { Exits {} } else { @traffic.exits(cell.lane()) })
 }
 
-// A sorter or a splitter counts as a belt here.
-pub inline fn Layout.belt_at(self, tile: Tile) -> Cell? {
+pub inline fn Layout.carrier_at(self, tile: Tile) -> Cell? {
   cell = @grid.at(tile)
-  if cell.carries() { cell } else { none }
+  if cell.is_carrier() { cell } else { none }
 }
 
 pub inline fn Layout.has_chains(self) -> Bool { @slots_per_belt > @lane_limit }
 
-// Counts the slots of a belt's lane that are ahead of the belt.
-pub inline fn Layout.slots_ahead(self, belt: Cell) -> Size {
-  claim if not @has_chains() { result == @first_slot(belt) }
+// Counts the slots of a carrier's lane that are ahead of the carrier.
+pub inline fn Layout.slots_ahead(self, carrier: Cell) -> Size {
+  claim if not @has_chains() { result == @first_slot(carrier) }
 
-  if @has_chains() { 0 } else { @slot_in_lane(belt, @slots_per_belt - 1) }
+  if @has_chains() { 0 } else { @slot_in_lane(carrier, @slots_per_belt - 1) }
 }
 
-// Returns how far one of a belt's slots is from the front of its lane, if belts aren't chains.
-pub inline fn Layout.slot_in_lane(self, belt: Cell, slot: Size) -> Slot {
-  @traffic.slot_of(belt.lane(), Int(belt.mark()) + slot)
+// Returns how far one of a carrier's slots is from the front of its lane, if carriers aren't
+// chains.
+pub inline fn Layout.slot_in_lane(self, carrier: Cell, slot: Size) -> Slot {
+  @traffic.slot_of(carrier.lane(), Int(carrier.mark()) + slot)
 }
 
 // Counts the same for claims.
-spec fn Layout.first_slot(self, belt: Cell) -> Int {
-  @traffic.slot_marked(belt.lane(), belt.mark() + @slots_per_belt - 1)
+spec fn Layout.first_slot(self, carrier: Cell) -> Int {
+  @traffic.slot_marked(carrier.lane(), carrier.mark() + @slots_per_belt - 1)
 }
 
-// All of a belt's slots are inside its lane.
-pub spec fn Layout.has_lane_for(self, belt: Cell) -> Bool {
-  @first_slot(belt) + @slots_per_belt <= @traffic.slots(belt.lane()).size
+// All of a carrier's slots are inside its lane.
+pub spec fn Layout.has_lane_for(self, carrier: Cell) -> Bool {
+  @first_slot(carrier) + @slots_per_belt <= @traffic.slots(carrier.lane()).size
 }
 
-// Returns what's in each of a belt's slots, front first, if belts aren't chains.
-pub spec fn Layout.slots_on(self, belt: Cell) -> [Kind?] {
-  require @has_lane_for(belt)
+// Returns what's in each of a carrier's slots, front first, if carriers aren't chains.
+pub spec fn Layout.slots_on(self, carrier: Cell) -> [Kind?] {
+  require @has_lane_for(carrier)
 
-  @traffic.slots(belt.lane())[@first_slot(belt)..@first_slot(belt) + @slots_per_belt]
+  @traffic.slots(carrier.lane())[@first_slot(carrier)..@first_slot(carrier) + @slots_per_belt]
 }
 
-pub inline fn Layout.get(self, belt: Cell, slot: Size) -> Kind? {
-  claim if not @has_chains() and @has_lane_for(belt) and slot < @slots_per_belt {
-    result == @slots_on(belt)[@slots_per_belt - 1 - slot]
+pub inline fn Layout.get(self, carrier: Cell, slot: Size) -> Kind? {
+  claim if not @has_chains() and @has_lane_for(carrier) and slot < @slots_per_belt {
+    result == @slots_on(carrier)[@slots_per_belt - 1 - slot]
   }
 
   // Going through `locate` would find the lane's page twice, and a game calls this for every slot.
-  if @has_chains() { return @get_in_chain(belt, slot) }
-  @traffic.get(belt.lane(), @slot_in_lane(belt, slot))
+  if @has_chains() { return @get_in_chain(carrier, slot) }
+  @traffic.get(carrier.lane(), @slot_in_lane(carrier, slot))
 }
 
-// Returns the lane that has one of a belt's slots, and the slot's distance from the lane's front.
-pub inline fn Layout.locate(self, belt: Cell, slot: Size) -> (LaneId, Slot) {
-  if @has_chains() { return @locate_in_chain(belt.lane(), slot) }
-  (belt.lane(), @slot_in_lane(belt, slot))
+// Returns the lane that has one of a carrier's slots, and the slot's distance from the lane's
+// front.
+pub inline fn Layout.locate(self, carrier: Cell, slot: Size) -> (LaneId, Slot) {
+  if @has_chains() { return @locate_in_chain(carrier.lane(), slot) }
+  (carrier.lane(), @slot_in_lane(carrier, slot))
 }
 
-fn Layout.get_in_chain(self, belt: Cell, slot: Size) -> Kind? {
-  (lane, position) = @locate_in_chain(belt.lane(), slot)
+fn Layout.get_in_chain(self, carrier: Cell, slot: Size) -> Kind? {
+  (lane, position) = @locate_in_chain(carrier.lane(), slot)
   @traffic.get(lane, position)
 }
 
@@ -136,10 +138,10 @@ fn Layout.locate_in_chain(self, first: LaneId, slot: Size) -> (LaneId, Slot) {
 }
 
 inline fn Layout.behind_in_chain(self, id: LaneId) -> LaneId {
-  @traffic.sole_feeder(id) else panic("a chain is as long as its belt")
+  @traffic.sole_feeder(id) else panic("a chain is as long as its carrier")
 }
 
-// Returns the lane by which items enter a sink, or a belt that's at the back of its lane.
+// Returns the lane by which items enter a sink, or a carrier that's at the back of its lane.
 inline fn Layout.entrance(self, cell: Cell) -> LaneId {
   if cell.is_sink() { cell.lane() } else { @locate(cell, 0).0 }
 }
@@ -151,7 +153,7 @@ inline fn Layout.cell(self, tile: Tile) -> edit Cell {
 }
 
 // Returns a tile's sources and its targets, on the sides that an edit cares about. Finding them in
-// two passes makes laying a belt slower.
+// two passes makes `lay` slower.
 inline fn Layout.neighbors(
   self,
   tile: Tile,
@@ -181,21 +183,21 @@ inline fn Layout.source_on(self, tile: Tile, side: Direction) -> Tile? {
 }
 
 // Returns false if the slot is taken.
-pub inline fn Layout.put(edit self, belt: Cell, slot: Size, kind: Kind) -> Bool {
+pub inline fn Layout.put(edit self, carrier: Cell, slot: Size, kind: Kind) -> Bool {
   claim every other: Kind {
     @count_of(other) == (old self).count_of(other) + Int(result and other == kind)
   }
 
-  (lane, position) = @locate(belt, slot)
+  (lane, position) = @locate(carrier, slot)
   @traffic.put(lane, position, kind)
 }
 
-pub inline fn Layout.pick(edit self, belt: Cell, slot: Size) -> Kind? {
+pub inline fn Layout.pick(edit self, carrier: Cell, slot: Size) -> Kind? {
   claim every kind: Kind {
     @count_of(kind) == (old self).count_of(kind) - Int(result == kind)
   }
 
-  (lane, position) = @locate(belt, slot)
+  (lane, position) = @locate(carrier, slot)
   @traffic.pick(lane, position)
 }
 
@@ -262,8 +264,8 @@ inline fn Layout.extend_line(edit self, sources: Around, tile: Tile) -> LaneId? 
 
 // Removes the piece on a tile, and returns the items that it carried, front first.
 pub fn Layout.remove(edit self, tile: Tile) -> List<Kind> {
-  claim if not @has_chains() and (old self).belt_at(tile) is some(belt) {
-    (old self).has_lane_for(belt) and result == items_in((old self).slots_on(belt))
+  claim if not @has_chains() and (old self).carrier_at(tile) is some(carrier) {
+    (old self).has_lane_for(carrier) and result == items_in((old self).slots_on(carrier))
   }
 
   claim every kind: Kind {
@@ -277,24 +279,25 @@ pub fn Layout.remove(edit self, tile: Tile) -> List<Kind> {
   id = if cell.is_sink() or @has_chains() { cell.lane() } else { @cut_out(tile, cell) }
   each_tile(targets, next => @sync_turn(next))
 
-  items = if cell.carries() and @has_chains() { @remove_chain(id) } else { @traffic.remove(id) }
+  items = if cell.is_carrier() and @has_chains() { @remove_chain(id) } else { @traffic.remove(id) }
   @grid.remove(tile)
   @mend_all(targets)
   items
 }
 
-// Cuts on both sides of a belt leave it with a lane of its own, which this returns.
-inline fn Layout.cut_out(edit self, tile: Tile, belt: Cell) -> LaneId {
+// Cuts on both sides of a carrier leave it with a lane of its own, which this returns.
+inline fn Layout.cut_out(edit self, tile: Tile, carrier: Cell) -> LaneId {
   proved require not @has_chains()
-  claim (old self).has_lane_for(belt) and @traffic.contents(result) == (old self).slots_on(belt)
+  claim (old self).has_lane_for(carrier)
+    and @traffic.contents(result) == (old self).slots_on(carrier)
 
-  ahead = @slots_ahead(belt)
-  id = @cut_behind(tile, belt)
-  if ahead == 0 { id } else { @cut(id, ahead, next_in_lane(tile, belt)).1 }
+  ahead = @slots_ahead(carrier)
+  id = @cut_behind(tile, carrier)
+  if ahead == 0 { id } else { @cut(id, ahead, next_in_lane(tile, carrier)).1 }
 }
 
 inline fn next_in_lane(tile: Tile, cell: Cell) -> Tile {
-  tile.neighbor(cell.second_way()) else panic("a lane's belts are on the grid")
+  tile.neighbor(cell.second_way()) else panic("a lane's carriers are on the grid")
 }
 
 // Gives a piece lanes of its own, and returns the one at its front.
@@ -314,7 +317,7 @@ fn Layout.add_lanes(edit self, tile: Tile, piece: Piece) -> LaneId {
   first
 }
 
-// Removes the lanes of a belt that shares none, and returns their items.
+// Removes the lanes of a carrier that shares none, and returns their items.
 fn Layout.remove_chain(edit self, first: LaneId) -> List<Kind> {
   claim every kind: Kind {
     @count_of(kind) + result.count_of(kind) == (old self).count_of(kind)
@@ -337,17 +340,17 @@ fn Layout.remove_chain(edit self, first: LaneId) -> List<Kind> {
 
 // Replaces the piece on a tile, and returns the items that have no slot left, front first.
 pub fn Layout.replace(edit self, tile: Tile, piece: Piece) -> List<Kind> {
-  claim if piece is not :sink and (old self).belt_at(tile) is not none { result == [] }
-  claim if piece is :sink and not @has_chains() and (old self).belt_at(tile) is some(belt) {
-    (old self).has_lane_for(belt) and result == items_in((old self).slots_on(belt))
+  claim if piece is not :sink and (old self).carrier_at(tile) is not none { result == [] }
+  claim if piece is :sink and not @has_chains() and (old self).carrier_at(tile) is some(carrier) {
+    (old self).has_lane_for(carrier) and result == items_in((old self).slots_on(carrier))
   }
 
   claim every kind: Kind {
     @count_of(kind) + result.count_of(kind) == (old self).count_of(kind)
   }
 
-  if piece is not :sink and @cell(tile).carries() {
-    @replace_belt(tile, piece)
+  if piece is not :sink and @cell(tile).is_carrier() {
+    @replace_carrier(tile, piece)
     return []
   }
 
@@ -357,8 +360,8 @@ pub fn Layout.replace(edit self, tile: Tile, piece: Piece) -> List<Kind> {
   items
 }
 
-// The new belt takes over the old one's slots, so only the links change.
-fn Layout.replace_belt(edit self, tile: Tile, piece: Piece) {
+// The new carrier takes over the old one's slots, so only the links change.
+fn Layout.replace_carrier(edit self, tile: Tile, piece: Piece) {
   (former, cell) = (@cell(tile), Cell(piece))
   (changed_sources, old_and_new_targets) = @neighbors(
     tile,
@@ -373,7 +376,7 @@ fn Layout.replace_belt(edit self, tile: Tile, piece: Piece) {
   @mend_all(old_and_new_targets)
 }
 
-// Gives a belt another piece's ways and links. A lane has to end at each link that changes.
+// Gives a carrier another piece's ways and links. A lane has to end at each link that changes.
 inline fn Layout.relink(
   edit self,
   tile: Tile,
@@ -403,7 +406,7 @@ inline fn Layout.relink(
 
 // Gets a piece ready for a change in what leads onto it.
 fn Layout.open_for_input(edit self, tile: Tile) {
-  _ = @cut_behind(tile, @belt_at(tile) else return)
+  _ = @cut_behind(tile, @carrier_at(tile) else return)
   @sync_turn(tile)
 }
 
@@ -417,7 +420,7 @@ fn Layout.open_for_input(edit self, tile: Tile) {
 inline fn Layout.sync_turn(edit self, tile: Tile) {
   claim @traffic.has_items_of(old @traffic)
 
-  cell = @belt_at(tile) else return
+  cell = @carrier_at(tile) else return
   id = @entrance(cell)
   if @traffic.feeder_count(id) >= 2 {
     @cell(tile).set_last_served(@traffic.last_served(id))
@@ -435,7 +438,7 @@ fn Layout.connect(edit self, from: Cell, side: Direction, to: Cell) {
   // The lane now sends to that piece just the kinds whose way out is that side, and the rest as it
   // did.
   claim every kind: Kind {
-    if from.carries() and from.piece(before) is not :splitter(_) {
+    if from.is_carrier() and from.piece(before) is not :splitter(_) {
       @traffic.exits_of(from.lane()).for_kind(kind)
         == if from.piece(before).way_out(kind) == side {
           inlet((old self).entrance(to), side.opposite())
@@ -446,7 +449,7 @@ fn Layout.connect(edit self, from: Cell, side: Direction, to: Cell) {
   }
 
   // A splitter's way on that side now leads there. Its other way, mode and favor are as they were.
-  claim if from.carries() and from.piece(before) is :splitter(splitter) {
+  claim if from.is_carrier() and from.piece(before) is :splitter(splitter) {
     spec linked = inlet((old self).entrance(to), side.opposite())
     @traffic.exits_of(from.lane()) == Exits {
       ..before,
@@ -462,17 +465,22 @@ fn Layout.connect(edit self, from: Cell, side: Direction, to: Cell) {
   @traffic.set_exits(from.lane(), exits)
 }
 
-// Makes a belt the back of its lane, and returns that. Any belts behind it become another lane.
-fn Layout.cut_behind(edit self, tile: Tile, belt: Cell) -> LaneId {
+// Makes a carrier the back of its lane, and returns that. Any belts behind it become another lane.
+fn Layout.cut_behind(edit self, tile: Tile, carrier: Cell) -> LaneId {
   claim if not @has_chains() {
-    (old self).has_lane_for(belt)
+    (old self).has_lane_for(carrier)
       and @traffic.contents(result)
-        == (old @traffic).slots(belt.lane())[..(old self).first_slot(belt) + @slots_per_belt]
+        == (old @traffic).slots(carrier.lane())[..(old self).first_slot(carrier) + @slots_per_belt]
   }
 
-  if @has_chains() { return belt.lane() }
-  kept = @slots_ahead(belt) + @slots_per_belt
-  id = if @traffic.is_carousel(belt.lane()) { @open_loop(belt.lane()) } else { belt.lane() }
+  if @has_chains() { return carrier.lane() }
+  kept = @slots_ahead(carrier) + @slots_per_belt
+  id = if @traffic.is_carousel(carrier.lane()) {
+    @open_loop(carrier.lane())
+  } else {
+    carrier.lane()
+  }
+
   if kept == @traffic.size(id) { id } else { @cut(id, kept, tile).0 }
 }
 
@@ -511,7 +519,7 @@ fn Layout.mend_all(edit self, tiles: Around) { each_tile(tiles, tile => @mend(ti
 
 // Joins a tile's lane to the lanes at either end of it, where that's possible.
 fn Layout.mend(edit self, tile: Tile) {
-  var id = (@belt_at(tile) else return).lane()
+  var id = (@carrier_at(tile) else return).lane()
   if @traffic.sole_feeder(id) is some(behind) and @can_join(id, behind) { id = @join(id, behind) }
   ahead = lane_of(@traffic.exits(id).second)
   if not @traffic.is_sink(ahead) and @traffic.sole_feeder(ahead) == id and @can_join(ahead, id) {
@@ -540,8 +548,8 @@ fn Layout.join(edit self, ahead: LaneId, behind: LaneId) -> LaneId {
   id
 }
 
-// Tells a run of belts which lane they're now in, and where. The run's back is `end` slots from the
-// lane's front.
+// Tells a run of carriers which lane they're now in, and where. The run's back is `end` slots from
+// the lane's front.
 fn Layout.relabel(edit self, id: LaneId, run: Ends, end: Size) {
   var mark = Int(@traffic.mark_of(id, end - 1))
   slots_per_belt = @slots_per_belt

@@ -6,7 +6,7 @@ fn Layout.lane_sizes(self) -> List<Int> {
   var sizes = Map<LaneId, Int>()
   for x in 0..20 {
     for y in -1..2 {
-      if @belt_at(at(x, y)) is some(belt) { sizes.increment(belt.lane()) }
+      if @carrier_at(at(x, y)) is some(carrier) { sizes.increment(carrier.lane()) }
     }
   }
 

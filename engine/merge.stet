@@ -1,4 +1,4 @@
-// Decides whose turn it is, where several belts lead onto one.
+// Decides whose turn it is, where several pieces lead onto one.
 import ./pieces { Direction }
 
 // A new merge acts as if it had just served this side, so north has the first turn.
@@ -32,7 +32,7 @@ spec fn sides_between(from: Direction, to: Direction) -> Int {
   if Int(from) < Int(to) { Int(to) - Int(from) - 1 } else { Int(to) - Int(from) + 3 }
 }
 
-// A side that keeps waiting is served within three turns, whatever the others do. A belt has three
+// A side that keeps waiting is served within three turns, whatever the others do. A merge has three
 // inputs at most, since one of its sides is the way out.
 pub proof fn nobody_starves(
   side: Direction,

@@ -64,7 +64,7 @@ pub type Traffic {
   // The ids that are free, for each role and capacity.
   vacant: List<List<LaneId>> = List.filled(Role.all.size * capacities.size, []),
 
-  // Every queue has this width, which grows when a larger kind is first put on a belt.
+  // Every queue has this width, which grows when a larger kind is first put on a lane.
   width: Width = packed.narrowest,
 
   outbox: Outbox = Outbox {},
