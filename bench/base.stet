@@ -1,7 +1,12 @@
-// Plays a minute of a game on a big base, as TICKET.md describes it. The totals go to the output,
-// so that two builds can be compared, and the times go to the log.
+// Plays a minute of a game on a base of about a million items. Each of its blocks has four
+// lines that merge onto a trunk, sorters that part the kinds again, and a closed loop. Every third
+// block lacks a sink, and so jams. In each tick, mines put items, machines pick them, belts are
+// laid again and a view is drawn.
+//
+// The totals go to the output, so that two builds can be compared, and the times go to the log.
 import conveyor { Direction, Factory, Kind, Sorter, Tile }
 import random { Rng }
+import ./common { at }
 
 const block_count = 1250
 const blocks_across = 25
@@ -12,7 +17,7 @@ const belts_in_view = 1000
 // The game keeps one of these for each belt, so they're smaller than Tiles.
 data Place { x: u16, y: u16 }
 
-inline fn Place.tile(self) -> Tile { Tile { x: @x, y: @y } }
+inline fn Place.tile(self) -> Tile { at(@x, @y) }
 
 data Mine { tile: Tile, kind: Kind }
 data Miscounted { missing: Int }
@@ -48,7 +53,7 @@ fn Game.lay_line(edit self, from: Tile, direction: Direction, length: Int, kind:
   var tile = from
   for _ in 0..length {
     @lay_belt(tile, direction, kind)
-    tile = Tile { x: tile.x + direction.dx, y: tile.y + direction.dy }
+    tile = at(tile.x + direction.dx, tile.y + direction.dy)
   }
 
   tile
@@ -59,25 +64,25 @@ fn Game.lay_block(edit self, left: Int, top: Int, lacks_sink: Bool) {
   first_belt = @belts.size
   for kind in 0..kind_count {
     length = @rng.between(25, 60)
-    mine = Mine { tile: Tile { x: left + 60 - length, y: top + 2 * kind }, kind: u16(kind) }
+    mine = Mine { tile: at(left + 60 - length, top + 2 * kind), kind: u16(kind) }
     _ = @lay_line(mine.tile, :east, length, mine.kind)
     @mines[@rng.below(@mines.size)].push(mine)
   }
 
   missing = if lacks_sink { @rng.below(kind_count) } else { kind_count }
-  var tile = @lay_line(Tile { x: left + 60, y: top }, :south, 8, none)
+  var tile = @lay_line(at(left + 60, top), :south, 8, none)
   for kind in 0..kind_count {
     var end = @lay_line(tile, :west, if kind < 3 { 2 } else { 4 }, none)
     if kind < 3 {
       @factory.lay(end, :sorter(Sorter { kind: u16(kind), matching: :south, others: :west }))
-      tile = Tile { x: end.x - 1, y: end.y }
-      end = @lay_line(Tile { x: end.x, y: end.y + 1 }, :south, 3, u16(kind))
+      tile = at(end.x - 1, end.y)
+      end = @lay_line(at(end.x, end.y + 1), :south, 3, u16(kind))
     }
 
     if kind != missing { @factory.lay(end, :sink) }
   }
 
-  tile = Tile { x: left + 20, y: top + 8 }
+  tile = at(left + 20, top + 8)
   for (direction, length) in [(Direction.east, 17), (:south, 3), (:west, 17), (:north, 3)] {
     tile = @lay_line(tile, direction, length, none)
   }
@@ -155,10 +160,8 @@ fn Game.count_items(self) -> Int {
   var count = 0
   for y in 0..block_count / blocks_across * 14 {
     for x in 0..blocks_across * 63 {
-      if @factory.piece_at(Tile { x, y }) is none | some(:sink) { continue }
-      for slot in 0..4 {
-        count += Int(@factory.item_at(Tile { x, y }, slot) is not none)
-      }
+      if @factory.piece_at(at(x, y)) is none | some(:sink) { continue }
+      for slot in 0..4 { count += Int(@factory.item_at(at(x, y), slot) is not none) }
     }
   }
 

@@ -1,5 +1,6 @@
 // Times a million items in several layouts, and checks that every one of them is accounted for.
-import conveyor { Factory, Piece, Sorter, Splitter, Tile }
+import conveyor { Factory, Piece, Tile }
+import ./common { at, belt, braid, scattered, sorter, splitter }
 
 const item_count = 1_000_000
 const ticks = 1000
@@ -12,11 +13,11 @@ type Plan = List<(Tile, Piece)>
 // Lays a clockwise loop that's two rows high, from its top left corner.
 fn add_loop(edit plan: Plan, left: Int, top: Int, width: Int) {
   for x in 0..width {
-    plan.push((Tile { x: left + x, y: top }, :belt(if x == width - 1 { :south } else { :east })))
+    plan.push((at(left + x, top), :belt(if x == width - 1 { :south } else { :east })))
   }
 
   for x in reverse 0..width {
-    plan.push((Tile { x: left + x, y: top + 1 }, :belt(if x == 0 { :north } else { :west })))
+    plan.push((at(left + x, top + 1), :belt(if x == 0 { :north } else { :west })))
   }
 }
 
@@ -29,32 +30,28 @@ fn loops(count: Int, width: Int) -> Plan {
 fn lines(has_sinks: Bool) -> Plan {
   var plan = Plan()
   for y in 0..500 {
-    for x in 0..500 { plan.push((Tile { x, y }, :belt(:east))) }
-    if has_sinks { plan.push((Tile { x: 500, y }, :sink)) }
+    for x in 0..500 { plan.push((at(x, y), belt)) }
+    if has_sinks { plan.push((at(500, y), :sink)) }
   }
 
   plan
 }
 
-// Loops of 50 belts, in each of which a sorter sends one kind by a shortcut to a merge.
-fn shortcuts() -> Plan {
+// Loops of 50 belts, in each of which a sorter sends one kind across the middle to a merge.
+fn loops_with_sorters() -> Plan {
   var plan = loops(10_000, 25)
   for edit step in plan {
-    if step.0.x == 12 and step.0.y % 2 == 0 {
-      step.1 = :sorter(Sorter { kind: 0, matching: :south, others: :east })
-    }
+    if step.0.x == 12 and step.0.y % 2 == 0 { step.1 = sorter(0) }
   }
 
   plan
 }
 
-const fork: Piece = :splitter(Splitter { mode: :even, first: :east, second: :south })
-
 // The same loops, with splitters in place of the first few sorters.
-fn split_shortcuts(splitter_count: Int) -> Plan {
-  var plan = shortcuts()
+fn loops_with_splitters(splitter_count: Int) -> Plan {
+  var plan = loops_with_sorters()
   for edit step in plan {
-    if step.1 is :sorter(_) and step.0.y < splitter_count * 2 { step.1 = fork }
+    if step.1 is :sorter(_) and step.0.y < splitter_count * 2 { step.1 = splitter }
   }
 
   plan
@@ -64,14 +61,8 @@ fn split_shortcuts(splitter_count: Int) -> Plan {
 fn braids(has_sinks: Bool) -> Plan {
   var plan = Plan()
   for y in 0..500 by 2 {
-    for x in 0..500 by 2 {
-      plan.push((Tile { x, y }, fork))
-      plan.push((Tile { x, y: y + 1 }, :belt(:east)))
-      plan.push((Tile { x: x + 1, y: y + 1 }, :belt(:north)))
-      plan.push((Tile { x: x + 1, y }, :belt(:east)))
-    }
-
-    if has_sinks { plan.push((Tile { x: 500, y }, :sink)) }
+    for x in 0..500 by 2 { plan.extend(braid(x, y)) }
+    if has_sinks { plan.push((at(500, y), :sink)) }
   }
 
   plan
@@ -103,7 +94,7 @@ fn measure(layout: Str, plan: Plan, spacing: Int) {
   // This takes the belts up in a scattered order, so that most removals cut a lane in two.
   start = Clock.monotonic()
   for index in 0..plan.size {
-    found += factory.remove(plan[index * 7919 % plan.size].0).size
+    found += factory.remove(plan[scattered(index, plan.size)].0).size
   }
 
   removal = Clock.monotonic() - start
@@ -120,10 +111,10 @@ fn main() {
   measure("one half-full loop", loops(1, 250_000), 2)
   measure("500 lines into sinks", lines(true), 1)
   measure("500 stalled lines", lines(false), 1)
-  measure("10,000 sorters and merges", shortcuts(), 2)
+  measure("10,000 sorters and merges", loops_with_sorters(), 2)
   measure("62,500 tiny loops", loops(62_500, 2), 1)
-  measure("9,999 sorters, 1 splitter", split_shortcuts(1), 2)
-  measure("10,000 splitters on loops", split_shortcuts(10_000), 2)
+  measure("9,999 sorters, 1 splitter", loops_with_splitters(1), 2)
+  measure("10,000 splitters on loops", loops_with_splitters(10_000), 2)
   measure("62,500 splitters to sinks", braids(true), 1)
   measure("62,500 stalled splitters", braids(false), 1)
 }

@@ -1,6 +1,7 @@
 // Times a sink that comes and goes, in factories that once had many other pieces. It fails if that
 // takes much longer than in a fresh one.
-import conveyor { Factory, Piece, Sorter, Splitter, Tile }
+import conveyor { Factory, Piece }
+import ./common { at, belt, check_time, sorter, splitter }
 
 const removed_count = 100_000
 const rounds = 10_000
@@ -8,21 +9,14 @@ const tries = 5
 const limit = 100ms
 const most_slowdown = 3
 
-data TooSlow { run: Text, micros: Int, fresh_micros: Int }
 data Miscounted { delivered: Int }
-
-const belt: Piece = :belt(:east)
-const sorter: Piece = :sorter(Sorter { kind: 5, matching: :south, others: :east })
-const splitter: Piece = :splitter(Splitter { mode: :even, first: :east, second: :south })
 
 const pieces: List<(Text, Piece)> = [
   ("belt", belt),
-  ("sorter", sorter),
+  ("sorter", sorter(5)),
   ("splitter", splitter),
   ("sink", :sink),
 ]
-
-fn at(x: Int, y: Int) -> Tile { Tile { x, y } }
 
 // Belts are laid apart, so that no two share a lane.
 fn after_removing(piece: Piece) -> Factory {
@@ -63,9 +57,7 @@ fn compare(run: Str, take used: Factory, feeder: Piece) {
   }
 
   Console.print("{run.pad_end(38)} {time.micros()} us, and {fresh_time.micros()} us fresh")
-  if time > min(limit, fresh_time * most_slowdown) {
-    fail TooSlow { run, micros: time.micros(), fresh_micros: fresh_time.micros() }
-  }
+  check_time(run, time, min(limit, fresh_time * most_slowdown))
 }
 
 fn main() {

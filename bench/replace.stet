@@ -1,5 +1,6 @@
 // Times `replace` against doing its job by hand, and checks that both keep every item.
-import conveyor { Factory, Kind, Piece, Sorter, Tile }
+import conveyor { Factory, Kind, Piece, Tile }
+import ./common { at, belt, scattered, sorter }
 
 const slot_count = 1_000_000
 const belts_per_line = 500
@@ -11,11 +12,9 @@ data Miscounted { items: Int }
 // Each chosen belt becomes one piece, and then the other.
 data Job { name: Text, pieces: [Piece; 2] }
 
-fn sorter(kind: Kind) -> Piece { :sorter(Sorter { kind, matching: :south, others: :east }) }
-
 const jobs: List<Job> = [
-  Job { name: "turn a belt", pieces: [:belt(:south), :belt(:east)] },
-  Job { name: "reverse a belt", pieces: [:belt(:west), :belt(:east)] },
+  Job { name: "turn a belt", pieces: [:belt(:south), belt] },
+  Job { name: "reverse a belt", pieces: [:belt(:west), belt] },
   Job { name: "change a sorter's kind", pieces: [sorter(1), sorter(2)] },
 ]
 
@@ -24,14 +23,12 @@ data Lines { slots_per_belt: Int }
 
 fn Lines.belt_count(self) -> Int { slot_count / @slots_per_belt }
 
-fn Lines.tile(self, index: Int) -> Tile {
-  Tile { x: index % belts_per_line, y: index / belts_per_line }
-}
+fn Lines.tile(self, index: Int) -> Tile { at(index % belts_per_line, index / belts_per_line) }
 
 fn Lines.build(self) -> Factory {
   var factory = Factory(@slots_per_belt)
   for index in 0..@belt_count() {
-    factory.lay(@tile(index), :belt(:east))
+    factory.lay(@tile(index), belt)
     for slot in 0..@slots_per_belt { factory.put(@tile(index), slot, u16(slot % 3)) }
   }
 
@@ -51,7 +48,7 @@ fn replace_by_hand(edit factory: Factory, tile: Tile, piece: Piece, edit items: 
 // Returns the nanoseconds that a replacement takes.
 fn measure(edit factory: Factory, lines: Lines, job: Job, is_by_hand: Bool) -> Int {
   var items = List<Kind?>.filled(lines.slots_per_belt, none)
-  tiles = List.filled_by(chosen_belts, step => lines.tile(step * 7919 % lines.belt_count()))
+  tiles = List.filled_by(chosen_belts, step => lines.tile(scattered(step, lines.belt_count())))
   start = Clock.monotonic()
   for tile in tiles {
     for piece in job.pieces {

@@ -1,10 +1,10 @@
 // Times a minute of play with something busy beside a stalled line. It fails if that's slow, or if
 // the line's jam changes.
 import conveyor { Direction, Factory, Jam, Piece, Sorter, Splitter, Tile }
+import ./common { at, belt, braid, check_time, sorter }
 
 const ticks = 3600
 
-data TooSlow { run: Text, ticks_done: Int }
 data WrongAnswer { run: Text }
 
 // A line of splitters parts and rejoins at each one. Each has a time limit for a run.
@@ -16,8 +16,6 @@ table Line  | forks: Int | items: Int | limit: Duration {
 // What's done before each tick. The last three are done to the line's last piece.
 type Job = overflow_in_front | overflow_at_side | replace | lay_again | pick_and_put
 
-fn at(x: Int, y: Int) -> Tile { Tile { x, y } }
-
 fn lay_full(edit factory: Factory, tile: Tile, piece: Piece) {
   factory.lay(tile, piece)
   factory.put(tile, 0, 1)
@@ -28,16 +26,14 @@ fn Line.end(self) -> Tile { at(2 * @forks, 1) }
 fn Line.build(self) -> Factory {
   var factory = Factory(slots_per_belt: 1)
   for x in 0..2 * @forks by 2 {
-    fork: Piece = match self {
-      :splitters => :splitter(Splitter { mode: :even, first: :east, second: :south })
-      :sorters => :sorter(Sorter { kind: 5, matching: :south, others: :east })
-    }
-
-    lay_full(edit factory, at(x, 0), fork)
-    lay_full(edit factory, at(x + 1, 0), :belt(:east))
-    if self is :splitters {
-      lay_full(edit factory, at(x, 1), :belt(:east))
-      lay_full(edit factory, at(x + 1, 1), :belt(:north))
+    match self {
+      :splitters => {
+        for (tile, piece) in braid(x, 0) { lay_full(edit factory, tile, piece) }
+      }
+      :sorters => {
+        lay_full(edit factory, at(x, 0), sorter(5))
+        lay_full(edit factory, at(x + 1, 0), belt)
+      }
     }
   }
 
@@ -62,8 +58,8 @@ fn work(edit factory: Factory, job: Job, tile: Tile, tick: Int) {
   match job {
     :overflow_in_front | :overflow_at_side => {}
     :replace => {
-      sorter = Sorter { kind: u16(8 + tick % 2), matching: :east, others: :south }
-      _ = factory.replace(tile, :sorter(sorter))
+      changed = Sorter { kind: u16(8 + tick % 2), matching: :east, others: :south }
+      _ = factory.replace(tile, :sorter(changed))
       return
     }
     :lay_again => {
@@ -88,7 +84,7 @@ fn measure(line: Line, job: Job) {
     work(edit factory, job, overflow else line.end(), tick)
     factory.tick()
     delivered += factory.take_deliveries().size
-    if Clock.monotonic() - start > line.limit { fail TooSlow { run, ticks_done: tick } }
+    check_time(run, Clock.monotonic() - start, line.limit)
   }
 
   Console.print("{run.pad_end(29)} {(Clock.monotonic() - start).micros()} us")
