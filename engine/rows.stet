@@ -330,9 +330,7 @@ inline fn advance_strip(
     spec words = staying_in(old rows, first + k, leaving[first + k])
     prove is_reached(words, rows.size, carry[k], ahead[k], movers[k], (old movers)[k])
     prove word_after(words, last, entering[first + k])
-        == shifted(ahead[k], carry[k]) | slot_in_row(entry[k], last) by {
-      unfold word_after(words, last, entering[first + k])
-    }
+      == shifted(ahead[k], carry[k]) | slot_in_row(entry[k], last)
 
     rows[last][first + k] = shifted(ahead[k], carry[k]) | slot_in_row(entry[k], last)
   }

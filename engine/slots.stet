@@ -152,6 +152,8 @@ pub proof fn slot_is_dropped(
   spec rank = taken[..gap].count_of(true)
   spec item = if leaves { kinds.get(0) } else { none }
   spec rest = kinds[rank + Int(leaves)..]
+
+  // The lane is what's ahead of the dropped slot, that slot and the rest. The outer two then join.
   three_parts(taken[..gap], kinds[..rank], item, taken[gap + 1..], rest)
   prove taken == taken[..gap] + [item is not none] + taken[gap + 1..]
   prove before[..gap] == dealt(taken[..gap], kinds[..rank])

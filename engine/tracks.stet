@@ -407,18 +407,6 @@ pub fn Tracks.add_back(edit self, column: Column, stretch: Stretch) {
     @bits[index][column] |= window(stretch.bits, index * 64 - first)
   }
 
-  prove every slot in 0..most_slots {
-    is_taken(words_in(@bits, column), slot)
-      == (is_taken(words_in(old @bits, column), slot) or is_taken(stretch.bits, slot - first))
-  } by {
-    bits_combine(
-      words_in(old @bits, column).get(slot / 64) else 0,
-      window(stretch.bits, slot / 64 * 64 - first),
-      slot % 64,
-    )
-    cases slot < @bits.size * 64
-  }
-
   proof bits_join(
     words_in(@bits, column),
     words_in(old @bits, column),

@@ -223,12 +223,6 @@ proof fn window_bit(low: u64, high: u64, offset: Int, at: Int) {
     == if offset + at < 64 { bit(low, offset + at) } else { bit(high, offset + at - 64) }
 }
 
-proof fn lowest_one(word: u64, at: Int) {
-  require 0 <= at < 64
-  claim (word >> at).count_ones()
-    == Int(bit(word, at)) + if at < 63 { (word >> (at + 1)).count_ones() } else { 0 }
-}
-
 pub proof fn ones_are_counted(words: [u64], row: Int, at: Int) {
   require 0 <= at < 64
   decreases 64 - at
@@ -238,7 +232,6 @@ pub proof fn ones_are_counted(words: [u64], row: Int, at: Int) {
   }
 
   if 0 <= row < words.size {
-    lowest_one(words[row], at)
     if at < 63 { ones_are_counted(words, row, at + 1) }
   }
 }

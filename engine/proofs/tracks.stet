@@ -268,9 +268,3 @@ proof fn bits_are_closed_up(tracks: Tracks, column: Int) {
 
   lane_is_read(tracks, column)
 }
-
-proof fn bits_combine(a: u64, b: u64, at: Int) {
-  require 0 <= at < 64
-  claim bit(a | b, at) == (bit(a, at) or bit(b, at))
-    and bit(a & b, at) == (bit(a, at) and bit(b, at))
-}

@@ -210,7 +210,6 @@ proof fn withdrawing_is_sound(network: Network, id: Int, exit: Inlet, fallback: 
   claim after.is_sound_but_for(id) and loads_of(after.lanes) == loads_of(network.lanes)
   claim junctions_of(after.lanes) == junctions_of(network.lanes)
 
-  lane_is_sound(network, id, no_id)
   inlet_is_cleared(network.cleared(exit), fallback)
   offers_are_withdrawn(network, after.lanes, id)
 }
@@ -259,8 +258,6 @@ proof fn offers_are_withdrawn(network: Network, lanes: [Lane], id: Int) {
   } by {
     lane_is_sound(network, other, no_id)
   }
-
-  prove are_offered(lanes, id) by { unfold are_offered(before, no_id) }
 }
 
 proof fn offering_is_sound(network: Network, id: Int, withdrawn: Int) {
@@ -335,7 +332,6 @@ proof fn widening_is_sound(before: Network, after: Network) {
 
   links_are_kept(before.lanes, after.lanes, before.width, after.width)
   unfold are_offered(before.lanes, no_id)
-  unfold are_settled(after.lanes, after.awake)
 }
 
 // A lane may lead onto an inlet that no other lane does, unless either of them never advances.
