@@ -41,7 +41,7 @@ pub fn Forecast.of(traffic: Traffic) -> Forecast {
 
 // It starts from the pages that are awake, and only visits a stalled lane if there's room ahead.
 // The shortcuts have to be up to date.
-pub simd fn Forecast.update(edit self, traffic: Traffic, edit shortcuts: Shortcuts) {
+pub fn Forecast.update(edit self, traffic: Traffic, edit shortcuts: Shortcuts) {
   @departures.clear()
   if not traffic.has_splitters() { return @fates.clear() }
   if traffic.is_asleep() { return }

@@ -64,16 +64,14 @@ simd fn skip_sleepers(awake: [Bool], first: Size) -> Size {
 
 // Visits each page that's awake, but for the first, which is never used.
 //
-// The passes of a tick write this loop out: `deliver_all`, `admit_all`, `turn_full_loops` and
-// `advance_all`. They wake pages as they go, which a closure can't do while this reads `awake`, and
-// most of their proofs need the run of pages that was skipped, from `next` to `index`.
+// The passes of a tick don't call this, since they wake pages as they go, which a closure can't do
+// while this reads `awake`. They all write out one other loop, which keeps the run of pages that
+// was skipped, from `next` to `index`, for the proofs. That loop would make a forecast slower.
 inline fn each_awake(awake: [Bool], visit: fn(Size)) {
-  var next: Size = 1
-  while next < awake.size {
-    index = next_awake(awake, next)
-    if index == awake.size { break }
-    next = index + 1
+  var index = next_awake(awake, 1)
+  while index < awake.size {
     visit(index)
+    index = next_awake(awake, index + 1)
   }
 }
 
@@ -83,25 +81,25 @@ pub fn Traffic.is_asleep(self) -> Bool { next_awake(@awake, 1) == @awake.size }
 
 // Visits each sink, and each lane with a gap, that an item is waiting to enter.
 pub inline fn Traffic.each_with_place(self, visit: fn(LaneId)) {
-  @each_awake_page(index => {
-    page = @pages[index]
-    chosen = if page.role is :sink {
-      masks.bitmask_x64(k => gate.is_waited_for(page.gates[k]))
-    } else {
-      masks.bitmask_x64(k => gate.can_admit(page.gates[k]))
-    }
+  @each_awake_page(index => each_in_page(index, @pages[index].with_place(), visit))
+}
 
-    each_in_page(index, chosen, visit)
-  })
+// This and `search_starts` are simd functions of their own, since the forecast that calls them
+// isn't one.
+simd fn Page.with_place(self) -> u64 {
+  if @role is :sink { return masks.bitmask_x64(k => gate.is_waited_for(@gates[k])) }
+  masks.bitmask_x64(k => gate.can_admit(@gates[k]))
 }
 
 // Visits each lane from which a tick would look for a full loop.
 pub inline fn Traffic.each_search_start(self, visit: fn(LaneId)) {
   @each_awake_page(index => {
     if @pages[index].role is not :lane { return }
-    each_in_page(index, masks.bitmask_x64(k => gate.starts_search(@pages[index].gates[k])), visit)
+    each_in_page(index, @pages[index].search_starts(), visit)
   })
 }
+
+simd fn Page.search_starts(self) -> u64 { masks.bitmask_x64(k => gate.starts_search(@gates[k])) }
 
 // Visits each lane that has an item in its front slot, but for the carousels.
 pub inline fn Traffic.each_with_front_item(self, visit: fn(LaneId)) {
